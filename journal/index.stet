@@ -108,6 +108,7 @@ pub fn Index.encode_recent(self) -> List<u8> { @encode(@recent.keys()) }
 // Each block and position is written as its distance from the one before, which keeps it short.
 fn Index.encode(self, take blocks: List<u32>) -> List<u8> {
   var out = List<u8>(), previous_block = 0
+  if blocks.is_empty() { return out }
   blocks.sort_by_int(block => Int(block))
   leb128.put(edit out, u64(@tail))
   for block in blocks {
@@ -141,6 +142,7 @@ pub fn load(base: [u8], recent: [u8], tail: Position, head: Position) -> Index? 
 // Applies the entries to `chains`, and returns their blocks.
 fn decode(bytes: [u8], head: Position, edit chains: Map<u32, Chain>) -> List<u32>? {
   var blocks = List<u32>(), at = 0, block = u32(0)
+  if bytes.is_empty() { return blocks }
   origin = try Position.of(try leb128.read(bytes, edit at))
   while at < bytes.size {
     block = try block.checked_add(try u32.of(try leb128.read(bytes, edit at)))

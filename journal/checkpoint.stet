@@ -1,0 +1,149 @@
+// A checkpoint saves the index, and the part of the journal that it describes.
+//
+// Most checkpoints write only a header, which has the entries that have changed since the base was
+// written. When those outgrow it, the whole index is written as a new base, in the unused area.
+
+import crc
+import ../device { Device, block_size }
+import ../problem { Problem }
+import ./disk
+import ./index { Index, Position }
+import ./layout { JournalBlocks, Layout, header_count }
+
+// The last character is the format's version.
+const magic = "qkmount1"
+
+// A header has the magic, a checksum of all that follows, its fields, and the recent entries.
+const checked_from = 12
+const recent_at = 57
+
+data Base { is_in_second_area: Bool = false, size: u32 = 0, checksum: u32 = 0 }
+
+pub type Checkpoint {
+  pub readonly layout: Layout,
+
+  // Counts checkpoints, from 1.
+  pub readonly generation: Size = 0,
+
+  // The saved index covers the journal from `tail` up to `head`.
+  pub readonly tail: Position = 0,
+  pub readonly head: Position = 0,
+  base: Base = Base {},
+
+  // The other header is known to be current, so this is the one that's safe to overwrite first.
+  first_header: Size = 0,
+}
+
+// Returns the state before the first checkpoint.
+pub fn Checkpoint.new(layout: Layout) -> Checkpoint { Checkpoint { layout } }
+
+// Makes every earlier write durable, and then the index.
+pub fn Checkpoint.save(edit self, edit entries: Index, head: Position) {
+  // The journal is reused up to `tail`, so that moves only when the disk has the index to match.
+  claim if succeeds { @tail == old entries.tail } else { @tail == old @tail }
+
+  var recent = entries.encode_recent(), base = @base
+  if recent.size > block_size - recent_at or entries.chains.is_empty() {
+    base = @write_base(entries.encode_all())
+    recent.clear()
+  }
+
+  next = Checkpoint { ..self, generation: @generation + 1, tail: entries.tail, head, base }
+  header = next.encode(recent)
+  disk.flush()
+  disk.write(@first_header, header)
+  disk.flush()
+
+  // With a second copy, damage to one header can't take the volume back to an older checkpoint.
+  disk.write(1 - @first_header, header)
+  self = next
+}
+
+fn Checkpoint.write_base(self, take bytes: List<u8>) -> Base {
+  base = Base {
+    is_in_second_area: not @base.is_in_second_area,
+    size: u32(bytes.size),
+    checksum: crc.crc32c(0, bytes),
+  }
+
+  bytes.grow_to(bytes.size.round_up(block_size), 0)
+  if not bytes.is_empty() {
+    disk.write(@layout.index_area(base.is_in_second_area), bytes)
+  }
+
+  base
+}
+
+fn Checkpoint.encode(self, recent: [u8]) -> List<u8> {
+  var out = copy magic.bytes
+  out.put_le32(0)
+  out.put_le32(@layout.block_count)
+  out.put_le32(u32(@layout.journal_blocks))
+  out.put_le64(u64(@generation))
+  out.put_le64(u64(@tail))
+  out.put_le64(u64(@head))
+  out.put_le32(@base.size)
+  out.put_le32(@base.checksum)
+  out.push(u8(Int(@base.is_in_second_area)))
+  out.put_le32(u32(recent.size))
+  out.extend(recent)
+  out.grow_to(block_size, 0)
+  out.store_le32(magic.size, crc.crc32c(0, out[checked_from..]))
+  out
+}
+
+data Header { checkpoint: Checkpoint, recent: List<u8> }
+
+fn decode(bytes: [u8], slot: Size) -> Header? {
+  require bytes.size == block_size, slot < header_count
+  claim never panics
+
+  if not bytes.starts_with(magic) { return none }
+  if bytes.load_le32(magic.size) != crc.crc32c(0, bytes[checked_from..]) { return none }
+  checkpoint = Checkpoint {
+    layout: Layout {
+      block_count: bytes.load_le32(12),
+      journal_blocks: try JournalBlocks.of(bytes.load_le32(16)),
+    },
+    generation: try Size.of(bytes.load_le64(20)),
+    tail: try Position.of(bytes.load_le64(28)),
+    head: try Position.of(bytes.load_le64(36)),
+    base: Base {
+      size: bytes.load_le32(44),
+      checksum: bytes.load_le32(48),
+      is_in_second_area: bytes[52] != 0,
+    },
+    first_header: 1 - slot,
+  }
+
+  layout = checkpoint.layout
+  if not 0 <= checkpoint.head - checkpoint.tail <= layout.journal_blocks { return none }
+  if checkpoint.base.size > layout.index_area_blocks() * block_size { return none }
+  if layout.data_start() > layout.block_count { return none }
+  Header { checkpoint, recent: try bytes.slice(recent_at, recent_at + Int(bytes.load_le32(53))) }
+}
+
+// Reads the latest checkpoint and its index.
+pub fn load() -> (Checkpoint, Index) {
+  if Device.block_count() < header_count { fail Problem.not_formatted }
+  var bytes = List.filled(header_count * block_size, u8(0))
+  disk.read(0, edit bytes)
+  headers = [0, 1].filter_map(slot => decode(bytes.chunk(slot, block_size), slot))
+  Header { checkpoint, recent } = headers.max_by(header => header.checkpoint.generation) else {
+    has_magic = bytes.chunks(block_size).any(header => header.starts_with(magic))
+    fail if has_magic { Problem.damaged(0) } else { Problem.not_formatted }
+  }
+
+  if checkpoint.layout.block_count > Device.block_count() {
+    fail Problem.damaged(Device.block_count())
+  }
+
+  area = checkpoint.layout.index_area(checkpoint.base.is_in_second_area)
+  var base = List.filled(Int(checkpoint.base.size).round_up(block_size), u8(0))
+  if not base.is_empty() { disk.read(area, edit base) }
+  base.truncate(checkpoint.base.size)
+  if crc.crc32c(0, base) != checkpoint.base.checksum { fail Problem.damaged(area) }
+  entries =
+    index.load(base, recent, checkpoint.tail, checkpoint.head) else fail Problem.damaged(area)
+  (checkpoint, entries)
+}

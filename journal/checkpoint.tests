@@ -1,0 +1,53 @@
+import ../simulated { SimulatedDisk }
+
+const small = Layout { block_count: 8000, journal_blocks: 100 }
+
+// Gives each of the first `count` blocks a record at this position.
+fn touch(edit entries: Index, count: Int, position: Position) {
+  for block in 0..count {
+    expect entries.add(u32(block), entries.next_kind(u32(block)), position)
+  }
+}
+
+fn loaded(edit drive: SimulatedDisk) -> (Checkpoint, Index) {
+  with Device = edit drive { load() }
+}
+
+test "a crash at any point of two checkpoints leaves one of them whole" {
+  count = each(10, 1500)  // The second is too many for a header.
+  var drive = SimulatedDisk.new(small.block_count)
+  var checkpoint = Checkpoint.new(small), entries = Index.new()
+  with Device = edit drive { checkpoint.save(edit entries, 0) }
+
+  // The second crash finds the headers as the first one left them.
+  for round in 0..2 {
+    (checkpoint, entries) = loaded(edit drive)
+    before = copy entries.chains
+    touch(edit entries, count, round)
+    drive.stop_after(each(0..6))
+    _ = with Device = edit drive {
+      checkpoint.save(edit entries, round + 1)
+    } catch :device_failed {}
+
+    is_saved = not drive.has_stopped
+    drive.cut_power(each(0..3))
+    found = loaded(edit drive).1.chains
+    expect found == entries.chains or (found == before and not is_saved)
+  }
+}
+
+test "damage to one header loses nothing, and other damage is reported" {
+  var drive = SimulatedDisk.new(small.block_count)
+  expect loaded(edit drive) fails :not_formatted
+  var checkpoint = Checkpoint.new(small), entries = Index.new()
+  touch(edit entries, 1500, 0)
+  with Device = edit drive { checkpoint.save(edit entries, 1) }
+
+  header = each(0, 1)
+  drive.flip_bit(header, 200)
+  expect loaded(edit drive).1.chains == entries.chains
+  drive.flip_bit(small.index_area(true), 9)
+  expect loaded(edit drive) fails Problem.damaged(65)
+  drive.flip_bit(1 - header, 200)
+  expect loaded(edit drive) fails Problem.damaged(0)
+}

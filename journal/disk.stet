@@ -1,0 +1,16 @@
+// Calls the device, and fails unless it says that it's done.
+
+import ../device { Device }
+import ../problem { Problem }
+
+pub fn read(first: Size, edit into: [u8]) {
+  if Device.read(first, edit into) is not :done { fail Problem.device_failed }
+}
+
+pub fn write(first: Size, bytes: [u8]) {
+  if Device.write(first, bytes) is not :done { fail Problem.device_failed }
+}
+
+pub fn flush() {
+  if Device.flush() is not :done { fail Problem.device_failed }
+}
