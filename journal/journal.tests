@@ -1,0 +1,131 @@
+import random
+import ../device { Device }
+import ../simulated { SimulatedDisk }
+
+const small = Layout { block_count: 1000, journal_blocks: 24 }
+const first_block = 100
+
+fn formatted(page_count: Int) -> Journal {
+  var journal = format(small, 1000)
+  for i in 0..page_count { journal.create(u32(first_block + i)) }
+  journal.commit()
+  journal
+}
+
+fn Journal.read(edit self, block: u32) -> List<u8> { @view(block, bytes => copy bytes) }
+
+fn Journal.stamp(edit self, block: u32, at: Int, byte: u8) {
+  edit bytes = @change(block)
+  bytes[at] = byte
+  @commit()
+}
+
+test "a mount replays nothing, and a read replays one chain" with Device = SimulatedDisk.new(1000) {
+  var journal = formatted(2)
+  for round in 0..17 { journal.stamp(u32(first_block + round % 2), round, 1) }
+  Device.cut_power(0)
+
+  journal = mount(1000)
+  expect Device.counts.blocks_read == header_count + window_blocks
+  expect journal.read(101)[..4] == [0, 1, 0, 1]
+  expect Device.counts.blocks_read == header_count + window_blocks + 1 + index.max_chain
+  expect Device.counts.blocks_written == 0 and Device.block(101)[1] == 0
+}
+
+test "a damaged page is reported, and the others still read" with Device = SimulatedDisk.new(1000) {
+  var journal = formatted(2)
+  journal.stamp(100, 0, 1)
+  Device.flip_bit(100, 5000)
+  journal = mount(1000)
+  expect journal.read(100) fails Problem.damaged(100)
+  expect journal.read(101)[0] == 0
+}
+
+test "formatting again leaves nothing of the old journal" with Device = SimulatedDisk.new(1000) {
+  var journal = formatted(1)
+  journal.stamp(100, 0, 1)
+  _ = formatted(1)
+  journal = mount(1000)
+  expect journal.read(100)[0] == 0
+}
+
+// What each block in use should hold.
+type Holding = page(List<u8>) | contents(u8)
+type Model = Map<u32, Holding>
+
+// Changes, frees or reuses some of 20 blocks, each at most once.
+fn change_some(edit journal: Journal, edit model: Model, edit rng: random.Rng) {
+  blocks = List.filled_by(20, i => u32(first_block + i))
+  for block in rng.sample(blocks, [1, 2, 3, 20][rng.below(4)]) {
+    byte = u8(rng.below(256))
+    match model.get(block) {
+      none if rng.chance(0.5) => {
+        model[block] = :contents(byte)
+        journal.write_contents(block, List.filled(block_size, byte))
+      }
+      none => {
+        model[block] = :page(List.filled(page.body_size, u8(0)))
+        journal.create(block)
+      }
+      some(:contents(_)) => model.swap_remove(block)
+      some(:page(_)) if rng.chance(0.06) => {
+        model.swap_remove(block)
+        journal.free(block)
+      }
+      some(:page(before)) => {
+        start = rng.below(page.body_size)
+        end = min(start + [5, 3000][rng.below(2)], page.body_size)
+        var after = copy before
+        after[start..end].fill(byte)
+        model[block] = :page(after)
+        journal.change(block)[start..end].fill(byte)
+      }
+    }
+  }
+
+  // Like a file system's own records, this page says which batch is the latest.
+  edit counter = journal.change(99)
+  counter.store_le32(0, counter.load_le32(0) + 1)
+}
+
+fn expect_holds(edit journal: Journal, model: Model) {
+  for block, holding in model {
+    match holding {
+      :page(bytes) => expect journal.read(block)[..page.body_size] == bytes
+      :contents(byte) => {
+        var bytes = copy page.zeros[..]
+        disk.read(block, edit bytes)
+        expect bytes == List.filled(block_size, byte)
+      }
+    }
+  }
+}
+
+test "each batch is all there or all gone, through crash after crash" (seed: u32)
+    with Device = SimulatedDisk.new(1000) {
+  var rng = random.new(seed), journal = formatted(0), model = Model(), count = u32(0)
+  journal.create(99)
+  journal.commit()
+  for _ in 0..12 {
+    var next = copy model
+    Device.stop_after(rng.below(70))
+    while not Device.has_stopped {
+      {
+        change_some(edit journal, edit next, edit rng)
+        journal.commit()
+        model = next
+        count += 1
+      } catch :device_failed {}
+    }
+
+    if rng.chance(0.8) { Device.cut_power(rng.below(1 << 30)) } else { Device.restart() }
+    journal = mount([1, 1000][rng.below(2)])
+    if journal.read(99).load_le32(0) == count + 1 {
+      model = next
+      count += 1
+    }
+
+    expect journal.read(99).load_le32(0) == count
+    expect_holds(edit journal, model)
+  }
+}
