@@ -17,10 +17,20 @@ import ./ring { Batch, Reader, Record }
 // A full journal is given up to this many blocks more than it needs, to save on checkpoints.
 const spare_blocks = 64
 
+// Recovery saves its progress each time that it has replayed this many pages.
+const pages_per_checkpoint = 256
+
 pub type CachePages = Int where 1 <= it <= 1 << 30
 
 // A page that has changed since the last commit.
 type Draft { bytes: List<u8>, is_new: Bool }
+
+// What has become of the pages that had changes outstanding at the mount.
+pub data Progress {
+  waiting: Size,
+  replayed: Size,  // These are up to date in their home blocks.
+  skipped: Size,   // These were freed before their turn came.
+}
 
 pub type Journal {
   saved: Checkpoint,
@@ -35,6 +45,11 @@ pub type Journal {
 
   // Whether there are writes outside the journal that have to be flushed before the next batch.
   has_direct_writes: Bool = false,
+
+  // The pages that recovery has yet to deal with. The oldest chains are last, and go first.
+  backlog: Set<u32> = Set(),
+  replayed: Size = 0,
+  skipped: Size = 0,
 }
 
 // Wipes the disk's journal. The disk can't be mounted until the first commit.
@@ -71,7 +86,10 @@ pub fn mount(cache_pages: CachePages) -> Journal {
     }
   })
 
-  Journal { saved, entries, head, reader, cache: Lru.new(cache_pages, 0) }
+  var starts = entries.chains.map((block, chain) => (block, chain.positions[0]))
+  starts.sort_by_int(((_, start)) => -start)
+  backlog = Set.of(starts.map(((block, _)) => block))
+  Journal { saved, entries, head, reader, cache: Lru.new(cache_pages, 0), backlog }
 }
 
 pub fn Journal.layout(self) -> Layout { @saved.layout }
@@ -140,6 +158,7 @@ pub fn Journal.commit(edit self) {
     if are_frees_listed { batch.add(record) }
     @note(record, @head)
     @cache.remove(block)
+    if @backlog.swap_remove(block) { @skipped += 1 }
   }
 
   // A mount reads only a window of the journal. If that can't tell it all of this batch, then it's
@@ -182,6 +201,19 @@ fn Journal.note(edit self, record: Record, position: Position) {
   if not @entries.add(record.block, record.kind, position) { panic("the index chose this kind") }
 }
 
+pub fn Journal.progress(self) -> Progress {
+  Progress { waiting: @backlog.size, replayed: @replayed, skipped: @skipped }
+}
+
+// Writes up to `max_pages` pages of the backlog to their home blocks.
+pub fn Journal.recover(edit self, max_pages: Size) {
+  count = min(max_pages, @backlog.size)
+  if count == 0 { return }
+  is_due = @replayed % pages_per_checkpoint + count >= pages_per_checkpoint
+  @write_home(List.filled_by(count, i => @backlog.key_at(@backlog.size - 1 - i)))
+  if is_due or @backlog.is_empty() { @release() }
+}
+
 // Replays just the chains that hold the oldest part of the journal, if that part is needed.
 fn Journal.make_room(edit self, needed: Size) {
   capacity = @layout().journal_blocks
@@ -207,7 +239,10 @@ fn Journal.write_home(edit self, take blocks: List<u32>) {
   }
 
   disk.flush()
-  for block in blocks { @entries.forget(block) }
+  for block in blocks {
+    @entries.forget(block)
+    if @backlog.swap_remove(block) { @replayed += 1 }
+  }
 }
 
 fn Journal.release(edit self) {

@@ -2,11 +2,12 @@ import random
 import ../device { Device }
 import ../simulated { SimulatedDisk }
 
-const small = Layout { block_count: 1000, journal_blocks: 24 }
-const first_block = 100
+const small = Layout { block_count: 2000, journal_blocks: 24 }
+const roomy = Layout { block_count: 2000, journal_blocks: 700 }
+const first_block = 800
 
-fn formatted(page_count: Int) -> Journal {
-  var journal = format(small, 1000)
+fn formatted(page_count: Int, shape: Layout = small) -> Journal {
+  var journal = format(shape, 1000)
   for i in 0..page_count { journal.create(u32(first_block + i)) }
   journal.commit()
   journal
@@ -20,33 +21,93 @@ fn Journal.stamp(edit self, block: u32, at: Int, byte: u8) {
   @commit()
 }
 
-test "a mount replays nothing, and a read replays one chain" with Device = SimulatedDisk.new(1000) {
+test "a mount replays nothing, and a read replays one chain" with Device = SimulatedDisk.new(2000) {
   var journal = formatted(2)
   for round in 0..17 { journal.stamp(u32(first_block + round % 2), round, 1) }
   Device.cut_power(0)
 
   journal = mount(1000)
   expect Device.counts.blocks_read == header_count + window_blocks
-  expect journal.read(101)[..4] == [0, 1, 0, 1]
+  expect journal.read(801)[..4] == [0, 1, 0, 1]
   expect Device.counts.blocks_read == header_count + window_blocks + 1 + index.max_chain
-  expect Device.counts.blocks_written == 0 and Device.block(101)[1] == 0
+  expect Device.counts.blocks_written == 0 and Device.block(801)[1] == 0
 }
 
-test "a damaged page is reported, and the others still read" with Device = SimulatedDisk.new(1000) {
+test "a damaged page is reported, and the others still read" with Device = SimulatedDisk.new(2000) {
   var journal = formatted(2)
-  journal.stamp(100, 0, 1)
-  Device.flip_bit(100, 5000)
+  journal.stamp(800, 0, 1)
+  Device.flip_bit(800, 5000)
   journal = mount(1000)
-  expect journal.read(100) fails Problem.damaged(100)
-  expect journal.read(101)[0] == 0
+  expect journal.read(800) fails Problem.damaged(800)
+  expect journal.read(801)[0] == 0
 }
 
-test "formatting again leaves nothing of the old journal" with Device = SimulatedDisk.new(1000) {
+test "formatting again leaves nothing of the old journal" with Device = SimulatedDisk.new(2000) {
   var journal = formatted(1)
-  journal.stamp(100, 0, 1)
+  journal.stamp(800, 0, 1)
   _ = formatted(1)
   journal = mount(1000)
-  expect journal.read(100)[0] == 0
+  expect journal.read(800)[0] == 0
+}
+
+// Returns the journal as it's mounted after a crash, with one change outstanding for each page.
+fn crashed(page_count: Int) -> Journal {
+  var journal = formatted(page_count, roomy)
+  for i in 0..page_count { journal.change(u32(first_block + i))[0] = 1 }
+  journal.commit()
+  mount(1000)
+}
+
+test "recovery skips a freed page, and then releases the journal"
+    with Device = SimulatedDisk.new(2000) {
+  var journal = crashed(3)
+  journal.free(801)
+  journal.commit()
+  journal.recover(1)
+  expect journal.progress() == Progress { waiting: 1, replayed: 1, skipped: 1 }
+  expect journal.saved.tail == 0
+
+  journal.recover(5)
+  expect [800, 801, 802].map(block => Device.block(block)[0]) == [1, 0, 1]
+  expect journal.saved.tail == journal.head and mount(1000).progress().waiting == 0
+}
+
+test "a second crash doesn't send recovery back to its start"
+    with Device = SimulatedDisk.new(2000) {
+  var journal = crashed(600)
+  for _ in 0..30 { journal.recover(10) }
+  Device.cut_power(0)
+  expect mount(1000).progress().waiting == 340
+}
+
+test "a chain that only the saved index has isn't replayed onto contents"
+    with Device = SimulatedDisk.new(2000) {
+  // The larger count is too many frees to list in the journal.
+  count = each(1, ring.frees_per_block + 1)
+  var journal = crashed(count + 2)
+  journal.release()
+  journal.recover(count)
+  done =
+    List.filled_by(count + 2, i => u32(first_block + i)).filter(b => not journal.backlog.has(b))
+  for block in done { journal.free(block) }
+  journal.commit()
+  contents = List.filled(block_size, u8(7))
+  for block in done { journal.write_contents(block, contents) }
+  journal.commit()
+  Device.cut_power(0)
+
+  journal = mount(1000)
+  journal.recover(1000)
+  expect done.size == count and done.all(block => Device.block(block) == contents)
+}
+
+test "a write to a full journal replays only its oldest chains"
+    with Device = SimulatedDisk.new(2000) {
+  var journal = formatted(25)
+  for i in 0..small.journal_blocks { journal.stamp(u32(first_block + i), 0, 1) }
+  journal = mount(1000)
+  journal.stamp(824, 0, 1)
+  expect journal.progress() == Progress { waiting: 20, replayed: 4, skipped: 0 }
 }
 
 // What each block in use should hold.
@@ -84,7 +145,7 @@ fn change_some(edit journal: Journal, edit model: Model, edit rng: random.Rng) {
   }
 
   // Like a file system's own records, this page says which batch is the latest.
-  edit counter = journal.change(99)
+  edit counter = journal.change(799)
   counter.store_le32(0, counter.load_le32(0) + 1)
 }
 
@@ -102,9 +163,9 @@ fn expect_holds(edit journal: Journal, model: Model) {
 }
 
 test "each batch is all there or all gone, through crash after crash" (seed: u32)
-    with Device = SimulatedDisk.new(1000) {
+    with Device = SimulatedDisk.new(2000) {
   var rng = random.new(seed), journal = formatted(0), model = Model(), count = u32(0)
-  journal.create(99)
+  journal.create(799)
   journal.commit()
   for _ in 0..12 {
     var next = copy model
@@ -112,6 +173,7 @@ test "each batch is all there or all gone, through crash after crash" (seed: u32
     while not Device.has_stopped {
       {
         change_some(edit journal, edit next, edit rng)
+        journal.recover(rng.below(3))
         journal.commit()
         model = next
         count += 1
@@ -120,12 +182,12 @@ test "each batch is all there or all gone, through crash after crash" (seed: u32
 
     if rng.chance(0.8) { Device.cut_power(rng.below(1 << 30)) } else { Device.restart() }
     journal = mount([1, 1000][rng.below(2)])
-    if journal.read(99).load_le32(0) == count + 1 {
+    if journal.read(799).load_le32(0) == count + 1 {
       model = next
       count += 1
     }
 
-    expect journal.read(99).load_le32(0) == count
+    expect journal.read(799).load_le32(0) == count
     expect_holds(edit journal, model)
   }
 }
