@@ -1,0 +1,157 @@
+// Hands out the blocks that follow the journal, and takes them back. They start with fixed pages:
+//
+//   | the summary | the tree's root | a bitmap of the pool | the pool |
+
+import ../journal/journal { CachePages, Journal }
+import ../journal/layout { Layout }
+import ../journal/page
+import ../problem { Problem }
+
+const bits_per_page = 8 * page.body_size
+
+// These are offsets in the summary.
+const free_count_at = 0
+const cursor_at = 4  // The bit where the next search starts.
+const last_id_at = 8
+
+pub data Run { first: u32, count: u32 }
+
+pub type Space {
+  pub log: Journal,
+
+  // Blocks that were given up since the last commit. They stay marked as used until the next, so
+  // that nothing overwrites what a crash would bring back.
+  released: List<Run> = [],
+  released_count: Size = 0,
+}
+
+pub fn bitmap_pages(block_count: u32) -> Size { Int(block_count).ceil_div(bits_per_page) }
+
+pub fn pool_start(shape: Layout) -> Size {
+  shape.data_start() + 2 + bitmap_pages(shape.block_count)
+}
+
+pub fn format(shape: Layout, cache_pages: CachePages) -> Space {
+  require pool_start(shape) < shape.block_count
+
+  var space = Space { log: journal.format(shape, cache_pages) }
+  for block in shape.data_start()..pool_start(shape) { space.log.create(u32(block)) }
+  space.set_free_count(space.pool_size())
+  space.commit()
+  space
+}
+
+pub fn mount(cache_pages: CachePages) -> Space { Space { log: journal.mount(cache_pages) } }
+
+fn Space.summary(self) -> u32 { u32(@log.layout().data_start()) }
+pub fn Space.root(self) -> u32 { @summary() + 1 }
+fn Space.bitmap_for(self, bit: Size) -> u32 { u32(@summary() + 2 + bit / bits_per_page) }
+fn Space.pool_size(self) -> Int { @log.layout().block_count - pool_start(@log.layout()) }
+
+// Returns how many blocks can be allocated before the next commit.
+pub fn Space.free_now(edit self) -> Size {
+  @log.view(@summary(), bytes => bytes.load_le32(free_count_at))
+}
+
+pub fn Space.free_after_commit(edit self) -> Size { @free_now() + @released_count }
+
+fn Space.set_free_count(edit self, count: Size) {
+  @log.change(@summary()).store_le32(free_count_at, u32(count))
+}
+
+// Returns a number above 0 that no file or folder has had.
+pub fn Space.new_id(edit self) -> u64 {
+  edit summary = @log.change(@summary())
+  id = summary.load_le64(last_id_at) + 1
+  summary.store_le64(last_id_at, id)
+  id
+}
+
+// Returns the next free blocks in a row, and at least one. Callers check first that there's room.
+pub fn Space.allocate(edit self, max_count: Size) -> Run {
+  require max_count > 0
+
+  free = @free_now()
+  if free == 0 { panic("each call sets aside the most that it could need") }
+  size = @pool_size()
+  var bit = Int(@log.view(@summary(), bytes => bytes.load_le32(cursor_at)))
+
+  // The first page is looked at twice, since the search starts partway through it.
+  for _ in 0..=size.ceil_div(bits_per_page) {
+    if bit >= size { bit = 0 }
+    base = bit - bit % bits_per_page
+    limit = min(bits_per_page, size - base)
+    (start, end) = @log.view(@bitmap_for(base), bits => {
+      first = find_bit(bits, false, bit - base, limit)
+      (first, find_bit(bits, true, first, min(limit, first + max_count)))
+    })
+
+    bit = base + end
+    if start < end {
+      flip_bits(edit @log.change(@bitmap_for(base)), start, end)
+      @set_free_count(free - (end - start))
+      @log.change(@summary()).store_le32(cursor_at, u32(bit))
+      return Run { first: u32(pool_start(@log.layout()) + base + start), count: u32(end - start) }
+    }
+  }
+
+  fail Problem.damaged(@summary())
+}
+
+pub fn Space.release(edit self, run: Run) {
+  @released.push(run)
+  @released_count += run.count
+}
+
+pub fn Space.new_page(edit self) -> u32 {
+  block = @allocate(1).first
+  @log.create(block)
+  block
+}
+
+pub fn Space.release_page(edit self, block: u32) {
+  @log.free(block)
+  @release(Run { first: block, count: 1 })
+}
+
+pub fn Space.commit(edit self) {
+  if @released_count > 0 { @set_free_count(@free_after_commit()) }
+  @released_count = 0
+  for run in @released.take() {
+    var bit = run.first - pool_start(@log.layout())
+    end = bit + run.count
+    while bit < end {
+      base = bit - bit % bits_per_page
+      flip_bits(edit @log.change(@bitmap_for(base)), bit - base, min(end - base, bits_per_page))
+      bit = base + bits_per_page
+    }
+  }
+
+  @log.commit()
+}
+
+// Returns the first bit from `start` that has this value, or else `limit`.
+fn find_bit(bits: [u8], value: Bool, start: Size, limit: Size) -> Size {
+  require start <= limit <= bits_per_page, bits.size >= page.body_size
+  claim start <= result <= limit
+
+  var at = start
+  while at < limit {
+    word = bits.load_le64(at / 64 * 8)
+    matches = (if value { word } else { ~word }) >> (at % 64)
+    if matches != 0 { return min(at + matches.trailing_zeros(), limit) }
+    at += 64 - at % 64
+  }
+
+  limit
+}
+
+fn flip_bits(edit bits: [u8], start: Size, end: Size) {
+  var at = start
+  while at < end {
+    count = min(end - at, 64 - at % 64)
+    mask = (~u64(0) >> (64 - count)) << (at % 64)
+    bits.store_le64(at / 64 * 8, bits.load_le64(at / 64 * 8) ^ mask)
+    at += count
+  }
+}
