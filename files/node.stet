@@ -1,0 +1,121 @@
+// One page of the tree. It has a header, the offsets of its cells in the order of their keys, free
+// space, and then the cells, which grow down from the end. A change moves only offsets, so its
+// patch is small. A page of zeros is an empty leaf.
+
+import ../journal/page { body_size }
+
+const level_at = 0  // This is 0 in a leaf.
+const count_at = 2
+const heap_size_at = 4  // Includes the cells that have been removed.
+const slots_at = 6
+const slot_size = 2
+
+// These are offsets in a cell, which starts with its key's owner.
+const offset_at = 8
+const number_at = 16
+const tag_at = 24
+const name_size_at = 28
+const name_at = 29
+
+pub const max_name_size = 255
+
+// Keys are ordered by these fields, in turn.
+pub data Key { owner: u64, offset: u64, name: [u8] }
+
+// Above the leaves, `tag` is the block of the child that has the keys from this one to the next.
+pub data Value { number: u64, tag: u32 }
+
+pub data Cell { key: Key, value: Value }
+
+pub fn level(node: [u8]) -> u8 { node[level_at] }
+pub fn count(node: [u8]) -> Size { node.load_le16(count_at) }
+
+fn cell_start(node: [u8], i: Int) -> Size { node.load_le16(slots_at + i * slot_size) }
+fn space_for(key: Key) -> Size { slot_size + name_at + key.name.size }
+
+pub fn cell(node: [u8], i: Int) -> Cell {
+  bytes = node[cell_start(node, i)..]
+  name = bytes[name_at..name_at + Int(bytes[name_size_at])]
+  Cell {
+    key: Key { owner: bytes.load_le64(0), offset: bytes.load_le64(offset_at), name },
+    value: Value { number: bytes.load_le64(number_at), tag: bytes.load_le32(tag_at) },
+  }
+}
+
+pub fn cells(node: [u8]) -> List<Cell> { List.filled_by(count(node), i => cell(node, i)) }
+
+// Returns where the cells after `key` start. Above the leaves, the first cell stands for every key
+// before the second, whatever its own key is.
+pub fn end_of(node: [u8], key: Key) -> Size {
+  var low = Int(level(node) > 0), high = count(node)
+  while low < high {
+    middle = (low + high) / 2
+    if is_before(key, cell(node, middle).key) { high = middle } else { low = middle + 1 }
+  }
+
+  low
+}
+
+fn is_before(a: Key, b: Key) -> Bool {
+  if a.owner != b.owner { return a.owner < b.owner }
+  if a.offset != b.offset { return a.offset < b.offset }
+  a.name.less(b.name)
+}
+
+pub fn set_value(edit node: [u8], i: Int, value: Value) {
+  start = cell_start(node, i)
+  node.store_le64(start + number_at, value.number)
+  node.store_le32(start + tag_at, value.tag)
+}
+
+// Returns false if the cell doesn't fit in the free space, though it might once the node is
+// rebuilt.
+pub fn insert(edit node: [u8], i: Int, new: Cell) -> Bool {
+  require 0 <= i <= count(node), new.key.name.size <= max_name_size
+
+  slots_end = slots_at + count(node) * slot_size
+  heap_start = body_size - Int(node.load_le16(heap_size_at))
+  if slots_end + space_for(new.key) > heap_start { return false }
+
+  start = heap_start - name_at - new.key.name.size
+  slot = slots_at + i * slot_size
+  node.copy_items(slot, slot + slot_size, slots_end - slot)
+  node.store_le16(slot, u16(start))
+  node.store_le16(count_at, u16(count(node) + 1))
+  node.store_le16(heap_size_at, u16(body_size - start))
+  node.store_le64(start, new.key.owner)
+  node.store_le64(start + offset_at, new.key.offset)
+  node[start + name_size_at] = u8(new.key.name.size)
+  node[start + name_at..heap_start].copy_from(new.key.name)
+  set_value(edit node, i, new.value)
+  true
+}
+
+pub fn remove(edit node: [u8], i: Int) {
+  require 0 <= i < count(node)
+
+  slot = slots_at + i * slot_size
+  node.copy_items(slot + slot_size, slot, (count(node) - 1 - i) * slot_size)
+  node.store_le16(count_at, u16(count(node) - 1))
+}
+
+pub fn fits(all: [Cell]) -> Bool { slots_at + all.sum(each => space_for(each.key)) <= body_size }
+
+// Returns how many of the cells make up half of their bytes.
+pub fn half_of(all: [Cell]) -> Size {
+  var left = all.sum(each => space_for(each.key)) / 2
+  for i, each in all {
+    left -= space_for(each.key)
+    if left < 0 { return i }
+  }
+
+  all.size
+}
+
+pub fn rebuild(edit node: [u8], new_level: u8, all: [Cell]) {
+  node[..body_size].fill(0)
+  node[level_at] = new_level
+  for i, each in all {
+    if not insert(edit node, i, each) { panic("a node is only built from cells that fit") }
+  }
+}
