@@ -9,6 +9,15 @@ import ../problem { Problem }
 
 const bits_per_page = 8 * page.body_size
 
+// One call can change all of the bitmap, and up to this many other pages that were already there:
+// the summary, and a few at each level of the tree. New and freed pages take no room in the
+// journal, apart from one block that's also counted here.
+const pages_per_call = 124
+
+// These bound a batch's memory, and how long its commit takes.
+const max_drafts = 1024
+const max_released_runs = 65_536
+
 // These are offsets in the summary.
 const free_count_at = 0
 const cursor_at = 4  // The bit where the next search starts.
@@ -30,6 +39,9 @@ pub fn bitmap_pages(block_count: u32) -> Size { Int(block_count).ceil_div(bits_p
 pub fn pool_start(shape: Layout) -> Size {
   shape.data_start() + 2 + bitmap_pages(shape.block_count)
 }
+
+fn largest_call(block_count: u32) -> Size { pages_per_call + bitmap_pages(block_count) }
+pub fn min_journal_blocks(block_count: u32) -> Size { largest_call(block_count) + 3 }
 
 pub fn format(shape: Layout, cache_pages: CachePages) -> Space {
   require pool_start(shape) < shape.block_count
@@ -112,6 +124,13 @@ pub fn Space.new_page(edit self) -> u32 {
 pub fn Space.release_page(edit self, block: u32) {
   @log.free(block)
   @release(Run { first: block, count: 1 })
+}
+
+// Returns whether to commit before the next call. If not, any call still fits in the journal.
+pub fn Space.is_batch_full(self) -> Bool {
+  shape = @log.layout()
+  room = shape.journal_blocks - largest_call(shape.block_count)
+  @log.draft_count() > min(room / 2, max_drafts) or @released.size > max_released_runs
 }
 
 pub fn Space.commit(edit self) {
