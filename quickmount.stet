@@ -5,7 +5,8 @@
 
 pub module
 
-import ./device { Device }
+import ./device { Device, block_size }
+import ./files/contents
 import ./files/names { Item, Slot }
 import ./files/space { Space }
 import ./files/tree
@@ -21,6 +22,10 @@ pub type CachePages = journal.CachePages
 
 // A page is 4 KiB.
 const default_cache_pages = 16_384
+
+// An open file. It needs no closing, and follows its file through a rename. Once the file is
+// removed, calls fail with `missing`. Use it only with the mount that it came from.
+pub type File { id: u64 }
 
 // Dropping a volume is like a crash, so call `sync` first.
 pub unique type Volume {
@@ -89,7 +94,79 @@ pub fn Volume.remove(edit self, path: Str) fails Problem uses Device {
   slot = @find_slot(path)
   item = slot.item else fail Problem.missing
   @check_removable(item)
-  @change(0, (edit pool) => names.unlink(edit pool, slot))
+  @change(0, (edit pool) => {
+    names.unlink(edit pool, slot)
+    if item.kind == :file { contents.delete(edit pool, item.id) }
+  })
+}
+
+// Makes an empty file, under a name that isn't taken.
+pub fn Volume.create(edit self, path: Str) -> File fails Problem uses Device {
+  slot = @vacant_slot(path)
+  @change(@tree_blocks(2), (edit pool) => {
+    id = pool.new_id()
+    names.link(edit pool, slot, Item { id, kind: :file })
+    contents.set_size(edit pool, id, 0)
+    File { id }
+  })
+}
+
+pub fn Volume.open(edit self, path: Str) -> File fails Problem uses Device {
+  item = @find(path)
+  if item.kind != :file { fail Problem.not_a_file }
+  File { id: item.id }
+}
+
+pub fn Volume.size(edit self, file: File) -> Size fails Problem uses Device {
+  @check_usable()
+  contents.size(edit @pool, file.id) else fail Problem.missing
+}
+
+// Fills `into` with the bytes from `at`, and returns how many there were before the file's end.
+pub fn Volume.read(edit self, file: File, at: Size, edit into: [u8]) -> Size fails Problem
+    uses Device {
+  count = min(into.size, max(@size(file) - at, 0))
+  if count > 0 { contents.read(edit @pool, file.id, at, edit into[..count]) }
+  count
+}
+
+// Returns a whole file. If someone else could have made it larger than memory, check `size` first.
+pub fn Volume.read_all(edit self, file: File) -> List<u8> fails Problem uses Device {
+  var bytes = List.filled(@size(file), u8(0))
+  contents.read(edit @pool, file.id, 0, edit bytes)
+  bytes
+}
+
+// Writes all of the bytes or none, and grows the file if need be. A gap reads as zeros, and takes
+// no space. The old bytes are kept until the write is committed, so even overwriting needs free
+// space.
+pub fn Volume.write(edit self, file: File, at: Size, bytes: [u8]) fails Problem uses Device {
+  size = @size(file)
+  if bytes.is_empty() { return }
+  end = Size.of(at + bytes.size) else fail Problem.too_large
+  blocks = end.ceil_div(block_size) - at / block_size
+
+  // At worst each block is an extent. Those are added in order, so it takes over 60 to split a
+  // node. Only the two ends of the write and of its whole blocks can add keys out of order.
+  @change(blocks + blocks / 32 + @tree_blocks(6), (edit pool) => {
+    contents.write(edit pool, file.id, at, bytes)
+    if end > size { contents.set_size(edit pool, file.id, end) }
+  })
+}
+
+// Cuts a file short, or pads it with zeros. This works even on a full disk.
+pub fn Volume.resize(edit self, file: File, new_size: Size) fails Problem uses Device {
+  size = @size(file)
+  @change(0, (edit pool) => {
+    if new_size < size { contents.cut_off(edit pool, file.id, new_size) }
+    contents.set_size(edit pool, file.id, new_size)
+  })
+}
+
+// Returns how many bytes are free. A call needs a little to spare, and a write about 3% more.
+pub fn Volume.free_bytes(edit self) -> Size fails Problem uses Device {
+  @check_usable()
+  @pool.free_after_commit() * block_size
 }
 
 fn Volume.check_usable(self) {

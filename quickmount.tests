@@ -66,3 +66,85 @@ test "sizes that can't work are refused" {
   expect format(128) succeeds
   with Device = SimulatedDisk.new(each(0, 130, 1 << 32)) { expect format() fails :bad_size }
 }
+
+test "a file is written, read and resized" {
+  var volume = fresh(), part = [u8(9); 4]
+  file = volume.create("notes")
+  volume.write(file, 0, "hello world")
+  volume.write(file, 6, "there")
+  expect volume.read_all(volume.open("notes")) == "hello there".bytes
+  expect volume.read(file, 9, edit part) == 2 and part == ['r', 'e', 9, 9]
+  expect volume.read(file, 99, edit part) == 0
+
+  // What was cut off doesn't come back.
+  volume.resize(file, 2)
+  volume.resize(file, 4)
+  volume.write(file, 5, "!")
+  expect volume.read_all(file) == ['h', 'e', 0, 0, 0, '!']
+}
+
+test "files and folders aren't mistaken for each other" {
+  var volume = fresh()
+  _ = volume.create("file")
+  expect volume.create("file") fails :exists
+  expect volume.create("file/inside") fails :not_a_folder
+  expect volume.list("file") fails :not_a_folder
+  expect volume.open("") fails :not_a_file
+}
+
+test "a removed file's handle doesn't reach the file that takes its name" {
+  var volume = fresh()
+  removed = volume.create("a")
+  volume.remove("a")
+  _ = volume.create("a")
+  expect volume.write(removed, 0, "x") fails :missing
+}
+
+test "a file can be as long as a size can be, and its gap takes no space" {
+  var volume = fresh(), last = [u8(9); 3]
+  file = volume.create("sparse")
+  free = volume.free_bytes()
+  volume.write(file, (1 << 56) - 1, "z")
+  expect volume.read(file, (1 << 56) - 2, edit last) == 2 and last == [0, 'z', 9]
+  expect volume.write(file, 1 << 56, "z") fails :too_large
+  expect volume.free_bytes() == free - block_size
+  volume.remove("sparse")
+  expect volume.free_bytes() == free
+}
+
+// Writes a block at a time until the disk is full, to each file in turn.
+fn Volume.fill_with(edit self, files: [File]) {
+  block = List.filled(block_size, u8(1))
+  loop {
+    for file in files {
+      @write(file, @size(file), block) catch :no_space { return }
+    }
+  }
+}
+
+test "a full disk refuses a write whole, and space comes back without a sync" {
+  var volume = fresh()
+  free = volume.free_bytes()
+  (odd, even) = (volume.create("odd"), volume.create("even"))
+  volume.fill_with([odd, even])
+  before = volume.read_all(even)
+  expect volume.write(even, 0, List.filled(9000, u8(2))) fails :no_space
+  expect volume.read_all(even) == before
+
+  // The largest write that's accepted has to fit, though no two free blocks are side by side.
+  volume.remove("odd")
+  bytes = List.filled_by(volume.free_bytes(), i => u8(i % 251))
+  var size = bytes.size
+  while size > 0 {
+    volume.write(even, 100, bytes[..size]) catch :no_space {
+      size -= block_size
+      continue
+    }
+
+    break
+  }
+
+  expect size > bytes.size * 9 / 10 and volume.read_all(even)[100..100 + size] == bytes[..size]
+  volume.remove("even")
+  expect volume.free_bytes() == free
+}
