@@ -7,6 +7,7 @@ pub type Problem =
   | not_a_file
   | not_empty
   | bad_path
+  | into_itself
   | no_space
   | too_large
   | bad_size
@@ -24,6 +25,7 @@ Problem is Shown {
       :not_a_file => "that's a folder, and not a file"
       :not_empty => "the folder isn't empty"
       :bad_path => "a name can't be \".\", \"..\" or over 255 bytes, and the root can't be changed"
+      :into_itself => "a folder can't be moved into itself"
       :no_space => "the volume is full"
       :too_large => "a file can't be longer than 2^56 bytes"
       :bad_size => "the device or the journal is too small or too large"

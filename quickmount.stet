@@ -100,6 +100,28 @@ pub fn Volume.remove(edit self, path: Str) fails Problem uses Device {
   })
 }
 
+// Moves a file or a folder. A file replaces any file at `new_path`, and a folder an empty folder.
+pub fn Volume.rename(edit self, path: Str, new_path: Str) fails Problem uses Device {
+  source = @find_slot(path)
+  item = source.item else fail Problem.missing
+  target = @find_slot(new_path)
+  if target.item == item { return }
+  if names.split(new_path).starts_with(names.split(path)) { fail Problem.into_itself }
+  if target.item is some(replaced) {
+    if replaced.kind == :file and item.kind == :folder { fail Problem.not_a_folder }
+    if replaced.kind == :folder and item.kind == :file { fail Problem.not_a_file }
+    @check_removable(replaced)
+  }
+
+  @change(if target.item is none { @tree_blocks(1) } else { 0 }, (edit pool) => {
+    names.link(edit pool, target, item)
+    names.unlink(edit pool, source)
+    if target.item is some(replaced) and replaced.kind == :file {
+      contents.delete(edit pool, replaced.id)
+    }
+  })
+}
+
 // Makes an empty file, under a name that isn't taken.
 pub fn Volume.create(edit self, path: Str) -> File fails Problem uses Device {
   slot = @vacant_slot(path)

@@ -148,3 +148,29 @@ test "a full disk refuses a write whole, and space comes back without a sync" {
   volume.remove("even")
   expect volume.free_bytes() == free
 }
+
+test "a rename replaces a file, and a handle follows it" {
+  var volume = fresh()
+  volume.make_folder("in")
+  (draft, replaced) = (volume.create("draft"), volume.create("in/final"))
+  volume.write(replaced, 0, "old")
+  free = volume.free_bytes()
+  volume.rename("draft", "in/final")
+  volume.rename("in", "out")
+  volume.rename("out", "/out/")
+  volume.write(draft, 0, "new")
+  expect volume.names_in("") == ["out"] and volume.free_bytes() == free
+  expect volume.read_all(volume.open("out/final")) == "new".bytes
+  expect volume.size(replaced) fails :missing
+}
+
+test "a rename that would lose something is refused" {
+  var volume = fresh()
+  for path in ["a", "a/b", "c"] { volume.make_folder(path) }
+  _ = volume.create("file")
+  expect volume.rename("a", "a/b/a") fails :into_itself
+  expect volume.rename("c", "a") fails :not_empty
+  expect volume.rename("c", "file") fails :not_a_folder
+  expect volume.rename("file", "c") fails :not_a_file
+  expect volume.rename("a", "ab") succeeds
+}
