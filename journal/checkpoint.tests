@@ -51,3 +51,26 @@ test "damage to one header loses nothing, and other damage is reported" {
   drive.flip_bit(1 - header, 200)
   expect loaded(edit drive) fails Problem.damaged(0)
 }
+
+test "the only current header isn't the first to be overwritten" {
+  var drive = SimulatedDisk.new(small.block_count)
+  var checkpoint = Checkpoint.new(small), entries = Index.new()
+  with Device = edit drive { checkpoint.save(edit entries, 0) }
+
+  // Each checkpoint stops before its second copy, and the last one's first copy is torn.
+  last_head = each(2, 3)
+  var headers = List<List<u8>>()
+  for head in 1..=last_head {
+    headers = [0, 1].map(slot => copy drive.block(slot))
+    (checkpoint, entries) = loaded(edit drive)
+    drive.stop_after(3)
+    with Device = edit drive {
+      expect checkpoint.save(edit entries, head) fails :device_failed
+    }
+
+    drive.restart()
+  }
+
+  drive.flip_bit(if drive.block(0) == headers[0] { 1 } else { 0 }, 200)
+  expect loaded(edit drive).0.head == last_head - 1
+}

@@ -50,6 +50,18 @@ test "formatting again leaves nothing of the old journal" with Device = Simulate
   expect journal.read(800)[0] == 0
 }
 
+test "what a mount has shown survives a power cut" with Device = SimulatedDisk.new(2000) {
+  var journal = formatted(1)
+  Device.stop_after(1)
+  expect journal.stamp(800, 0, 1) fails :device_failed
+  Device.restart()
+  for seed in [each(0..12), 0] {
+    journal = mount(1000)
+    expect journal.read(800)[0] == 1
+    Device.cut_power(seed)
+  }
+}
+
 // Returns the journal as it's mounted after a crash, with one change outstanding for each page.
 fn crashed(page_count: Int) -> Journal {
   var journal = formatted(page_count, roomy)
