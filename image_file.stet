@@ -1,0 +1,53 @@
+// A device that's an ordinary file.
+
+pub module
+
+import io
+import ./device { Device, block_size }
+
+// Only one program may use an image at a time. If a flush ever fails, the operating system may go
+// on showing writes that it will never save, so restart the machine before you mount it again.
+pub type ImageFile {
+  file: io.File,
+  size: Size,
+
+  // Says why the last call that failed did so.
+  pub readonly last_error: io.Error? = none,
+}
+
+// Uses the whole blocks of a file that's open for writing.
+pub fn ImageFile.new(take file: io.File) -> ImageFile fails io.Error uses files.read {
+  size = file.size() / block_size
+  ImageFile { file, size }
+}
+
+pub ImageFile is Device {
+  fn block_count(self) -> Size { @size }
+
+  fn read(edit self, first: Size, edit into: [u8]) -> Device.read uses files.read {
+    count = @file.read_at(first * block_size, edit into) catch error {
+      @last_error = error
+      return :failed
+    }
+
+    if count == into.size { :done } else { :failed }
+  }
+
+  fn write(edit self, first: Size, bytes: [u8]) -> Device.write uses files {
+    @file.write_at(first * block_size, bytes) catch error {
+      @last_error = error
+      return :failed
+    }
+
+    :done
+  }
+
+  fn flush(edit self) -> Device.flush uses files {
+    @file.sync() catch error {
+      @last_error = error
+      return :failed
+    }
+
+    :done
+  }
+}

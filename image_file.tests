@@ -1,0 +1,28 @@
+import system { FakeDisk }
+import ./quickmount
+
+with Fs, Disk, FileInfo, FileControl = FakeDisk.new()
+
+test "a volume in a file is there when the file is opened again" {
+  file = io.open_to_write("volume.img")
+  file.resize(200 * block_size + 5)
+  with Device = ImageFile.new(take file) {
+    quickmount.format()
+    var volume = quickmount.mount()
+    volume.write(volume.create("a"), 0, "kept")
+    volume.sync()
+  }
+
+  Disk.restart(each(0..3))
+  with Device = ImageFile.new(io.open_to_write("volume.img")) {
+    var volume = quickmount.mount()
+    expect volume.read_all(volume.open("a")) == "kept".bytes
+  }
+}
+
+test "a file that can't be written is reported" {
+  io.save("volume.img", List.filled(200 * block_size, u8(0)))
+  var image = ImageFile.new(io.open("volume.img"))
+  with Device = edit image { expect quickmount.format() fails :device_failed }
+  expect image.last_error?.reason == :denied
+}
