@@ -100,6 +100,8 @@ fn replace_blocks(edit pool: Space, file: u64, at: Size, bytes: [u8]) {
   while done < bytes.size {
     run = pool.allocate((bytes.size - done) / block_size)
     count = Int(run.count) * block_size
+
+    // allow(slow-guard): a lookup costs little beside writing a block, and protects the pages.
     pool.log.write_contents(run.first, bytes[done..done + count])
     var extent = Extent { start: at + done, end: at + done + count, first: run.first }
 

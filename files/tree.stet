@@ -63,6 +63,7 @@ fn walk(edit pool: Space, block: u32, key: Key, way: Direction, visit: fn(Cell) 
   }
 
   while 0 <= i < place.count {
+    // allow(may-not-terminate): each call is a level lower in the tree.
     if not walk(edit pool, child(edit pool, block, i), key, way, visit) { return false }
     i += step
   }
@@ -86,6 +87,7 @@ fn Sibling.cell(self) -> Cell {
 fn put_under(edit pool: Space, block: u32, cell: Cell) -> Sibling? {
   place = locate(edit pool, block, cell.key)
   if place.level > 0 {
+    // allow(may-not-terminate): each call is a level lower in the tree.
     sibling = try put_under(edit pool, place.child(), cell)
     return insert(edit pool, block, place, sibling.cell())
   }
@@ -145,6 +147,8 @@ fn remove_under(edit pool: Space, block: u32, key: Key) -> Bool {
   place = locate(edit pool, block, key)
   if place.level > 0 {
     below = place.child()
+
+    // allow(may-not-terminate): each call is a level lower in the tree.
     if not remove_under(edit pool, below, key) { return false }
     pool.release_page(below)
   } else if not place.is_exact {
