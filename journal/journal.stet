@@ -129,6 +129,7 @@ pub fn Journal.free(edit self, block: u32) {
 
 // Writes a file's contents straight to unused blocks. They're durable by the next commit.
 pub fn Journal.write_contents(edit self, first: u32, bytes: [u8]) {
+  require bytes.size % block_size == 0
   require every i in 0..bytes.size / block_size { @is_unused(u32(first + i)) }
 
   @has_direct_writes = true
