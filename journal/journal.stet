@@ -5,7 +5,7 @@
 // and after one, so a mount has nothing to replay.
 
 import lru { Lru }
-import ../device { block_size }
+import ../device { Device, block_size }
 import ../problem { Problem }
 import ./checkpoint { Checkpoint }
 import ./disk
@@ -74,7 +74,7 @@ pub fn format(shape: Layout, cache_pages: CachePages) -> Journal {
 
 // Reads the saved index, and adds the few batches that came after it.
 pub fn mount(cache_pages: CachePages) -> Journal {
-  claim disk.write never called
+  claim Device.write never called
 
   // A program that was killed may have left writes that a power cut could still take back.
   disk.flush()

@@ -1,5 +1,4 @@
 import random
-import ../device { Device }
 import ../simulated { SimulatedDisk }
 
 const small = Layout { block_count: 2000, journal_blocks: 24 }
