@@ -12,3 +12,15 @@
 4. Journal space is released only when nothing depends on it.
 5. Mounting reads little more than the index, and my first file opens after a few more reads.
 6. I can write while recovery is going on, without waiting for it to finish.
+
+## Other rules
+- Paths start at the root, and extra slashes are ignored. A name has up to 255 bytes, is compared byte by byte, and can't be `.` or `..`. There are no links, owners or times.
+- `create` fails if the name is taken. `rename` replaces a file with a file, or an empty folder with a folder. `remove` refuses a folder that isn't empty.
+- A file's handle follows it through a rename, and fails with `missing` once it's removed. It's only for the mount that gave it.
+- A file has up to 2^56 bytes. A gap reads as zeros and takes no space.
+- A device has fewer than 2^32 blocks of 4 KiB. Its journal has from 128 blocks, plus one for each 125 MiB of the device, to 2^21. The index's areas take 1/64 of the device.
+- A call is refused with `no_space`, and changes nothing, unless the most that it could need is free. That's a few dozen blocks at most, plus 103% of a write's size, even when it overwrites. `remove` and `resize` work on a full disk.
+- Changes may be committed before `sync`, as they are by a step of `recover` that has work to do. There's no unmount, and dropping a volume is like a crash.
+- If a change stops partway, because the device fails, its task is canceled or a page is damaged, every later call fails with `needs_mount`. A read that fails does no lasting harm.
+- A damaged page, index or journal block fails with `damaged`, and there's no repair. If a page that's waiting to be replayed is damaged, recovery can't finish, and writes stop once they need its journal space.
+- Damage to one of the two headers is survived. Damage to the journal's very last batch looks like a crash during its write, so that batch is dropped.
