@@ -1,0 +1,60 @@
+// A volume that the package's first version wrote has to open, and to go on working.
+
+import leb128
+import random
+import ../device { Device }
+import ../quickmount
+import ../simulated { SimulatedDisk }
+import ./model { Model }
+
+// This disk of 260 blocks lost power with 13 journal blocks after its last checkpoint. It's stored
+// as runs of equal bytes, each a count and a byte.
+const runs = embed "version1.runs"
+
+fn old_disk() -> SimulatedDisk {
+  var bytes = List<u8>(), at = 0, disk = SimulatedDisk.new(260)
+  while leb128.read(runs, edit at) is some(count) {
+    bytes.grow_by(Int(count), runs[at])
+    at += 1
+  }
+
+  with Device = edit disk {
+    expect Device.write(0, bytes) is :done and Device.flush() is :done
+  }
+
+  disk
+}
+
+fn old_contents() -> Model {
+  var state = Model()
+  for team in 0..2 { state["/team{team}"] = Frozen.of(:folder) }
+  for file in 0..48 {
+    if file % 3 == 0 { continue }
+    gap = List.filled(file * 100, u8(0))
+    bytes = if file % 4 == 0 { concat([gap, "file {file}"]) } else { List<u8>() }
+    state["/team{file % 2}/{file}{"x".repeat(200)}"] = Frozen.of(:file(bytes))
+  }
+
+  state["/log"] = Frozen.of(:file(copy "one".bytes))
+  state
+}
+
+test "an old volume opens, and takes new changes on top of its old chains" (seed: u32)
+    with Device = old_disk() {
+  var rng = random.new(seed), volume = quickmount.mount(), state = old_contents()
+  expect volume.progress().waiting > 3 and model.dump(edit volume) == state
+
+  model.compare(edit volume, edit state, :write("/log", 3, copy " two".bytes))
+  for _ in 0..3 {
+    for _ in 0..rng.below(30) {
+      model.compare(edit volume, edit state, model.some_call(edit rng, state, false))
+      volume.sync()
+    }
+
+    volume.sync()
+    Device.cut_power(rng.below(100))
+    volume = quickmount.mount()
+    expect model.dump(edit volume) == state
+    volume.recover(2)
+  }
+}
