@@ -7,18 +7,29 @@ import ./device { Device, block_size }
 
 const sector_size = 512
 
-type Block = Frozen<List<u8>>
+// Blocks are looked up in groups, so that the map is small enough to stay in the processor's cache.
+const group_size = 256
+
+const zeros: [u8; block_size] = [0; block_size]
+
+// A flush keeps up to this many of the buffers that it frees.
+const max_spares = 64
+
+type Block = Frozen<[u8; block_size]>
+
+// What a block held before a write. Here and in a group, none stands for zeros.
+data Version { block: Int, bytes: Block? }
 
 pub data Counts { blocks_read: Int = 0, blocks_written: Int = 0, flushes: Int = 0 }
 
 // A block takes no memory until it's written, and a copy of a disk shares its blocks.
 pub type SimulatedDisk {
   size: Size,
-  zeros: Block,
-  blocks: Map<Int, Block> = Map(),
+  groups: Map<Int, List<Block?>> = Map(),
 
-  // What each block has held since the last flush, apart from what it holds now.
-  earlier: Map<Int, List<Block>> = Map(),
+  // What each write since the last flush replaced, oldest first.
+  earlier: List<Version> = [],
+  spares: List<Block> = [],
   steps_left: Size? = none,
   pub readonly has_stopped: Bool = false,
 
@@ -26,9 +37,7 @@ pub type SimulatedDisk {
   pub readonly counts: Counts = Counts {},
 }
 
-pub fn SimulatedDisk.new(block_count: Size) -> SimulatedDisk {
-  SimulatedDisk { size: block_count, zeros: Frozen.of(List.filled(block_size, u8(0))) }
-}
+pub fn SimulatedDisk.new(block_count: Size) -> SimulatedDisk { SimulatedDisk { size: block_count } }
 
 // Lets this many more writes and flushes through, and then fails every call until a restart.
 pub fn SimulatedDisk.stop_after(edit self, steps: Size) { @steps_left = steps }
@@ -44,9 +53,9 @@ pub fn SimulatedDisk.restart(edit self) {
 pub fn SimulatedDisk.cut_power(edit self, seed: Int) {
   var rng = random.new(seed)
   harm = [0.0, 0.1, 0.5, 1.0][rng.below(4)]
-  for block, versions in replace(edit @earlier, Map()) {
+  for block, versions in @earlier.take().group_by(version => version.block) {
     if not rng.chance(harm) { continue }
-    var bytes = copy versions[rng.below(versions.size)][..]
+    var bytes = copy bytes_of(versions[rng.below(versions.size)].bytes)
     if rng.chance(0.5) {
       for at in 0..block_size by sector_size {
         if rng.chance(0.5) {
@@ -55,7 +64,7 @@ pub fn SimulatedDisk.cut_power(edit self, seed: Int) {
       }
     }
 
-    @blocks[block] = Frozen.of(bytes)
+    _ = @replace_block(block, bytes)
   }
 
   @restart()
@@ -63,7 +72,25 @@ pub fn SimulatedDisk.cut_power(edit self, seed: Int) {
 
 // Returns what a block holds, without counting a read.
 pub fn SimulatedDisk.block(self, block: Int) -> [u8] {
-  if @blocks.get(block) is some(bytes) { bytes[..] } else { @zeros[..] }
+  group = @groups.get(block.floor_div(group_size)) else return zeros[..]
+  bytes_of(group[block.floor_mod(group_size)])
+}
+
+fn bytes_of(block: Block?) -> [u8] {
+  if block is some(bytes) { bytes.value[..] } else { zeros[..] }
+}
+
+// Returns what the block held.
+fn SimulatedDisk.replace_block(edit self, block: Int, bytes: [u8]) -> Block? {
+  var buffer: Block? = none
+  if bytes != zeros[..] {
+    var spare = @spares.pop() else Frozen.of(zeros)
+    spare.edit_value(each => each.copy_from(bytes))
+    buffer = spare
+  }
+
+  edit group = @groups.get_or_insert_by(block / group_size, () => List.filled(group_size, none))
+  replace(edit group[block % group_size], buffer)
 }
 
 // Changes one bit, as a failing disk might.
@@ -72,7 +99,7 @@ pub fn SimulatedDisk.flip_bit(edit self, block: Int, bit: Int) {
 
   var bytes = copy @block(block)
   bytes[bit / 8] ^= u8(1 << (bit % 8))
-  @blocks[block] = Frozen.of(bytes)
+  _ = @replace_block(block, bytes)
 }
 
 fn SimulatedDisk.take_step(edit self) -> Bool {
@@ -105,8 +132,8 @@ pub SimulatedDisk is Device {
   fn write(edit self, first: Size, bytes: [u8]) -> Device.write {
     if not @take_step() { return :failed }
     for i in 0..@blocks_in(first, bytes.size) {
-      before = @blocks.put(first + i, Frozen.of(copy bytes.chunk(i, block_size))) else @zeros
-      @earlier.get_or_insert(first + i, []).push(before)
+      before = @replace_block(first + i, bytes.chunk(i, block_size))
+      @earlier.push(Version { block: first + i, bytes: before })
       @counts.blocks_written += 1
     }
 
@@ -115,7 +142,10 @@ pub SimulatedDisk is Device {
 
   fn flush(edit self) -> Device.flush {
     if not @take_step() { return :failed }
-    @earlier = Map()
+    while @earlier.pop() is some(version) {
+      if take version.bytes is some(buffer) and @spares.size < max_spares { @spares.push(buffer) }
+    }
+
     @counts.flushes += 1
     :done
   }
