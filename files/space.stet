@@ -18,6 +18,8 @@ const pages_per_call = 124
 const max_drafts = 1024
 const max_released_runs = 65_536
 
+const max_holes = 64
+
 // These are offsets in the summary.
 const free_count_at = 0
 const cursor_at = 4  // The bit where the next search starts.
@@ -32,6 +34,10 @@ pub type Space {
   // that nothing overwrites what a crash would bring back.
   released: List<Run> = [],
   released_count: Size = 0,
+
+  // Some runs that were freed lately, and are reused first to keep the blocks in use few and warm.
+  // They only say where to look, since the bitmap decides what's free.
+  holes: List<Run> = [],
 }
 
 pub fn bitmap_pages(block_count: u32) -> Size { Int(block_count).ceil_div(bits_per_page) }
@@ -79,35 +85,56 @@ pub fn Space.new_id(edit self) -> u64 {
   id
 }
 
-// Returns the next free blocks in a row, and at least one. Callers check first that there's room.
+// Returns some free blocks in a row, and at least one. Callers check first that there's room.
 pub fn Space.allocate(edit self, max_count: Size) -> Run {
   require max_count > 0
 
-  free = @free_now()
-  if free == 0 { panic("each call sets aside the most that it could need") }
+  if @free_now() == 0 { panic("each call sets aside the most that it could need") }
+  start = pool_start(@log.layout())
+  if @take_hole(max_count) is some(first) and @take_run(first - start, max_count) is some(run) {
+    return run
+  }
+
   size = @pool_size()
   var bit = Int(@log.view(@summary(), bytes => bytes.load_le32(cursor_at)))
 
   // The first page is looked at twice, since the search starts partway through it.
   for _ in 0..=size.ceil_div(bits_per_page) {
     if bit >= size { bit = 0 }
-    base = bit - bit % bits_per_page
-    limit = min(bits_per_page, size - base)
-    (start, end) = @log.view(@bitmap_for(base), bits => {
-      first = find_bit(bits, false, bit - base, limit)
-      (first, find_bit(bits, true, first, min(limit, first + max_count)))
-    })
-
-    bit = base + end
-    if start < end {
-      flip_bits(edit @log.change(@bitmap_for(base)), start, end)
-      @set_free_count(free - (end - start))
-      @log.change(@summary()).store_le32(cursor_at, u32(bit))
-      return Run { first: u32(pool_start(@log.layout()) + base + start), count: u32(end - start) }
+    if @take_run(bit, max_count) is some(run) {
+      @log.change(@summary()).store_le32(cursor_at, u32(run.first + run.count - start))
+      return run
     }
+
+    bit += bits_per_page - bit % bits_per_page
   }
 
   fail Problem.damaged(@summary())
+}
+
+// Takes `count` blocks off the smallest hole that has them, and returns the first.
+fn Space.take_hole(edit self, count: Size) -> u32? {
+  best = try @holes.find_min_by(hole => (hole.count < count, hole.count))
+  Run { first, count: available } = @holes[best]
+  if available < count { return none }
+  @holes[best] = Run { first: u32(first + count), count: u32(available - count) }
+  if available == count { @holes.remove(best) }
+  first
+}
+
+// Allocates the first free run from `bit` on, if its page of the bitmap has one.
+fn Space.take_run(edit self, bit: Size, max_count: Size) -> Run? {
+  base = bit - bit % bits_per_page
+  limit = min(bits_per_page, @pool_size() - base)
+  (start, end) = @log.view(@bitmap_for(base), bits => {
+    first = find_bit(bits, false, bit - base, limit)
+    (first, find_bit(bits, true, first, min(limit, first + max_count)))
+  })
+
+  if start == end { return none }
+  flip_bits(edit @log.change(@bitmap_for(base)), start, end)
+  @set_free_count(@free_now() - (end - start))
+  Run { first: u32(pool_start(@log.layout()) + base + start), count: u32(end - start) }
 }
 
 pub fn Space.release(edit self, run: Run) {
@@ -136,6 +163,8 @@ pub fn Space.is_batch_full(self) -> Bool {
 pub fn Space.commit(edit self) {
   if @released_count > 0 { @set_free_count(@free_after_commit()) }
   @released_count = 0
+  @holes.extend(@released.last_items(max_holes))
+  @holes.remove_range(0, max(@holes.size - max_holes, 0))
   for run in @released.take() {
     var bit = run.first - pool_start(@log.layout())
     end = bit + run.count

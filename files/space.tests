@@ -4,7 +4,7 @@ import ../simulated { SimulatedDisk }
 // This takes three bitmap pages.
 const shape = Layout { block_count: 70_000, journal_blocks: 32 }
 
-type Step = allocate(u16) | release(u8) | commit
+type Step = allocate(u16) | release(u8) | commit | remount
 
 fn overlap(a: Run, b: Run) -> Bool { a.first < b.first + b.count and b.first < a.first + a.count }
 
@@ -25,10 +25,10 @@ test "no block is handed out twice, or before its release is committed" (steps: 
         space.release(run)
         released.push(run)
       }
-      :commit => {
+      :commit | :remount => {
         space.commit()
         released.clear()
-        space = mount(8)
+        if step == :remount { space = mount(8) }
       }
     }
 
@@ -56,4 +56,25 @@ test "a search wraps around to just before where it began" with Device = Simulat
     space.commit()
     expect space.allocate(5) == Run { first: block, count: 1 }
   }
+}
+
+test "a freed run is reused by what fits in it" with Device = SimulatedDisk.new(70_000) {
+  var space = format(shape, 8)
+  (large, small, last) = (space.allocate(9), space.allocate(2), space.allocate(1))
+  space.release(large)
+  space.release(small)
+  space.commit()
+  expect space.allocate(10).first == last.first + 1
+  expect space.allocate(2) == small and space.allocate(4).first == large.first
+  expect space.allocate(5).first == large.first + 4
+}
+
+test "a hole that the search has since filled isn't handed out again"
+    with Device = SimulatedDisk.new(70_000) {
+  var space = format(shape, 8)
+  while space.free_now() > 0 { _ = space.allocate(70_000) }
+  for first in [u32(5000), 6000] { space.release(Run { first, count: 2 }) }
+  space.commit()
+  expect space.allocate(3) == Run { first: 5000, count: 2 }
+  expect space.allocate(2) == Run { first: 6000, count: 2 }
 }
