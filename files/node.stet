@@ -2,7 +2,7 @@
 // space, and then the cells, which grow down from the end. A change moves only offsets, so its
 // patch is small. A page of zeros is an empty leaf.
 
-import ../journal/page { body_size }
+import ../journal/page { Page, body_size }
 
 const level_at = 0  // This is 0 in a leaf.
 const count_at = 2
@@ -62,41 +62,48 @@ fn is_before(a: Key, b: Key) -> Bool {
   a.name.less(b.name)
 }
 
-pub fn set_value(edit node: [u8], i: Int, value: Value) {
-  start = cell_start(node, i)
-  node.store_le64(start + number_at, value.number)
-  node.store_le32(start + tag_at, value.tag)
+pub fn set_value(edit node: Page, i: Int, value: Value) {
+  start = cell_start(node.bytes, i)
+  put_value(edit node.span(start + number_at, start + name_size_at), value)
+}
+
+fn put_value(edit bytes: [u8], value: Value) {
+  bytes.store_le64(0, value.number)
+  bytes.store_le32(tag_at - number_at, value.tag)
 }
 
 // Returns false if the cell doesn't fit in the free space, though it might once the node is
 // rebuilt.
-pub fn insert(edit node: [u8], i: Int, new: Cell) -> Bool {
-  require 0 <= i <= count(node), new.key.name.size <= max_name_size
+pub fn insert(edit node: Page, i: Int, new: Cell) -> Bool {
+  require 0 <= i <= count(node.bytes), new.key.name.size <= max_name_size
 
-  slots_end = slots_at + count(node) * slot_size
-  heap_start = body_size - Int(node.load_le16(heap_size_at))
+  slots_end = slots_at + count(node.bytes) * slot_size
+  heap_start = body_size - Int(node.bytes.load_le16(heap_size_at))
   if slots_end + space_for(new.key) > heap_start { return false }
 
   start = heap_start - name_at - new.key.name.size
-  slot = slots_at + i * slot_size
-  node.copy_items(slot, slot + slot_size, slots_end - slot)
-  node.store_le16(slot, u16(start))
-  node.store_le16(count_at, u16(count(node) + 1))
+  edit slots = node.span(slots_at + i * slot_size, slots_end + slot_size)
+  slots.copy_items(0, slot_size, slots.size - slot_size)
+  slots.store_le16(0, u16(start))
+  node.store_le16(count_at, u16(count(node.bytes) + 1))
   node.store_le16(heap_size_at, u16(body_size - start))
-  node.store_le64(start, new.key.owner)
-  node.store_le64(start + offset_at, new.key.offset)
-  node[start + name_size_at] = u8(new.key.name.size)
-  node[start + name_at..heap_start].copy_from(new.key.name)
-  set_value(edit node, i, new.value)
+
+  edit bytes = node.span(start, heap_start)
+  bytes.store_le64(0, new.key.owner)
+  bytes.store_le64(offset_at, new.key.offset)
+  put_value(edit bytes[number_at..], new.value)
+  bytes[name_size_at] = u8(new.key.name.size)
+  bytes[name_at..].copy_from(new.key.name)
   true
 }
 
-pub fn remove(edit node: [u8], i: Int) {
-  require 0 <= i < count(node)
+pub fn remove(edit node: Page, i: Int) {
+  require 0 <= i < count(node.bytes)
 
-  slot = slots_at + i * slot_size
-  node.copy_items(slot + slot_size, slot, (count(node) - 1 - i) * slot_size)
-  node.store_le16(count_at, u16(count(node) - 1))
+  left = count(node.bytes) - 1
+  edit slots = node.span(slots_at + i * slot_size, slots_at + (left + 1) * slot_size)
+  slots.copy_items(slot_size, 0, slots.size - slot_size)
+  node.store_le16(count_at, u16(left))
 }
 
 pub fn fits(all: [Cell]) -> Bool { slots_at + all.sum(each => space_for(each.key)) <= body_size }
@@ -112,9 +119,10 @@ pub fn half_of(all: [Cell]) -> Size {
   all.size
 }
 
-pub fn rebuild(edit node: [u8], new_level: u8, all: [Cell]) {
-  node[..body_size].fill(0)
-  node[level_at] = new_level
+pub fn rebuild(edit node: Page, new_level: u8, all: [Cell]) {
+  edit bytes = node.span(0, body_size)
+  bytes.fill(0)
+  bytes[level_at] = new_level
   for i, each in all {
     if not insert(edit node, i, each) { panic("a node is only built from cells that fit") }
   }

@@ -4,7 +4,7 @@
 
 import ../journal/journal { CachePages, Journal }
 import ../journal/layout { Layout }
-import ../journal/page
+import ../journal/page { Page }
 import ../problem { Problem }
 
 const bits_per_page = 8 * page.body_size
@@ -80,7 +80,7 @@ fn Space.set_free_count(edit self, count: Size) {
 // Returns a number above 0 that no file or folder has had.
 pub fn Space.new_id(edit self) -> u64 {
   edit summary = @log.change(@summary())
-  id = summary.load_le64(last_id_at) + 1
+  id = summary.bytes.load_le64(last_id_at) + 1
   summary.store_le64(last_id_at, id)
   id
 }
@@ -194,12 +194,12 @@ fn find_bit(bits: [u8], value: Bool, start: Size, limit: Size) -> Size {
   limit
 }
 
-fn flip_bits(edit bits: [u8], start: Size, end: Size) {
+fn flip_bits(edit bits: Page, start: Size, end: Size) {
   var at = start
   while at < end {
     count = min(end - at, 64 - at % 64)
     mask = (~u64(0) >> (64 - count)) << (at % 64)
-    bits.store_le64(at / 64 * 8, bits.load_le64(at / 64 * 8) ^ mask)
+    bits.store_le64(at / 64 * 8, bits.bytes.load_le64(at / 64 * 8) ^ mask)
     at += count
   }
 }

@@ -3,6 +3,7 @@
 // Its root never moves. A node is freed when it's empty, and isn't merged before that, so removing
 // a key or changing its value never needs a free block.
 
+import ../journal/page { body_size }
 import ./node { Cell, Key, Value }
 import ./space { Space }
 
@@ -137,7 +138,7 @@ pub fn remove(edit pool: Space, key: Key) {
   while pool.log.view(root, bytes => node.level(bytes) > 0 and node.count(bytes) == 1) {
     only = child(edit pool, root, 0)
     bytes = pool.log.view(only, each => copy each)
-    pool.log.change(root).copy_from(bytes)
+    pool.log.change(root).span(0, body_size).copy_from(bytes[..body_size])
     pool.release_page(only)
   }
 }

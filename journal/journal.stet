@@ -4,14 +4,14 @@
 // the page is rebuilt from its chain whenever it isn't in the cache. That's the same before a crash
 // and after one, so a mount has nothing to replay.
 
-import lru { Lru }
 import ../device { Device, block_size }
 import ../problem { Problem }
+import ./cache { Cache }
 import ./checkpoint { Checkpoint }
 import ./disk
-import ./index { Index, Position }
+import ./index { Index, Kind, Position }
 import ./layout { Layout, header_count, window_blocks }
-import ./page
+import ./page { Page }
 import ./ring { Batch, Reader, Record }
 
 // A full journal is given up to this many blocks more than it needs, to save on checkpoints.
@@ -20,10 +20,10 @@ const spare_blocks = 64
 // Recovery saves its progress each time that it has replayed this many pages.
 const pages_per_checkpoint = 256
 
-pub type CachePages = Int where 1 <= it <= 1 << 30
+pub type CachePages = cache.Capacity
 
 // A page that has changed since the last commit.
-type Draft { bytes: List<u8>, is_new: Bool }
+data Draft { block: u32, frame: u32, is_new: Bool }
 
 // What has become of the pages that had changes outstanding at the mount.
 pub data Progress {
@@ -38,10 +38,11 @@ pub type Journal {
   head: Position,
   reader: Reader,
 
-  // The cache has only what's committed.
-  cache: Lru<u32, List<u8>>,
-  drafts: Map<u32, Draft> = Map(),
+  // Pages are changed where they are, so a draft is pinned in the cache until it's committed.
+  pages: Cache,
+  drafts: List<Draft> = [],
   freed: Set<u32> = Set(),
+  patch: List<u8> = [],  // Scratch space.
 
   // Whether there are writes outside the journal that have to be flushed before the next batch.
   has_direct_writes: Bool = false,
@@ -68,7 +69,7 @@ pub fn format(shape: Layout, cache_pages: CachePages) -> Journal {
     entries: Index.new(),
     head: 0,
     reader: Reader.new(shape),
-    cache: Lru.new(cache_pages, 0),
+    pages: Cache.new(cache_pages),
   }
 }
 
@@ -89,7 +90,7 @@ pub fn mount(cache_pages: CachePages) -> Journal {
   var starts = entries.chains.map((block, chain) => (block, chain.positions[0]))
   starts.sort_by_int(((_, start)) => -start)
   backlog = Set.of(starts.map(((block, _)) => block))
-  Journal { saved, entries, head, reader, cache: Lru.new(cache_pages, 0), backlog }
+  Journal { saved, entries, head, reader, pages: Cache.new(cache_pages), backlog }
 }
 
 pub fn Journal.layout(self) -> Layout { @saved.layout }
@@ -98,33 +99,33 @@ pub fn Journal.layout(self) -> Layout { @saved.layout }
 pub fn Journal.draft_count(self) -> Size { @drafts.size }
 
 // Shows `look` a page with every change so far, after replaying its chain if need be.
-pub fn Journal.view<R: Owned>(edit self, block: u32, look: fn([u8]) -> R) -> R {
-  if @drafts.get(block) is some(draft) { return look(draft.bytes) }
-  slot = @fetch(block)
-  look(@cache.value(slot))
+pub inline fn Journal.view<R: Owned>(edit self, block: u32, look: fn([u8]) -> R) -> R {
+  frame = @fetch(block)
+  look(@pages.page(frame).bytes)
 }
 
 // Returns a page to change. Only its first `page.body_size` bytes may be used.
-pub fn Journal.change(edit self, block: u32) -> edit [u8] fails Problem {
-  if not @drafts.has(block) {
-    slot = @fetch(block)
-    @drafts[block] = Draft { bytes: @cache.value(slot), is_new: false }
-  }
-
-  @drafts[block].bytes[..]
+pub fn Journal.change(edit self, block: u32) -> edit Page fails Problem {
+  frame = @fetch(block)
+  if @pages.pin(block) { @drafts.push(Draft { block, frame, is_new: false }) }
+  @pages.page(frame)
 }
 
 // Makes an unused block a page of zeros.
 pub fn Journal.create(edit self, block: u32) {
   require @is_unused(block)
 
-  @drafts[block] = Draft { bytes: copy page.zeros[..], is_new: true }
+  frame = @pages.admit(block)
+  @pages.page(frame).reset().fill(0)
+  @pages.pin(block)
+  @drafts.push(Draft { block, frame, is_new: true })
 }
 
 // Gives up a page. Its block can't be reused until the next commit, as a crash could bring it back.
 pub fn Journal.free(edit self, block: u32) {
-  is_new = @drafts.swap_remove(block)?.is_new else false
-  if not is_new { @freed.add(block) }
+  @pages.remove(block)
+  draft = @drafts.find_last_where(each => each.block == block).map(i => @drafts.swap_remove(i))
+  if not (draft?.is_new else false) { @freed.add(block) }
 }
 
 // Writes a file's contents straight to unused blocks. They're durable by the next commit.
@@ -138,27 +139,24 @@ pub fn Journal.write_contents(edit self, first: u32, bytes: [u8]) {
 
 fn Journal.is_unused(self, block: u32) -> Bool {
   @layout().is_data(block)
-    and not (@entries.chains.has(block) or @drafts.has(block) or @freed.has(block))
+    and not (@entries.chains.has(block) or @pages.peek(block) is not none or @freed.has(block))
 }
 
 // Makes every change so far durable. After a failure, the journal has to be mounted again.
 pub fn Journal.commit(edit self) {
   // No record takes more than a block, and the frees take one between them.
-  @make_room(@drafts.count((_, draft) => not draft.is_new) + Int(not @freed.is_empty()))
+  @make_room(@drafts.count(draft => not draft.is_new) + Int(not @freed.is_empty()))
 
   var batch = Batch.new()
-  for (block, draft) in take replace(edit @drafts, Map()).into_list() {
-    @commit_page(block, draft, edit batch)
-  }
+  for i in 0..@drafts.size { @commit_page(@drafts[i], edit batch) }
+  @drafts.clear()
 
   // Every free is recorded, even if its page has no chain here. The saved index may still have
   // one, which would be replayed onto whatever the block is used for next.
   are_frees_listed = @freed.size <= ring.frees_per_block
   for block in replace(edit @freed, Set()) {
-    record = Record { block, kind: :freed, patch: [] }
-    if are_frees_listed { batch.add(record) }
-    @note(record, @head)
-    @cache.remove(block)
+    if are_frees_listed { batch.add(Record { block, kind: :freed, patch: [] }) }
+    @note(block, :freed, @head)
     if @backlog.swap_remove(block) { @skipped += 1 }
   }
 
@@ -176,30 +174,30 @@ pub fn Journal.commit(edit self) {
   if not is_findable { @saved.save(edit @entries, @head) }
 }
 
-fn Journal.commit_page(edit self, block: u32, take draft: Draft, edit batch: Batch) {
-  var bytes = take draft.bytes
-  page.seal(edit bytes, block)
-  if draft.is_new {
+fn Journal.commit_page(edit self, draft: Draft, edit batch: Batch) {
+  Draft { block, frame, is_new } = draft
+  @pages.unpin(block)
+  edit changed = @pages.page(frame)
+  changed.seal(block)
+  if is_new {
     // Nothing on the disk refers to it yet, so it needs no record.
-    disk.write(block, bytes)
+    disk.write(block, changed.bytes)
+    changed.forget_changes()
     @has_direct_writes = true
-  } else {
-    kind = @entries.next_kind(block)
-    slot = @fetch(block)
-    before = @cache.value(slot)
-    if bytes == before { return }
-    var patch = List<u8>()
-    page.put_patch(edit patch, if kind == :image { page.zeros[..] } else { before[..] }, bytes)
-    record = Record { block, kind, patch }
-    batch.add(record)
-    @note(record, @head + batch.block_count() - 1)
+    return
   }
 
-  _ = @cache.put(block, bytes, 0)
+  kind = @entries.next_kind(block)
+  if kind == :image { changed.mark_image() }
+  @patch.clear()
+  changed.put_patch(edit @patch)
+  changed.forget_changes()
+  batch.add(Record { block, kind, patch: @patch })
+  @note(block, kind, @head + batch.block_count() - 1)
 }
 
-fn Journal.note(edit self, record: Record, position: Position) {
-  if not @entries.add(record.block, record.kind, position) { panic("the index chose this kind") }
+fn Journal.note(edit self, block: u32, kind: Kind, position: Position) {
+  if not @entries.add(block, kind, position) { panic("the index chose this kind") }
 }
 
 pub fn Journal.progress(self) -> Progress {
@@ -232,11 +230,9 @@ fn Journal.write_home(edit self, take blocks: List<u32>) {
 
   blocks.sort()
   for block in blocks {
-    // This goes around the cache, so as not to push out the pages that are in use.
-    match @cache.peek_index(block) {
-      some(slot) => disk.write(block, @cache.value(slot))
-      none => disk.write(block, @replay(block))
-    }
+    // This isn't admitted to the cache, so as not to push out the pages that are in use.
+    frame = @pages.peek_unpinned(block) else @replay(block)
+    disk.write(block, @pages.page(frame).bytes)
   }
 
   disk.flush()
@@ -251,25 +247,26 @@ fn Journal.release(edit self) {
   @saved.save(edit @entries, @head)
 }
 
-// Returns where the committed page is in the cache.
-fn Journal.fetch(edit self, block: u32) -> Int {
-  if @cache.find_index(block) is some(slot) { return slot }
-  _ = @cache.put(block, @replay(block), 0)
-  @cache.peek_index(block) else panic("a cache has room for the page that was just put in it")
+// Returns the frame that has a page.
+inline fn Journal.fetch(edit self, block: u32) -> u32 {
+  if @pages.find(block) is some(frame) { return frame }
+  _ = @replay(block)
+  @pages.admit(block)
 }
 
-// Rebuilds a committed page from the disk.
-fn Journal.replay(edit self, block: u32) -> List<u8> {
+// Rebuilds a committed page from the disk, in the cache's spare frame, and returns that frame.
+fn Journal.replay(edit self, block: u32) -> u32 {
   if not @layout().is_data(block) { fail Problem.damaged(block) }
-  var bytes = copy page.zeros[..]
+  frame = @pages.spare_frame()
+  edit bytes = @pages.page(frame).reset()
   match @entries.chains.get(block) {
     none => disk.read(block, edit bytes)
     some(chain) => {
-      if not chain.from_zeros { disk.read(block, edit bytes) }
+      if chain.from_zeros { bytes.fill(0) } else { disk.read(block, edit bytes) }
       for position in chain.positions { @reader.replay(position, block, edit bytes) }
     }
   }
 
   if not page.is_sealed(bytes, block) { fail Problem.damaged(block) }
-  bytes
+  frame
 }

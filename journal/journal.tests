@@ -15,8 +15,7 @@ fn formatted(page_count: Int, shape: Layout = small) -> Journal {
 fn Journal.read(edit self, block: u32) -> List<u8> { @view(block, bytes => copy bytes) }
 
 fn Journal.stamp(edit self, block: u32, at: Int, byte: u8) {
-  edit bytes = @change(block)
-  bytes[at] = byte
+  @change(block).span(at, at + 1).fill(byte)
   @commit()
 }
 
@@ -64,7 +63,7 @@ test "what a mount has shown survives a power cut" with Device = SimulatedDisk.n
 // Returns the journal as it's mounted after a crash, with one change outstanding for each page.
 fn crashed(page_count: Int) -> Journal {
   var journal = formatted(page_count, roomy)
-  for i in 0..page_count { journal.change(u32(first_block + i))[0] = 1 }
+  for i in 0..page_count { journal.change(u32(first_block + i)).span(0, 1).fill(1) }
   journal.commit()
   mount(1000)
 }
@@ -150,14 +149,14 @@ fn change_some(edit journal: Journal, edit model: Model, edit rng: random.Rng) {
         var after = copy before
         after[start..end].fill(byte)
         model[block] = :page(after)
-        journal.change(block)[start..end].fill(byte)
+        journal.change(block).span(start, end).fill(byte)
       }
     }
   }
 
   // Like a file system's own records, this page says which batch is the latest.
   edit counter = journal.change(799)
-  counter.store_le32(0, counter.load_le32(0) + 1)
+  counter.store_le32(0, counter.bytes.load_le32(0) + 1)
 }
 
 fn expect_holds(edit journal: Journal, model: Model) {

@@ -18,11 +18,48 @@ pub const max_patch_size = used_size + run_header_size
 
 pub const zeros: [u8; block_size] = [0; block_size]
 
-// The block's number is part of the checksum, so that a page in the wrong place doesn't pass.
-pub fn seal(edit page: [u8], block: u32) {
-  require page.size == block_size
+// A mask has a bit for each word of a page.
+const mask_size = 8
 
-  page.store_le32(body_size, crc.crc32c(block, page[..body_size]))
+// An image leaves out each line of this many bytes that's all zeros.
+const line_size = 64
+
+// A page in memory. It notes which words are changed, so that a patch needs no comparing.
+pub type Page { pub readonly bytes: [u8; block_size], changed: [u64; mask_size] }
+  claim @changed[mask_size - 1] >> (used_size / word_size % 64) == 0  // None is past the checksum.
+
+pub fn Page.new() -> Page { Page { bytes: zeros, changed: [0; mask_size] } }
+
+// Returns some bytes to change.
+pub inline fn Page.span(edit self, start: Size, end: Size) -> edit [u8] {
+  require start <= end <= used_size
+
+  var word = start / word_size
+  last = end.ceil_div(word_size)
+  while word < last {
+    count = min(last - word, 64 - word % 64)
+    @changed[word / 64] |= (~u64(0) >> (64 - count)) << (word % 64)
+    word += count
+  }
+
+  @bytes[start..end]
+}
+
+pub inline fn Page.store_le16(edit self, at: Size, n: u16) { @span(at, at + 2).store_le16(0, n) }
+pub inline fn Page.store_le32(edit self, at: Size, n: u32) { @span(at, at + 4).store_le32(0, n) }
+pub inline fn Page.store_le64(edit self, at: Size, n: u64) { @span(at, at + 8).store_le64(0, n) }
+
+// Returns the whole block, to be filled with a page that has no changes yet.
+pub fn Page.reset(edit self) -> edit [u8] {
+  @forget_changes()
+  @bytes[..]
+}
+
+pub fn Page.forget_changes(edit self) { @changed = [0; mask_size] }
+
+// The block's number is part of the checksum, so that a page in the wrong place doesn't pass.
+pub fn Page.seal(edit self, block: u32) {
+  @store_le32(body_size, crc.crc32c(block, @bytes[..body_size]))
 }
 
 pub fn is_sealed(page: [u8], block: u32) -> Bool {
@@ -31,22 +68,36 @@ pub fn is_sealed(page: [u8], block: u32) -> Bool {
   page.load_le32(body_size) == crc.crc32c(block, page[..body_size])
 }
 
-// Appends the patch that turns `before` into `after`.
-pub fn put_patch(edit out: List<u8>, before: [u8], after: [u8]) {
-  require before.size == block_size, after.size == block_size
+// Makes the next patch one that turns a page of zeros into this one.
+pub fn Page.mark_image(edit self) {
+  @forget_changes()
+  for at in 0..used_size by line_size {
+    var bits = u64(0)
+    for word in 0..line_size / word_size { bits |= @bytes.load_le64(at + word * word_size) }
+    if bits != 0 { _ = @span(at, at + line_size) }
+  }
+}
+
+// Appends the patch that makes the page's changes.
+pub fn Page.put_patch(self, edit out: List<u8>) {
   tested claim out.size <= old out.size + max_patch_size
 
-  var at = 0
-  while at < used_size {
-    start = at
-    while at < used_size and before.load_le64(at) != after.load_le64(at) { at += word_size }
-    if at > start {
-      out.put_le16(u16(start))
-      out.put_le16(u16(at - start))
-      out.extend(after[start..at])
+  // Each run starts and ends at an edge, where a bit differs from the one before it.
+  var carry = u64(0), start: Int? = none
+  for i, bits in @changed {
+    var edges = bits ^ ((bits <<% 1) | carry)
+    carry = bits >> 63
+    while edges != 0 {
+      at = (64 * i + edges.trailing_zeros()) * word_size
+      edges &= edges - 1
+      if start.take() is some(first) {
+        out.put_le16(u16(first))
+        out.put_le16(u16(at - first))
+        out.extend(@bytes[first..at])
+      } else {
+        start = at
+      }
     }
-
-    at += word_size
   }
 }
 

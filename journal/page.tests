@@ -1,19 +1,19 @@
 data Stroke { at: u16, size: u8, byte: u8 }
 
-fn painted(page: [u8], strokes: [Stroke]) -> List<u8> {
-  var result = copy page
+fn painted(take page: Page, strokes: [Stroke]) -> Page {
+  page.forget_changes()
   for stroke in strokes {
     start = Int(stroke.at) % body_size
-    result[start..min(start + stroke.size, body_size)].fill(stroke.byte)
+    page.span(start, min(start + stroke.size, body_size)).fill(stroke.byte)
   }
 
-  seal(edit result, 7)
-  result
+  page.seal(7)
+  page
 }
 
-fn patch_between(before: [u8], after: [u8]) -> List<u8> {
+fn patch_of(page: Page) -> List<u8> {
   var patch = List<u8>()
-  put_patch(edit patch, before, after)
+  page.put_patch(edit patch)
   patch
 }
 
@@ -22,19 +22,26 @@ test "a patch gives the new page, from the old one or a torn mix of both" (
   second: List<Stroke>,
   tear: u16,
 ) {
-  before = painted(zeros, first)
+  before = painted(Page.new(), first)
   after = painted(before, second)
   cut = Int(tear) % (block_size + 1)
-  var page = after[..cut] + before[cut..]
-  expect apply_patch(edit page, patch_between(before, after))
-  expect page == after and is_sealed(page, 7) and not is_sealed(page, 8)
+  var page = after.bytes[..cut] + before.bytes[cut..]
+  expect apply_patch(edit page, patch_of(after))
+  expect page == after.bytes and is_sealed(page, 7) and not is_sealed(page, 8)
+}
+
+test "an image gives the whole page, from zeros" (strokes: List<Stroke>) {
+  var page = painted(painted(Page.new(), strokes), []), bytes = copy zeros[..]
+  page.mark_image()
+  expect apply_patch(edit bytes, patch_of(page)) and bytes == page.bytes
 }
 
 test "a patch is small for a small change, and has a limit for any change" {
-  before = painted(zeros, [])
-  expect patch_between(before, before).is_empty()
-  expect patch_between(before, painted(before, [Stroke { at: 9, size: 1, byte: 1 }])).size == 24
-  expect patch_between(zeros, List.filled(block_size, u8(1))).size == max_patch_size
+  var page = Page.new()
+  expect patch_of(page).is_empty()
+  expect patch_of(painted(page, [Stroke { at: 9, size: 1, byte: 1 }])).size == 24
+  page.span(0, used_size).fill(1)
+  expect patch_of(page).size == max_patch_size
 }
 
 test "a malformed patch is refused" {

@@ -15,8 +15,9 @@ fn checkpoint_at(head: Position) -> Checkpoint {
 fn batch_of(blocks: [u8]) -> Batch {
   var batch = Batch.new()
   for block in blocks {
-    var patch = List<u8>()
-    page.put_patch(edit patch, page.zeros, List.filled(block_size, block))
+    var patch = List<u8>(), filled = page.Page.new()
+    filled.span(0, page.body_size).fill(block)
+    filled.put_patch(edit patch)
     batch.add(Record { block, kind: :image, patch })
   }
 

@@ -1,0 +1,44 @@
+type Block = u32 where it < 8
+type Step = use(Block) | pin(Block) | unpin(Block) | remove(Block)
+
+fn Cache.use(edit self, block: u32) {
+  if @find(block) is none {
+    frame = @admit(block)
+    @page(frame).store_le32(0, block)
+  }
+}
+
+test "each page keeps its frame, and a pinned one stays" (steps: List<Step>) {
+  var cache = Cache.new(2), pinned = Set<u32>(), most_pinned = 0
+  for step in steps {
+    match step {
+      :use(block) => cache.use(block)
+      :pin(block) => {
+        cache.use(block)
+        cache.pin(block)
+        pinned.add(block)
+      }
+      :unpin(block) => if pinned.swap_remove(block) { cache.unpin(block) }
+      :remove(block) => {
+        cache.remove(block)
+        pinned.swap_remove(block)
+      }
+    }
+
+    most_pinned = max(most_pinned, pinned.size)
+    expect pinned.all(block => cache.peek(block) is not none)
+    expect cache.frame_count <= 2 + most_pinned
+    for block, slot in cache.slots { expect cache.page(slot.frame).bytes.load_le32(0) == block }
+  }
+}
+
+test "a page that's in steady use outlasts those that are used once" {
+  var cache = Cache.new(8), misses = 0
+  for block in 1..200 {
+    misses += Int(cache.peek(0) is none)
+    cache.use(0)
+    cache.use(u32(block))
+  }
+
+  expect misses <= 2
+}
