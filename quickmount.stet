@@ -171,8 +171,7 @@ pub fn Volume.write(edit self, file: File, at: Size, bytes: [u8]) fails Problem 
   // At worst each block is an extent. Those are added in order, so it takes over 60 to split a
   // node. Only the two ends of the write and of its whole blocks can add keys out of order.
   @change(blocks + blocks / 32 + @tree_blocks(6), (edit pool) => {
-    contents.write(edit pool, file.id, at, bytes)
-    if end > size { contents.set_size(edit pool, file.id, end) }
+    contents.write(edit pool, file.id, size, at, bytes)
   })
 }
 

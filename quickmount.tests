@@ -83,6 +83,37 @@ test "a file is written, read and resized" {
   expect volume.read_all(file) == ['h', 'e', 0, 0, 0, '!']
 }
 
+test "an append uses the rest of its block, and a crash before the sync leaves no trace of it" {
+  var volume = fresh()
+  log = volume.create("log")
+  volume.write(log, 0, "one")
+  volume.sync()
+  free = volume.pool.free_now()
+  volume.write(log, 3, " two")
+  expect volume.pool.free_now() == free and volume.read_all(log) == "one two".bytes
+  Device.cut_power(each(0..8))
+
+  volume = mount()
+  again = volume.open("log")
+  expect volume.read_all(again) == "one".bytes
+  volume.write(again, 3, "!")
+  volume.resize(again, 7)
+  expect volume.read_all(again) == ['o', 'n', 'e', '!', 0, 0, 0]
+}
+
+test "an append doesn't overwrite bytes that were cut off since the last sync" {
+  var volume = fresh()
+  log = volume.create("log")
+  volume.write(log, 0, "one two")
+  volume.sync()
+  volume.resize(log, 3)
+  volume.write(log, 3, " six")
+  Device.restart()
+
+  volume = mount()
+  expect volume.read_all(volume.open("log")) == "one two".bytes
+}
+
 test "files and folders aren't mistaken for each other" {
   var volume = fresh()
   _ = volume.create("file")

@@ -1,7 +1,8 @@
 // A file's size and contents. Its keys in the tree are its size, and then its extents in order.
 //
 // Contents aren't journaled. A write goes to unused blocks, and then replaces the extents that it
-// covers, so a crash leaves all of the old bytes or all of the new.
+// covers, so a crash leaves all of the old bytes or all of the new. An append may also use the rest
+// of its file's last block, since nothing reads those bytes until their extent has grown over them.
 
 import ../device { block_size }
 import ../journal/disk
@@ -23,6 +24,7 @@ pub fn set_size(edit pool: Space, file: u64, new_size: Size) {
 
 // Drops everything from `new_size` on. This needs no free block.
 pub fn cut_off(edit pool: Space, file: u64, new_size: Size) {
+  if new_size % block_size != 0 { pool.note_cut_block() }
   clear(edit pool, file, new_size, 1 << 56)
 }
 
@@ -72,47 +74,90 @@ fn read_bytes(disk_offset: Size, edit into: [u8]) {
   }
 }
 
-// Leaves the file's size to the caller.
-pub fn write(edit pool: Space, file: u64, start: Size, bytes: [u8]) {
+pub fn write(edit pool: Space, file: u64, old_size: Size, start: Size, bytes: [u8]) {
+  new_size = max(old_size, start + bytes.size)
+  skip = start % block_size
+  head = bytes.first_items(if skip == 0 { 0 } else { block_size - skip })
+  is_append = start == old_size and not head.is_empty()
+  if not head.is_empty() and not (is_append and append_in_place(edit pool, file, start, head)) {
+    write_blocks(edit pool, Change { file, old_size, new_size }, start, head)
+  }
+
+  if head.size < bytes.size {
+    write_blocks(
+      edit pool,
+      Change { file, old_size, new_size },
+      start + head.size,
+      bytes[head.size..],
+    )
+  }
+
+  if new_size > old_size { set_size(edit pool, file, new_size) }
+}
+
+// Adds bytes to the block in which an extent ends at `at`. Returns false if there's no such extent,
+// or if a crash could bring back a longer one.
+fn append_in_place(edit pool: Space, file: u64, at: Size, bytes: [u8]) -> Bool {
+  if pool.has_cut_block { return false }
+  [extent] = extents_back(edit pool, file, at - 1, at) else return false
+  if extent.end != at { return false }
+
+  last = u32(extent.first + (at - extent.start) / block_size)
+  var block = [u8(0); block_size]
+  disk.read(last, edit block)
+  block[at % block_size..][..bytes.size].copy_from(bytes)
+
+  // allow(slow-guard): a lookup costs little beside writing a block, and protects the pages.
+  pool.log.write_contents(last, block)
+  put_extent(edit pool, file, Extent { ..extent, end: at + bytes.size })
+  true
+}
+
+data Change { file: u64, old_size: Size, new_size: Size }
+
+// Writes to unused blocks. The bytes have to start at a block's start, or else fit in one block.
+fn write_blocks(edit pool: Space, change: Change, start: Size, bytes: [u8]) {
+  require start % block_size == 0 or start % block_size + bytes.size <= block_size
+
+  Change { file, old_size, new_size } = change
+  at = start - start % block_size
+  whole = bytes[..bytes.size - bytes.size % block_size]
+  part = bytes[whole.size..]
+  var last = [u8(0); block_size]
+  if not part.is_empty() and at + whole.size < old_size {
+    read(edit pool, file, at + whole.size, edit last)
+  }
+
+  last[start - at..][..part.size].copy_from(part)
+  total = bytes.size.round_up(block_size)
+  if at < old_size { clear(edit pool, file, at, at + total) }
+
   var done = 0
-  while done < bytes.size {
-    at = start + done
-    count = piece_size(at, bytes.size - done)
-    if count >= block_size {
-      replace_blocks(edit pool, file, at, bytes[done..done + count])
-    } else {
-      var block = [u8(0); block_size]
-      skip = at % block_size
-      read(edit pool, file, at - skip, edit block)
-      block[skip..skip + count].copy_from(bytes[done..done + count])
-      replace_blocks(edit pool, file, at - skip, block)
+  while done < total {
+    run = pool.allocate((total - done) / block_size)
+    end = done + Int(run.count) * block_size
+
+    // allow(slow-guard): a lookup costs little beside writing a block, and protects the pages.
+    if done < whole.size {
+      pool.log.write_contents(run.first, whole[done..min(end, whole.size)])
     }
 
-    done += count
+    // allow(slow-guard): the same.
+    if end > whole.size { pool.log.write_contents(run.first + run.count - 1, last) }
+    extent = Extent { start: at + done, end: min(at + end, new_size), first: run.first }
+    add_extent(edit pool, file, extent)
+    done = end
   }
 }
 
-fn replace_blocks(edit pool: Space, file: u64, at: Size, bytes: [u8]) {
-  require at % block_size == 0, bytes.size % block_size == 0
-
-  clear(edit pool, file, at, at + bytes.size)
-  var done = 0
-  while done < bytes.size {
-    run = pool.allocate((bytes.size - done) / block_size)
-    count = Int(run.count) * block_size
-
-    // allow(slow-guard): a lookup costs little beside writing a block, and protects the pages.
-    pool.log.write_contents(run.first, bytes[done..done + count])
-    var extent = Extent { start: at + done, end: at + done + count, first: run.first }
-
-    // If this carries on from the extent before it, in the file and on the disk, they become one.
-    if extents_back(edit pool, file, extent.start - 1, extent.start) is [previous]
-        and previous.end - previous.start == (Int(run.first) - previous.first) * block_size {
-      extent = Extent { ..previous, end: extent.end }
-    }
-
+// If an extent carries on from the one before it, in the file and on the disk, they become one.
+fn add_extent(edit pool: Space, file: u64, extent: Extent) {
+  if extent.start > 0
+      and extents_back(edit pool, file, extent.start - 1, extent.start) is [previous]
+      and previous.end - previous.start == (Int(extent.first) - previous.first) * block_size {
+    put_extent(edit pool, file, Extent { ..previous, end: extent.end })
+  } else {
     put_extent(edit pool, file, extent)
-    done += count
   }
 }
 

@@ -35,6 +35,10 @@ pub type Space {
   released: List<Run> = [],
   released_count: Size = 0,
 
+  // Whether a file has been cut short inside a block since the last commit. If so, the rest of
+  // that block may have bytes that a crash would bring back.
+  pub readonly has_cut_block: Bool = false,
+
   // Some runs that were freed lately, and are reused first to keep the blocks in use few and warm.
   // They only say where to look, since the bitmap decides what's free.
   holes: List<Run> = [],
@@ -142,6 +146,8 @@ pub fn Space.release(edit self, run: Run) {
   @released_count += run.count
 }
 
+pub fn Space.note_cut_block(edit self) { @has_cut_block = true }
+
 pub fn Space.new_page(edit self) -> u32 {
   block = @allocate(1).first
   @log.create(block)
@@ -176,6 +182,7 @@ pub fn Space.commit(edit self) {
   }
 
   @log.commit()
+  @has_cut_block = false
 }
 
 // Returns the first bit from `start` that has this value, or else `limit`.

@@ -128,7 +128,8 @@ pub fn Journal.free(edit self, block: u32) {
   if not (draft?.is_new else false) { @freed.add(block) }
 }
 
-// Writes a file's contents straight to unused blocks. They're durable by the next commit.
+// Writes a file's contents straight to blocks that aren't pages. They're durable by the next
+// commit.
 pub fn Journal.write_contents(edit self, first: u32, bytes: [u8]) {
   require bytes.size % block_size == 0
   require every i in 0..bytes.size / block_size { @is_unused(u32(first + i)) }

@@ -170,7 +170,7 @@ pub fn some_call(edit rng: Rng, model: Model, is_shrinking: Bool) -> Call {
   new = "{parent}/{rng.below(60)}{"x".repeat(if rng.chance(0.2) { 0 } else { 250 })}"
   known = if rng.chance(0.95) { rng.choice(paths) else new } else { new }
   if is_shrinking and rng.chance(0.7) { return :remove(known) }
-  match rng.below(14) {
+  match rng.below(17) {
     0 => :make_folder(new)
     1..=4 => :create(new)
     5 => :remove(known)
@@ -178,8 +178,13 @@ pub fn some_call(edit rng: Rng, model: Model, is_shrinking: Bool) -> Call {
     7..=10 => :write(known, some_size(edit rng), rng.bytes(251).repeat(100)[..some_size(edit rng)])
     11 => :resize(known, some_size(edit rng))
     12 => :read(known, some_size(edit rng), some_size(edit rng))
+    13..=15 => :write(known, size_of(model, known), rng.bytes([80, 5000][rng.below(2)]))
     else => :list(parent)
   }
+}
+
+fn size_of(model: Model, path: Str) -> Size {
+  if model.get(path) is some(:file(bytes)) { bytes.size } else { 0 }
 }
 
 // Most sizes are at or next to a block's edge.
