@@ -8,8 +8,8 @@ pub module
 import ./device { Device, block_size }
 import ./files/contents
 import ./files/names { Item, Slot }
-import ./files/space { Space }
-import ./files/tree
+import ./files/space
+import ./files/tree { Tree }
 import ./journal/journal
 import ./journal/layout { JournalBlocks, Layout }
 import ./problem
@@ -29,7 +29,7 @@ pub type File { id: u64 }
 
 // Dropping a volume is like a crash, so call `sync` first.
 pub unique type Volume {
-  pool: Space,
+  tree: Tree,
 
   // Stays true if a change stops partway, so that half of it is never seen or committed.
   is_changing: Bool = false,
@@ -48,7 +48,7 @@ pub fn format(journal_blocks: Int? = none) fails Problem uses Device {
 
 // Reads the index and 18 other blocks. It writes nothing, and leaves all of the replay for later.
 pub fn mount(cache_pages: CachePages = default_cache_pages) -> Volume fails Problem uses Device {
-  Volume { pool: space.mount(cache_pages) }
+  Volume { tree: Tree.new(space.mount(cache_pages)) }
 }
 
 // Does a step of the background work: brings up to `max_pages` blocks up to date on the disk. Call
@@ -57,28 +57,28 @@ pub fn Volume.recover(edit self, max_pages: Size = 32) -> ignorable Progress fai
     uses Device {
   @check_usable()
   if @progress().waiting > 0 {
-    @change(0, (edit pool) => {
+    @change(0, (edit tree) => {
       // A freed page can only be skipped once a crash can't bring it back.
-      pool.commit()
-      pool.log.recover(max_pages)
+      tree.pool.commit()
+      tree.pool.log.recover(max_pages)
     })
   }
 
   @progress()
 }
 
-pub fn Volume.progress(self) -> Progress { @pool.log.progress() }
+pub fn Volume.progress(self) -> Progress { @tree.pool.log.progress() }
 
 // Makes every change so far safe from a crash.
 pub fn Volume.sync(edit self) fails Problem uses Device {
   @check_usable()
-  @change(0, (edit pool) => pool.commit())
+  @change(0, (edit tree) => tree.pool.commit())
 }
 
 pub fn Volume.make_folder(edit self, path: Str) fails Problem uses Device {
   slot = @vacant_slot(path)
-  @change(@tree_blocks(1), (edit pool) => {
-    names.link(edit pool, slot, Item { id: pool.new_id(), kind: :folder })
+  @change(@tree_blocks(1), (edit tree) => {
+    names.link(edit tree, slot, Item { id: tree.pool.new_id(), kind: :folder })
   })
 }
 
@@ -86,7 +86,7 @@ pub fn Volume.make_folder(edit self, path: Str) fails Problem uses Device {
 pub fn Volume.list(edit self, path: Str) -> List<Entry> fails Problem uses Device {
   folder = @find(path)
   if folder.kind != :folder { fail Problem.not_a_folder }
-  names.entries(edit @pool, folder.id)
+  names.entries(edit @tree, folder.id)
 }
 
 // Removes a file or an empty folder. This works even on a full disk.
@@ -94,9 +94,9 @@ pub fn Volume.remove(edit self, path: Str) fails Problem uses Device {
   slot = @find_slot(path)
   item = slot.item else fail Problem.missing
   @check_removable(item)
-  @change(0, (edit pool) => {
-    names.unlink(edit pool, slot)
-    if item.kind == :file { contents.delete(edit pool, item.id) }
+  @change(0, (edit tree) => {
+    names.unlink(edit tree, slot)
+    if item.kind == :file { contents.delete(edit tree, item.id) }
   })
 }
 
@@ -113,11 +113,11 @@ pub fn Volume.rename(edit self, path: Str, new_path: Str) fails Problem uses Dev
     @check_removable(replaced)
   }
 
-  @change(if target.item is none { @tree_blocks(1) } else { 0 }, (edit pool) => {
-    names.link(edit pool, target, item)
-    names.unlink(edit pool, source)
+  @change(if target.item is none { @tree_blocks(1) } else { 0 }, (edit tree) => {
+    names.link(edit tree, target, item)
+    names.unlink(edit tree, source)
     if target.item is some(replaced) and replaced.kind == :file {
-      contents.delete(edit pool, replaced.id)
+      contents.delete(edit tree, replaced.id)
     }
   })
 }
@@ -125,10 +125,10 @@ pub fn Volume.rename(edit self, path: Str, new_path: Str) fails Problem uses Dev
 // Makes an empty file, under a name that isn't taken.
 pub fn Volume.create(edit self, path: Str) -> File fails Problem uses Device {
   slot = @vacant_slot(path)
-  @change(@tree_blocks(2), (edit pool) => {
-    id = pool.new_id()
-    names.link(edit pool, slot, Item { id, kind: :file })
-    contents.set_size(edit pool, id, 0)
+  @change(@tree_blocks(2), (edit tree) => {
+    id = tree.pool.new_id()
+    names.link(edit tree, slot, Item { id, kind: :file })
+    contents.set_size(edit tree, id, 0)
     File { id }
   })
 }
@@ -141,21 +141,21 @@ pub fn Volume.open(edit self, path: Str) -> File fails Problem uses Device {
 
 pub fn Volume.size(edit self, file: File) -> Size fails Problem uses Device {
   @check_usable()
-  contents.size(edit @pool, file.id) else fail Problem.missing
+  contents.size(edit @tree, file.id) else fail Problem.missing
 }
 
 // Fills `into` with the bytes from `at`, and returns how many there were before the file's end.
 pub fn Volume.read(edit self, file: File, at: Size, edit into: [u8]) -> Size fails Problem
     uses Device {
   count = min(into.size, max(@size(file) - at, 0))
-  if count > 0 { contents.read(edit @pool, file.id, at, edit into[..count]) }
+  if count > 0 { contents.read(edit @tree, file.id, at, edit into[..count]) }
   count
 }
 
 // Returns a whole file. If someone else could have made it larger than memory, check `size` first.
 pub fn Volume.read_all(edit self, file: File) -> List<u8> fails Problem uses Device {
   var bytes = List.filled(@size(file), u8(0))
-  contents.read(edit @pool, file.id, 0, edit bytes)
+  contents.read(edit @tree, file.id, 0, edit bytes)
   bytes
 }
 
@@ -170,24 +170,24 @@ pub fn Volume.write(edit self, file: File, at: Size, bytes: [u8]) fails Problem 
 
   // At worst each block is an extent. Those are added in order, so it takes over 60 to split a
   // node. Only the two ends of the write and of its whole blocks can add keys out of order.
-  @change(blocks + blocks / 32 + @tree_blocks(6), (edit pool) => {
-    contents.write(edit pool, file.id, size, at, bytes)
+  @change(blocks + blocks / 32 + @tree_blocks(6), (edit tree) => {
+    contents.write(edit tree, file.id, size, at, bytes)
   })
 }
 
 // Cuts a file short, or pads it with zeros. This works even on a full disk.
 pub fn Volume.resize(edit self, file: File, new_size: Size) fails Problem uses Device {
   size = @size(file)
-  @change(0, (edit pool) => {
-    if new_size < size { contents.cut_off(edit pool, file.id, new_size) }
-    contents.set_size(edit pool, file.id, new_size)
+  @change(0, (edit tree) => {
+    if new_size < size { contents.cut_off(edit tree, file.id, new_size) }
+    contents.set_size(edit tree, file.id, new_size)
   })
 }
 
 // Returns how many bytes are free. A call needs a little to spare, and a write about 3% more.
 pub fn Volume.free_bytes(edit self) -> Size fails Problem uses Device {
   @check_usable()
-  @pool.free_after_commit() * block_size
+  @tree.pool.free_after_commit() * block_size
 }
 
 fn Volume.check_usable(self) {
@@ -195,21 +195,21 @@ fn Volume.check_usable(self) {
 }
 
 fn Volume.check_removable(edit self, item: Item) {
-  if item.kind == :folder and not names.entries(edit @pool, item.id, 1).is_empty() {
+  if item.kind == :folder and not names.entries(edit @tree, item.id, 1).is_empty() {
     fail Problem.not_empty
   }
 }
 
 fn Volume.find(edit self, path: Str) -> Item {
   @check_usable()
-  names.find(edit @pool, names.split(path))
+  names.find(edit @tree, names.split(path))
 }
 
 fn Volume.find_slot(edit self, path: Str) -> Slot {
   from path
 
   @check_usable()
-  names.find_slot(edit @pool, names.split(path))
+  names.find_slot(edit @tree, names.split(path))
 }
 
 fn Volume.vacant_slot(edit self, path: Str) -> Slot {
@@ -221,16 +221,16 @@ fn Volume.vacant_slot(edit self, path: Str) -> Slot {
 }
 
 // Returns the most blocks that the tree could take to add this many keys, if it grows a level too.
-fn Volume.tree_blocks(edit self, keys: Size) -> Size { keys * (tree.height(edit @pool) + 2) }
+fn Volume.tree_blocks(edit self, keys: Size) -> Size { keys * (@tree.height() + 2) }
 
 // Every change goes through here. It's refused before it starts unless the blocks that it could
 // need are free, so there's never anything to undo.
-fn Volume.change<R: Owned>(edit self, needed: Size, work: fn(edit Space) -> R fails Problem) -> R {
-  if needed > 0 and needed > @pool.free_after_commit() { fail Problem.no_space }
-  is_commit_due = @pool.is_batch_full() or (needed > 0 and needed > @pool.free_now())
+fn Volume.change<R: Owned>(edit self, needed: Size, work: fn(edit Tree) -> R fails Problem) -> R {
+  if needed > 0 and needed > @tree.pool.free_after_commit() { fail Problem.no_space }
+  is_commit_due = @tree.pool.is_batch_full() or (needed > 0 and needed > @tree.pool.free_now())
   @is_changing = true
-  if is_commit_due { @pool.commit() }
-  result = work(edit @pool)
+  if is_commit_due { @tree.pool.commit() }
+  result = work(edit @tree)
   @is_changing = false
   result
 }

@@ -88,9 +88,9 @@ test "an append uses the rest of its block, and a crash before the sync leaves n
   log = volume.create("log")
   volume.write(log, 0, "one")
   volume.sync()
-  free = volume.pool.free_now()
+  free = volume.tree.pool.free_now()
   volume.write(log, 3, " two")
-  expect volume.pool.free_now() == free and volume.read_all(log) == "one two".bytes
+  expect volume.tree.pool.free_now() == free and volume.read_all(log) == "one two".bytes
   Device.cut_power(each(0..8))
 
   volume = mount()

@@ -7,35 +7,35 @@
 import ../device { block_size }
 import ../journal/disk
 import ./node { Key, Value }
-import ./space { Run, Space }
-import ./tree
+import ./space { Run }
+import ./tree { Tree }
 
 // A range of a file that's in consecutive blocks. It starts at a block's start, but needn't end at
 // a block's end. Whatever no extent covers is zeros, so shrinking a file never rewrites a block.
 data Extent { start: Size, end: Size, first: u32 }
 
-pub fn size(edit pool: Space, file: u64) -> Size? {
-  tree.get(edit pool, size_key(file)).map(value => Size(value.number))
+pub fn size(edit tree: Tree, file: u64) -> Size? {
+  tree.get(size_key(file)).map(value => Size(value.number))
 }
 
-pub fn set_size(edit pool: Space, file: u64, new_size: Size) {
-  tree.put(edit pool, size_key(file), Value { number: u64(new_size), tag: 0 })
+pub fn set_size(edit tree: Tree, file: u64, new_size: Size) {
+  tree.put(size_key(file), Value { number: u64(new_size), tag: 0 })
 }
 
 // Drops everything from `new_size` on. This needs no free block.
-pub fn cut_off(edit pool: Space, file: u64, new_size: Size) {
-  if new_size % block_size != 0 { pool.note_cut_block() }
-  clear(edit pool, file, new_size, 1 << 56)
+pub fn cut_off(edit tree: Tree, file: u64, new_size: Size) {
+  if new_size % block_size != 0 { tree.pool.note_cut_block() }
+  clear(edit tree, file, new_size, 1 << 56)
 }
 
-pub fn delete(edit pool: Space, file: u64) {
-  cut_off(edit pool, file, 0)
-  tree.remove(edit pool, size_key(file))
+pub fn delete(edit tree: Tree, file: u64) {
+  cut_off(edit tree, file, 0)
+  tree.remove(size_key(file))
 }
 
-pub fn read(edit pool: Space, file: u64, at: Size, edit into: [u8]) {
+pub fn read(edit tree: Tree, file: u64, at: Size, edit into: [u8]) {
   var done = 0
-  for extent in reverse extents_back(edit pool, file, at, at + into.size) {
+  for extent in reverse extents_back(edit tree, file, at, at + into.size) {
     start = max(extent.start, at) - at
     end = min(extent.end - at, into.size)
     into[done..start].fill(0)
@@ -74,32 +74,32 @@ fn read_bytes(disk_offset: Size, edit into: [u8]) {
   }
 }
 
-pub fn write(edit pool: Space, file: u64, old_size: Size, start: Size, bytes: [u8]) {
+pub fn write(edit tree: Tree, file: u64, old_size: Size, start: Size, bytes: [u8]) {
   new_size = max(old_size, start + bytes.size)
   skip = start % block_size
   head = bytes.first_items(if skip == 0 { 0 } else { block_size - skip })
   is_append = start == old_size and not head.is_empty()
-  if not head.is_empty() and not (is_append and append_in_place(edit pool, file, start, head)) {
-    write_blocks(edit pool, Change { file, old_size, new_size }, start, head)
+  if not head.is_empty() and not (is_append and append_in_place(edit tree, file, start, head)) {
+    write_blocks(edit tree, Change { file, old_size, new_size }, start, head)
   }
 
   if head.size < bytes.size {
     write_blocks(
-      edit pool,
+      edit tree,
       Change { file, old_size, new_size },
       start + head.size,
       bytes[head.size..],
     )
   }
 
-  if new_size > old_size { set_size(edit pool, file, new_size) }
+  if new_size > old_size { set_size(edit tree, file, new_size) }
 }
 
 // Adds bytes to the block in which an extent ends at `at`. Returns false if there's no such extent,
 // or if a crash could bring back a longer one.
-fn append_in_place(edit pool: Space, file: u64, at: Size, bytes: [u8]) -> Bool {
-  if pool.has_cut_block { return false }
-  [extent] = extents_back(edit pool, file, at - 1, at) else return false
+fn append_in_place(edit tree: Tree, file: u64, at: Size, bytes: [u8]) -> Bool {
+  if tree.pool.has_cut_block { return false }
+  [extent] = extents_back(edit tree, file, at - 1, at) else return false
   if extent.end != at { return false }
 
   last = u32(extent.first + (at - extent.start) / block_size)
@@ -108,15 +108,15 @@ fn append_in_place(edit pool: Space, file: u64, at: Size, bytes: [u8]) -> Bool {
   block[at % block_size..][..bytes.size].copy_from(bytes)
 
   // allow(slow-guard): a lookup costs little beside writing a block, and protects the pages.
-  pool.log.write_contents(last, block)
-  put_extent(edit pool, file, Extent { ..extent, end: at + bytes.size })
+  tree.pool.log.write_contents(last, block)
+  put_extent(edit tree, file, Extent { ..extent, end: at + bytes.size })
   true
 }
 
 data Change { file: u64, old_size: Size, new_size: Size }
 
 // Writes to unused blocks. The bytes have to start at a block's start, or else fit in one block.
-fn write_blocks(edit pool: Space, change: Change, start: Size, bytes: [u8]) {
+fn write_blocks(edit tree: Tree, change: Change, start: Size, bytes: [u8]) {
   require start % block_size == 0 or start % block_size + bytes.size <= block_size
 
   Change { file, old_size, new_size } = change
@@ -125,73 +125,76 @@ fn write_blocks(edit pool: Space, change: Change, start: Size, bytes: [u8]) {
   part = bytes[whole.size..]
   var last = [u8(0); block_size]
   if not part.is_empty() and at + whole.size < old_size {
-    read(edit pool, file, at + whole.size, edit last)
+    read(edit tree, file, at + whole.size, edit last)
   }
 
   last[start - at..][..part.size].copy_from(part)
   total = bytes.size.round_up(block_size)
-  if at < old_size { clear(edit pool, file, at, at + total) }
+  if at < old_size { clear(edit tree, file, at, at + total) }
 
   var done = 0
   while done < total {
-    run = pool.allocate((total - done) / block_size)
+    run = tree.pool.allocate((total - done) / block_size)
     end = done + Int(run.count) * block_size
 
     // allow(slow-guard): a lookup costs little beside writing a block, and protects the pages.
     if done < whole.size {
-      pool.log.write_contents(run.first, whole[done..min(end, whole.size)])
+      tree.pool.log.write_contents(run.first, whole[done..min(end, whole.size)])
     }
 
     // allow(slow-guard): the same.
-    if end > whole.size { pool.log.write_contents(run.first + run.count - 1, last) }
+    if end > whole.size {
+      tree.pool.log.write_contents(run.first + run.count - 1, last)
+    }
+
     extent = Extent { start: at + done, end: min(at + end, new_size), first: run.first }
-    add_extent(edit pool, file, extent)
+    add_extent(edit tree, file, extent)
     done = end
   }
 }
 
 // If an extent carries on from the one before it, in the file and on the disk, they become one.
-fn add_extent(edit pool: Space, file: u64, extent: Extent) {
+fn add_extent(edit tree: Tree, file: u64, extent: Extent) {
   if extent.start > 0
-      and extents_back(edit pool, file, extent.start - 1, extent.start) is [previous]
+      and extents_back(edit tree, file, extent.start - 1, extent.start) is [previous]
       and previous.end - previous.start == (Int(extent.first) - previous.first) * block_size {
-    put_extent(edit pool, file, Extent { ..previous, end: extent.end })
+    put_extent(edit tree, file, Extent { ..previous, end: extent.end })
   } else {
-    put_extent(edit pool, file, extent)
+    put_extent(edit tree, file, extent)
   }
 }
 
 // Makes a range read as zeros, and releases the blocks that it no longer needs.
-fn clear(edit pool: Space, file: u64, start: Size, end: Size) {
+fn clear(edit tree: Tree, file: u64, start: Size, end: Size) {
   require end % block_size == 0
 
-  for extent in extents_back(edit pool, file, start, end) {
+  for extent in extents_back(edit tree, file, start, end) {
     kept_blocks = max(start - extent.start, 0).ceil_div(block_size)
     end_block = (min(extent.end, end) - extent.start).ceil_div(block_size)
     if kept_blocks < end_block {
-      pool.release(Run {
+      tree.pool.release(Run {
         first: u32(extent.first + kept_blocks),
         count: u32(end_block - kept_blocks),
       })
     }
 
     if extent.start < start {
-      put_extent(edit pool, file, Extent { ..extent, end: start })
+      put_extent(edit tree, file, Extent { ..extent, end: start })
     } else {
-      tree.remove(edit pool, extent_key(file, extent.start))
+      tree.remove(extent_key(file, extent.start))
     }
 
     if extent.end > end {
       rest = Extent { start: end, end: extent.end, first: u32(extent.first + end_block) }
-      put_extent(edit pool, file, rest)
+      put_extent(edit tree, file, rest)
     }
   }
 }
 
 // Returns the extents that end after `start` and begin before `end`, last first.
-fn extents_back(edit pool: Space, file: u64, start: Int, end: Size) -> List<Extent> {
+fn extents_back(edit tree: Tree, file: u64, start: Int, end: Size) -> List<Extent> {
   var found = List<Extent>()
-  tree.each_back_from(edit pool, extent_key(file, end - 1), cell => {
+  tree.each_back_from(extent_key(file, end - 1), cell => {
     if cell.key.owner != file or cell.key.offset == 0 { return false }
     first_byte = Size(cell.key.offset - 1)
     extent = Extent {
@@ -207,9 +210,9 @@ fn extents_back(edit pool: Space, file: u64, start: Int, end: Size) -> List<Exte
   found
 }
 
-fn put_extent(edit pool: Space, file: u64, extent: Extent) {
+fn put_extent(edit tree: Tree, file: u64, extent: Extent) {
   value = Value { number: u64(extent.end - extent.start), tag: extent.first }
-  tree.put(edit pool, extent_key(file, extent.start), value)
+  tree.put(extent_key(file, extent.start), value)
 }
 
 fn size_key(file: u64) -> Key { Key { owner: file, offset: 0, name: [] } }

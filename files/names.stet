@@ -2,8 +2,7 @@
 
 import ../problem { Problem }
 import ./node { Key, Value }
-import ./space { Space }
-import ./tree
+import ./tree { Tree }
 
 pub table Kind {
   file
@@ -28,43 +27,41 @@ pub fn split(path: Str) -> List<Str> {
   names
 }
 
-pub fn find(edit pool: Space, names: [Str]) -> Item {
+pub fn find(edit tree: Tree, names: [Str]) -> Item {
   var item = root
   for name in names {
-    item = slot_in(edit pool, item, name).item else fail Problem.missing
+    item = slot_in(edit tree, item, name).item else fail Problem.missing
   }
 
   item
 }
 
 // Returns the slot of a path's last name. The root has none.
-pub fn find_slot(edit pool: Space, names: [Str]) -> Slot {
+pub fn find_slot(edit tree: Tree, names: [Str]) -> Slot {
   from names
 
   name = names.last() else fail Problem.bad_path
-  slot_in(edit pool, find(edit pool, names[..names.size - 1]), name)
+  slot_in(edit tree, find(edit tree, names[..names.size - 1]), name)
 }
 
-fn slot_in(edit pool: Space, folder: Item, name: Str) -> Slot {
+fn slot_in(edit tree: Tree, folder: Item, name: Str) -> Slot {
   from name
 
   if folder.kind != :folder { fail Problem.not_a_folder }
-  Slot { folder: folder.id, name, item: tree.get(edit pool, key_of(folder.id, name)).map(item_of) }
+  Slot { folder: folder.id, name, item: tree.get(key_of(folder.id, name)).map(item_of) }
 }
 
-pub fn link(edit pool: Space, slot: Slot, item: Item) {
+pub fn link(edit tree: Tree, slot: Slot, item: Item) {
   value = Value { number: item.id, tag: u32(Int(item.kind)) }
-  tree.put(edit pool, key_of(slot.folder, slot.name), value)
+  tree.put(key_of(slot.folder, slot.name), value)
 }
 
-pub fn unlink(edit pool: Space, slot: Slot) {
-  tree.remove(edit pool, key_of(slot.folder, slot.name))
-}
+pub fn unlink(edit tree: Tree, slot: Slot) { tree.remove(key_of(slot.folder, slot.name)) }
 
 // Returns a folder's first entries, in the order of their names' bytes.
-pub fn entries(edit pool: Space, folder: u64, max_count: Int = Int.max_value()) -> List<Entry> {
+pub fn entries(edit tree: Tree, folder: u64, max_count: Int = Int.max_value()) -> List<Entry> {
   var found = List<Entry>()
-  tree.each_after(edit pool, key_of(folder, ""), cell => {
+  tree.each_after(key_of(folder, ""), cell => {
     if cell.key.owner != folder { return false }
     name = cell.key.name.utf8() else panic("a name is saved from text, and its page has a checksum")
     found.push(Entry { name, kind: item_of(cell.value).kind })

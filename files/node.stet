@@ -30,10 +30,10 @@ pub data Cell { key: Key, value: Value }
 pub fn level(node: [u8]) -> u8 { node[level_at] }
 pub fn count(node: [u8]) -> Size { node.load_le16(count_at) }
 
-fn cell_start(node: [u8], i: Int) -> Size { node.load_le16(slots_at + i * slot_size) }
+inline fn cell_start(node: [u8], i: Int) -> Size { node.load_le16(slots_at + i * slot_size) }
 fn space_for(key: Key) -> Size { slot_size + name_at + key.name.size }
 
-pub fn cell(node: [u8], i: Int) -> Cell {
+pub inline fn cell(node: [u8], i: Int) -> Cell {
   bytes = node[cell_start(node, i)..]
   name = bytes[name_at..name_at + Int(bytes[name_size_at])]
   Cell {
@@ -50,21 +50,50 @@ pub fn end_of(node: [u8], key: Key) -> Size {
   var low = Int(level(node) > 0), high = count(node)
   while low < high {
     middle = (low + high) / 2
-    if is_before(key, cell(node, middle).key) { high = middle } else { low = middle + 1 }
+    if is_before(key, node[cell_start(node, middle)..]) { high = middle } else { low = middle + 1 }
   }
 
   low
 }
 
-fn is_before(a: Key, b: Key) -> Bool {
-  if a.owner != b.owner { return a.owner < b.owner }
-  if a.offset != b.offset { return a.offset < b.offset }
-  a.name.less(b.name)
+// Reads no more of the cell than it takes to tell.
+inline fn is_before(key: Key, cell_bytes: [u8]) -> Bool {
+  owner = cell_bytes.load_le64(0)
+  if key.owner != owner { return key.owner < owner }
+  offset = cell_bytes.load_le64(offset_at)
+  if key.offset != offset { return key.offset < offset }
+  is_name_before(key.name, cell_bytes[name_at..name_at + Int(cell_bytes[name_size_at])])
 }
 
-pub fn set_value(edit node: Page, i: Int, value: Value) {
-  start = cell_start(node.bytes, i)
-  put_value(edit node.span(start + number_at, start + name_size_at), value)
+// Gives the order of `less`, without the cost of a call for names of a few words.
+inline fn is_name_before(a: [u8], b: [u8]) -> Bool {
+  common = min(a.size, b.size)
+  var at = 0
+  while at + 8 <= common {
+    if a.load_le64(at) != b.load_le64(at) { return a.load_be64(at) < b.load_be64(at) }
+    at += 8
+  }
+
+  while at < common {
+    if a[at] != b[at] { return a[at] < b[at] }
+    at += 1
+  }
+
+  a.size < b.size
+}
+
+// Starts loading all of a node at once. A search would otherwise wait for memory at each step.
+pub fn prefetch(node: [u8]) {
+  for at in 0..body_size by 64 { node.prefetch(at) }
+}
+
+// Adds a cell to a leaf, or changes its key's value. Returns false where `insert` would.
+pub fn put(edit leaf: Page, new: Cell) -> Bool {
+  end = end_of(leaf.bytes, new.key)
+  if end == 0 or cell(leaf.bytes, end - 1).key != new.key { return insert(edit leaf, end, new) }
+  start = cell_start(leaf.bytes, end - 1)
+  put_value(edit leaf.span(start + number_at, start + name_size_at), new.value)
+  true
 }
 
 fn put_value(edit bytes: [u8], value: Value) {

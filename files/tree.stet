@@ -7,13 +7,81 @@ import ../journal/page { body_size }
 import ./node { Cell, Key, Value }
 import ./space { Space }
 
-pub fn height(edit pool: Space) -> Size { Int(pool.log.view(pool.root(), node.level)) + 1 }
+const finger_count = 4
 
-pub fn get(edit pool: Space, key: Key) -> Value? {
-  var place = locate(edit pool, pool.root(), key)
-  while place.level > 0 { place = locate(edit pool, place.child(), key) }
+// A key without its name.
+type Prefix = (u64, u64)
+
+// A leaf that was used lately. Every key with a prefix from `low` up to `high` belongs in it.
+data Finger { leaf: u32, low: Prefix, high: Prefix }
+
+const no_finger = Finger { leaf: 0, low: (0, 0), high: (0, 0) }
+
+pub type Tree {
+  pub pool: Space,
+
+  // Calls on a file come back to the same few leaves, and these save searching from the root. They
+  // hold until a node is split or freed.
+  fingers: [Finger; finger_count] = [no_finger; finger_count],
+  next_finger: Size = 0,
+}
+
+pub fn Tree.new(take pool: Space) -> Tree { Tree { pool } }
+
+pub fn Tree.height(edit self) -> Size { Int(@pool.log.view(@pool.root(), node.level)) + 1 }
+
+pub fn Tree.get(edit self, key: Key) -> Value? {
+  place = @locate(@leaf_for(key), key)
   if place.is_exact { place.previous } else { none }
 }
+
+inline fn Tree.leaf_for(edit self, key: Key) -> u32 {
+  prefix = (key.owner, key.offset)
+  for finger in @fingers {
+    if finger.low <= prefix and prefix < finger.high { return finger.leaf }
+  }
+
+  @descend(key)
+}
+
+fn Tree.descend(edit self, key: Key) -> u32 {
+  var finger = Finger { leaf: @pool.root(), low: (0, 0), high: (u64.max_value(), 0) }
+  var level = @height() - 1
+  while level > 0 {
+    finger = @pool.log.view(finger.leaf, bytes => narrowed(finger, bytes, key))
+    level -= 1
+  }
+
+  // A name's leaf is seldom wanted twice, and would only displace one that is.
+  if key.name.is_empty() {
+    @fingers[@next_finger] = finger
+    @next_finger = (@next_finger + 1) % finger_count
+  }
+
+  @pool.log.view(finger.leaf, node.prefetch)
+  finger.leaf
+}
+
+// Moves a finger from a branch to its child that has the key.
+inline fn narrowed(finger: Finger, branch: [u8], key: Key) -> Finger {
+  end = node.end_of(branch, key)
+  Cell { key: first, value } = node.cell(branch, end - 1)
+  var result = Finger { ..finger, leaf: value.tag }
+
+  // If the child starts at a name, then other keys with that prefix are in the child before it.
+  if end > 1 {
+    result.low = (first.owner, first.offset + u64(Int(not first.name.is_empty())))
+  }
+
+  if end < node.count(branch) {
+    next = node.cell(branch, end).key
+    result.high = (next.owner, next.offset)
+  }
+
+  result
+}
+
+fn Tree.forget_fingers(edit self) { @fingers = [no_finger; finger_count] }
 
 // Where a key belongs in a node: before the cell at `end`, and after the one that has `previous`.
 data Place { level: u8, count: Size, end: Size, previous: Value? = none, is_exact: Bool = false }
@@ -22,8 +90,8 @@ fn Place.child(self) -> u32 {
   @previous?.tag else panic("a branch's first cell precedes any key")
 }
 
-fn locate(edit pool: Space, block: u32, key: Key) -> Place {
-  pool.log.view(block, bytes => {
+fn Tree.locate(edit self, block: u32, key: Key) -> Place {
+  @pool.log.view(block, bytes => {
     place = Place {
       level: node.level(bytes),
       count: node.count(bytes),
@@ -36,45 +104,66 @@ fn locate(edit pool: Space, block: u32, key: Key) -> Place {
   })
 }
 
-fn child(edit pool: Space, block: u32, i: Int) -> u32 {
-  pool.log.view(block, bytes => node.cell(bytes, i).value.tag)
+fn Tree.child(edit self, block: u32, i: Int) -> u32 {
+  @pool.log.view(block, bytes => node.cell(bytes, i).value.tag)
 }
 
 // Visits the cells after `key` in order, until `visit` returns false.
-pub fn each_after(edit pool: Space, key: Key, visit: fn(Cell) -> Bool) {
-  _ = walk(edit pool, pool.root(), key, :forward, visit)
-}
+pub fn Tree.each_after(edit self, key: Key, visit: fn(Cell) -> Bool) { @each(key, :forward, visit) }
 
 // Visits the cells at or before `key`, last first, until `visit` returns false.
-pub fn each_back_from(edit pool: Space, key: Key, visit: fn(Cell) -> Bool) {
-  _ = walk(edit pool, pool.root(), key, :backward, visit)
+pub fn Tree.each_back_from(edit self, key: Key, visit: fn(Cell) -> Bool) {
+  @each(key, :backward, visit)
 }
 
-type Direction = forward | backward
+table Direction | step: Int {
+  forward       | 1
+  backward      | -1
+}
 
-fn walk(edit pool: Space, block: u32, key: Key, way: Direction, visit: fn(Cell) -> Bool) -> Bool {
-  place = locate(edit pool, block, key)
-  step = if way == :forward { 1 } else { -1 }
-  var i = if way == :forward and place.level == 0 { place.end } else { place.end - 1 }
-  if place.level == 0 {
-    return pool.log.view(block, bytes => {
-      while 0 <= i < place.count and visit(node.cell(bytes, i)) { i += step }
-      not 0 <= i < place.count
-    })
-  }
+fn Tree.each(edit self, key: Key, way: Direction, visit: fn(Cell) -> Bool) {
+  leaf = @leaf_for(key)
+  if @walk_leaf(leaf, key, way, visit) { _ = @walk(@pool.root(), leaf, key, way, visit) }
+}
 
+// This and `walk` return false if `visit` did.
+fn Tree.walk_leaf(edit self, leaf: u32, key: Key, way: Direction, visit: fn(Cell) -> Bool) -> Bool {
+  @pool.log.view(leaf, bytes => {
+    count = node.count(bytes)
+    var i = node.end_of(bytes, key) - Int(way == :backward)
+    while 0 <= i < count and visit(node.cell(bytes, i)) { i += way.step }
+    not 0 <= i < count
+  })
+}
+
+// Goes on from the leaf `done`, which has been visited.
+fn Tree.walk(
+  edit self,
+  block: u32,
+  done: u32,
+  key: Key,
+  way: Direction,
+  visit: fn(Cell) -> Bool,
+) -> Bool {
+  if block == done { return true }
+  if @pool.log.view(block, node.level) == 0 { return @walk_leaf(block, key, way, visit) }
+  place = @locate(block, key)
+  var i = place.end - 1
   while 0 <= i < place.count {
     // allow(may-not-terminate): each call is a level lower in the tree.
-    if not walk(edit pool, child(edit pool, block, i), key, way, visit) { return false }
-    i += step
+    if not @walk(@child(block, i), done, key, way, visit) { return false }
+    i += way.step
   }
 
   true
 }
 
 // Adds a key or changes its value. That takes at most one free block more than the tree's height.
-pub fn put(edit pool: Space, key: Key, value: Value) {
-  _ = put_under(edit pool, pool.root(), Cell { key, value })
+pub fn Tree.put(edit self, key: Key, value: Value) {
+  edit leaf = @pool.log.change(@leaf_for(key))
+  if node.put(edit leaf, Cell { key, value }) { return }
+  @forget_fingers()
+  _ = @put_under(@pool.root(), Cell { key, value })
 }
 
 // A new node, and the first key that belongs in it.
@@ -85,27 +174,26 @@ fn Sibling.cell(self) -> Cell {
   Cell { key, value: Value { number: 0, tag: @block } }
 }
 
-fn put_under(edit pool: Space, block: u32, cell: Cell) -> Sibling? {
-  place = locate(edit pool, block, cell.key)
+// Adds a key that isn't in the tree.
+fn Tree.put_under(edit self, block: u32, cell: Cell) -> Sibling? {
+  place = @locate(block, cell.key)
   if place.level > 0 {
     // allow(may-not-terminate): each call is a level lower in the tree.
-    sibling = try put_under(edit pool, place.child(), cell)
-    return insert(edit pool, block, place, sibling.cell())
+    sibling = try @put_under(place.child(), cell)
+    return @insert(block, place, sibling.cell())
   }
 
-  if not place.is_exact { return insert(edit pool, block, place, cell) }
-  node.set_value(edit pool.log.change(block), place.end - 1, cell.value)
-  none
+  @insert(block, place, cell)
 }
 
 // Inserts a cell in a node, and returns the node's new sibling if it had to be split.
-fn insert(edit pool: Space, block: u32, place: Place, cell: Cell) -> Sibling? {
-  if node.insert(edit pool.log.change(block), place.end, cell) { return none }
-  before = pool.log.view(block, bytes => copy bytes)
+fn Tree.insert(edit self, block: u32, place: Place, cell: Cell) -> Sibling? {
+  if node.insert(edit @pool.log.change(block), place.end, cell) { return none }
+  before = @pool.log.view(block, bytes => copy bytes)
   var cells = node.cells(before)
   cells.insert(place.end, cell)
   if node.fits(cells) {
-    node.rebuild(edit pool.log.change(block), place.level, cells)
+    node.rebuild(edit @pool.log.change(block), place.level, cells)
     return none
   }
 
@@ -113,49 +201,56 @@ fn insert(edit pool: Space, block: u32, place: Place, cell: Cell) -> Sibling? {
   // old cell too, or keys that came in falling order would each split it again.
   is_at_end = place.level == 0 and place.end == place.count
   cut = if is_at_end { place.count - 1 } else { node.half_of(cells) }
-  right = new_node(edit pool, place.level, cells[cut..])
-  if block != pool.root() {
-    node.rebuild(edit pool.log.change(block), place.level, cells[..cut])
+  right = @new_node(place.level, cells[cut..])
+  if block != @pool.root() {
+    node.rebuild(edit @pool.log.change(block), place.level, cells[..cut])
     return right
   }
 
-  left = new_node(edit pool, place.level, cells[..cut])
-  node.rebuild(edit pool.log.change(block), place.level + 1, [left.cell(), right.cell()])
+  left = @new_node(place.level, cells[..cut])
+  node.rebuild(edit @pool.log.change(block), place.level + 1, [left.cell(), right.cell()])
   none
 }
 
-fn new_node(edit pool: Space, level: u8, cells: [Cell]) -> Sibling {
-  block = pool.new_page()
-  node.rebuild(edit pool.log.change(block), level, cells)
+fn Tree.new_node(edit self, level: u8, cells: [Cell]) -> Sibling {
+  block = @pool.new_page()
+  node.rebuild(edit @pool.log.change(block), level, cells)
   key = cells[0].key
   Sibling { block, owner: key.owner, offset: key.offset, name: key.name }
 }
 
 // Removes a key, if it's there.
-pub fn remove(edit pool: Space, key: Key) {
-  root = pool.root()
-  _ = remove_under(edit pool, root, key)
-  while pool.log.view(root, bytes => node.level(bytes) > 0 and node.count(bytes) == 1) {
-    only = child(edit pool, root, 0)
-    bytes = pool.log.view(only, each => copy each)
-    pool.log.change(root).span(0, body_size).copy_from(bytes[..body_size])
-    pool.release_page(only)
+pub fn Tree.remove(edit self, key: Key) {
+  leaf = @leaf_for(key)
+  place = @locate(leaf, key)
+  if not place.is_exact { return }
+  if place.count > 1 {
+    node.remove(edit @pool.log.change(leaf), place.end - 1)
+    return
+  }
+
+  @forget_fingers()
+  root = @pool.root()
+  _ = @remove_under(root, key)
+  while @pool.log.view(root, bytes => node.level(bytes) > 0 and node.count(bytes) == 1) {
+    only = @child(root, 0)
+    bytes = @pool.log.view(only, each => copy each)
+    @pool.log.change(root).span(0, body_size).copy_from(bytes[..body_size])
+    @pool.release_page(only)
   }
 }
 
-// Returns whether the node is left empty.
-fn remove_under(edit pool: Space, block: u32, key: Key) -> Bool {
-  place = locate(edit pool, block, key)
+// Removes a key that's in the tree, and returns whether the node is left empty.
+fn Tree.remove_under(edit self, block: u32, key: Key) -> Bool {
+  place = @locate(block, key)
   if place.level > 0 {
     below = place.child()
 
     // allow(may-not-terminate): each call is a level lower in the tree.
-    if not remove_under(edit pool, below, key) { return false }
-    pool.release_page(below)
-  } else if not place.is_exact {
-    return false
+    if not @remove_under(below, key) { return false }
+    @pool.release_page(below)
   }
 
-  node.remove(edit pool.log.change(block), place.end - 1)
+  node.remove(edit @pool.log.change(block), place.end - 1)
   place.count == 1
 }

@@ -5,29 +5,31 @@ import ../simulated { SimulatedDisk }
 
 const shape = Layout { block_count: 3000, journal_blocks: 400 }
 
-// Keys sort as their numbers do. Most have long names, so that a few hundred make three levels.
+// Keys sort as their numbers do. Most have long names, so that a few hundred make three levels. The
+// first of each prefix has no name, and so leaves a finger.
 fn name_for(n: Int) -> List<u8> {
+  if n % 10 == 0 { return [] }
   concat([n.zero_pad(5), "x".repeat(if n % 7 == 0 { 0 } else { 250 })])
 }
 
-fn key_for(n: Int, name: [u8]) -> Key { Key { owner: u64(n / 200), offset: u64(n / 50), name } }
+fn key_for(n: Int, name: [u8]) -> Key { Key { owner: u64(n / 200), offset: u64(n / 10), name } }
 
-fn put_number(edit pool: Space, n: Int, tag: u32) {
-  put(edit pool, key_for(n, name_for(n)), Value { number: u64(n), tag })
+fn put_number(edit tree: Tree, n: Int, tag: u32) {
+  tree.put(key_for(n, name_for(n)), Value { number: u64(n), tag })
 }
 
-fn expect_same(edit pool: Space, model: Map<Int, u32>, n: Int) {
+fn expect_same(edit tree: Tree, model: Map<Int, u32>, n: Int) {
   name = name_for(n)
   key = key_for(n, name)
-  expect get(edit pool, key)?.tag == model.get(n)
+  expect tree.get(key)?.tag == model.get(n)
 
   var after = List<Int>(), before = List<Int>()
-  each_after(edit pool, key, cell => {
+  tree.each_after(key, cell => {
     after.push(Int(cell.value.number))
     true
   })
 
-  each_back_from(edit pool, key, cell => {
+  tree.each_back_from(key, cell => {
     before.push(Int(cell.value.number))
     before.size < 20
   })
@@ -39,46 +41,46 @@ fn expect_same(edit pool: Space, model: Map<Int, u32>, n: Int) {
 
 test "the tree agrees with a map as it grows and shrinks, and gives every page back" (seed: u32)
     with Device = SimulatedDisk.new(3000) {
-  var rng = random.new(seed), pool = space.format(shape, 16), model = Map<Int, u32>()
-  free = pool.free_now()
+  var rng = random.new(seed), tree = Tree.new(space.format(shape, 16)), model = Map<Int, u32>()
+  free = tree.pool.free_now()
   for step in 0..900 {
     n = rng.below(600)
     if rng.chance(0.8) {
-      put_number(edit pool, n, u32(step))
+      put_number(edit tree, n, u32(step))
       model[n] = u32(step)
     } else {
-      remove(edit pool, key_for(n, name_for(n)))
+      tree.remove(key_for(n, name_for(n)))
       model.swap_remove(n)
     }
 
     if step % 60 == 0 {
-      pool.commit()
-      expect_same(edit pool, model, rng.below(600))
+      tree.pool.commit()
+      expect_same(edit tree, model, rng.below(600))
     }
   }
 
-  expect height(edit pool) == 3
+  expect tree.height() == 3
   var numbers = model.keys()
   rng.shuffle(edit numbers)
   for n in numbers {
-    remove(edit pool, key_for(n, name_for(n)))
+    tree.remove(key_for(n, name_for(n)))
     model.swap_remove(n)
-    if model.size % 25 == 0 { expect_same(edit pool, model, rng.below(600)) }
+    if model.size % 25 == 0 { expect_same(edit tree, model, rng.below(600)) }
   }
 
-  expect height(edit pool) == 1 and pool.free_after_commit() == free
+  expect tree.height() == 1 and tree.pool.free_after_commit() == free
 }
 
 test "keys in rising or falling order don't waste pages" with Device = SimulatedDisk.new(3000) {
   is_rising = each(true, false)
-  var pool = space.format(shape, 16)
-  free = pool.free_now()
+  var tree = Tree.new(space.format(shape, 16))
+  free = tree.pool.free_now()
 
   // These fill the first leaf, so that falling keys arrive at its end.
-  for n in 1..=15 { put_number(edit pool, n, 0) }
+  for n in 1..=15 { put_number(edit tree, n, 0) }
   for i in 0..300 {
-    put_number(edit pool, if is_rising { 100 + i } else { 1000 - i }, 0)
+    put_number(edit tree, if is_rising { 100 + i } else { 1000 - i }, 0)
   }
 
-  expect free - pool.free_now() <= if is_rising { 26 } else { 50 }
+  expect free - tree.pool.free_now() <= if is_rising { 26 } else { 50 }
 }
