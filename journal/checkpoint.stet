@@ -8,10 +8,11 @@ import ../device { Device, block_size }
 import ../problem { Problem }
 import ./disk
 import ./index { Index, Position }
-import ./layout { JournalBlocks, Layout, header_count }
+import ./layout { JournalBlocks, Layout, first_window_blocks, header_count, window_blocks }
 
 // The last character is the format's version.
-const magic = "qkmount1"
+const magic = "qkmount2"
+const first_magic = "qkmount1"
 
 // A header has the magic, a checksum of all that follows, its fields, and the recent entries.
 const checked_from = 12
@@ -29,6 +30,7 @@ pub type Checkpoint {
   pub readonly tail: Position = 0,
   pub readonly head: Position = 0,
   base: Base = Base {},
+  is_first_version: Bool = false,
 
   // The other header is known to be current, so this is the one that's safe to overwrite first.
   first_header: Size = 0,
@@ -36,6 +38,11 @@ pub type Checkpoint {
 
 // Returns the state before the first checkpoint.
 pub fn Checkpoint.new(layout: Layout) -> Checkpoint { Checkpoint { layout } }
+
+// Returns how many journal blocks from `head` on may have batches for a mount to find.
+pub fn Checkpoint.window_blocks(self) -> Size {
+  if @is_first_version { first_window_blocks } else { window_blocks }
+}
 
 // Makes every earlier write durable, and then the index.
 pub fn Checkpoint.save(edit self, edit entries: Index, head: Position) {
@@ -48,7 +55,15 @@ pub fn Checkpoint.save(edit self, edit entries: Index, head: Position) {
     recent.clear()
   }
 
-  next = Checkpoint { ..self, generation: @generation + 1, tail: entries.tail, head, base }
+  next = Checkpoint {
+    ..self,
+    generation: @generation + 1,
+    tail: entries.tail,
+    head,
+    base,
+    is_first_version: false,
+  }
+
   header = next.encode(recent)
   disk.flush()
   disk.write(@first_header, header)
@@ -94,11 +109,13 @@ fn Checkpoint.encode(self, recent: [u8]) -> List<u8> {
 
 data Header { checkpoint: Checkpoint, recent: List<u8> }
 
+fn has_magic(header: [u8]) -> Bool { header.starts_with(magic) or header.starts_with(first_magic) }
+
 fn decode(bytes: [u8], slot: Size) -> Header? {
   require bytes.size == block_size, slot < header_count
   claim never panics
 
-  if not bytes.starts_with(magic) { return none }
+  if not has_magic(bytes) { return none }
   if bytes.load_le32(magic.size) != crc.crc32c(0, bytes[checked_from..]) { return none }
   checkpoint = Checkpoint {
     layout: Layout {
@@ -113,6 +130,7 @@ fn decode(bytes: [u8], slot: Size) -> Header? {
       checksum: bytes.load_le32(48),
       is_in_second_area: bytes[52] != 0,
     },
+    is_first_version: bytes.starts_with(first_magic),
     first_header: 1 - slot,
   }
 
@@ -130,8 +148,8 @@ pub fn load() -> (Checkpoint, Index) {
   disk.read(0, edit bytes)
   headers = [0, 1].filter_map(slot => decode(bytes.chunk(slot, block_size), slot))
   Header { checkpoint, recent } = headers.max_by(header => header.checkpoint.generation) else {
-    has_magic = bytes.chunks(block_size).any(header => header.starts_with(magic))
-    fail if has_magic { Problem.damaged(0) } else { Problem.not_formatted }
+    is_volume = bytes.chunks(block_size).any(has_magic)
+    fail if is_volume { Problem.damaged(0) } else { Problem.not_formatted }
   }
 
   if checkpoint.layout.block_count > Device.block_count() {

@@ -5,7 +5,7 @@ const small = Layout { block_count: 8000, journal_blocks: 100 }
 // Gives each of the first `count` blocks a record at this position.
 fn touch(edit entries: Index, count: Int, position: Position) {
   for block in 0..count {
-    expect entries.add(u32(block), entries.next_kind(u32(block)), position)
+    expect entries.add(u32(block), entries.next_kind(u32(block), position), position)
   }
 }
 

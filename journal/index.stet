@@ -1,5 +1,5 @@
-// The index says, for each page whose home block is out of date, where its records are in the
-// journal. That list is the page's chain.
+// The index says, for each page whose home block is out of date, which journal blocks have its
+// records. That list is the page's chain.
 
 import leb128
 
@@ -43,15 +43,19 @@ pub type Index {
 pub fn Index.new() -> Index { Index {} }
 
 // Returns the kind of record for a page's next change. A full chain starts again from an image.
-pub fn Index.next_kind(self, block: u32) -> Kind {
+pub fn Index.next_kind(self, block: u32, position: Position) -> Kind {
   chain = @chains.get(block) else return :first
-  if chain.positions.size < max_chain { :next } else { :image }
+  if chain.positions.size < max_chain or chain.positions.last() == position {
+    :next
+  } else {
+    :image
+  }
 }
 
 // Takes note of a record. Returns false if it doesn't follow from the page's chain.
 pub fn Index.add(edit self, block: u32, kind: Kind, position: Position) -> Bool {
   require position >= @tail
-  claim result == (kind != :next or (old self).next_kind(block) == :next)
+  claim result == (kind != :next or (old self).next_kind(block, position) == :next)
   claim if kind == :freed { not @chains.has(block) }
   claim @tail == old @tail
   claim every other: u32 {
@@ -62,8 +66,10 @@ pub fn Index.add(edit self, block: u32, kind: Kind, position: Position) -> Bool 
     :first | :image => @chains[block] = Chain { from_zeros: kind == :image, positions: [position] }
     :next => {
       edit chain = @chains.get(block) else return false
-      if chain.positions.size == max_chain { return false }
-      chain.positions.push(position)
+      if chain.positions.last() != position {
+        if chain.positions.size == max_chain { return false }
+        chain.positions.push(position)
+      }
     }
     :freed => @chains.swap_remove(block)
   }

@@ -5,7 +5,7 @@ test "a saved index loads as it was" (steps: List<Step>) {
   var index = Index.new(), base = index.encode_all()
   for position, step in steps {
     match step {
-      :change(block) => expect index.add(block, index.next_kind(block), position)
+      :change(block) => expect index.add(block, index.next_kind(block, position), position)
       :free(block) => expect index.add(block, :freed, position)
       :write_home(block) => index.forget(block)
       :release => index.release(position)
@@ -19,12 +19,13 @@ test "a saved index loads as it was" (steps: List<Step>) {
 
 test "a full chain starts again from an image, which lets its records be released" {
   var index = Index.new()
-  for position in 0..max_chain { expect index.add(5, index.next_kind(5), position) }
+  for position in 0..max_chain { expect index.add(5, index.next_kind(5, position), position) }
   index.release(max_chain)
   expect index.tail == 0 and index.blocks_before(1) == [5]
   expect not index.add(5, :next, max_chain)
+  expect index.next_kind(5, max_chain - 1) == :next and index.add(5, :next, max_chain - 1)
 
-  expect index.next_kind(5) == :image and index.add(5, :image, max_chain)
+  expect index.next_kind(5, max_chain) == :image and index.add(5, :image, max_chain)
   index.release(100)
   expect index.tail == max_chain and index.blocks_before(max_chain).is_empty()
 }
@@ -32,7 +33,7 @@ test "a full chain starts again from an image, which lets its records be release
 test "the longest entry fits its limit" {
   var index = Index.new()
   for i in 1..=max_chain {
-    expect index.add(0xffff_ffff, index.next_kind(0xffff_ffff), i << 18)
+    expect index.add(0xffff_ffff, index.next_kind(0xffff_ffff, i << 18), i << 18)
   }
 
   expect index.encode_all().size <= max_entry_size

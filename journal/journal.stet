@@ -12,7 +12,7 @@ import ./disk
 import ./index { Index, Kind, Position }
 import ./layout { Layout, header_count, window_blocks }
 import ./page { Page }
-import ./ring { Batch, Reader, Record }
+import ./ring { Batch, OpenBlock, Reader }
 
 // A full journal is given up to this many blocks more than it needs, to save on checkpoints.
 const spare_blocks = 64
@@ -37,14 +37,19 @@ pub type Journal {
   entries: Index,
   head: Position,
   reader: Reader,
+  open: OpenBlock? = none,
+
+  // A crash may have left most of a batch at the head, which a torn write there could complete. A
+  // new checkpoint disowns it.
+  may_have_remains: Bool = false,
 
   // Pages are changed where they are, so a draft is pinned in the cache until it's committed.
   pages: Cache,
   drafts: List<Draft> = [],
   freed: Set<u32> = Set(),
-  patch: List<u8> = [],  // Scratch space.
+  records: List<u8> = [],  // Those of the batch that's being committed.
 
-  // Whether there are writes outside the journal that have to be flushed before the next batch.
+  // Whether there are writes outside the batch that have to be flushed before it.
   has_direct_writes: Bool = false,
 
   // The pages that recovery has yet to deal with. The oldest chains are last, and go first.
@@ -90,7 +95,15 @@ pub fn mount(cache_pages: CachePages) -> Journal {
   var starts = entries.chains.map((block, chain) => (block, chain.positions[0]))
   starts.sort_by_int(((_, start)) => -start)
   backlog = Set.of(starts.map(((block, _)) => block))
-  Journal { saved, entries, head, reader, pages: Cache.new(cache_pages), backlog }
+  Journal {
+    saved,
+    entries,
+    head,
+    reader,
+    may_have_remains: true,
+    pages: Cache.new(cache_pages),
+    backlog,
+  }
 }
 
 pub fn Journal.layout(self) -> Layout { @saved.layout }
@@ -148,57 +161,127 @@ pub fn Journal.commit(edit self) {
   // No record takes more than a block, and the frees take one between them.
   @make_room(@drafts.count(draft => not draft.is_new) + Int(not @freed.is_empty()))
 
-  var batch = Batch.new()
-  for i in 0..@drafts.size { @commit_page(@drafts[i], edit batch) }
+  for i in 0..@drafts.size { @seal(@drafts[i]) }
+  if @extend_open_block() { disk.flush() } else { @write_batch() }
+
+  for draft in @drafts {
+    @pages.page(draft.frame).forget_changes()
+    @pages.unpin(draft.block)
+  }
+
   @drafts.clear()
+  if @freed.is_empty() { return }
+  for block in replace(edit @freed, Set()) {
+    if @backlog.swap_remove(block) { @skipped += 1 }
+  }
+}
+
+fn Journal.seal(edit self, draft: Draft) {
+  edit changed = @pages.page(draft.frame)
+  changed.seal(draft.block)
+  if draft.is_new {
+    // Nothing on the disk refers to it yet, so it needs no record.
+    disk.write(draft.block, changed.bytes)
+    @has_direct_writes = true
+  }
+}
+
+// Encodes the batch for the journal from `position` on. Returns false if it's over `max_size`.
+fn Journal.encode(
+  edit self,
+  position: Position,
+  max_size: Int = Int.max_value(),
+) -> ignorable Bool {
+  @records.clear()
+  for draft in @drafts {
+    if draft.is_new { continue }
+    edit changed = @pages.page(draft.frame)
+    kind = @entries.next_kind(draft.block, position)
+    if kind == :image { changed.mark_image() }
+    ring.put_record(edit @records, draft.block, kind, (edit out) => changed.put_patch(edit out))
+    if @records.size > max_size { return false }
+  }
 
   // Every free is recorded, even if its page has no chain here. The saved index may still have
   // one, which would be replayed onto whatever the block is used for next.
-  are_frees_listed = @freed.size <= ring.frees_per_block
-  for block in replace(edit @freed, Set()) {
-    if are_frees_listed { batch.add(Record { block, kind: :freed, patch: [] }) }
-    @note(block, :freed, @head)
-    if @backlog.swap_remove(block) { @skipped += 1 }
+  if @are_frees_listed() {
+    for block in @freed {
+      ring.put_record(edit @records, block, :freed, (edit _) => {})
+    }
   }
 
-  // A mount reads only a window of the journal. If that can't tell it all of this batch, then it's
-  // a new checkpoint that commits the batch.
-  end = @head + batch.block_count()
-  is_findable = are_frees_listed and end <= @saved.head + window_blocks and @saved.generation > 0
+  @records.size <= max_size
+}
+
+fn Journal.are_frees_listed(self) -> Bool { @freed.size <= ring.frees_per_block }
+
+// Writes the batch in the journal's last block, unless it doesn't fit there.
+fn Journal.extend_open_block(edit self) -> Bool {
+  room = @open?.room() else return false
+  position = @head - 1
+  if not @are_frees_listed() or not @encode(position, room) or @records.is_empty() { return false }
+  @flush_direct_writes()
+  if edit @open is some(open) { open.extend(@saved, @records) }
+  ring.each_record(
+    @records,
+    (_, record) => note(edit @entries, record.block, record.kind, position),
+  )
+  true
+}
+
+// Commits the batch in new blocks.
+fn Journal.write_batch(edit self) {
+  @encode(@head)
+  var batch = Batch.new(), positions = List<(u32, Kind, Position)>()
+  ring.each_record(@records, (_, record) => {
+    batch.add(record)
+    positions.push((record.block, record.kind, @head + batch.block_count() - 1))
+  })
+
+  // A mount reads only a window of the journal, which needs room for a copy of the last block too.
+  // If no window could tell it all of this batch, then it's a new checkpoint that commits it.
+  count = batch.block_count()
+  is_findable = @are_frees_listed() and count < window_blocks and @saved.generation > 0
+  if count > 0 {
+    @close_open_block()
+    is_window_full = @head + count >= @saved.head + window_blocks
+    if @may_have_remains or (is_findable and is_window_full) { @save() }
+  }
+
+  @flush_direct_writes()
+  if count > 0 {
+    open = ring.write(@saved, @head, batch, is_findable)
+    @head += count
+    if is_findable {
+      disk.flush()
+      @open = open
+    }
+  }
+
+  for (block, kind, position) in positions { note(edit @entries, block, kind, position) }
+  if not is_findable {
+    for block in @freed { note(edit @entries, block, :freed, @head) }
+    @save()
+  }
+}
+
+fn Journal.flush_direct_writes(edit self) {
   if replace(edit @has_direct_writes, false) { disk.flush() }
-  if end > @head {
-    ring.write(@saved, @head, batch, is_findable)
-    @head = end
-    if is_findable { disk.flush() }
-  }
-
-  if not is_findable { @saved.save(edit @entries, @head) }
 }
 
-fn Journal.commit_page(edit self, draft: Draft, edit batch: Batch) {
-  Draft { block, frame, is_new } = draft
-  @pages.unpin(block)
-  edit changed = @pages.page(frame)
-  changed.seal(block)
-  if is_new {
-    // Nothing on the disk refers to it yet, so it needs no record.
-    disk.write(block, changed.bytes)
-    changed.forget_changes()
-    @has_direct_writes = true
-    return
-  }
-
-  kind = @entries.next_kind(block)
-  if kind == :image { changed.mark_image() }
-  @patch.clear()
-  changed.put_patch(edit @patch)
-  changed.forget_changes()
-  batch.add(Record { block, kind, patch: @patch })
-  @note(block, kind, @head + batch.block_count() - 1)
+fn Journal.close_open_block(edit self) {
+  if @open.take() is some(open) and open.close(@saved) { @has_direct_writes = true }
 }
 
-fn Journal.note(edit self, block: u32, kind: Kind, position: Position) {
-  if not @entries.add(block, kind, position) { panic("the index chose this kind") }
+fn Journal.save(edit self) {
+  @close_open_block()
+  @saved.save(edit @entries, @head)
+  @has_direct_writes = false
+  @may_have_remains = false
+}
+
+fn note(edit entries: Index, block: u32, kind: Kind, position: Position) {
+  if not entries.add(block, kind, position) { panic("the index chose this kind") }
 }
 
 pub fn Journal.progress(self) -> Progress {
@@ -245,7 +328,7 @@ fn Journal.write_home(edit self, take blocks: List<u32>) {
 
 fn Journal.release(edit self) {
   @entries.release(@head)
-  @saved.save(edit @entries, @head)
+  @save()
 }
 
 // Returns the frame that has a page.
@@ -264,7 +347,12 @@ fn Journal.replay(edit self, block: u32) -> u32 {
     none => disk.read(block, edit bytes)
     some(chain) => {
       if chain.from_zeros { bytes.fill(0) } else { disk.read(block, edit bytes) }
-      for position in chain.positions { @reader.replay(position, block, edit bytes) }
+      for position in chain.positions {
+        match @open {
+          some(open) if open.position == position => open.replay(block, edit bytes)
+          else => @reader.replay(position, block, edit bytes)
+        }
+      }
     }
   }
 

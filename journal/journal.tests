@@ -19,9 +19,16 @@ fn Journal.stamp(edit self, block: u32, at: Int, byte: u8) {
   @commit()
 }
 
+// Commits a change that's too large to share a journal block.
+fn Journal.paint(edit self, block: u32, at: Int, byte: u8) {
+  @change(block).span(1000, 4000).fill(byte)
+  @stamp(block, at, byte)
+}
+
 test "a mount replays nothing, and a read replays one chain" with Device = SimulatedDisk.new(2000) {
   var journal = formatted(2)
-  for round in 0..17 { journal.stamp(u32(first_block + round % 2), round, 1) }
+  for round in 0..17 { journal.paint(u32(first_block + round % 2), round, 1) }
+  journal.release()
   Device.cut_power(0)
 
   journal = mount(1000)
@@ -58,6 +65,36 @@ test "what a mount has shown survives a power cut" with Device = SimulatedDisk.n
     expect journal.read(800)[0] == 1
     Device.cut_power(seed)
   }
+}
+
+test "small batches share a block, and damage to it loses no more than the last of them"
+    with Device = SimulatedDisk.new(2000) {
+  count = each(1..6)
+  var journal = formatted(1)
+  for round in 1..=count { journal.stamp(800, 0, u8(round)) }
+  expect journal.head == 1
+
+  // The versions go to these two places in turn.
+  place = each(0, 1)
+  Device.flip_bit(small.block_at(place), each(0, 300, 30_000))
+  journal = mount(1000)
+  expect journal.read(800)[0] == u8(count - Int(place != count % 2))
+}
+
+test "a torn batch that a mount didn't find isn't completed by a later torn write"
+    with Device = SimulatedDisk.new(2000) {
+  var journal = formatted(1)
+  journal.stamp(800, 0, 1)
+
+  // Only the last sector of the block is missing, and the next batch would have the same zeros.
+  place = small.block_at(0)
+  Device.flip_bit(place, 32_000)
+  journal = mount(1000)
+  expect journal.read(800)[0] == 0
+  Device.stop_after(each(1..7))
+  journal.stamp(800, 0, 2) catch :device_failed {}
+  Device.cut_power(each(0..40))
+  expect mount(1000).read(800)[0] != 1
 }
 
 // Returns the journal as it's mounted after a crash, with one change outstanding for each page.
@@ -114,7 +151,7 @@ test "a chain that only the saved index has isn't replayed onto contents"
 test "a write to a full journal replays only its oldest chains"
     with Device = SimulatedDisk.new(2000) {
   var journal = formatted(25)
-  for i in 0..small.journal_blocks { journal.stamp(u32(first_block + i), 0, 1) }
+  for i in 0..small.journal_blocks { journal.paint(u32(first_block + i), 0, 1) }
   journal = mount(1000)
   journal.stamp(824, 0, 1)
   expect journal.progress() == Progress { waiting: 20, replayed: 4, skipped: 0 }

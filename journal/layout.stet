@@ -9,9 +9,12 @@ pub const header_count = 2
 pub const max_journal_blocks = 1 << 21
 
 // A mount looks at this many journal blocks after the last checkpoint, and no more.
-pub const window_blocks = 16
+pub const window_blocks = 8
 
-pub type JournalBlocks = Int where window_blocks <= it <= max_journal_blocks
+// The format's first version had a block for each batch, and so a longer window.
+pub const first_window_blocks = 16
+
+pub type JournalBlocks = Int where first_window_blocks <= it <= max_journal_blocks
 
 pub data Layout { block_count: u32, journal_blocks: JournalBlocks }
 

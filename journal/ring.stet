@@ -1,7 +1,8 @@
 // The journal itself: a ring of blocks that's written a batch at a time.
 //
-// A block has a header and then whole records. A batch always starts a new block, so that a torn
-// write can't harm an earlier batch.
+// A block has a header and then whole records. A batch that fits is added to the last block, and
+// any other starts a new one. So that a torn write can't harm an earlier batch, the versions of the
+// last block are written in turn to its own place and, as a copy, to the place after it.
 
 import crc
 import ../device { block_size }
@@ -9,7 +10,7 @@ import ../problem { Problem }
 import ./checkpoint { Checkpoint }
 import ./disk
 import ./index { Kind, Position }
-import ./layout { Layout, window_blocks }
+import ./layout { Layout }
 import ./page
 
 // These are offsets in a block, which starts with a checksum of the rest of it.
@@ -21,6 +22,11 @@ const batch_checksum_at = 28  // Tells a batch's blocks from those of one that a
 const end_at = 32
 const records_at = 34
 
+// These share the field at `end_at`.
+const end_mask: u16 = 0x1fff
+const extended_flag: u16 = 0x4000  // Later batches have been added to the block.
+const copy_flag: u16 = 0x8000      // This is a version of the block before it.
+
 // A record has its block (4 bytes), its kind (1), and the size of the patch that follows (2).
 const record_header_size = 7
 
@@ -31,6 +37,40 @@ const cached_blocks = 256
 
 pub data Record { block: u32, kind: Kind, patch: [u8] }
 
+// Appends a record, whose patch is appended by `put_patch`.
+pub fn put_record(edit out: List<u8>, block: u32, kind: Kind, put_patch: fn(edit List<u8>)) {
+  out.put_le32(block)
+  out.push(u8(Int(kind)))
+  out.put_le16(0)
+  start = out.size
+  put_patch(edit out)
+  out.store_le16(start - 2, u16(out.size - start))
+}
+
+// Returns the record that `records` starts with, or none if it's malformed.
+inline fn first_record(records: [u8]) -> Record? {
+  claim never panics
+
+  patch = try records.slice(record_header_size, record_header_size + Int(try records.le16(5)))
+  Record { block: records.load_le32(0), kind: try Kind.all.get(records[4]), patch }
+}
+
+// Visits records that lie end to end, with their offsets. Returns false if one is malformed.
+pub inline fn each_record<E>(records: [u8], visit: fn(Size, Record) fails E) -> ignorable Bool
+    fails E {
+  var at = 0
+  while at < records.size {
+    decreases records.size - at
+
+    record = first_record(records[at..]) else return false
+    visit(at, record)
+    at += record_header_size + record.patch.size
+  }
+
+  true
+}
+
+// A batch that starts a new block.
 pub type Batch { bytes: List<u8> = [], end: Size = block_size } where end <= block_size
 
 pub fn Batch.new() -> Batch { Batch {} }
@@ -56,8 +96,14 @@ pub fn Batch.add(edit self, record: Record) {
 }
 
 // Writes a batch at `head`, without flushing it. A mount will find it only if `is_findable`.
-pub fn write(saved: Checkpoint, head: Position, take batch: Batch, is_findable: Bool) {
+pub fn write(
+  saved: Checkpoint,
+  head: Position,
+  take batch: Batch,
+  is_findable: Bool,
+) -> ignorable OpenBlock {
   require saved.tail <= head <= saved.tail + saved.layout.journal_blocks - batch.block_count()
+  require batch.block_count() > 0
 
   // Nothing is overwritten that the checkpoint on the disk, or a batch since then, depends on.
   claim before disk.write(first, bytes) {
@@ -68,7 +114,7 @@ pub fn write(saved: Checkpoint, head: Position, take batch: Batch, is_findable: 
 
   count = batch.block_count()
   var bytes = take batch.bytes
-  batch_checksum = crc.crc32c(0, bytes)
+  batch_checksum = if count > 1 { crc.crc32c(0, bytes) } else { 0 }
   for part in 0..count {
     edit block = bytes.chunk(part, block_size)
     block.store_le64(position_at, u64(head + part))
@@ -85,7 +131,66 @@ pub fn write(saved: Checkpoint, head: Position, take batch: Batch, is_findable: 
   if straight < count {
     disk.write(layout.journal_start(), bytes[straight * block_size..count * block_size])
   }
+
+  OpenBlock { position: head + count - 1, bytes: copy bytes.last_items(block_size) }
 }
+
+// The journal's last block, while batches may still be added to it.
+pub type OpenBlock {
+  pub readonly position: Position,
+  bytes: List<u8>,
+
+  // Whether the latest version is in the place after the block's own.
+  pub readonly is_in_copy: Bool = false,
+} where bytes.size == block_size
+
+pub fn OpenBlock.room(self) -> Int { block_size - end_of(@bytes) }
+
+// Adds a batch, without flushing it. The block's last version has to have been flushed.
+pub fn OpenBlock.extend(edit self, saved: Checkpoint, records: [u8]) {
+  require records.size <= @room()
+
+  end = end_of(@bytes)
+  @bytes[end..end + records.size].copy_from(records)
+  @bytes.store_le16(end_at, u16(end + records.size) | extended_flag)
+  @write_version(saved)
+}
+
+// Leaves the latest version in the block's own place. Returns whether that took a write, which has
+// to be flushed before the next place is used.
+pub fn OpenBlock.close(take self, saved: Checkpoint) -> Bool {
+  if not @is_in_copy { return false }
+  @write_version(saved)
+  true
+}
+
+fn OpenBlock.write_version(edit self, saved: Checkpoint) {
+  require saved.tail <= saved.head <= @position
+  require @position + Int(not @is_in_copy) < saved.tail + saved.layout.journal_blocks
+
+  // The block's latest version is never overwritten, and nor is any block before it.
+  claim before disk.write(first, bytes) {
+    bytes.size == block_size
+      and first != saved.layout.block_at(old @position + Int(old @is_in_copy))
+      and every position in saved.tail..old @position { first != saved.layout.block_at(position) }
+  }
+
+  @is_in_copy = not @is_in_copy
+  place = @position + Int(@is_in_copy)
+  flags = @bytes.load_le16(end_at) & ~copy_flag
+  @bytes.store_le16(end_at, if @is_in_copy { flags | copy_flag } else { flags })
+  @bytes.store_le64(position_at, u64(place))
+  @bytes.store_le32(0, crc.crc32c(0, @bytes[position_at..]))
+  disk.write(saved.layout.block_at(place), @bytes)
+}
+
+// Applies the records that `block` has here to `bytes`.
+pub fn OpenBlock.replay(self, block: u32, edit bytes: [u8]) {
+  if not apply_records(@bytes, block, edit bytes) { panic("the index says that it has records") }
+}
+
+fn end_of(block: [u8]) -> Size { block.load_le16(end_at) & end_mask }
+fn has_flag(block: [u8], flag: u16) -> Bool { block.load_le16(end_at) & flag != 0 }
 
 fn is_intact(block: [u8], position: Position) -> Bool {
   require block.size == block_size
@@ -94,22 +199,30 @@ fn is_intact(block: [u8], position: Position) -> Bool {
     and block.load_le32(0) == crc.crc32c(0, block[position_at..])
 }
 
-// Returns a block's records, or none if they're malformed.
-fn records_in(block: [u8]) -> List<Record>? {
+// Returns a block's records, or none if its header is malformed.
+fn records_in(block: [u8]) -> [u8]? {
   require block.size == block_size
   claim never panics
 
-  var records = List<Record>(), rest = try block.slice(records_at, block.load_le16(end_at))
-  while not rest.is_empty() {
-    decreases rest.size
+  block.slice(records_at, end_of(block))
+}
 
-    end = record_header_size + Int(try rest.le16(5))
-    patch = try rest.slice(record_header_size, end)
-    records.push(Record { block: rest.load_le32(0), kind: try Kind.all.get(rest[4]), patch })
-    rest = rest[end..]
-  }
+// Applies the records of `block`'s chain. Returns false if there are none, or any is malformed.
+fn apply_records(journal_block: [u8], block: u32, edit bytes: [u8]) -> Bool {
+  records = records_in(journal_block) else return false
+  var start = 0, end = 0
+  is_well_formed = each_record(records, (at, record) => if record.block == block {
+    // Whatever comes before the start of a chain belongs to an earlier one.
+    if end == 0 or record.kind != :next { start = at }
+    end = at + record_header_size + record.patch.size
+  })
 
-  records
+  var is_applied = is_well_formed and end > 0
+  each_record(records[start..end], (_, record) => if record.block == block {
+    is_applied = is_applied and page.apply_patch(edit bytes, record.patch)
+  })
+
+  is_applied
 }
 
 type Slot { position: Position? = none, bytes: List<u8> = [] }
@@ -120,7 +233,7 @@ pub fn Reader.new(layout: Layout) -> Reader {
   Reader { layout, slots: List.filled(cached_blocks, Slot {}) }
 }
 
-// Applies the record that `block` has at this position to `bytes`.
+// Applies the records that `block` has at this position to `bytes`.
 pub fn Reader.replay(edit self, position: Position, block: u32, edit bytes: [u8]) {
   damage = Problem.damaged(@layout.block_at(position))
   edit slot = @slots[position % cached_blocks]
@@ -132,9 +245,7 @@ pub fn Reader.replay(edit self, position: Position, block: u32, edit bytes: [u8]
     slot.position = position
   }
 
-  records = records_in(slot.bytes) else fail damage
-  record = records.first_where(record => record.block == block) else fail damage
-  if not page.apply_patch(edit bytes, record.patch) { fail damage }
+  if not apply_records(slot.bytes, block, edit bytes) { fail damage }
 }
 
 // Visits the records of each whole batch since the checkpoint, and returns the journal's head.
@@ -143,47 +254,81 @@ pub fn Reader.scan(
   saved: Checkpoint,
   visit: fn(Position, Record) fails Problem,
 ) -> Position {
-  var window = List.filled(window_blocks * block_size, u8(0))
-  straight = min(window_blocks, @layout.data_start() - @layout.block_at(saved.head)) * block_size
-  disk.read(@layout.block_at(saved.head), edit window[..straight])
-  if straight < window.size { disk.read(@layout.journal_start(), edit window[straight..]) }
+  size = saved.window_blocks()
+  var window = Window { saved, bytes: List.filled(size * block_size, u8(0)) }
+  straight = min(size, @layout.data_start() - @layout.block_at(saved.head)) * block_size
+  disk.read(@layout.block_at(saved.head), edit window.bytes[..straight])
+  if straight < size * block_size {
+    disk.read(@layout.journal_start(), edit window.bytes[straight..])
+  }
 
   var head = saved.head
-  while batch_at(window[(head - saved.head) * block_size..], head, saved) is some(blocks) {
-    for bytes in blocks.chunks(block_size) {
-      records = records_in(bytes) else fail Problem.damaged(@layout.block_at(head))
-      for record in records { visit(head, record) }
-      @slots[head % cached_blocks] = Slot { position: head, bytes: copy bytes }
-      head += 1
+  while window.batch_at(head) is some(positions) {
+    for position in positions {
+      damage = Problem.damaged(@layout.block_at(position))
+      bytes = window.block(position)
+      records = records_in(bytes) else fail damage
+      if not each_record(records, (_, record) => visit(position, record)) { fail damage }
+      @slots[position % cached_blocks] = Slot { position, bytes: copy bytes }
+      head = position + 1
     }
   }
 
-  // Each batch is flushed before the next is written. So if there's a later one, this one wasn't
-  // cut short by a crash, and stopping here would silently lose changes.
-  for position in head..saved.head + window_blocks {
-    bytes = window.chunk(position - saved.head, block_size)
-    if is_intact(bytes, position) and position - Int(bytes.load_le32(part_at)) > head {
-      fail Problem.damaged(@layout.block_at(head))
-    }
-  }
-
+  if window.has_batch_after(head) { fail Problem.damaged(@layout.block_at(head)) }
   head
 }
 
-// Returns the batch that `blocks` starts with, if all of it is there.
-fn batch_at(blocks: [u8], position: Position, saved: Checkpoint) -> [u8]? {
-  from blocks
+// The journal blocks that follow a checkpoint.
+type Window { saved: Checkpoint, bytes: List<u8> }
 
-  count = Int(try blocks.le32(part_count_at))
-  batch = try blocks.slice(0, count * block_size)
-  for part in 0..count {
-    block = batch.chunk(part, block_size)
-    is_part = is_intact(block, position + part)
-      and block.load_le64(generation_at) == u64(saved.generation)
-      and block.load_le32(part_at) == u32(part)
-      and block.load_le32(batch_checksum_at) == batch.load_le32(batch_checksum_at)
+fn Window.end(self) -> Position { @saved.head + @bytes.size / block_size }
+
+fn Window.block(self, position: Position) -> [u8] {
+  @bytes.chunk(position - @saved.head, block_size)
+}
+
+// Returns whether a block is there, and was written for this checkpoint.
+fn Window.is_current(self, position: Position) -> Bool {
+  position < @end()
+    and is_intact(@block(position), position)
+    and @block(position).load_le64(generation_at) == u64(@saved.generation)
+}
+
+// Returns where the latest whole version of a block is. One that's only in a copy stays there.
+fn Window.latest(self, position: Position) -> Position? {
+  has_own = @is_current(position) and not has_flag(@block(position), copy_flag)
+  next = position + 1
+  has_copy = next < @end() and has_flag(@block(next), copy_flag) and @is_current(next)
+  if has_copy and not (has_own and end_of(@block(position)) >= end_of(@block(next))) { return next }
+  if has_own { position } else { none }
+}
+
+// Returns where the blocks are of the batch that starts at `start`, if all of them are there.
+fn Window.batch_at(self, start: Position) -> List<Position>? {
+  first = try @latest(start)
+  var positions = List<Position>()
+  for part in 0..@block(first).load_le32(part_count_at) {
+    position = if part == 0 { first } else { try @latest(start + part) }
+    block = @block(position)
+    is_part = block.load_le32(part_at) == part
+      and block.load_le32(batch_checksum_at) == @block(first).load_le32(batch_checksum_at)
     if not is_part { return none }
+    positions.push(position)
   }
 
-  if count > 0 { batch } else { none }
+  if positions.is_empty() { none } else { positions }
+}
+
+// Each batch is flushed before the next is written. So if there's a later one than that at `head`,
+// that one wasn't cut short by a crash, and stopping there would silently lose changes.
+fn Window.has_batch_after(self, head: Position) -> Bool {
+  for position in head..@end() {
+    block = @block(position)
+    if not is_intact(block, position) { continue }
+    own = position - Int(has_flag(block, copy_flag))
+    if own - Int(block.load_le32(part_at)) > head { return true }
+    if own >= head and has_flag(block, extended_flag) { return true }
+  }
+
+  false
 }

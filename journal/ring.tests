@@ -65,3 +65,48 @@ test "a bad last batch is dropped, but a bad earlier one is reported"
   Device.flip_bit(small.block_at(0), 900)
   expect scanned(saved) fails Problem.damaged(4)
 }
+
+fn freeing(block: u32) -> List<u8> {
+  var records = List<u8>()
+  put_record(edit records, block, :freed, (edit _) => {})
+  records
+}
+
+// This leaves room in its second block.
+fn two_blocks() -> Batch {
+  var batch = Batch.new()
+  patch = List.filled(3000, u8(0))
+  for block in [u32(1), 2] { batch.add(Record { block, kind: :image, patch }) }
+  batch
+}
+
+fn blocks_found(saved: Checkpoint) -> List<u32> {
+  var blocks = List<u32>(), reader = Reader.new(small)
+  _ = reader.scan(saved, (_, record) => blocks.push(record.block))
+  blocks
+}
+
+test "batches that are added to a block are found, and so are those after it"
+    with Device = SimulatedDisk.new(100) {
+  start = each(0, 18, 19)
+  saved = checkpoint_at(start)
+  var open = write(saved, start, two_blocks(), true), expected: List<u32> = [1, 2]
+  for block in 3..each(4, 5, 6) {
+    open.extend(saved, freeing(u32(block)))
+    expected.push(u32(block))
+    expect blocks_found(saved) == expected
+  }
+
+  _ = open.close(saved)
+  write(saved, start + 2, batch_of([9]), true)
+  expect blocks_found(saved) == expected + [9]
+}
+
+test "damage to a batch is reported if a later one was added to its last block"
+    with Device = SimulatedDisk.new(100) {
+  saved = checkpoint_at(0)
+  var open = write(saved, 0, two_blocks(), true)
+  for block in 3..each(4, 5) { open.extend(saved, freeing(u32(block))) }
+  Device.flip_bit(small.block_at(0), 900)
+  expect blocks_found(saved) fails Problem.damaged(4)
+}

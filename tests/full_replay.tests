@@ -23,17 +23,37 @@ fn journal_block(saved: Checkpoint, position: Size) -> List<u8>? {
   if is_whole { bytes } else { none }
 }
 
+fn end_of(bytes: [u8]) -> Size { bytes.load_le16(32) % 0x2000 }
+fn is_copy(bytes: [u8]) -> Bool { bytes.load_le16(32) >= 0x8000 }
+
+// Returns the position and the bytes of a block's longest version since the checkpoint.
+fn latest(saved: Checkpoint, position: Size) -> (Size, List<u8>)? {
+  var best: (Size, List<u8>)? = none
+  for place in position..=position + 1 {
+    bytes = journal_block(saved, place) else continue
+    if bytes.load_le64(12) != u64(saved.generation) or is_copy(bytes) != (place > position) {
+      continue
+    }
+
+    if best is some((_, other)) and end_of(other) >= end_of(bytes) { continue }
+    best = (place, bytes)
+  }
+
+  best
+}
+
 // Returns the position after the last batch that was committed.
 fn find_head(saved: Checkpoint) -> Size {
   var head = saved.head
-  while journal_block(saved, head) is some(first) and first.load_le64(12) == u64(saved.generation) {
-    count = Int(first.load_le32(24))
-    for part in 0..count {
-      bytes = journal_block(saved, head + part) else return head
+  while latest(saved, head) is some((_, first)) {
+    var end = head
+    for part in 0..Int(first.load_le32(24)) {
+      (place, bytes) = latest(saved, head + part) else return head
       if bytes.load_le32(20) != u32(part) or bytes[24..32] != first[24..32] { return head }
+      end = place + 1
     }
 
-    head += count
+    head = end
   }
 
   head
@@ -41,7 +61,7 @@ fn find_head(saved: Checkpoint) -> Size {
 
 fn changes_in(bytes: [u8]) -> List<Change> {
   var changes = List<Change>(), at = 34
-  while at < bytes.load_le16(32) {
+  while at < end_of(bytes) {
     end = at + 7 + Int(bytes.load_le16(at + 5))
     changes.push(Change {
       block: bytes.load_le32(at),
@@ -60,6 +80,11 @@ pub fn replay_everything() {
   var saved = checkpoint.load().0, changes = List<Change>()
   head = find_head(saved)
   for position in saved.tail..head {
+    // A copy that's still in the journal stands for the block before it, which may be torn.
+    if position + 1 < head and journal_block(saved, position + 1) is some(next) and is_copy(next) {
+      continue
+    }
+
     bytes = journal_block(saved, position) else panic("a block that's still needed was overwritten")
     for change in changes_in(bytes) {
       if change.kind == freed {
