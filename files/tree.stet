@@ -203,7 +203,13 @@ fn Tree.insert(edit self, block: u32, place: Place, cell: Cell) -> Sibling? {
   cut = if is_at_end { place.count - 1 } else { node.half_of(cells) }
   right = @new_node(place.level, cells[cut..])
   if block != @pool.root() {
-    node.rebuild(edit @pool.log.change(block), place.level, cells[..cut])
+    edit left = @pool.log.change(block)
+    if is_at_end {
+      node.remove(edit left, cut)
+    } else {
+      node.rebuild(edit left, place.level, cells[..cut])
+    }
+
     return right
   }
 

@@ -52,6 +52,8 @@ pub fn Index.next_kind(self, block: u32, position: Position) -> Kind {
   }
 }
 
+pub fn Index.chain_size(self, block: u32) -> Size { @chains.get(block)?.positions.size else 0 }
+
 // Takes note of a record. Returns false if it doesn't follow from the page's chain.
 pub fn Index.add(edit self, block: u32, kind: Kind, position: Position) -> Bool {
   require position >= @tail

@@ -17,6 +17,10 @@ import ./ring { Batch, OpenBlock, Reader }
 // A full journal is given up to this many blocks more than it needs, to save on checkpoints.
 const spare_blocks = 64
 
+// A commit writes a page home once its chain is this long. That keeps replays short, and spares the
+// journal the image that a full chain would need.
+const long_chain = 4
+
 // Recovery saves its progress each time that it has replayed this many pages.
 const pages_per_checkpoint = 256
 
@@ -51,6 +55,9 @@ pub type Journal {
 
   // Whether there are writes outside the batch that have to be flushed before it.
   has_direct_writes: Bool = false,
+
+  // The pages that have been written home since the last flush, and so still have their chains.
+  homeward: List<u32> = [],
 
   // The pages that recovery has yet to deal with. The oldest chains are last, and go first.
   backlog: Set<u32> = Set(),
@@ -162,14 +169,17 @@ pub fn Journal.commit(edit self) {
   @make_room(@drafts.count(draft => not draft.is_new) + Int(not @freed.is_empty()))
 
   for i in 0..@drafts.size { @seal(@drafts[i]) }
-  if @extend_open_block() { disk.flush() } else { @write_batch() }
 
-  for draft in @drafts {
+  // A page that has gone home has to lose its old chain before it can start a new one.
+  if @homeward.any(block => @pages.peek_unpinned(block) is none) { @flush() }
+  if @extend_open_block() { @flush() } else { @write_batch() }
+
+  while @drafts.pop() is some(draft) {
     @pages.page(draft.frame).forget_changes()
     @pages.unpin(draft.block)
+    if @entries.chain_size(draft.block) >= long_chain { @send_home(draft.block, draft.frame) }
   }
 
-  @drafts.clear()
   if @freed.is_empty() { return }
   for block in replace(edit @freed, Set()) {
     if @backlog.swap_remove(block) { @skipped += 1 }
@@ -195,10 +205,17 @@ fn Journal.encode(
   @records.clear()
   for draft in @drafts {
     if draft.is_new { continue }
-    edit changed = @pages.page(draft.frame)
-    kind = @entries.next_kind(draft.block, position)
-    if kind == :image { changed.mark_image() }
-    ring.put_record(edit @records, draft.block, kind, (edit out) => changed.put_patch(edit out))
+    changed = @pages.page(draft.frame)
+    kind = if changed.is_rewritten() {
+      Kind.image
+    } else {
+      @entries.next_kind(draft.block, position)
+    }
+
+    ring.put_record(edit @records, draft.block, kind, (edit out) => {
+      if kind == :image { changed.put_image(edit out) } else { changed.put_patch(edit out) }
+    })
+
     if @records.size > max_size { return false }
   }
 
@@ -253,7 +270,7 @@ fn Journal.write_batch(edit self) {
     open = ring.write(@saved, @head, batch, is_findable)
     @head += count
     if is_findable {
-      disk.flush()
+      @flush()
       @open = open
     }
   }
@@ -266,7 +283,29 @@ fn Journal.write_batch(edit self) {
 }
 
 fn Journal.flush_direct_writes(edit self) {
-  if replace(edit @has_direct_writes, false) { disk.flush() }
+  if @has_direct_writes { @flush() }
+}
+
+// Makes every write so far durable, and drops the chains of the pages that have gone home.
+fn Journal.flush(edit self) {
+  // A chain is only dropped once the page that it rebuilds is safely in its home block.
+  claim before Index.forget(_, _) { disk.flush returned _ }
+  claim disk.write never called
+
+  disk.flush()
+  @has_direct_writes = false
+  while @homeward.pop() is some(block) {
+    @entries.forget(block)
+    if @backlog.swap_remove(block) { @replayed += 1 }
+  }
+}
+
+fn Journal.send_home(edit self, block: u32, frame: u32) {
+  // A page is only listed once it has been written.
+  claim if fails { @homeward == old @homeward } else { disk.write(first: block) returned _ }
+
+  disk.write(block, @pages.page(frame).bytes)
+  @homeward.push(block)
 }
 
 fn Journal.close_open_block(edit self) {
@@ -308,22 +347,13 @@ fn Journal.make_room(edit self, needed: Size) {
 }
 
 fn Journal.write_home(edit self, take blocks: List<u32>) {
-  // A chain is only dropped once the page that it rebuilds is safely in its home block.
-  claim before Index.forget(_, _) { disk.flush returned _ }
-  claim before disk.write(_, _) { disk.flush never called }
-
   blocks.sort()
   for block in blocks {
     // This isn't admitted to the cache, so as not to push out the pages that are in use.
-    frame = @pages.peek_unpinned(block) else @replay(block)
-    disk.write(block, @pages.page(frame).bytes)
+    @send_home(block, @pages.peek_unpinned(block) else @replay(block))
   }
 
-  disk.flush()
-  for block in blocks {
-    @entries.forget(block)
-    if @backlog.swap_remove(block) { @replayed += 1 }
-  }
+  @flush()
 }
 
 fn Journal.release(edit self) {

@@ -27,15 +27,42 @@ fn Journal.paint(edit self, block: u32, at: Int, byte: u8) {
 
 test "a mount replays nothing, and a read replays one chain" with Device = SimulatedDisk.new(2000) {
   var journal = formatted(2)
-  for round in 0..17 { journal.paint(u32(first_block + round % 2), round, 1) }
+  for round in 0..2 * (long_chain - 1) { journal.paint(u32(first_block + round % 2), round, 1) }
   journal.release()
   Device.cut_power(0)
 
   journal = mount(1000)
   expect Device.counts.blocks_read == header_count + window_blocks
   expect journal.read(801)[..4] == [0, 1, 0, 1]
-  expect Device.counts.blocks_read == header_count + window_blocks + 1 + index.max_chain
+  expect Device.counts.blocks_read == header_count + window_blocks + 1 + (long_chain - 1)
   expect Device.counts.blocks_written == 0 and Device.block(801)[1] == 0
+}
+
+test "a page goes home when its chain is long, and a crash on the way loses nothing"
+    with Device = SimulatedDisk.new(2000) {
+  var journal = formatted(1)
+  for round in 0..long_chain { journal.paint(800, round, 1) }
+  expect Device.block(800)[long_chain - 1] == 1
+
+  Device.stop_after(each(0..4))
+  journal.stamp(800, 9, 1) catch :device_failed {}
+  is_committed = not Device.has_stopped
+  Device.cut_power(each(0..12))
+  bytes = mount(1000).read(800)
+  expect bytes[..long_chain].all(byte => byte == 1) and (bytes[9] == 1 or not is_committed)
+}
+
+test "a chain that crashes keep from being dropped starts again when it's full"
+    with Device = SimulatedDisk.new(2000) {
+  var journal = formatted(1)
+  for round in 0..=index.max_chain {
+    journal.stamp(800, round, 1)
+    Device.cut_power(round)
+    journal = mount(1000)
+    expect journal.entries.chain_size(800) == round % index.max_chain + 1
+  }
+
+  expect journal.read(800)[..=index.max_chain].all(byte => byte == 1)
 }
 
 test "a damaged page is reported, and the others still read" with Device = SimulatedDisk.new(2000) {

@@ -18,15 +18,16 @@ pub const max_patch_size = used_size + run_header_size
 
 pub const zeros: [u8; block_size] = [0; block_size]
 
-// A mask has a bit for each word of a page.
 const mask_size = 8
 
+// Has a bit for each word of a page, and none past its checksum.
+type Mask = [u64; mask_size] where it[mask_size - 1] < 1 << (used_size / word_size % 64)
+
 // An image leaves out each line of this many bytes that's all zeros.
-const line_size = 64
+const line_size = 8 * word_size
 
 // A page in memory. It notes which words are changed, so that a patch needs no comparing.
 pub type Page { pub readonly bytes: [u8; block_size], changed: [u64; mask_size] }
-  claim @changed[mask_size - 1] >> (used_size / word_size % 64) == 0  // None is past the checksum.
 
 pub fn Page.new() -> Page { Page { bytes: zeros, changed: [0; mask_size] } }
 
@@ -68,23 +69,33 @@ pub fn is_sealed(page: [u8], block: u32) -> Bool {
   page.load_le32(body_size) == crc.crc32c(block, page[..body_size])
 }
 
-// Makes the next patch one that turns a page of zeros into this one.
-pub fn Page.mark_image(edit self) {
-  @forget_changes()
-  for at in 0..used_size by line_size {
-    var bits = u64(0)
-    for word in 0..line_size / word_size { bits |= @bytes.load_le64(at + word * word_size) }
-    if bits != 0 { _ = @span(at, at + line_size) }
-  }
-}
+// Returns whether so much has changed that an image would serve as well as a patch.
+pub fn Page.is_rewritten(self) -> Bool { @changed[..mask_size - 1].all(bits => ~bits == 0) }
 
 // Appends the patch that makes the page's changes.
-pub fn Page.put_patch(self, edit out: List<u8>) {
+pub fn Page.put_patch(self, edit out: List<u8>) { put_runs(edit out, @bytes, @changed) }
+
+// Appends the patch that turns a page of zeros into this one.
+pub fn Page.put_image(self, edit out: List<u8>) {
+  var mask = [u64(0); mask_size]
+  for line in 0..used_size / line_size {
+    var bits = u64(0)
+    for word in 0..8 {
+      bits |= @bytes.load_le64(line * line_size + word * word_size)
+    }
+
+    if bits != 0 { mask[line / 8] |= u64(0xff) << (line % 8 * 8) }
+  }
+
+  put_runs(edit out, @bytes, mask)
+}
+
+fn put_runs(edit out: List<u8>, page: [u8; block_size], mask: Mask) {
   tested claim out.size <= old out.size + max_patch_size
 
   // Each run starts and ends at an edge, where a bit differs from the one before it.
   var carry = u64(0), start: Int? = none
-  for i, bits in @changed {
+  for i, bits in mask {
     var edges = bits ^ ((bits <<% 1) | carry)
     carry = bits >> 63
     while edges != 0 {
@@ -93,7 +104,7 @@ pub fn Page.put_patch(self, edit out: List<u8>) {
       if start.take() is some(first) {
         out.put_le16(u16(first))
         out.put_le16(u16(at - first))
-        out.extend(@bytes[first..at])
+        out.extend(page[first..at])
       } else {
         start = at
       }

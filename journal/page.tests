@@ -31,9 +31,10 @@ test "a patch gives the new page, from the old one or a torn mix of both" (
 }
 
 test "an image gives the whole page, from zeros" (strokes: List<Stroke>) {
-  var page = painted(painted(Page.new(), strokes), []), bytes = copy zeros[..]
-  page.mark_image()
-  expect apply_patch(edit bytes, patch_of(page)) and bytes == page.bytes
+  page = painted(painted(Page.new(), strokes), [])
+  var image = List<u8>(), bytes = copy zeros[..]
+  page.put_image(edit image)
+  expect apply_patch(edit bytes, image) and bytes == page.bytes
 }
 
 test "a patch is small for a small change, and has a limit for any change" {
