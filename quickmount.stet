@@ -7,6 +7,7 @@ pub module
 
 import ./device { Device, block_size }
 import ./files/contents
+import ./files/locations { Locations }
 import ./files/names { Item, Slot }
 import ./files/space
 import ./files/tree { Tree }
@@ -30,6 +31,7 @@ pub type File { id: u64 }
 // Dropping a volume is like a crash, so call `sync` first.
 pub unique type Volume {
   tree: Tree,
+  known: Locations,
 
   // Stays true if a change stops partway, so that half of it is never seen or committed.
   is_changing: Bool = false,
@@ -48,7 +50,7 @@ pub fn format(journal_blocks: Int? = none) fails Problem uses Device {
 
 // Reads the index and 10 other blocks. It writes nothing, and leaves all of the replay for later.
 pub fn mount(cache_pages: CachePages = default_cache_pages) -> Volume fails Problem uses Device {
-  Volume { tree: Tree.new(space.mount(cache_pages)) }
+  Volume { tree: Tree.new(space.mount(cache_pages)), known: Locations.new(cache_pages) }
 }
 
 // Does a step of the background work: brings up to `max_pages` blocks up to date on the disk. Call
@@ -94,6 +96,7 @@ pub fn Volume.remove(edit self, path: Str) fails Problem uses Device {
   slot = @find_slot(path)
   item = slot.item else fail Problem.missing
   @check_removable(item)
+  @known.note(item.id, none)
   @change(0, (edit tree) => {
     names.unlink(edit tree, slot)
     if item.kind == :file { contents.delete(edit tree, item.id) }
@@ -111,6 +114,7 @@ pub fn Volume.rename(edit self, path: Str, new_path: Str) fails Problem uses Dev
     if replaced.kind == :file and item.kind == :folder { fail Problem.not_a_folder }
     if replaced.kind == :folder and item.kind == :file { fail Problem.not_a_file }
     @check_removable(replaced)
+    @known.note(replaced.id, none)
   }
 
   @change(if target.item is none { @tree_blocks(1) } else { 0 }, (edit tree) => {
@@ -125,12 +129,15 @@ pub fn Volume.rename(edit self, path: Str, new_path: Str) fails Problem uses Dev
 // Makes an empty file, under a name that isn't taken.
 pub fn Volume.create(edit self, path: Str) -> File fails Problem uses Device {
   slot = @vacant_slot(path)
-  @change(@tree_blocks(2), (edit tree) => {
+  file = @change(@tree_blocks(2), (edit tree) => {
     id = tree.pool.new_id()
     names.link(edit tree, slot, Item { id, kind: :file })
     contents.set_size(edit tree, id, 0)
     File { id }
   })
+
+  @known.note(file.id, none)
+  file
 }
 
 pub fn Volume.open(edit self, path: Str) -> File fails Problem uses Device {
@@ -141,6 +148,7 @@ pub fn Volume.open(edit self, path: Str) -> File fails Problem uses Device {
 
 pub fn Volume.size(edit self, file: File) -> Size fails Problem uses Device {
   @check_usable()
+  if @known.find(edit @tree, file.id) is some(location) { return location.size }
   contents.size(edit @tree, file.id) else fail Problem.missing
 }
 
@@ -148,14 +156,14 @@ pub fn Volume.size(edit self, file: File) -> Size fails Problem uses Device {
 pub fn Volume.read(edit self, file: File, at: Size, edit into: [u8]) -> Size fails Problem
     uses Device {
   count = min(into.size, max(@size(file) - at, 0))
-  if count > 0 { contents.read(edit @tree, file.id, at, edit into[..count]) }
+  if count > 0 { @read_exactly(file, at, edit into[..count]) }
   count
 }
 
 // Returns a whole file. If someone else could have made it larger than memory, check `size` first.
 pub fn Volume.read_all(edit self, file: File) -> List<u8> fails Problem uses Device {
   var bytes = List.filled(@size(file), u8(0))
-  contents.read(edit @tree, file.id, 0, edit bytes)
+  @read_exactly(file, 0, edit bytes)
   bytes
 }
 
@@ -170,14 +178,17 @@ pub fn Volume.write(edit self, file: File, at: Size, bytes: [u8]) fails Problem 
 
   // At worst each block is an extent. Those are added in order, so it takes over 60 to split a
   // node. Only the two ends of the write and of its whole blocks can add keys out of order.
-  @change(blocks + blocks / 32 + @tree_blocks(6), (edit tree) => {
+  written = @change(blocks + blocks / 32 + @tree_blocks(6), (edit tree) => {
     contents.write(edit tree, file.id, size, at, bytes)
   })
+
+  @known.note(file.id, written)
 }
 
 // Cuts a file short, or pads it with zeros. This works even on a full disk.
 pub fn Volume.resize(edit self, file: File, new_size: Size) fails Problem uses Device {
   size = @size(file)
+  @known.note(file.id, none)
   @change(0, (edit tree) => {
     if new_size < size { contents.cut_off(edit tree, file.id, new_size) }
     contents.set_size(edit tree, file.id, new_size)
@@ -192,6 +203,13 @@ pub fn Volume.free_bytes(edit self) -> Size fails Problem uses Device {
 
 fn Volume.check_usable(self) {
   if @is_changing { fail Problem.needs_mount }
+}
+
+fn Volume.read_exactly(edit self, file: File, at: Size, edit into: [u8]) {
+  match @known.find(edit @tree, file.id) {
+    some(location) => location.read(at, edit into)
+    none => contents.read(edit @tree, file.id, at, edit into)
+  }
 }
 
 fn Volume.check_removable(edit self, item: Item) {

@@ -114,6 +114,30 @@ test "an append doesn't overwrite bytes that were cut off since the last sync" {
   expect volume.read_all(volume.open("log")) == "one two".bytes
 }
 
+test "a file that's been read is read right after each kind of change" {
+  var volume = fresh()
+  for i in 0..600 { volume.write(volume.create("{i}"), 0, "file {i}") }
+  volume.sync()
+  volume = mount(each(1, 1000))
+  files = List.filled_by(600, i => volume.open("{i}"))
+  for i, file in files { expect volume.read_all(file) == "file {i}".bytes }
+
+  volume.write(files[590], 0, "F")
+  volume.write(files[591], 8, "!")
+  volume.write(files[592], block_size, "far")
+  volume.resize(files[593], 4)
+  volume.remove("594")
+  volume.rename("595", "596")
+  for _ in 0..2 {
+    expect volume.read_all(files[590]) == "File 590".bytes
+    expect volume.read_all(files[591]) == "file 591!".bytes
+    expect volume.read_all(files[592]).ends_with("\0far")
+    expect volume.read_all(files[593]) == "file".bytes
+    expect volume.size(files[each(594, 596)]) fails :missing
+    expect volume.size(files[0]) == 6
+  }
+}
+
 test "files and folders aren't mistaken for each other" {
   var volume = fresh()
   _ = volume.create("file")

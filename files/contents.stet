@@ -14,6 +14,31 @@ import ./tree { Tree }
 // a block's end. Whatever no extent covers is zeros, so shrinking a file never rewrites a block.
 data Extent { start: Size, end: Size, first: u32 }
 
+// Where a file is, if all of it is in one extent.
+pub data Location { first: u32, size: u32 }
+
+// Visits the files whose keys are near this one's, and again with each location that's found.
+pub fn each_file_near(edit tree: Tree, file: u64, visit: fn(u64, Location?)) {
+  var sized: u64? = none, file_size = u64(0)
+  tree.each_near(size_key(file), cell => {
+    if cell.key.offset == 0 and cell.key.name.is_empty() {
+      sized = cell.key.owner
+      file_size = cell.value.number
+      visit(cell.key.owner, none)
+    } else if cell.key.offset == 1 and sized == cell.key.owner and cell.value.number >= file_size {
+      if u32.of(file_size) is some(count) {
+        visit(cell.key.owner, Location { first: cell.value.tag, size: count })
+      }
+    }
+  })
+}
+
+pub fn Location.read(self, at: Size, edit into: [u8]) {
+  require at + into.size <= @size
+
+  read_bytes(Int(@first) * block_size + at, edit into)
+}
+
 pub fn size(edit tree: Tree, file: u64) -> Size? {
   tree.get(size_key(file)).map(value => Size(value.number))
 }
@@ -74,25 +99,28 @@ fn read_bytes(disk_offset: Size, edit into: [u8]) {
   }
 }
 
-pub fn write(edit tree: Tree, file: u64, old_size: Size, start: Size, bytes: [u8]) {
+// Returns the file's location, if this write has given it one.
+pub fn write(edit tree: Tree, file: u64, old_size: Size, start: Size, bytes: [u8]) -> Location? {
   new_size = max(old_size, start + bytes.size)
   skip = start % block_size
   head = bytes.first_items(if skip == 0 { 0 } else { block_size - skip })
   is_append = start == old_size and not head.is_empty()
+  change = Change { file, old_size, new_size }
   if not head.is_empty() and not (is_append and append_in_place(edit tree, file, start, head)) {
-    write_blocks(edit tree, Change { file, old_size, new_size }, start, head)
+    write_blocks(edit tree, change, start, head)
   }
 
-  if head.size < bytes.size {
-    write_blocks(
-      edit tree,
-      Change { file, old_size, new_size },
-      start + head.size,
-      bytes[head.size..],
-    )
+  rest = bytes[head.size..]
+  last = if rest.is_empty() {
+    none
+  } else {
+    write_blocks(edit tree, change, start + head.size, rest)
   }
 
   if new_size > old_size { set_size(edit tree, file, new_size) }
+  extent = try last
+  if extent.start > 0 or extent.end < new_size { return none }
+  Location { first: extent.first, size: try u32.of(new_size) }
 }
 
 // Adds bytes to the block in which an extent ends at `at`. Returns false if there's no such extent,
@@ -116,7 +144,9 @@ fn append_in_place(edit tree: Tree, file: u64, at: Size, bytes: [u8]) -> Bool {
 data Change { file: u64, old_size: Size, new_size: Size }
 
 // Writes to unused blocks. The bytes have to start at a block's start, or else fit in one block.
-fn write_blocks(edit tree: Tree, change: Change, start: Size, bytes: [u8]) {
+// Returns the last extent that this makes.
+fn write_blocks(edit tree: Tree, change: Change, start: Size, bytes: [u8]) -> ignorable Extent {
+  require not bytes.is_empty()
   require start % block_size == 0 or start % block_size + bytes.size <= block_size
 
   Change { file, old_size, new_size } = change
@@ -133,7 +163,7 @@ fn write_blocks(edit tree: Tree, change: Change, start: Size, bytes: [u8]) {
   if at < old_size { clear(edit tree, file, at, at + total) }
 
   var done = 0
-  while done < total {
+  loop {
     run = tree.pool.allocate((total - done) / block_size)
     end = done + Int(run.count) * block_size
 
@@ -149,6 +179,7 @@ fn write_blocks(edit tree: Tree, change: Change, start: Size, bytes: [u8]) {
 
     extent = Extent { start: at + done, end: min(at + end, new_size), first: run.first }
     add_extent(edit tree, file, extent)
+    if end == total { return extent }
     done = end
   }
 }

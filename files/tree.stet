@@ -35,6 +35,13 @@ pub fn Tree.get(edit self, key: Key) -> Value? {
   if place.is_exact { place.previous } else { none }
 }
 
+// Visits every cell of the leaf where a key belongs, in order.
+pub fn Tree.each_near(edit self, key: Key, visit: fn(Cell)) {
+  @pool.log.view(@leaf_for(key), bytes => {
+    for i in 0..node.count(bytes) { visit(node.cell(bytes, i)) }
+  })
+}
+
 inline fn Tree.leaf_for(edit self, key: Key) -> u32 {
   prefix = (key.owner, key.offset)
   for finger in @fingers {
