@@ -18,6 +18,7 @@ const name_size_at = 28
 const name_at = 29
 
 pub const max_name_size = 255
+pub const max_count = (body_size - slots_at) / (slot_size + name_at)
 
 // Keys are ordered by these fields, in turn.
 pub data Key { owner: u64, offset: u64, name: [u8] }
@@ -30,11 +31,31 @@ pub data Cell { key: Key, value: Value }
 pub fn level(node: [u8]) -> u8 { node[level_at] }
 pub fn count(node: [u8]) -> Size { node.load_le16(count_at) }
 
-inline fn cell_start(node: [u8], i: Int) -> Size { node.load_le16(slots_at + i * slot_size) }
+pub inline fn cell_start(node: [u8], i: Int) -> Size { node.load_le16(slots_at + i * slot_size) }
 fn space_for(key: Key) -> Size { slot_size + name_at + key.name.size }
 
-pub inline fn cell(node: [u8], i: Int) -> Cell {
-  bytes = node[cell_start(node, i)..]
+pub inline fn cell(node: [u8], i: Int) -> Cell { cell_at(node, cell_start(node, i)) }
+
+// Returns a key's value, if this is a leaf and has that key's cell at `start`.
+pub fn value_at(node: [u8], start: Size, key: Key) -> Value? {
+  node.prefetch(start)
+  node.prefetch(start + name_at + key.name.size)
+  if level(node) > 0 or not has_cell_at(node, start) { return none }
+  found = cell_at(node, start)
+  if found.key == key { found.value } else { none }
+}
+
+// The heap also has cells that have been removed, so this asks the slots.
+inline fn has_cell_at(node: [u8], start: Size) -> Bool {
+  for i in 0..count(node) {
+    if cell_start(node, i) == start { return true }
+  }
+
+  false
+}
+
+inline fn cell_at(node: [u8], start: Size) -> Cell {
+  bytes = node[start..]
   name = bytes[name_at..name_at + Int(bytes[name_size_at])]
   Cell {
     key: Key { owner: bytes.load_le64(0), offset: bytes.load_le64(offset_at), name },
@@ -87,13 +108,17 @@ pub fn prefetch(node: [u8]) {
   for at in 0..body_size by 64 { node.prefetch(at) }
 }
 
-// Adds a cell to a leaf, or changes its key's value. Returns false where `insert` would.
-pub fn put(edit leaf: Page, new: Cell) -> Bool {
+// Adds a cell to a leaf, or changes its key's value. Returns where the cell starts, or none if
+// `insert` has no room for it.
+pub fn put(edit leaf: Page, new: Cell) -> Size? {
   end = end_of(leaf.bytes, new.key)
-  if end == 0 or cell(leaf.bytes, end - 1).key != new.key { return insert(edit leaf, end, new) }
+  if end == 0 or cell(leaf.bytes, end - 1).key != new.key {
+    return if insert(edit leaf, end, new) { cell_start(leaf.bytes, end) } else { none }
+  }
+
   start = cell_start(leaf.bytes, end - 1)
   put_value(edit leaf.span(start + number_at, start + name_size_at), new.value)
-  true
+  start
 }
 
 fn put_value(edit bytes: [u8], value: Value) {

@@ -5,6 +5,7 @@
 
 import ../journal/page { body_size }
 import ./node { Cell, Key, Value }
+import ./shortcuts { Shortcut, Shortcuts }
 import ./space { Space }
 
 const finger_count = 4
@@ -24,15 +25,52 @@ pub type Tree {
   // hold until a node is split or freed.
   fingers: [Finger; finger_count] = [no_finger; finger_count],
   next_finger: Size = 0,
+  names: Shortcuts,
 }
 
-pub fn Tree.new(take pool: Space) -> Tree { Tree { pool } }
+pub fn Tree.new(take pool: Space) -> Tree {
+  Tree { names: Shortcuts.new(pool.log.cache_pages()), pool }
+}
 
 pub fn Tree.height(edit self) -> Size { Int(@pool.log.view(@pool.root(), node.level)) + 1 }
 
 pub fn Tree.get(edit self, key: Key) -> Value? {
-  place = @locate(@leaf_for(key), key)
-  if place.is_exact { place.previous } else { none }
+  is_name = not key.name.is_empty()
+  if is_name and @by_shortcut(key) is some(value) { return value }
+  leaf = @leaf_for(key)
+  place = @locate(leaf, key)
+  if not place.is_exact { return none }
+  if is_name { @add_shortcuts(leaf) }
+  place.previous
+}
+
+fn Tree.by_shortcut(edit self, key: Key) -> Value? {
+  Shortcut { frame, cell_start } = try @names.find(shortcuts.hash_of(key))
+  root = @pool.root()
+  first = space.pool_start(@pool.log.layout())
+
+  // The frame may have another page by now. But any leaf that has the key is the one to ask.
+  @pool.log.view_frame(frame, (block, bytes) => {
+    if block >= first or block == root { node.value_at(bytes, cell_start, key) } else { none }
+  })
+}
+
+// Once a leaf has been loaded for one name, noting all of its names costs little more.
+fn Tree.add_shortcuts(edit self, leaf: u32) {
+  frame = @pool.log.fetch(leaf)
+  var found = [(u32(0), Size(0)); node.max_count], count = 0
+  @pool.log.view(
+    leaf,
+    bytes => for i in 0..node.count(bytes) {
+      key = node.cell(bytes, i).key
+      if key.name.is_empty() { continue }
+      found[count] = (shortcuts.hash_of(key), node.cell_start(bytes, i))
+      @names.prefetch(found[count].0)
+      count += 1
+    },
+  )
+
+  for (hash, cell_start) in found[..count] { @names.add(hash, Shortcut { frame, cell_start }) }
 }
 
 // Visits every cell of the leaf where a key belongs, in order.
@@ -167,8 +205,13 @@ fn Tree.walk(
 
 // Adds a key or changes its value. That takes at most one free block more than the tree's height.
 pub fn Tree.put(edit self, key: Key, value: Value) {
-  edit leaf = @pool.log.change(@leaf_for(key))
-  if node.put(edit leaf, Cell { key, value }) { return }
+  leaf = @leaf_for(key)
+  if node.put(edit @pool.log.change(leaf), Cell { key, value }) is some(cell_start) {
+    if key.name.is_empty() { return }
+    @names.add(shortcuts.hash_of(key), Shortcut { frame: @pool.log.fetch(leaf), cell_start })
+    return
+  }
+
   @forget_fingers()
   _ = @put_under(@pool.root(), Cell { key, value })
 }

@@ -84,3 +84,26 @@ test "keys in rising or falling order don't waste pages" with Device = Simulated
 
   expect free - tree.pool.free_now() <= if is_rising { 26 } else { 50 }
 }
+
+test "every answer is right while a small cache keeps giving its frames to other pages" (seed: u32)
+    with Device = SimulatedDisk.new(3000) {
+  var rng = random.new(seed), model = Map<Int, u32>()
+  var tree = Tree.new(space.format(shape, 1 + rng.below(8)))
+  for step in 0..1000 {
+    n = rng.below(120)
+    match rng.below(8) {
+      0 | 1 => {
+        put_number(edit tree, n, u32(step))
+        model[n] = u32(step)
+      }
+      2 => {
+        tree.remove(key_for(n, name_for(n)))
+        model.swap_remove(n)
+      }
+      3 => tree.pool.commit()
+      else => {}
+    }
+
+    expect tree.get(key_for(n, name_for(n)))?.tag == model.get(n)
+  }
+}

@@ -7,18 +7,18 @@ const slab_size = 16
 
 pub type Capacity = Int where 1 <= it <= 1 << 30
 
-// A pinned page is never evicted, and doesn't count toward the capacity.
-data Slot { frame: u32, is_pinned: Bool = false, is_recent: Bool = false }
+// What a frame has. A pinned page is never evicted, and doesn't count toward the capacity.
+data Tenant { block: u32, is_pinned: Bool = false, is_recent: Bool = true }
 
 pub type Cache {
-  capacity: Capacity,
+  pub readonly capacity: Capacity,
   slabs: List<List<Page>> = [],
-  slots: Map<u32, Slot> = Map(),
-  frame_count: Size = 0,
+  tenants: List<Tenant?> = [],
+  frames: Map<u32, u32> = Map(),  // By block.
   pinned_count: Size = 0,
   vacant: List<u32> = [],
 
-  // Goes around the slots like a clock's, and evicts a page that hasn't been used since it passed.
+  // Goes around the frames like a clock's, and evicts a page that hasn't been used since it passed.
   hand: Size = 0,
 }
 
@@ -29,39 +29,43 @@ pub inline fn Cache.page(self, frame: u32) -> edit Page {
 }
 
 // Returns a block's frame, without counting that as a use.
-pub fn Cache.peek(self, block: u32) -> u32? { @slots.get(block)?.frame }
+pub inline fn Cache.peek(self, block: u32) -> u32? { @frames.get(block) }
 
 pub fn Cache.peek_unpinned(self, block: u32) -> u32? {
-  slot = try @slots.get(block)
-  if slot.is_pinned { none } else { slot.frame }
+  frame = try @peek(block)
+  if @tenant(frame).is_pinned { none } else { frame }
 }
 
-pub inline fn Cache.find(edit self, block: u32) -> u32? {
-  edit slot = try @slots.get(block)
-  slot.is_recent = true
-  slot.frame
+// Returns the block whose page is in a frame, and counts that as a use.
+pub inline fn Cache.use_frame(edit self, frame: u32) -> ignorable u32? {
+  edit tenant = try @tenants[frame]
+  tenant.is_recent = true
+  tenant.block
+}
+
+inline fn Cache.tenant(self, frame: u32) -> edit Tenant {
+  @tenants[frame] else panic("the frame has a page")
 }
 
 // Returns the frame that `admit` will use next. It has whatever was left in it.
 pub fn Cache.spare_frame(edit self) -> u32 {
   if @vacant.last() is some(frame) { return frame }
-  if @slots.size - @pinned_count >= @capacity { return @evict() }
-  if @frame_count % slab_size == 0 { @slabs.push(List.filled(slab_size, Page.new())) }
-  frame = u32(@frame_count)
-  @frame_count += 1
+  if @frames.size - @pinned_count >= @capacity { return @evict() }
+  frame = u32(@tenants.size)
+  if frame % slab_size == 0 { @slabs.push(List.filled(slab_size, Page.new())) }
+  @tenants.push(none)
   @vacant.push(frame)
   frame
 }
 
 fn Cache.evict(edit self) -> u32 {
   // One turn leaves no page marked as recent.
-  for _ in 0..2 * @slots.size {
-    @hand = (@hand + 1) % @slots.size
-    edit slot = @slots.value_at(@hand)
-    if not replace(edit slot.is_recent, false) and not slot.is_pinned {
-      frame = slot.frame
-      @remove(@slots.key_at(@hand))
-      return frame
+  for _ in 0..2 * @tenants.size {
+    @hand = (@hand + 1) % @tenants.size
+    edit tenant = @tenant(u32(@hand))
+    if not replace(edit tenant.is_recent, false) and not tenant.is_pinned {
+      @remove(tenant.block)
+      return u32(@hand)
     }
   }
 
@@ -72,23 +76,25 @@ fn Cache.evict(edit self) -> u32 {
 pub fn Cache.admit(edit self, block: u32) -> u32 {
   frame = @spare_frame()
   @vacant.pop()
-  @slots[block] = Slot { frame, is_recent: true }
+  @tenants[frame] = Tenant { block }
+  @frames[block] = frame
   frame
 }
 
 pub fn Cache.remove(edit self, block: u32) {
-  slot = @slots.swap_remove(block) else return
-  @pinned_count -= Int(slot.is_pinned)
-  @vacant.push(slot.frame)
+  frame = @frames.swap_remove(block) else return
+  @unpin(frame)
+  @tenants[frame] = none
+  @vacant.push(frame)
 }
 
 // Returns whether the page wasn't pinned before.
-pub fn Cache.pin(edit self, block: u32) -> ignorable Bool {
-  was_pinned = replace(edit @slots[block].is_pinned, true)
+pub fn Cache.pin(edit self, frame: u32) -> ignorable Bool {
+  was_pinned = replace(edit @tenant(frame).is_pinned, true)
   @pinned_count += Int(not was_pinned)
   not was_pinned
 }
 
-pub fn Cache.unpin(edit self, block: u32) {
-  @pinned_count -= Int(replace(edit @slots[block].is_pinned, false))
+pub fn Cache.unpin(edit self, frame: u32) {
+  @pinned_count -= Int(replace(edit @tenant(frame).is_pinned, false))
 }

@@ -1,11 +1,15 @@
 type Block = u32 where it < 8
 type Step = use(Block) | pin(Block) | unpin(Block) | remove(Block)
 
-fn Cache.use(edit self, block: u32) {
-  if @find(block) is none {
-    frame = @admit(block)
-    @page(frame).store_le32(0, block)
+fn Cache.use(edit self, block: u32) -> ignorable u32 {
+  if @peek(block) is some(frame) {
+    expect @use_frame(frame) == block
+    return frame
   }
+
+  frame = @admit(block)
+  @page(frame).store_le32(0, block)
+  frame
 }
 
 test "each page keeps its frame, and a pinned one stays" (steps: List<Step>) {
@@ -14,11 +18,10 @@ test "each page keeps its frame, and a pinned one stays" (steps: List<Step>) {
     match step {
       :use(block) => cache.use(block)
       :pin(block) => {
-        cache.use(block)
-        cache.pin(block)
+        cache.pin(cache.use(block))
         pinned.add(block)
       }
-      :unpin(block) => if pinned.swap_remove(block) { cache.unpin(block) }
+      :unpin(block) => if pinned.swap_remove(block) { cache.unpin(cache.frames[block]) }
       :remove(block) => {
         cache.remove(block)
         pinned.swap_remove(block)
@@ -27,8 +30,8 @@ test "each page keeps its frame, and a pinned one stays" (steps: List<Step>) {
 
     most_pinned = max(most_pinned, pinned.size)
     expect pinned.all(block => cache.peek(block) is not none)
-    expect cache.frame_count <= 2 + most_pinned
-    for block, slot in cache.slots { expect cache.page(slot.frame).bytes.load_le32(0) == block }
+    expect cache.tenants.size <= 2 + most_pinned
+    for block, frame in cache.frames { expect cache.page(frame).bytes.load_le32(0) == block }
   }
 }
 

@@ -113,6 +113,7 @@ pub fn mount(cache_pages: CachePages) -> Journal {
   }
 }
 
+pub fn Journal.cache_pages(self) -> CachePages { @pages.capacity }
 pub fn Journal.layout(self) -> Layout { @saved.layout }
 
 // Returns how many pages have changed since the last commit.
@@ -124,10 +125,16 @@ pub inline fn Journal.view<R: Owned>(edit self, block: u32, look: fn([u8]) -> R)
   look(@pages.page(frame).bytes)
 }
 
+// Shows `look` the page that's in a frame now, and its block. It may not be the one that was there.
+pub inline fn Journal.view_frame<R: Owned>(edit self, frame: u32, look: fn(u32, [u8]) -> R?) -> R? {
+  block = try @pages.use_frame(frame)
+  look(block, @pages.page(frame).bytes)
+}
+
 // Returns a page to change. Only its first `page.body_size` bytes may be used.
 pub fn Journal.change(edit self, block: u32) -> edit Page fails Problem {
   frame = @fetch(block)
-  if @pages.pin(block) { @drafts.push(Draft { block, frame, is_new: false }) }
+  if @pages.pin(frame) { @drafts.push(Draft { block, frame, is_new: false }) }
   @pages.page(frame)
 }
 
@@ -137,7 +144,7 @@ pub fn Journal.create(edit self, block: u32) {
 
   frame = @pages.admit(block)
   @pages.page(frame).reset().fill(0)
-  @pages.pin(block)
+  @pages.pin(frame)
   @drafts.push(Draft { block, frame, is_new: true })
 }
 
@@ -176,7 +183,7 @@ pub fn Journal.commit(edit self) {
 
   while @drafts.pop() is some(draft) {
     @pages.page(draft.frame).forget_changes()
-    @pages.unpin(draft.block)
+    @pages.unpin(draft.frame)
     if @entries.chain_size(draft.block) >= long_chain { @send_home(draft.block, draft.frame) }
   }
 
@@ -362,8 +369,12 @@ fn Journal.release(edit self) {
 }
 
 // Returns the frame that has a page.
-inline fn Journal.fetch(edit self, block: u32) -> u32 {
-  if @pages.find(block) is some(frame) { return frame }
+pub inline fn Journal.fetch(edit self, block: u32) -> u32 {
+  if @pages.peek(block) is some(frame) {
+    @pages.use_frame(frame)
+    return frame
+  }
+
   _ = @replay(block)
   @pages.admit(block)
 }
