@@ -156,14 +156,21 @@ pub fn Volume.size(edit self, file: File) -> Size fails Problem uses Device {
 pub fn Volume.read(edit self, file: File, at: Size, edit into: [u8]) -> Size fails Problem
     uses Device {
   count = min(into.size, max(@size(file) - at, 0))
-  if count > 0 { @read_exactly(file, at, edit into[..count]) }
+  if count == 0 { return 0 }
+  match @known.find(edit @tree, file.id) {
+    some(location) => location.read(at, edit into[..count])
+    none => contents.read(edit @tree, file.id, at, edit into[..count])
+  }
+
   count
 }
 
 // Returns a whole file. If someone else could have made it larger than memory, check `size` first.
 pub fn Volume.read_all(edit self, file: File) -> List<u8> fails Problem uses Device {
+  @check_usable()
+  if @known.find(edit @tree, file.id) is some(location) { return location.read_all() }
   var bytes = List.filled(@size(file), u8(0))
-  @read_exactly(file, 0, edit bytes)
+  contents.read(edit @tree, file.id, 0, edit bytes)
   bytes
 }
 
@@ -203,13 +210,6 @@ pub fn Volume.free_bytes(edit self) -> Size fails Problem uses Device {
 
 fn Volume.check_usable(self) {
   if @is_changing { fail Problem.needs_mount }
-}
-
-fn Volume.read_exactly(edit self, file: File, at: Size, edit into: [u8]) {
-  match @known.find(edit @tree, file.id) {
-    some(location) => location.read(at, edit into)
-    none => contents.read(edit @tree, file.id, at, edit into)
-  }
 }
 
 fn Volume.check_removable(edit self, item: Item) {

@@ -7,29 +7,35 @@ import ./device { Device, block_size }
 
 const sector_size = 512
 
-// Blocks are looked up in groups, so that the map is small enough to stay in the processor's cache.
-const group_size = 256
+// Neighboring blocks are kept side by side, so that a read goes straight to them.
+const slab_blocks = 64
+
+// Slabs are listed in groups, so that a huge disk needs no huge list.
+const group_blocks = 512 * slab_blocks
 
 const zeros: [u8; block_size] = [0; block_size]
 
-// A flush keeps up to this many of the buffers that it frees.
-const max_spares = 64
+// A flush gives back the memory for old versions if they took more than this.
+const max_kept_bytes = 1 << 20
 
-type Block = Frozen<[u8; block_size]>
+// A block whose bit isn't set in `written` has only ever held zeros.
+data Slab { bytes: Frozen<List<u8>>, written: u64 = 0 }
 
-// What a block held before a write. Here and in a group, none stands for zeros.
-data Version { block: Int, bytes: Block? }
+type Groups = Map<Int, List<Slab?>>
+
+// What a block held before a write: zeros, or the bytes at this place in `earlier_bytes`.
+data Version { block: Int, at: Size? }
 
 pub data Counts { blocks_read: Int = 0, blocks_written: Int = 0, flushes: Int = 0 }
 
-// A block takes no memory until it's written, and a copy of a disk shares its blocks.
+// Memory is taken 256 KiB at a time, as blocks are written, and a copy of a disk shares its blocks.
 pub type SimulatedDisk {
   size: Size,
-  groups: Map<Int, List<Block?>> = Map(),
+  groups: Groups = Map(),
 
   // What each write since the last flush replaced, oldest first.
   earlier: List<Version> = [],
-  spares: List<Block> = [],
+  earlier_bytes: List<u8> = [],
   steps_left: Size? = none,
   pub readonly has_stopped: Bool = false,
 
@@ -53,9 +59,13 @@ pub fn SimulatedDisk.restart(edit self) {
 pub fn SimulatedDisk.cut_power(edit self, seed: Int) {
   var rng = random.new(seed)
   harm = [0.0, 0.1, 0.5, 1.0][rng.below(4)]
-  for block, versions in @earlier.take().group_by(version => version.block) {
+  for block, versions in @earlier.group_by(version => version.block) {
     if not rng.chance(harm) { continue }
-    var bytes = copy bytes_of(versions[rng.below(versions.size)].bytes)
+    var bytes = copy zeros[..]
+    if versions[rng.below(versions.size)].at is some(at) {
+      bytes.copy_from(@earlier_bytes[at..at + block_size])
+    }
+
     if rng.chance(0.5) {
       for at in 0..block_size by sector_size {
         if rng.chance(0.5) {
@@ -64,33 +74,65 @@ pub fn SimulatedDisk.cut_power(edit self, seed: Int) {
       }
     }
 
-    _ = @replace_block(block, bytes)
+    @overwrite(block, bytes)
   }
 
+  @forget_earlier()
   @restart()
 }
 
 // Returns what a block holds, without counting a read.
-pub fn SimulatedDisk.block(self, block: Int) -> [u8] {
-  group = @groups.get(block.floor_div(group_size)) else return zeros[..]
-  bytes_of(group[block.floor_mod(group_size)])
+pub fn SimulatedDisk.block(self, block: Int) -> [u8] { bytes_in(@groups, block) }
+
+inline fn bytes_in(groups: Groups, block: Int) -> [u8] {
+  slab = slab_in(groups, block) else return zeros[..]
+  slab.bytes.value.chunk(block.floor_mod(slab_blocks), block_size)
 }
 
-fn bytes_of(block: Block?) -> [u8] {
-  if block is some(bytes) { bytes.value[..] } else { zeros[..] }
+inline fn slab_in(groups: Groups, block: Int) -> read Slab? {
+  group = try groups.get(block.floor_div(group_blocks))
+  group[block.floor_mod(group_blocks) / slab_blocks]
 }
 
-// Returns what the block held.
-fn SimulatedDisk.replace_block(edit self, block: Int, bytes: [u8]) -> Block? {
-  var buffer: Block? = none
-  if bytes != zeros[..] {
-    var spare = @spares.pop() else Frozen.of(zeros)
-    spare.edit_value(each => each.copy_from(bytes))
-    buffer = spare
+fn SimulatedDisk.overwrite(edit self, block: Int, bytes: [u8]) {
+  edit group = @groups.get_or_insert_by(block / group_blocks, () => {
+    List.filled(group_blocks / slab_blocks, none)
+  })
+
+  edit place = group[block % group_blocks / slab_blocks]
+  if place is none {
+    place = Slab { bytes: Frozen.of(List.filled(slab_blocks * block_size, u8(0))) }
   }
 
-  edit group = @groups.get_or_insert_by(block / group_size, () => List.filled(group_size, none))
-  replace(edit group[block % group_size], buffer)
+  if edit place is some(slab) { slab.store(block % slab_blocks, bytes) }
+}
+
+fn Slab.store(edit self, i: Int, block: [u8]) {
+  @written |= u64(1) << i
+  @bytes.edit_value(all => all.chunk(i, block_size).copy_from(block))
+}
+
+fn SimulatedDisk.write_block(edit self, block: Int, bytes: [u8]) {
+  written = slab_in(@groups, block)?.written else 0
+  if (written >> (block % slab_blocks)) & 1 == 0 {
+    @earlier.push(Version { block, at: none })
+    if bytes == zeros[..] { return }
+  } else {
+    @earlier.push(Version { block, at: @earlier_bytes.size })
+    @earlier_bytes.extend(bytes_in(@groups, block))
+  }
+
+  @overwrite(block, bytes)
+}
+
+fn SimulatedDisk.forget_earlier(edit self) {
+  if @earlier.size * block_size > max_kept_bytes {
+    @earlier = []
+    @earlier_bytes = []
+  }
+
+  @earlier.clear()
+  @earlier_bytes.clear()
 }
 
 // Changes one bit, as a failing disk might.
@@ -99,7 +141,7 @@ pub fn SimulatedDisk.flip_bit(edit self, block: Int, bit: Int) {
 
   var bytes = copy @block(block)
   bytes[bit / 8] ^= u8(1 << (bit % 8))
-  _ = @replace_block(block, bytes)
+  @overwrite(block, bytes)
 }
 
 fn SimulatedDisk.take_step(edit self) -> Bool {
@@ -132,8 +174,7 @@ pub SimulatedDisk is Device {
   fn write(edit self, first: Size, bytes: [u8]) -> Device.write {
     if not @take_step() { return :failed }
     for i in 0..@blocks_in(first, bytes.size) {
-      before = @replace_block(first + i, bytes.chunk(i, block_size))
-      @earlier.push(Version { block: first + i, bytes: before })
+      @write_block(first + i, bytes.chunk(i, block_size))
       @counts.blocks_written += 1
     }
 
@@ -142,10 +183,7 @@ pub SimulatedDisk is Device {
 
   fn flush(edit self) -> Device.flush {
     if not @take_step() { return :failed }
-    while @earlier.pop() is some(version) {
-      if take version.bytes is some(buffer) and @spares.size < max_spares { @spares.push(buffer) }
-    }
-
+    @forget_earlier()
     @counts.flushes += 1
     :done
   }

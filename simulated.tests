@@ -58,8 +58,8 @@ fn PlainDisk.cut_power(edit self, seed: Int) {
 // A write sets the bytes up to `end`, and has zeros after them.
 type Step = write(first: u8, byte: u8, end: u16) | flush | cut_power(u8) | keep_copy
 
-// The six blocks that are used lie on both sides of a group's edge.
-const first_used = group_size - 3
+// The six blocks that are used lie on both sides of the edge of a slab and its group.
+const first_used = group_blocks - 3
 
 fn expect_same(edit disk: SimulatedDisk, plain: PlainDisk) {
   var bytes = filled(9).repeat(6)
@@ -69,7 +69,7 @@ fn expect_same(edit disk: SimulatedDisk, plain: PlainDisk) {
 }
 
 test "a disk and its copy agree with the plain version" (steps: List<Step>) {
-  var disk = SimulatedDisk.new(1000), plain = PlainDisk { blocks: List.filled(6, filled(0)) }
+  var disk = SimulatedDisk.new(1 << 20), plain = PlainDisk { blocks: List.filled(6, filled(0)) }
   var kept_disk = copy disk, kept_plain = copy plain
   for step in steps {
     match step {

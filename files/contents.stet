@@ -39,6 +39,15 @@ pub fn Location.read(self, at: Size, edit into: [u8]) {
   read_bytes(Int(@first) * block_size + at, edit into)
 }
 
+// Reads whole blocks straight into the result, and cuts off what follows the file.
+pub fn Location.read_all(self) -> List<u8> {
+  var bytes = List.filled(Int(@size).round_up(block_size), u8(0))
+  if @size > 0 { disk.read(@first, edit bytes) }
+  bytes.truncate(@size)
+  if @size < block_size / 2 { bytes.shrink_to_fit() }
+  bytes
+}
+
 pub fn size(edit tree: Tree, file: u64) -> Size? {
   tree.get(size_key(file)).map(value => Size(value.number))
 }
