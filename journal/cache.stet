@@ -3,7 +3,7 @@
 import ./page { Page }
 
 // Frames are allocated this many at a time, so that dropping a large cache is quick.
-const slab_size = 16
+const slab_size = 64
 
 pub type Capacity = Int where 1 <= it <= 1 << 30
 
@@ -52,7 +52,10 @@ pub fn Cache.spare_frame(edit self) -> u32 {
   if @vacant.last() is some(frame) { return frame }
   if @frames.size - @pinned_count >= @capacity { return @evict() }
   frame = u32(@tenants.size)
-  if frame % slab_size == 0 { @slabs.push(List.filled(slab_size, Page.new())) }
+  if frame % slab_size == 0 { @slabs.push([]) }
+  edit slab = @slabs[frame / slab_size]
+  slab.reserve_exact(slab_size - slab.size)
+  slab.push(Page.new())
   @tenants.push(none)
   @vacant.push(frame)
   frame

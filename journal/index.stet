@@ -23,8 +23,27 @@ pub table Kind {
   freed  // Ends a chain, whose records must never be replayed.
 }
 
-pub data Chain { from_zeros: Bool, positions: List<Position> }
-  where 1 <= positions.size <= max_chain
+// Its positions are held inline, since a mount loads thousands of chains.
+pub type Chain {
+  pub readonly from_zeros: Bool,
+  pub readonly size: Int where 1 <= it <= max_chain,
+  slots: [Position; max_chain],
+}
+
+fn Chain.new(from_zeros: Bool, first: Position) -> Chain {
+  Chain { from_zeros, size: 1, slots: [first; max_chain] }
+}
+
+pub fn Chain.positions(self) -> [Position] { @slots[..@size] }
+
+fn Chain.last(self) -> Position { @slots[@size - 1] }
+
+fn Chain.push(edit self, position: Position) {
+  require @size < max_chain
+
+  @slots[@size] = position
+  @size += 1
+}
 
 pub type Index {
   pub readonly chains: Map<u32, Chain> = Map(),
@@ -37,7 +56,7 @@ pub type Index {
 }
   // No chain ever has a record in the part of the journal that has been released.
   claim every _, chain in @chains {
-    every position in chain.positions { position >= @tail }
+    every position in chain.positions() { position >= @tail }
   }
 
 pub fn Index.new() -> Index { Index {} }
@@ -45,14 +64,10 @@ pub fn Index.new() -> Index { Index {} }
 // Returns the kind of record for a page's next change. A full chain starts again from an image.
 pub fn Index.next_kind(self, block: u32, position: Position) -> Kind {
   chain = @chains.get(block) else return :first
-  if chain.positions.size < max_chain or chain.positions.last() == position {
-    :next
-  } else {
-    :image
-  }
+  if chain.size < max_chain or chain.last() == position { :next } else { :image }
 }
 
-pub fn Index.chain_size(self, block: u32) -> Size { @chains.get(block)?.positions.size else 0 }
+pub fn Index.chain_size(self, block: u32) -> Size { @chains.get(block)?.size else 0 }
 
 // Takes note of a record. Returns false if it doesn't follow from the page's chain.
 pub fn Index.add(edit self, block: u32, kind: Kind, position: Position) -> Bool {
@@ -65,12 +80,12 @@ pub fn Index.add(edit self, block: u32, kind: Kind, position: Position) -> Bool 
   }
 
   match kind {
-    :first | :image => @chains[block] = Chain { from_zeros: kind == :image, positions: [position] }
+    :first | :image => @chains[block] = Chain.new(kind == :image, position)
     :next => {
       edit chain = @chains.get(block) else return false
-      if chain.positions.last() != position {
-        if chain.positions.size == max_chain { return false }
-        chain.positions.push(position)
+      if chain.last() != position {
+        if chain.size == max_chain { return false }
+        chain.push(position)
       }
     }
     :freed => @chains.swap_remove(block)
@@ -90,11 +105,11 @@ pub fn Index.forget(edit self, block: u32) {
 pub fn Index.release(edit self, limit: Position) {
   require limit >= @tail
   claim identical(@chains, old @chains) and old @tail <= @tail <= limit
-  claim @tail == limit or @chains.values().any(chain => chain.positions.has(@tail))
+  claim @tail == limit or @chains.values().any(chain => chain.positions().has(@tail))
 
   var oldest = limit
   for _, chain in @chains {
-    for position in chain.positions { oldest = min(oldest, position) }
+    for position in chain.positions() { oldest = min(oldest, position) }
   }
 
   @tail = oldest
@@ -102,34 +117,39 @@ pub fn Index.release(edit self, limit: Position) {
 
 // Returns the blocks that have a record before `limit`.
 pub fn Index.blocks_before(self, limit: Position) -> List<u32> {
-  @chains.filter_map((block, chain) => if chain.positions[0] < limit { block } else { none })
+  @chains.filter_map((block, chain) => if chain.positions()[0] < limit { block } else { none })
 }
 
 // Encodes every entry, as the base that later results of `encode_recent` are to be loaded over.
 pub fn Index.encode_all(edit self) -> List<u8> {
   @recent.clear()
-  @encode(@chains.keys())
+  @encode(List.filled_by(@chains.size, i => (@chains.key_at(i), u32(i))))
 }
 
-pub fn Index.encode_recent(self) -> List<u8> { @encode(@recent.keys()) }
+pub fn Index.encode_recent(self) -> List<u8> {
+  @encode(@recent.map(block => (block, u32(@chains.position(block) else @chains.size))))
+}
 
-// Each block and position is written as its distance from the one before, which keeps it short.
-fn Index.encode(self, take blocks: List<u32>) -> List<u8> {
+// Takes blocks, each with its place in `chains`, or a place past the end if it has no chain. Each
+// block and position is written as its distance from the one before, which keeps it short.
+fn Index.encode(self, take blocks: List<(u32, u32)>) -> List<u8> {
   var out = List<u8>(), previous_block = 0
   if blocks.is_empty() { return out }
-  blocks.sort_by_int(block => Int(block))
+  out.reserve(8 * blocks.size)
+  blocks.sort_by_int(((block, _)) => Int(block))
   leb128.put(edit out, u64(@tail))
-  for block in blocks {
+  for (block, place) in blocks {
     leb128.put(edit out, u64(block - previous_block))
     previous_block = block
-    chain = @chains.get(block) else {
+    if place >= @chains.size {
       out.push(0)
       continue
     }
 
-    out.push(u8(chain.positions.size + if chain.from_zeros { from_zeros_flag } else { 0 }))
+    chain = @chains.value_at(place)
+    out.push(u8(chain.size + if chain.from_zeros { from_zeros_flag } else { 0 }))
     var previous = @tail
-    for position in chain.positions {
+    for position in chain.positions() {
       leb128.put(edit out, u64(position - previous))
       previous = position
     }
@@ -140,37 +160,47 @@ fn Index.encode(self, take blocks: List<u32>) -> List<u8> {
 
 // Rebuilds an index that was saved with this tail and head, or returns none if it's malformed.
 pub fn load(base: [u8], recent: [u8], tail: Position, head: Position) -> Index? {
-  var chains = Map<u32, Chain>()
-  _ = try decode(base, head, edit chains)
-  changed = try decode(recent, head, edit chains)
-  if chains.any((_, chain) => chain.positions.any(position => position < tail)) { return none }
-  Index { chains, tail, recent: Set.of(changed) }
+  var chains = Map<u32, Chain>(), changed = Set<u32>()
+
+  // An entry takes at least 3 bytes, and usually about 5.
+  chains.reserve((base.size + recent.size) / 4)
+  if not decode(base, head, edit chains, _ => {}) { return none }
+  if not decode(recent, head, edit chains, block => changed.add(block)) { return none }
+  if chains.any((_, chain) => chain.positions().any(position => position < tail)) { return none }
+  Index { chains, tail, recent: changed }
 }
 
-// Applies the entries to `chains`, and returns their blocks.
-fn decode(bytes: [u8], head: Position, edit chains: Map<u32, Chain>) -> List<u32>? {
-  var blocks = List<u32>(), at = 0, block = u32(0)
-  if bytes.is_empty() { return blocks }
-  origin = try Position.of(try leb128.read(bytes, edit at))
+// Applies the entries to `chains`, and visits their blocks. Returns false if they're malformed.
+fn decode(bytes: [u8], head: Position, edit chains: Map<u32, Chain>, visit: fn(u32)) -> Bool {
+  var at = 0, block = u32(0)
+  if bytes.is_empty() { return true }
+  origin = read_after(0, bytes, edit at) else return false
   while at < bytes.size {
-    block = try block.checked_add(try u32.of(try leb128.read(bytes, edit at)))
-    flags = Int(try bytes.get(at))
+    block = u32.of(read_after(block, bytes, edit at) else return false) else return false
+    flags = Int(bytes.get(at) else return false)
     at += 1
-    var positions = List<Position>(), position = origin
-    for _ in 0..flags % from_zeros_flag {
-      distance = try Position.of(try leb128.read(bytes, edit at))
-      if distance >= head - position or positions.size == max_chain { return none }
-      position += distance
-      positions.push(position)
+    visit(block)
+    size = flags % from_zeros_flag
+    if size > max_chain { return false }
+    if size == 0 {
+      chains.swap_remove(block)
+      continue
     }
 
-    blocks.push(block)
-    if positions.is_empty() {
-      chains.swap_remove(block)
-    } else {
-      chains[block] = Chain { from_zeros: flags >= from_zeros_flag, positions }
+    var chain =
+      Chain.new(flags >= from_zeros_flag, read_after(origin, bytes, edit at) else return false)
+    for _ in 1..size {
+      chain.push(read_after(chain.last(), bytes, edit at) else return false)
     }
+
+    if chain.last() >= head { return false }
+    chains[block] = chain
   }
 
-  blocks
+  true
+}
+
+// Reads a number that's written as its distance from `previous`.
+inline fn read_after(previous: Size, bytes: [u8], edit at: Int) -> Size? {
+  Size.of(previous + try Size.of(try leb128.read(bytes, edit at)))
 }

@@ -60,7 +60,10 @@ pub type Journal {
   homeward: List<u32> = [],
 
   // The pages that recovery has yet to deal with. The oldest chains are last, and go first.
+  // Until the index first changes that's all of its chains, and the first file needn't wait for a
+  // list.
   backlog: Set<u32> = Set(),
+  is_backlog_listed: Bool = false,
   replayed: Size = 0,
   skipped: Size = 0,
 }
@@ -99,18 +102,7 @@ pub fn mount(cache_pages: CachePages) -> Journal {
     }
   })
 
-  var starts = entries.chains.map((block, chain) => (block, chain.positions[0]))
-  starts.sort_by_int(((_, start)) => -start)
-  backlog = Set.of(starts.map(((block, _)) => block))
-  Journal {
-    saved,
-    entries,
-    head,
-    reader,
-    may_have_remains: true,
-    pages: Cache.new(cache_pages),
-    backlog,
-  }
+  Journal { saved, entries, head, reader, may_have_remains: true, pages: Cache.new(cache_pages) }
 }
 
 pub fn Journal.cache_pages(self) -> CachePages { @pages.capacity }
@@ -172,6 +164,8 @@ fn Journal.is_unused(self, block: u32) -> Bool {
 
 // Makes every change so far durable. After a failure, the journal has to be mounted again.
 pub fn Journal.commit(edit self) {
+  @list_backlog()
+
   // No record takes more than a block, and the frees take one between them.
   @make_room(@drafts.count(draft => not draft.is_new) + Int(not @freed.is_empty()))
 
@@ -331,11 +325,20 @@ fn note(edit entries: Index, block: u32, kind: Kind, position: Position) {
 }
 
 pub fn Journal.progress(self) -> Progress {
-  Progress { waiting: @backlog.size, replayed: @replayed, skipped: @skipped }
+  waiting = if @is_backlog_listed { @backlog.size } else { @entries.chains.size }
+  Progress { waiting, replayed: @replayed, skipped: @skipped }
+}
+
+fn Journal.list_backlog(edit self) {
+  if replace(edit @is_backlog_listed, true) { return }
+  var starts = @entries.chains.map((block, chain) => (block, chain.positions()[0]))
+  starts.sort_by_int(((_, start)) => -start)
+  @backlog = Set.of(starts.map(((block, _)) => block))
 }
 
 // Writes up to `max_pages` pages of the backlog to their home blocks.
 pub fn Journal.recover(edit self, max_pages: Size) {
+  @list_backlog()
   count = min(max_pages, @backlog.size)
   if count == 0 { return }
   is_due = @replayed % pages_per_checkpoint + count >= pages_per_checkpoint
@@ -388,7 +391,7 @@ fn Journal.replay(edit self, block: u32) -> u32 {
     none => disk.read(block, edit bytes)
     some(chain) => {
       if chain.from_zeros { bytes.fill(0) } else { disk.read(block, edit bytes) }
-      for position in chain.positions {
+      for position in chain.positions() {
         match @open {
           some(open) if open.position == position => open.replay(block, edit bytes)
           else => @reader.replay(position, block, edit bytes)
