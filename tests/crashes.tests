@@ -53,19 +53,34 @@ fn formatted() -> SimulatedDisk {
   disk
 }
 
-test "crash after crash, every call answers as it would after a full replay" (seed: u32) {
-  set_time_limit(120s)
-  var rng = random.new(seed), disk = formatted(), state = Model()
+fn crash_repeatedly(seed: u32) {
+  var rng = random.new(seed), disk = formatted(), history: History = [Model()]
+  var state = Model(), is_durable = true
   for _ in 0..10 {
-    var history: History = [state]
-    disk.stop_after(rng.below([20, 700][rng.below(2)]))
+    steps = rng.below([20, 700][rng.below(2)])
+    disk.stop_after(steps)
+
+    // What a killed program left is only safe once a mount has flushed it, which takes one step.
+    is_durable = is_durable or steps > 0
+    if is_durable { history = [state] }
     with Device = edit disk {
       serve(edit history, rng.below(1 << 30), 300) catch :device_failed {}
     }
 
-    if rng.chance(0.8) { disk.cut_power(rng.below(1 << 30)) } else { disk.restart() }
+    is_durable = rng.chance(0.8)
+    if is_durable { disk.cut_power(rng.below(1 << 30)) } else { disk.restart() }
     state = state_of(disk, history)
   }
+}
+
+test "crash after crash, every call answers as it would after a full replay" (seed: u32) {
+  set_time_limit(120s)
+  crash_repeatedly(seed)
+}
+
+test "a program is killed, and then the power fails before the next one's mount has flushed" {
+  set_time_limit(120s)
+  crash_repeatedly(579)
 }
 
 test "a second crash at each write and flush of a recovery loses nothing" {
