@@ -109,7 +109,7 @@ pub fn Volume.rename(edit self, path: Str, new_path: Str) fails Problem uses Dev
   item = source.item else fail Problem.missing
   target = @find_slot(new_path)
   if target.item == item { return }
-  if names.split(new_path).starts_with(names.split(path)) { fail Problem.into_itself }
+  if names.parse(new_path).is_within(names.parse(path)) { fail Problem.into_itself }
   if target.item is some(replaced) {
     if replaced.kind == :file and item.kind == :folder { fail Problem.not_a_folder }
     if replaced.kind == :folder and item.kind == :file { fail Problem.not_a_file }
@@ -220,20 +220,20 @@ fn Volume.check_removable(edit self, item: Item) {
 
 fn Volume.find(edit self, path: Str) -> Item {
   @check_usable()
-  names.find(edit @tree, names.split(path))
+  names.find(edit @tree, names.parse(path))
 }
 
-fn Volume.find_slot(edit self, path: Str) -> Slot {
+fn Volume.find_slot(edit self, path: Str, guess: names.Guess = :taken) -> Slot {
   from path
 
   @check_usable()
-  names.find_slot(edit @tree, names.split(path))
+  names.find_slot(edit @tree, names.parse(path), guess)
 }
 
 fn Volume.vacant_slot(edit self, path: Str) -> Slot {
   from path
 
-  slot = @find_slot(path)
+  slot = @find_slot(path, :vacant)
   if slot.item is not none { fail Problem.exists }
   slot
 }

@@ -5,23 +5,26 @@ import ./contents { Location }
 import ./tree { Tree }
 
 // Ids that are near each other are in the same leaf, and so are learned together.
-const group_size = 256
+const group_size = 1024
 
-type Knowledge = unknown | in_tree | at(Location)
+// No file starts at block 0, so these can stand in for a location without making it any larger.
+const unknown = Location { first: 0, size: 0 }
+const in_tree = Location { first: 0, size: 1 }
 
-pub type Locations { max_groups: Size, groups: Map<u64, List<Knowledge>> = Map() }
+pub type Locations { max_groups: Size, groups: Map<u64, List<Location>> = Map() }
 
-// This takes less than a quarter of the memory that the cache does.
-pub fn Locations.new(cache_pages: Size) -> Locations { Locations { max_groups: cache_pages / 4 } }
+// This takes about a quarter of the memory that the cache does, at most.
+pub fn Locations.new(cache_pages: Size) -> Locations { Locations { max_groups: cache_pages / 8 } }
 
 // Returns none if the tree has to be asked.
 pub fn Locations.find(edit self, edit tree: Tree, file: u64) -> Location? {
-  if @knowledge(file) is :unknown { @learn_around(edit tree, file) }
-  if @knowledge(file) is :at(location) { location } else { none }
+  if @entry(file) == unknown { @learn_around(edit tree, file) }
+  location = @entry(file)
+  if location.first == 0 { none } else { location }
 }
 
-inline fn Locations.knowledge(self, file: u64) -> Knowledge {
-  group = @groups.get(file / group_size) else return :unknown
+inline fn Locations.entry(self, file: u64) -> Location {
+  group = @groups.get(file / group_size) else return unknown
   group[Int(file % group_size)]
 }
 
@@ -32,7 +35,6 @@ fn Locations.learn_around(edit self, edit tree: Tree, file: u64) {
 
 pub inline fn Locations.note(edit self, file: u64, location: Location?) {
   if @groups.size > @max_groups and not @groups.has(file / group_size) { @groups.clear() }
-  edit group =
-    @groups.get_or_insert_by(file / group_size, () => List.filled(group_size, Knowledge.unknown))
-  group[Int(file % group_size)] = if location is some(known) { :at(known) } else { :in_tree }
+  edit group = @groups.get_or_insert_by(file / group_size, () => List.filled(group_size, unknown))
+  group[Int(file % group_size)] = location else in_tree
 }

@@ -17,38 +17,69 @@ const root = Item { id: 0, kind: :folder }
 // A name in a folder, and what has that name now.
 pub data Slot { folder: u64, name: Str, item: Item? }
 
-// Returns the names in a path. Extra slashes are ignored.
-pub fn split(path: Str) -> List<Str> {
-  names = path.split('/').filter(name => not name.is_empty())
-  if names.any(name => name.size > node.max_name_size or name == "." or name == "..") {
-    fail Problem.bad_path
+// A path whose names have been checked.
+pub type CheckedPath { text: Str }
+
+pub fn parse(path: Str) -> CheckedPath {
+  var rest = path
+  while next_name(edit rest) is some(name) {
+    if name.size > node.max_name_size or name == "." or name == ".." { fail Problem.bad_path }
   }
 
-  names
+  CheckedPath { text: path }
 }
 
-pub fn find(edit tree: Tree, names: [Str]) -> Item {
-  var item = root
-  for name in names {
-    item = slot_in(edit tree, item, name).item else fail Problem.missing
+// Takes the first name off a path. Extra slashes are ignored.
+inline fn next_name(edit rest: Str) -> Str? {
+  while not rest.is_empty() {
+    decreases rest.size
+
+    (name, after) = rest.cut('/')
+    rest = after else ""
+    if not name.is_empty() { return name }
+  }
+
+  none
+}
+
+// Returns whether this is `other`, or leads through it.
+pub fn CheckedPath.is_within(self, other: CheckedPath) -> Bool {
+  var own = @text, others = other.text
+  while next_name(edit others) is some(name) {
+    if next_name(edit own) != name { return false }
+  }
+
+  true
+}
+
+pub fn find(edit tree: Tree, path: CheckedPath) -> Item {
+  var item = root, rest = path.text
+  while next_name(edit rest) is some(name) {
+    if item.kind != :folder { fail Problem.not_a_folder }
+    item = item_of(tree.get(key_of(item.id, name)) else fail Problem.missing)
   }
 
   item
 }
 
+// What a caller expects of a slot. This only decides which way of finding it is tried.
+pub type Guess = taken | vacant
+
 // Returns the slot of a path's last name. The root has none.
-pub fn find_slot(edit tree: Tree, names: [Str]) -> Slot {
-  from names
+pub fn find_slot(edit tree: Tree, path: CheckedPath, guess: Guess) -> Slot {
+  from path
 
-  name = names.last() else fail Problem.bad_path
-  slot_in(edit tree, find(edit tree, names[..names.size - 1]), name)
-}
+  (parent, name) = match path.text.trim_end_chars("/").cut_last('/') {
+    (only, none) => ("", only)
+    (before, some(last)) => (before, last)
+  }
 
-fn slot_in(edit tree: Tree, folder: Item, name: Str) -> Slot {
-  from name
-
+  if name.is_empty() { fail Problem.bad_path }
+  folder = find(edit tree, CheckedPath { text: parent })
   if folder.kind != :folder { fail Problem.not_a_folder }
-  Slot { folder: folder.id, name, item: tree.get(key_of(folder.id, name)).map(item_of) }
+  key = key_of(folder.id, name)
+  value = if guess == :taken { tree.get(key) } else { tree.search(key) }
+  Slot { folder: folder.id, name, item: value.map(item_of) }
 }
 
 pub fn link(edit tree: Tree, slot: Slot, item: Item) {

@@ -57,6 +57,8 @@ pub fn format(shape: Layout, cache_pages: CachePages) -> Space {
   require pool_start(shape) < shape.block_count
 
   var space = Space { log: journal.format(shape, cache_pages) }
+
+  // allow(slow-guard): the check is one lookup in each of three tables.
   for block in shape.data_start()..pool_start(shape) { space.log.create(u32(block)) }
   space.set_free_count(space.pool_size())
   space.commit()
@@ -150,6 +152,8 @@ pub fn Space.note_cut_block(edit self) { @has_cut_block = true }
 
 pub fn Space.new_page(edit self) -> u32 {
   block = @allocate(1).first
+
+  // allow(slow-guard): the check is one lookup in each of three tables.
   @log.create(block)
   block
 }

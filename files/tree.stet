@@ -44,6 +44,13 @@ pub fn Tree.get(edit self, key: Key) -> Value? {
   place.previous
 }
 
+// Returns what `get` would, and is quicker for a name that's likely to be missing and then added.
+pub fn Tree.search(edit self, key: Key) -> Value? {
+  @names.prefetch(shortcuts.hash_of(key))
+  place = @locate(@leaf_for(key), key)
+  if place.is_exact { place.previous } else { none }
+}
+
 fn Tree.by_shortcut(edit self, key: Key) -> Value? {
   Shortcut { frame, cell_start } = try @names.find(shortcuts.hash_of(key))
   root = @pool.root()
@@ -109,6 +116,7 @@ fn Tree.descend(edit self, key: Key) -> u32 {
 
 // Moves a finger from a branch to its child that has the key.
 inline fn narrowed(finger: Finger, branch: [u8], key: Key) -> Finger {
+  if node.level(branch) == 1 { node.prefetch(branch) }
   end = node.end_of(branch, key)
   Cell { key: first, value } = node.cell(branch, end - 1)
   var result = Finger { ..finger, leaf: value.tag }

@@ -1,5 +1,6 @@
 // Holds pages in memory, each in a numbered frame.
 
+import ./frame_table { FrameTable }
 import ./page { Page }
 
 // Frames are allocated this many at a time, so that dropping a large cache is quick.
@@ -14,7 +15,7 @@ pub type Cache {
   pub readonly capacity: Capacity,
   slabs: List<List<Page>> = [],
   tenants: List<Tenant?> = [],
-  frames: Map<u32, u32> = Map(),  // By block.
+  frames: FrameTable,
   pinned_count: Size = 0,
   vacant: List<u32> = [],
 
@@ -22,7 +23,7 @@ pub type Cache {
   hand: Size = 0,
 }
 
-pub fn Cache.new(capacity: Capacity) -> Cache { Cache { capacity } }
+pub fn Cache.new(capacity: Capacity) -> Cache { Cache { capacity, frames: FrameTable.new() } }
 
 pub inline fn Cache.page(self, frame: u32) -> edit Page {
   @slabs[frame / slab_size][frame % slab_size]
@@ -80,12 +81,12 @@ pub fn Cache.admit(edit self, block: u32) -> u32 {
   frame = @spare_frame()
   @vacant.pop()
   @tenants[frame] = Tenant { block }
-  @frames[block] = frame
+  @frames.add(block, frame)
   frame
 }
 
 pub fn Cache.remove(edit self, block: u32) {
-  frame = @frames.swap_remove(block) else return
+  frame = @frames.remove(block) else return
   @unpin(frame)
   @tenants[frame] = none
   @vacant.push(frame)
