@@ -133,22 +133,48 @@ pub fn insert(edit node: Page, i: Int, new: Cell) -> Bool {
 
   slots_end = slots_at + count(node.bytes) * slot_size
   heap_start = body_size - Int(node.bytes.load_le16(heap_size_at))
-  if slots_end + space_for(new.key) > heap_start { return false }
+  size = name_at + new.key.name.size
+  if slots_end + slot_size > heap_start { return false }
+  start = if slots_end + slot_size + size <= heap_start {
+    heap_start - size
+  } else {
+    find_gap(node.bytes, heap_start, size) else return false
+  }
 
-  start = heap_start - name_at - new.key.name.size
   edit slots = node.span(slots_at + i * slot_size, slots_end + slot_size)
   slots.copy_items(0, slot_size, slots.size - slot_size)
   slots.store_le16(0, u16(start))
   node.store_le16(count_at, u16(count(node.bytes) + 1))
-  node.store_le16(heap_size_at, u16(body_size - start))
+  node.store_le16(heap_size_at, u16(body_size - min(start, heap_start)))
 
-  edit bytes = node.span(start, heap_start)
+  edit bytes = node.span(start, start + size)
   bytes.store_le64(0, new.key.owner)
   bytes.store_le64(offset_at, new.key.offset)
   put_value(edit bytes[number_at..], new.value)
   bytes[name_size_at] = u8(new.key.name.size)
   bytes[name_at..].copy_from(new.key.name)
   true
+}
+
+// Looks for room that removed cells have left. Using it saves a rebuild, whose patch is a whole
+// page.
+fn find_gap(node: [u8], heap_start: Size, size: Size) -> Size? {
+  var starts = [u64(0); body_size / 64 + 1], previous_end = heap_start
+  for i in 0..count(node) {
+    starts[cell_start(node, i) / 64] |= u64(1) << (cell_start(node, i) % 64)
+  }
+
+  for word, all in starts {
+    var bits = all
+    while bits != 0 {
+      start = 64 * word + bits.trailing_zeros()
+      if start - previous_end >= size { return previous_end }
+      previous_end = start + name_at + Int(node[start + name_size_at])
+      bits &= bits - 1
+    }
+  }
+
+  if body_size - previous_end >= size { previous_end } else { none }
 }
 
 pub fn remove(edit node: Page, i: Int) {
