@@ -34,6 +34,7 @@ pub type Checkpoint {
 
   // The other header is known to be current, so this is the one that's safe to overwrite first.
   first_header: Size = 0,
+  is_first_header_torn: Bool = false,
 }
 
 // Returns the state before the first checkpoint.
@@ -62,9 +63,11 @@ pub fn Checkpoint.save(edit self, edit entries: Index, head: Position) {
     head,
     base,
     is_first_version: false,
+    is_first_header_torn: false,
   }
 
   header = next.encode(recent)
+  if @is_first_header_torn { spoil(@first_header) }
   disk.flush()
   disk.write(@first_header, header)
   disk.flush()
@@ -72,6 +75,15 @@ pub fn Checkpoint.save(edit self, edit entries: Index, head: Position) {
   // With a second copy, damage to one header can't take the volume back to an older checkpoint.
   disk.write(1 - @first_header, header)
   self = next
+}
+
+// A torn write over a torn header could supply just the bytes that it lacks, and so bring back a
+// checkpoint that a mount has passed over. This changes nothing but its checksum.
+fn spoil(slot: Size) {
+  var header = List.filled(block_size, u8(0))
+  disk.read(slot, edit header)
+  header.store_le32(magic.size, 0)
+  disk.write(slot, header)
 }
 
 fn Checkpoint.write_base(self, take bytes: List<u8>) -> Base {
@@ -163,5 +175,5 @@ pub fn load() -> (Checkpoint, Index) {
   if crc.crc32c(0, base) != checkpoint.base.checksum { fail Problem.damaged(area) }
   entries =
     index.load(base, recent, checkpoint.tail, checkpoint.head) else fail Problem.damaged(area)
-  (checkpoint, entries)
+  (Checkpoint { ..checkpoint, is_first_header_torn: headers.size < header_count }, entries)
 }

@@ -74,3 +74,22 @@ test "the only current header isn't the first to be overwritten" {
   drive.flip_bit(if drive.block(0) == headers[0] { 1 } else { 0 }, 200)
   expect loaded(edit drive).0.head == last_head - 1
 }
+
+test "a torn header that a mount passed over isn't completed by the next one's torn write" {
+  var drive = SimulatedDisk.new(small.block_count)
+  var checkpoint = Checkpoint.new(small), entries = Index.new()
+  with Device = edit drive { checkpoint.save(edit entries, 0) }
+
+  // Only the last sector of this header is missing, and the next one will have the same zeros.
+  drive.stop_after(3)
+  with Device = edit drive { expect checkpoint.save(edit entries, 1) fails :device_failed }
+  drive.restart()
+  drive.flip_bit(0, 32_000)
+  (checkpoint, entries) = loaded(edit drive)
+  expect checkpoint.head == 0
+
+  drive.stop_after(each(1..5))
+  _ = with Device = edit drive { checkpoint.save(edit entries, 2) } catch :device_failed {}
+  drive.cut_power(each(0..40))
+  expect loaded(edit drive).0.head != 1
+}
