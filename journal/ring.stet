@@ -142,7 +142,7 @@ pub type OpenBlock {
 
   // Whether the latest version is in the place after the block's own.
   pub readonly is_in_copy: Bool = false,
-} where bytes.size == block_size
+} where bytes.size == block_size and position < 1 << 56
 
 pub fn OpenBlock.room(self) -> Int { block_size - end_of(@bytes) }
 
@@ -166,13 +166,17 @@ pub fn OpenBlock.close(take self, saved: Checkpoint) -> Bool {
 
 fn OpenBlock.write_version(edit self, saved: Checkpoint) {
   require saved.tail <= saved.head <= @position
-  require @position + Int(not @is_in_copy) < saved.tail + saved.layout.journal_blocks
+  require @position + 1 < saved.tail + saved.layout.journal_blocks
 
   // The block's latest version is never overwritten, and nor is any block before it.
+  spec own = old @position
+  spec latest = own + Int(old @is_in_copy)
   claim before disk.write(first, bytes) {
-    bytes.size == block_size
-      and first != saved.layout.block_at(old @position + Int(old @is_in_copy))
-      and every position in saved.tail..old @position { first != saved.layout.block_at(position) }
+    bytes.size == block_size and first != saved.layout.block_at(latest)
+  }
+
+  claim before disk.write(first, _) {
+    every position in saved.tail..own { first != saved.layout.block_at(position) }
   }
 
   @is_in_copy = not @is_in_copy
