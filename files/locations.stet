@@ -30,7 +30,10 @@ inline fn Locations.entry(self, file: u64) -> Location {
 
 fn Locations.learn_around(edit self, edit tree: Tree, file: u64) {
   @note(file, none)
-  contents.each_file_near(edit tree, file, (other, location) => @note(other, location))
+  contents.each_file_near(edit tree, file, (other, location) => {
+    // Where most files have been removed, a leaf could otherwise need a group for each of its own.
+    if other / group_size == file / group_size { @note(other, location) }
+  })
 }
 
 pub inline fn Locations.note(edit self, file: u64, location: Location?) {

@@ -59,9 +59,8 @@ pub type Journal {
   // The pages that have been written home since the last flush, and so still have their chains.
   homeward: List<u32> = [],
 
-  // The pages that recovery has yet to deal with. The oldest chains are last, and go first.
-  // Until the index first changes that's all of its chains, and the first file needn't wait for a
-  // list.
+  // The pages that recovery has yet to deal with. The oldest chains are last, and go first. They're
+  // only listed when the index is about to change, so that the first file doesn't wait for that.
   backlog: Set<u32> = Set(),
   is_backlog_listed: Bool = false,
   replayed: Size = 0,
