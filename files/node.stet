@@ -63,7 +63,9 @@ inline fn cell_at(node: [u8], start: Size) -> Cell {
   }
 }
 
-pub fn cells(node: [u8]) -> List<Cell> { List.filled_by(count(node), i => cell(node, i)) }
+pub fn cells(node: Page) -> List<Cell> {
+  List.filled_by(count(node.bytes), i => cell(node.bytes, i))
+}
 
 // Returns where the cells after `key` start. Above the leaves, the first cell stands for every key
 // before the second, whatever its own key is.

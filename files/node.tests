@@ -19,12 +19,12 @@ test "a full node takes a cell in the room of removed ones, if that's enough" {
   while insert(edit leaf, total, numbered(total, name[..100])) { total += 1 }
   first = each(0, 7, total - 2)
   for _ in 0..2 { remove(edit leaf, first) }
-  kept = copy leaf.bytes[..]
+  kept = copy leaf
 
   // The two cells had 258 bytes.
   expect not insert(edit leaf, first, numbered(first, name[..230]))
   expect insert(edit leaf, first, numbered(first, name[..229]))
   var expected = cells(kept)
   expected.insert(first, numbered(first, name[..229]))
-  expect cells(leaf.bytes) == expected
+  expect cells(leaf) == expected
 }

@@ -247,7 +247,7 @@ fn Tree.put_under(edit self, block: u32, cell: Cell) -> Sibling? {
 // Inserts a cell in a node, and returns the node's new sibling if it had to be split.
 fn Tree.insert(edit self, block: u32, place: Place, cell: Cell) -> Sibling? {
   if node.insert(edit @pool.log.change(block), place.end, cell) { return none }
-  before = @pool.log.view(block, bytes => copy bytes)
+  before = copy @pool.log.change(block)
   var cells = node.cells(before)
   cells.insert(place.end, cell)
   if node.fits(cells) {
