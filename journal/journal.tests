@@ -108,6 +108,17 @@ test "small batches share a block, and damage to it loses no more than the last 
   expect journal.read(800)[0] == u8(count - Int(place != count % 2))
 }
 
+test "a batch that's only in a copy is safe before the next block takes the copy's place"
+    with Device = SimulatedDisk.new(2000) {
+  var journal = formatted(2)
+  journal.paint(800, 0, 1)
+  journal.stamp(800, 0, 2)
+  Device.stop_after(each(0..4))
+  journal.paint(801, 0, 1) catch :device_failed {}
+  Device.cut_power(each(0..40))
+  expect mount(1000).read(800)[0] == 2
+}
+
 test "a torn batch that a mount didn't find isn't completed by a later torn write"
     with Device = SimulatedDisk.new(2000) {
   var journal = formatted(1)

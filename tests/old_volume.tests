@@ -58,3 +58,15 @@ test "an old volume opens, and takes new changes on top of its old chains" (seed
     volume.recover(2)
   }
 }
+
+test "an append that's lost leaves no trace in an old file, whose extent covers its whole block"
+    with Device = old_disk() {
+  var volume = quickmount.mount()
+  volume.write(volume.open("log"), 3, " two")
+  Device.restart()
+
+  volume = quickmount.mount()
+  log = volume.open("log")
+  volume.resize(log, 5)
+  expect volume.read_all(log) == ['o', 'n', 'e', 0, 0]
+}
