@@ -186,6 +186,27 @@ test "a chain that only the saved index has isn't replayed onto contents"
   expect done.size == count and done.all(block => Device.block(block) == contents)
 }
 
+test "a freed page's chain ends with its batch, even if that frees more than a block can list"
+    with Device = SimulatedDisk.new(2000) {
+  count = each(ring.frees_per_block, ring.frees_per_block + 1)
+  var journal = crashed(count + 1)
+  freed = List.filled_by(count, i => u32(first_block + 1 + i))
+  for block in freed { journal.free(block) }
+  if each(false, true) { journal.change(800).span(0, 1).fill(2) }
+  journal.commit()
+  expect journal.entries.chains.keys() == [800]
+
+  contents = List.filled(block_size, u8(7))
+  for block in freed { journal.write_contents(block, contents) }
+  journal.commit()
+  Device.cut_power(0)
+
+  journal = mount(1000)
+  expect journal.progress().waiting == 1
+  journal.recover(1000)
+  expect freed.all(block => Device.block(block) == contents)
+}
+
 test "a write to a full journal replays only its oldest chains"
     with Device = SimulatedDisk.new(2000) {
   var journal = formatted(25)

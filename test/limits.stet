@@ -24,6 +24,47 @@ fn remove_scattered_file() {
   }
 }
 
+// This file's pages still have their chains when it's removed, and they're too many for a journal
+// block to list. Then contents take their blocks.
+fn reuse_scattered_pages() {
+  var disk = SimulatedDisk.new(140_000)
+  with Device = edit disk {
+    quickmount.format(8000)
+    var volume = quickmount.mount()
+    file = volume.create("scattered")
+    for i in 0..120_000 {
+      volume.write(file, 2 * i * block_size, "\0")
+      if i % 100 == 0 { volume.sync() }
+    }
+
+    volume.sync()
+  }
+
+  disk.cut_power(0)
+  piece = List.filled(16 * block_size, u8(7))
+  with Device = edit disk {
+    var volume = quickmount.mount()
+    volume.remove("scattered")
+    file = volume.create("filler")
+    while volume.free_bytes() > 3 * piece.size { volume.write(file, volume.size(file), piece) }
+    volume.sync()
+    if volume.progress().skipped < 800 { panic("too few of the freed pages had chains") }
+  }
+
+  disk.cut_power(0)
+  with Device = edit disk {
+    var volume = quickmount.mount(), found = copy piece
+    volume.recover(1 << 20)
+    file = volume.open("filler")
+    if volume.size(file) < 120_000 * block_size { panic("the disk wasn't filled") }
+    for at in 0..volume.size(file) by piece.size {
+      if volume.read(file, at, edit found) != piece.size or found != piece {
+        panic("an old change was replayed onto contents")
+      }
+    }
+  }
+}
+
 fn use_largest_device() {
   with Device = SimulatedDisk.new((1 << 32) - 1) {
     quickmount.format(133_546)
@@ -37,5 +78,6 @@ fn use_largest_device() {
 
 fn main() {
   remove_scattered_file()
+  reuse_scattered_pages()
   use_largest_device()
 }
