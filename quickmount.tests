@@ -40,6 +40,21 @@ test "a crash keeps what was synced" {
   expect volume.recover().waiting == 0 and volume.names_in("") == ["kept"]
 }
 
+test "damage to one header loses nothing of a batch that a checkpoint committed"
+    with Device = SimulatedDisk.new(16_384) {
+  var volume = fresh()
+  paths = List.filled_by(200, i => "{i.zero_pad(3)}{"x".repeat(200)}")
+  for path in paths { volume.make_folder(path) }
+  volume.sync()
+  for path in paths { volume.rename(path, "{path}y") }
+  volume.sync()
+  Device.cut_power(each(0..8))
+  Device.flip_bit(each(0, 1), 200)
+
+  volume = mount()
+  expect volume.names_in("") == paths.map(path => "{path}y")
+}
+
 test "after a failed change, every call is refused until the next mount" {
   var volume = fresh()
   volume.make_folder("a")

@@ -20,6 +20,9 @@ const recent_at = 57
 
 data Base { is_in_second_area: Bool = false, size: u32 = 0, checksum: u32 = 0 }
 
+// What a header's block has, compared with the latest checkpoint.
+type Condition = current | stale | torn
+
 pub type Checkpoint {
   pub readonly layout: Layout,
 
@@ -33,8 +36,8 @@ pub type Checkpoint {
   is_first_version: Bool = false,
 
   // The other header is known to be current, so this is the one that's safe to overwrite first.
-  first_header: Size = 0,
-  is_first_header_torn: Bool = false,
+  first_header: Int where 0 <= it < header_count = 0,
+  first_condition: Condition = :current,
 }
 
 // Returns the state before the first checkpoint.
@@ -44,6 +47,9 @@ pub fn Checkpoint.new(layout: Layout) -> Checkpoint { Checkpoint { layout } }
 pub fn Checkpoint.window_blocks(self) -> Size {
   if @is_first_version { first_window_blocks } else { window_blocks }
 }
+
+// Returns false if damage to one header could undo this checkpoint. Saving another one mends that.
+pub fn Checkpoint.has_both_headers(self) -> Bool { @first_condition == :current }
 
 // Makes every earlier write durable, and then the index.
 pub fn Checkpoint.save(edit self, edit entries: Index, head: Position) {
@@ -63,17 +69,18 @@ pub fn Checkpoint.save(edit self, edit entries: Index, head: Position) {
     head,
     base,
     is_first_version: false,
-    is_first_header_torn: false,
+    first_condition: :current,
   }
 
   header = next.encode(recent)
-  if @is_first_header_torn { spoil(@first_header) }
+  if @first_condition == :torn { spoil(@first_header) }
   disk.flush()
   disk.write(@first_header, header)
   disk.flush()
 
   // With a second copy, damage to one header can't take the volume back to an older checkpoint.
   disk.write(1 - @first_header, header)
+  disk.flush()
   self = next
 }
 
@@ -175,5 +182,11 @@ pub fn load() -> (Checkpoint, Index) {
   if crc.crc32c(0, base) != checkpoint.base.checksum { fail Problem.damaged(area) }
   entries =
     index.load(base, recent, checkpoint.tail, checkpoint.head) else fail Problem.damaged(area)
-  (Checkpoint { ..checkpoint, is_first_header_torn: headers.size < header_count }, entries)
+  first_condition = match headers {
+    [a, b] if a.checkpoint.generation == b.checkpoint.generation => Condition.current
+    [_, _] => :stale
+    else => :torn
+  }
+
+  (Checkpoint { ..checkpoint, first_condition }, entries)
 }

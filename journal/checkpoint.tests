@@ -24,7 +24,7 @@ test "a crash at any point of two checkpoints leaves one of them whole" {
     (checkpoint, entries) = loaded(edit drive)
     before = copy entries.chains
     touch(edit entries, count, round)
-    drive.stop_after(each(0..6))
+    drive.stop_after(each(0..8))
     _ = with Device = edit drive {
       checkpoint.save(edit entries, round + 1)
     } catch :device_failed {}

@@ -152,6 +152,7 @@ pub fn Journal.write_contents(edit self, first: u32, bytes: [u8]) {
   require bytes.size % block_size == 0
   require every i in 0..bytes.size / block_size { @is_unused(u32(first + i)) }
 
+  @mend_headers()
   @has_direct_writes = true
   disk.write(first, bytes)
 }
@@ -163,6 +164,7 @@ fn Journal.is_unused(self, block: u32) -> Bool {
 
 // Makes every change so far durable. After a failure, the journal has to be mounted again.
 pub fn Journal.commit(edit self) {
+  @mend_headers()
   @list_backlog()
 
   // No record takes more than a block, and the frees take one between them.
@@ -312,6 +314,11 @@ fn Journal.close_open_block(edit self) {
   if @open.take() is some(open) and open.close(@saved) { @has_direct_writes = true }
 }
 
+// Nothing is built on a checkpoint that a mount found in just one header.
+fn Journal.mend_headers(edit self) {
+  if not @saved.has_both_headers() { @save() }
+}
+
 fn Journal.save(edit self) {
   @close_open_block()
   @saved.save(edit @entries, @head)
@@ -340,6 +347,7 @@ pub fn Journal.recover(edit self, max_pages: Size) {
   @list_backlog()
   count = min(max_pages, @backlog.size)
   if count == 0 { return }
+  @mend_headers()
   is_due = @replayed % pages_per_checkpoint + count >= pages_per_checkpoint
   @write_home(List.filled_by(count, i => @backlog.key_at(@backlog.size - 1 - i)))
   if is_due or @backlog.is_empty() { @release() }

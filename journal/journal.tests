@@ -207,6 +207,42 @@ test "a freed page's chain ends with its batch, even if that frees more than a b
   expect freed.all(block => Device.block(block) == contents)
 }
 
+test "once anything depends on a checkpoint that a crash cut short, either header can be damaged"
+    with Device = SimulatedDisk.new(2000) {
+  // A checkpoint commits this batch, and stops with just one of its headers on the disk.
+  var journal = crashed(ring.frees_per_block + 2)
+  journal.save()
+  journal.change(800).span(0, 1).fill(2)
+  for i in 0..=ring.frees_per_block { journal.free(u32(801 + i)) }
+  Device.stop_after(4)
+  expect journal.commit() fails :device_failed
+  Device.restart()
+
+  journal = mount(1000)
+  expect journal.read(800)[0] == 2
+  match each(0..3) {
+    0 => journal.commit()
+    1 => journal.write_contents(801, List.filled(block_size, u8(7)))
+    else => journal.recover(1)
+  }
+
+  Device.cut_power(each(0..4))
+  Device.flip_bit(each(0, 1), 200)
+  expect mount(1000).read(800)[0] == 2
+}
+
+test "a damaged header is replaced by the next commit, so that the other can be damaged too"
+    with Device = SimulatedDisk.new(2000) {
+  var journal = crashed(1)
+  first = each(0, 1)
+  for header in [first, 1 - first, first] {
+    Device.flip_bit(header, 200)
+    journal = mount(1000)
+    expect journal.read(800)[0] == 1
+    journal.commit()
+  }
+}
+
 test "a write to a full journal replays only its oldest chains"
     with Device = SimulatedDisk.new(2000) {
   var journal = formatted(25)
