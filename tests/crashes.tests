@@ -1,3 +1,4 @@
+import crc
 import random { Rng }
 import ../device { Device }
 import ../quickmount { Volume }
@@ -46,6 +47,40 @@ fn state_of(crashed: SimulatedDisk, history: History) -> Model {
   replayed
 }
 
+// Damages a header, unless the crash has torn the other. That mustn't lose anything that was
+// synced.
+fn expect_survives_damage(crashed: SimulatedDisk, history: History, header: Int) {
+  other = crashed.block(1 - header)
+  if other.load_le32(8) != crc.crc32c(0, other[12..]) { return }
+  var disk = copy crashed
+  disk.flip_bit(header, 200)
+  with Device = edit disk {
+    var volume = quickmount.mount()
+    expect history.has(model.dump(edit volume))
+  }
+}
+
+// The simulated disk tears writes between sectors, but a device may tear them anywhere. So this
+// takes each word from one of two outcomes.
+fn cut_power_finely(edit disk: SimulatedDisk, edit rng: Rng) {
+  var other = copy disk
+  other.cut_power(rng.below(1 << 30))
+  disk.cut_power(rng.below(1 << 30))
+  with Device = edit disk {
+    for block in 0..Device.block_count() {
+      if Device.block(block) == other.block(block) { continue }
+      var bytes = copy Device.block(block)
+      for at in 0..4096 by 4 {
+        if rng.chance(0.5) { bytes.store_le32(at, other.block(block).load_le32(at)) }
+      }
+
+      expect Device.write(block, bytes) is :done
+    }
+
+    expect Device.flush() is :done
+  }
+}
+
 // The disk is small, so that the journal wraps around and freed blocks are soon reused.
 fn formatted() -> SimulatedDisk {
   var disk = SimulatedDisk.new(260)
@@ -70,6 +105,7 @@ fn crash_repeatedly(seed: u32) {
     is_durable = rng.chance(0.8)
     if is_durable { disk.cut_power(rng.below(1 << 30)) } else { disk.restart() }
     state = state_of(disk, history)
+    expect_survives_damage(disk, history, steps % 2)
   }
 }
 
@@ -105,6 +141,92 @@ test "a second crash at each write and flush of a recovery loses nothing" {
   }
 
   panic("recovery never finished")
+}
+
+// Its journal has room for hundreds of calls in a batch, and its names take about 30 leaves.
+fn crowded(edit state: Model) -> SimulatedDisk {
+  var disk = SimulatedDisk.new(1500)
+  with Device = edit disk {
+    quickmount.format(300)
+    var volume = quickmount.mount()
+    for i in 0..300 {
+      model.compare(edit volume, edit state, :create("/{i}{"y".repeat(250)}"))
+    }
+
+    volume.sync()
+  }
+
+  disk
+}
+
+// Makes calls and syncs once. The device stops somewhere in that sync, or not at all.
+fn serve_batch(edit disk: SimulatedDisk, edit history: History, edit rng: Rng, call_count: Int) {
+  var state = history[0], volume = with Device = edit disk { quickmount.mount(4) }
+  with Device = edit disk {
+    for _ in 0..call_count {
+      model.compare(edit volume, edit state, model.some_call(edit rng, state, false))
+    }
+  }
+
+  history.push(state)
+  disk.stop_after(rng.below(24))
+  with Device = edit disk {
+    volume.sync() catch :device_failed { return }
+  }
+
+  history = [state]
+}
+
+test "a batch of many calls is all there or all gone, however its writes are torn" (seed: u32) {
+  set_time_limit(120s)
+  var rng = random.new(seed), state = Model(), disk = crowded(edit state)
+
+  // The batches take from one journal block to more than a mount's window.
+  for call_count in [15, 500, 5, 100, 40, 200] {
+    var history: History = [state]
+    serve_batch(edit disk, edit history, edit rng, call_count)
+    cut_power_finely(edit disk, edit rng)
+    state = state_of(disk, history)
+    expect_survives_damage(disk, history, rng.below(2))
+  }
+}
+
+test "a crash at each write and flush of a batch of many calls leaves all of it or none" {
+  set_time_limit(120s)
+
+  // A mount finds the first batch in the journal, and a checkpoint commits the second.
+  (call_count, least_blocks, most_blocks) = each((40, 2, 7), (500, 8, 60))
+  var before = Model(), start = crowded(edit before)
+  for steps in 0..1000 {
+    var disk = copy start, rng = random.new(1), after = copy before
+    var volume = with Device = edit disk { quickmount.mount() }
+    head = with Device = edit disk {
+      for _ in 0..call_count {
+        model.compare(edit volume, edit after, model.some_call(edit rng, after, false))
+      }
+
+      full_replay.blocks_committed()
+    }
+
+    disk.stop_after(steps)
+    with Device = edit disk {
+      volume.sync() catch :device_failed {}
+    }
+
+    is_synced = not disk.has_stopped
+    history: History = if is_synced { [after] } else { [before, after] }
+    rng = random.new(steps)
+    cut_power_finely(edit disk, edit rng)
+    _ = state_of(disk, history)
+    for header in 0..2 { expect_survives_damage(disk, history, header) }
+    if is_synced {
+      new_head = with Device = edit disk { full_replay.blocks_committed() }
+      expect least_blocks <= new_head - head <= most_blocks
+      return
+    }
+  }
+
+  panic("the sync never finished")
 }
 
 fn recover_while_writing(edit history: History, seed: Int) {

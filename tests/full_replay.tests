@@ -59,6 +59,9 @@ fn find_head(saved: Checkpoint) -> Size {
   head
 }
 
+// Returns how many journal blocks have been committed since the device was formatted.
+pub fn blocks_committed() -> Size { find_head(checkpoint.load().0) }
+
 fn changes_in(bytes: [u8]) -> List<Change> {
   var changes = List<Change>(), at = 34
   while at < end_of(bytes) {
