@@ -81,6 +81,8 @@ pub fn Cache.admit(edit self, block: u32) -> u32 {
   frame = @spare_frame()
   @vacant.pop()
   @tenants[frame] = Tenant { block }
+
+  // allow(slow-guard): the check is one lookup, after a page has been read or made.
   @frames.add(block, frame)
   frame
 }

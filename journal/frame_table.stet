@@ -1,6 +1,8 @@
 // Maps blocks to frames. Each call makes dozens of lookups, and one here reads a single slot where
 // a Map would read two places in turn.
 
+part proofs/frame_table
+
 const min_slots = 16
 
 // Block 0 is a header, and so is never a page.
@@ -10,56 +12,169 @@ data Slot { block: u32 = 0, frame: u32 = 0 }
 
 // At least half of the slots are empty. An entry is in the first one that was free from its home
 // on.
-pub type FrameTable { slots: List<Slot>, pub readonly size: Size = 0 }
+pub type FrameTable {
+  slots: List<Slot>,
+  pub readonly size: Size = 0,
 
-pub fn FrameTable.new() -> FrameTable { FrameTable { slots: List.filled(min_slots, Slot {}) } }
+  // The plain map that the slots stand for.
+  pub readonly entries: ProofOnly<SpecMap<u32, u32>> = proof_only(SpecMap()),
+} where slots.size >= min_slots
+  claim 2 * @size <= @slots.size and @size == used_count(@slots)
+  claim is_probed(@slots) and stands_for(@slots, @entries)
 
-inline fn FrameTable.home(self, block: u32) -> Size {
-  Size((u64(block *% 0x9e37_79b1) * u64(@slots.size)) >> 32)
+pub fn FrameTable.new() -> FrameTable {
+  claim result.size == 0 and every block: u32 { not result.entries.has(block) }
+
+  FrameTable { slots: empty_slots(min_slots) }
 }
 
-inline fn FrameTable.after(self, at: Size) -> Size {
-  if at + 1 == @slots.size { 0 } else { at + 1 }
+fn empty_slots(count: Size) -> List<Slot> {
+  claim result.size == count and used_count(result) == 0
+  claim is_probed(result) and stands_for(result, SpecMap())
+
+  List.filled(count, Slot {})
+}
+
+inline fn home(block: u32, slot_count: Size) -> Size {
+  require slot_count > 0
+  claim result == home_of(block, slot_count) and result < slot_count
+
+  Size((u64(block *% 0x9e37_79b1) * u64(slot_count)) >> 32)
+}
+
+inline fn after(slots: [Slot], at: Size) -> Size {
+  require at < slots.size
+
+  if at + 1 == slots.size { 0 } else { at + 1 }
 }
 
 // Returns the slot that has this block, or else the empty one where it would go.
-inline fn FrameTable.slot_for(self, block: u32) -> Size {
-  var at = @home(block)
-  while @slots[at].block != block and @slots[at].block != 0 { at = @after(at) }
+inline fn slot_for(slots: [Slot], block: u32) -> Size {
+  require slots.size > 0
+  proved require used_count(slots) < slots.size
+  claim result < slots.size and (slots[result].block == block or slots[result].block == 0)
+  claim every i in 0..slots.size {
+    if is_between(home_of(block, slots.size), i, result) {
+      slots[i].block != block and slots[i].block != 0
+    }
+  }
+
+  spec empty = empty_slot(slots)
+  var at = home(block, slots.size)
+  for step in 0..slots.size {
+    invariant at < slots.size and step + distance(at, empty, slots.size) < slots.size
+    invariant every i in 0..slots.size {
+      if is_between(home_of(block, slots.size), i, at) {
+        slots[i].block != block and slots[i].block != 0
+      }
+    }
+
+    if slots[at].block == block or slots[at].block == 0 { break }
+    at = after(slots, at)
+  }
+
   at
 }
 
 pub inline fn FrameTable.get(self, block: u32) -> u32? {
-  slot = @slots[@slot_for(block)]
+  claim result == @entries.get(block)
+
+  at = slot_for(@slots, block)
+  proof finds(@slots, @entries, block, at)
+  slot = @slots[at]
   if slot.block == 0 { none } else { slot.frame }
 }
 
 // Adds a block that isn't in the table.
 pub fn FrameTable.add(edit self, block: Block, frame: u32) {
+  require @get(block) is none
+  claim @entries == (old @entries).with_entry(block, frame) and @size == old @size + 1
+
+  if 2 * (@size + 1) > @slots.size { @slots = doubled(@slots, @entries) }
+  place(edit @slots, Slot { block, frame }, @entries)
   @size += 1
-  if 2 * @size > @slots.size {
-    for slot in replace(edit @slots, List.filled(2 * @slots.size, Slot {})) {
-      if slot.block != 0 { @place(slot) }
+  @entries = proof_only(@entries.with_entry(block, frame))
+}
+
+fn doubled(slots: [Slot], entries: ProofOnly<SpecMap<u32, u32>>) -> List<Slot> {
+  proved require slots.size > 0 and is_probed(slots) and stands_for(slots, entries)
+  claim result.size == 2 * slots.size and used_count(result) == used_count(slots)
+  claim is_probed(result) and stands_for(result, entries)
+
+  var larger = empty_slots(2 * slots.size)
+  spec var moved = SpecMap<u32, u32>()
+  for at, slot in slots {
+    invariant larger.size == 2 * slots.size and used_count(larger) == used_count(slots[..at])
+    invariant is_probed(larger) and stands_for(larger, moved) and stands_for(slots[..at], moved)
+
+    proof takes_next(slots, at, moved)
+    if slot.block != 0 {
+      place(edit larger, slot, proof_only(moved))
+      spec moved = moved.with_entry(slot.block, slot.frame)
     }
   }
 
-  @place(Slot { block, frame })
+  prove slots[..slots.size] == slots
+  proof same_entries(slots, larger, moved, entries)
+  larger
 }
 
-fn FrameTable.place(edit self, slot: Slot) { @slots[@slot_for(slot.block)] = slot }
+fn place(edit slots: [Slot], slot: Slot, entries: ProofOnly<SpecMap<u32, u32>>) {
+  require slots.size > 0
+  proved require used_count(slots) < slots.size and is_probed(slots) and stands_for(slots, entries)
+  proved require slot.block != 0 and not entries.has(slot.block)
+  claim used_count(slots) == used_count(old slots) + 1 and is_probed(slots)
+  claim stands_for(slots, entries.with_entry(slot.block, slot.frame))
+
+  at = slot_for(slots, slot.block)
+  proof fills(slots, entries, at, slot)
+  slots[at] = slot
+}
 
 pub fn FrameTable.remove(edit self, block: u32) -> u32? {
-  var at = @slot_for(block)
+  claim result == (old @entries).get(block) and @entries == (old @entries).without(block)
+  claim @size == old @size - Int(result is not none)
+
+  at = slot_for(@slots, block)
   frame = try @get(block)
-  @slots[at] = Slot {}
+  proof finds(@slots, @entries, block, at)
+  take_out(edit @slots, at, @entries)
   @size -= 1
+  @entries = proof_only(@entries.without(block))
+  frame
+}
+
+fn take_out(edit slots: [Slot], first: Size, entries: ProofOnly<SpecMap<u32, u32>>) {
+  require first < slots.size
+  proved require slots[first].block != 0
+  proved require used_count(slots) < slots.size and is_probed(slots) and stands_for(slots, entries)
+  claim used_count(slots) == used_count(old slots) - 1 and is_probed(slots)
+  claim stands_for(slots, entries.without((old slots)[first].block))
+
+  spec empty = empty_slot(slots)
+  spec kept = entries.without(slots[first].block)
+  spec var hole: Int = first
+  proof empties(slots, entries, first)
+  slots[first] = Slot {}
 
   // The entries that follow may have been placed past this slot, so they're placed again.
-  at = @after(at)
-  while @slots[at].block != 0 {
-    @place(replace(edit @slots[at], Slot {}))
-    at = @after(at)
+  var at = after(slots, first)
+  for step in 0..slots.size {
+    invariant step + distance(at, empty, slots.size) < slots.size
+    invariant at < slots.size and 0 <= hole < slots.size and slots[empty].block == 0
+    invariant empty != hole and not is_between(hole, empty, at) and at != hole
+    invariant used_count(slots) == used_count(old slots) - 1 and stands_for(slots, kept)
+    invariant is_mending(slots, hole, at)
+
+    if slots[at].block == 0 { break }
+    spec before = slots
+    slot = replace(edit slots[at], Slot {})
+    to = slot_for(slots, slot.block)
+    proof moves(before, kept, hole, at, to, empty)
+    slots[to] = slot
+    spec hole = if to == at { hole } else { at }
+    at = after(slots, at)
   }
 
-  frame
+  proof is_mended(slots, hole, at)
 }
