@@ -11,7 +11,8 @@ import ./files/locations { Locations }
 import ./files/names { Item, Slot }
 import ./files/space
 import ./files/tree { Tree }
-import ./journal/journal
+import ./journal/disk
+import ./journal/journal { Journal }
 import ./journal/layout { JournalBlocks, Layout }
 import ./problem
 
@@ -20,6 +21,10 @@ pub type Kind = names.Kind
 pub type Entry = names.Entry
 pub type Progress = journal.Progress
 pub type CachePages = journal.CachePages
+
+// The claims about the order of writes and flushes name these functions, so there's no other way.
+claim never uses Device.write except [disk.write]
+claim never uses Device.flush except [disk.flush]
 
 // A page is 4 KiB.
 const default_cache_pages = 16_384
@@ -36,6 +41,17 @@ pub unique type Volume {
   // Stays true if a change stops partway, so that half of it is never seen or committed.
   is_changing: Bool = false,
 }
+  // Once a call has failed after a write or a flush, the volume never makes another. The claims
+  // about a commit rest on this, since they take it that the one before succeeded.
+  claim every pub method except [progress] {
+    if fails and not @is_changing { disk.write never called and disk.flush never called }
+  }
+
+  claim every pub method except [progress] {
+    if old @is_changing {
+      fails and @is_changing and disk.write never called and disk.flush never called
+    }
+  }
 
 // Erases the device, and makes an empty volume that fills it. Unless it's given a size, the journal
 // takes 1/32 of the device, up to 1 GiB. It needs 128 blocks, and one more for each 125 MiB.
@@ -73,6 +89,8 @@ pub fn Volume.progress(self) -> Progress { @tree.pool.log.progress() }
 
 // Makes every change so far safe from a crash.
 pub fn Volume.sync(edit self) fails Problem uses Device {
+  claim if succeeds { Journal.commit returned _ }
+
   @check_usable()
   @change(0, (edit tree) => tree.pool.commit())
 }

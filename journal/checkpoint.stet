@@ -55,6 +55,29 @@ pub fn Checkpoint.has_both_headers(self) -> Bool { @first_condition == :current 
 pub fn Checkpoint.save(edit self, edit entries: Index, head: Position) {
   // The journal is reused up to `tail`, so that moves only when the disk has the index to match.
   claim if succeeds { @tail == old entries.tail } else { @tail == old @tail }
+  claim if succeeds {
+    @head == head and @generation == old @generation + 1 and @has_both_headers()
+  }
+
+  claim @layout == old @layout
+    and identical(entries.chains, old entries.chains)
+    and entries.tail == old entries.tail
+
+  // What a header describes is on the disk before it is, and one header is whole while the other is
+  // written. The one that may be out of date goes first.
+  claim before write_header(slot, _) {
+    disk.flush returned _
+      and disk.is_flushed()
+      and (slot == old @first_header or write_header(slot: old @first_header) returned _)
+  }
+
+  // Both headers are on the disk when it returns.
+  claim if succeeds {
+    write_header(slot: 0) returned _ and write_header(slot: 1) returned _
+  }
+
+  claim if succeeds { disk.is_flushed() and disk.flush returned _ }
+  claim if succeeds { disk.has_no_failure() }
 
   var recent = entries.encode_recent(), base = @base
   if recent.size > block_size - recent_at or entries.chains.is_empty() {
@@ -75,13 +98,20 @@ pub fn Checkpoint.save(edit self, edit entries: Index, head: Position) {
   header = next.encode(recent)
   if @first_condition == :torn { spoil(@first_header) }
   disk.flush()
-  disk.write(@first_header, header)
+  write_header(@first_header, header)
   disk.flush()
 
   // With a second copy, damage to one header can't take the volume back to an older checkpoint.
-  disk.write(1 - @first_header, header)
+  write_header(1 - @first_header, header)
   disk.flush()
   self = next
+}
+
+fn write_header(slot: Size, header: [u8]) {
+  require header.size == block_size
+  claim if succeeds { disk.write(slot, header) returned _ }
+
+  disk.write(slot, header)
 }
 
 // A torn write over a torn header could supply just the bytes that it lacks, and so bring back a
@@ -94,6 +124,10 @@ fn spoil(slot: Size) {
 }
 
 fn Checkpoint.write_base(self, take bytes: List<u8>) -> Base {
+  // The base that the headers name is left alone.
+  claim before disk.write(first, _) { first == @layout.index_area(not @base.is_in_second_area) }
+  claim if succeeds { result.is_in_second_area != @base.is_in_second_area }
+
   base = Base {
     is_in_second_area: not @base.is_in_second_area,
     size: u32(bytes.size),
@@ -109,6 +143,9 @@ fn Checkpoint.write_base(self, take bytes: List<u8>) -> Base {
 }
 
 fn Checkpoint.encode(self, recent: [u8]) -> List<u8> {
+  require recent.size <= block_size - recent_at
+  claim result.size == block_size
+
   var out = copy magic.bytes
   out.put_le32(0)
   out.put_le32(@layout.block_count)

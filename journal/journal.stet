@@ -66,6 +66,15 @@ pub type Journal {
   replayed: Size = 0,
   skipped: Size = 0,
 }
+  // Writes outside the batch are never taken to be durable without a flush.
+  claim every method except [change] {
+    if old @has_direct_writes { @has_direct_writes or disk.flush returned _ }
+  }
+
+  // A write or a flush that fails is never passed over.
+  claim every method except [change] {
+    if succeeds { disk.has_no_failure() }
+  }
 
 // Wipes the disk's journal. The disk can't be mounted until the first commit.
 pub fn format(shape: Layout, cache_pages: CachePages) -> Journal {
@@ -151,6 +160,7 @@ pub fn Journal.free(edit self, block: u32) {
 pub fn Journal.write_contents(edit self, first: u32, bytes: [u8]) {
   require bytes.size % block_size == 0
   require every i in 0..bytes.size / block_size { @is_unused(u32(first + i)) }
+  claim if succeeds { disk.write(first, bytes) returned _ and @has_direct_writes }
 
   @mend_headers()
   @has_direct_writes = true
@@ -162,21 +172,48 @@ fn Journal.is_unused(self, block: u32) -> Bool {
     and not (@entries.chains.has(block) or @pages.peek(block) is not none or @freed.has(block))
 }
 
+// Whether a flush has followed each batch that has been written.
+spec fn is_batch_flushed() -> Bool {
+  (after ring.write(_, _, _, _) returned _ { disk.flush returned _ })
+    and after OpenBlock.extend(_, _, _) returned _ { disk.flush returned _ }
+}
+
+// Whether the contents and the new pages that a batch may refer to are on the disk.
+spec fn is_ready_for_batch(had_direct_writes: Bool) -> Bool {
+  disk.is_flushed() and (not had_direct_writes or disk.flush returned _)
+}
+
 // Makes every change so far durable. After a failure, the journal has to be mounted again.
 pub fn Journal.commit(edit self) {
+  // Every earlier write is on the disk before the batch is written, in either way.
+  claim before ring.write(_, _, _, _) { is_ready_for_batch(old @has_direct_writes) }
+  claim before OpenBlock.extend(_, _, _) { is_ready_for_batch(old @has_direct_writes) }
+
+  // The batch is on the disk before any of its pages goes home, and before the call returns. So the
+  // open block's latest version is durable whenever the next one is written.
+  claim before Journal.send_home(_, _, _) { is_batch_flushed() }
+  claim before OpenBlock.close(_, _) { is_batch_flushed() }
+  claim if succeeds { is_batch_flushed() and not @has_direct_writes }
+
   @mend_headers()
   @list_backlog()
 
   // No record takes more than a block, and the frees take one between them.
   @make_room(@drafts.count(draft => not draft.is_new) + Int(not @freed.is_empty()))
 
-  for i in 0..@drafts.size { @seal(@drafts[i]) }
+  for i in 0..@drafts.size {
+    invariant @has_direct_writes or is_ready_for_batch(old @has_direct_writes)
+
+    @seal(@drafts[i])
+  }
 
   // A page that has gone home has to lose its old chain before it can start a new one.
   if @homeward.any(block => @pages.peek_unpinned(block) is none) { @flush() }
   if @extend_open_block() { @flush() } else { @write_batch() }
 
   while @drafts.pop() is some(draft) {
+    invariant is_batch_flushed() and disk.has_no_failure()
+
     @pages.page(draft.frame).forget_changes()
     @pages.unpin(draft.frame)
     if @entries.chain_size(draft.block) >= long_chain { @send_home(draft.block, draft.frame) }
@@ -250,6 +287,27 @@ fn Journal.extend_open_block(edit self) -> Bool {
 
 // Commits the batch in new blocks.
 fn Journal.write_batch(edit self) {
+  claim if succeeds { not @has_direct_writes }
+  claim if succeeds {
+    after ring.write(_, _, _, _) returned _ { disk.flush returned _ }
+  }
+
+  // A mount will find the batch: it's inside the window, or else a checkpoint follows it.
+  claim before ring.write(saved, head, batch, is_findable) {
+    head == old @head
+      and (not is_findable or head + batch.block_count() < saved.head + window_blocks)
+  }
+
+  claim if succeeds {
+    after ring.write(_, _, _, is_findable) returned _ { is_findable or Checkpoint.save returned _ }
+  }
+
+  // It can't complete what a crash left there, or take the place of the open block's only copy.
+  claim before ring.write(_, _, _, _) {
+    (not old @may_have_remains or Checkpoint.save returned _)
+      and (old @open is none or OpenBlock.close returned _)
+  }
+
   @encode(@head)
   var batch = Batch.new(), positions = List<(u32, Kind, Position)>()
   ring.each_record(@records, (_, record) => {
@@ -293,6 +351,7 @@ fn Journal.flush(edit self) {
   // A chain is only dropped once the page that it rebuilds is safely in its home block.
   claim before Index.forget(_, _) { disk.flush returned _ }
   claim disk.write never called
+  claim if succeeds { disk.flush returned _ and not @has_direct_writes }
 
   disk.flush()
   @has_direct_writes = false
@@ -355,6 +414,8 @@ pub fn Journal.recover(edit self, max_pages: Size) {
 
 // Replays just the chains that hold the oldest part of the journal, if that part is needed.
 fn Journal.make_room(edit self, needed: Size) {
+  claim if succeeds and not @has_direct_writes { is_ready_for_batch(old @has_direct_writes) }
+
   capacity = @layout().journal_blocks
   if needed > capacity { panic("a batch is kept smaller than the journal") }
   if @head + needed <= @saved.tail + capacity { return }
@@ -364,6 +425,8 @@ fn Journal.make_room(edit self, needed: Size) {
 }
 
 fn Journal.write_home(edit self, take blocks: List<u32>) {
+  claim if succeeds { is_ready_for_batch(true) }
+
   blocks.sort()
   for block in blocks {
     // This isn't admitted to the cache, so as not to push out the pages that are in use.
