@@ -74,6 +74,24 @@ pub fn Index.add(edit self, block: u32, kind: Kind, position: Position) -> Bool 
   require position >= @tail
   claim result == (kind != :next or (old self).next_kind(block, position) == :next)
   claim if kind == :freed { not @chains.has(block) }
+  claim if kind is :first | :image {
+    @chains.get(block) is some(chain)
+      and chain.positions() == [position]
+      and chain.from_zeros == (kind == :image)
+  }
+
+  claim if kind == :next and result {
+    (old @chains).get(block) is some(before)
+      and @chains.get(block) is some(chain)
+      and chain.from_zeros == before.from_zeros
+      and chain.positions()
+        == if before.last() == position {
+          before.positions()
+        } else {
+          before.positions() + [position]
+        }
+  }
+
   claim @tail == old @tail
   claim every other: u32 {
     other == block or @chains.get(other) == (old @chains).get(other)

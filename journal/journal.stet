@@ -12,7 +12,7 @@ import ./disk
 import ./index { Index, Kind, Position }
 import ./layout { Layout, header_count, window_blocks }
 import ./page { Page }
-import ./ring { Batch, OpenBlock, Reader }
+import ./ring { Batch, OpenBlock, Reader, Records }
 
 // A full journal is given up to this many blocks more than it needs, to save on checkpoints.
 const spare_blocks = 64
@@ -278,10 +278,9 @@ fn Journal.extend_open_block(edit self) -> Bool {
   if not @are_frees_listed() or not @encode(position, room) or @records.is_empty() { return false }
   @flush_direct_writes()
   if edit @open is some(open) { open.extend(@saved, @records) }
-  ring.each_record(
-    @records,
-    (_, record) => note(edit @entries, record.block, record.kind, position),
-  )
+  var rest = Records { bytes: @records }
+  while rest.next() is some(record) { note(edit @entries, record.block, record.kind, position) }
+
   true
 }
 
@@ -309,11 +308,13 @@ fn Journal.write_batch(edit self) {
   }
 
   @encode(@head)
-  var batch = Batch.new(), positions = List<(u32, Kind, Position)>()
-  ring.each_record(@records, (_, record) => {
+  var batch = Batch.new()
+  var positions = List<(u32, Kind, Position)>()
+  var rest = Records { bytes: @records }
+  while rest.next() is some(record) {
     batch.add(record)
     positions.push((record.block, record.kind, @head + batch.block_count() - 1))
-  })
+  }
 
   // A mount reads only a window of the journal, which needs room for a copy of the last block too.
   // If no window could tell it all of this batch, then it's a new checkpoint that commits it.

@@ -4,6 +4,8 @@
 // any other starts a new one. So that a torn write can't harm an earlier batch, the versions of the
 // last block are written in turn to its own place and, as a copy, to the place after it.
 
+part proofs/ring
+
 import crc
 import ../device { block_size }
 import ../problem { Problem }
@@ -37,6 +39,35 @@ const cached_blocks = 256
 
 pub data Record { block: u32, kind: Kind, patch: [u8] }
 
+// The records that lie end to end in these bytes, up to any that's malformed.
+pub spec fn records_of(bytes: [u8]) -> [Record] {
+  opaque
+
+  decreases bytes.size
+
+  record = record_at(bytes) else return []
+  [record] + records_of(bytes[record_header_size + record.patch.size..])
+}
+
+// Whether none of them is malformed.
+pub spec fn is_whole(bytes: [u8]) -> Bool {
+  opaque
+
+  decreases bytes.size
+
+  record = record_at(bytes) else return bytes.size == 0
+  is_whole(bytes[record_header_size + record.patch.size..])
+}
+
+// The byte that a block's records leave at an offset of its page, if they touch that one. A record
+// that starts or ends a chain sets aside those before it.
+pub spec fn left_by(records: [Record], block: u32, at: Int) -> u8? {
+  last = records.last() else return none
+  earlier = left_by(records[..records.size - 1], block, at)
+  if last.block != block { return earlier }
+  page.written(last.patch, at) else if last.kind == :next { earlier } else { none }
+}
+
 // Appends a record, whose patch is appended by `put_patch`.
 pub fn put_record(edit out: List<u8>, block: u32, kind: Kind, put_patch: fn(edit List<u8>)) {
   out.put_le32(block)
@@ -47,27 +78,32 @@ pub fn put_record(edit out: List<u8>, block: u32, kind: Kind, put_patch: fn(edit
   out.store_le16(start - 2, u16(out.size - start))
 }
 
-// Returns the record that `records` starts with, or none if it's malformed.
+// The records that have yet to be read.
+pub data Records { bytes: [u8] }
+
+// Takes the first record, unless there's none or it's malformed.
+pub inline fn Records.next(edit self) -> Record? {
+  claim never panics
+  claim is_whole(@bytes) == is_whole(old @bytes)
+  claim if result is not none { @bytes.size < old @bytes.size }
+  claim match result {
+    some(record) => records_of(old @bytes) == [record] + records_of(@bytes)
+    none => @bytes == old @bytes
+      and records_of(@bytes).size == 0
+      and is_whole(@bytes) == (@bytes.size == 0)
+  }
+
+  record = try first_record(@bytes)
+  @bytes = @bytes[record_header_size + record.patch.size..]
+  record
+}
+
 inline fn first_record(records: [u8]) -> Record? {
   claim never panics
+  claim result == record_at(records)
 
   patch = try records.slice(record_header_size, record_header_size + Int(try records.le16(5)))
   Record { block: records.load_le32(0), kind: try Kind.all.get(records[4]), patch }
-}
-
-// Visits records that lie end to end, with their offsets. Returns false if one is malformed.
-pub inline fn each_record<E>(records: [u8], visit: fn(Size, Record) fails E) -> ignorable Bool
-    fails E {
-  var at = 0
-  while at < records.size {
-    decreases records.size - at
-
-    record = first_record(records[at..]) else return false
-    visit(at, record)
-    at += record_header_size + record.patch.size
-  }
-
-  true
 }
 
 // A batch that starts a new block.
@@ -190,7 +226,7 @@ fn OpenBlock.write_version(edit self, saved: Checkpoint) {
 
 // Applies the records that `block` has here to `bytes`.
 pub fn OpenBlock.replay(self, block: u32, edit bytes: [u8]) {
-  if not apply_records(@bytes, block, edit bytes) { panic("the index says that it has records") }
+  if not apply_block(@bytes, block, edit bytes) { panic("the index says that it has records") }
 }
 
 fn end_of(block: [u8]) -> Size { block.load_le16(end_at) & end_mask }
@@ -212,21 +248,67 @@ fn records_in(block: [u8]) -> [u8]? {
 }
 
 // Applies the records of `block`'s chain. Returns false if there are none, or any is malformed.
-fn apply_records(journal_block: [u8], block: u32, edit bytes: [u8]) -> Bool {
-  records = records_in(journal_block) else return false
-  var start = 0, end = 0
-  is_well_formed = each_record(records, (at, record) => if record.block == block {
-    // Whatever comes before the start of a chain belongs to an earlier one.
-    if end == 0 or record.kind != :next { start = at }
-    end = at + record_header_size + record.patch.size
-  })
+pub fn apply_records(records: [u8], block: u32, edit bytes: [u8]) -> Bool {
+  require bytes.size == block_size
+  spec all = records_of(records)
+  claim never panics
+  claim if result {
+    every at in 0..block_size { bytes[at] == (left_by(all, block, at) else (old bytes)[at]) }
+  }
 
-  var is_applied = is_well_formed and end > 0
-  each_record(records[start..end], (_, record) => if record.block == block {
-    is_applied = is_applied and page.apply_patch(edit bytes, record.patch)
-  })
+  claim if is_whole(records)
+      and (any record in all { record.block == block })
+      and (every record in all { page.is_patch(record.patch) }) {
+    result
+  }
 
-  is_applied
+  var rest = Records { bytes: records }, chain = copy rest, seen = 0, first = 0, end = 0
+  loop {
+    invariant 0 <= first <= end <= seen <= all.size and seen + rest.bytes.size <= records.size
+    invariant records_of(rest.bytes) == all[seen..] and is_whole(rest.bytes) == is_whole(records)
+    invariant records_of(chain.bytes) == all[first..]
+    invariant every i in end..seen { all[i].block != block }
+    invariant end == 0
+      or (first < end
+        and all[first].block == block
+        and (all[first].kind != :next or every i in 0..first { all[i].block != block }))
+    invariant every i in first + 1..end { all[i].block != block or all[i].kind == :next }
+    decreases rest.bytes.size
+
+    here = rest.bytes
+    record = rest.next() else break
+    prove all[seen] == record
+    if record.block == block {
+      // Whatever comes before the start of a chain belongs to an earlier one.
+      if end == 0 or record.kind != :next { (chain.bytes, first) = (here, seen) }
+      end = seen + 1
+    }
+
+    seen += 1
+  }
+
+  if not rest.bytes.is_empty() or end == 0 { return false }
+  for i in first..end {
+    invariant records_of(chain.bytes) == all[i..]
+    invariant every at in 0..block_size {
+      bytes[at] == (left_by(all[first..i], block, at) else (old bytes)[at])
+    }
+
+    record = chain.next() else return false
+    prove all[i] == record and all[first..i + 1][..i - first] == all[first..i]
+    if record.block == block and not page.apply_patch(edit bytes, record.patch) { return false }
+  }
+
+  proof only_chain_counts(all, block, first, end, all.size)
+  prove all[..all.size] == all
+  true
+}
+
+// Returns false if the journal block has no records for `block`, or is malformed.
+fn apply_block(journal_block: [u8], block: u32, edit bytes: [u8]) -> Bool {
+  require journal_block.size == block_size, bytes.size == block_size
+
+  records_in(journal_block) is some(records) and apply_records(records, block, edit bytes)
 }
 
 type Slot { position: Position? = none, bytes: List<u8> = [] }
@@ -249,7 +331,7 @@ pub fn Reader.replay(edit self, position: Position, block: u32, edit bytes: [u8]
     slot.position = position
   }
 
-  if not apply_records(slot.bytes, block, edit bytes) { fail damage }
+  if not apply_block(slot.bytes, block, edit bytes) { fail damage }
 }
 
 // Visits the records of each whole batch since the checkpoint, and returns the journal's head.
@@ -271,8 +353,9 @@ pub fn Reader.scan(
     for position in positions {
       damage = Problem.damaged(@layout.block_at(position))
       bytes = window.block(position)
-      records = records_in(bytes) else fail damage
-      if not each_record(records, (_, record) => visit(position, record)) { fail damage }
+      var rest = Records { bytes: records_in(bytes) else fail damage }
+      while rest.next() is some(record) { visit(position, record) }
+      if not rest.bytes.is_empty() { fail damage }
       @slots[position % cached_blocks] = Slot { position, bytes: copy bytes }
       head = position + 1
     }
