@@ -9,9 +9,10 @@ import ./device { Device, block_size }
 import ./files/contents
 import ./files/locations { Locations }
 import ./files/names { Item, Slot }
-import ./files/space
+import ./files/space { Space }
 import ./files/tree { Tree }
 import ./journal/disk
+import ./journal/index { Index }
 import ./journal/journal { Journal }
 import ./journal/layout { JournalBlocks, Layout }
 import ./problem
@@ -25,6 +26,18 @@ pub type CachePages = journal.CachePages
 // The claims about the order of writes and flushes name these functions, so there's no other way.
 claim never uses Device.write except [disk.write]
 claim never uses Device.flush except [disk.flush]
+
+claim never uses disk.write except [
+  space.format,
+  Space.commit,
+  Journal.recover,
+  Journal.write_contents,
+]
+
+claim never uses Journal.commit except [Space.commit]
+
+// Short of a record, only a flush can end a page's chain.
+claim never uses Index.forget except [Journal.flush]
 
 // A page is 4 KiB.
 const default_cache_pages = 16_384
@@ -41,17 +54,28 @@ pub unique type Volume {
   // Stays true if a change stops partway, so that half of it is never seen or committed.
   is_changing: Bool = false,
 }
-  // Once a call has failed after a write or a flush, the volume never makes another. The claims
+  // Once a call has failed partway through a change, the volume never starts another. The claims
   // about a commit rest on this, since they take it that the one before succeeded.
   claim every pub method except [progress] {
-    if fails and not @is_changing { disk.write never called and disk.flush never called }
+    if fails and not @is_changing { has_changed_nothing() }
   }
 
   claim every pub method except [progress] {
-    if old @is_changing {
-      fails and @is_changing and disk.write never called and disk.flush never called
-    }
+    if old @is_changing { fails and @is_changing and has_changed_nothing() }
   }
+
+  // No commit has half of a call, since none comes after a call has begun to change the tree.
+  claim every pub method except [progress] {
+    before Space.commit(_) { Tree.put never called and Tree.remove never called }
+  }
+
+spec fn has_changed_nothing() -> Bool {
+  Tree.put never called
+    and Tree.remove never called
+    and Space.commit never called
+    and Journal.recover never called
+    and Journal.write_contents never called
+}
 
 // Erases the device, and makes an empty volume that fills it. Unless it's given a size, the journal
 // takes 1/32 of the device, up to 1 GiB. It needs 128 blocks, and one more for each 125 MiB.
@@ -89,7 +113,7 @@ pub fn Volume.progress(self) -> Progress { @tree.pool.log.progress() }
 
 // Makes every change so far safe from a crash.
 pub fn Volume.sync(edit self) fails Problem uses Device {
-  claim if succeeds { Journal.commit returned _ }
+  claim if succeeds { Space.commit returned _ }
 
   @check_usable()
   @change(0, (edit tree) => tree.pool.commit())
@@ -250,6 +274,7 @@ fn Volume.find_slot(edit self, path: Str, guess: names.Guess = :taken) -> Slot {
 
 fn Volume.vacant_slot(edit self, path: Str) -> Slot {
   from path
+  claim if succeeds { not @is_changing }
 
   slot = @find_slot(path, :vacant)
   if slot.item is not none { fail Problem.exists }

@@ -171,6 +171,8 @@ pub fn Space.is_batch_full(self) -> Bool {
 }
 
 pub fn Space.commit(edit self) {
+  claim if succeeds { Journal.commit returned _ and @released.is_empty() }
+
   if @released_count > 0 { @set_free_count(@free_after_commit()) }
   @released_count = 0
   @holes.extend(@released.last_items(max_holes))

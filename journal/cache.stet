@@ -76,6 +76,11 @@ pub inline fn Cache.page(self, frame: u32) -> edit Page {
   @slabs[frame / slab_size][frame % slab_size]
 }
 
+pub spec fn Cache.page_in(self, frame: u32) -> Page? {
+  slab = try @slabs.get(frame / slab_size)
+  slab.get(frame % slab_size)
+}
+
 // Returns a block's frame, without counting that as a use.
 pub inline fn Cache.peek(self, block: u32) -> u32? {
   claim result == @frame_of(block)

@@ -4,6 +4,8 @@
 // the page is rebuilt from its chain whenever it isn't in the cache. That's the same before a crash
 // and after one, so a mount has nothing to replay.
 
+part proofs/journal
+
 import ../device { Device, block_size }
 import ../problem { Problem }
 import ./cache { Cache }
@@ -12,7 +14,7 @@ import ./disk
 import ./index { Index, Kind, Position }
 import ./layout { Layout, header_count, window_blocks }
 import ./page { Page }
-import ./ring { Batch, OpenBlock, Reader, Records }
+import ./ring { Batch, OpenBlock, Reader, Record, Records, records_of }
 
 // A full journal is given up to this many blocks more than it needs, to save on checkpoints.
 const spare_blocks = 64
@@ -66,15 +68,39 @@ pub type Journal {
   replayed: Size = 0,
   skipped: Size = 0,
 }
+  // A page that's being changed stays in its frame until it's committed, and is in the batch.
+  claim are_pinned(@drafts, @pages)
+
   // Writes outside the batch are never taken to be durable without a flush.
   claim every method except [change] {
     if old @has_direct_writes { @has_direct_writes or disk.flush returned _ }
   }
 
+  // A page is only listed as homeward once it has been written there.
+  claim every method except [change] { is_sent(@homeward, old @homeward) }
+
   // A write or a flush that fails is never passed over.
   claim every method except [change] {
     if succeeds { disk.has_no_failure() }
   }
+
+spec fn are_pinned(drafts: [Draft], pages: Cache) -> Bool {
+  (every draft in drafts {
+    pages.frame_of(draft.block) == draft.frame and pages.is_pinned(draft.block)
+  })
+    and (every j in 0..drafts.size {
+      every i in 0..j { drafts[i].block != drafts[j].block }
+    })
+    and every block: u32 {
+      if pages.is_pinned(block) {
+        any draft in drafts { draft.block == block }
+      }
+    }
+}
+
+spec fn is_sent(homeward: [u32], before: [u32]) -> Bool {
+  every block in homeward { before.has(block) or disk.write(first: block) returned _ }
+}
 
 // Wipes the disk's journal. The disk can't be mounted until the first commit.
 pub fn format(shape: Layout, cache_pages: CachePages) -> Journal {
@@ -133,9 +159,17 @@ pub inline fn Journal.view_frame<R: Owned>(edit self, frame: u32, look: fn(u32, 
 
 // Returns a page to change. Only its first `page.body_size` bytes may be used.
 pub fn Journal.change(edit self, block: u32) -> edit Page fails Problem {
+  frame = @draft(block)
+  @pages.page(frame)
+}
+
+// Makes a page part of the batch, and returns its frame.
+inline fn Journal.draft(edit self, block: u32) -> u32 {
+  claim if succeeds { @pages.frame_of(block) == result and @pages.is_pinned(block) }
+
   frame = @fetch(block)
   if @pages.pin(frame) { @drafts.push(Draft { block, frame, is_new: false }) }
-  @pages.page(frame)
+  frame
 }
 
 // Makes an unused block a page of zeros.
@@ -150,6 +184,9 @@ pub fn Journal.create(edit self, block: u32) {
 
 // Gives up a page. Its block can't be reused until the next commit, as a crash could bring it back.
 pub fn Journal.free(edit self, block: u32) {
+  claim @pages.frame_of(block) is none and @freed.has_all(old @freed)
+  claim @freed.has(block) or any draft in old @drafts { draft.block == block and draft.is_new }
+
   @pages.remove(block)
   draft = @drafts.find_last_where(each => each.block == block).map(i => @drafts.swap_remove(i))
   if not (draft?.is_new else false) { @freed.add(block) }
@@ -183,6 +220,22 @@ spec fn is_ready_for_batch(had_direct_writes: Bool) -> Bool {
   disk.is_flushed() and (not had_direct_writes or disk.flush returned _)
 }
 
+spec fn is_indexed(entries: Index, drafts: [Draft], freed: Set<u32>) -> Bool {
+  (every block in freed { not entries.chains.has(block) }) and every draft in drafts {
+    draft.is_new or freed.has(draft.block) or entries.chains.has(draft.block)
+  }
+}
+
+spec fn Journal.has_committed(self, block: u32, frame: u32) -> Bool {
+  @pages.frame_of(block) == frame and not @pages.is_pinned(block)
+}
+
+// Whether the pages that have gone home are unchanged since, so that it's safe to drop their
+// chains.
+spec fn Journal.is_homeward_current(self) -> Bool {
+  every block in @homeward { not @pages.is_pinned(block) }
+}
+
 // Makes every change so far durable. After a failure, the journal has to be mounted again.
 pub fn Journal.commit(edit self) {
   // Every earlier write is on the disk before the batch is written, in either way.
@@ -194,6 +247,27 @@ pub fn Journal.commit(edit self) {
   claim before Journal.send_home(_, _, _) { is_batch_flushed() }
   claim before OpenBlock.close(_, _) { is_batch_flushed() }
   claim if succeeds { is_batch_flushed() and not @has_direct_writes }
+
+  // A page that has gone home and changed since loses its old chain before the batch is noted. Its
+  // new change would otherwise be dropped with that chain.
+  claim before Journal.extend_open_block(journal) { journal.is_homeward_current() }
+  claim before Journal.write_batch(journal) { journal.is_homeward_current() }
+
+  // No freed page has a chain left to replay, and every changed one has a chain.
+  claim if succeeds { is_indexed(@entries, old @drafts, old @freed) }
+  claim if succeeds { @drafts.is_empty() and @freed.is_empty() }
+
+  @prepare_batch()
+  if @extend_open_block() { @flush() } else { @write_batch() }
+  @finish_batch()
+}
+
+fn Journal.prepare_batch(edit self) {
+  claim if succeeds {
+    @has_direct_writes or is_ready_for_batch(old @has_direct_writes)
+  }
+
+  claim if succeeds { @is_homeward_current() }
 
   @mend_headers()
   @list_backlog()
@@ -209,10 +283,15 @@ pub fn Journal.commit(edit self) {
 
   // A page that has gone home has to lose its old chain before it can start a new one.
   if @homeward.any(block => @pages.peek_unpinned(block) is none) { @flush() }
-  if @extend_open_block() { @flush() } else { @write_batch() }
+}
+
+fn Journal.finish_batch(edit self) {
+  claim if succeeds { @drafts.is_empty() and @freed.is_empty() }
+  claim before Journal.send_home(journal, block, frame) { journal.has_committed(block, frame) }
 
   while @drafts.pop() is some(draft) {
-    invariant is_batch_flushed() and disk.has_no_failure()
+    invariant disk.has_no_failure() and is_sent(@homeward, old @homeward)
+    invariant are_pinned(@drafts, @pages)
 
     @pages.page(draft.frame).forget_changes()
     @pages.unpin(draft.frame)
@@ -235,14 +314,51 @@ fn Journal.seal(edit self, draft: Draft) {
   }
 }
 
+// Whether a record has the changes of this draft's page.
+spec fn is_recorded(draft: Draft, records: [Record], pages: Cache) -> Bool {
+  any record in records {
+    record.block == draft.block
+      and record.kind != :freed
+      and pages.page_in(draft.frame) is some(changed)
+      and changed.is_described_by(record.patch, record.kind == :image)
+  }
+}
+
+spec fn is_listed(block: u32, records: [Record]) -> Bool {
+  any record in records { record.block == block and record.kind == :freed }
+}
+
 // Encodes the batch for the journal from `position` on. Returns false if it's over `max_size`.
 fn Journal.encode(
   edit self,
   position: Position,
   max_size: Int = Int.max_value(),
 ) -> ignorable Bool {
+  claim ring.is_whole(@records)
+    and is_orderly(records_of(@records), @freed)
+    and are_drafted(records_of(@records), @pages)
+  claim result == (@records.size <= max_size)
+  claim if result {
+    every draft in @drafts {
+      draft.is_new or is_recorded(draft, records_of(@records), @pages)
+    }
+  }
+
+  claim if result and @are_frees_listed() {
+    every block in @freed { is_listed(block, records_of(@records)) }
+  }
+
   @records.clear()
-  for draft in @drafts {
+  for i, draft in @drafts {
+    invariant ring.is_whole(@records)
+    invariant every record in records_of(@records) {
+      record.kind != :freed and @pages.is_pinned(record.block)
+    }
+
+    invariant every done in @drafts[..i] {
+      done.is_new or is_recorded(done, records_of(@records), @pages)
+    }
+
     if draft.is_new { continue }
     changed = @pages.page(draft.frame)
     kind = if changed.is_rewritten() {
@@ -251,10 +367,7 @@ fn Journal.encode(
       @entries.next_kind(draft.block, position)
     }
 
-    ring.put_record(edit @records, draft.block, kind, (edit out) => {
-      if kind == :image { changed.put_image(edit out) } else { changed.put_patch(edit out) }
-    })
-
+    ring.put_change(edit @records, draft.block, kind, changed)
     if @records.size > max_size { return false }
   }
 
@@ -262,7 +375,16 @@ fn Journal.encode(
   // one, which would be replayed onto whatever the block is used for next.
   if @are_frees_listed() {
     for block in @freed {
-      ring.put_record(edit @records, block, :freed, (edit _) => {})
+      invariant ring.is_whole(@records)
+        and is_orderly(records_of(@records), @freed)
+        and are_drafted(records_of(@records), @pages)
+      invariant every draft in @drafts {
+        draft.is_new or is_recorded(draft, records_of(@records), @pages)
+      }
+
+      invariant every done in @freed { _rest.has(done) or is_listed(done, records_of(@records)) }
+
+      ring.put_free(edit @records, block)
     }
   }
 
@@ -273,23 +395,54 @@ fn Journal.are_frees_listed(self) -> Bool { @freed.size <= ring.frees_per_block 
 
 // Writes the batch in the journal's last block, unless it doesn't fit there.
 fn Journal.extend_open_block(edit self) -> Bool {
+  claim if (old self).is_homeward_current() { @is_homeward_current() }
+  claim if succeeds and result {
+    is_indexed(@entries, @drafts, @freed) and not @has_direct_writes
+  }
+
+  claim if succeeds and not result {
+    OpenBlock.extend never called and @has_direct_writes == old @has_direct_writes
+  }
+
+  claim if succeeds and not result { disk.write never called }
+  claim before OpenBlock.extend(_, _, _) { is_ready_for_batch(old @has_direct_writes) }
+
   room = @open?.room() else return false
   position = @head - 1
   if not @are_frees_listed() or not @encode(position, room) or @records.is_empty() { return false }
   @flush_direct_writes()
   if edit @open is some(open) { open.extend(@saved, @records) }
-  var rest = Records { bytes: @records }
-  while rest.next() is some(record) { note(edit @entries, record.block, record.kind, position) }
-
+  note_all(edit @entries, @records, position, proof_only(@freed))
   true
+}
+
+fn note_all(edit entries: Index, records: [u8], position: Position, freed: ProofOnly<Set<u32>>) {
+  spec all = records_of(records)
+  claim if is_orderly(all, freed) { has_noted(entries, all, freed) }
+
+  var rest = Records { bytes: records }
+  spec var seen = 0
+  while rest.next() is some(record) {
+    invariant 0 <= seen <= all.size and records_of(rest.bytes) == all[seen..]
+    invariant if is_orderly(all, freed) { has_noted(entries, all[..seen], freed) }
+
+    prove all[seen] == record
+    note(edit entries, record.block, record.kind, position)
+    spec seen += 1
+  }
 }
 
 // Commits the batch in new blocks.
 fn Journal.write_batch(edit self) {
-  claim if succeeds { not @has_direct_writes }
+  claim if succeeds {
+    is_indexed(@entries, @drafts, @freed) and not @has_direct_writes
+  }
+
   claim if succeeds {
     after ring.write(_, _, _, _) returned _ { disk.flush returned _ }
   }
+
+  claim before ring.write(_, _, _, _) { is_ready_for_batch(old @has_direct_writes) }
 
   // A mount will find the batch: it's inside the window, or else a checkpoint follows it.
   claim before ring.write(saved, head, batch, is_findable) {
@@ -308,26 +461,16 @@ fn Journal.write_batch(edit self) {
   }
 
   @encode(@head)
-  var batch = Batch.new()
-  var positions = List<(u32, Kind, Position)>()
-  var rest = Records { bytes: @records }
-  while rest.next() is some(record) {
-    batch.add(record)
-    positions.push((record.block, record.kind, @head + batch.block_count() - 1))
-  }
+  (batch, positions) = pack(@records, @head)
 
   // A mount reads only a window of the journal, which needs room for a copy of the last block too.
   // If no window could tell it all of this batch, then it's a new checkpoint that commits it.
   count = batch.block_count()
   is_findable = @are_frees_listed() and count < window_blocks and @saved.generation > 0
-  if count > 0 {
-    @close_open_block()
-    is_window_full = @head + count >= @saved.head + window_blocks
-    if @may_have_remains or (is_findable and is_window_full) { @save() }
-  }
-
-  @flush_direct_writes()
-  if count > 0 {
+  if count == 0 {
+    @flush_direct_writes()
+  } else {
+    @prepare_blocks(count, is_findable)
     open = ring.write(@saved, @head, batch, is_findable)
     @head += count
     if is_findable {
@@ -336,11 +479,64 @@ fn Journal.write_batch(edit self) {
     }
   }
 
-  for (block, kind, position) in positions { note(edit @entries, block, kind, position) }
+  spec all = records_of(@records)
+  for i, (block, kind, position) in positions {
+    invariant has_noted(@entries, all[..i], @freed)
+
+    prove all[i].block == block and all[i].kind == kind
+    note(edit @entries, block, kind, position)
+  }
+
   if not is_findable {
-    for block in @freed { note(edit @entries, block, :freed, @head) }
+    for block in @freed {
+      invariant every done in @freed { _rest.has(done) or not @entries.chains.has(done) }
+      invariant has_noted(@entries, all, @freed)
+
+      note(edit @entries, block, :freed, @head)
+    }
+
     @save()
   }
+}
+
+// Gets the disk ready for a batch of `count` blocks at the head.
+fn Journal.prepare_blocks(edit self, count: Size, is_findable: Bool) {
+  claim if succeeds {
+    is_ready_for_batch(old @has_direct_writes) and not @has_direct_writes
+  }
+
+  claim if succeeds and is_findable and count < window_blocks {
+    @head + count < @saved.head + window_blocks
+  }
+
+  claim if succeeds and old @may_have_remains { Checkpoint.save returned _ }
+  claim if succeeds and old @open is not none { OpenBlock.close returned _ }
+
+  @close_open_block()
+  is_window_full = @head + count >= @saved.head + window_blocks
+  if @may_have_remains or (is_findable and is_window_full) { @save() }
+  @flush_direct_writes()
+}
+
+// Puts records in the journal blocks from `head` on, and says where each one went.
+fn pack(records: [u8], head: Position) -> (Batch, List<(u32, Kind, Position)>) {
+  spec all = records_of(records)
+  claim result.1.size == all.size
+  claim every i, place in result.1 { place.0 == all[i].block and place.1 == all[i].kind }
+
+  var batch = Batch.new()
+  var positions = List<(u32, Kind, Position)>()
+  var rest = Records { bytes: records }
+  while rest.next() is some(record) {
+    invariant positions.size <= all.size and records_of(rest.bytes) == all[positions.size..]
+    invariant every i, place in positions { place.0 == all[i].block and place.1 == all[i].kind }
+
+    prove all[positions.size] == record
+    batch.add(record)
+    positions.push((record.block, record.kind, head + batch.block_count() - 1))
+  }
+
+  (batch, positions)
 }
 
 fn Journal.flush_direct_writes(edit self) {
@@ -350,21 +546,41 @@ fn Journal.flush_direct_writes(edit self) {
 // Makes every write so far durable, and drops the chains of the pages that have gone home.
 fn Journal.flush(edit self) {
   // A chain is only dropped once the page that it rebuilds is safely in its home block.
-  claim before Index.forget(_, _) { disk.flush returned _ }
+  claim before Index.forget(_, block) { disk.flush returned _ and (old @homeward).has(block) }
+  claim every block: u32 {
+    (old @homeward).has(block) or @entries.chains.get(block) == (old @entries).chains.get(block)
+  }
+
+  claim every block: u32 {
+    (old @entries).chains.has(block) or not @entries.chains.has(block)
+  }
+
+  claim if succeeds { @homeward.is_empty() } else { @homeward == old @homeward }
   claim disk.write never called
   claim if succeeds { disk.flush returned _ and not @has_direct_writes }
 
   disk.flush()
   @has_direct_writes = false
   while @homeward.pop() is some(block) {
+    invariant @homeward.is_prefix_of(old @homeward)
+    invariant every other: u32 {
+      (old @homeward).has(other) or @entries.chains.get(other) == (old @entries).chains.get(other)
+    }
+
+    invariant every other: u32 {
+      (old @entries).chains.has(other) or not @entries.chains.has(other)
+    }
+
     @entries.forget(block)
     if @backlog.swap_remove(block) { @replayed += 1 }
   }
 }
 
 fn Journal.send_home(edit self, block: u32, frame: u32) {
-  // A page is only listed once it has been written.
   claim if fails { @homeward == old @homeward } else { disk.write(first: block) returned _ }
+  claim before disk.write(_, bytes) {
+    (old @pages).page_in(frame) is some(sent) and bytes == sent.bytes
+  }
 
   disk.write(block, @pages.page(frame).bytes)
   @homeward.push(block)
@@ -387,6 +603,11 @@ fn Journal.save(edit self) {
 }
 
 fn note(edit entries: Index, block: u32, kind: Kind, position: Position) {
+  claim entries.chains.has(block) == (kind != :freed) and entries.tail == old entries.tail
+  claim every other: u32 {
+    other == block or entries.chains.get(other) == (old entries).chains.get(other)
+  }
+
   if not entries.add(block, kind, position) { panic("the index chose this kind") }
 }
 
@@ -426,10 +647,17 @@ fn Journal.make_room(edit self, needed: Size) {
 }
 
 fn Journal.write_home(edit self, take blocks: List<u32>) {
-  claim if succeeds { is_ready_for_batch(true) }
+  claim if succeeds { is_ready_for_batch(true) and @homeward.is_empty() }
+
+  // What goes home is the committed page, and never one that's being changed.
+  claim before Journal.send_home(journal, block, frame) {
+    journal.has_committed(block, frame) or last Journal.replay(_, block) returned frame
+  }
 
   blocks.sort()
   for block in blocks {
+    invariant is_sent(@homeward, old @homeward)
+
     // This isn't admitted to the cache, so as not to push out the pages that are in use.
     @send_home(block, @pages.peek_unpinned(block) else @replay(block))
   }
@@ -444,6 +672,8 @@ fn Journal.release(edit self) {
 
 // Returns the frame that has a page.
 pub inline fn Journal.fetch(edit self, block: u32) -> u32 {
+  claim if succeeds { @pages.frame_of(block) == result }
+
   if @pages.peek(block) is some(frame) {
     @pages.use_frame(frame)
     return frame
@@ -455,6 +685,9 @@ pub inline fn Journal.fetch(edit self, block: u32) -> u32 {
 
 // Rebuilds a committed page from the disk, in the cache's spare frame, and returns that frame.
 fn Journal.replay(edit self, block: u32) -> u32 {
+  claim if succeeds { @pages.next_spare() == result }
+  claim every other: u32 { @pages.keeps_or_evicts(old @pages, other) }
+
   if not @layout().is_data(block) { fail Problem.damaged(block) }
   frame = @pages.spare_frame()
   edit bytes = @pages.page(frame).reset()

@@ -101,10 +101,18 @@ pub fn is_sealed(page: [u8], block: u32) -> Bool {
 // Returns whether so much has changed that an image would serve as well as a patch.
 pub fn Page.is_rewritten(self) -> Bool { @changed[..mask_size - 1].all(bits => ~bits == 0) }
 
+// Whether this is the page's image, or else the patch that has just the words that were changed.
+pub spec fn Page.is_described_by(self, patch: [u8], is_image: Bool) -> Bool {
+  opaque
+
+  if not is_image { return has_words(patch, @bytes, @changed, block_size) }
+  is_patch(patch) and every at in 0..used_size { (written(patch, at) else 0) == @bytes[at] }
+}
+
 // Appends the patch that makes the page's changes.
 pub fn Page.put_patch(self, edit out: List<u8>) {
   claim old out.size <= out.size <= old out.size + max_patch_size and out[..old out.size] == old out
-  claim has_words(out[old out.size..], @bytes, @changed, block_size)
+  claim @is_described_by(out[old out.size..], false)
 
   put_runs(edit out, @bytes, @changed)
 }
@@ -112,8 +120,7 @@ pub fn Page.put_patch(self, edit out: List<u8>) {
 // Appends the patch that turns a page of zeros into this one.
 pub fn Page.put_image(self, edit out: List<u8>) {
   claim old out.size <= out.size <= old out.size + max_patch_size and out[..old out.size] == old out
-  claim is_patch(out[old out.size..])
-  claim every at in 0..used_size { (written(out[old out.size..], at) else 0) == @bytes[at] }
+  claim @is_described_by(out[old out.size..], true)
 
   var mask: Mask = [0; mask_size]
   for line in 0..used_size / line_size {

@@ -13,7 +13,7 @@ import ./checkpoint { Checkpoint }
 import ./disk
 import ./index { Kind, Position }
 import ./layout { Layout }
-import ./page
+import ./page { Page }
 
 // These are offsets in a block, which starts with a checksum of the rest of it.
 const position_at = 4
@@ -68,14 +68,47 @@ pub spec fn left_by(records: [Record], block: u32, at: Int) -> u8? {
   page.written(last.patch, at) else if last.kind == :next { earlier } else { none }
 }
 
-// Appends a record, whose patch is appended by `put_patch`.
-pub fn put_record(edit out: List<u8>, block: u32, kind: Kind, put_patch: fn(edit List<u8>)) {
+// Returns the one record that `after` has beyond those of `before`, if both are whole.
+pub spec fn added(before: [u8], after: [u8]) -> Record? {
+  record = records_of(after).last() else return none
+  if is_whole(after) and records_of(after) == records_of(before) + [record] { record } else { none }
+}
+
+// Appends the record of a page's change.
+pub fn put_change(edit out: List<u8>, block: u32, kind: Kind, changed: Page) {
+  claim if is_whole(old out) {
+    added(old out, out) is some(record)
+      and record.block == block
+      and record.kind == kind
+      and changed.is_described_by(record.patch, kind == :image)
+  }
+
+  put_header(edit out, block, kind)
+  start = out.size
+  if kind == :image { changed.put_image(edit out) } else { changed.put_patch(edit out) }
+  spec patch = out[start..]
+  out.store_le16(start - 2, u16(out.size - start))
+  prove out == old out + header_of(block, kind, patch.size) + patch
+  proof adds_record(old out, block, kind, patch)
+}
+
+pub fn put_free(edit out: List<u8>, block: u32) {
+  claim if is_whole(old out) {
+    added(old out, out) is some(record) and record.block == block and record.kind == :freed
+  }
+
+  put_header(edit out, block, :freed)
+  prove out == old out + header_of(block, :freed, 0) + []
+  proof adds_record(old out, block, :freed, [])
+}
+
+// Appends the header of a record that has no patch yet.
+inline fn put_header(edit out: List<u8>, block: u32, kind: Kind) {
+  claim out == old out + header_of(block, kind, 0)
+
   out.put_le32(block)
   out.push(u8(Int(kind)))
   out.put_le16(0)
-  start = out.size
-  put_patch(edit out)
-  out.store_le16(start - 2, u16(out.size - start))
 }
 
 // The records that have yet to be read.

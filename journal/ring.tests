@@ -68,7 +68,7 @@ test "a bad last batch is dropped, but a bad earlier one is reported"
 
 fn freeing(block: u32) -> List<u8> {
   var records = List<u8>()
-  put_record(edit records, block, :freed, (edit _) => {})
+  put_free(edit records, block)
   records
 }
 

@@ -4,7 +4,7 @@ import ../index { Kind }
 fn journal_block(changes: [(Kind, u8)]) -> List<u8> {
   var records = List<u8>()
   for (kind, at) in changes {
-    ring.put_record(edit records, 5, kind, (edit out) => out.extend([at, 0, 1, 0, 1]))
+    records.extend([5, 0, 0, 0, u8(Int(kind)), 5, 0, at, 0, 1, 0, 1])
   }
 
   records
