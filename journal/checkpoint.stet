@@ -199,6 +199,21 @@ fn decode(bytes: [u8], slot: Size) -> Header? {
 
 // Reads the latest checkpoint and its index.
 pub fn load() -> (Checkpoint, Index) {
+  // It reads the two headers and the index's base, and nothing else.
+  claim if succeeds {
+    every disk.read(first, into) returned _ {
+      into.size
+        == if first == 0 {
+          header_count * block_size
+        } else {
+          Int(result.0.base.size).round_up(block_size)
+        }
+    }
+  }
+
+  claim disk.read.calls.size <= 2
+  claim before disk.read(first, _) { (first == 0) == (disk.read never called) }
+
   if Device.block_count() < header_count { fail Problem.not_formatted }
   var bytes = List.filled(header_count * block_size, u8(0))
   disk.read(0, edit bytes)

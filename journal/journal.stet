@@ -11,7 +11,7 @@ import ../problem { Problem }
 import ./cache { Cache }
 import ./checkpoint { Checkpoint }
 import ./disk
-import ./index { Index, Kind, Position }
+import ./index { Chain, Index, Kind, Position }
 import ./layout { Layout, header_count, window_blocks }
 import ./page { Page }
 import ./ring { Batch, OpenBlock, Reader, Record, Records, records_of }
@@ -125,6 +125,12 @@ pub fn format(shape: Layout, cache_pages: CachePages) -> Journal {
 // Reads the saved index, and adds the few batches that came after it.
 pub fn mount(cache_pages: CachePages) -> Journal {
   claim Device.write never called
+
+  // It reads the checkpoint and the window after it, and replays nothing.
+  claim never uses disk.read except [checkpoint.load, Reader.scan]
+  claim checkpoint.load.calls.size <= 1 and Reader.scan.calls.size <= 1
+  claim before checkpoint.load { disk.flush returned _ }
+  claim if succeeds { result.may_have_remains }
 
   // A program that was killed may have left writes that a power cut could still take back.
   disk.flush()
@@ -687,23 +693,71 @@ pub inline fn Journal.fetch(edit self, block: u32) -> u32 {
 fn Journal.replay(edit self, block: u32) -> u32 {
   claim if succeeds { @pages.next_spare() == result }
   claim every other: u32 { @pages.keeps_or_evicts(old @pages, other) }
+  claim disk.write never called
+
+  // It's this block's own chain that's replayed.
+  claim if succeeds {
+    rebuild(block: block, chain: (old @entries).chains.get(block)) returned _
+  }
 
   if not @layout().is_data(block) { fail Problem.damaged(block) }
   frame = @pages.spare_frame()
-  edit bytes = @pages.page(frame).reset()
-  match @entries.chains.get(block) {
-    none => disk.read(block, edit bytes)
-    some(chain) => {
-      if chain.from_zeros { bytes.fill(0) } else { disk.read(block, edit bytes) }
-      for position in chain.positions() {
-        match @open {
-          some(open) if open.position == position => open.replay(block, edit bytes)
-          else => @reader.replay(position, block, edit bytes)
-        }
+  rebuild(edit @pages.page(frame).reset(), block, @entries.chains.get(block), @open, edit @reader)
+  frame
+}
+
+fn rebuild(edit bytes: [u8], block: u32, chain: Chain?, open: OpenBlock?, edit reader: Reader) {
+  require bytes.size == block_size
+  spec positions = if chain is some(own) { own.positions() } else { [] }
+
+  // Each journal block of the chain is applied once and in order, and no other is.
+  claim before apply_at(position, target, _, _, _) {
+    target == block
+      and apply_at.calls.size < positions.size
+      and position == positions[apply_at.calls.size]
+  }
+
+  claim if succeeds {
+    apply_at.calls.size == positions.size and page.is_sealed(bytes, block)
+  }
+
+  // They're applied to the home block, or to zeros if the chain starts with an image.
+  claim before apply_at(_, _, start, _, _) {
+    apply_at called
+      or if chain?.from_zeros == true {
+        start.all(byte => byte == 0)
+      } else {
+        disk.read(first: block) returned _
       }
+  }
+
+  claim disk.read.calls.size <= 1 + index.max_chain
+
+  if chain?.from_zeros == true { bytes.fill(0) } else { disk.read(block, edit bytes) }
+  if chain is some(own) {
+    for i, position in own.positions() {
+      invariant apply_at.calls.size == i and disk.read.calls.size <= 1 + i
+
+      apply_at(position, block, edit bytes, open, edit reader)
     }
   }
 
   if not page.is_sealed(bytes, block) { fail Problem.damaged(block) }
-  frame
+}
+
+// The open block's latest version may not be in its own place, so that one is taken from memory.
+fn apply_at(
+  position: Position,
+  block: u32,
+  edit bytes: [u8],
+  open: OpenBlock?,
+  edit reader: Reader,
+) {
+  require bytes.size == block_size
+  claim disk.read.calls.size <= 1
+
+  match open {
+    some(last) if last.position == position => last.replay(block, edit bytes)
+    else => reader.replay(position, block, edit bytes)
+  }
 }

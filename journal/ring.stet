@@ -259,6 +259,8 @@ fn OpenBlock.write_version(edit self, saved: Checkpoint) {
 
 // Applies the records that `block` has here to `bytes`.
 pub fn OpenBlock.replay(self, block: u32, edit bytes: [u8]) {
+  require bytes.size == block_size
+
   if not apply_block(@bytes, block, edit bytes) { panic("the index says that it has records") }
 }
 
@@ -347,6 +349,13 @@ fn apply_block(journal_block: [u8], block: u32, edit bytes: [u8]) -> Bool {
 type Slot { position: Position? = none, bytes: List<u8> = [] }
 
 pub type Reader { layout: Layout, slots: List<Slot> } where slots.size == cached_blocks
+  // A block is only kept if it has its checksum and its position.
+  claim every slot in @slots { slot.is_sound() }
+
+spec fn Slot.is_sound(self) -> Bool {
+  some(position) = @position else return @bytes.size <= block_size
+  @bytes.size == block_size and is_intact(@bytes, position)
+}
 
 pub fn Reader.new(layout: Layout) -> Reader {
   Reader { layout, slots: List.filled(cached_blocks, Slot {}) }
@@ -354,6 +363,16 @@ pub fn Reader.new(layout: Layout) -> Reader {
 
 // Applies the records that `block` has at this position to `bytes`.
 pub fn Reader.replay(edit self, position: Position, block: u32, edit bytes: [u8]) {
+  require bytes.size == block_size
+
+  // They come from the block that has this position, and never from a later one in its place.
+  claim before apply_block(source, target, _) {
+    target == block and source.size == block_size and is_intact(source, position)
+  }
+
+  claim if succeeds { apply_block returned true }
+  claim disk.read.calls.size <= 1
+
   damage = Problem.damaged(@layout.block_at(position))
   edit slot = @slots[position % cached_blocks]
   if slot.position != position {
@@ -373,33 +392,79 @@ pub fn Reader.scan(
   saved: Checkpoint,
   visit: fn(Position, Record) fails Problem,
 ) -> Position {
-  size = saved.window_blocks()
-  var window = Window { saved, bytes: List.filled(size * block_size, u8(0)) }
-  straight = min(size, @layout.data_start() - @layout.block_at(saved.head)) * block_size
-  disk.read(@layout.block_at(saved.head), edit window.bytes[..straight])
-  if straight < size * block_size {
-    disk.read(@layout.journal_start(), edit window.bytes[straight..])
+  claim never uses disk.read except [read_window]
+  claim read_window.calls.size <= 1
+  claim if succeeds { saved.head <= result <= saved.head + saved.window_blocks() }
+
+  // It visits only the blocks of whole batches, and goes on until one is missing. It fails rather
+  // than stop short of a later batch.
+  claim before visit_block(position, _, _) {
+    last Window.batch_at returned some(positions) and positions.has(position)
   }
 
+  claim if succeeds { last Window.batch_at(_, result) returned none }
+  claim if succeeds { Window.has_batch_after(_, result) returned false }
+
+  window = read_window(saved)
   var head = saved.head
   while window.batch_at(head) is some(positions) {
+    invariant saved.head <= head <= window.end()
+    decreases window.end() - head
+
     for position in positions {
-      damage = Problem.damaged(@layout.block_at(position))
       bytes = window.block(position)
-      var rest = Records { bytes: records_in(bytes) else fail damage }
-      while rest.next() is some(record) { visit(position, record) }
-      if not rest.bytes.is_empty() { fail damage }
+      if not visit_block(position, bytes, visit) {
+        fail Problem.damaged(@layout.block_at(position))
+      }
+
       @slots[position % cached_blocks] = Slot { position, bytes: copy bytes }
-      head = position + 1
     }
+
+    head = positions[positions.size - 1] + 1
   }
 
   if window.has_batch_after(head) { fail Problem.damaged(@layout.block_at(head)) }
   head
 }
 
+// Returns false if the block is malformed.
+fn visit_block(position: Position, bytes: [u8], visit: fn(Position, Record) fails Problem) -> Bool {
+  require bytes.size == block_size
+
+  var rest = Records { bytes: records_in(bytes) else return false }
+  while rest.next() is some(record) {
+    decreases rest.bytes.size
+
+    visit(position, record)
+  }
+
+  rest.bytes.is_empty()
+}
+
 // The journal blocks that follow a checkpoint.
 type Window { saved: Checkpoint, bytes: List<u8> }
+
+fn read_window(saved: Checkpoint) -> Window {
+  claim if succeeds {
+    result.saved == saved and result.bytes.size == saved.window_blocks() * block_size
+  }
+
+  // It takes one read, or two where the ring wraps, and no more bytes than the window has.
+  spec total = saved.window_blocks() * block_size
+  claim disk.read.calls.size <= 2
+  claim before disk.read(_, into) {
+    into.size <= total
+      and every disk.read(_, earlier) returned _ { earlier.size + into.size == total }
+  }
+
+  size = saved.window_blocks()
+  layout = saved.layout
+  var bytes = List.filled(size * block_size, u8(0))
+  straight = min(size, layout.data_start() - layout.block_at(saved.head)) * block_size
+  disk.read(layout.block_at(saved.head), edit bytes[..straight])
+  if straight < bytes.size { disk.read(layout.journal_start(), edit bytes[straight..]) }
+  Window { saved, bytes }
+}
 
 fn Window.end(self) -> Position { @saved.head + @bytes.size / block_size }
 
@@ -414,8 +479,25 @@ fn Window.is_current(self, position: Position) -> Bool {
     and @block(position).load_le64(generation_at) == u64(@saved.generation)
 }
 
+// Whether `place` has a whole version of the block at `position`: that block itself, or a copy.
+spec fn Window.is_version(self, position: Int, place: Int) -> Bool {
+  @saved.head <= position <= place <= position + 1
+    and place < @end()
+    and @is_current(place)
+    and has_flag(@block(place), copy_flag) == (place > position)
+}
+
 // Returns where the latest whole version of a block is. One that's only in a copy stays there.
 fn Window.latest(self, position: Position) -> Position? {
+  require position >= @saved.head
+  claim (result is none)
+    == not (@is_version(position, position) or @is_version(position, position + 1))
+  claim if result is some(place) {
+    @is_version(position, place) and every other in position..=position + 1 {
+      not @is_version(position, other) or end_of(@block(other)) <= end_of(@block(place))
+    }
+  }
+
   has_own = @is_current(position) and not has_flag(@block(position), copy_flag)
   next = position + 1
   has_copy = next < @end() and has_flag(@block(next), copy_flag) and @is_current(next)
@@ -423,11 +505,28 @@ fn Window.latest(self, position: Position) -> Position? {
   if has_own { position } else { none }
 }
 
+spec fn Window.is_part(self, start: Int, first: Position, part: Int, place: Position) -> Bool {
+  @is_version(start, first)
+    and @is_version(start + part, place)
+    and @block(place).load_le32(part_at) == part
+    and @block(place).load_le32(batch_checksum_at) == @block(first).load_le32(batch_checksum_at)
+}
+
 // Returns where the blocks are of the batch that starts at `start`, if all of them are there.
 fn Window.batch_at(self, start: Position) -> List<Position>? {
+  require start >= @saved.head
+  claim if result is some(positions) {
+    positions.size > 0
+      and (every i, place in positions { @is_part(start, positions[0], i, place) })
+      and positions.size == @block(positions[0]).load_le32(part_count_at)
+  }
+
   first = try @latest(start)
   var positions = List<Position>()
   for part in 0..@block(first).load_le32(part_count_at) {
+    invariant positions.size == part and (part == 0 or positions[0] == first)
+    invariant every i, place in positions { @is_part(start, first, i, place) }
+
     position = if part == 0 { first } else { try @latest(start + part) }
     block = @block(position)
     is_part = block.load_le32(part_at) == part
