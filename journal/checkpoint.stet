@@ -79,6 +79,22 @@ pub fn Checkpoint.save(edit self, edit entries: Index, head: Position) {
   claim if succeeds { disk.is_flushed() and disk.flush returned _ }
   claim if succeeds { disk.has_no_failure() }
 
+  // They have this checkpoint, with the entries that its base lacks.
+  claim if succeeds {
+    any Checkpoint.encode(encoded, recent) returned header {
+      encoded == self
+        and entries.has_recent(recent)
+        and every write_header(_, bytes) returned _ { bytes == header }
+    }
+  }
+
+  claim if succeeds {
+    (@base == old @base and Index.encode_all never called)
+      or any Checkpoint.write_base(_, _) returned base { base == @base }
+  }
+
+  claim before Checkpoint.write_base(_, bytes) { last Index.encode_all returned bytes }
+
   var recent = entries.encode_recent(), base = @base
   if recent.size > block_size - recent_at or entries.chains.is_empty() {
     base = @write_base(entries.encode_all())
@@ -197,8 +213,37 @@ fn decode(bytes: [u8], slot: Size) -> Header? {
   Header { checkpoint, recent: try bytes.slice(recent_at, recent_at + Int(bytes.load_le32(53))) }
 }
 
+// A header reads back as it was written.
+pub proof fn header_reads_back(saved: Checkpoint, recent: [u8], slot: Size) {
+  require slot < header_count, recent.size <= block_size - recent_at
+  require 0 <= saved.head - saved.tail <= saved.layout.journal_blocks
+  require saved.base.size <= saved.layout.index_area_blocks() * block_size
+  require saved.layout.data_start() <= saved.layout.block_count
+  claim decode(saved.encode(recent), slot) is some(header)
+    and header.recent == recent
+    and header.checkpoint == Checkpoint {
+      ..saved,
+      is_first_version: false,
+      first_header: 1 - slot,
+      first_condition: :current,
+    }
+}
+
 // Reads the latest checkpoint and its index.
 pub fn load() -> (Checkpoint, Index) {
+  // The index is loaded for the newest header that's whole.
+  claim if succeeds {
+    every decode(_, _) returned found {
+      if found is some(header) { header.checkpoint.generation <= result.0.generation }
+    }
+  }
+
+  claim before index.load(_, recent, tail, head) {
+    any decode(_, _) returned some(header) {
+      header.recent == recent and header.checkpoint.tail == tail and header.checkpoint.head == head
+    }
+  }
+
   // It reads the two headers and the index's base, and nothing else.
   claim if succeeds {
     every disk.read(first, into) returned _ {
