@@ -38,6 +38,11 @@ pub inline fn cell(node: [u8], i: Int) -> Cell { cell_at(node, cell_start(node, 
 
 // Returns a key's value, if this is a leaf and has that key's cell at `start`.
 pub fn value_at(node: [u8], start: Size, key: Key) -> Value? {
+  // Wherever `start` points, it can't give a removed cell, another key's, or a branch's.
+  claim if is_readable(node) and result is some(value) {
+    level(node) == 0 and any i in 0..count(node) { cell(node, i) == Cell { key, value } }
+  }
+
   node.prefetch(start)
   node.prefetch(start + name_at + key.name.size)
   if level(node) > 0 or not has_cell_at(node, start) { return none }
@@ -67,11 +72,54 @@ pub fn cells(node: Page) -> List<Cell> {
   List.filled_by(count(node.bytes), i => cell(node.bytes, i))
 }
 
+// Whether each of a node's cells lies inside it.
+pub spec fn is_readable(node: [u8]) -> Bool {
+  node.size >= slots_at
+    and slots_at + count(node) * slot_size <= node.size
+    and every i in 0..count(node) {
+      start = cell_start(node, i)
+      start + name_at <= node.size and start + name_at + node[start + name_size_at] <= node.size
+    }
+}
+
+pub spec fn precedes(a: Key, b: Key) -> Bool {
+  if a.owner != b.owner { return a.owner < b.owner }
+  if a.offset != b.offset { return a.offset < b.offset }
+  a.name.less(b.name)
+}
+
+// Whether `key` lies between the cell before `end` and the one at `end`.
+pub spec fn belongs_at(node: [u8], key: Key, end: Int) -> Bool {
+  first = if level(node) > 0 { 1 } else { 0 }
+  first <= end <= max(count(node), first)
+    and (end == first or not precedes(key, cell(node, end - 1).key))
+    and (end >= count(node) or precedes(key, cell(node, end).key))
+}
+
+// If a node's keys are in order, there's only one such place.
+pub proof fn belongs_once(node: [u8], key: Key, a: Int, b: Int) {
+  require is_readable(node), belongs_at(node, key, a), belongs_at(node, key, b)
+  require every j in 0..count(node) {
+    every i in Int(level(node) > 0)..j { precedes(cell(node, i).key, cell(node, j).key) }
+  }
+
+  claim a == b
+}
+
 // Returns where the cells after `key` start. Above the leaves, the first cell stands for every key
 // before the second, whatever its own key is.
 pub fn end_of(node: [u8], key: Key) -> Size {
+  claim if is_readable(node) { belongs_at(node, key, result) }
+
   var low = Int(level(node) > 0), high = count(node)
   while low < high {
+    invariant Int(level(node) > 0) <= low <= max(high, Int(level(node) > 0)) and high <= count(node)
+    invariant if is_readable(node) and low > Int(level(node) > 0) {
+      not precedes(key, cell(node, low - 1).key)
+    }
+
+    invariant if is_readable(node) and high < count(node) { precedes(key, cell(node, high).key) }
+
     middle = (low + high) / 2
     if is_before(key, node[cell_start(node, middle)..]) { high = middle } else { low = middle + 1 }
   }
@@ -90,19 +138,45 @@ inline fn is_before(key: Key, cell_bytes: [u8]) -> Bool {
 
 // Gives the order of `less`, without the cost of a call for names of a few words.
 inline fn is_name_before(a: [u8], b: [u8]) -> Bool {
+  claim result == a.less(b)
+
   common = min(a.size, b.size)
   var at = 0
   while at + 8 <= common {
+    invariant 0 <= at <= common and a[..at] == b[..at]
+
+    proof word_order(a, b, at)
     if a.load_le64(at) != b.load_le64(at) { return a.load_be64(at) < b.load_be64(at) }
     at += 8
   }
 
   while at < common {
+    invariant 0 <= at <= common and a[..at] == b[..at]
+
+    proof less_past(a, b, at)
     if a[at] != b[at] { return a[at] < b[at] }
     at += 1
   }
 
+  proof less_past(a, b, at)
   a.size < b.size
+}
+
+proof fn word_order(a: [u8], b: [u8], at: Int) {
+  require 0 <= at, at + 8 <= a.size, at + 8 <= b.size, a[..at] == b[..at]
+  claim if a.load_le64(at) == b.load_le64(at) {
+    a[..at + 8] == b[..at + 8]
+  } else {
+    a.less(b) == (a.load_be64(at) < b.load_be64(at))
+  }
+
+  loads_same(a, at, b, at)
+  loads_64(a, at)
+  loads_64(b, at)
+  less_past(a, b, at)
+  big_endian_order(a[at..at + 8], b[at..at + 8])
+  prove a[at..][..8] == a[at..at + 8] and b[at..][..8] == b[at..at + 8]
+  if a.load_le64(at) != b.load_le64(at) { less_before(a[at..], b[at..], 8) }
 }
 
 // Starts loading all of a node at once. A search would otherwise wait for memory at each step.

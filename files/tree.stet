@@ -16,6 +16,10 @@ type Prefix = (u64, u64)
 // A leaf that was used lately. Every key with a prefix from `low` up to `high` belongs in it.
 data Finger { leaf: u32, low: Prefix, high: Prefix }
 
+spec fn Finger.covers(self, key: Key) -> Bool {
+  @low <= (key.owner, key.offset) and (key.owner, key.offset) < @high
+}
+
 const no_finger = Finger { leaf: 0, low: (0, 0), high: (0, 0) }
 
 pub type Tree {
@@ -27,6 +31,12 @@ pub type Tree {
   next_finger: Size = 0,
   names: Shortcuts,
 }
+  // No finger outlives a split, or the freeing of a node.
+  claim every pub method {
+    if Space.new_page called or Space.release_page called {
+      @fingers.all(finger => finger == no_finger)
+    }
+  }
 
 pub fn Tree.new(take pool: Space) -> Tree {
   Tree { names: Shortcuts.new(pool.log.cache_pages()), pool }
@@ -52,6 +62,9 @@ pub fn Tree.search(edit self, key: Key) -> Value? {
 }
 
 fn Tree.by_shortcut(edit self, key: Key) -> Value? {
+  // A hint only says where to look. The answer is from a cell that a page in the cache has now.
+  claim if result is some(value) { node.value_at(key: key) returned some(value) }
+
   Shortcut { frame, cell_start } = try @names.find(shortcuts.hash_of(key))
   root = @pool.root()
   first = space.pool_start(@pool.log.layout())
@@ -88,6 +101,11 @@ pub fn Tree.each_near(edit self, key: Key, visit: fn(Cell)) {
 }
 
 inline fn Tree.leaf_for(edit self, key: Key) -> u32 {
+  claim if succeeds {
+    Tree.descend(key: key) returned result
+      or any finger in old @fingers { finger.covers(key) and finger.leaf == result }
+  }
+
   prefix = (key.owner, key.offset)
   for finger in @fingers {
     if finger.low <= prefix and prefix < finger.high { return finger.leaf }
@@ -116,6 +134,18 @@ fn Tree.descend(edit self, key: Key) -> u32 {
 
 // Moves a finger from a branch to its child that has the key.
 inline fn narrowed(finger: Finger, branch: [u8], key: Key) -> Finger {
+  // Every key that the new finger covers would have come to this branch, and gone on to that child.
+  claim every other: Key {
+    if result.covers(other)
+        and node.is_readable(branch)
+        and node.level(branch) > 0
+        and node.count(branch) > 0 {
+      finger.covers(other) and any end in 1..=node.count(branch) {
+        node.belongs_at(branch, other, end) and result.leaf == node.cell(branch, end - 1).value.tag
+      }
+    }
+  }
+
   if node.level(branch) == 1 { node.prefetch(branch) }
   end = node.end_of(branch, key)
   Cell { key: first, value } = node.cell(branch, end - 1)
@@ -123,12 +153,13 @@ inline fn narrowed(finger: Finger, branch: [u8], key: Key) -> Finger {
 
   // If the child starts at a name, then other keys with that prefix are in the child before it.
   if end > 1 {
-    result.low = (first.owner, first.offset + u64(Int(not first.name.is_empty())))
+    low = (first.owner, first.offset + u64(Int(not first.name.is_empty())))
+    if low > finger.low { result.low = low }
   }
 
   if end < node.count(branch) {
     next = node.cell(branch, end).key
-    result.high = (next.owner, next.offset)
+    if (next.owner, next.offset) < finger.high { result.high = (next.owner, next.offset) }
   }
 
   result
@@ -184,7 +215,12 @@ fn Tree.walk_leaf(edit self, leaf: u32, key: Key, way: Direction, visit: fn(Cell
   @pool.log.view(leaf, bytes => {
     count = node.count(bytes)
     var i = node.end_of(bytes, key) - Int(way == :backward)
-    while 0 <= i < count and visit(node.cell(bytes, i)) { i += way.step }
+    while 0 <= i < count and visit(node.cell(bytes, i)) {
+      decreases if way == :forward { count - i } else { i }
+
+      i += way.step
+    }
+
     not 0 <= i < count
   })
 }
