@@ -69,6 +69,18 @@ pub unique type Volume {
     before Space.commit(_) { Tree.put never called and Tree.remove never called }
   }
 
+  // No call that changes a file leaves its old location to be found.
+  claim every pub method except [progress] {
+    if succeeds {
+      (every contents.write(_, id, _, _, _) returned location {
+        @known.remembered(id) is none or @known.remembered(id) == location
+      })
+        and (every contents.cut_off(_, id, _) returned _ { @known.remembered(id) is none })
+        and (contents.write called
+          or every contents.set_size(_, id, _) returned _ { @known.remembered(id) is none })
+    }
+  }
+
 spec fn has_changed_nothing() -> Bool {
   Tree.put never called
     and Tree.remove never called

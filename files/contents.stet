@@ -6,6 +6,7 @@
 
 import ../device { block_size }
 import ../journal/disk
+import ../journal/journal { Journal }
 import ./node { Key, Value }
 import ./space { Run }
 import ./tree { Tree }
@@ -58,6 +59,8 @@ pub fn set_size(edit tree: Tree, file: u64, new_size: Size) {
 
 // Drops everything from `new_size` on. This needs no free block.
 pub fn cut_off(edit tree: Tree, file: u64, new_size: Size) {
+  claim new_size % block_size == 0 or tree.pool.has_cut_block
+
   if new_size % block_size != 0 { tree.pool.note_cut_block() }
   clear(edit tree, file, new_size, 1 << 56)
 }
@@ -135,6 +138,26 @@ pub fn write(edit tree: Tree, file: u64, old_size: Size, start: Size, bytes: [u8
 // Adds bytes to the block in which an extent ends at `at`. Returns false if there's no such extent,
 // or if a crash could bring back a longer one.
 fn append_in_place(edit tree: Tree, file: u64, at: Size, bytes: [u8]) -> Bool {
+  require at % block_size + bytes.size <= block_size
+
+  // It writes only the block where an extent ends, and only while no crash could make that longer.
+  claim before Journal.write_contents(_, block, _) {
+    not old tree.pool.has_cut_block
+      and last extents_back returned [extent]
+      and extent.end == at
+      and block == extent.first + (at - extent.start) / block_size
+  }
+
+  // The file's bytes are written back as they were, so a torn write can't harm them.
+  spec skip = at % block_size
+  claim before Journal.write_contents(_, block, new) {
+    new.size == block_size
+      and new[skip..skip + bytes.size] == bytes
+      and any disk.read(first, found) returned _ {
+        first == block and found.size == block_size and found[..skip] == new[..skip]
+      }
+  }
+
   if tree.pool.has_cut_block { return false }
   [extent] = extents_back(edit tree, file, at - 1, at) else return false
   if extent.end != at { return false }

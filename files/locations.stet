@@ -11,13 +11,23 @@ const group_size = 1024
 const unknown = Location { first: 0, size: 0 }
 const in_tree = Location { first: 0, size: 1 }
 
-pub type Locations { max_groups: Size, groups: Map<u64, List<Location>> = Map() }
+type Group = List<Location> where it.size == group_size
+
+pub type Locations { max_groups: Size, groups: Map<u64, Group> = Map() }
+
+// Where a file is thought to be.
+pub spec fn Locations.remembered(self, file: u64) -> Location? {
+  location = @entry(file)
+  if location.first == 0 { none } else { location }
+}
 
 // This takes about a quarter of the memory that the cache does, at most.
 pub fn Locations.new(cache_pages: Size) -> Locations { Locations { max_groups: cache_pages / 8 } }
 
 // Returns none if the tree has to be asked.
 pub fn Locations.find(edit self, edit tree: Tree, file: u64) -> Location? {
+  claim if succeeds { result == @remembered(file) }
+
   if @entry(file) == unknown { @learn_around(edit tree, file) }
   location = @entry(file)
   if location.first == 0 { none } else { location }
@@ -37,6 +47,15 @@ fn Locations.learn_around(edit self, edit tree: Tree, file: u64) {
 }
 
 pub inline fn Locations.note(edit self, file: u64, location: Location?) {
+  claim @remembered(file) == if location?.first == 0 { none } else { location }
+
+  // It may forget other files, but it never gives one a new location.
+  claim every other: u64 {
+    other == file
+      or @remembered(other) is none
+      or @remembered(other) == (old self).remembered(other)
+  }
+
   if @groups.size > @max_groups and not @groups.has(file / group_size) { @groups.clear() }
   edit group = @groups.get_or_insert_by(file / group_size, () => List.filled(group_size, unknown))
   group[Int(file % group_size)] = location else in_tree

@@ -43,6 +43,12 @@ pub type Space {
   // They only say where to look, since the bitmap decides what's free.
   holes: List<Run> = [],
 }
+  // Only a commit makes it safe to write over what was cut off, or to reuse what was released.
+  claim every pub method {
+    if old @has_cut_block { @has_cut_block or Journal.commit returned _ }
+  }
+
+  claim every pub method except [commit] { (old @released).is_prefix_of(@released) }
 
 pub fn bitmap_pages(block_count: u32) -> Size { Int(block_count).ceil_div(bits_per_page) }
 
@@ -130,6 +136,13 @@ fn Space.take_hole(edit self, count: Size) -> u32? {
 
 // Allocates the first free run from `bit` on, if its page of the bitmap has one.
 fn Space.take_run(edit self, bit: Size, max_count: Size) -> Run? {
+  // It takes only blocks that the bitmap shows as free.
+  claim before flip_bits(_, start, end) {
+    any find_bit(bits, _, _, _) returned _ {
+      every each in start..end { not is_set(bits, each) }
+    }
+  }
+
   base = bit - bit % bits_per_page
   limit = min(bits_per_page, @pool_size() - base)
   (start, end) = @log.view(@bitmap_for(base), bits => {
@@ -191,15 +204,38 @@ pub fn Space.commit(edit self) {
   @has_cut_block = false
 }
 
+spec fn is_set(bits: [u8], bit: Int) -> Bool {
+  0 <= bit and bit / 64 * 8 + 8 <= bits.size and has_bit(bits.load_le64(bit / 64 * 8), bit % 64)
+}
+
+proof fn first_match(word: u64, value: Bool, skip: Int, matches: u64) {
+  require 0 <= skip < 64, matches == (if value { word } else { ~word }) >> skip
+
+  spec end = if matches == 0 { 64 } else { skip + matches.trailing_zeros() }
+  claim every k in 0..64 {
+    if skip <= k < end { has_bit(word, k) != value }
+  }
+
+  claim if matches != 0 { skip <= end < 64 and has_bit(word, end) == value }
+}
+
 // Returns the first bit from `start` that has this value, or else `limit`.
 fn find_bit(bits: [u8], value: Bool, start: Size, limit: Size) -> Size {
   require start <= limit <= bits_per_page, bits.size >= page.body_size
-  claim start <= result <= limit
+  claim start <= result <= limit and (result == limit or is_set(bits, result) == value)
+  claim every bit in start..result { is_set(bits, bit) != value }
 
   var at = start
   while at < limit {
+    invariant at >= start and every bit in start..min(at, limit) { is_set(bits, bit) != value }
+
     word = bits.load_le64(at / 64 * 8)
     matches = (if value { word } else { ~word }) >> (at % 64)
+    proof first_match(word, value, at % 64, matches)
+    prove every bit in at..min(at + 64 - at % 64, limit) {
+      is_set(bits, bit) == has_bit(word, bit - at + at % 64)
+    }
+
     if matches != 0 { return min(at + matches.trailing_zeros(), limit) }
     at += 64 - at % 64
   }
