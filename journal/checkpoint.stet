@@ -59,6 +59,7 @@ pub fn Checkpoint.save(edit self, edit entries: Index, head: Position) {
     @head == head and @generation == old @generation + 1 and @has_both_headers()
   }
 
+  claim if fails { self == old self }
   claim @layout == old @layout
     and identical(entries.chains, old entries.chains)
     and entries.tail == old entries.tail
@@ -242,6 +243,11 @@ pub fn load() -> (Checkpoint, Index) {
     any decode(_, _) returned some(header) {
       header.recent == recent and header.checkpoint.tail == tail and header.checkpoint.head == head
     }
+  }
+
+  claim if succeeds and result.0.has_both_headers() {
+    decode.calls.size == header_count
+      and every decode(_, _) returned found { found?.checkpoint.generation == result.0.generation }
   }
 
   // It reads the two headers and the index's base, and nothing else.

@@ -79,6 +79,10 @@ pub type Journal {
   // A page is only listed as homeward once it has been written there.
   claim every method except [change] { is_sent(@homeward, old @homeward) }
 
+  claim every method except [change] {
+    if (old @saved).has_both_headers() { @saved.has_both_headers() }
+  }
+
   // A write or a flush that fails is never passed over.
   claim every method except [change] {
     if succeeds { disk.has_no_failure() }
@@ -204,6 +208,7 @@ pub fn Journal.write_contents(edit self, first: u32, bytes: [u8]) {
   require bytes.size % block_size == 0
   require every i in 0..bytes.size / block_size { @is_unused(u32(first + i)) }
   claim if succeeds { disk.write(first, bytes) returned _ and @has_direct_writes }
+  claim if succeeds { @saved.has_both_headers() }
 
   @mend_headers()
   @has_direct_writes = true
@@ -259,6 +264,9 @@ pub fn Journal.commit(edit self) {
   claim before Journal.extend_open_block(journal) { journal.is_homeward_current() }
   claim before Journal.write_batch(journal) { journal.is_homeward_current() }
 
+  // Damage to one header can't undo it, even if it had nothing to write.
+  claim if succeeds { @saved.has_both_headers() }
+
   // No freed page has a chain left to replay, and every changed one has a chain.
   claim if succeeds { is_indexed(@entries, old @drafts, old @freed) }
   claim if succeeds { @drafts.is_empty() and @freed.is_empty() }
@@ -273,7 +281,7 @@ fn Journal.prepare_batch(edit self) {
     @has_direct_writes or is_ready_for_batch(old @has_direct_writes)
   }
 
-  claim if succeeds { @is_homeward_current() }
+  claim if succeeds { @is_homeward_current() and @saved.has_both_headers() }
 
   @mend_headers()
   @list_backlog()
