@@ -239,7 +239,7 @@ pub fn Volume.write(edit self, file: File, at: Size, bytes: [u8]) fails Problem 
 
   // At worst each block is an extent. Those are added in order, so it takes over 60 to split a
   // node. Only the two ends of the write and of its whole blocks can add keys out of order.
-  written = @change(blocks + blocks / 32 + @tree_blocks(6), (edit tree) => {
+  written = @change(blocks + blocks / 32 + Int(@tree_blocks(6)), (edit tree) => {
     contents.write(edit tree, file.id, size, at, bytes)
   })
 
@@ -294,7 +294,7 @@ fn Volume.vacant_slot(edit self, path: Str) -> Slot {
 }
 
 // Returns the most blocks that the tree could take to add this many keys, if it grows a level too.
-fn Volume.tree_blocks(edit self, keys: Size) -> Size { keys * (@tree.height() + 2) }
+fn Volume.tree_blocks(edit self, keys: u8) -> u32 { u32(keys) * u32(@tree.height() + 2) }
 
 // Every change goes through here. It's refused before it starts unless the blocks that it could
 // need are free, so there's never anything to undo.

@@ -19,12 +19,15 @@ const zeros: [u8; block_size] = [0; block_size]
 const max_kept_bytes = 1 << 20
 
 // A block whose bit isn't set in `written` has only ever held zeros.
-data Slab { bytes: Frozen<List<u8>>, written: u64 = 0 }
+data Slab { bytes: Frozen<SlabBytes>, written: u64 = 0 }
 
-type Groups = Map<Int, List<Slab?>>
+type SlabBytes = List<u8> where it.size == slab_blocks * block_size
+type Group = List<Slab?> where it.size == group_blocks / slab_blocks
+
+type Groups = Map<Int, Group>
 
 // What a block held before a write: zeros, or the bytes at this place in `earlier_bytes`.
-data Version { block: Int, at: Size? }
+data Version { block: Size, at: Size? }
 
 pub data Counts { blocks_read: Int = 0, blocks_written: Int = 0, flushes: Int = 0 }
 
@@ -94,25 +97,31 @@ inline fn slab_in(groups: Groups, block: Int) -> read Slab? {
   group[block.floor_mod(group_blocks) / slab_blocks]
 }
 
-fn SimulatedDisk.overwrite(edit self, block: Int, bytes: [u8]) {
+fn SimulatedDisk.overwrite(edit self, block: Size, bytes: [u8]) {
+  require bytes.size == block_size
+
   edit group = @groups.get_or_insert_by(block / group_blocks, () => {
     List.filled(group_blocks / slab_blocks, none)
   })
 
   edit place = group[block % group_blocks / slab_blocks]
   if place is none {
-    place = Slab { bytes: Frozen.of(List.filled(slab_blocks * block_size, u8(0))) }
+    place = Slab { bytes: Frozen.of(SlabBytes(List.filled(slab_blocks * block_size, u8(0)))) }
   }
 
   if edit place is some(slab) { slab.store(block % slab_blocks, bytes) }
 }
 
-fn Slab.store(edit self, i: Int, block: [u8]) {
+fn Slab.store(edit self, i: Size, block: [u8]) {
+  require i < slab_blocks, block.size == block_size
+
   @written |= u64(1) << i
   @bytes.edit_value(all => all.chunk(i, block_size).copy_from(block))
 }
 
-fn SimulatedDisk.write_block(edit self, block: Int, bytes: [u8]) {
+fn SimulatedDisk.write_block(edit self, block: Size, bytes: [u8]) {
+  require bytes.size == block_size
+
   written = slab_in(@groups, block)?.written else 0
   if (written >> (block % slab_blocks)) & 1 == 0 {
     @earlier.push(Version { block, at: none })

@@ -84,9 +84,10 @@ pub fn read(edit tree: Tree, file: u64, at: Size, edit into: [u8]) {
 }
 
 // Returns how many bytes from `at` to move in one go: whole blocks, or else a part of one block.
-fn piece_size(at: Size, left: Size) -> Size {
-  require left > 0
+fn piece_size(at: Int, left: Size) -> Size {
+  require at >= 0, left > 0
   claim 0 < result <= left
+  claim result < block_size or result % block_size == 0
   claim (at % block_size == 0 and result % block_size == 0)
     or at % block_size + result <= block_size
 
@@ -141,21 +142,13 @@ fn append_in_place(edit tree: Tree, file: u64, at: Size, bytes: [u8]) -> Bool {
   require at % block_size + bytes.size <= block_size
 
   // It writes only the block where an extent ends, and only while no crash could make that longer.
-  claim before Journal.write_contents(_, block, _) {
-    not old tree.pool.has_cut_block
+  claim never uses Journal.write_contents except [add_to_block]
+  claim before add_to_block(_, block, skip, _) {
+    skip == at % block_size
+      and not old tree.pool.has_cut_block
       and last extents_back returned [extent]
       and extent.end == at
       and block == extent.first + (at - extent.start) / block_size
-  }
-
-  // The file's bytes are written back as they were, so a torn write can't harm them.
-  spec skip = at % block_size
-  claim before Journal.write_contents(_, block, new) {
-    new.size == block_size
-      and new[skip..skip + bytes.size] == bytes
-      and any disk.read(first, found) returned _ {
-        first == block and found.size == block_size and found[..skip] == new[..skip]
-      }
   }
 
   if tree.pool.has_cut_block { return false }
@@ -163,14 +156,30 @@ fn append_in_place(edit tree: Tree, file: u64, at: Size, bytes: [u8]) -> Bool {
   if extent.end != at { return false }
 
   last = u32(extent.first + (at - extent.start) / block_size)
-  var block = [u8(0); block_size]
-  disk.read(last, edit block)
-  block[at % block_size..][..bytes.size].copy_from(bytes)
-
-  // allow(slow-guard): a lookup costs little beside writing a block, and protects the pages.
-  tree.pool.log.write_contents(last, block)
+  add_to_block(edit tree.pool.log, last, at % block_size, bytes)
   put_extent(edit tree, file, Extent { ..extent, end: at + bytes.size })
   true
+}
+
+fn add_to_block(edit log: Journal, block: u32, skip: Size, bytes: [u8]) {
+  require skip + bytes.size <= block_size
+
+  // The file's bytes are written back as they were, so a torn write can't harm them.
+  claim before Journal.write_contents(_, target, new) {
+    target == block
+      and new.size == block_size
+      and new[skip..skip + bytes.size] == bytes
+      and any disk.read(first, found) returned _ {
+        first == block and found.size == block_size and found[..skip] == new[..skip]
+      }
+  }
+
+  var whole = [u8(0); block_size]
+  disk.read(block, edit whole)
+  whole[skip..skip + bytes.size].copy_from(bytes)
+
+  // allow(slow-guard): a lookup costs little beside writing a block, and protects the pages.
+  log.write_contents(block, whole)
 }
 
 data Change { file: u64, old_size: Size, new_size: Size }
@@ -281,5 +290,7 @@ fn put_extent(edit tree: Tree, file: u64, extent: Extent) {
 fn size_key(file: u64) -> Key { Key { owner: file, offset: 0, name: [] } }
 
 fn extent_key(file: u64, start: Int) -> Key {
+  require -1 <= start <= 1 << 56
+
   Key { owner: file, offset: u64(start + 1), name: [] }
 }

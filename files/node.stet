@@ -2,7 +2,7 @@
 // space, and then the cells, which grow down from the end. A change moves only offsets, so its
 // patch is small. A page of zeros is an empty leaf.
 
-import ../journal/page { Page, body_size }
+import ../journal/page { Page, PageBytes, body_size }
 
 const level_at = 0  // This is 0 in a leaf.
 const count_at = 2
@@ -28,16 +28,19 @@ pub data Value { number: u64, tag: u32 }
 
 pub data Cell { key: Key, value: Value }
 
-pub fn level(node: [u8]) -> u8 { node[level_at] }
-pub fn count(node: [u8]) -> Size { node.load_le16(count_at) }
+pub fn level(node: PageBytes) -> u8 { node[level_at] }
+pub fn count(node: PageBytes) -> Size { node.load_le16(count_at) }
 
-pub inline fn cell_start(node: [u8], i: Int) -> Size { node.load_le16(slots_at + i * slot_size) }
+pub inline fn cell_start(node: PageBytes, i: Int) -> Size {
+  node.load_le16(slots_at + i * slot_size)
+}
+
 fn space_for(key: Key) -> Size { slot_size + name_at + key.name.size }
 
-pub inline fn cell(node: [u8], i: Int) -> Cell { cell_at(node, cell_start(node, i)) }
+pub inline fn cell(node: PageBytes, i: Int) -> Cell { cell_at(node, cell_start(node, i)) }
 
 // Returns a key's value, if this is a leaf and has that key's cell at `start`.
-pub fn value_at(node: [u8], start: Size, key: Key) -> Value? {
+pub fn value_at(node: PageBytes, start: Size, key: Key) -> Value? {
   // Wherever `start` points, it can't give a removed cell, another key's, or a branch's.
   claim if is_readable(node) and result is some(value) {
     level(node) == 0 and any i in 0..count(node) { cell(node, i) == Cell { key, value } }
@@ -51,7 +54,7 @@ pub fn value_at(node: [u8], start: Size, key: Key) -> Value? {
 }
 
 // The heap also has cells that have been removed, so this asks the slots.
-inline fn has_cell_at(node: [u8], start: Size) -> Bool {
+inline fn has_cell_at(node: PageBytes, start: Size) -> Bool {
   for i in 0..count(node) {
     if cell_start(node, i) == start { return true }
   }
@@ -59,7 +62,7 @@ inline fn has_cell_at(node: [u8], start: Size) -> Bool {
   false
 }
 
-inline fn cell_at(node: [u8], start: Size) -> Cell {
+inline fn cell_at(node: PageBytes, start: Size) -> Cell {
   bytes = node[start..]
   name = bytes[name_at..name_at + Int(bytes[name_size_at])]
   Cell {
@@ -73,13 +76,11 @@ pub fn cells(node: Page) -> List<Cell> {
 }
 
 // Whether each of a node's cells lies inside it.
-pub spec fn is_readable(node: [u8]) -> Bool {
-  node.size >= slots_at
-    and slots_at + count(node) * slot_size <= node.size
-    and every i in 0..count(node) {
-      start = cell_start(node, i)
-      start + name_at <= node.size and start + name_at + node[start + name_size_at] <= node.size
-    }
+pub spec fn is_readable(node: PageBytes) -> Bool {
+  slots_at + count(node) * slot_size <= node.size and every i in 0..count(node) {
+    start = cell_start(node, i)
+    start + name_at <= node.size and start + name_at + node[start + name_size_at] <= node.size
+  }
 }
 
 pub spec fn precedes(a: Key, b: Key) -> Bool {
@@ -89,7 +90,7 @@ pub spec fn precedes(a: Key, b: Key) -> Bool {
 }
 
 // Whether `key` lies between the cell before `end` and the one at `end`.
-pub spec fn belongs_at(node: [u8], key: Key, end: Int) -> Bool {
+pub spec fn belongs_at(node: PageBytes, key: Key, end: Int) -> Bool {
   first = if level(node) > 0 { 1 } else { 0 }
   first <= end <= max(count(node), first)
     and (end == first or not precedes(key, cell(node, end - 1).key))
@@ -97,7 +98,7 @@ pub spec fn belongs_at(node: [u8], key: Key, end: Int) -> Bool {
 }
 
 // If a node's keys are in order, there's only one such place.
-pub proof fn belongs_once(node: [u8], key: Key, a: Int, b: Int) {
+pub proof fn belongs_once(node: PageBytes, key: Key, a: Int, b: Int) {
   require is_readable(node), belongs_at(node, key, a), belongs_at(node, key, b)
   require every j in 0..count(node) {
     every i in Int(level(node) > 0)..j { precedes(cell(node, i).key, cell(node, j).key) }
@@ -108,7 +109,7 @@ pub proof fn belongs_once(node: [u8], key: Key, a: Int, b: Int) {
 
 // Returns where the cells after `key` start. Above the leaves, the first cell stands for every key
 // before the second, whatever its own key is.
-pub fn end_of(node: [u8], key: Key) -> Size {
+pub fn end_of(node: PageBytes, key: Key) -> Size {
   claim if is_readable(node) { belongs_at(node, key, result) }
 
   var low = Int(level(node) > 0), high = count(node)
@@ -129,6 +130,8 @@ pub fn end_of(node: [u8], key: Key) -> Size {
 
 // Reads no more of the cell than it takes to tell.
 inline fn is_before(key: Key, cell_bytes: [u8]) -> Bool {
+  require cell_bytes.size >= name_at
+
   owner = cell_bytes.load_le64(0)
   if key.owner != owner { return key.owner < owner }
   offset = cell_bytes.load_le64(offset_at)
@@ -180,7 +183,7 @@ proof fn word_order(a: [u8], b: [u8], at: Int) {
 }
 
 // Starts loading all of a node at once. A search would otherwise wait for memory at each step.
-pub fn prefetch(node: [u8]) {
+pub fn prefetch(node: PageBytes) {
   for at in 0..body_size by 64 { node.prefetch(at) }
 }
 
@@ -198,6 +201,8 @@ pub fn put(edit leaf: Page, new: Cell) -> Size? {
 }
 
 fn put_value(edit bytes: [u8], value: Value) {
+  require bytes.size >= name_size_at - number_at
+
   bytes.store_le64(0, value.number)
   bytes.store_le32(tag_at - number_at, value.tag)
 }
@@ -234,7 +239,7 @@ pub fn insert(edit node: Page, i: Int, new: Cell) -> Bool {
 
 // Looks for room that removed cells have left. Using it saves a rebuild, whose patch is a whole
 // page.
-fn find_gap(node: [u8], heap_start: Size, size: Size) -> Size? {
+fn find_gap(node: PageBytes, heap_start: Size, size: Size) -> Size? {
   var starts = [u64(0); body_size / 64 + 1], previous_end = heap_start
   for i in 0..count(node) {
     starts[cell_start(node, i) / 64] |= u64(1) << (cell_start(node, i) % 64)

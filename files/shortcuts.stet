@@ -14,7 +14,10 @@ const frame_bits = 20
 
 pub data Shortcut { frame: u32, cell_start: Size }
 
-pub type Shortcuts { max_slots: Size, slots: List<u64> = [], count: Size = 0 }
+const most_slots = 128 << frame_bits
+
+pub type Shortcuts { max_slots: Int where 0 <= it <= most_slots, slots: List<u64>, count: Size = 0 }
+  where min_slots <= slots.size <= most_slots
 
 // This takes no more than a quarter of the memory that the cache does.
 pub fn Shortcuts.new(cache_pages: Size) -> Shortcuts {
@@ -37,11 +40,15 @@ inline fn mix(n: u64) -> u64 { (n ^ (n >> 32)) *% 0x9e37_79b9_7f4a_7c15 }
 
 // Slots are in the order of their hashes, so that growing the table reads and writes in order.
 inline fn Shortcuts.first_choice(self, hash: u32) -> Size {
+  claim result + max_probes <= @slots.size
+
   Size((u64(hash) * u64(@slots.size - max_probes)) >> 32)
 }
 
 // Returns the slot that has this hash, or else the one where it would go.
 inline fn Shortcuts.slot_for(self, hash: u32) -> Size {
+  claim result < @slots.size
+
   first = @first_choice(hash)
   for at in first..first + max_probes {
     if @slots[at] == 0 or @slots[at] >> 32 == u64(hash) { return at }
@@ -72,6 +79,8 @@ inline fn Shortcuts.store(edit self, slot: u64) {
 }
 
 fn Shortcuts.grow(edit self) {
+  require 2 * @slots.size <= @max_slots
+
   @count = 0
   for slot in replace(edit @slots, List.filled(2 * @slots.size, 0)) {
     if slot != 0 { @store(slot) }

@@ -79,13 +79,13 @@ fn Space.bitmap_for(self, bit: Size) -> u32 { u32(@summary() + 2 + bit / bits_pe
 fn Space.pool_size(self) -> Int { @log.layout().block_count - pool_start(@log.layout()) }
 
 // Returns how many blocks can be allocated before the next commit.
-pub fn Space.free_now(edit self) -> Size {
+pub fn Space.free_now(edit self) -> u32 {
   @log.view(@summary(), bytes => bytes.load_le32(free_count_at))
 }
 
-pub fn Space.free_after_commit(edit self) -> Size { @free_now() + @released_count }
+pub fn Space.free_after_commit(edit self) -> Size { Int(@free_now()) + @released_count }
 
-fn Space.set_free_count(edit self, count: Size) {
+fn Space.set_free_count(edit self, count: Int) {
   @log.change(@summary()).store_le32(free_count_at, u32(count))
 }
 
@@ -152,7 +152,7 @@ fn Space.take_run(edit self, bit: Size, max_count: Size) -> Run? {
 
   if start == end { return none }
   flip_bits(edit @log.change(@bitmap_for(base)), start, end)
-  @set_free_count(@free_now() - (end - start))
+  @set_free_count(Int(@free_now()) - (end - start))
   Run { first: u32(pool_start(@log.layout()) + base + start), count: u32(end - start) }
 }
 
@@ -244,6 +244,8 @@ fn find_bit(bits: [u8], value: Bool, start: Size, limit: Size) -> Size {
 }
 
 fn flip_bits(edit bits: Page, start: Size, end: Size) {
+  require end <= bits_per_page
+
   var at = start
   while at < end {
     count = min(end - at, 64 - at % 64)

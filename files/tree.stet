@@ -3,7 +3,7 @@
 // Its root never moves. A node is freed when it's empty, and isn't merged before that, so removing
 // a key or changing its value never needs a free block.
 
-import ../journal/page { body_size }
+import ../journal/page { PageBytes, body_size }
 import ./node { Cell, Key, Value }
 import ./shortcuts { Shortcut, Shortcuts }
 import ./space { Space }
@@ -28,7 +28,7 @@ pub type Tree {
   // Calls on a file come back to the same few leaves, and these save searching from the root. They
   // hold until a node is split or freed.
   fingers: [Finger; finger_count] = [no_finger; finger_count],
-  next_finger: Size = 0,
+  next_finger: Int where 0 <= it < finger_count = 0,
   names: Shortcuts,
 }
   // No finger outlives a split, or the freeing of a node.
@@ -42,7 +42,9 @@ pub fn Tree.new(take pool: Space) -> Tree {
   Tree { names: Shortcuts.new(pool.log.cache_pages()), pool }
 }
 
-pub fn Tree.height(edit self) -> Size { Int(@pool.log.view(@pool.root(), node.level)) + 1 }
+pub type Height = Int where 1 <= it <= 256
+
+pub fn Tree.height(edit self) -> Height { Int(@pool.log.view(@pool.root(), node.level)) + 1 }
 
 pub fn Tree.get(edit self, key: Key) -> Value? {
   is_name = not key.name.is_empty()
@@ -133,7 +135,7 @@ fn Tree.descend(edit self, key: Key) -> u32 {
 }
 
 // Moves a finger from a branch to its child that has the key.
-inline fn narrowed(finger: Finger, branch: [u8], key: Key) -> Finger {
+inline fn narrowed(finger: Finger, branch: PageBytes, key: Key) -> Finger {
   // Every key that the new finger covers would have come to this branch, and gone on to that child.
   claim every other: Key {
     if result.covers(other)
@@ -282,12 +284,13 @@ fn Tree.put_under(edit self, block: u32, cell: Cell) -> Sibling? {
 
 // Inserts a cell in a node, and returns the node's new sibling if it had to be split.
 fn Tree.insert(edit self, block: u32, place: Place, cell: Cell) -> Sibling? {
-  if node.insert(edit @pool.log.change(block), place.end, cell) { return none }
-  before = copy @pool.log.change(block)
+  edit changed = @pool.log.change(block)
+  if node.insert(edit changed, place.end, cell) { return none }
+  before = copy changed
   var cells = node.cells(before)
   cells.insert(place.end, cell)
   if node.fits(cells) {
-    node.rebuild(edit @pool.log.change(block), place.level, cells)
+    node.rebuild(edit changed, place.level, cells)
     return none
   }
 

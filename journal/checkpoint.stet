@@ -257,7 +257,7 @@ pub fn load() -> (Checkpoint, Index) {
         == if first == 0 {
           header_count * block_size
         } else {
-          Int(result.0.base.size).round_up(block_size)
+          (result.0.base.size + block_size - 1) / block_size * block_size
         }
     }
   }

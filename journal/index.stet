@@ -42,6 +42,7 @@ fn Chain.last(self) -> Position { @slots[@size - 1] }
 
 fn Chain.push(edit self, position: Position) {
   require @size < max_chain
+  claim @size == old @size + 1
 
   @slots[@size] = position
   @size += 1
@@ -146,7 +147,7 @@ pub fn Index.release(edit self, limit: Position) {
 }
 
 // Returns the blocks that have a record before `limit`.
-pub fn Index.blocks_before(self, limit: Position) -> List<u32> {
+pub fn Index.blocks_before(self, limit: Int) -> List<u32> {
   @chains.filter_map((block, chain) => if chain.positions()[0] < limit { block } else { none })
 }
 
@@ -379,7 +380,8 @@ inline fn read_chain(
 
   var chain = Chain.new(from_zeros, try read_after(origin, bytes, edit at))
   for i in 1..size {
-    invariant chain.size == i and chain.from_zeros == from_zeros and old at <= at <= bytes.size
+    invariant chain.size == i
+    invariant chain.from_zeros == from_zeros and old at <= at <= bytes.size
     invariant every positions: List<Position> {
       if positions.size == size
           and are_rising(positions, origin)

@@ -13,7 +13,7 @@ import ./checkpoint { Checkpoint }
 import ./disk
 import ./index { Chain, Index, Kind, Position }
 import ./layout { Layout, header_count, window_blocks }
-import ./page { Page }
+import ./page { Page, PageBytes }
 import ./ring { Batch, OpenBlock, Reader, Record, Records, records_of }
 
 // A full journal is given up to this many blocks more than it needs, to save on checkpoints.
@@ -156,13 +156,17 @@ pub fn Journal.layout(self) -> Layout { @saved.layout }
 pub fn Journal.draft_count(self) -> Size { @drafts.size }
 
 // Shows `look` a page with every change so far, after replaying its chain if need be.
-pub inline fn Journal.view<R: Owned>(edit self, block: u32, look: fn([u8]) -> R) -> R {
+pub inline fn Journal.view<R: Owned>(edit self, block: u32, look: fn(PageBytes) -> R) -> R {
   frame = @fetch(block)
   look(@pages.page(frame).bytes)
 }
 
 // Shows `look` the page that's in a frame now, and its block. It may not be the one that was there.
-pub inline fn Journal.view_frame<R: Owned>(edit self, frame: u32, look: fn(u32, [u8]) -> R?) -> R? {
+pub inline fn Journal.view_frame<R: Owned>(
+  edit self,
+  frame: u32,
+  look: fn(u32, PageBytes) -> R?,
+) -> R? {
   block = try @pages.use_frame(frame)
   look(block, @pages.page(frame).bytes)
 }
@@ -422,7 +426,7 @@ fn Journal.extend_open_block(edit self) -> Bool {
   claim before OpenBlock.extend(_, _, _) { is_ready_for_batch(old @has_direct_writes) }
 
   room = @open?.room() else return false
-  position = @head - 1
+  position = @open?.position else return false
   if not @are_frees_listed() or not @encode(position, room) or @records.is_empty() { return false }
   @flush_direct_writes()
   if edit @open is some(open) { open.extend(@saved, @records) }

@@ -18,7 +18,9 @@ const run_header_size = 4
 
 pub const max_patch_size = used_size + run_header_size
 
-pub const zeros: [u8; block_size] = [0; block_size]
+pub type PageBytes = [u8; block_size]
+
+pub const zeros: PageBytes = [0; block_size]
 
 const mask_size = 8
 
@@ -29,7 +31,7 @@ type Mask = [u64; mask_size] where it[mask_size - 1] < 1 << (used_size / word_si
 const line_size = 8 * word_size
 
 // A page in memory. It notes which words are changed, so that a patch needs no comparing.
-pub type Page { pub readonly bytes: [u8; block_size], changed: Mask }
+pub type Page { pub readonly bytes: PageBytes, changed: Mask }
 
 pub fn Page.new() -> Page { Page { bytes: zeros, changed: [0; mask_size] } }
 
@@ -75,9 +77,12 @@ inline fn with_bits(bits: u64, first: Size, count: Size) -> u64 {
   bits | ((~u64(0) >> (64 - count)) <<% first)
 }
 
-pub inline fn Page.store_le16(edit self, at: Size, n: u16) { @span(at, at + 2).store_le16(0, n) }
-pub inline fn Page.store_le32(edit self, at: Size, n: u32) { @span(at, at + 4).store_le32(0, n) }
-pub inline fn Page.store_le64(edit self, at: Size, n: u64) { @span(at, at + 8).store_le64(0, n) }
+// An offset in a page that has room for any number.
+pub type Offset = Int where 0 <= it <= body_size
+
+pub inline fn Page.store_le16(edit self, at: Offset, n: u16) { @span(at, at + 2).store_le16(0, n) }
+pub inline fn Page.store_le32(edit self, at: Offset, n: u32) { @span(at, at + 4).store_le32(0, n) }
+pub inline fn Page.store_le64(edit self, at: Offset, n: u64) { @span(at, at + 8).store_le64(0, n) }
 
 // Returns the whole block, to be filled with a page that has no changes yet.
 pub fn Page.reset(edit self) -> edit [u8] {
@@ -132,7 +137,7 @@ pub fn Page.put_image(self, edit out: List<u8>) {
   put_runs(edit out, @bytes, mask)
 }
 
-inline fn is_blank(page: [u8; block_size], start: Size) -> Bool {
+inline fn is_blank(page: PageBytes, start: Size) -> Bool {
   require start + line_size <= block_size
   claim if result {
     every at in start..start + line_size { page[at] == 0 }
@@ -185,14 +190,14 @@ spec fn run_size(run: [u8]) -> Int {
 }
 
 // Whether a patch has just those words of a page that are in the mask and before `end`.
-spec fn has_words(patch: [u8], page: [u8; block_size], mask: [u64; mask_size], end: Int) -> Bool {
+spec fn has_words(patch: [u8], page: PageBytes, mask: [u64; mask_size], end: Int) -> Bool {
   is_patch(patch) and every at in 0..block_size {
     written(patch, at)
       == if at < end and has_word(mask, at / word_size) { some(page[at]) } else { none }
   }
 }
 
-fn put_runs(edit out: List<u8>, page: [u8; block_size], mask: Mask) {
+fn put_runs(edit out: List<u8>, page: PageBytes, mask: Mask) {
   claim old out.size <= out.size <= old out.size + max_patch_size and out[..old out.size] == old out
   claim has_words(out[old out.size..], page, mask, block_size)
 
@@ -260,7 +265,7 @@ inline fn take_lowest(edit bits: u64) -> Int {
   lowest
 }
 
-inline fn put_run(edit out: List<u8>, page: [u8; block_size], start: Int, end: Int) {
+inline fn put_run(edit out: List<u8>, page: PageBytes, start: Int, end: Int) {
   require 0 <= start <= end <= block_size
   claim out == old out + run_of(page, start, end)
 

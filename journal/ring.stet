@@ -12,7 +12,7 @@ import ../problem { Problem }
 import ./checkpoint { Checkpoint }
 import ./disk
 import ./index { Kind, Position }
-import ./layout { Layout }
+import ./layout { Layout, first_window_blocks }
 import ./page { Page }
 
 // These are offsets in a block, which starts with a checksum of the rest of it.
@@ -140,7 +140,8 @@ inline fn first_record(records: [u8]) -> Record? {
 }
 
 // A batch that starts a new block.
-pub type Batch { bytes: List<u8> = [], end: Size = block_size } where end <= block_size
+pub type Batch { bytes: List<u8> = [], end: Size = block_size }
+  where end <= block_size and (end == block_size or bytes.size >= block_size)
 
 pub fn Batch.new() -> Batch { Batch {} }
 pub fn Batch.block_count(self) -> Size { @bytes.size / block_size }
@@ -264,11 +265,20 @@ pub fn OpenBlock.replay(self, block: u32, edit bytes: [u8]) {
   if not apply_block(@bytes, block, edit bytes) { panic("the index says that it has records") }
 }
 
-fn end_of(block: [u8]) -> Size { block.load_le16(end_at) & end_mask }
-fn has_flag(block: [u8], flag: u16) -> Bool { block.load_le16(end_at) & flag != 0 }
-
-fn is_intact(block: [u8], position: Position) -> Bool {
+fn end_of(block: [u8]) -> Size {
   require block.size == block_size
+
+  block.load_le16(end_at) & end_mask
+}
+
+fn has_flag(block: [u8], flag: u16) -> Bool {
+  require block.size == block_size
+
+  block.load_le16(end_at) & flag != 0
+}
+
+fn is_intact(block: [u8], position: Int) -> Bool {
+  require block.size == block_size, position >= 0
 
   block.load_le64(position_at) == u64(position)
     and block.load_le32(0) == crc.crc32c(0, block[position_at..])
@@ -347,14 +357,15 @@ fn apply_block(journal_block: [u8], block: u32, edit bytes: [u8]) -> Bool {
 }
 
 type Slot { position: Position? = none, bytes: List<u8> = [] }
+  where bytes.size == block_size or (bytes.size == 0 and position is none)
 
 pub type Reader { layout: Layout, slots: List<Slot> } where slots.size == cached_blocks
   // A block is only kept if it has its checksum and its position.
   claim every slot in @slots { slot.is_sound() }
 
 spec fn Slot.is_sound(self) -> Bool {
-  some(position) = @position else return @bytes.size <= block_size
-  @bytes.size == block_size and is_intact(@bytes, position)
+  some(position) = @position else return true
+  is_intact(@bytes, position)
 }
 
 pub fn Reader.new(layout: Layout) -> Reader {
@@ -407,10 +418,10 @@ pub fn Reader.scan(
 
   window = read_window(saved)
   var head = saved.head
-  while window.batch_at(head) is some(positions) {
-    invariant saved.head <= head <= window.end()
-    decreases window.end() - head
+  for step in 0..=saved.window_blocks() {
+    invariant saved.head + step <= head <= window.end()
 
+    positions = window.batch_at(head) else break
     for position in positions {
       bytes = window.block(position)
       if not visit_block(position, bytes, visit) {
@@ -443,6 +454,7 @@ fn visit_block(position: Position, bytes: [u8], visit: fn(Position, Record) fail
 
 // The journal blocks that follow a checkpoint.
 type Window { saved: Checkpoint, bytes: List<u8> }
+  where bytes.size <= first_window_blocks * block_size
 
 fn read_window(saved: Checkpoint) -> Window {
   claim if succeeds {
@@ -466,14 +478,20 @@ fn read_window(saved: Checkpoint) -> Window {
   Window { saved, bytes }
 }
 
-fn Window.end(self) -> Position { @saved.head + @bytes.size / block_size }
+fn Window.end(self) -> Int { @saved.head + @bytes.size / block_size }
 
-fn Window.block(self, position: Position) -> [u8] {
+fn Window.block(self, position: Int) -> [u8] {
+  require @saved.head <= position < @end()
+  claim result.size == block_size
+
   @bytes.chunk(position - @saved.head, block_size)
 }
 
 // Returns whether a block is there, and was written for this checkpoint.
-fn Window.is_current(self, position: Position) -> Bool {
+fn Window.is_current(self, position: Int) -> Bool {
+  require position >= @saved.head
+  claim if result { position < @end() }
+
   position < @end()
     and is_intact(@block(position), position)
     and @block(position).load_le64(generation_at) == u64(@saved.generation)
@@ -541,6 +559,8 @@ fn Window.batch_at(self, start: Position) -> List<Position>? {
 // Each batch is flushed before the next is written. So if there's a later one than that at `head`,
 // that one wasn't cut short by a crash, and stopping there would silently lose changes.
 fn Window.has_batch_after(self, head: Position) -> Bool {
+  require head >= @saved.head
+
   for position in head..@end() {
     block = @block(position)
     if not is_intact(block, position) { continue }

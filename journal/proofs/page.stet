@@ -38,7 +38,7 @@ pub fn image_rebuilds_page(page: Page) -> Bool {
   apply_patch(edit bytes, image) and bytes[..used_size] == page.bytes[..used_size]
 }
 
-spec fn run_of(page: [u8; block_size], start: Int, end: Int) -> [u8] {
+spec fn run_of(page: PageBytes, start: Int, end: Int) -> [u8] {
   require 0 <= start <= end <= block_size
 
   size = end - start
@@ -53,7 +53,7 @@ spec fn is_edge(mask: [u64; mask_size], word: Int) -> Bool {
 // the word that was left out before it.
 spec fn is_progress(
   patch: [u8],
-  page: [u8; block_size],
+  page: PageBytes,
   mask: [u64; mask_size],
   start: Int?,
   done: Int,
@@ -72,7 +72,7 @@ spec fn is_progress(
 
 proof fn skip_words(
   patch: [u8],
-  page: [u8; block_size],
+  page: PageBytes,
   mask: [u64; mask_size],
   start: Int?,
   done: Int,
@@ -90,7 +90,7 @@ proof fn skip_words(
   }
 }
 
-proof fn end_run(patch: [u8], page: [u8; block_size], mask: Mask, first: Int, word: Int) {
+proof fn end_run(patch: [u8], page: PageBytes, mask: Mask, first: Int, word: Int) {
   require 0 <= word < 64 * mask_size,
     is_progress(patch, page, mask, first, word),
     is_edge(mask, word)
@@ -113,7 +113,7 @@ proof fn high_bits(bits: u64) {
   claim every k in 56..64 { not has_bit(bits, k) }
 }
 
-proof fn append_run(patch: [u8], page: [u8; block_size], start: Int, end: Int) {
+proof fn append_run(patch: [u8], page: PageBytes, start: Int, end: Int) {
   require is_patch(patch), 0 <= start <= end <= used_size
   claim is_patch(patch + run_of(page, start, end))
   claim every at in 0..block_size {
