@@ -115,9 +115,6 @@ pub fn end_of(node: PageBytes, key: Key) -> Size {
   var low = Int(level(node) > 0), high = count(node)
   while low < high {
     invariant Int(level(node) > 0) <= low <= max(high, Int(level(node) > 0)) and high <= count(node)
-    invariant if is_readable(node) and low > Int(level(node) > 0) {
-      not precedes(key, cell(node, low - 1).key)
-    }
 
     invariant if is_readable(node) and high < count(node) { precedes(key, cell(node, high).key) }
 
@@ -146,40 +143,17 @@ inline fn is_name_before(a: [u8], b: [u8]) -> Bool {
   common = min(a.size, b.size)
   var at = 0
   while at + 8 <= common {
-    invariant 0 <= at <= common and a[..at] == b[..at]
-
-    proof word_order(a, b, at)
     if a.load_le64(at) != b.load_le64(at) { return a.load_be64(at) < b.load_be64(at) }
     at += 8
   }
 
   while at < common {
-    invariant 0 <= at <= common and a[..at] == b[..at]
-
-    proof less_past(a, b, at)
     if a[at] != b[at] { return a[at] < b[at] }
     at += 1
   }
 
   proof less_past(a, b, at)
   a.size < b.size
-}
-
-proof fn word_order(a: [u8], b: [u8], at: Int) {
-  require 0 <= at, at + 8 <= a.size, at + 8 <= b.size, a[..at] == b[..at]
-  claim if a.load_le64(at) == b.load_le64(at) {
-    a[..at + 8] == b[..at + 8]
-  } else {
-    a.less(b) == (a.load_be64(at) < b.load_be64(at))
-  }
-
-  loads_same(a, at, b, at)
-  loads_64(a, at)
-  loads_64(b, at)
-  less_past(a, b, at)
-  big_endian_order(a[at..at + 8], b[at..at + 8])
-  prove a[at..][..8] == a[at..at + 8] and b[at..][..8] == b[at..at + 8]
-  if a.load_le64(at) != b.load_le64(at) { less_before(a[at..], b[at..], 8) }
 }
 
 // Starts loading all of a node at once. A search would otherwise wait for memory at each step.

@@ -227,14 +227,9 @@ fn find_bit(bits: [u8], value: Bool, start: Size, limit: Size) -> Size {
 
   var at = start
   while at < limit {
-    invariant at >= start and every bit in start..min(at, limit) { is_set(bits, bit) != value }
-
     word = bits.load_le64(at / 64 * 8)
     matches = (if value { word } else { ~word }) >> (at % 64)
     proof first_match(word, value, at % 64, matches)
-    prove every bit in at..min(at + 64 - at % 64, limit) {
-      is_set(bits, bit) == has_bit(word, bit - at + at % 64)
-    }
 
     if matches != 0 { return min(at + matches.trailing_zeros(), limit) }
     at += 64 - at % 64

@@ -141,9 +141,6 @@ fn Cache.evict(edit self) -> u32 {
 
   // One turn leaves no page marked as recent.
   for _ in 0..2 * @tenants.size {
-    invariant is_listed(@frames.entries, @tenants) and are_vacant(@vacant, @tenants)
-    invariant every block: u32 { @keeps(old self, block) }
-
     @hand = (@hand + 1) % @tenants.size
     edit tenant = @tenant(u32(@hand))
     if not replace(edit tenant.is_recent, false) and not tenant.is_pinned {

@@ -63,11 +63,6 @@ inline fn slot_for(slots: [Slot], block: u32) -> Size {
   var at = home(block, slots.size)
   for step in 0..slots.size {
     invariant at < slots.size and step + distance(at, empty, slots.size) < slots.size
-    invariant every i in 0..slots.size {
-      if is_between(home_of(block, slots.size), i, at) {
-        slots[i].block != block and slots[i].block != 0
-      }
-    }
 
     if slots[at].block == block or slots[at].block == 0 { break }
     at = after(slots, at)
@@ -80,7 +75,6 @@ pub inline fn FrameTable.get(self, block: u32) -> u32? {
   claim result == @entries.get(block)
 
   at = slot_for(@slots, block)
-  proof finds(@slots, @entries, block, at)
   slot = @slots[at]
   if slot.block == 0 { none } else { slot.frame }
 }
@@ -107,15 +101,12 @@ fn doubled(slots: [Slot], entries: ProofOnly<SpecMap<u32, u32>>) -> List<Slot> {
     invariant larger.size == 2 * slots.size and used_count(larger) == used_count(slots[..at])
     invariant is_probed(larger) and stands_for(larger, moved) and stands_for(slots[..at], moved)
 
-    proof takes_next(slots, at, moved)
     if slot.block != 0 {
       place(edit larger, slot, proof_only(moved))
       spec moved = moved.with_entry(slot.block, slot.frame)
     }
   }
 
-  prove slots[..slots.size] == slots
-  proof same_entries(slots, larger, moved, entries)
   larger
 }
 
@@ -127,7 +118,6 @@ fn place(edit slots: [Slot], slot: Slot, entries: ProofOnly<SpecMap<u32, u32>>) 
   claim stands_for(slots, entries.with_entry(slot.block, slot.frame))
 
   at = slot_for(slots, slot.block)
-  proof fills(slots, entries, at, slot)
   slots[at] = slot
 }
 
@@ -137,7 +127,6 @@ pub fn FrameTable.remove(edit self, block: u32) -> u32? {
 
   at = slot_for(@slots, block)
   frame = try @get(block)
-  proof finds(@slots, @entries, block, at)
   take_out(edit @slots, at, @entries)
   @size -= 1
   @entries = proof_only(@entries.without(block))
@@ -154,7 +143,6 @@ fn take_out(edit slots: [Slot], first: Size, entries: ProofOnly<SpecMap<u32, u32
   spec empty = empty_slot(slots)
   spec kept = entries.without(slots[first].block)
   spec var hole: Int = first
-  proof empties(slots, entries, first)
   slots[first] = Slot {}
 
   // The entries that follow may have been placed past this slot, so they're placed again.
@@ -175,6 +163,4 @@ fn take_out(edit slots: [Slot], first: Size, entries: ProofOnly<SpecMap<u32, u32
     spec hole = if to == at { hole } else { at }
     at = after(slots, at)
   }
-
-  proof is_mended(slots, hole, at)
 }

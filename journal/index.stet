@@ -219,11 +219,8 @@ inline fn put_chain(edit out: List<u8>, chain: Chain, origin: Position) {
   out.push(u8(chain.size + if chain.from_zeros { from_zeros_flag } else { 0 }))
   var previous = origin
   for i, position in chain.positions() {
-    invariant out + positions_bytes(chain.positions()[i..], previous)
-      == old out + chain_bytes(chain.from_zeros, chain.positions(), origin)
     invariant are_rising(chain.positions()[i..], previous) == are_rising(chain.positions(), origin)
 
-    prove chain.positions()[i..][1..] == chain.positions()[i + 1..]
     put_after(edit out, previous, position)
     previous = position
   }

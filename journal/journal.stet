@@ -444,7 +444,6 @@ fn note_all(edit entries: Index, records: [u8], position: Position, freed: Proof
     invariant 0 <= seen <= all.size and records_of(rest.bytes) == all[seen..]
     invariant if is_orderly(all, freed) { has_noted(entries, all[..seen], freed) }
 
-    prove all[seen] == record
     note(edit entries, record.block, record.kind, position)
     spec seen += 1
   }
@@ -581,13 +580,6 @@ fn Journal.flush(edit self) {
   @has_direct_writes = false
   while @homeward.pop() is some(block) {
     invariant @homeward.is_prefix_of(old @homeward)
-    invariant every other: u32 {
-      (old @homeward).has(other) or @entries.chains.get(other) == (old @entries).chains.get(other)
-    }
-
-    invariant every other: u32 {
-      (old @entries).chains.has(other) or not @entries.chains.has(other)
-    }
 
     @entries.forget(block)
     if @backlog.swap_remove(block) { @replayed += 1 }

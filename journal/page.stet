@@ -56,9 +56,6 @@ inline fn mark(edit mask: Mask, first: Size, last: Size) {
   var word = first
   while word < last {
     invariant first <= word <= last
-    invariant every each: Int {
-      has_word(mask, each) == (has_word(old mask, each) or first <= each < word)
-    }
 
     count = min(last - word, 64 - word % 64)
     mask[word / 64] = with_bits(mask[word / 64], word % 64, count)
@@ -144,14 +141,7 @@ inline fn is_blank(page: PageBytes, start: Size) -> Bool {
   }
 
   var bits = u64(0)
-  for word in 0..8 {
-    invariant if bits == 0 {
-      every at in start..start + word * word_size { page[at] == 0 }
-    }
-
-    proof loads_same(page, start + word * word_size, zeros, 0)
-    bits |= page.load_le64(start + word * word_size)
-  }
+  for word in 0..8 { bits |= page.load_le64(start + word * word_size) }
 
   bits == 0
 }
@@ -295,7 +285,6 @@ pub fn apply_patch(edit page: [u8], patch: [u8]) -> Bool {
     if rest.size < run_header_size { return false }
     start = Int(rest.load_le16(0))
     size = Int(rest.load_le16(2))
-    prove start == run_start(rest) and size == run_size(rest)
     if start + size > used_size or run_header_size + size > rest.size { return false }
     page[start..start + size].copy_from(rest[run_header_size..run_header_size + size])
     rest = rest[run_header_size + size..]

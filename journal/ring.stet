@@ -88,7 +88,6 @@ pub fn put_change(edit out: List<u8>, block: u32, kind: Kind, changed: Page) {
   if kind == :image { changed.put_image(edit out) } else { changed.put_patch(edit out) }
   spec patch = out[start..]
   out.store_le16(start - 2, u16(out.size - start))
-  prove out == old out + header_of(block, kind, patch.size) + patch
   proof adds_record(old out, block, kind, patch)
 }
 
@@ -98,7 +97,6 @@ pub fn put_free(edit out: List<u8>, block: u32) {
   }
 
   put_header(edit out, block, :freed)
-  prove out == old out + header_of(block, :freed, 0) + []
   proof adds_record(old out, block, :freed, [])
 }
 
@@ -309,7 +307,6 @@ pub fn apply_records(records: [u8], block: u32, edit bytes: [u8]) -> Bool {
 
   var rest = Records { bytes: records }, chain = copy rest, seen = 0, first = 0, end = 0
   loop {
-    invariant 0 <= first <= end <= seen <= all.size and seen + rest.bytes.size <= records.size
     invariant records_of(rest.bytes) == all[seen..] and is_whole(rest.bytes) == is_whole(records)
     invariant records_of(chain.bytes) == all[first..]
     invariant every i in end..seen { all[i].block != block }
@@ -322,7 +319,6 @@ pub fn apply_records(records: [u8], block: u32, edit bytes: [u8]) -> Bool {
 
     here = rest.bytes
     record = rest.next() else break
-    prove all[seen] == record
     if record.block == block {
       // Whatever comes before the start of a chain belongs to an earlier one.
       if end == 0 or record.kind != :next { (chain.bytes, first) = (here, seen) }
@@ -340,12 +336,10 @@ pub fn apply_records(records: [u8], block: u32, edit bytes: [u8]) -> Bool {
     }
 
     record = chain.next() else return false
-    prove all[i] == record and all[first..i + 1][..i - first] == all[first..i]
     if record.block == block and not page.apply_patch(edit bytes, record.patch) { return false }
   }
 
   proof only_chain_counts(all, block, first, end, all.size)
-  prove all[..all.size] == all
   true
 }
 
@@ -543,7 +537,6 @@ fn Window.batch_at(self, start: Position) -> List<Position>? {
   var positions = List<Position>()
   for part in 0..@block(first).load_le32(part_count_at) {
     invariant positions.size == part and (part == 0 or positions[0] == first)
-    invariant every i, place in positions { @is_part(start, first, i, place) }
 
     position = if part == 0 { first } else { try @latest(start + part) }
     block = @block(position)

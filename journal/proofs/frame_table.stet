@@ -91,53 +91,6 @@ spec fn is_found(slots: [Slot], block: u32, at: Int) -> Bool {
     }
 }
 
-proof fn finds(slots: [Slot], entries: SpecMap<u32, u32>, block: u32, at: Int) {
-  require is_probed(slots), stands_for(slots, entries), is_found(slots, block, at)
-  claim entries.get(block) == if slots[at].block == 0 { none } else { some(slots[at].frame) }
-
-  prove every i in 0..slots.size {
-    if block != 0 and slots[i].block == block { i == at }
-  } by {
-    prove i == at or is_between(home_of(block, slots.size), i, at) or passes(slots, i, at)
-  }
-}
-
-proof fn fills(slots: [Slot], entries: SpecMap<u32, u32>, at: Int, slot: Slot) {
-  require is_probed(slots), stands_for(slots, entries), is_found(slots, slot.block, at)
-  require slot.block != 0, not entries.has(slot.block)
-  claim slots[at].block == 0
-  claim is_probed(slots.with_item_at(at, slot))
-  claim stands_for(slots.with_item_at(at, slot), entries.with_entry(slot.block, slot.frame))
-
-  prove slots.with_item_at(at, slot)[at] == slot
-}
-
-proof fn takes_next(slots: [Slot], at: Int, moved: SpecMap<u32, u32>) {
-  require 0 <= at < slots.size, is_probed(slots), stands_for(slots[..at], moved)
-  claim not moved.has(slots[at].block)
-  claim stands_for(
-    slots[..at + 1],
-    if slots[at].block == 0 { moved } else { moved.with_entry(slots[at].block, slots[at].frame) },
-  )
-}
-
-proof fn same_entries(slots: [Slot], others: [Slot], a: SpecMap<u32, u32>, b: SpecMap<u32, u32>) {
-  require stands_for(slots, a), stands_for(slots, b), stands_for(others, a)
-  claim stands_for(others, b)
-
-  prove every block: u32 { a.get(block) == b.get(block) }
-}
-
-proof fn empties(slots: [Slot], entries: SpecMap<u32, u32>, at: Int) {
-  require 0 <= at < slots.size, slots[at].block != 0, is_probed(slots), stands_for(slots, entries)
-  claim stands_for(slots.with_item_at(at, Slot {}), entries.without(slots[at].block))
-  claim is_mending(
-    slots.with_item_at(at, Slot {}),
-    at,
-    if at + 1 == slots.size { 0 } else { at + 1 },
-  )
-}
-
 // An entry that's placed again goes in the hole, or else back where it was.
 proof fn moves(slots: [Slot], entries: SpecMap<u32, u32>, hole: Int, at: Int, to: Int, empty: Int) {
   require 0 <= at < slots.size, 0 <= hole < slots.size, slots[at].block != 0
@@ -157,20 +110,4 @@ proof fn moves(slots: [Slot], entries: SpecMap<u32, u32>, hole: Int, at: Int, to
     if to == at { hole } else { at },
     if at + 1 == slots.size { 0 } else { at + 1 },
   )
-
-  cleared = slots.with_item_at(at, Slot {})
-  prove cleared[at].block == 0 and cleared[hole].block == 0 and cleared[to].block == 0
-  prove to == at or passes(slots, at, to)
-  prove to == at or to == hole
-  prove if to == at { not passes(slots, at, hole) }
-  prove moved[to] == slots[at]
-  prove has_no_twins(moved)
-}
-
-proof fn is_mended(slots: [Slot], hole: Int, next: Int) {
-  require 0 <= hole < slots.size, 0 <= next < slots.size, next != hole
-  require is_mending(slots, hole, next), slots[next].block == 0
-  claim is_probed(slots)
-
-  prove every at in 0..slots.size { not passes(slots, at, next) }
 }

@@ -127,7 +127,5 @@ proof fn every_step_reads_back(bytes: [u8], previous: Size) {
       leb128.end(bytes, 0) == step_bytes(previous, n).size
         and leb128.first(bytes) == u64(n - previous)
     }
-  } by {
-    leb128.reads_back(bytes, u64(n - previous))
   }
 }

@@ -83,11 +83,7 @@ proof fn skip_words(
   claim is_progress(patch, page, mask, start, end)
   decreases end - done
 
-  if done < end {
-    prove not is_edge(mask, done)
-    prove is_progress(patch, page, mask, start, done + 1)
-    skip_words(patch, page, mask, start, done + 1, end)
-  }
+  if done < end { skip_words(patch, page, mask, start, done + 1, end) }
 }
 
 proof fn end_run(patch: [u8], page: PageBytes, mask: Mask, first: Int, word: Int) {
@@ -96,21 +92,7 @@ proof fn end_run(patch: [u8], page: PageBytes, mask: Mask, first: Int, word: Int
     is_edge(mask, word)
   claim is_progress(patch + run_of(page, first, word * word_size), page, mask, none, word + 1)
 
-  prove has_word(mask, word - 1)
-
-  mask_ends(mask, word - 1)
   append_run(patch, page, first, word * word_size)
-}
-
-proof fn mask_ends(mask: Mask, word: Int) {
-  claim if has_word(mask, word) { word < used_size / word_size }
-
-  high_bits(mask[mask_size - 1])
-}
-
-proof fn high_bits(bits: u64) {
-  require bits < 1 << 56
-  claim every k in 56..64 { not has_bit(bits, k) }
 }
 
 proof fn append_run(patch: [u8], page: PageBytes, start: Int, end: Int) {
@@ -123,15 +105,8 @@ proof fn append_run(patch: [u8], page: PageBytes, start: Int, end: Int) {
 
   decreases patch.size
 
-  run = run_of(page, start, end)
-  if patch.size == 0 {
-    prove patch + run == run
-    prove run_start(run) == start and run_size(run) == end - start
-    prove run[run_header_size + run_size(run)..].size == 0
-  } else {
+  if patch.size == 0 {} else {
     next = run_header_size + run_size(patch)
-    prove run_start(patch + run) == run_start(patch) and run_size(patch + run) == run_size(patch)
-    prove (patch + run)[next..] == patch[next..] + run
     append_run(patch[next..], page, start, end)
   }
 }

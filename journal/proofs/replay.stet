@@ -38,11 +38,9 @@ pub fn lazily_replayed(log: [List<u8>], spot: Spot) -> u8? {
   chain = entries.chains.get(spot.block) else return spot.home
   var bytes = List.filled(block_size, base_of(chain, spot))
   for i, position in chain.positions() {
-    invariant bytes.size == block_size
     invariant bytes[spot.at] == through(log, chain.positions()[..i], spot, base_of(chain, spot))
 
     if not ring.apply_records(log[position], spot.block, edit bytes) { return none }
-    prove chain.positions()[..i + 1][..i] == chain.positions()[..i]
   }
 
   bytes[spot.at]
@@ -93,7 +91,6 @@ fn indexed(log: [List<u8>], spot: Spot) -> Index? {
 
   var entries = Index.new()
   for position, bytes in log {
-    invariant entries.tail == 0
     invariant gives(
       log,
       position,
@@ -119,12 +116,9 @@ fn indexed(log: [List<u8>], spot: Spot) -> Index? {
         replayed(all[..seen], spot, start),
       )
 
-      prove all[seen] == record and all[..seen + 1][..seen] == all[..seen]
       if not entries.add(record.block, record.kind, position) { return none }
       spec seen += 1
     }
-
-    prove all[..seen] == all
   }
 
   entries

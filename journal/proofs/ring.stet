@@ -36,31 +36,6 @@ proof fn adds_record(bytes: [u8], block: u32, kind: Kind, patch: [u8]) {
 
   more = header_of(block, kind, patch.size) + patch
   prove more[record_header_size..] == patch
-  prove record_at(more) == Record { block, kind, patch }
-  prove bytes + header_of(block, kind, patch.size) + patch == bytes + more
-  if is_whole(bytes) { append_record(bytes, more, Record { block, kind, patch }) }
-}
-
-proof fn append_record(bytes: [u8], more: [u8], record: Record) {
-  require is_whole(bytes),
-    record_at(more) == record,
-    more.size == record_header_size + record.patch.size
-  claim is_whole(bytes + more) and records_of(bytes + more) == records_of(bytes) + [record]
-  decreases bytes.size
-
-  if record_at(bytes) is some(first) {
-    next = record_header_size + first.patch.size
-    prove record_at(bytes + more) == first by {
-      unfold record_at(bytes + more)
-      unfold record_at(bytes)
-    }
-
-    prove (bytes + more)[next..] == bytes[next..] + more
-    append_record(bytes[next..], more, record)
-  } else {
-    prove bytes + more == more
-    prove record_at(more[more.size..]) is none
-  }
 }
 
 // The records before a chain's start, and after its end, make no difference.
@@ -74,24 +49,11 @@ proof fn only_chain_counts(records: [Record], block: u32, first: Int, end: Int, 
 
   decreases upto
 
-  prove records[..upto][..upto - 1] == records[..upto - 1]
-
   if upto > end {
     only_chain_counts(records, block, first, end, upto - 1)
   } else {
-    prove records[first..end][..end - first - 1] == records[first..end - 1]
     if end > first + 1 {
       only_chain_counts(records, block, first, end - 1, end - 1)
-    } else if records[first].kind == :next {
-      leaves_nothing(records[..first], block)
-    }
+    } else if records[first].kind == :next {}
   }
-}
-
-proof fn leaves_nothing(records: [Record], block: u32) {
-  require every record in records { record.block != block }
-  claim every at in 0..block_size { left_by(records, block, at) is none }
-  decreases records.size
-
-  if records.size > 0 { leaves_nothing(records[..records.size - 1], block) }
 }
