@@ -134,17 +134,21 @@ fn Tree.descend(edit self, key: Key) -> u32 {
   finger.leaf
 }
 
+spec fn leads_to(branch: PageBytes, key: Key, child: u32) -> Bool {
+  node.is_readable(branch) and any end in 1..=node.count(branch) {
+    node.belongs_at(branch, key, end) and child == node.cell(branch, end - 1).value.tag
+  }
+}
+
 // Moves a finger from a branch to its child that has the key.
 inline fn narrowed(finger: Finger, branch: PageBytes, key: Key) -> Finger {
+  spec is_branch = node.is_readable(branch) and node.level(branch) > 0 and node.count(branch) > 0
+  claim if is_branch { leads_to(branch, key, result.leaf) }
+
   // Every key that the new finger covers would have come to this branch, and gone on to that child.
   claim every other: Key {
-    if result.covers(other)
-        and node.is_readable(branch)
-        and node.level(branch) > 0
-        and node.count(branch) > 0 {
-      finger.covers(other) and any end in 1..=node.count(branch) {
-        node.belongs_at(branch, other, end) and result.leaf == node.cell(branch, end - 1).value.tag
-      }
+    if is_branch and result.covers(other) {
+      finger.covers(other) and leads_to(branch, other, result.leaf)
     }
   }
 
