@@ -24,7 +24,7 @@
 - If a change stops partway, because the device fails, its task is canceled or a page is damaged, every later call fails with `needs_mount`. A read that fails does no lasting harm.
 - A damaged page, index or journal block fails with `damaged`, and there's no repair. If a page that's waiting to be replayed is damaged, recovery can't finish, and writes stop once they need its journal space.
 - Damage to one of the two headers is survived, and the next write or `sync` replaces it. Until then the other is the only one, as it is after a crash that tears a header.
-- Damage to the journal's very last batch looks like a crash during its write, so that batch is dropped. If the last block is damaged and a crash also tears the write after it, all the batches in that block are dropped.
+- Damage to the journal's very last batch looks like a crash during its write, so that batch is dropped. If later writes had built on it, a page that had gone home is `damaged`, and a file that the batch removed or overwrote may come back with other contents. If the last block is damaged and a crash also tears the write after it, all the batches in that block are dropped.
 - An append rewrites its file's last block with the earlier bytes unchanged. So a device has to keep the promise in device.stet, that a torn write leaves each byte old or new.
 - A volume in the first version's format mounts as it is, reading 8 more blocks. Its first commit or checkpoint converts it, and then the first version can't be used on it.
 - A volume can use up to half as much memory again as its cache, to remember where names and files are.

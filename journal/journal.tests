@@ -108,6 +108,14 @@ test "small batches share a block, and damage to it loses no more than the last 
   expect journal.read(800)[0] == u8(count - Int(place != count % 2))
 }
 
+test "if the last batch is damaged after its page has gone home, the page is reported as damaged"
+    with Device = SimulatedDisk.new(2000) {
+  var journal = formatted(1)
+  for round in 0..long_chain { journal.paint(800, 8 * round, 1) }
+  Device.flip_bit(small.block_at(long_chain - 1), 300)
+  expect mount(1000).read(800) fails Problem.damaged(800)
+}
+
 test "a batch that's only in a copy is safe before the next block takes the copy's place"
     with Device = SimulatedDisk.new(2000) {
   var journal = formatted(2)
