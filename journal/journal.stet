@@ -759,6 +759,8 @@ fn apply_at(
 ) {
   require bytes.size == block_size
   claim disk.read.calls.size <= 1
+  claim if succeeds and open?.position == position { OpenBlock.replay(block: block) returned _ }
+  claim if succeeds and open?.position != position { Reader.replay(_, position, block) returned _ }
 
   match open {
     some(last) if last.position == position => last.replay(block, edit bytes)

@@ -259,6 +259,7 @@ fn OpenBlock.write_version(edit self, saved: Checkpoint) {
 // Applies the records that `block` has here to `bytes`.
 pub fn OpenBlock.replay(self, block: u32, edit bytes: [u8]) {
   require bytes.size == block_size
+  claim apply_block(@bytes, block) returned true
 
   if not apply_block(@bytes, block, edit bytes) { panic("the index says that it has records") }
 }
@@ -346,6 +347,11 @@ pub fn apply_records(records: [u8], block: u32, edit bytes: [u8]) -> Bool {
 // Returns false if the journal block has no records for `block`, or is malformed.
 fn apply_block(journal_block: [u8], block: u32, edit bytes: [u8]) -> Bool {
   require journal_block.size == block_size, bytes.size == block_size
+  claim if result {
+    records_in(journal_block) is some(records) and every at in 0..block_size {
+      bytes[at] == (left_by(records_of(records), block, at) else (old bytes)[at])
+    }
+  }
 
   records_in(journal_block) is some(records) and apply_records(records, block, edit bytes)
 }
@@ -499,16 +505,18 @@ spec fn Window.is_version(self, position: Int, place: Int) -> Bool {
     and has_flag(@block(place), copy_flag) == (place > position)
 }
 
+spec fn Window.is_latest(self, position: Int, place: Int) -> Bool {
+  @is_version(position, place) and every other in position..=position + 1 {
+    not @is_version(position, other) or end_of(@block(other)) <= end_of(@block(place))
+  }
+}
+
 // Returns where the latest whole version of a block is. One that's only in a copy stays there.
 fn Window.latest(self, position: Position) -> Position? {
   require position >= @saved.head
   claim (result is none)
     == not (@is_version(position, position) or @is_version(position, position + 1))
-  claim if result is some(place) {
-    @is_version(position, place) and every other in position..=position + 1 {
-      not @is_version(position, other) or end_of(@block(other)) <= end_of(@block(place))
-    }
-  }
+  claim if result is some(place) { @is_latest(position, place) }
 
   has_own = @is_current(position) and not has_flag(@block(position), copy_flag)
   next = position + 1
@@ -519,7 +527,7 @@ fn Window.latest(self, position: Position) -> Position? {
 
 spec fn Window.is_part(self, start: Int, first: Position, part: Int, place: Position) -> Bool {
   @is_version(start, first)
-    and @is_version(start + part, place)
+    and @is_latest(start + part, place)
     and @block(place).load_le32(part_at) == part
     and @block(place).load_le32(batch_checksum_at) == @block(first).load_le32(batch_checksum_at)
 }
@@ -531,6 +539,15 @@ fn Window.batch_at(self, start: Position) -> List<Position>? {
     positions.size > 0
       and (every i, place in positions { @is_part(start, positions[0], i, place) })
       and positions.size == @block(positions[0]).load_le32(part_count_at)
+  }
+
+  // A batch is only missing if one of its blocks is, or belongs to another batch.
+  claim if result is none and @latest(start) is some(first) {
+    count = @block(first).load_le32(part_count_at)
+    count == 0 or any part in 0..count {
+      start + part <= 1 << 56
+        and not (@latest(start + part) is some(place) and @is_part(start, first, part, place))
+    }
   }
 
   first = try @latest(start)
