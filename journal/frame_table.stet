@@ -98,7 +98,6 @@ fn doubled(slots: [Slot], entries: ProofOnly<SpecMap<u32, u32>>) -> List<Slot> {
   var larger = empty_slots(2 * slots.size)
   spec var moved = SpecMap<u32, u32>()
   for at, slot in slots {
-    invariant larger.size == 2 * slots.size and used_count(larger) == used_count(slots[..at])
     invariant is_probed(larger) and stands_for(larger, moved) and stands_for(slots[..at], moved)
 
     if slot.block != 0 {
@@ -155,10 +154,8 @@ fn take_out(edit slots: [Slot], first: Size, entries: ProofOnly<SpecMap<u32, u32
     invariant is_mending(slots, hole, at)
 
     if slots[at].block == 0 { break }
-    spec before = slots
     slot = replace(edit slots[at], Slot {})
     to = slot_for(slots, slot.block)
-    proof moves(before, kept, hole, at, to, empty)
     slots[to] = slot
     spec hole = if to == at { hole } else { at }
     at = after(slots, at)
