@@ -154,8 +154,12 @@ fn take_out(edit slots: [Slot], first: Size, entries: ProofOnly<SpecMap<u32, u32
     invariant is_mending(slots, hole, at)
 
     if slots[at].block == 0 { break }
+    spec before = slots
     slot = replace(edit slots[at], Slot {})
     to = slot_for(slots, slot.block)
+
+    // It lands in the hole or back where it was, so there is only ever one hole.
+    proof moves(before, kept, hole, at, to, empty)
     slots[to] = slot
     spec hole = if to == at { hole } else { at }
     at = after(slots, at)

@@ -80,3 +80,34 @@ spec fn stands_for(slots: [Slot], entries: SpecMap<u32, u32>) -> Bool {
       }
     }
 }
+
+spec fn is_found(slots: [Slot], block: u32, at: Int) -> Bool {
+  0 <= at < slots.size
+    and (slots[at].block == block or slots[at].block == 0)
+    and every i in 0..slots.size {
+      if is_between(home_of(block, slots.size), i, at) {
+        slots[i].block != block and slots[i].block != 0
+      }
+    }
+}
+
+// An entry that's placed again goes in the hole, or else back where it was.
+proof fn moves(slots: [Slot], entries: SpecMap<u32, u32>, hole: Int, at: Int, to: Int, empty: Int) {
+  require 0 <= at < slots.size, 0 <= hole < slots.size, slots[at].block != 0
+  require 0 <= empty < slots.size,
+    slots[empty].block == 0,
+    empty != hole,
+    not is_between(hole, empty, at)
+  require is_mending(slots, hole, at), stands_for(slots, entries)
+  require is_found(slots.with_item_at(at, Slot {}), slots[at].block, to)
+
+  spec moved = slots.with_item_at(at, Slot {}).with_item_at(to, slots[at])
+  claim to == at or to == hole
+  claim slots[hole].block == 0
+  claim stands_for(moved, entries)
+  claim is_mending(
+    moved,
+    if to == at { hole } else { at },
+    if at + 1 == slots.size { 0 } else { at + 1 },
+  )
+}
