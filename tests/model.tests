@@ -18,7 +18,7 @@ pub type Call =
   | read(Text, Size, Size)
   | list(Text)
 
-type Answer = done | bytes(List<u8>) | names(List<Text>) | refused(Problem)
+pub type Answer = done | bytes(List<u8>) | names(List<Text>) | refused(Problem)
 
 fn parent_of(path: Str) -> Str { path.cut_last('/').0 }
 
@@ -121,12 +121,17 @@ fn ask_volume(edit volume: Volume, call: Call) -> Answer {
   :done
 }
 
-// Makes the call on both, and expects the same answer. It fails only if the device does.
-pub fn compare(edit volume: Volume, edit model: Model, call: Call) {
-  answer = ask_volume(edit volume, call) catch problem {
+// Makes a call. It fails only if the device does.
+pub fn answer_to(edit volume: Volume, call: Call) -> Answer {
+  ask_volume(edit volume, call) catch problem {
     if problem is :device_failed { fail problem }
     Answer.refused(problem)
   }
+}
+
+// Makes the call on both, and expects the same answer.
+pub fn compare(edit volume: Volume, edit model: Model, call: Call) {
+  answer = answer_to(edit volume, call)
 
   // The model has no size. A call may be refused only if the disk is nearly full, and mustn't then
   // have changed anything.
