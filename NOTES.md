@@ -21,8 +21,8 @@
 - A device has fewer than 2^32 blocks of 4 KiB. Its journal has from 128 blocks, plus one for each 125 MiB of the device, to 2^21. The index's areas take 1/64 of the device.
 - A call is refused with `no_space`, and changes nothing, unless the most that it could need is free. That's a few dozen blocks at most, plus 103% of a write's size, even when it overwrites. `remove` and `resize` work on a full disk.
 - Changes may be committed before `sync`, as they are by a step of `recover` that has work to do. There's no unmount, and dropping a volume is like a crash.
-- If a change stops partway, because the device fails, its task is canceled or a page is damaged, every later call fails with `needs_mount`. A read that fails does no lasting harm.
-- A damaged page, index or journal block fails with `damaged`, and there's no repair. If a page that's waiting to be replayed is damaged, recovery can't finish, and writes stop once they need its journal space.
+- If a change or a step of `recover` stops partway, because the device fails, its task is canceled or it meets damage, every later call fails with `needs_mount`. A call that only reads does no lasting harm if it fails.
+- A damaged page, index or journal block fails with `damaged`, and there's no repair. A damaged page doesn't hold up recovery, which writes it home still damaged and reports nothing. If a journal block that's still needed is damaged, recovery can't finish, and writes stop once they need its space.
 - Damage to one of the two headers is survived, and the next write or `sync` replaces it. Until then the other is the only one, as it is after a crash that tears a header.
 - Damage to the journal's very last batch looks like a crash during its write, so that batch is dropped. If later writes had built on it, a page that had gone home is `damaged`, and a file that the batch removed or overwrote may come back with other contents. If the last block is damaged and a crash also tears the write after it, all the batches in that block are dropped.
 - An append rewrites its file's last block with the earlier bytes unchanged. So a device has to keep the promise in device.stet, that a torn write leaves each byte old or new.

@@ -11,6 +11,7 @@ import ./files/locations { Locations }
 import ./files/names { Item, Slot }
 import ./files/space { Space }
 import ./files/tree { Tree }
+import ./journal/cache { Cache }
 import ./journal/disk
 import ./journal/index { Index }
 import ./journal/journal { Journal }
@@ -38,6 +39,9 @@ claim never uses Journal.commit except [Space.commit]
 
 // Short of a record, only a flush can end a page's chain.
 claim never uses Index.forget except [Journal.flush]
+
+// A page in the cache is new, or has had its checksum checked.
+claim never uses Cache.admit except [Journal.create, Journal.load]
 
 // A page is 4 KiB.
 const default_cache_pages = 16_384
@@ -106,7 +110,8 @@ pub fn mount(cache_pages: CachePages = default_cache_pages) -> Volume fails Prob
 }
 
 // Does a step of the background work: brings up to `max_pages` blocks up to date on the disk. Call
-// it when there's time to spare, until nothing is waiting. No call's result depends on it.
+// it when there's time to spare, until nothing is waiting. No call's result depends on it, unless
+// it fails, and then the volume has to be mounted again.
 pub fn Volume.recover(edit self, max_pages: Size = 32) -> ignorable Progress fails Problem
     uses Device {
   @check_usable()

@@ -668,7 +668,8 @@ fn Journal.write_home(edit self, take blocks: List<u32>) {
   for block in blocks {
     invariant is_sent(@homeward, old @homeward)
 
-    // This isn't admitted to the cache, so as not to push out the pages that are in use.
+    // This isn't admitted to the cache, so as not to push out the pages that are in use. A damaged
+    // page goes home too, as in a full replay, and its checksum fails the calls that need it.
     @send_home(block, @pages.peek_unpinned(block) else @replay(block))
   }
 
@@ -689,11 +690,28 @@ pub inline fn Journal.fetch(edit self, block: u32) -> u32 {
     return frame
   }
 
-  _ = @replay(block)
+  @load(block)
+}
+
+// Brings a page into the cache, and returns its frame.
+fn Journal.load(edit self, block: u32) -> u32 {
+  claim if succeeds { @pages.frame_of(block) == result }
+
+  // No call is shown a page that fails its checksum.
+  claim before Cache.admit(pages, admitted) {
+    admitted == block
+      and pages.next_spare() is some(spare)
+      and pages.page_in(spare) is some(loaded)
+      and page.is_sealed(loaded.bytes, block)
+  }
+
+  frame = @replay(block)
+  if not page.is_sealed(@pages.page(frame).bytes, block) { fail Problem.damaged(block) }
   @pages.admit(block)
 }
 
-// Rebuilds a committed page from the disk, in the cache's spare frame, and returns that frame.
+// Rebuilds a committed page from the disk, in the cache's spare frame, and returns that frame. If
+// its home block is damaged, then so is the result, unless the chain has set those bytes.
 fn Journal.replay(edit self, block: u32) -> u32 {
   claim if succeeds { @pages.next_spare() == result }
   claim every other: u32 { @pages.keeps_or_evicts(old @pages, other) }
@@ -721,9 +739,7 @@ fn rebuild(edit bytes: [u8], block: u32, chain: Chain?, open: OpenBlock?, edit r
       and position == positions[apply_at.calls.size]
   }
 
-  claim if succeeds {
-    apply_at.calls.size == positions.size and page.is_sealed(bytes, block)
-  }
+  claim if succeeds { apply_at.calls.size == positions.size }
 
   // They're applied to the home block, or to zeros if the chain starts with an image.
   claim before apply_at(_, _, start, _, _) {
@@ -745,8 +761,6 @@ fn rebuild(edit bytes: [u8], block: u32, chain: Chain?, open: OpenBlock?, edit r
       apply_at(position, block, edit bytes, open, edit reader)
     }
   }
-
-  if not page.is_sealed(bytes, block) { fail Problem.damaged(block) }
 }
 
 // The open block's latest version may not be in its own place, so that one is taken from memory.
