@@ -26,3 +26,13 @@ test "a file that can't be written is reported" {
   with Device = edit image { expect quickmount.format() fails :device_failed }
   expect image.last_error?.reason == :denied
 }
+
+test "a second program can't use an image and write over what the first one syncs" {
+  file = io.open_to_write("volume.img")
+  file.resize(200 * block_size)
+  first = ImageFile.new(take file)
+  expect ImageFile.new(io.open_to_write("volume.img")) fails io.Error { reason: :busy, .. }
+
+  _ = take first
+  expect ImageFile.new(io.open_to_write("volume.img")) succeeds
+}
