@@ -1,0 +1,24 @@
+// The README's example, which keeps a volume in an ordinary file.
+import io
+import ../quickmount
+import ../device { Device }
+import ../image_file { ImageFile }
+
+fn main() {
+  is_new = not io.exists("contest.img")
+  image = io.open_to_write("contest.img")
+  if is_new { image.resize(64 << 20) }
+
+  with Device = ImageFile.new(take image) {
+    if is_new { quickmount.format() }
+    var volume = quickmount.mount()  // This is the same after a crash.
+
+    file = volume.open("scores") catch :missing { volume.create("scores") }
+    volume.write(file, volume.size(file), "team 7 solved B\n")
+    volume.sync()  // Now it's safe.
+    Console.print(volume.read_all(file).utf8_lossy())
+
+    // A server would take one of these steps whenever it has no request to answer.
+    while volume.recover().waiting > 0 {}
+  }
+}

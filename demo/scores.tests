@@ -1,0 +1,17 @@
+import server/scenarios { CommandResult, check_concurrent, run_command }
+
+const readme: [u8] = embed "../README.md"
+const source: [u8] = embed "scores.stet"
+
+test "this is the program that the README shows" {
+  body = source.cut_bytes("\n\n").1 else panic("a blank line follows the imports")
+  expect readme.contains(body)
+}
+
+test "two runs at once act as if one ran after the other" with scenarios {
+  set_time_limit(120s)
+  scenarios.run(main, autostart: false, () => {
+    if each(false, true) { expect run_command("").exit_code == 0 }
+    check_concurrent("", "", busy: ["it's busy"])
+  })
+}
