@@ -27,4 +27,5 @@
 - Damage to the journal's very last batch looks like a crash during its write, so that batch is dropped. If later writes had built on it, a page that had gone home is `damaged`, and a file that the batch removed or overwrote may come back with other contents. If the last block is damaged and a crash also tears the write after it, all the batches in that block are dropped.
 - An append rewrites its file's last block with the earlier bytes unchanged. So a device has to keep the promise in device.stet, that a torn write leaves each byte old or new.
 - A volume in the first version's format mounts as it is, reading 8 more blocks. Its first commit or checkpoint converts it, and then the first version can't be used on it.
+- An `ImageFile` locks its file, and a second one on that file fails with `busy`, unless both can only read. On a file system that has no locks, nothing keeps a second one out.
 - A volume can use up to half as much memory again as its cache, to remember where names and files are.

@@ -3,10 +3,11 @@
 pub module
 
 import io
+import system { Disk }
 import ./device { Device, block_size }
 
-// Only one program may use an image at a time. If a flush ever fails, the operating system may go
-// on showing writes that it will never save, so restart the machine before you mount it again.
+// If a flush ever fails, the operating system may go on showing writes that it will never save, so
+// restart the machine before you mount the image again.
 pub type ImageFile {
   file: io.File,
   size: Size,
@@ -15,10 +16,23 @@ pub type ImageFile {
   pub readonly last_error: io.Error? = none,
 }
 
-// Uses the whole blocks of a file that's open for writing.
-pub fn ImageFile.new(take file: io.File) -> ImageFile fails io.Error uses files.read {
+// Uses the whole blocks of a file that's open for writing, and locks it until the result is
+// dropped. Fails with `busy` if another ImageFile has it, in this program or any other.
+pub fn ImageFile.new(take file: io.File) -> ImageFile fails io.Error uses files {
+  lock(file)
   size = file.size() / block_size
   ImageFile { file, size }
+}
+
+fn lock(file: io.File) {
+  for mode in [system.Lock.exclusive, :shared] {
+    match Disk.lock(file.handle, 0, block_size, mode) {
+      :done | :failed(:unsupported) => return
+
+      // A file that's only open for reading can't have the lock to itself, and needn't.
+      :failed(reason) => if reason == :busy or mode == :shared { fail file.error(reason) }
+    }
+  }
 }
 
 pub ImageFile is Device {

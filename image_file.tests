@@ -36,3 +36,14 @@ test "a second program can't use an image and write over what the first one sync
   _ = take first
   expect ImageFile.new(io.open_to_write("volume.img")) succeeds
 }
+
+test "readers share an image with each other, and not with a writer" {
+  io.save("volume.img", List.filled(200 * block_size, u8(0)))
+  reader = ImageFile.new(io.open("volume.img"))
+  expect ImageFile.new(io.open("volume.img")) succeeds
+  expect ImageFile.new(io.open_to_write("volume.img")) fails io.Error { reason: :busy, .. }
+
+  _ = take reader
+  _writer = ImageFile.new(io.open_to_write("volume.img"))
+  expect ImageFile.new(io.open("volume.img")) fails io.Error { reason: :busy, .. }
+}

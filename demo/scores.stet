@@ -5,9 +5,11 @@ import ../device { Device }
 import ../image_file { ImageFile }
 
 fn main() {
-  is_new = not io.exists("contest.img")
-  image = io.open_to_write("contest.img")
-  if is_new { image.resize(64 << 20) }
+  io.make_folders("contest")
+  _lock = io.lock("contest/")  // A second run waits here for its turn.
+  is_new = not io.exists("contest/volume")
+  image = io.open_to_write("contest/volume")
+  if is_new { image.resize(4 << 20) }
 
   with Device = ImageFile.new(take image) {
     if is_new { quickmount.format() }

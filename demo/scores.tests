@@ -12,6 +12,6 @@ test "two runs at once act as if one ran after the other" with scenarios {
   set_time_limit(120s)
   scenarios.run(main, autostart: false, () => {
     if each(false, true) { expect run_command("").exit_code == 0 }
-    check_concurrent("", "", busy: ["it's busy"])
+    check_concurrent("", "")
   })
 }
