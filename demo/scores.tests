@@ -1,4 +1,4 @@
-import server/scenarios { CommandResult, check_concurrent, run_command }
+import server/scenarios { CommandResult, check_concurrent, run_command, set_disk_fault }
 
 const readme: [u8] = embed "../README.md"
 const source: [u8] = embed "scores.stet"
@@ -13,5 +13,14 @@ test "two runs at once act as if one ran after the other" with scenarios {
   scenarios.run(main, autostart: false, () => {
     if each(false, true) { expect run_command("").exit_code == 0 }
     check_concurrent("", "")
+  })
+}
+
+test "a first run that stops before the volume is made doesn't stop the next" with scenarios {
+  scenarios.run(main, autostart: false, () => {
+    set_disk_fault(:full)
+    expect run_command("").exit_code == 1
+    set_disk_fault(:ok)
+    expect run_command("") == CommandResult { stdout: "team 7 solved B\n\n" }
   })
 }
