@@ -24,3 +24,17 @@ test "a first run that stops before the volume is made doesn't stop the next" wi
     expect run_command("") == CommandResult { stdout: "team 7 solved B\n\n" }
   })
 }
+
+// A failed sync is left out, since the next run can't tell that there was one (see NOTES.md).
+test "whatever stops a run, the next one starts, and has every line that was shown" with scenarios {
+  set_time_limit(120s)
+  scenarios.run(main, autostart: false, () => {
+    before = each(0, 1)
+    for _ in 0..before { expect run_command("").exit_code == 0 }
+    stopped = simulate(only: [:crash, :power_loss, :disk_full], () => run_command(""))
+    next = run_command("")
+    lines = next.stdout.count("team 7 solved B\n")
+    expect next.exit_code == 0
+    expect lines == before + 2 or (lines == before + 1 and stopped.stdout.is_empty())
+  })
+}
