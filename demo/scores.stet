@@ -7,12 +7,15 @@ import ../image_file { ImageFile }
 fn main() {
   io.make_folders("contest")
   _lock = io.lock("contest/")  // A second run waits here for its turn.
-  is_new = not io.exists("contest/volume")
-  image = io.open_to_write("contest/volume")
-  if is_new { image.resize(4 << 20) }
+  if not io.exists("contest/volume") {
+    // It gets its name last, so that a crash can't leave half of a volume there.
+    image = io.open_to_write("contest/new")
+    image.resize(4 << 20)
+    with Device = ImageFile.new(take image) { quickmount.format() }
+    io.rename("contest/new", "contest/volume")
+  }
 
-  with Device = ImageFile.new(take image) {
-    if is_new { quickmount.format() }
+  with Device = ImageFile.new(io.open_to_write("contest/volume")) {
     var volume = quickmount.mount()  // This is the same after a crash.
 
     file = volume.open("scores") catch :missing { volume.create("scores") }
