@@ -47,3 +47,12 @@ test "readers share an image with each other, and not with a writer" {
   _writer = ImageFile.new(io.open_to_write("volume.img"))
   expect ImageFile.new(io.open("volume.img")) fails io.Error { reason: :busy, .. }
 }
+
+test "a read past the end of a file that's been cut short is reported, with its reason" {
+  file = io.open_to_write("volume.img")
+  file.resize(200 * block_size)
+  var image = ImageFile.new(take file), bytes = List.filled(2 * block_size, u8(0))
+  io.open_to_write("volume.img").resize(each(100, 101) * block_size)
+  with Device = edit image { expect Device.read(100, edit bytes) is :failed }
+  expect image.last_error?.reason == :changed
+}
