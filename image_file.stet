@@ -39,6 +39,8 @@ pub ImageFile is Device {
   fn block_count(self) -> Size { @size }
 
   fn read(edit self, first: Size, edit into: [u8]) -> Device.read uses files.read {
+    claim result is :done or @last_error is not none
+
     count = @file.read_at(first * block_size, edit into) catch error {
       @last_error = error
       return :failed
@@ -48,6 +50,8 @@ pub ImageFile is Device {
   }
 
   fn write(edit self, first: Size, bytes: [u8]) -> Device.write uses files {
+    claim result is :done or @last_error is not none
+
     @file.write_at(first * block_size, bytes) catch error {
       @last_error = error
       return :failed
@@ -57,6 +61,8 @@ pub ImageFile is Device {
   }
 
   fn flush(edit self) -> Device.flush uses files {
+    claim result is :done or @last_error is not none
+
     @file.sync() catch error {
       @last_error = error
       return :failed
