@@ -46,7 +46,11 @@ pub ImageFile is Device {
       return :failed
     }
 
-    if count == into.size { :done } else { :failed }
+    if count == into.size { return :done }
+
+    // Another program has cut the file short.
+    @last_error = @file.error(:changed)
+    :failed
   }
 
   fn write(edit self, first: Size, bytes: [u8]) -> Device.write uses files {
