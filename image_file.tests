@@ -56,3 +56,13 @@ test "a read past the end of a file that's been cut short is reported, with its 
   with Device = edit image { expect Device.read(100, edit bytes) is :failed }
   expect image.last_error?.reason == :changed
 }
+
+test "an image that was cut short isn't mounted" {
+  file = io.open_to_write("volume.img")
+  file.resize(200 * block_size)
+  with Device = ImageFile.new(take file) { quickmount.format() }
+  io.open_to_write("volume.img").resize(200 * block_size - 1)
+  with Device = ImageFile.new(io.open_to_write("volume.img")) {
+    expect quickmount.mount() fails :damaged(199)
+  }
+}

@@ -192,7 +192,9 @@ fn Volume.fill_with(edit self, files: [File]) {
   }
 }
 
-test "a full disk refuses a write whole, and space comes back without a sync" {
+// On the larger disk, the last write's extents take dozens of new pages.
+test "a full disk refuses a write whole, and space comes back without a sync"
+    with Device = SimulatedDisk.new(each(2000, 16_000)) {
   var volume = fresh()
   free = volume.free_bytes()
   (odd, even) = (volume.create("odd"), volume.create("even"))
@@ -217,6 +219,83 @@ test "a full disk refuses a write whole, and space comes back without a sync" {
   expect size > bytes.size * 9 / 10 and volume.read_all(even)[100..100 + size] == bytes[..size]
   volume.remove("even")
   expect volume.free_bytes() == free
+}
+
+test "a write can have the blocks that were freed since the last sync" {
+  format(400)
+  var volume = mount()
+  bytes = List.filled(1000 * block_size, u8(1))
+  volume.write(volume.create("a"), 0, bytes)
+  volume.sync()
+  volume.remove("a")
+  file = volume.create("b")
+  volume.write(file, 0, bytes)
+  expect volume.read_all(file) == bytes
+}
+
+// The sizes put the disk's last free blocks at each stage of the tree's growth.
+test "a new name is refused whole, however few blocks are left"
+    with Device = SimulatedDisk.new(each(138..180)) {
+  var volume = fresh(), names = List<Text>()
+  is_folder = each(false, true)
+  loop {
+    name: Text = "{names.size.zero_pad(3)}{"x".repeat(250)}"
+    if is_folder {
+      volume.make_folder(name) catch :no_space { break }
+    } else {
+      _ = volume.create(name) catch :no_space { break }
+    }
+
+    names.push(name)
+  }
+
+  expect volume.free_bytes() < 12 * block_size
+  volume.sync()
+  volume = mount()
+  expect volume.names_in("") == names
+}
+
+test "a rename to a longer name is refused whole on a full disk"
+    with Device = SimulatedDisk.new(160) {
+  var volume = fresh(), names = List.filled_by(500, i => Text("{i.zero_pad(3)}"))
+  for name in names { volume.make_folder(name) }
+  for edit name in names {
+    longer = name + "x".repeat(250)
+    volume.rename(name, longer) catch :no_space { break }
+    name = longer
+  }
+
+  expect volume.names_in("") == names and names[0].size > 3 and names[499].size == 3
+}
+
+test "calls that change more pages than the journal holds need no sync between them" {
+  format(128)
+  var volume = mount()
+  paths = List.filled_by(3000, i => "{i.zero_pad(4)}{"x".repeat(250)}")
+  for path in paths { volume.make_folder(path) }
+  volume.sync()
+  for i in 0..paths.size by 5 { volume.remove(paths[i]) }
+  volume.sync()
+  volume = mount()
+  expect volume.list("").size == 2400
+}
+
+test "recovery skips the pages that were freed since the last sync" {
+  format(1000)
+  var volume = mount()
+  paths = List.filled_by(200, i => "{i.zero_pad(3)}{"x".repeat(250)}")
+  for path in paths {
+    volume.make_folder(path)
+    volume.sync()
+  }
+
+  volume = mount()
+  waiting = volume.progress().waiting
+  for path in paths { volume.remove(path) }
+
+  // Only the summary, the root and the bitmap are left.
+  progress = volume.recover(1000)
+  expect waiting > 10 and progress.waiting == 0 and progress.skipped >= waiting - 3
 }
 
 test "a rename replaces a file, and a handle follows it" {
