@@ -4,6 +4,11 @@
 - **When is a change safe from a crash?** The spec doesn't say. Here it's once `sync` has returned, as in other file systems, so that many calls can share one commit.
 - **Who runs the background work?** The package starts no task. The program calls `recover` between its requests, or never does, and the answers are the same.
 - **How few is "few reads"?** It's taken to mean a number that doesn't grow with the journal's length, apart from the index itself.
+- **Should a volume survive a failed flush of its image file?** It doesn't. If it's mounted again before the machine restarts, a later power cut can turn synced bytes to zeros with no error, or lose the volume. Surviving that takes a device that bypasses the operating system's cache.
+- **Should damage to the last batch be caught?** That batch is dropped, and a file that it removed can come back with another file's bytes and no error. A second copy of each batch would prevent that, for one more write in each commit.
+- **Should recovery give up on a damaged journal block?** It doesn't release what a page still depends on, so `recover` fails at every mount, and in time so do writes. It could mark that block's pages as damaged for good, and go on.
+- **Should a handle from an earlier mount be refused?** It isn't checked. If its file was lost in a crash, it reads and writes the next new file instead, with no error. Each mount could put a random number in its handles, but the package would then need `Random`.
+- **Should contents have a checksum?** They have none, so a damaged byte is returned as it is. Checksums would make the tree larger, and change the format.
 
 ## Rules that must always hold
 1. Every call returns what it would have after a full replay, even following a second crash during recovery.
