@@ -1,23 +1,31 @@
-// A volume that the package's first version wrote has to open, and to go on working.
+// A volume that an earlier version of the package wrote has to open, and to go on working.
 
 import leb128
 import random
 import ../device { Device }
 import ../quickmount
 import ../simulated { SimulatedDisk }
+import ./contest
 import ./model { Model }
 
-// This disk of 260 blocks lost power with 13 journal blocks after its last checkpoint. It's stored
-// as runs of equal bytes, each a count and a byte.
-const runs = embed "version1.runs"
+const first_runs = embed "version1.runs"
+const second_runs = embed "version2.runs"
 
-fn old_disk() -> SimulatedDisk {
-  var bytes = List<u8>(), at = 0, disk = SimulatedDisk.new(260)
+// This disk of 260 blocks lost power with 13 journal blocks after its last checkpoint.
+pub fn old_disk() -> SimulatedDisk { disk_of(first_runs) }
+
+// The contest disk, in the format's second version.
+pub fn old_contest_disk() -> SimulatedDisk { disk_of(second_runs) }
+
+// A disk is stored as runs of equal bytes, each a count and a byte.
+fn disk_of(runs: [u8]) -> SimulatedDisk {
+  var bytes = List<u8>(), at = 0
   while leb128.read(runs, edit at) is some(count) {
     bytes.grow_by(Int(count), runs[at])
     at += 1
   }
 
+  var disk = SimulatedDisk.new(bytes.size / 4096)
   with Device = edit disk {
     expect Device.write(0, bytes) is :done and Device.flush() is :done
   }
@@ -69,4 +77,14 @@ test "an append that's lost leaves no trace in an old file, whose extent covers 
   log = volume.open("log")
   volume.resize(log, 5)
   expect volume.read_all(log) == ['o', 'n', 'e', 0, 0]
+}
+
+test "the second version's contest disk opens, and takes a new file"
+    with Device = old_contest_disk() {
+  var volume = quickmount.mount()
+  expect contest.damaged_files(edit volume).is_empty()
+  contest.add_file(edit volume, 300)
+  Device.cut_power(0)
+  volume = quickmount.mount()
+  expect contest.damaged_files(edit volume, 301).is_empty()
 }
