@@ -7,10 +7,10 @@ import ./full_replay
 import ./model { Model }
 
 // What a crash may leave: the state at the last sync, or after any call since.
-type History = List<Model>
+pub type History = List<Model>
 
 // Makes random calls, with syncs and steps of recovery between them, until the device stops.
-fn serve(edit history: History, seed: Int, call_count: Int) {
+pub fn serve(edit history: History, seed: Int, call_count: Int) {
   var rng = random.new(seed), state = history.last() else panic("a history starts with a state")
   var volume = quickmount.mount([1, 1000][rng.below(2)])
   sync_chance = [0.01, 0.5, 1.0][rng.below(3)]
@@ -28,7 +28,7 @@ fn serve(edit history: History, seed: Int, call_count: Int) {
 }
 
 // Returns the crashed disk's state, which has to be the same however it's recovered.
-fn state_of(crashed: SimulatedDisk, history: History) -> Model {
+pub fn state_of(crashed: SimulatedDisk, history: History) -> Model {
   replayed = with Device = copy crashed {
     full_replay.replay_everything()
     var volume = quickmount.mount()
@@ -82,7 +82,7 @@ fn cut_power_finely(edit disk: SimulatedDisk, edit rng: Rng) {
 }
 
 // The disk is small, so that the journal wraps around and freed blocks are soon reused.
-fn formatted() -> SimulatedDisk {
+pub fn formatted() -> SimulatedDisk {
   var disk = SimulatedDisk.new(260)
   with Device = edit disk { quickmount.format() }
   disk

@@ -1,9 +1,15 @@
 // One bad read from a good disk mustn't do any lasting harm.
 
+import random { Rng }
 import ../device { Device, block_size }
+import ../journal/checkpoint
+import ../journal/page
 import ../quickmount
 import ../simulated { SimulatedDisk }
 import ./contest
+import ./crashes { History }
+import ./model { Model }
+import ./old_volume
 
 // What a bad read returns in place of a block.
 type Garbling = flipped_bit(Size) | zeros | other_block(Size)
@@ -95,5 +101,83 @@ test "whichever block is misread in a recovery, or as the journal comes round, n
       expect contest.damaged_files(edit volume).is_empty()
       contest.add_file(edit volume, 300)
     }
+  }
+}
+
+fn some_garbling(edit rng: Rng, block: Size) -> Garbling {
+  match rng.below(4) {
+    0 => :zeros
+    1 => :other_block(block + 1)
+    else => :flipped_bit(rng.below(8 * block_size))
+  }
+}
+
+// Returns what a mount finds, or none if it meets damage.
+fn mounted() -> Model? {
+  {
+    var volume = quickmount.mount()
+    some(model.dump(edit volume))
+  } catch :damaged(_) {
+    none
+  }
+}
+
+// A mount that overlooked a batch or a checkpoint would go on to write over what that refers to.
+fn expect_mounts_alike(crashed: SimulatedDisk, edit rng: Rng) {
+  var trial = Misreader { disk: crashed }
+  with Device = edit trial { _ = quickmount.mount() }
+  expected = with Device = copy crashed { mounted() }
+  generation = with Device = copy crashed { checkpoint.load().0.generation }
+  for i, block in trial.reads {
+    device = Misreader { disk: crashed, bad_read: i, garbling: some_garbling(edit rng, block) }
+    with Device = copy device {
+      if mounted() is some(found) { expect found == expected }
+    }
+
+    with Device = copy device {
+      expect (checkpoint.load().0.generation catch :damaged(_) { generation }) == generation
+    }
+  }
+}
+
+test "a mount of an earlier version's volume finds the same, whichever of its reads is bad" {
+  var rng = random.new(each(0..4))
+  expect_mounts_alike(each(old_volume.old_disk(), old_volume.old_contest_disk()), edit rng)
+}
+
+// Serves random calls until the disk stops or a call meets damage.
+fn serve_on(edit device: Misreader, edit history: History, seed: Int) {
+  with Device = edit device {
+    crashes.serve(edit history, seed, 150) catch :device_failed | :damaged(_) {}
+  }
+}
+
+test "between any two crashes, a bad read of anything but contents loses nothing" (seed: u32) {
+  set_time_limit(120s)
+  var rng = random.new(seed), disk = old_volume.old_disk(), state = old_volume.old_contents()
+  if rng.chance(0.7) { (disk, state) = (crashes.formatted(), Model()) }
+  data_start = with Device = copy disk { checkpoint.load().0.layout.data_start() }
+  for _ in 0..6 {
+    expect_mounts_alike(disk, edit rng)
+    disk.stop_after(rng.below([20, 500][rng.below(2)]))
+    calls = rng.below(1 << 30)
+    var trial = Misreader { disk }, history: History = [state]
+    serve_on(edit trial, edit history, calls)
+
+    // A block that's a page both before and after is taken to be one in between.
+    candidates = List.filled_by(trial.reads.size, i => i).filter(i => {
+      block = trial.reads[i]
+      block < data_start
+        or [disk, trial.disk].all(at => page.is_sealed(at.block(block), u32(block)))
+    })
+
+    bad_read = rng.choice(candidates) else continue
+    garbling = some_garbling(edit rng, trial.reads[bad_read])
+    var device = Misreader { disk, bad_read, garbling }
+    history = [state]
+    serve_on(edit device, edit history, calls)
+    disk = device.disk
+    disk.cut_power(rng.below(1 << 30))
+    state = crashes.state_of(disk, history)
   }
 }

@@ -129,9 +129,10 @@ pub fn answer_to(edit volume: Volume, call: Call) -> Answer {
   }
 }
 
-// Makes the call on both, and expects the same answer.
+// Makes the call on both, and expects the same answer. It fails if the volume meets damage.
 pub fn compare(edit volume: Volume, edit model: Model, call: Call) {
   answer = answer_to(edit volume, call)
+  if answer is :refused(:damaged(block)) { fail Problem.damaged(block) }
 
   // The model has no size. A call may be refused only if the disk is nearly full, and mustn't then
   // have changed anything.

@@ -33,7 +33,7 @@ fn disk_of(runs: [u8]) -> SimulatedDisk {
   disk
 }
 
-fn old_contents() -> Model {
+pub fn old_contents() -> Model {
   var state = Model()
   for team in 0..2 { state["/team{team}"] = Frozen.of(:folder) }
   for file in 0..48 {
