@@ -17,6 +17,7 @@
 4. Journal space is released only when nothing depends on it.
 5. Mounting reads little more than the index, and my first file opens after a few more reads.
 6. I can write while recovery is going on, without waiting for it to finish.
+7. One bad read never silently loses what I synced or shows me another file's bytes.
 
 ## Other rules
 - Paths start at the root, and extra slashes are ignored. A name has up to 255 bytes, is compared byte by byte, and can't be `.` or `..`. There are no links, owners or times.
@@ -28,6 +29,7 @@
 - Changes may be committed before `sync`, as they are by a step of `recover` that has work to do. There's no unmount, and dropping a volume is like a crash.
 - If a change or a step of `recover` stops partway, because the device fails, its task is canceled or it meets damage, every later call fails with `needs_mount`. A call that only reads does no lasting harm if it fails.
 - A damaged page, index or journal block fails with `damaged`, and there's no repair. A damaged page doesn't hold up recovery, which writes it home still damaged and reports nothing. If a journal block that's still needed is damaged, recovery can't finish, and writes stop once they need its space.
+- One bad read, of any block but a file's contents, does no lasting harm. The call that meets it may fail, and after the next mount everything synced is there. A read is known to be bad by its checksum, so one that returns an older version of the same page or journal block isn't noticed.
 - Damage to one of the two headers is survived, and the next write or `sync` replaces it. Until then the other is the only one, as it is after a crash that tears a header.
 - Damage to the journal's very last batch looks like a crash during its write, so that batch is dropped. If later writes had built on it, a page that had gone home is `damaged`, and a file that the batch removed or overwrote may come back with other contents. If the last block is damaged and a crash also tears the write after it, all the batches in that block are dropped.
 - An append rewrites its file's last block with the earlier bytes unchanged. So a device has to keep the promise in device.stet, that a torn write leaves each byte old or new.

@@ -104,7 +104,7 @@ pub fn format(journal_blocks: Int? = none) fails Problem uses Device {
   _ = space.format(shape, 1)
 }
 
-// Reads the index and 10 other blocks. It writes nothing, and leaves all of the replay for later.
+// Reads the index and 14 other blocks. It writes nothing, and leaves all of the replay for later.
 pub fn mount(cache_pages: CachePages = default_cache_pages) -> Volume fails Problem uses Device {
   Volume { tree: Tree.new(space.mount(cache_pages)), known: Locations.new(cache_pages) }
 }

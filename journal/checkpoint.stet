@@ -230,6 +230,16 @@ pub proof fn header_reads_back(saved: Checkpoint, recent: [u8], slot: Size) {
     }
 }
 
+// A bad read could hide the newer header, even behind a whole one, so both are read twice. If the
+// two reads differ, then one was bad, and a third is believed.
+fn read_headers() -> List<u8> {
+  var bytes = List.filled(header_count * block_size, u8(0)), again = copy bytes
+  disk.read(0, edit bytes)
+  disk.read(0, edit again)
+  if bytes != again { disk.read(0, edit bytes) }
+  bytes
+}
+
 // Reads the latest checkpoint and its index.
 pub fn load() -> (Checkpoint, Index) {
   // The index is loaded for the newest header that's whole.
@@ -262,12 +272,13 @@ pub fn load() -> (Checkpoint, Index) {
     }
   }
 
-  claim disk.read.calls.size <= 2
-  claim before disk.read(first, _) { (first == 0) == (disk.read never called) }
+  claim disk.read.calls.size <= 4
+  claim before disk.read(_, _) {
+    every disk.read(earlier, _) returned _ { earlier == 0 }
+  }
 
   if Device.block_count() < header_count { fail Problem.not_formatted }
-  var bytes = List.filled(header_count * block_size, u8(0))
-  disk.read(0, edit bytes)
+  bytes = read_headers()
   headers = [0, 1].filter_map(slot => decode(bytes.chunk(slot, block_size), slot))
   Header { checkpoint, recent } = headers.max_by(header => header.checkpoint.generation) else {
     is_volume = bytes.chunks(block_size).any(has_magic)

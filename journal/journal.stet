@@ -668,9 +668,13 @@ fn Journal.write_home(edit self, take blocks: List<u32>) {
   for block in blocks {
     invariant is_sent(@homeward, old @homeward)
 
-    // This isn't admitted to the cache, so as not to push out the pages that are in use. A damaged
-    // page goes home too, as in a full replay, and its checksum fails the calls that need it.
-    @send_home(block, @pages.peek_unpinned(block) else @replay(block))
+    // This isn't admitted to the cache, so as not to push out the pages that are in use.
+    var frame = @pages.peek_unpinned(block) else @replay(block)
+
+    // A bad read mustn't be written back. A page that's still damaged on a second try goes home, as
+    // in a full replay, and its checksum fails the calls that need it.
+    if not page.is_sealed(@pages.page(frame).bytes, block) { frame = @replay(block) }
+    @send_home(block, frame)
   }
 
   @flush()

@@ -32,9 +32,10 @@ test "a mount replays nothing, and a read replays one chain" with Device = Simul
   Device.cut_power(0)
 
   journal = mount(1000)
-  expect Device.counts.blocks_read == header_count + window_blocks
+  mount_reads = 2 * header_count + window_blocks + 2
+  expect Device.counts.blocks_read == mount_reads
   expect journal.read(801)[..4] == [0, 1, 0, 1]
-  expect Device.counts.blocks_read == header_count + window_blocks + 1 + (long_chain - 1)
+  expect Device.counts.blocks_read == mount_reads + 1 + (long_chain - 1)
   expect Device.counts.blocks_written == 0 and Device.block(801)[1] == 0
 }
 

@@ -403,8 +403,8 @@ pub fn Reader.scan(
   saved: Checkpoint,
   visit: fn(Position, Record) fails Problem,
 ) -> Position {
-  claim never uses disk.read except [read_window]
-  claim read_window.calls.size <= 1
+  claim never uses disk.read except [read_window, Window.read_again]
+  claim read_window.calls.size <= 1 and Window.read_again.calls.size <= 1
   claim if succeeds { saved.head <= result <= saved.head + saved.window_blocks() }
 
   // It visits only the blocks of whole batches, and goes on until one is missing. It fails rather
@@ -416,7 +416,10 @@ pub fn Reader.scan(
   claim if succeeds { last Window.batch_at(_, result) returned none }
   claim if succeeds { Window.has_batch_after(_, result) returned false }
 
-  window = read_window(saved)
+  var window = read_window(saved)
+
+  // The last batch may be in a block's own place or in the next, and the first may be torn.
+  window.read_again(2)
   var head = saved.head
   for step in 0..=saved.window_blocks() {
     invariant saved.head + step <= head <= window.end()
@@ -476,6 +479,26 @@ fn read_window(saved: Checkpoint) -> Window {
   disk.read(layout.block_at(saved.head), edit bytes[..straight])
   if straight < bytes.size { disk.read(layout.journal_start(), edit bytes[straight..]) }
   Window { saved, bytes }
+}
+
+// Reads the first few blocks that are missing once more, since a bad read looks like a crash.
+fn Window.read_again(edit self, max_count: Size) {
+  claim @saved == old @saved and @bytes.size == old @bytes.size
+  claim disk.read.calls.size <= max_count
+  claim before disk.read(_, into) { into.size == block_size }
+
+  var count = 0
+  for position in @saved.head..@end() {
+    invariant disk.read.calls.size == count <= max_count
+
+    if count == max_count { return }
+    if is_intact(@block(position), position) { continue }
+    disk.read(
+      @saved.layout.block_at(position),
+      edit @bytes.chunk(position - @saved.head, block_size),
+    )
+    count += 1
+  }
 }
 
 fn Window.end(self) -> Int { @saved.head + @bytes.size / block_size }

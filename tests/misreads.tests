@@ -159,9 +159,10 @@ test "between any two crashes, a bad read of anything but contents loses nothing
   data_start = with Device = copy disk { checkpoint.load().0.layout.data_start() }
   for _ in 0..6 {
     expect_mounts_alike(disk, edit rng)
-    disk.stop_after(rng.below([20, 500][rng.below(2)]))
+    var stopping = copy disk
+    stopping.stop_after(rng.below([20, 500][rng.below(2)]))
     calls = rng.below(1 << 30)
-    var trial = Misreader { disk }, history: History = [state]
+    var trial = Misreader { disk: stopping }, history: History = [state]
     serve_on(edit trial, edit history, calls)
 
     // A block that's a page both before and after is taken to be one in between.
@@ -173,7 +174,7 @@ test "between any two crashes, a bad read of anything but contents loses nothing
 
     bad_read = rng.choice(candidates) else continue
     garbling = some_garbling(edit rng, trial.reads[bad_read])
-    var device = Misreader { disk, bad_read, garbling }
+    var device = Misreader { disk: stopping, bad_read, garbling }
     history = [state]
     serve_on(edit device, edit history, calls)
     disk = device.disk

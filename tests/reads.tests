@@ -27,12 +27,12 @@ fn run_for(commits: Int, journal_blocks: Int) {
   }
 }
 
-test "a mount reads the index and 10 blocks, and an open a few more, however long the journal" {
+test "a mount reads the index and 14 blocks, and an open a few more, however long the journal" {
   set_time_limit(120s)
   run_for(each(300, 6000), 8000)
   Device.cut_power(0)
   page_count = checkpoint.load().1.chains.size
-  index_blocks = Device.counts.blocks_read - 2
+  index_blocks = Device.counts.blocks_read - 4
 
   // An entry takes 2 bytes, and about 2 for each record of a chain that's half full on average.
   expect index_blocks <= (page_count * 11).ceil_div(4096)
@@ -40,11 +40,11 @@ test "a mount reads the index and 10 blocks, and an open a few more, however lon
   for file in 0..file_count by 500 {
     Device.restart()
     var volume = quickmount.mount()
-    expect Device.counts.blocks_read == index_blocks + 10 and volume.progress().waiting > 200
+    expect Device.counts.blocks_read == index_blocks + 14 and volume.progress().waiting > 200
 
     // Each of the two names is a search of four pages, and they share the root.
     _ = volume.open(path_of(file))
-    expect Device.counts.blocks_read <= index_blocks + 10 + 7 * 9
+    expect Device.counts.blocks_read <= index_blocks + 14 + 7 * 9
     expect Device.counts.blocks_written == 0
   }
 }
