@@ -15,6 +15,7 @@ pub type Problem =
   | damaged(Int)  // Holds the block where the damage was found.
   | device_failed
   | needs_mount
+  | stale
 
 Problem is Shown {
   fn text(self) -> Text {
@@ -33,6 +34,7 @@ Problem is Shown {
       :damaged(block) => "block {block} is damaged"
       :device_failed => "the device failed"
       :needs_mount => "an earlier change stopped partway, so the volume has to be mounted again"
+      :stale => "that handle is from another mount, so the file has to be opened again"
     }
   }
 }

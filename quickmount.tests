@@ -323,3 +323,59 @@ test "a rename that would lose something is refused" {
   expect volume.rename("file", "c") fails :not_a_file
   expect volume.rename("a", "ab") succeeds
 }
+
+// Tries every call that takes a handle, with nothing to read or write as well.
+fn Volume.expect_stale(edit self, file: File) {
+  var bytes = List.filled(100, u8(9))
+  expect @size(file) fails :stale
+  expect @read_all(file) fails :stale
+  expect @resize(file, 0) fails :stale
+  for count in [100, 0] {
+    expect @read(file, 0, edit bytes[..count]) fails :stale
+    expect @write(file, 0, bytes[..count]) fails :stale
+  }
+
+  expect bytes.all(byte => byte == 9)
+}
+
+test "a handle from before a crash is stale, whether or not its file survived" {
+  var volume = fresh()
+  kept = volume.create("kept")
+  volume.sync()
+  lost = volume.create("lost")
+  Device.cut_power(0)
+
+  volume = mount()
+  new = volume.create("new")
+  contents = List.filled(100, u8(7))
+  volume.write(new, 0, contents)
+  volume.expect_stale(lost)
+  volume.expect_stale(kept)
+  expect volume.read_all(new) == contents
+  volume.write(volume.open("kept"), 0, "works")
+  expect volume.read_all(volume.open("kept")) == "works".bytes
+}
+
+test "a handle from another volume is stale, even if the two are alike" {
+  var first = fresh()
+  file = first.create("a")
+  with Device = SimulatedDisk.new(2000) {
+    var second = fresh()
+    _ = second.create("a")
+    second.expect_stale(file)
+  }
+
+  first.write(file, 0, "works")
+  expect first.read_all(file) == "works".bytes
+}
+
+test "a handle from another mount is stale even when the volume needs mounting" {
+  var volume = fresh()
+  earlier = volume.create("a")
+  volume = mount()
+  own = volume.create("a")
+  Device.stop_after(0)
+  expect volume.sync() fails :device_failed
+  volume.expect_stale(earlier)
+  expect volume.size(own) fails :needs_mount
+}
