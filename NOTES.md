@@ -7,7 +7,6 @@
 - **Should a volume survive a failed flush of its image file?** It doesn't. If it's mounted again before the machine restarts, a later power cut can turn synced bytes to zeros with no error, or lose the volume. Surviving that takes a device that bypasses the operating system's cache.
 - **Should damage to the last batch be caught?** That batch is dropped, and a file that it removed can come back with another file's bytes and no error. A second copy of each batch would prevent that, for one more write in each commit.
 - **Should recovery give up on a damaged journal block?** It doesn't release what a page still depends on, so `recover` fails at every mount, and in time so do writes. It could mark that block's pages as damaged for good, and go on.
-- **Should a handle from an earlier mount be refused?** It isn't checked. If its file was lost in a crash, it reads and writes the next new file instead, with no error. Each mount could put a random number in its handles, but the package would then need `Random`.
 - **Should contents have a checksum?** They have none, so a damaged byte is returned as it is. Checksums would make the tree larger, and change the format.
 
 ## Rules that must always hold
@@ -18,11 +17,12 @@
 5. Mounting reads little more than the index, and my first file opens after a few more reads.
 6. I can write while recovery is going on, without waiting for it to finish.
 7. One bad read never silently loses what I synced or shows me another file's bytes.
+8. A handle never reaches any file but its own.
 
 ## Other rules
 - Paths start at the root, and extra slashes are ignored. A name has up to 255 bytes, is compared byte by byte, and can't be `.` or `..`. There are no links, owners or times.
 - `create` fails if the name is taken. `rename` replaces a file with a file, or an empty folder with a folder. `remove` refuses a folder that isn't empty.
-- A file's handle follows it through a rename, and fails with `missing` once it's removed. It's only for the mount that gave it.
+- A file's handle follows it through a rename, and fails with `missing` once it's removed. On any other mount, of any volume, a call that's given it fails with `stale` and changes nothing. That's so even if its file survived, and even if the volume needs mounting. Mounts are told apart by a random number of 63 bits.
 - A file has up to 2^56 bytes. A gap reads as zeros and takes no space.
 - A device has fewer than 2^32 blocks of 4 KiB. Its journal has from 128 blocks, plus one for each 125 MiB of the device, to 2^21. The index's areas take 1/64 of the device.
 - A call is refused with `no_space`, and changes nothing, unless the most that it could need is free. That's a few dozen blocks at most, plus 103% of a write's size, even when it overwrites. `remove` and `resize` work on a full disk.

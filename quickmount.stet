@@ -7,6 +7,7 @@ pub module
 
 import ./device { Device, block_size }
 import ./files/contents
+import ./files/handles { Handles }
 import ./files/locations { Locations }
 import ./files/names { Item, Slot }
 import ./files/space { Space }
@@ -47,13 +48,15 @@ claim never uses Cache.admit except [Journal.create, Journal.load]
 const default_cache_pages = 16_384
 
 // An open file. It needs no closing, and follows its file through a rename. Once the file is
-// removed, calls fail with `missing`. Use it only with the mount that it came from.
-pub type File { id: u64 }
+// removed, calls fail with `missing`. On any mount but the one that gave it, they fail with
+// `stale`.
+pub type File = handles.File
 
 // Dropping a volume is like a crash, so call `sync` first.
 pub unique type Volume {
   tree: Tree,
   known: Locations,
+  handles: Handles,
 
   // Stays true if a change stops partway, so that half of it is never seen or committed.
   is_changing: Bool = false,
@@ -105,8 +108,13 @@ pub fn format(journal_blocks: Int? = none) fails Problem uses Device {
 }
 
 // Reads the index and 14 other blocks. It writes nothing, and leaves all of the replay for later.
-pub fn mount(cache_pages: CachePages = default_cache_pages) -> Volume fails Problem uses Device {
-  Volume { tree: Tree.new(space.mount(cache_pages)), known: Locations.new(cache_pages) }
+pub fn mount(cache_pages: CachePages = default_cache_pages) -> Volume fails Problem
+    uses Device, Random {
+  Volume {
+    tree: Tree.new(space.mount(cache_pages)),
+    known: Locations.new(cache_pages),
+    handles: Handles.new(),
+  }
 }
 
 // Does a step of the background work: brings up to `max_pages` blocks up to date on the disk. Call
@@ -188,37 +196,36 @@ pub fn Volume.rename(edit self, path: Str, new_path: Str) fails Problem uses Dev
 // Makes an empty file, under a name that isn't taken.
 pub fn Volume.create(edit self, path: Str) -> File fails Problem uses Device {
   slot = @vacant_slot(path)
-  file = @change(@tree_blocks(2), (edit tree) => {
+  created = @change(@tree_blocks(2), (edit tree) => {
     id = tree.pool.new_id()
     names.link(edit tree, slot, Item { id, kind: :file })
     contents.set_size(edit tree, id, 0)
-    File { id }
+    id
   })
 
-  @known.note(file.id, none)
-  file
+  @known.note(created, none)
+  @handles.give(created)
 }
 
 pub fn Volume.open(edit self, path: Str) -> File fails Problem uses Device {
   item = @find(path)
   if item.kind != :file { fail Problem.not_a_file }
-  File { id: item.id }
+  @handles.give(item.id)
 }
 
 pub fn Volume.size(edit self, file: File) -> Size fails Problem uses Device {
-  @check_usable()
-  if @known.find(edit @tree, file.id) is some(location) { return location.size }
-  contents.size(edit @tree, file.id) else fail Problem.missing
+  @size_of(@handles.id_of(file))
 }
 
 // Fills `into` with the bytes from `at`, and returns how many there were before the file's end.
 pub fn Volume.read(edit self, file: File, at: Size, edit into: [u8]) -> Size fails Problem
     uses Device {
-  count = min(into.size, max(@size(file) - at, 0))
+  id = @handles.id_of(file)
+  count = min(into.size, max(@size_of(id) - at, 0))
   if count == 0 { return 0 }
-  match @known.find(edit @tree, file.id) {
+  match @known.find(edit @tree, id) {
     some(location) => location.read(at, edit into[..count])
-    none => contents.read(edit @tree, file.id, at, edit into[..count])
+    none => contents.read(edit @tree, id, at, edit into[..count])
   }
 
   count
@@ -226,10 +233,11 @@ pub fn Volume.read(edit self, file: File, at: Size, edit into: [u8]) -> Size fai
 
 // Returns a whole file. If someone else could have made it larger than memory, check `size` first.
 pub fn Volume.read_all(edit self, file: File) -> List<u8> fails Problem uses Device {
+  id = @handles.id_of(file)
   @check_usable()
-  if @known.find(edit @tree, file.id) is some(location) { return location.read_all() }
-  var bytes = List.filled(@size(file), u8(0))
-  contents.read(edit @tree, file.id, 0, edit bytes)
+  if @known.find(edit @tree, id) is some(location) { return location.read_all() }
+  var bytes = List.filled(@size_of(id), u8(0))
+  contents.read(edit @tree, id, 0, edit bytes)
   bytes
 }
 
@@ -237,7 +245,8 @@ pub fn Volume.read_all(edit self, file: File) -> List<u8> fails Problem uses Dev
 // no space. The old bytes are kept until the write is committed, so even overwriting needs free
 // space.
 pub fn Volume.write(edit self, file: File, at: Size, bytes: [u8]) fails Problem uses Device {
-  size = @size(file)
+  id = @handles.id_of(file)
+  size = @size_of(id)
   if bytes.is_empty() { return }
   end = Size.of(at + bytes.size) else fail Problem.too_large
   blocks = end.ceil_div(block_size) - at / block_size
@@ -245,19 +254,20 @@ pub fn Volume.write(edit self, file: File, at: Size, bytes: [u8]) fails Problem 
   // At worst each block is an extent. Those are added in order, so it takes over 60 to split a
   // node. Only the two ends of the write and of its whole blocks can add keys out of order.
   written = @change(blocks + blocks / 32 + Int(@tree_blocks(6)), (edit tree) => {
-    contents.write(edit tree, file.id, size, at, bytes)
+    contents.write(edit tree, id, size, at, bytes)
   })
 
-  @known.note(file.id, written)
+  @known.note(id, written)
 }
 
 // Cuts a file short, or pads it with zeros. This works even on a full disk.
 pub fn Volume.resize(edit self, file: File, new_size: Size) fails Problem uses Device {
-  size = @size(file)
-  @known.note(file.id, none)
+  id = @handles.id_of(file)
+  size = @size_of(id)
+  @known.note(id, none)
   @change(0, (edit tree) => {
-    if new_size < size { contents.cut_off(edit tree, file.id, new_size) }
-    contents.set_size(edit tree, file.id, new_size)
+    if new_size < size { contents.cut_off(edit tree, id, new_size) }
+    contents.set_size(edit tree, id, new_size)
   })
 }
 
@@ -269,6 +279,12 @@ pub fn Volume.free_bytes(edit self) -> Size fails Problem uses Device {
 
 fn Volume.check_usable(self) {
   if @is_changing { fail Problem.needs_mount }
+}
+
+fn Volume.size_of(edit self, id: u64) -> Size {
+  @check_usable()
+  if @known.find(edit @tree, id) is some(location) { return location.size }
+  contents.size(edit @tree, id) else fail Problem.missing
 }
 
 fn Volume.check_removable(edit self, item: Item) {
