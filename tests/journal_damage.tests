@@ -1,0 +1,79 @@
+// What damage to one journal block may cost.
+
+import ../device { Device, block_size }
+import ../journal/layout { Layout }
+import ../quickmount
+import ../simulated { SimulatedDisk }
+import ./contest
+
+fn damaged_copy(disk: SimulatedDisk, block: Int) -> SimulatedDisk {
+  var damaged = copy disk
+  damaged.flip_bit(block, 300)
+  damaged
+}
+
+test "a removed file doesn't come back with the bytes of the file that took its blocks" {
+  shape = Layout { block_count: 1000, journal_blocks: 128 }
+  var disk = SimulatedDisk.new(shape.block_count)
+  with Device = edit disk {
+    quickmount.format(shape.journal_blocks)
+    var volume = quickmount.mount()
+    (a, b) = (volume.create("a"), volume.create("b"))
+    volume.write(a, 0, List.filled(600 * block_size, u8(1)))
+    volume.sync()
+    volume.remove("a")
+    volume.sync()
+    volume.write(b, 0, List.filled(600 * block_size, u8(2)))
+  }
+
+  disk.cut_power(1)
+  for block in shape.journal_start()..shape.data_start() {
+    with Device = damaged_copy(disk, block) {
+      var volume = quickmount.mount() catch :damaged(_) { continue }
+      expect volume.open("a") fails :missing | :damaged(_)
+    }
+  }
+}
+
+// Makes 20 files, and lets this many writes and flushes of another through.
+fn stopped_after(shape: Layout, steps: Size) -> SimulatedDisk {
+  var disk = SimulatedDisk.new(shape.block_count)
+  with Device = edit disk { quickmount.format(shape.journal_blocks) }
+  var volume = with Device = edit disk { quickmount.mount() }
+  with Device = edit disk {
+    for file in 0..20 { contest.add_file(edit volume, file) }
+  }
+
+  disk.stop_after(steps)
+  with Device = edit disk {
+    contest.add_file(edit volume, 20) catch :device_failed {}
+  }
+
+  disk
+}
+
+test "a crash that tears a commit, and damage to any journal block, silently lose no synced file" {
+  set_time_limit(120s)
+  shape = Layout { block_count: 4000, journal_blocks: 1000 }
+  seed = each(0..24)
+  for steps in 0..100 {
+    var disk = stopped_after(shape, steps)
+    is_finished = not disk.has_stopped
+    disk.cut_power(seed)
+    with Device = copy disk {
+      var volume = quickmount.mount()
+      expect contest.damaged_files(edit volume, 20).is_empty()
+    }
+
+    for block in shape.journal_start()..shape.data_start() {
+      with Device = damaged_copy(disk, block) {
+        var volume = quickmount.mount() catch :damaged(_) { continue }
+        _ = contest.damaged_files(edit volume, 20)
+      }
+    }
+
+    if is_finished { return }
+  }
+
+  panic("the commit never finished")
+}
