@@ -62,7 +62,7 @@ fn expect_survives_damage(crashed: SimulatedDisk, history: History, header: Int)
 
 // The simulated disk tears writes between sectors, but a device may tear them anywhere. So this
 // takes each word from one of two outcomes.
-fn cut_power_finely(edit disk: SimulatedDisk, edit rng: Rng) {
+pub fn cut_power_finely(edit disk: SimulatedDisk, edit rng: Rng) {
   var other = copy disk
   other.cut_power(rng.below(1 << 30))
   disk.cut_power(rng.below(1 << 30))

@@ -1,10 +1,14 @@
 // What damage to one journal block may cost.
 
+import random { Rng }
 import ../device { Device, block_size }
 import ../journal/layout { Layout }
-import ../quickmount
+import ../quickmount { Volume }
 import ../simulated { SimulatedDisk }
 import ./contest
+import ./crashes { History }
+import ./misreads
+import ./model { Answer, Call, Model }
 
 fn damaged_copy(disk: SimulatedDisk, block: Int) -> SimulatedDisk {
   var damaged = copy disk
@@ -76,4 +80,58 @@ test "a crash that tears a commit, and damage to any journal block, silently los
   }
 
   panic("the commit never finished")
+}
+
+// Lists each folder and reads each file that can be reached. Leaves out what fails with `damaged`.
+fn survey(edit volume: Volume) -> List<(Call, Answer)> {
+  var seen = List<(Call, Answer)>(), folders: List<Text> = [""]
+  while folders.pop() is some(folder) {
+    entries = volume.list(folder) catch :damaged(_) { continue }
+    seen.push((:list(folder), :names(entries.map(entry => entry.name))))
+    for entry in entries {
+      path = "{folder}/{entry.name}"
+      if entry.kind == :folder {
+        folders.push(path)
+      } else {
+        bytes = volume.read_all(volume.open(path)) catch :damaged(_) { continue }
+        seen.push((:read(path, 0, bytes.size + 1), :bytes(bytes)))
+      }
+    }
+  }
+
+  seen
+}
+
+fn is_seen_in(seen: [(Call, Answer)], take state: Model) -> Bool {
+  seen.all(((call, answer)) => model.expected_answer(edit state, call) == answer)
+}
+
+// Serves calls until a crash. What a mount shows after that isn't synced yet, so it joins the
+// history.
+fn crash_once(edit disk: SimulatedDisk, edit history: History, edit rng: Rng) {
+  disk.stop_after(rng.below([8, 20, 300][rng.below(3)]))
+  with Device = edit disk {
+    crashes.serve(edit history, rng.below(1 << 30), 100) catch :device_failed {}
+  }
+
+  crashes.cut_power_finely(edit disk, edit rng)
+  history.push(crashes.state_of(disk, history))
+}
+
+const small_shape = Layout { block_count: 260, journal_blocks: 128 }
+
+test "after any crash, damage to a block that a mount reads silently loses nothing" (seed: u32) {
+  set_time_limit(120s)
+  var rng = random.new(seed), disk = crashes.formatted(), history: History = [Model()]
+  for _ in 0..8 {
+    crash_once(edit disk, edit history, edit rng)
+    for block in Set.of(misreads.reads_of_mount(disk)) {
+      if block < small_shape.journal_start() { continue }
+      with Device = damaged_copy(disk, block) {
+        var volume = quickmount.mount() catch :damaged(_) { continue }
+        seen = survey(edit volume)
+        expect history.any(state => is_seen_in(seen, state))
+      }
+    }
+  }
 }

@@ -122,13 +122,17 @@ fn mounted() -> Model? {
   }
 }
 
+pub fn reads_of_mount(disk: SimulatedDisk) -> List<Int> {
+  var trial = Misreader { disk }
+  with Device = edit trial { _ = quickmount.mount() }
+  trial.reads
+}
+
 // A mount that overlooked a batch or a checkpoint would go on to write over what that refers to.
 fn expect_mounts_alike(crashed: SimulatedDisk, edit rng: Rng) {
-  var trial = Misreader { disk: crashed }
-  with Device = edit trial { _ = quickmount.mount() }
   expected = with Device = copy crashed { mounted() }
   generation = with Device = copy crashed { checkpoint.load().0.generation }
-  for i, block in trial.reads {
+  for i, block in reads_of_mount(crashed) {
     device = Misreader { disk: crashed, bad_read: i, garbling: some_garbling(edit rng, block) }
     with Device = copy device {
       if mounted() is some(found) { expect found == expected }

@@ -142,7 +142,11 @@ pub fn compare(edit volume: Volume, edit model: Model, call: Call) {
     return
   }
 
-  expect answer == (ask_model(edit model, call) catch problem { Answer.refused(problem) })
+  expect answer == expected_answer(edit model, call)
+}
+
+pub fn expected_answer(edit model: Model, call: Call) -> Answer {
+  ask_model(edit model, call) catch problem { Answer.refused(problem) }
 }
 
 // Reads everything on a volume.
