@@ -4,7 +4,7 @@
 // any other starts a new one. So that a torn write can't harm an earlier batch, the versions of the
 // last block are written in turn to its own place and, as a copy, to the place after it.
 
-part proofs/ring
+part old_scan, proofs/ring
 
 import crc
 import ../device { block_size }
@@ -407,38 +407,31 @@ pub fn Reader.scan(
   claim read_window.calls.size <= 1 and Window.read_again.calls.size <= 1
   claim if succeeds { saved.head <= result <= saved.head + saved.window_blocks() }
 
-  // It visits only the blocks of whole batches, and goes on until one is missing. It fails rather
-  // than stop short of a later batch.
-  claim before visit_block(position, _, _) {
-    last Window.batch_at returned some(positions) and positions.has(position)
-  }
-
-  claim if succeeds { last Window.batch_at(_, result) returned none }
-  claim if succeeds { Window.has_batch_after(_, result) returned false }
-
   var window = read_window(saved)
 
   // The last batch may be in a block's own place or in the next, and the first may be torn.
   window.read_again(2)
-  var head = saved.head
-  for step in 0..=saved.window_blocks() {
-    invariant saved.head + step <= head <= window.end()
+  @scan_old(window, visit)
+}
 
-    positions = window.batch_at(head) else break
-    for position in positions {
-      bytes = window.block(position)
-      if not visit_block(position, bytes, visit) {
-        fail Problem.damaged(@layout.block_at(position))
-      }
-
-      @slots[position % cached_blocks] = Slot { position, bytes: copy bytes }
-    }
-
-    head = positions[positions.size - 1] + 1
+// Visits the records of a block in the window, and keeps it for their replay.
+fn Reader.visit_and_keep(
+  edit self,
+  window: Window,
+  position: Position,
+  visit: fn(Position, Record) fails Problem,
+) {
+  require window.saved.head <= position < window.end()
+  claim before visit_block(visited, bytes, _) {
+    visited == position and bytes.size == block_size and is_intact(bytes, position)
   }
 
-  if window.has_batch_after(head) { fail Problem.damaged(@layout.block_at(head)) }
-  head
+  bytes = window.block(position)
+  if not (is_intact(bytes, position) and visit_block(position, bytes, visit)) {
+    fail Problem.damaged(@layout.block_at(position))
+  }
+
+  @slots[position % cached_blocks] = Slot { position, bytes: copy bytes }
 }
 
 // Returns false if the block is malformed.
@@ -508,99 +501,4 @@ fn Window.block(self, position: Int) -> [u8] {
   claim result.size == block_size
 
   @bytes.chunk(position - @saved.head, block_size)
-}
-
-// Returns whether a block is there, and was written for this checkpoint.
-fn Window.is_current(self, position: Int) -> Bool {
-  require position >= @saved.head
-  claim if result { position < @end() }
-
-  position < @end()
-    and is_intact(@block(position), position)
-    and @block(position).load_le64(generation_at) == u64(@saved.generation)
-}
-
-// Whether `place` has a whole version of the block at `position`: that block itself, or a copy.
-spec fn Window.is_version(self, position: Int, place: Int) -> Bool {
-  @saved.head <= position <= place <= position + 1
-    and place < @end()
-    and @is_current(place)
-    and has_flag(@block(place), copy_flag) == (place > position)
-}
-
-spec fn Window.is_latest(self, position: Int, place: Int) -> Bool {
-  @is_version(position, place) and every other in position..=position + 1 {
-    not @is_version(position, other) or end_of(@block(other)) <= end_of(@block(place))
-  }
-}
-
-// Returns where the latest whole version of a block is. One that's only in a copy stays there.
-fn Window.latest(self, position: Position) -> Position? {
-  require position >= @saved.head
-  claim (result is none)
-    == not (@is_version(position, position) or @is_version(position, position + 1))
-  claim if result is some(place) { @is_latest(position, place) }
-
-  has_own = @is_current(position) and not has_flag(@block(position), copy_flag)
-  next = position + 1
-  has_copy = next < @end() and has_flag(@block(next), copy_flag) and @is_current(next)
-  if has_copy and not (has_own and end_of(@block(position)) >= end_of(@block(next))) { return next }
-  if has_own { position } else { none }
-}
-
-spec fn Window.is_part(self, start: Int, first: Position, part: Int, place: Position) -> Bool {
-  @is_version(start, first)
-    and @is_latest(start + part, place)
-    and @block(place).load_le32(part_at) == part
-    and @block(place).load_le32(batch_checksum_at) == @block(first).load_le32(batch_checksum_at)
-}
-
-// Returns where the blocks are of the batch that starts at `start`, if all of them are there.
-fn Window.batch_at(self, start: Position) -> List<Position>? {
-  require start >= @saved.head
-  claim if result is some(positions) {
-    positions.size > 0
-      and (every i, place in positions { @is_part(start, positions[0], i, place) })
-      and positions.size == @block(positions[0]).load_le32(part_count_at)
-  }
-
-  // A batch is only missing if one of its blocks is, or belongs to another batch.
-  claim if result is none and @latest(start) is some(first) {
-    count = @block(first).load_le32(part_count_at)
-    count == 0 or any part in 0..count {
-      start + part <= 1 << 56
-        and not (@latest(start + part) is some(place) and @is_part(start, first, part, place))
-    }
-  }
-
-  first = try @latest(start)
-  var positions = List<Position>()
-  for part in 0..@block(first).load_le32(part_count_at) {
-    invariant positions.size == part and (part == 0 or positions[0] == first)
-
-    position = if part == 0 { first } else { try @latest(start + part) }
-    block = @block(position)
-    is_part = block.load_le32(part_at) == part
-      and block.load_le32(batch_checksum_at) == @block(first).load_le32(batch_checksum_at)
-    if not is_part { return none }
-    positions.push(position)
-  }
-
-  if positions.is_empty() { none } else { positions }
-}
-
-// Each batch is flushed before the next is written. So if there's a later one than that at `head`,
-// that one wasn't cut short by a crash, and stopping there would silently lose changes.
-fn Window.has_batch_after(self, head: Position) -> Bool {
-  require head >= @saved.head
-
-  for position in head..@end() {
-    block = @block(position)
-    if not is_intact(block, position) { continue }
-    own = position - Int(has_flag(block, copy_flag))
-    if own - Int(block.load_le32(part_at)) > head { return true }
-    if own >= head and has_flag(block, extended_flag) { return true }
-  }
-
-  false
 }
