@@ -5,7 +5,6 @@
 - **Who runs the background work?** The package starts no task. The program calls `recover` between its requests, or never does, and the answers are the same.
 - **How few is "few reads"?** It's taken to mean a number that doesn't grow with the journal's length, apart from the index itself.
 - **Should a volume survive a failed flush of its image file?** It doesn't. If it's mounted again before the machine restarts, a later power cut can turn synced bytes to zeros with no error, or lose the volume. Surviving that takes a device that bypasses the operating system's cache.
-- **Should damage to the last batch be caught?** That batch is dropped, and a file that it removed can come back with another file's bytes and no error. A second copy of each batch would prevent that, for one more write in each commit.
 - **Should recovery give up on a damaged journal block?** It doesn't release what a page still depends on, so `recover` fails at every mount, and in time so do writes. It could mark that block's pages as damaged for good, and go on.
 - **Should contents have a checksum?** They have none, so a damaged byte is returned as it is. Checksums would make the tree larger, and change the format.
 
@@ -16,7 +15,7 @@
 4. Journal space is released only when nothing depends on it.
 5. Mounting reads little more than the index, and my first file opens after a few more reads.
 6. I can write while recovery is going on, without waiting for it to finish.
-7. One bad read never silently loses what I synced or shows me another file's bytes.
+7. One bad read, or one damaged journal block, never silently loses what I synced or shows me another file's bytes.
 8. A handle never reaches any file but its own.
 
 ## Other rules
@@ -31,8 +30,10 @@
 - A damaged page, index or journal block fails with `damaged`, and there's no repair. A damaged page doesn't hold up recovery, which writes it home still damaged and reports nothing. If a journal block that's still needed is damaged, recovery can't finish, and writes stop once they need its space.
 - One bad read, of any block but a file's contents, does no lasting harm. The call that meets it may fail, and after the next mount everything synced is there. A read is known to be bad by its checksum, so one that returns an older version of the same page or journal block isn't noticed.
 - Damage to one of the two headers is survived, and the next write or `sync` replaces it. Until then the other is the only one, as it is after a crash that tears a header.
-- Damage to the journal's very last batch looks like a crash during its write, so that batch is dropped. If later writes had built on it, a page that had gone home is `damaged`, and a file that the batch removed or overwrote may come back with other contents. If the last block is damaged and a crash also tears the write after it, all the batches in that block are dropped.
+- After damage to any one journal block, a mount and every later call either keep all that was synced or fail with `damaged`, even if a crash also tore the next write. A crash alone never gives `damaged`. That needn't hold for a batch that an earlier version wrote.
+- Damage to the journal's last block loses nothing, since it has a copy. If a crash or damage has left just one, the next write or `sync` saves a checkpoint first. Damage to one of the 7 or fewer blocks between the last checkpoint and that one fails the mount, which can't tell what pages it changed.
+- A commit that fits in one journal block takes one flush, and one more if contents, new pages or the block before have to be flushed first. A larger one always takes both. A checkpoint adds to that.
 - An append rewrites its file's last block with the earlier bytes unchanged. So a device has to keep the promise in device.stet, that a torn write leaves each byte old or new.
-- A volume in the first version's format mounts as it is, reading 8 more blocks. Its first commit or checkpoint converts it, and then the first version can't be used on it.
+- A volume in an earlier version's format mounts as it is. Its first commit or checkpoint converts it, as a `sync` may, and then earlier versions can't be used on it.
 - An `ImageFile` locks its file, and a second one on that file fails with `busy`, unless both can only read. On a file system that has no locks, nothing keeps a second one out.
 - A volume can use up to half as much memory again as its cache, to remember where names and files are.

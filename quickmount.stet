@@ -107,7 +107,7 @@ pub fn format(journal_blocks: Int? = none) fails Problem uses Device {
   _ = space.format(shape, 1)
 }
 
-// Reads the index and 14 other blocks. It writes nothing, and leaves all of the replay for later.
+// Reads the index and under 20 other blocks. It writes nothing, and leaves the replay for later.
 pub fn mount(cache_pages: CachePages = default_cache_pages) -> Volume fails Problem
     uses Device, Random {
   Volume {

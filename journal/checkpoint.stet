@@ -8,11 +8,17 @@ import ../device { Device, block_size }
 import ../problem { Problem }
 import ./disk
 import ./index { Index, Position }
-import ./layout { JournalBlocks, Layout, first_window_blocks, header_count, window_blocks }
+import ./layout {
+  JournalBlocks, Layout, Spare, first_window_blocks, header_count, spare_count, window_blocks,
+}
 
-// The last character is the format's version.
-const magic = "qkmount2"
+pub type Format = first | second | third
+
+// The magic says which format it is. No checksum covers it, so one flipped bit mustn't turn one of
+// these into another.
+const magic = "QKMOUNT3"
 const first_magic = "qkmount1"
+const second_magic = "qkmount2"
 
 // A header has the magic, a checksum of all that follows, its fields, and the recent entries.
 const checked_from = 12
@@ -33,7 +39,7 @@ pub type Checkpoint {
   pub readonly tail: Position = 0,
   pub readonly head: Position = 0,
   base: Base = Base {},
-  is_first_version: Bool = false,
+  pub readonly format: Format = :third,
 
   // The other header is known to be current, so this is the one that's safe to overwrite first.
   first_header: Int where 0 <= it < header_count = 0,
@@ -45,7 +51,14 @@ pub fn Checkpoint.new(layout: Layout) -> Checkpoint { Checkpoint { layout } }
 
 // Returns how many journal blocks from `head` on may have batches for a mount to find.
 pub fn Checkpoint.window_blocks(self) -> Size {
-  if @is_first_version { first_window_blocks } else { window_blocks }
+  if @format == :first { first_window_blocks } else { window_blocks }
+}
+
+// The spares are the last blocks that the head would reach, so they stay put until the tail moves.
+pub fn Checkpoint.spares_start(self) -> Int { @tail + @layout.journal_blocks - spare_count }
+
+pub fn Checkpoint.spare_block(self, spare: Spare) -> Size {
+  @layout.block_at(@spares_start() + spare)
 }
 
 // Returns false if damage to one header could undo this checkpoint. Saving another one mends that.
@@ -108,7 +121,7 @@ pub fn Checkpoint.save(edit self, edit entries: Index, head: Position) {
     tail: entries.tail,
     head,
     base,
-    is_first_version: false,
+    format: :third,
     first_condition: :current,
   }
 
@@ -182,13 +195,17 @@ fn Checkpoint.encode(self, recent: [u8]) -> List<u8> {
 
 data Header { checkpoint: Checkpoint, recent: List<u8> }
 
-fn has_magic(header: [u8]) -> Bool { header.starts_with(magic) or header.starts_with(first_magic) }
+fn format_of(header: [u8]) -> Format? {
+  if header.starts_with(magic) { return :third }
+  if header.starts_with(second_magic) { return :second }
+  if header.starts_with(first_magic) { :first } else { none }
+}
 
 fn decode(bytes: [u8], slot: Size) -> Header? {
   require bytes.size == block_size, slot < header_count
   claim never panics
 
-  if not has_magic(bytes) { return none }
+  format = try format_of(bytes)
   if bytes.load_le32(magic.size) != crc.crc32c(0, bytes[checked_from..]) { return none }
   checkpoint = Checkpoint {
     layout: Layout {
@@ -203,7 +220,7 @@ fn decode(bytes: [u8], slot: Size) -> Header? {
       checksum: bytes.load_le32(48),
       is_in_second_area: bytes[52] != 0,
     },
-    is_first_version: bytes.starts_with(first_magic),
+    format,
     first_header: 1 - slot,
   }
 
@@ -222,12 +239,8 @@ pub proof fn header_reads_back(saved: Checkpoint, recent: [u8], slot: Size) {
   require saved.layout.data_start() <= saved.layout.block_count
   claim decode(saved.encode(recent), slot) is some(header)
     and header.recent == recent
-    and header.checkpoint == Checkpoint {
-      ..saved,
-      is_first_version: false,
-      first_header: 1 - slot,
-      first_condition: :current,
-    }
+    and header.checkpoint
+      == Checkpoint { ..saved, format: :third, first_header: 1 - slot, first_condition: :current }
 }
 
 // A bad read could hide the newer header, even behind a whole one, so both are read twice. If the
@@ -281,7 +294,7 @@ pub fn load() -> (Checkpoint, Index) {
   bytes = read_headers()
   headers = [0, 1].filter_map(slot => decode(bytes.chunk(slot, block_size), slot))
   Header { checkpoint, recent } = headers.max_by(header => header.checkpoint.generation) else {
-    is_volume = bytes.chunks(block_size).any(has_magic)
+    is_volume = bytes.chunks(block_size).any(header => format_of(header) is not none)
     fail if is_volume { Problem.damaged(0) } else { Problem.not_formatted }
   }
 

@@ -93,3 +93,16 @@ test "a torn header that a mount passed over isn't completed by the next one's t
   drive.cut_power(each(0..40))
   expect loaded(edit drive).0.head != 1
 }
+
+test "no flipped bit makes a header pass for one of another format" {
+  var drive = SimulatedDisk.new(small.block_count)
+  var checkpoint = Checkpoint.new(small), entries = Index.new()
+  with Device = edit drive { checkpoint.save(edit entries, 0) }
+  var header = copy drive.block(0)
+  header[..magic.size].copy_from(each(first_magic, second_magic, magic))
+  expect decode(header, 0) is not none
+
+  bit = each(0..8 * magic.size)
+  header[bit / 8] ^= u8(1 << (bit % 8))
+  expect decode(header, 0) is none
+}

@@ -12,12 +12,15 @@ import ./cache { Cache }
 import ./checkpoint { Checkpoint }
 import ./disk
 import ./index { Chain, Index, Kind, Position }
-import ./layout { Layout, header_count, window_blocks }
+import ./layout { Layout, header_count, spare_count, window_blocks }
 import ./page { Page, PageBytes }
-import ./ring { Batch, OpenBlock, Reader, Record, Records, records_of }
+import ./ring { Batch, End, OpenBlock, Reader, Record, Records, records_of }
 
 // A full journal is given up to this many blocks more than it needs, to save on checkpoints.
-const spare_blocks = 64
+const extra_blocks = 64
+
+// These are kept free after a batch: the spares, and one that a mount may move the last block to.
+const reserved_blocks = spare_count + 1
 
 // A commit writes a page home once its chain is this long. That keeps replays short, and spares the
 // journal the image that a full chain would need.
@@ -48,6 +51,9 @@ pub type Journal {
   // A crash may have left most of a batch at the head, which a torn write there could complete. A
   // new checkpoint disowns it.
   may_have_remains: Bool = false,
+
+  // Whether a mount found just one copy of the last batch, and no checkpoint has followed.
+  is_fragile: Bool = false,
 
   // Pages are changed where they are, so a draft is pinned in the cache until it's committed.
   pages: Cache,
@@ -80,13 +86,16 @@ pub type Journal {
   claim every method except [change] { is_sent(@homeward, old @homeward) }
 
   claim every method except [change] {
-    if (old @saved).has_both_headers() { @saved.has_both_headers() }
+    if (old self).is_sturdy() { @is_sturdy() }
   }
 
   // A write or a flush that fails is never passed over.
   claim every method except [change] {
     if succeeds { disk.has_no_failure() }
   }
+
+// Whether damage to no one header or journal block could silently undo what has been committed.
+fn Journal.is_sturdy(self) -> Bool { @saved.has_both_headers() and not @is_fragile }
 
 spec fn are_pinned(drafts: [Draft], pages: Cache) -> Bool {
   (every draft in drafts {
@@ -140,13 +149,22 @@ pub fn mount(cache_pages: CachePages) -> Journal {
   disk.flush()
   (saved, loaded) = checkpoint.load()
   var entries = loaded, reader = Reader.new(saved.layout)
-  head = reader.scan(saved, (position, record) => {
+  End { head, open, is_fragile } = reader.scan(saved, (position, record) => {
     if not entries.add(record.block, record.kind, position) {
       fail Problem.damaged(saved.layout.block_at(position))
     }
   })
 
-  Journal { saved, entries, head, reader, may_have_remains: true, pages: Cache.new(cache_pages) }
+  Journal {
+    saved,
+    entries,
+    head,
+    reader,
+    open,
+    is_fragile,
+    may_have_remains: true,
+    pages: Cache.new(cache_pages),
+  }
 }
 
 pub fn Journal.cache_pages(self) -> CachePages { @pages.capacity }
@@ -212,9 +230,9 @@ pub fn Journal.write_contents(edit self, first: u32, bytes: [u8]) {
   require bytes.size % block_size == 0
   require every i in 0..bytes.size / block_size { @is_unused(u32(first + i)) }
   claim if succeeds { disk.write(first, bytes) returned _ and @has_direct_writes }
-  claim if succeeds { @saved.has_both_headers() }
+  claim if succeeds { @is_sturdy() }
 
-  @mend_headers()
+  @make_sturdy()
   @has_direct_writes = true
   disk.write(first, bytes)
 }
@@ -226,11 +244,15 @@ fn Journal.is_unused(self, block: u32) -> Bool {
 
 // Whether a flush has followed each batch that has been written.
 spec fn is_batch_flushed() -> Bool {
-  (after ring.write(_, _, _, _) returned _ { disk.flush returned _ })
-    and after OpenBlock.extend(_, _, _) returned _ { disk.flush returned _ }
+  are_new_blocks_flushed() and after OpenBlock.extend(_, _, _) returned _ { disk.flush returned _ }
 }
 
-// Whether the contents and the new pages that a batch may refer to are on the disk.
+spec fn are_new_blocks_flushed() -> Bool {
+  (after ring.write(_, _, _, _) returned _ { disk.flush returned _ })
+    and after OpenBlock.start(_, _, _, _) returned _ { disk.flush returned _ }
+}
+
+// Whether all that a batch relies on is on the disk: contents, new pages and earlier blocks.
 spec fn is_ready_for_batch(had_direct_writes: Bool) -> Bool {
   disk.is_flushed() and (not had_direct_writes or disk.flush returned _)
 }
@@ -253,8 +275,8 @@ spec fn Journal.is_homeward_current(self) -> Bool {
 
 // Makes every change so far durable. After a failure, the journal has to be mounted again.
 pub fn Journal.commit(edit self) {
-  // Every earlier write is on the disk before the batch is written, in either way.
-  claim before ring.write(_, _, _, _) { is_ready_for_batch(old @has_direct_writes) }
+  // Every earlier write is on the disk before the block that commits the batch, in either way.
+  claim before OpenBlock.start(_, _, _, _) { is_ready_for_batch(old @has_direct_writes) }
   claim before OpenBlock.extend(_, _, _) { is_ready_for_batch(old @has_direct_writes) }
 
   // The batch is on the disk before any of its pages goes home, and before the call returns. So the
@@ -268,8 +290,9 @@ pub fn Journal.commit(edit self) {
   claim before Journal.extend_open_block(journal) { journal.is_homeward_current() }
   claim before Journal.write_batch(journal) { journal.is_homeward_current() }
 
-  // Damage to one header can't undo it, even if it had nothing to write.
-  claim if succeeds { @saved.has_both_headers() }
+  // Damage to one header, or to a batch that a mount found, can't undo it. That's so even if it had
+  // nothing to write.
+  claim if succeeds { @is_sturdy() }
 
   // No freed page has a chain left to replay, and every changed one has a chain.
   claim if succeeds { is_indexed(@entries, old @drafts, old @freed) }
@@ -285,10 +308,11 @@ fn Journal.prepare_batch(edit self) {
     @has_direct_writes or is_ready_for_batch(old @has_direct_writes)
   }
 
-  claim if succeeds { @is_homeward_current() and @saved.has_both_headers() }
+  claim if succeeds { @is_homeward_current() and @is_sturdy() }
 
-  @mend_headers()
+  @make_sturdy()
   @list_backlog()
+  prove @has_direct_writes or is_ready_for_batch(old @has_direct_writes)
 
   // No record takes more than a block, and the frees take one between them.
   @make_room(@drafts.count(draft => not draft.is_new) + Int(not @freed.is_empty()))
@@ -425,6 +449,8 @@ fn Journal.extend_open_block(edit self) -> Bool {
   claim if succeeds and not result { disk.write never called }
   claim before OpenBlock.extend(_, _, _) { is_ready_for_batch(old @has_direct_writes) }
 
+  // A block that a mount found takes no more batches.
+  if @may_have_remains { return false }
   room = @open?.room() else return false
   position = @open?.position else return false
   if not @are_frees_listed() or not @encode(position, room) or @records.is_empty() { return false }
@@ -455,46 +481,36 @@ fn Journal.write_batch(edit self) {
     is_indexed(@entries, @drafts, @freed) and not @has_direct_writes
   }
 
+  claim if succeeds { are_new_blocks_flushed() }
+  claim before OpenBlock.start(_, _, _, _) { is_ready_for_batch(old @has_direct_writes) }
+
+  // A mount will find the batch: its last block is inside the window, or else a checkpoint follows.
+  claim before OpenBlock.start(saved, head, batch, _) {
+    head == old @head and head + batch.block_count() <= saved.head + window_blocks
+  }
+
+  claim before ring.write(_, head, _, _) { head == old @head }
   claim if succeeds {
-    after ring.write(_, _, _, _) returned _ { disk.flush returned _ }
+    after ring.write(_, _, _, _) returned _ {
+      OpenBlock.start returned _ or Checkpoint.save returned _
+    }
   }
 
-  claim before ring.write(_, _, _, _) { is_ready_for_batch(old @has_direct_writes) }
-
-  // A mount will find the batch: it's inside the window, or else a checkpoint follows it.
-  claim before ring.write(saved, head, batch, is_findable) {
-    head == old @head
-      and (not is_findable or head + batch.block_count() < saved.head + window_blocks)
-  }
-
-  claim if succeeds {
-    after ring.write(_, _, _, is_findable) returned _ { is_findable or Checkpoint.save returned _ }
-  }
-
-  // It can't complete what a crash left there, or take the place of the open block's only copy.
-  claim before ring.write(_, _, _, _) {
+  // It can't complete what a crash left there, or take the place of the open block's copy.
+  claim before ring.write(_, _, _, _) { not old @may_have_remains or Checkpoint.save returned _ }
+  claim before OpenBlock.start(_, _, _, taken) {
     (not old @may_have_remains or Checkpoint.save returned _)
-      and (old @open is none or OpenBlock.close returned _)
+      and (old @open is none or (OpenBlock.close returned _ and (old @open)?.spare == taken))
   }
 
   @encode(@head)
   (batch, positions) = pack(@records, @head)
 
-  // A mount reads only a window of the journal, which needs room for a copy of the last block too.
-  // If no window could tell it all of this batch, then it's a new checkpoint that commits it.
+  // A mount reads only a window of the journal. If no window could tell it all of this batch, then
+  // it's a new checkpoint that commits it.
   count = batch.block_count()
-  is_findable = @are_frees_listed() and count < window_blocks and @saved.generation > 0
-  if count == 0 {
-    @flush_direct_writes()
-  } else {
-    @prepare_blocks(count, is_findable)
-    open = ring.write(@saved, @head, batch, is_findable)
-    @head += count
-    if is_findable {
-      @flush()
-      @open = open
-    }
-  }
+  is_findable = @are_frees_listed() and count <= window_blocks and @saved.generation > 0
+  if count == 0 { @flush_direct_writes() } else { @write_blocks(batch, is_findable) }
 
   spec all = records_of(@records)
   for i, (block, kind, position) in positions {
@@ -516,23 +532,30 @@ fn Journal.write_batch(edit self) {
   }
 }
 
-// Gets the disk ready for a batch of `count` blocks at the head.
-fn Journal.prepare_blocks(edit self, count: Size, is_findable: Bool) {
-  claim if succeeds {
-    is_ready_for_batch(old @has_direct_writes) and not @has_direct_writes
-  }
+// Writes a batch at the head. If a mount is to find it, then its last block commits it.
+fn Journal.write_blocks(edit self, take batch: Batch, is_findable: Bool) {
+  require batch.block_count() > 0
 
-  claim if succeeds and is_findable and count < window_blocks {
-    @head + count < @saved.head + window_blocks
-  }
-
-  claim if succeeds and old @may_have_remains { Checkpoint.save returned _ }
-  claim if succeeds and old @open is not none { OpenBlock.close returned _ }
-
+  taken = @open?.spare else 0
   @close_open_block()
-  is_window_full = @head + count >= @saved.head + window_blocks
-  if @may_have_remains or (is_findable and is_window_full) { @save() }
-  @flush_direct_writes()
+  if @may_have_remains { @save() }
+
+  // These blocks share a flush with the contents and the new pages.
+  count = batch.block_count()
+  if count > Int(is_findable) {
+    @has_direct_writes = true
+    ring.write(@saved, @head, edit batch, count - Int(is_findable))
+  }
+
+  if is_findable {
+    if @head + count > @saved.head + window_blocks { @save() }
+    @flush_direct_writes()
+    open = OpenBlock.start(@saved, @head, batch, taken)
+    @flush()
+    @open = open
+  }
+
+  @head += count
 }
 
 // Puts records in the journal blocks from `head` on, and says where each one went.
@@ -600,9 +623,11 @@ fn Journal.close_open_block(edit self) {
   if @open.take() is some(open) and open.close(@saved) { @has_direct_writes = true }
 }
 
-// Nothing is built on a checkpoint that a mount found in just one header.
-fn Journal.mend_headers(edit self) {
-  if not @saved.has_both_headers() { @save() }
+// Nothing is built on a checkpoint or a batch that a mount found in just one place.
+fn Journal.make_sturdy(edit self) {
+  claim if succeeds { @is_sturdy() and disk.is_flushed() }
+
+  if not @is_sturdy() { @save() }
 }
 
 fn Journal.save(edit self) {
@@ -610,6 +635,7 @@ fn Journal.save(edit self) {
   @saved.save(edit @entries, @head)
   @has_direct_writes = false
   @may_have_remains = false
+  @is_fragile = false
 }
 
 fn note(edit entries: Index, block: u32, kind: Kind, position: Position) {
@@ -638,7 +664,7 @@ pub fn Journal.recover(edit self, max_pages: Size) {
   @list_backlog()
   count = min(max_pages, @backlog.size)
   if count == 0 { return }
-  @mend_headers()
+  @make_sturdy()
   is_due = @replayed % pages_per_checkpoint + count >= pages_per_checkpoint
   @write_home(List.filled_by(count, i => @backlog.key_at(@backlog.size - 1 - i)))
   if is_due or @backlog.is_empty() { @release() }
@@ -650,8 +676,11 @@ fn Journal.make_room(edit self, needed: Size) {
 
   capacity = @layout().journal_blocks
   if needed > capacity { panic("a batch is kept smaller than the journal") }
-  if @head + needed <= @saved.tail + capacity { return }
-  limit = @head + needed - capacity + min(spare_blocks, capacity / 8)
+
+  // A batch that's too large to leave the spares alone gets an empty journal, which needs none.
+  least_tail = @head + needed + reserved_blocks - capacity
+  if needed == 0 or least_tail <= @saved.tail { return }
+  limit = least_tail + min(extra_blocks, capacity / 8)
   @write_home(@entries.blocks_before(limit))
   @release()
 }

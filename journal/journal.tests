@@ -19,6 +19,10 @@ fn Journal.stamp(edit self, block: u32, at: Int, byte: u8) {
   @commit()
 }
 
+fn Journal.open_places(self) -> [Size; 2] {
+  @open?.places(@saved) else panic("a batch has been committed")
+}
+
 // Commits a change that's too large to share a journal block.
 fn Journal.paint(edit self, block: u32, at: Int, byte: u8) {
   @change(block).span(1000, 4000).fill(byte)
@@ -32,7 +36,9 @@ test "a mount replays nothing, and a read replays one chain" with Device = Simul
   Device.cut_power(0)
 
   journal = mount(1000)
-  mount_reads = 2 * header_count + window_blocks + 2
+
+  // With no batch to find, the window's first block and the spares are read twice.
+  mount_reads = 2 * header_count + window_blocks + 1 + 2 * spare_count
   expect Device.counts.blocks_read == mount_reads
   expect journal.read(801)[..4] == [0, 1, 0, 1]
   expect Device.counts.blocks_read == mount_reads + 1 + (long_chain - 1)
@@ -45,7 +51,7 @@ test "a page goes home when its chain is long, and a crash on the way loses noth
   for round in 0..long_chain { journal.paint(800, round, 1) }
   expect Device.block(800)[long_chain - 1] == 1
 
-  Device.stop_after(each(0..4))
+  Device.stop_after(each(0..5))
   journal.stamp(800, 9, 1) catch :device_failed {}
   is_committed = not Device.has_stopped
   Device.cut_power(each(0..12))
@@ -95,34 +101,32 @@ test "what a mount has shown survives a power cut" with Device = SimulatedDisk.n
   }
 }
 
-test "small batches share a block, and damage to it loses no more than the last of them"
+test "small batches share a block, and damage to it loses none of them"
     with Device = SimulatedDisk.new(2000) {
   count = each(1..6)
   var journal = formatted(1)
   for round in 1..=count { journal.stamp(800, 0, u8(round)) }
   expect journal.head == 1
 
-  // The versions go to these two places in turn.
-  place = each(0, 1)
-  Device.flip_bit(small.block_at(place), each(0, 300, 30_000))
+  Device.flip_bit(small.block_at(each(0..small.journal_blocks)), each(0, 300, 30_000))
   journal = mount(1000)
-  expect journal.read(800)[0] == u8(count - Int(place != count % 2))
+  expect journal.read(800)[0] == u8(count)
 }
 
-test "if the last batch is damaged after its page has gone home, the page is reported as damaged"
+test "if the last batch is damaged after its page has gone home, the page still has its change"
     with Device = SimulatedDisk.new(2000) {
   var journal = formatted(1)
   for round in 0..long_chain { journal.paint(800, 8 * round, 1) }
   Device.flip_bit(small.block_at(long_chain - 1), 300)
-  expect mount(1000).read(800) fails Problem.damaged(800)
+  expect mount(1000).read(800)[8 * (long_chain - 1)] == 1
 }
 
-test "a batch that's only in a copy is safe before the next block takes the copy's place"
+test "a batch that's only in the spares is safe before the next block takes one of them"
     with Device = SimulatedDisk.new(2000) {
   var journal = formatted(2)
   journal.paint(800, 0, 1)
   journal.stamp(800, 0, 2)
-  Device.stop_after(each(0..4))
+  Device.stop_after(each(0..6))
   journal.paint(801, 0, 1) catch :device_failed {}
   Device.cut_power(each(0..40))
   expect mount(1000).read(800)[0] == 2
@@ -133,15 +137,76 @@ test "a torn batch that a mount didn't find isn't completed by a later torn writ
   var journal = formatted(1)
   journal.stamp(800, 0, 1)
 
-  // Only the last sector of the block is missing, and the next batch would have the same zeros.
-  place = small.block_at(0)
-  Device.flip_bit(place, 32_000)
+  // Only the last sector of each copy is missing, and the next batch would have the same zeros.
+  for place in journal.open_places() { Device.flip_bit(place, 32_000) }
   journal = mount(1000)
   expect journal.read(800)[0] == 0
-  Device.stop_after(each(1..7))
+  Device.stop_after(each(1..8))
   journal.stamp(800, 0, 2) catch :device_failed {}
   Device.cut_power(each(0..40))
   expect mount(1000).read(800)[0] != 1
+}
+
+test "a torn version isn't completed as the one before it is brought back from the spares"
+    with Device = SimulatedDisk.new(2000) {
+  var journal = formatted(1)
+  for round in 1..=3 { journal.stamp(800, 0, u8(round)) }
+
+  // The third version overwrote a spare that the second didn't use, and the block's own place.
+  for place in journal.open_places() { Device.flip_bit(place, 32_000) }
+  journal = mount(1000)
+  expect journal.read(800)[0] == 2
+  Device.stop_after(each(1..10))
+  journal.stamp(800, 0, 4) catch :device_failed {}
+  Device.cut_power(each(0..40))
+  expect mount(1000).read(800)[0] is 2 | 4
+}
+
+test "once anything depends on a batch that a crash left in one place, that can't silently undo it"
+    with Device = SimulatedDisk.new(2000) {
+  var journal = formatted(2)
+  count = each(1..4)
+  for round in 1..count { journal.stamp(800, 0, u8(round)) }
+  Device.stop_after(1)
+  expect journal.stamp(800, 0, u8(count)) fails :device_failed
+  Device.restart()
+
+  journal = mount(1000)
+  expect journal.read(800)[0] == u8(count)
+  match each(0..3) {
+    0 => journal.commit()
+    1 => journal.write_contents(802, List.filled(block_size, u8(7)))
+    else => journal.recover(1)
+  }
+
+  Device.cut_power(each(0..4))
+  Device.flip_bit(small.block_at(each(0..small.journal_blocks)), 300)
+  found = mount(1000).read(800)[0] catch :damaged(_) { return }
+  expect found == u8(count)
+}
+
+test "a commit with nothing to do writes nothing, even just after a mount"
+    with Device = SimulatedDisk.new(2000) {
+  var journal = formatted(1)
+  for round in 0..each(0..4) { journal.stamp(800, 0, u8(round)) }
+  journal = mount(1000)
+  Device.restart()
+  journal.commit()
+  expect Device.counts.blocks_written == 0 and Device.counts.flushes == 0
+}
+
+test "a batch that a checkpoint commits leaves the spares to the one before it, however full the ring"
+    with Device = SimulatedDisk.new(2000) {
+  var journal = formatted(22)
+  for round in 1..=each(1, 2) { journal.paint(800, 8 * round, 1) }
+  journal.stamp(800, 0, 7)
+  for i in 1..=each(15..22) { journal.change(u32(first_block + i)).span(0, 4000).fill(1) }
+  Device.stop_after(each(0..8))
+  journal.commit() catch :device_failed {}
+  Device.cut_power(each(0..4))
+  Device.flip_bit(small.block_at(each(0, 1)), 300)
+  found = mount(1000).read(800)[0] catch :damaged(_) { return }
+  expect found == 7
 }
 
 // Returns the journal as it's mounted after a crash, with one change outstanding for each page.
@@ -255,10 +320,10 @@ test "a damaged header is replaced by the next commit, so that the other can be 
 test "a write to a full journal replays only its oldest chains"
     with Device = SimulatedDisk.new(2000) {
   var journal = formatted(25)
-  for i in 0..small.journal_blocks { journal.paint(u32(first_block + i), 0, 1) }
+  for i in 0..small.journal_blocks - reserved_blocks { journal.paint(u32(first_block + i), 0, 1) }
   journal = mount(1000)
   journal.stamp(824, 0, 1)
-  expect journal.progress() == Progress { waiting: 20, replayed: 4, skipped: 0 }
+  expect journal.progress() == Progress { waiting: 16, replayed: 4, skipped: 0 }
 }
 
 // What each block in use should hold.

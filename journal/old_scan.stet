@@ -1,6 +1,22 @@
 // How a mount finds the batches that the format's first two versions wrote.
+//
+// Those wrote all of a batch's blocks at once, and each just once. In the second, the versions of
+// the last block went in turn to its own place and, as a copy, to the place after it.
 
 part of ring
+
+// These are offsets in a block.
+const part_at = 20  // How many blocks of the batch come before this one.
+const part_count_at = 24
+const batch_checksum_at = 28  // Tells a batch's blocks from those of one that a crash cut short.
+
+const extended_flag: u16 = 0x4000  // Later batches have been added to the block.
+
+fn has_flag(block: [u8], flag: u16) -> Bool {
+  require block.size == block_size
+
+  block.load_le16(end_at) & flag != 0
+}
 
 // Visits the records of each whole batch in the window, and returns the journal's head.
 fn Reader.scan_old(

@@ -1,10 +1,14 @@
 // The journal itself: a ring of blocks that's written a batch at a time.
 //
 // A block has a header and then whole records. A batch that fits is added to the last block, and
-// any other starts a new one. So that a torn write can't harm an earlier batch, the versions of the
-// last block are written in turn to its own place and, as a copy, to the place after it.
+// any other starts a new one. The batch is committed by a version of that last block, which is
+// written to two places once all that comes before it is on the disk. So if either is there, any
+// earlier block that's missing is damaged, and damage to one of the two loses nothing.
+//
+// A torn write mustn't harm the version before, so three spare blocks take the copies. The versions
+// go in turn to the block's own place and one spare, and to the other two spares.
 
-part old_scan, proofs/ring
+part old_scan, scan, proofs/ring
 
 import crc
 import ../device { block_size }
@@ -12,22 +16,19 @@ import ../problem { Problem }
 import ./checkpoint { Checkpoint }
 import ./disk
 import ./index { Kind, Position }
-import ./layout { Layout, first_window_blocks }
+import ./layout { Layout, Spare, first_window_blocks, spare_count }
 import ./page { Page }
 
 // These are offsets in a block, which starts with a checksum of the rest of it.
 const position_at = 4
-const generation_at = 12  // That of the checkpoint before the batch, or 0 if a mount is to skip it.
-const part_at = 20        // How many blocks of the batch come before this one.
-const part_count_at = 24
-const batch_checksum_at = 28  // Tells a batch's blocks from those of one that a crash cut short.
+const generation_at = 12  // That of the checkpoint before it, if the block commits a batch, or 0.
+const place_at = 20  // Where it was written, so that a read of one copy can't pass for another.
 const end_at = 32
 const records_at = 34
 
 // These share the field at `end_at`.
 const end_mask: u16 = 0x1fff
-const extended_flag: u16 = 0x4000  // Later batches have been added to the block.
-const copy_flag: u16 = 0x8000      // This is a version of the block before it.
+const copy_flag: u16 = 0x8000  // This stands for the block before it.
 
 // A record has its block (4 bytes), its kind (1), and the size of the patch that follows (2).
 const record_header_size = 7
@@ -163,15 +164,12 @@ pub fn Batch.add(edit self, record: Record) {
   last.store_le16(end_at, u16(@end))
 }
 
-// Writes a batch at `head`, without flushing it. A mount will find it only if `is_findable`.
-pub fn write(
-  saved: Checkpoint,
-  head: Position,
-  take batch: Batch,
-  is_findable: Bool,
-) -> ignorable OpenBlock {
-  require saved.tail <= head <= saved.tail + saved.layout.journal_blocks - batch.block_count()
-  require batch.block_count() > 0
+// Writes the first `count` blocks of a batch at `head`, without flushing them. They commit nothing.
+pub fn write(saved: Checkpoint, head: Position, edit batch: Batch, count: Size) {
+  require saved.tail <= head <= saved.tail + saved.layout.journal_blocks - count
+  require 0 < count <= batch.block_count()
+  require head == saved.head or head + count <= saved.spares_start()
+  claim batch.block_count() == (old batch).block_count()
 
   // Nothing is overwritten that the checkpoint on the disk, or a batch since then, depends on.
   claim before disk.write(first, bytes) {
@@ -180,80 +178,141 @@ pub fn write(
     }
   }
 
-  count = batch.block_count()
-  var bytes = take batch.bytes
-  batch_checksum = if count > 1 { crc.crc32c(0, bytes) } else { 0 }
+  claim before disk.write(first, bytes) {
+    head == saved.head or every spare: Spare {
+      not first <= saved.spare_block(spare) < first + bytes.size / block_size
+    }
+  }
+
   for part in 0..count {
-    edit block = bytes.chunk(part, block_size)
-    block.store_le64(position_at, u64(head + part))
-    block.store_le64(generation_at, if is_findable { u64(saved.generation) } else { 0 })
-    block.store_le32(part_at, u32(part))
-    block.store_le32(part_count_at, u32(count))
-    block.store_le32(batch_checksum_at, batch_checksum)
-    block.store_le32(0, crc.crc32c(0, block[position_at..]))
+    edit block = batch.bytes.chunk(part, block_size)
+    label(edit block, head + part, 0)
+    seal(edit block)
   }
 
   layout = saved.layout
   straight = min(count, layout.data_start() - layout.block_at(head))
-  disk.write(layout.block_at(head), bytes[..straight * block_size])
+  disk.write(layout.block_at(head), batch.bytes[..straight * block_size])
   if straight < count {
-    disk.write(layout.journal_start(), bytes[straight * block_size..count * block_size])
+    disk.write(layout.journal_start(), batch.bytes[straight * block_size..count * block_size])
   }
-
-  OpenBlock { position: head + count - 1, bytes: copy bytes.last_items(block_size) }
 }
 
-// The journal's last block, while batches may still be added to it.
+fn label(edit block: [u8], position: Position, generation: Size) {
+  require block.size == block_size
+
+  block.store_le64(position_at, u64(position))
+  block.store_le64(generation_at, u64(generation))
+}
+
+fn seal(edit block: [u8]) {
+  require block.size == block_size
+
+  block.store_le32(0, crc.crc32c(0, block[position_at..]))
+}
+
+// The journal's last block, until its own place is sure to have its latest version.
 pub type OpenBlock {
   pub readonly position: Position,
   bytes: List<u8>,
 
-  // Whether the latest version is in the place after the block's own.
-  pub readonly is_in_copy: Bool = false,
-} where bytes.size == block_size and position < 1 << 56
+  // If so, the latest version is in the block's own place and in `spare`. If not, it's in the other
+  // two spares.
+  pub readonly is_in_place: Bool,
+  pub readonly spare: Spare,
+} where bytes.size == block_size
 
-pub fn OpenBlock.room(self) -> Int { block_size - end_of(@bytes) }
+// Returns the two blocks of the disk that the latest version is in.
+pub fn OpenBlock.places(self, saved: Checkpoint) -> [Size; 2] {
+  if @is_in_place {
+    return [saved.layout.block_at(@position), saved.spare_block(@spare)]
+  }
 
-// Adds a batch, without flushing it. The block's last version has to have been flushed.
-pub fn OpenBlock.extend(edit self, saved: Checkpoint, records: [u8]) {
-  require records.size <= @room()
-
-  end = end_of(@bytes)
-  @bytes[end..end + records.size].copy_from(records)
-  @bytes.store_le16(end_at, u16(end + records.size) | extended_flag)
-  @write_version(saved)
+  [saved.spare_block(next_spare(@spare)), saved.spare_block(next_spare(next_spare(@spare)))]
 }
 
-// Leaves the latest version in the block's own place. Returns whether that took a write, which has
-// to be flushed before the next place is used.
-pub fn OpenBlock.close(take self, saved: Checkpoint) -> Bool {
-  if not @is_in_copy { return false }
-  @write_version(saved)
-  true
-}
+fn next_spare(spare: Spare) -> Spare { (spare + 1) % spare_count }
 
-fn OpenBlock.write_version(edit self, saved: Checkpoint) {
-  require saved.tail <= saved.head <= @position
-  require @position + 1 < saved.tail + saved.layout.journal_blocks
+// Commits a batch by writing its last block, without flushing it. The rest of the batch has to have
+// been flushed, and so has the block before it, in its own place. That one's spare is `taken`.
+pub fn OpenBlock.start(saved: Checkpoint, head: Position, batch: Batch, taken: Spare) -> OpenBlock {
+  require saved.tail <= head and batch.block_count() > 0
+  require head + batch.block_count() < saved.spares_start()
+  claim if succeeds { result.is_committed(saved) }
 
-  // The block's latest version is never overwritten, and nor is any block before it.
-  spec own = old @position
-  spec latest = own + Int(old @is_in_copy)
+  // The batch before keeps its copy, and no live block is overwritten.
   claim before disk.write(first, bytes) {
-    bytes.size == block_size and first != saved.layout.block_at(latest)
+    bytes.size == block_size and first != saved.spare_block(taken)
   }
 
   claim before disk.write(first, _) {
-    every position in saved.tail..own { first != saved.layout.block_at(position) }
+    every position in saved.tail..head + batch.block_count() - 1 {
+      first != saved.layout.block_at(position)
+    }
   }
 
-  @is_in_copy = not @is_in_copy
-  place = @position + Int(@is_in_copy)
-  flags = @bytes.load_le16(end_at) & ~copy_flag
-  @bytes.store_le16(end_at, if @is_in_copy { flags | copy_flag } else { flags })
-  @bytes.store_le64(position_at, u64(place))
-  @bytes.store_le32(0, crc.crc32c(0, @bytes[position_at..]))
-  disk.write(saved.layout.block_at(place), @bytes)
+  var open = OpenBlock {
+    position: head + batch.block_count() - 1,
+    bytes: copy batch.bytes.last_items(block_size),
+    is_in_place: true,
+    spare: next_spare(taken),
+  }
+
+  label(edit open.bytes, open.position, saved.generation)
+  open.write_version(saved)
+  open
+}
+
+pub fn OpenBlock.room(self) -> Int { block_size - end_of(@bytes) }
+
+// Commits another batch, without flushing it. The block's last version has to have been flushed.
+pub fn OpenBlock.extend(edit self, saved: Checkpoint, records: [u8]) {
+  require records.size <= @room()
+  require saved.tail <= @position and @position + 1 < saved.spares_start()
+  claim if succeeds { @is_committed(saved) }
+
+  // Neither copy of the block's latest version is overwritten, and nor is any block before it.
+  claim before disk.write(first, bytes) {
+    bytes.size == block_size and not (old self).places(saved).has(first)
+  }
+
+  claim before disk.write(first, _) {
+    every position in saved.tail..old @position { first != saved.layout.block_at(position) }
+  }
+
+  end = end_of(@bytes)
+  @bytes[end..end + records.size].copy_from(records)
+  @bytes.store_le16(end_at, u16(end + records.size))
+  @is_in_place = not @is_in_place
+  @write_version(saved)
+}
+
+// Whether this version has been written to two different blocks.
+spec fn OpenBlock.is_committed(self, saved: Checkpoint) -> Bool {
+  places = @places(saved)
+  places[0] != places[1]
+    and disk.write(first: places[0]) returned _
+    and disk.write(first: places[1]) returned _
+}
+
+fn OpenBlock.write_version(edit self, saved: Checkpoint) {
+  [first, second] = @places(saved)
+  @write_to(first)
+  @write_to(second)
+}
+
+fn OpenBlock.write_to(edit self, place: Size) {
+  @bytes.store_le64(place_at, u64(place))
+  seal(edit @bytes)
+  disk.write(place, @bytes)
+}
+
+// Leaves the latest version in the block's own place. Returns whether that took a write, which has
+// to be flushed before the next block commits.
+pub fn OpenBlock.close(take self, saved: Checkpoint) -> Bool {
+  if @is_in_place { return false }
+  @write_to(saved.layout.block_at(@position))
+  true
 }
 
 // Applies the records that `block` has here to `bytes`.
@@ -268,12 +327,6 @@ fn end_of(block: [u8]) -> Size {
   require block.size == block_size
 
   block.load_le16(end_at) & end_mask
-}
-
-fn has_flag(block: [u8], flag: u16) -> Bool {
-  require block.size == block_size
-
-  block.load_le16(end_at) & flag != 0
 }
 
 fn is_intact(block: [u8], position: Int) -> Bool {
@@ -397,21 +450,38 @@ pub fn Reader.replay(edit self, position: Position, block: u32, edit bytes: [u8]
   if not apply_block(slot.bytes, block, edit bytes) { fail damage }
 }
 
-// Visits the records of each whole batch since the checkpoint, and returns the journal's head.
-pub fn Reader.scan(
-  edit self,
-  saved: Checkpoint,
-  visit: fn(Position, Record) fails Problem,
-) -> Position {
-  claim never uses disk.read except [read_window, Window.read_again]
-  claim read_window.calls.size <= 1 and Window.read_again.calls.size <= 1
-  claim if succeeds { saved.head <= result <= saved.head + saved.window_blocks() }
+// Where a mount finds that the journal ends.
+pub data End {
+  head: Position,
+
+  // The last block, if it has yet to be written to its place.
+  open: OpenBlock? = none,
+
+  // Whether damage to one block could silently undo the last batch. A checkpoint mends that.
+  is_fragile: Bool = false,
+}
+
+// Visits the records of each batch that has been committed since the checkpoint.
+pub fn Reader.scan(edit self, saved: Checkpoint, visit: fn(Position, Record) fails Problem) -> End {
+  claim never uses disk.read except [read_window, Window.read_again, read_spares]
+  claim read_window.calls.size <= 1 and read_spares.calls.size <= 1
+  claim Window.read_again.calls.size <= 1
+  claim before Window.read_again(_, max_count) { max_count <= 2 }
+  claim if succeeds {
+    saved.head <= result.head <= saved.head + saved.window_blocks() + 1
+  }
 
   var window = read_window(saved)
+  if saved.format != :third {
+    // The last batch may be in a block's own place or in the next, and the first may be torn.
+    window.read_again(2)
+    head = @scan_old(window, visit)
+    return End { head, is_fragile: head > saved.head }
+  }
 
-  // The last batch may be in a block's own place or in the next, and the first may be torn.
-  window.read_again(2)
-  @scan_old(window, visit)
+  window.read_again(1)
+  spares = read_spares(saved)
+  @scan_versions(window, window.versions(spares), visit)
 }
 
 // Visits the records of a block in the window, and keeps it for their replay.

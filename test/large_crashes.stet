@@ -107,5 +107,5 @@ fn main() {
     most_reads = max(most_reads, disk.counts.blocks_read)
   }
 
-  if most_reads <= 14 { panic("the index never outgrew its header") }
+  if most_reads <= 19 { panic("the index never outgrew its header") }
 }

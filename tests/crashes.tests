@@ -195,7 +195,7 @@ test "a crash at each write and flush of a batch of many calls leaves all of it 
   set_time_limit(120s)
 
   // A mount finds the first batch in the journal, and a checkpoint commits the second.
-  (call_count, least_blocks, most_blocks) = each((40, 2, 7), (500, 8, 60))
+  (call_count, least_blocks, most_blocks) = each((40, 2, 7), (500, 9, 60))
   var before = Model(), start = crowded(edit before)
   for steps in 0..1000 {
     var disk = copy start, rng = random.new(1), after = copy before

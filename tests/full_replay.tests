@@ -42,8 +42,8 @@ fn latest(saved: Checkpoint, position: Size) -> (Size, List<u8>)? {
   best
 }
 
-// Returns the position after the last batch that was committed.
-fn find_head(saved: Checkpoint) -> Size {
+// Returns the position after the last batch that an earlier version of the format committed.
+fn find_old_head(saved: Checkpoint) -> Size {
   var head = saved.head
   while latest(saved, head) is some((_, first)) {
     var end = head
@@ -57,6 +57,24 @@ fn find_head(saved: Checkpoint) -> Size {
   }
 
   head
+}
+
+// Returns the latest block that committed a batch since the checkpoint, wherever in the ring it is.
+fn last_commit(saved: Checkpoint) -> List<u8>? {
+  if saved.format != :third { return none }
+  commits = List
+    .filled_by(saved.layout.journal_blocks, i => block_at(saved.layout.journal_start() + i))
+    .filter(bytes => {
+      bytes.load_le64(12) == u64(saved.generation)
+        and bytes.load_le32(0) == crc.crc32c(0, bytes[4..])
+    })
+
+  commits.max_by(bytes => (bytes.load_le64(4), end_of(bytes)))
+}
+
+fn find_head(saved: Checkpoint) -> Size {
+  if saved.format != :third { return find_old_head(saved) }
+  last_commit(saved).map(bytes => Size(bytes.load_le64(4) + 1)) else saved.head
 }
 
 // Returns how many journal blocks have been committed since the device was formatted.
@@ -82,13 +100,20 @@ fn changes_in(bytes: [u8]) -> List<Change> {
 pub fn replay_everything() {
   var saved = checkpoint.load().0, changes = List<Change>()
   head = find_head(saved)
+  last = last_commit(saved)
   for position in saved.tail..head {
     // A copy that's still in the journal stands for the block before it, which may be torn.
     if position + 1 < head and journal_block(saved, position + 1) is some(next) and is_copy(next) {
       continue
     }
 
-    bytes = journal_block(saved, position) else panic("a block that's still needed was overwritten")
+    found = if position + 1 == head and last is not none {
+      last
+    } else {
+      journal_block(saved, position)
+    }
+
+    bytes = found else panic("a block that's still needed was overwritten")
     for change in changes_in(bytes) {
       if change.kind == freed {
         changes.retain(earlier => earlier.block != change.block)

@@ -1,10 +1,11 @@
-// What it costs to get going after a crash.
+// What it costs to commit, and to get going after a crash.
 
 import random
 import ../device { Device }
 import ../journal/checkpoint
 import ../quickmount
 import ../simulated { SimulatedDisk }
+import ./contest
 
 with Device = SimulatedDisk.new(20_000)
 
@@ -27,7 +28,7 @@ fn run_for(commits: Int, journal_blocks: Int) {
   }
 }
 
-test "a mount reads the index and 14 blocks, and an open a few more, however long the journal" {
+test "a mount reads the index and up to 19 blocks, and an open a few more, however long the journal" {
   set_time_limit(120s)
   run_for(each(300, 6000), 8000)
   Device.cut_power(0)
@@ -40,11 +41,12 @@ test "a mount reads the index and 14 blocks, and an open a few more, however lon
   for file in 0..file_count by 500 {
     Device.restart()
     var volume = quickmount.mount()
-    expect Device.counts.blocks_read == index_blocks + 14 and volume.progress().waiting > 200
+    mount_reads = Device.counts.blocks_read
+    expect mount_reads <= index_blocks + 19 and volume.progress().waiting > 200
 
     // Each of the two names is a search of four pages, and they share the root.
     _ = volume.open(path_of(file))
-    expect Device.counts.blocks_read <= index_blocks + 14 + 7 * 9
+    expect Device.counts.blocks_read <= mount_reads + 7 * 9
     expect Device.counts.blocks_written == 0
   }
 }
@@ -62,4 +64,13 @@ test "writes are accepted on a full journal, with most of recovery still to do" 
   }
 
   expect waiting > 500 and volume.progress().waiting > waiting * 8 / 10
+}
+
+// Before each batch had a copy, the same calls wrote 665 blocks and took 610 flushes.
+test "a small commit writes one block more than it did, and takes no more flushes" {
+  quickmount.format(1000)
+  var volume = quickmount.mount()
+  Device.restart()
+  for file in 0..300 { contest.add_file(edit volume, file) }
+  expect Device.counts.blocks_written <= 665 + 300 and Device.counts.flushes <= 610
 }
