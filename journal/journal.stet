@@ -39,6 +39,7 @@ pub data Progress {
   waiting: Size,
   replayed: Size,  // These are up to date in their home blocks.
   skipped: Size,   // These were freed before their turn came.
+  damaged: Size = 0,  // These couldn't be rebuilt, and the calls that need them fail.
 }
 
 pub type Journal {

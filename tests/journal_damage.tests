@@ -135,3 +135,49 @@ test "after any crash, damage to a block that a mount reads silently loses nothi
     }
   }
 }
+
+fn can_add_file(disk: SimulatedDisk) -> Bool {
+  with Device = copy disk {
+    var volume = quickmount.mount()
+    contest.add_file(edit volume, contest.file_count) catch :damaged(_) { return false }
+  }
+
+  true
+}
+
+test "whichever journal block is damaged, recovery finishes and writes go on" {
+  set_time_limit(120s)
+  crashed = contest.crashed_disk()
+  var most_damaged = 0
+  for block in contest.shape.journal_start()..contest.shape.data_start() {
+    disk = damaged_copy(crashed, block)
+    damaged = with Device = copy disk {
+      var volume = quickmount.mount() catch :damaged(_) { continue }
+      contest.damaged_files(edit volume)
+    }
+
+    most_damaged = max(most_damaged, damaged.size)
+    with Device = copy disk {
+      var volume = quickmount.mount()
+      while volume.recover().waiting > 0 {}
+      expect damaged.is_empty() or volume.progress().damaged > 0
+      expect contest.damaged_files(edit volume) == damaged
+      Device.cut_power(block)
+      volume = quickmount.mount()
+      expect contest.damaged_files(edit volume) == damaged
+    }
+
+    if not can_add_file(disk) { continue }
+    with Device = copy disk {
+      var volume = quickmount.mount()
+      for i in 0..2000 {
+        volume.write(volume.create("z{i}".pad_end(200, 'x')), 0, contest.contents_of(i))
+        volume.sync()
+      }
+
+      expect contest.damaged_files(edit volume) == damaged
+    }
+  }
+
+  expect most_damaged > 0
+}
