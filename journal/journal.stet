@@ -37,8 +37,8 @@ data Draft { block: u32, frame: u32, is_new: Bool }
 // What has become of the pages that had changes outstanding at the mount.
 pub data Progress {
   waiting: Size,
-  replayed: Size,  // These are up to date in their home blocks.
-  skipped: Size,   // These were freed before their turn came.
+  replayed: Size,     // These are up to date in their home blocks.
+  skipped: Size,      // These were freed before their turn came.
   damaged: Size = 0,  // These couldn't be rebuilt, and the calls that need them fail.
 }
 

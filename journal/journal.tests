@@ -407,3 +407,99 @@ test "each batch is all there or all gone, through crash after crash" (seed: u32
     expect_holds(edit journal, model)
   }
 }
+
+// A page's bytes, and for each spot, the journal block that had the latest change to it.
+data Tracked { bytes: List<u8>, writers: List<Position?> }
+
+// Commits changes to a few spots of 8 pages, so that later ones often cover earlier ones.
+fn change_tracked(edit journal: Journal, edit rng: random.Rng) -> List<Tracked> {
+  var tracked =
+    List.filled(8, Tracked { bytes: List.filled(page.body_size, 0), writers: List.filled(4, none) })
+  for _ in 0..25 {
+    i = rng.below(tracked.size)
+    spot = rng.below(1 + i % 3)
+    byte = u8(rng.below(256))
+    journal.change(u32(first_block + i)).span(1000 * spot, 1000 * spot + 1000).fill(byte)
+    journal.commit()
+    tracked[i].bytes[1000 * spot..][..1000].fill(byte)
+
+    // The last spot stands for the checksum.
+    for each in [spot, 3] { tracked[i].writers[each] = journal.head - 1 }
+  }
+
+  tracked
+}
+
+fn Journal.try_read(edit self, block: u32) -> List<u8>? {
+  some(@read(block)[..page.body_size]) catch :damaged(_) { none }
+}
+
+test "a page is given up only if it can't be rebuilt without the damaged block, and stays so" (
+  seed: u32,
+) with Device = SimulatedDisk.new(2000) {
+  set_time_limit(120s)
+  var rng = random.new(seed), journal = formatted(8)
+  tracked = change_tracked(edit journal, edit rng)
+  for block in [u32(798), 799] { journal.create(block) }
+  journal.commit()
+  journal.save()
+  lost = rng.below(journal.head)
+  Device.flip_bit(small.block_at(lost), rng.below(8 * block_size))
+
+  journal = mount(1)
+  before = List.filled_by(8, i => journal.try_read(u32(first_block + i)))
+  for i, found in before {
+    expect found == tracked[i].bytes or (found is none and tracked[i].writers.has(lost))
+  }
+
+  // It's either recovery or the need for space that gets to the damaged block.
+  is_recovering = rng.chance(0.5)
+  for steps in [rng.below(20), rng.below(100), rng.below(100), 10_000] {
+    Device.stop_after(steps)
+    {
+      if is_recovering { journal.recover(100) }
+      for round in 0..30 { journal.paint(u32(798 + round % 2), 0, 1) }
+    } catch :device_failed {}
+
+    Device.cut_power(rng.below(1 << 30))
+    journal = mount(1)
+    expect List.filled_by(8, i => journal.try_read(u32(first_block + i))) == before
+  }
+
+  expect journal.saved.tail > lost
+}
+
+test "a page that had gone home needs only the records after a damaged block"
+    with Device = SimulatedDisk.new(2000) {
+  var journal = formatted(1)
+  if each(false, true) { journal.change(800).span(0, page.body_size).fill(9) }
+  for round in 0..long_chain { journal.paint(800, 8 * (round / 2), u8(round + 1)) }
+  expected = journal.read(800)
+  journal.save()
+  Device.flip_bit(small.block_at(each(0..long_chain - 1)), 300)
+
+  journal = mount(1000)
+  expect journal.read(800) == expected
+  journal = mount(1000)
+  journal.recover(1)
+  expect journal.progress() == Progress { waiting: 0, replayed: 1, skipped: 0, damaged: 0 }
+  expect mount(1000).read(800) == expected
+}
+
+test "a page that's in memory isn't given up, even if it's being changed when its space is needed"
+    with Device = SimulatedDisk.new(2000) {
+  count = small.journal_blocks - reserved_blocks
+  var journal = formatted(count + 1)
+  for i in 0..count { journal.paint(u32(first_block + i), 0, 1) }
+  journal.save()
+  journal = mount(1000)
+  _ = journal.read(800)
+  journal.reader = Reader.new(small)
+  Device.flip_bit(each(small.block_at(0), 800), 300)
+
+  if each(false, true) { journal.change(800).span(8, 9).fill(2) }
+  expected = journal.read(800)[..page.body_size]
+  journal.stamp(u32(first_block + count), 0, 1)
+  expect journal.saved.tail > 0 and journal.progress().damaged == 0
+  expect mount(1000).try_read(800) == expected
+}

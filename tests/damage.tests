@@ -3,6 +3,7 @@
 import random { Rng }
 import ../device { Device }
 import ../journal/checkpoint
+import ../journal/index { Chain }
 import ../journal/journal
 import ../journal/page
 import ../journal/ring
@@ -26,14 +27,16 @@ fn resize_one_file() -> Int {
   leaf
 }
 
-fn waiting_pages() -> List<u32> {
+fn waiting_pages() -> List<u32> { waiting_chains().keys() }
+
+pub fn waiting_chains() -> Map<u32, Chain> {
   (saved, loaded) = checkpoint.load()
   var entries = loaded, reader = ring.Reader.new(saved.layout)
   _ = reader.scan(saved, (position, record) => {
     expect entries.add(record.block, record.kind, position)
   })
 
-  entries.chains.keys()
+  entries.chains
 }
 
 test "a damaged page that's waiting stops neither recovery nor writes to other files"
@@ -59,7 +62,7 @@ test "a damaged page that's waiting stops neither recovery nor writes to other f
   expect volume.size(volume.open("100")) fails Problem.damaged(leaf)
 }
 
-fn fill(edit rng: Rng) -> Model {
+pub fn fill(edit rng: Rng) -> Model {
   quickmount.format()
   var volume = quickmount.mount(), state = Model()
   for _ in 0..200 {
@@ -93,7 +96,7 @@ fn answers_from(state: Model, seed: Int) -> List<Answer> {
   answers
 }
 
-fn is_damaged(block: u32) -> Bool {
+pub fn is_damaged(block: u32) -> Bool {
   var log = journal.mount(1)
   log.view(block, _ => false) catch :damaged(_) { true }
 }

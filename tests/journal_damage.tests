@@ -7,6 +7,7 @@ import ../quickmount { Volume }
 import ../simulated { SimulatedDisk }
 import ./contest
 import ./crashes { History }
+import ./damage
 import ./misreads
 import ./model { Answer, Call, Model }
 
@@ -180,4 +181,56 @@ test "whichever journal block is damaged, recovery finishes and writes go on" {
   }
 
   expect most_damaged > 0
+}
+
+// Recovers a few pages at a time, and checks the counts at each step.
+fn recover_counting(edit rng: Rng, waiting: Int, damaged: Int) {
+  var volume = quickmount.mount([1, 1000][rng.below(2)])
+  if rng.chance(0.5) { _ = survey(edit volume) }
+  loop {
+    now = volume.recover(1 + rng.below(4))
+    expect now.waiting + now.replayed + now.skipped + now.damaged == waiting
+    if now.waiting == 0 { break }
+  }
+
+  expect volume.progress().damaged == damaged
+}
+
+test "through crash after crash, recovery past damage changes no answer, and counts each loss" (
+  seed: u32,
+) {
+  set_time_limit(120s)
+  shape = Layout { block_count: 400, journal_blocks: 128 }
+  var rng = random.new(seed), disk = SimulatedDisk.new(shape.block_count)
+  state = with Device = edit disk { damage.fill(edit rng) }
+  disk.cut_power(seed)
+  chains = with Device = edit disk { damage.waiting_chains() }
+  page = rng.choice(chains.keys()) else return
+  position = rng.choice(chains[page].positions()) else return
+  disk.flip_bit(
+    if rng.chance(0.8) { shape.block_at(position) } else { page },
+    rng.below(8 * block_size),
+  )
+  seen = with Device = edit disk {
+    var volume = quickmount.mount() catch :damaged(_) { return }
+    survey(edit volume)
+  }
+
+  expect is_seen_in(seen, state)
+  for steps in [rng.below(10), rng.below(20), rng.below(40), 10_000] {
+    waiting = with Device = edit disk { damage.waiting_chains().keys() }
+    damaged = with Device = edit disk { waiting.count(block => damage.is_damaged(block)) }
+    disk.stop_after(steps)
+    with Device = edit disk {
+      recover_counting(edit rng, waiting.size, damaged) catch :device_failed {}
+    }
+
+    crashes.cut_power_finely(edit disk, edit rng)
+    with Device = edit disk {
+      var volume = quickmount.mount()
+      expect survey(edit volume) == seen
+    }
+  }
+
+  with Device = edit disk { expect quickmount.mount().progress().waiting == 0 }
 }
