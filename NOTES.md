@@ -5,7 +5,6 @@
 - **Who runs the background work?** The package starts no task. The program calls `recover` between its requests, or never does, and the answers are the same.
 - **How few is "few reads"?** It's taken to mean a number that doesn't grow with the journal's length, apart from the index itself.
 - **Should a volume survive a failed flush of its image file?** It doesn't. If it's mounted again before the machine restarts, a later power cut can turn synced bytes to zeros with no error, or lose the volume. Surviving that takes a device that bypasses the operating system's cache.
-- **Should recovery give up on a damaged journal block?** It doesn't release what a page still depends on, so `recover` fails at every mount, and in time so do writes. It could mark that block's pages as damaged for good, and go on.
 - **Should contents have a checksum?** They have none, so a damaged byte is returned as it is. Checksums would make the tree larger, and change the format.
 
 ## Rules that must always hold
@@ -17,6 +16,7 @@
 6. I can write while recovery is going on, without waiting for it to finish.
 7. One bad read, or one damaged journal block, never silently loses what I synced or shows me another file's bytes.
 8. A handle never reaches any file but its own.
+9. Recovery finishes in spite of damage, and a page that it gives up never comes back as an older version.
 
 ## Other rules
 - Paths start at the root, and extra slashes are ignored. A name has up to 255 bytes, is compared byte by byte, and can't be `.` or `..`. There are no links, owners or times.
@@ -27,7 +27,8 @@
 - A call is refused with `no_space`, and changes nothing, unless the most that it could need is free. That's a few dozen blocks at most, plus 103% of a write's size, even when it overwrites. `remove` and `resize` work on a full disk.
 - Changes may be committed before `sync`, as they are by a step of `recover` that has work to do. There's no unmount, and dropping a volume is like a crash.
 - If a change or a step of `recover` stops partway, because the device fails, its task is canceled or it meets damage, every later call fails with `needs_mount`. A call that only reads does no lasting harm if it fails.
-- A damaged page, index or journal block fails with `damaged`, and there's no repair. A damaged page doesn't hold up recovery, which writes it home still damaged and reports nothing. If a journal block that's still needed is damaged, recovery can't finish, and writes stop once they need its space.
+- A damaged page, index or journal block fails with `damaged`, and there's no repair. A page does without a damaged journal block if it's in memory, or if its later records and its home block give the checksum that its latest record has. Any other page that needs the block fails, and recovery, or a write that needs the space, gives it up for good and goes on.
+- `Progress.damaged` counts the pages that were waiting at the mount and were given up, for damage in the journal or at home. They don't count as `replayed`, and the four counts add up to what was waiting at the mount. Each mount counts from 0.
 - One bad read, of any block but a file's contents, does no lasting harm. The call that meets it may fail, and after the next mount everything synced is there. A read is known to be bad by its checksum, so one that returns an older version of the same page or journal block isn't noticed.
 - Damage to one of the two headers is survived, and the next write or `sync` replaces it. Until then the other is the only one, as it is after a crash that tears a header.
 - After damage to any one journal block, a mount and every later call either keep all that was synced or fail with `damaged`, even if a crash also tore the next write. A crash alone never gives `damaged`. That needn't hold for a batch that an earlier version wrote.

@@ -38,7 +38,19 @@ fn Chain.new(from_zeros: Bool, first: Position) -> Chain {
 
 pub fn Chain.positions(self) -> [Position] { @slots[..@size] }
 
-fn Chain.last(self) -> Position { @slots[@size - 1] }
+// Returns the part of the chain that's after a position, as patches to the home block.
+pub fn Chain.after(self, position: Position) -> Chain? {
+  claim if result is some(rest) { not rest.from_zeros and rest.last() == @last() }
+  claim if result is not none { @last() > position }
+
+  if @last() <= position { return none }
+  later = @positions().filter(each => each > position)
+  var rest = Chain.new(false, later[0])
+  for each in later[1..] { rest.push(each) }
+  rest
+}
+
+pub fn Chain.last(self) -> Position { @slots[@size - 1] }
 
 fn Chain.push(edit self, position: Position) {
   require @size < max_chain

@@ -74,6 +74,7 @@ pub type Journal {
   is_backlog_listed: Bool = false,
   replayed: Size = 0,
   skipped: Size = 0,
+  damaged: Size = 0,
 }
   // A page that's being changed stays in its frame until it's committed, and is in the batch.
   claim are_pinned(@drafts, @pages)
@@ -650,7 +651,7 @@ fn note(edit entries: Index, block: u32, kind: Kind, position: Position) {
 
 pub fn Journal.progress(self) -> Progress {
   waiting = if @is_backlog_listed { @backlog.size } else { @entries.chains.size }
-  Progress { waiting, replayed: @replayed, skipped: @skipped }
+  Progress { waiting, replayed: @replayed, skipped: @skipped, damaged: @damaged }
 }
 
 fn Journal.list_backlog(edit self) {
@@ -660,13 +661,13 @@ fn Journal.list_backlog(edit self) {
   @backlog = Set.of(starts.map(((block, _)) => block))
 }
 
-// Writes up to `max_pages` pages of the backlog to their home blocks.
+// Writes up to `max_pages` pages of the backlog to their home blocks, or gives them up.
 pub fn Journal.recover(edit self, max_pages: Size) {
   @list_backlog()
   count = min(max_pages, @backlog.size)
   if count == 0 { return }
   @make_sturdy()
-  is_due = @replayed % pages_per_checkpoint + count >= pages_per_checkpoint
+  is_due = (@replayed + @damaged) % pages_per_checkpoint + count >= pages_per_checkpoint
   @write_home(List.filled_by(count, i => @backlog.key_at(@backlog.size - 1 - i)))
   if is_due or @backlog.is_empty() { @release() }
 }
@@ -691,7 +692,7 @@ fn Journal.write_home(edit self, take blocks: List<u32>) {
 
   // What goes home is the committed page, and never one that's being changed.
   claim before Journal.send_home(journal, block, frame) {
-    journal.has_committed(block, frame) or last Journal.replay(_, block) returned frame
+    journal.has_committed(block, frame) or last Journal.replay_or_give_up(_, block) returned frame
   }
 
   blocks.sort()
@@ -699,15 +700,42 @@ fn Journal.write_home(edit self, take blocks: List<u32>) {
     invariant is_sent(@homeward, old @homeward)
 
     // This isn't admitted to the cache, so as not to push out the pages that are in use.
-    var frame = @pages.peek_unpinned(block) else @replay(block)
-
-    // A bad read mustn't be written back. A page that's still damaged on a second try goes home, as
-    // in a full replay, and its checksum fails the calls that need it.
-    if not page.is_sealed(@pages.page(frame).bytes, block) { frame = @replay(block) }
-    @send_home(block, frame)
+    @send_home(block, @pages.peek_unpinned(block) else @replay_or_give_up(block))
   }
 
   @flush()
+}
+
+// Returns the frame that has what's to go home. If the page can't be rebuilt, that's one that fails
+// its checksum, so that no older version can pass for it once its chain is gone.
+fn Journal.replay_or_give_up(edit self, block: u32) -> u32 {
+  // It's either a page that was rebuilt, or else one that no call will be shown.
+  claim if succeeds {
+    last Journal.replay(_, block) returned replayed
+      and replayed.frame == result
+      and (replayed.damage is none
+        or (@pages.page_in(result) is some(sent) and not page.is_sealed(sent.bytes, block)))
+  }
+
+  // One bad read is never enough to give a page up.
+  claim before Page.spoil(_, _) {
+    Journal.replay.calls.size == 2
+      and every Journal.replay(_, _) returned replayed { replayed.damage is not none }
+  }
+
+  var replayed = @replay(block)
+  if replayed.damage is not none { replayed = @replay(block) }
+  if replayed.damage is none { return replayed.frame }
+
+  // A page that's being changed is all in memory, so its own batch can bring it back.
+  if @pages.peek(block) is some(draft) {
+    @pages.page(draft).mark_rewritten()
+  } else if @backlog.swap_remove(block) {
+    @damaged += 1
+  }
+
+  @pages.page(replayed.frame).spoil(block)
+  replayed.frame
 }
 
 fn Journal.release(edit self) {
@@ -739,30 +767,59 @@ fn Journal.load(edit self, block: u32) -> u32 {
       and page.is_sealed(loaded.bytes, block)
   }
 
-  frame = @replay(block)
-  if not page.is_sealed(@pages.page(frame).bytes, block) { fail Problem.damaged(block) }
+  if @replay(block).damage is some(at) { fail Problem.damaged(at) }
   @pages.admit(block)
 }
 
-// Rebuilds a committed page from the disk, in the cache's spare frame, and returns that frame. If
-// its home block is damaged, then so is the result, unless the chain has set those bytes.
-fn Journal.replay(edit self, block: u32) -> u32 {
-  claim if succeeds { @pages.next_spare() == result }
+// If the page in this frame isn't right, `damage` is the block that's to blame.
+data Replayed { frame: u32, damage: Int? }
+
+// Rebuilds a committed page from the disk, in the cache's spare frame.
+fn Journal.replay(edit self, block: u32) -> Replayed {
+  claim if succeeds { @pages.next_spare() == result.frame }
   claim every other: u32 { @pages.keeps_or_evicts(old @pages, other) }
   claim disk.write never called
+  claim if succeeds and result.damage is none {
+    @pages.page_in(result.frame) is some(found) and page.is_sealed(found.bytes, block)
+  }
 
   // It's this block's own chain that's replayed.
-  claim if succeeds {
-    rebuild(block: block, chain: (old @entries).chains.get(block)) returned _
+  spec own = (old @entries).chains.get(block)
+  claim if succeeds { rebuild(block: block, chain: own) returned _ }
+
+  // It's only rebuilt a second time if a journal block is damaged.
+  claim rebuild.calls.size <= 2
+  claim before rebuild(_, _, _, _, _) { not rebuild returned none }
+
+  // A page never passes without its latest record, since an older version has a checksum too.
+  claim if succeeds and result.damage is none and own is some(whole) {
+    last rebuild(chain: used) returned gap and used?.last() == whole.last() and gap != whole.last()
   }
 
   if not @layout().is_data(block) { fail Problem.damaged(block) }
   frame = @pages.spare_frame()
-  rebuild(edit @pages.page(frame).reset(), block, @entries.chains.get(block), @open, edit @reader)
-  frame
+  edit bytes = @pages.page(frame).reset()
+  chain = @entries.chains.get(block)
+  gap = rebuild(edit bytes, block, chain, @open, edit @reader)
+    else return Replayed { frame, damage: if page.is_sealed(bytes, block) { none } else { block } }
+
+  // Later records may set all that the damaged block did, or the home block may have that already.
+  // The last of them has the checksum that tells.
+  is_rebuilt = chain?.after(gap) is some(rest)
+    and (page.is_sealed(bytes, block)
+      or (rebuild(edit bytes, block, rest, @open, edit @reader) is none
+        and page.is_sealed(bytes, block)))
+  Replayed { frame, damage: if is_rebuilt { none } else { @layout().block_at(gap) } }
 }
 
-fn rebuild(edit bytes: [u8], block: u32, chain: Chain?, open: OpenBlock?, edit reader: Reader) {
+// Applies a chain, and goes past any journal block that's damaged. Returns the last of those.
+fn rebuild(
+  edit bytes: [u8],
+  block: u32,
+  chain: Chain?,
+  open: OpenBlock?,
+  edit reader: Reader,
+) -> Position? {
   require bytes.size == block_size
   spec positions = if chain is some(own) { own.positions() } else { [] }
 
@@ -786,15 +843,20 @@ fn rebuild(edit bytes: [u8], block: u32, chain: Chain?, open: OpenBlock?, edit r
   }
 
   claim disk.read.calls.size <= 1 + index.max_chain
+  claim if succeeds and result is none { apply_at never failed }
+  claim if succeeds and chain is some(own) and result != own.last() { last apply_at returned _ }
 
+  var gap: Position? = none
   if chain?.from_zeros == true { bytes.fill(0) } else { disk.read(block, edit bytes) }
   if chain is some(own) {
     for i, position in own.positions() {
       invariant apply_at.calls.size == i and disk.read.calls.size <= 1 + i
 
-      apply_at(position, block, edit bytes, open, edit reader)
+      apply_at(position, block, edit bytes, open, edit reader) catch :damaged(_) { gap = position }
     }
   }
+
+  gap
 }
 
 // The open block's latest version may not be in its own place, so that one is taken from memory.

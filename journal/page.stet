@@ -94,6 +94,13 @@ pub fn Page.seal(edit self, block: u32) {
   @store_le32(body_size, crc.crc32c(block, @bytes[..body_size]))
 }
 
+// Gives it a checksum that's sure to be wrong.
+pub fn Page.spoil(edit self, block: u32) {
+  claim not is_sealed(@bytes, block)
+
+  @store_le32(body_size, ~crc.crc32c(block, @bytes[..body_size]))
+}
+
 pub fn is_sealed(page: [u8], block: u32) -> Bool {
   require page.size == block_size
 
@@ -102,6 +109,9 @@ pub fn is_sealed(page: [u8], block: u32) -> Bool {
 
 // Returns whether so much has changed that an image would serve as well as a patch.
 pub fn Page.is_rewritten(self) -> Bool { @changed[..mask_size - 1].all(bits => ~bits == 0) }
+
+// Has the page journaled as an image, which needs nothing that's on the disk now.
+pub fn Page.mark_rewritten(edit self) { _ = @span(0, body_size) }
 
 // Whether this is the page's image, or else the patch that has just the words that were changed.
 pub spec fn Page.is_described_by(self, patch: [u8], is_image: Bool) -> Bool {
