@@ -144,7 +144,7 @@ test "a second crash at each write and flush of a recovery loses nothing" {
 }
 
 // Its journal has room for hundreds of calls in a batch, and its names take about 30 leaves.
-fn crowded(edit state: Model) -> SimulatedDisk {
+pub fn crowded(edit state: Model) -> SimulatedDisk {
   var disk = SimulatedDisk.new(1500)
   with Device = edit disk {
     quickmount.format(300)
@@ -160,7 +160,7 @@ fn crowded(edit state: Model) -> SimulatedDisk {
 }
 
 // Makes calls and syncs once. The device stops somewhere in that sync, or not at all.
-fn serve_batch(edit disk: SimulatedDisk, edit history: History, edit rng: Rng, call_count: Int) {
+pub fn serve_batch(edit disk: SimulatedDisk, edit history: History, edit rng: Rng, call_count: Int) {
   var state = history[0], volume = with Device = edit disk { quickmount.mount(4) }
   with Device = edit disk {
     for _ in 0..call_count {

@@ -2,6 +2,7 @@
 
 import random { Rng }
 import ../device { Device, block_size }
+import ../journal/checkpoint
 import ../journal/layout { Layout }
 import ../quickmount { Volume }
 import ../simulated { SimulatedDisk }
@@ -119,21 +120,41 @@ fn crash_once(edit disk: SimulatedDisk, edit history: History, edit rng: Rng) {
   history.push(crashes.state_of(disk, history))
 }
 
-const small_shape = Layout { block_count: 260, journal_blocks: 128 }
+// Damages each journal block that a mount reads, in turn.
+fn expect_no_silent_loss(crashed: SimulatedDisk, history: History) {
+  shape = with Device = copy crashed { checkpoint.load().0.layout }
+  for block in Set.of(misreads.reads_of_mount(crashed)) {
+    if block < shape.journal_start() { continue }
+    with Device = damaged_copy(crashed, block) {
+      var volume = quickmount.mount() catch :damaged(_) { continue }
+      seen = survey(edit volume)
+      expect history.any(state => is_seen_in(seen, state))
+    }
+  }
+}
 
 test "after any crash, damage to a block that a mount reads silently loses nothing" (seed: u32) {
   set_time_limit(120s)
   var rng = random.new(seed), disk = crashes.formatted(), history: History = [Model()]
   for _ in 0..8 {
     crash_once(edit disk, edit history, edit rng)
-    for block in Set.of(misreads.reads_of_mount(disk)) {
-      if block < small_shape.journal_start() { continue }
-      with Device = damaged_copy(disk, block) {
-        var volume = quickmount.mount() catch :damaged(_) { continue }
-        seen = survey(edit volume)
-        expect history.any(state => is_seen_in(seen, state))
-      }
-    }
+    expect_no_silent_loss(disk, history)
+  }
+}
+
+test "a batch of many calls isn't silently undone by damage, however its writes are torn" {
+  set_time_limit(120s)
+  var rng = random.new(each(0..12)), state = Model(), disk = crashes.crowded(edit state)
+
+  // The batches take from one journal block to more than a mount's window.
+  var history: History = [state]
+  for call_count in [15, 40, 500, 5, 100, 25] {
+    var outcomes: History = [state]
+    crashes.serve_batch(edit disk, edit outcomes, edit rng, call_count)
+    history = if disk.has_stopped { history + outcomes } else { outcomes }
+    crashes.cut_power_finely(edit disk, edit rng)
+    state = crashes.state_of(disk, outcomes)
+    expect_no_silent_loss(disk, history)
   }
 }
 
