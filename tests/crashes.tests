@@ -160,7 +160,12 @@ pub fn crowded(edit state: Model) -> SimulatedDisk {
 }
 
 // Makes calls and syncs once. The device stops somewhere in that sync, or not at all.
-pub fn serve_batch(edit disk: SimulatedDisk, edit history: History, edit rng: Rng, call_count: Int) {
+pub fn serve_batch(
+  edit disk: SimulatedDisk,
+  edit history: History,
+  edit rng: Rng,
+  call_count: Int,
+) {
   var state = history[0], volume = with Device = edit disk { quickmount.mount(4) }
   with Device = edit disk {
     for _ in 0..call_count {

@@ -96,24 +96,26 @@ fn changes_in(bytes: [u8]) -> List<Change> {
   changes
 }
 
+// Returns the blocks from the checkpoint's tail up to `head`, each in its latest version.
+fn live_blocks(saved: Checkpoint, head: Size) -> List<List<u8>> {
+  var blocks = List<List<u8>>(), position = head - 1, last = last_commit(saved)
+  while position >= saved.tail {
+    found = last.take() else journal_block(saved, position)
+    bytes = found else panic("a block that's still needed was overwritten")
+
+    // A copy that's still in the journal stands for the block before it, which may be torn.
+    position -= if is_copy(bytes) { 2 } else { 1 }
+    blocks.push(bytes)
+  }
+
+  blocks.reversed()
+}
+
 // Leaves the device with every page at home, and an empty journal.
 pub fn replay_everything() {
   var saved = checkpoint.load().0, changes = List<Change>()
   head = find_head(saved)
-  last = last_commit(saved)
-  for position in saved.tail..head {
-    // A copy that's still in the journal stands for the block before it, which may be torn.
-    if position + 1 < head and journal_block(saved, position + 1) is some(next) and is_copy(next) {
-      continue
-    }
-
-    found = if position + 1 == head and last is not none {
-      last
-    } else {
-      journal_block(saved, position)
-    }
-
-    bytes = found else panic("a block that's still needed was overwritten")
+  for bytes in live_blocks(saved, head) {
     for change in changes_in(bytes) {
       if change.kind == freed {
         changes.retain(earlier => earlier.block != change.block)
