@@ -132,6 +132,38 @@ test "a batch that's only in the spares is safe before the next block takes one 
   expect mount(1000).read(800)[0] == 2
 }
 
+test "whichever kind of commit a crash tears, damage to one block can't silently undo the one before" {
+  var disk = SimulatedDisk.new(2000), journal = with Device = edit disk { formatted(3) }
+  count = each(1..5)
+  with Device = edit disk {
+    journal.paint(800, 0, 1)
+    for round in 2..=count { journal.stamp(800, 0, u8(round)) }
+  }
+
+  // The next batch is added to the last block, or takes one new block, or two.
+  var torn = copy disk
+  torn.stop_after(each(0..6))
+  with Device = edit torn {
+    for i in 1..=each(0..3) {
+      journal.change(u32(first_block + i)).span(1000, 4000).fill(1)
+    }
+
+    journal.stamp(801, 0, 1) catch :device_failed {}
+  }
+
+  for seed in 0..40 {
+    var crashed = copy torn
+    crashed.cut_power(seed)
+    for position in 0..small.journal_blocks {
+      with Device = copy crashed {
+        Device.flip_bit(small.block_at(position), 300)
+        found = mount(1000).read(800)[0] catch :damaged(_) { continue }
+        expect found == u8(count)
+      }
+    }
+  }
+}
+
 test "a torn batch that a mount didn't find isn't completed by a later torn write"
     with Device = SimulatedDisk.new(2000) {
   var journal = formatted(1)
@@ -187,8 +219,16 @@ test "once anything depends on a batch that a crash left in one place, that can'
 
 test "a commit with nothing to do writes nothing, even just after a mount"
     with Device = SimulatedDisk.new(2000) {
-  var journal = formatted(1)
-  for round in 0..each(0..4) { journal.stamp(800, 0, u8(round)) }
+  var journal = formatted(22)
+
+  // The larger batch leaves less room than another would need.
+  if each(false, true) {
+    for i in 0..22 { journal.change(u32(first_block + i)).span(0, 4000).fill(1) }
+    journal.commit()
+  } else {
+    for round in 0..each(0..4) { journal.stamp(800, 0, u8(round)) }
+  }
+
   journal = mount(1000)
   Device.restart()
   journal.commit()
@@ -234,6 +274,10 @@ test "recovery skips a freed page, and then releases the journal"
 test "a second crash doesn't send recovery back to its start"
     with Device = SimulatedDisk.new(2000) {
   var journal = crashed(600)
+  if each(false, true) {
+    for i in 0..600 { Device.flip_bit(first_block + i, 5000) }
+  }
+
   for _ in 0..30 { journal.recover(10) }
   Device.cut_power(0)
   expect mount(1000).progress().waiting == 340

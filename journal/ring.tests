@@ -114,6 +114,16 @@ test "damage to any block but the last is reported, even if a spare has an older
   expect blocks_found(saved) fails Problem.damaged(block)
 }
 
+test "a last batch is fragile once either copy is gone, even where the window reaches the spares"
+    with Device = SimulatedDisk.new(100) {
+  var saved = Checkpoint.new(small), entries = Index.new(), reader = Reader.new(small)
+  saved.save(edit entries, each(0, 15))
+  open = commit(saved, saved.head, batch_of([1]), each(0..3))
+  expect not reader.scan(saved, (_, _) => {}).is_fragile
+  Device.flip_bit(open.places(saved)[each(0, 1)], 900)
+  expect reader.scan(saved, (_, _) => {}).is_fragile and blocks_found(saved) == [1]
+}
+
 // ## The format's second version
 
 fn old_checkpoint_at(head: Position) -> Checkpoint {

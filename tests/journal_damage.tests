@@ -11,6 +11,7 @@ import ./crashes { History }
 import ./damage
 import ./misreads
 import ./model { Answer, Call, Model }
+import ./old_volume
 
 fn damaged_copy(disk: SimulatedDisk, block: Int) -> SimulatedDisk {
   var damaged = copy disk
@@ -82,6 +83,21 @@ test "a crash that tears a commit, and damage to any journal block, silently los
   }
 
   panic("the commit never finished")
+}
+
+test "once an old volume has been synced, damage to its last batch isn't silent either" {
+  var disk = old_volume.old_contest_disk()
+  with Device = edit disk {
+    var volume = quickmount.mount()
+    volume.sync()
+  }
+
+  for block in contest.shape.journal_start()..contest.shape.data_start() {
+    with Device = damaged_copy(disk, block) {
+      var volume = quickmount.mount()
+      _ = contest.damaged_files(edit volume)
+    }
+  }
 }
 
 // Lists each folder and reads each file that can be reached. Leaves out what fails with `damaged`.

@@ -1,5 +1,6 @@
 // One bad read from a good disk mustn't do any lasting harm.
 
+import crc
 import random { Rng }
 import ../device { Device, block_size }
 import ../journal/checkpoint
@@ -8,6 +9,7 @@ import ../quickmount
 import ../simulated { SimulatedDisk }
 import ./contest
 import ./crashes { History }
+import ./full_replay
 import ./model { Model }
 import ./old_volume
 
@@ -147,6 +149,26 @@ fn expect_mounts_alike(crashed: SimulatedDisk, edit rng: Rng) {
 test "a mount of an earlier version's volume finds the same, whichever of its reads is bad" {
   var rng = random.new(each(0..4))
   expect_mounts_alike(each(old_volume.old_disk(), old_volume.old_contest_disk()), edit rng)
+}
+
+test "a bad read doesn't hide the second version's copy of a last block that's torn" {
+  var rng = random.new(1), disk = old_volume.old_contest_disk()
+  head = with Device = copy disk { full_replay.blocks_committed() }
+  own = contest.shape.block_at(head - 1)
+
+  // A copy has the next position, and a flag in the top bit of its end.
+  var bytes = copy disk.block(own)
+  bytes.store_le64(4, u64(head))
+  bytes[33] |= 0x80
+  bytes.store_le32(0, crc.crc32c(0, bytes[4..]))
+  disk.flip_bit(own, 300)
+  with Device = edit disk {
+    expect Device.write(contest.shape.block_at(head), bytes) is :done
+    var volume = quickmount.mount()
+    expect contest.damaged_files(edit volume).is_empty()
+  }
+
+  expect_mounts_alike(disk, edit rng)
 }
 
 // Serves random calls until the disk stops or a call meets damage.
