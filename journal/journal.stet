@@ -88,7 +88,8 @@ pub type Journal {
   claim every method except [change] { is_sent(@homeward, old @homeward) }
 
   claim every method except [change] {
-    if (old self).is_sturdy() { @is_sturdy() }
+    (if (old @saved).has_both_headers() { @saved.has_both_headers() })
+      and if (old self).is_sturdy() { @is_sturdy() }
   }
 
   // A write or a flush that fails is never passed over.

@@ -236,7 +236,7 @@ fn next_spare(spare: Spare) -> Spare { (spare + 1) % spare_count }
 // Commits a batch by writing its last block, without flushing it. The rest of the batch has to have
 // been flushed, and so has the block before it, in its own place. That one's spare is `taken`.
 pub fn OpenBlock.start(saved: Checkpoint, head: Position, batch: Batch, taken: Spare) -> OpenBlock {
-  require saved.tail <= head and batch.block_count() > 0
+  require saved.tail <= saved.head <= head and batch.block_count() > 0
   require head + batch.block_count() < saved.spares_start()
   claim if succeeds { result.is_committed(saved) }
 
@@ -268,7 +268,7 @@ pub fn OpenBlock.room(self) -> Int { block_size - end_of(@bytes) }
 // Commits another batch, without flushing it. The block's last version has to have been flushed.
 pub fn OpenBlock.extend(edit self, saved: Checkpoint, records: [u8]) {
   require records.size <= @room()
-  require saved.tail <= @position and @position + 1 < saved.spares_start()
+  require saved.tail <= saved.head <= @position and @position + 1 < saved.spares_start()
   claim if succeeds { @is_committed(saved) }
 
   // Neither copy of the block's latest version is overwritten, and nor is any block before it.
@@ -310,6 +310,15 @@ fn OpenBlock.write_to(edit self, place: Size) {
 // Leaves the latest version in the block's own place. Returns whether that took a write, which has
 // to be flushed before the next block commits.
 pub fn OpenBlock.close(take self, saved: Checkpoint) -> Bool {
+  require saved.tail <= saved.head <= @position < saved.spares_start()
+
+  // It overwrites no spare, and no block before this one.
+  claim before disk.write(first, bytes) {
+    bytes.size == block_size
+      and (every spare: Spare { first != saved.spare_block(spare) })
+      and every position in saved.tail..old @position { first != saved.layout.block_at(position) }
+  }
+
   if @is_in_place { return false }
   @write_to(saved.layout.block_at(@position))
   true
