@@ -1,11 +1,10 @@
 # Notes
 
 ## Open questions about the spec
-- **When is a change safe from a crash?** The spec doesn't say. Here it's once `sync` has returned, as in other file systems, so that many calls can share one commit.
-- **Who runs the background work?** The package starts no task. The program calls `recover` between its requests, or never does, and the answers are the same.
-- **How few is "few reads"?** It's taken to mean a number that doesn't grow with the journal's length, apart from the index itself.
-- **Should a volume survive a failed flush of its image file?** It doesn't. If it's mounted again before the machine restarts, a later power cut can turn synced bytes to zeros with no error, or lose the volume. Surviving that takes a device that bypasses the operating system's cache.
-- **Should contents have a checksum?** They have none, so a damaged byte is returned as it is. Checksums would make the tree larger, and change the format.
+- **Does a bad read include one that returns an older version of the block?** A page or a journal block is believed if its checksum and its place are right, so that isn't noticed, except in a header. Catching it would take a checksum of each page in whatever refers to it.
+- **Is a block that the device can't read at all damaged?** It's taken not to be. The call fails with `device_failed`, and recovery gives nothing up, since the fault may pass.
+- **Should the count `damaged` outlast its mount?** It doesn't, and it leaves out pages that weren't waiting at the mount. So the operator may only hear of a loss when a call fails with `damaged`.
+- **Which commits are small?** Those that fit in one journal block, as nearly every single call does. A larger one may take one more flush than it did in the format's second version.
 
 ## Rules that must always hold
 1. Every call returns what it would have after a full replay, even following a second crash during recovery.
@@ -19,6 +18,11 @@
 9. Recovery finishes in spite of damage, and a page that it gives up never comes back as an older version.
 
 ## Other rules
+- A change is safe from a crash once `sync` has returned, so many calls can share one commit.
+- The package starts no task. The caller runs recovery by calling `recover` between its requests, or never does, and the answers are the same.
+- "Few reads" means a number that doesn't grow with the journal's length, apart from the index itself.
+- A volume needn't survive being mounted again after a failed flush of its image, unless the machine has restarted first.
+- Contents have no checksum, so a damaged byte is returned as it is.
 - Paths start at the root, and extra slashes are ignored. A name has up to 255 bytes, is compared byte by byte, and can't be `.` or `..`. There are no links, owners or times.
 - `create` fails if the name is taken. `rename` replaces a file with a file, or an empty folder with a folder. `remove` refuses a folder that isn't empty.
 - A file's handle follows it through a rename, and fails with `missing` once it's removed. On any other mount, of any volume, a call that's given it fails with `stale` and changes nothing. That's so even if its file survived, and even if the volume needs mounting. Mounts are told apart by a random number of 63 bits.
@@ -26,11 +30,11 @@
 - A device has fewer than 2^32 blocks of 4 KiB. Its journal has from 128 blocks, plus one for each 125 MiB of the device, to 2^21. The index's areas take 1/64 of the device.
 - A call is refused with `no_space`, and changes nothing, unless the most that it could need is free. That's a few dozen blocks at most, plus 103% of a write's size, even when it overwrites. `remove` and `resize` work on a full disk.
 - Changes may be committed before `sync`, as they are by a step of `recover` that has work to do. There's no unmount, and dropping a volume is like a crash.
-- If a change or a step of `recover` stops partway, because the device fails, its task is canceled or it meets damage, every later call fails with `needs_mount`. A call that only reads does no lasting harm if it fails.
+- If a change or a step of `recover` stops partway, because the device fails, its task is canceled or a change meets damage, every later call fails with `needs_mount`. A call that only reads does no lasting harm if it fails.
 - A damaged page, index or journal block fails with `damaged`, and there's no repair. A page does without a damaged journal block if it's in memory, or if its later records and its home block give the checksum that its latest record has. Any other page that needs the block fails, and recovery, or a write that needs the space, gives it up for good and goes on.
 - `Progress.damaged` counts the pages that were waiting at the mount and were given up, for damage in the journal or at home. They don't count as `replayed`, and the four counts add up to what was waiting at the mount. Each mount counts from 0.
-- One bad read, of any block but a file's contents, does no lasting harm. The call that meets it may fail, and after the next mount everything synced is there. A read is known to be bad by its checksum, so one that returns an older version of the same page or journal block isn't noticed.
-- Damage to one of the two headers is survived, and the next write or `sync` replaces it. Until then the other is the only one, as it is after a crash that tears a header.
+- One bad read, of any block but a file's contents, does no lasting harm. The call that meets it may fail, and after the next mount everything synced is there.
+- Damage to one of the two headers is survived, and the next write or `sync` replaces it. It needn't be survived while a crash has left the other torn, or the other is damaged too.
 - After damage to any one journal block, a mount and every later call either keep all that was synced or fail with `damaged`, even if a crash also tore the next write. A crash alone never gives `damaged`. That needn't hold for a batch that an earlier version wrote.
 - Damage to the journal's last block loses nothing, since it has a copy. If a crash or damage has left just one, the next write or `sync` saves a checkpoint first. Damage to one of the 7 or fewer blocks between the last checkpoint and that one fails the mount, which can't tell what pages it changed.
 - A commit that fits in one journal block takes one flush, and one more if contents, new pages or the block before have to be flushed first. A larger one always takes both. A checkpoint adds to that.

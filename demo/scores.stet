@@ -25,5 +25,7 @@ fn main() {
 
     // A server would take one of these steps whenever it has no request to answer.
     while volume.recover().waiting > 0 {}
+    lost = volume.progress().damaged
+    if lost > 0 { Log.line("pages that recovery found damaged: {lost}") }
   }
 }
