@@ -285,7 +285,7 @@ pub fn load() -> (Checkpoint, Index) {
     }
   }
 
-  claim disk.read.calls.size <= 4
+  claim disk.read.calls.size <= 4 and disk.read(0).calls.size <= 3
   claim before disk.read(_, _) {
     every disk.read(earlier, _) returned _ { earlier == 0 }
   }

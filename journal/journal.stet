@@ -92,6 +92,10 @@ pub type Journal {
       and if (old self).is_sturdy() { @is_sturdy() }
   }
 
+  claim every method except [change] {
+    if old @is_fragile { @is_fragile or Checkpoint.save returned _ }
+  }
+
   // A write or a flush that fails is never passed over.
   claim every method except [change] {
     if succeeds { disk.has_no_failure() }

@@ -480,6 +480,16 @@ pub fn Reader.scan(edit self, saved: Checkpoint, visit: fn(Position, Record) fai
     saved.head <= result.head <= saved.head + saved.window_blocks() + 1
   }
 
+  // The answer is from the search for this format, which is given every version that was read.
+  claim if succeeds and saved.format == :third {
+    last Reader.scan_versions returned end and end.head == result.head
+  }
+
+  claim if succeeds and saved.format != :third { last Reader.scan_old returned result.head }
+  claim before Reader.scan_versions(_, _, versions, _) {
+    last Window.versions returned found and found == versions
+  }
+
   var window = read_window(saved)
   if saved.format != :third {
     // The last batch may be in a block's own place or in the next, and the first may be torn.
