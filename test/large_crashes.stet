@@ -2,10 +2,12 @@
 // index too large for a header, and batches so long that the volume commits them by itself.
 import random { Rng }
 import ../device { Device }
+import ../journal/layout { Layout }
 import ../quickmount { Volume }
 import ../simulated { SimulatedDisk }
 
 const file_count = 20_000
+const shape = Layout { block_count: 40_000, journal_blocks: 2500 }
 
 // Each call that changes a file gets the next stamp. A rename puts it in the file's name, and a
 // write appends it to the contents.
@@ -85,11 +87,44 @@ fn check(crashed: SimulatedDisk, edit history: History) {
   }
 }
 
+// Returns which files fail with `damaged`. The others have to be right.
+fn damaged_files(edit volume: Volume, entries: [Entry]) -> List<Int> {
+  var damaged = List<Int>()
+  for file, entry in entries {
+    bytes = volume.read_all(volume.open(path_of(file, entry.name_stamp))) catch :damaged(_) {
+      damaged.push(file)
+      continue
+    }
+
+    if bytes != entry.contents.bytes { panic("damage changed a file silently") }
+  }
+
+  damaged
+}
+
+// Damages a journal block, and returns how many pages recovery gives up.
+fn recover_past(crashed: SimulatedDisk, block: Int, entries: [Entry]) -> Int {
+  var disk = copy crashed
+  disk.flip_bit(block, 300)
+  with Device = edit disk {
+    var volume = quickmount.mount() catch :damaged(_) { return 0 }
+    before = damaged_files(edit volume, entries)
+    volume = quickmount.mount()
+    while volume.recover().waiting > 0 {}
+    count = volume.progress().damaged
+    if count == 0 and not before.is_empty() { panic("a loss wasn't counted") }
+
+    volume = quickmount.mount()
+    if damaged_files(edit volume, entries) != before { panic("recovery changed what's lost") }
+    count
+  }
+}
+
 fn main() {
-  var disk = SimulatedDisk.new(40_000), rng = random.new(1), most_reads = 0
+  var disk = SimulatedDisk.new(shape.block_count), rng = random.new(1), most_reads = 0
   var history = History { synced: List.filled(file_count, Entry {}) }
   with Device = edit disk {
-    quickmount.format(2500)
+    quickmount.format(shape.journal_blocks)
     var volume = quickmount.mount()
     for file in 0..file_count { _ = volume.create(path_of(file, 0)) }
     volume.sync()
@@ -108,4 +143,11 @@ fn main() {
   }
 
   if most_reads <= 19 { panic("the index never outgrew its header") }
+
+  var given_up = 0
+  for block in shape.journal_start()..shape.data_start() by 100 {
+    given_up += recover_past(disk, block, history.synced)
+  }
+
+  if given_up == 0 { panic("no damage was in a block that a page needed") }
 }
