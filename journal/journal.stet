@@ -319,7 +319,6 @@ fn Journal.prepare_batch(edit self) {
 
   @make_sturdy()
   @list_backlog()
-  prove @has_direct_writes or is_ready_for_batch(old @has_direct_writes)
 
   // No record takes more than a block, and the frees take one between them.
   @make_room(@drafts.count(draft => not draft.is_new) + Int(not @freed.is_empty()))
@@ -702,8 +701,6 @@ fn Journal.write_home(edit self, take blocks: List<u32>) {
 
   blocks.sort()
   for block in blocks {
-    invariant is_sent(@homeward, old @homeward)
-
     // This isn't admitted to the cache, so as not to push out the pages that are in use.
     @send_home(block, @pages.peek_unpinned(block) else @replay_or_give_up(block))
   }

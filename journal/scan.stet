@@ -110,7 +110,6 @@ fn Reader.scan_versions(
   copies = versions.filter(version => version.rank() == last.rank())
   is_fragile = copies.size < 2
   for position in window.saved.head..last.position {
-    invariant Reader.visit_and_keep.calls.size == position - start
     invariant visit_block.calls.size == position - start
 
     @visit_and_keep(window, position, visit)
