@@ -55,27 +55,33 @@ fn spare_version(spares: [u8], spare: Spare, saved: Checkpoint) -> Version? {
   version_in(spares.chunk(spare, block_size), saved.spare_block(spare), saved)
 }
 
+// Whether a version of that block is in the list, if there is one.
+spec fn has_block_of(versions: [Version], version: Version?) -> Bool {
+  some(wanted) = version else return true
+  any each in versions { each.position == wanted.position }
+}
+
 // Returns each version that's in its own place or in a spare.
 fn Window.versions(self, spares: [u8]) -> List<Version> {
   require spares.size == spare_count * block_size
-  claim every version in result {
-    @saved.head <= version.position < @saved.head + @saved.window_blocks()
-  }
-
-  claim every position in @saved.head..@end() {
-    if @own_version(position) is some(own) { result.has(own) }
-  }
-
-  claim every spare: Spare {
-    if spare_version(spares, spare, @saved) is some(other) { result.has(other) }
-  }
+  spec end = @saved.head + @saved.window_blocks()
+  claim every version in result { @saved.head <= version.position < end }
+  claim every position in @saved.head..@end() { has_block_of(result, @own_version(position)) }
+  claim every spare: Spare { has_block_of(result, spare_version(spares, spare, @saved)) }
 
   var found = List<Version>()
   for position in @saved.head..@end() {
+    invariant every version in found { @saved.head <= version.position < end }
+    invariant every done in @saved.head..position { has_block_of(found, @own_version(done)) }
+
     if @own_version(position) is some(own) { found.push(own) }
   }
 
   for spare in 0..spare_count {
+    invariant every version in found { @saved.head <= version.position < end }
+    invariant every done in @saved.head..@end() { has_block_of(found, @own_version(done)) }
+    invariant every done in 0..spare { has_block_of(found, spare_version(spares, done, @saved)) }
+
     if spare_version(spares, spare, @saved) is some(other) { found.push(other) }
   }
 
