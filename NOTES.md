@@ -1,10 +1,7 @@
 # Notes
 
 ## Open questions about the spec
-- **Does a bad read include one that returns an older version of the block?** A page or a journal block is believed if its checksum and its place are right, so that isn't noticed, except in a header. Catching it would take a checksum of each page in whatever refers to it.
-- **Is a block that the device can't read at all damaged?** It's taken not to be. The call fails with `device_failed`, and recovery gives nothing up, since the fault may pass.
-- **Should the count `damaged` outlast its mount?** It doesn't, and it leaves out pages that weren't waiting at the mount. So the operator may only hear of a loss when a call fails with `damaged`.
-- **Which commits are small?** Those that fit in one journal block, as nearly every single call does. A larger one may take one more flush than it did in the format's second version.
+- **On a volume that an earlier version wrote, which wins when an upload can't be told from a lost page?** Such a volume has nothing that a team couldn't imitate, so `repair` goes by which pages account for exactly the blocks in use. If an upload does that as well as a real page does, both are given up. It could only be believed if it accounts for exactly the blocks that a damaged leaf recorded, and that leaf is the root or is under a damaged branch. Refusing that too would mean never repairing such a volume's root.
 
 ## Rules that must always hold
 1. Every call returns what it would have after a full replay, even following a second crash during recovery.
@@ -16,6 +13,8 @@
 7. One bad read, or one damaged journal block, never silently loses what I synced or shows me another file's bytes.
 8. A handle never reaches any file but its own.
 9. Recovery finishes in spite of damage, and a page that it gives up never comes back as an older version.
+10. A repair never takes away a file that I could still read, even if it meets a crash or one bad read.
+11. A repair never brings back what I removed, and never takes a file's contents for the volume's own records, whatever a team has uploaded.
 
 ## Other rules
 - A change is safe from a crash once `sync` has returned, so many calls can share one commit.
@@ -31,14 +30,24 @@
 - A call is refused with `no_space`, and changes nothing, unless the most that it could need is free. That's a few dozen blocks at most, plus 103% of a write's size, even when it overwrites. `remove` and `resize` work on a full disk.
 - Changes may be committed before `sync`, as they are by a step of `recover` that has work to do. There's no unmount, and dropping a volume is like a crash.
 - If a change or a step of `recover` stops partway, because the device fails, its task is canceled or a change meets damage, every later call fails with `needs_mount`. A call that only reads does no lasting harm if it fails.
-- A damaged page, index or journal block fails with `damaged`, and there's no repair. A page does without a damaged journal block if it's in memory, or if its later records and its home block give the checksum that its latest record has. Any other page that needs the block fails, and recovery, or a write that needs the space, gives it up for good and goes on.
-- `Progress.damaged` counts the pages that were waiting at the mount and were given up, for damage in the journal or at home. They don't count as `replayed`, and the four counts add up to what was waiting at the mount. Each mount counts from 0.
-- One bad read, of any block but a file's contents, does no lasting harm. The call that meets it may fail, and after the next mount everything synced is there.
+- A damaged page, index or journal block fails with `damaged`, until a `repair`. A page does without a damaged journal block if it's in memory, or if its later records and its home block give the checksum that its latest record has. Any other page that needs the block fails, and recovery, or a write that needs the space, gives it up for good and goes on.
+- `Progress.damaged` counts the pages that were waiting at the mount and were given up, for damage in the journal or at home. They don't count as `replayed`, and the four counts add up to what was waiting at the mount. The count needn't outlast its mount, and each mount counts from 0.
+- One bad read, of any block but a file's contents, does no lasting harm. The call that meets it may fail, and after the next mount everything synced is there. A read that returns an older whole version of a block needn't be noticed.
+- A block that can't be read at all gives `device_failed`, in `check` and `repair` too, and nothing is given up.
 - Damage to one of the two headers is survived, and the next write or `sync` replaces it. It needn't be survived while a crash has left the other torn, or the other is damaged too.
 - After damage to any one journal block, a mount and every later call either keep all that was synced or fail with `damaged`, even if a crash also tore the next write. A crash alone never gives `damaged`. That needn't hold for a batch that an earlier version wrote.
 - Damage to the journal's last block loses nothing, since it has a copy. If a crash or damage has left just one, the next write or `sync` saves a checkpoint first. Damage to one of the 7 or fewer blocks between the last checkpoint and that one fails the mount, which can't tell what pages it changed.
-- A commit that fits in one journal block takes one flush, and one more if contents, new pages or the block before have to be flushed first. A larger one always takes both. A checkpoint adds to that.
+- A small commit is one that fits in one journal block. It takes one flush, and one more if contents, new pages or the block before have to be flushed first. A larger one always takes both. A checkpoint adds to that.
 - An append rewrites its file's last block with the earlier bytes unchanged. So a device has to keep the promise in device.stet, that a torn write leaves each byte old or new.
 - A volume in an earlier version's format mounts as it is. Its first commit or checkpoint converts it, as a `sync` may, and then earlier versions can't be used on it.
 - An `ImageFile` locks its file, and a second one on that file fails with `busy`, unless both can only read. On a file system that has no locks, nothing keeps a second one out.
 - A volume can use up to half as much memory again as its cache, to remember where names and files are.
+- `check` writes nothing, and returns the report that `repair` would. Neither needs recovery to have finished, and both fail with `needs_mount` when any other call would. A volume that doesn't mount can't be repaired.
+- `damaged` includes a page that's damaged on the disk but whole in memory, which loses nothing. `lost` has only the files that still had a path, and every path in a report follows any move to "/lost+found".
+- A repair keeps the path, bytes and handles of each file that could be opened and read whole, even if only from memory. One damaged page costs only what that page recorded. With several, more may be given up where keeping it would be a guess.
+- A whole file that lost its name goes in "/lost+found", and so does a folder that lost its name and still has entries, not counting files that are removed. Each gets the lowest number from 1 that's free there. That folder is made only when needed, and is "/lost+found.1", ".2" and so on if a file has its name.
+- A file that lost the record of its size, or of where any of its bytes are, is removed, and its handles fail with `missing`. So is one with a gap that a lost page may have filled.
+- After a repair no call fails with `damaged` until there's new damage, and all space that nothing uses is free.
+- A repair is one atomic change, and is synced when it returns. With no damage it does only what `sync` does.
+- `repair` may fail with `no_space` and change nothing, but only if less is free than the volume's pages take, plus a few dozen blocks. Damage to just the summary or the bitmap is repaired even on a full disk.
+- Neither call reads contents, unless a branch of the tree is damaged.
