@@ -486,8 +486,12 @@ pub fn Reader.scan(edit self, saved: Checkpoint, visit: fn(Position, Record) fai
   }
 
   claim if succeeds and saved.format != :third { last Reader.scan_old returned result.head }
-  claim before Reader.scan_versions(_, _, versions, _) {
-    last Window.versions returned found and found == versions
+  claim before Reader.scan_versions(_, scanned, copies, versions, _) {
+    last Window.versions(searched, read) returned found
+      and found == versions
+      and searched == scanned
+      and read == copies
+      and last read_spares returned copies
   }
 
   var window = read_window(saved)
@@ -500,7 +504,7 @@ pub fn Reader.scan(edit self, saved: Checkpoint, visit: fn(Position, Record) fai
 
   window.read_again(1)
   spares = read_spares(saved)
-  @scan_versions(window, window.versions(spares), visit)
+  @scan_versions(window, spares, window.versions(spares), visit)
 }
 
 // Visits the records of a block in the window, and keeps it for their replay.

@@ -2,23 +2,22 @@
 
 part of ring
 
-// A version of a block, which committed a batch.
-data Version { position: Position, is_in_place: Bool, bytes: [u8] } where bytes.size == block_size
+// A version of a block, which committed a batch. If it isn't in a spare, it's in its own place.
+data Version { position: Position, end: Size, spare: Spare? }
 
 // A later version has a higher rank.
-fn Version.rank(self) -> (Position, Size) { (@position, end_of(@bytes)) }
+fn Version.rank(self) -> (Position, Size) { (@position, @end) }
 
 // Returns none unless the block at `place` is whole, and committed a batch after this checkpoint.
-fn version_in(block: [u8], place: Size, saved: Checkpoint) -> Version? {
-  from block
+fn position_in(block: [u8], place: Size, saved: Checkpoint) -> Position? {
   require block.size == block_size
+  claim if result is some(position) { saved.head <= position < saved.head + saved.window_blocks() }
 
   position = try Position.of(block.load_le64(position_at))
   is_current = block.load_le64(generation_at) == u64(saved.generation)
     and block.load_le64(place_at) == u64(place)
     and saved.head <= position < saved.head + saved.window_blocks()
-  if not (is_current and is_intact(block, position)) { return none }
-  Version { position, is_in_place: place == saved.layout.block_at(position), bytes: block }
+  if is_current and is_intact(block, position) { position } else { none }
 }
 
 // One that has no version is read again, in case that was a bad read.
@@ -34,7 +33,7 @@ fn read_spares(saved: Checkpoint) -> List<u8> {
     place = saved.spare_block(spare)
     edit block = bytes.chunk(spare, block_size)
     disk.read(place, edit block)
-    if version_in(block, place, saved) is none { disk.read(place, edit block) }
+    if position_in(block, place, saved) is none { disk.read(place, edit block) }
   }
 
   bytes
@@ -44,21 +43,22 @@ fn read_spares(saved: Checkpoint) -> List<u8> {
 fn Window.own_version(self, position: Position) -> Version? {
   require @saved.head <= position < @end()
 
-  found = try version_in(@block(position), @saved.layout.block_at(position), @saved)
-  if found.is_in_place { found } else { none }
+  block = @block(position)
+  if position_in(block, @saved.layout.block_at(position), @saved) != position { return none }
+  Version { position, end: end_of(block), spare: none }
 }
 
 fn spare_version(spares: [u8], spare: Spare, saved: Checkpoint) -> Version? {
-  from spares
   require spares.size == spare_count * block_size
 
-  version_in(spares.chunk(spare, block_size), saved.spare_block(spare), saved)
+  block = spares.chunk(spare, block_size)
+  position = try position_in(block, saved.spare_block(spare), saved)
+  Version { position, end: end_of(block), spare }
 }
 
-// Whether a version of that block is in the list, if there is one.
-spec fn has_block_of(versions: [Version], version: Version?) -> Bool {
+spec fn is_listed(versions: [Version], version: Version?) -> Bool {
   some(wanted) = version else return true
-  any each in versions { each.position == wanted.position }
+  versions.has(wanted)
 }
 
 // Returns each version that's in its own place or in a spare.
@@ -66,21 +66,40 @@ fn Window.versions(self, spares: [u8]) -> List<Version> {
   require spares.size == spare_count * block_size
   spec end = @saved.head + @saved.window_blocks()
   claim every version in result { @saved.head <= version.position < end }
-  claim every position in @saved.head..@end() { has_block_of(result, @own_version(position)) }
-  claim every spare: Spare { has_block_of(result, spare_version(spares, spare, @saved)) }
+  claim every position in @saved.head..@end() { is_listed(result, @own_version(position)) }
+  claim every spare: Spare { is_listed(result, spare_version(spares, spare, @saved)) }
+
+  // It lists nothing else.
+  claim every version in result {
+    match version.spare {
+      some(spare) => spare_version(spares, spare, @saved) == version
+      none => version.position < @end() and @own_version(version.position) == version
+    }
+  }
 
   var found = List<Version>()
   for position in @saved.head..@end() {
-    invariant every version in found { @saved.head <= version.position < end }
-    invariant every done in @saved.head..position { has_block_of(found, @own_version(done)) }
+    invariant every version in found {
+      @saved.head <= version.position < min(end, position)
+        and @own_version(version.position) == version
+        and version.spare is none
+    }
+
+    invariant every done in @saved.head..position { is_listed(found, @own_version(done)) }
 
     if @own_version(position) is some(own) { found.push(own) }
   }
 
   for spare in 0..spare_count {
     invariant every version in found { @saved.head <= version.position < end }
-    invariant every done in @saved.head..@end() { has_block_of(found, @own_version(done)) }
-    invariant every done in 0..spare { has_block_of(found, spare_version(spares, done, @saved)) }
+    invariant every done in @saved.head..@end() { is_listed(found, @own_version(done)) }
+    invariant every done in 0..spare { is_listed(found, spare_version(spares, done, @saved)) }
+    invariant every version in found {
+      match version.spare {
+        some(own) => spare_version(spares, own, @saved) == version
+        none => version.position < @end() and @own_version(version.position) == version
+      }
+    }
 
     if spare_version(spares, spare, @saved) is some(other) { found.push(other) }
   }
@@ -88,13 +107,31 @@ fn Window.versions(self, spares: [u8]) -> List<Version> {
   found
 }
 
+// Whether this is one of the versions, and none is of a later block, or has more of the same one.
+spec fn is_latest_of(versions: [Version], version: Version) -> Bool {
+  versions.has(version) and every other in versions {
+    other.position < version.position
+      or (other.position == version.position and other.end <= version.end)
+  }
+}
+
+// Returns the latest version, in its own place if it's there.
+fn latest_of(versions: [Version]) -> Version? {
+  claim (result is none) == versions.is_empty()
+  claim if result is some(version) { is_latest_of(versions, version) }
+
+  versions.max_by(version => (version.position, version.end, version.spare is none))
+}
+
 // Visits the records of each block up to the latest version, and then those of that version.
 fn Reader.scan_versions(
   edit self,
   window: Window,
+  spares: [u8],
   versions: [Version],
   visit: fn(Position, Record) fails Problem,
 ) -> End {
+  require spares.size == spare_count * block_size
   spec start = window.saved.head
   proved require every version in versions { start <= version.position < window.end() }
   claim if succeeds { start <= result.head <= window.end() + 1 }
@@ -112,16 +149,28 @@ fn Reader.scan_versions(
     every version in versions { version.position < start + visit_block.calls.size }
   }
 
-  last = versions.max_by(version => version.rank()) else return End { head: window.saved.head }
-  copies = versions.filter(version => version.rank() == last.rank())
-  is_fragile = copies.size < 2
+  // The last records that it visits are those of the latest version, and the head follows them.
+  claim if succeeds and not versions.is_empty() {
+    last latest_of(versions) returned some(latest)
+      and result.head == latest.position + 1 + Int(latest.spare is not none)
+      and last visit_block(position, bytes, _) returned true
+      and position == result.head - 1
+      and bytes.size == block_size
+      and records_in(bytes) == records_in(match latest.spare {
+        some(spare) => spares.chunk(spare, block_size)
+        none => window.block(latest.position)
+      })
+  }
+
+  last = latest_of(versions) else return End { head: window.saved.head }
+  is_fragile = versions.count(version => version.rank() == last.rank()) < 2
   for position in window.saved.head..last.position {
     invariant visit_block.calls.size == position - start
 
     @visit_and_keep(window, position, visit)
   }
 
-  if copies.any(version => version.is_in_place) {
+  spare = last.spare else {
     @visit_and_keep(window, last.position, visit)
     return End { head: last.position + 1, is_fragile }
   }
@@ -129,7 +178,7 @@ fn Reader.scan_versions(
   // Its own place may have most of a later version, which a torn write there could complete. So it
   // moves to the next place, where it's written with the next checkpoint.
   position = last.position + 1
-  var bytes = copy last.bytes
+  var bytes = copy spares.chunk(spare, block_size)
   bytes.store_le16(end_at, bytes.load_le16(end_at) | copy_flag)
   label(edit bytes, position, 0)
   if not visit_block(position, bytes, visit) {
