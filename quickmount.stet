@@ -18,12 +18,14 @@ import ./journal/index { Index }
 import ./journal/journal { Journal }
 import ./journal/layout { JournalBlocks, Layout }
 import ./problem
+import ./repair/repair
 
 pub type Problem = problem.Problem
 pub type Kind = names.Kind
 pub type Entry = names.Entry
 pub type Progress = journal.Progress
 pub type CachePages = journal.CachePages
+pub type Report = repair.Report
 
 // The claims about the order of writes and flushes name these functions, so there's no other way.
 claim never uses Device.write except [disk.write]
@@ -276,6 +278,15 @@ pub fn Volume.resize(edit self, file: File, new_size: Size) fails Problem uses D
 pub fn Volume.free_bytes(edit self) -> Size fails Problem uses Device {
   @check_usable()
   @tree.pool.free_after_commit() * block_size
+}
+
+// Reads every page, and returns the report that `repair` would. It changes nothing.
+pub fn Volume.check(self) -> Report fails Problem uses Device {
+  claim never uses Device.write
+  claim never uses Device.flush
+
+  @check_usable()
+  repair.check(@tree)
 }
 
 fn Volume.check_usable(self) {

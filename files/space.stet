@@ -73,7 +73,7 @@ pub fn format(shape: Layout, cache_pages: CachePages) -> Space {
 
 pub fn mount(cache_pages: CachePages) -> Space { Space { log: journal.mount(cache_pages) } }
 
-fn Space.summary(self) -> u32 { u32(@log.layout().data_start()) }
+pub fn Space.summary(self) -> u32 { u32(@log.layout().data_start()) }
 pub fn Space.root(self) -> u32 { @summary() + 1 }
 fn Space.bitmap_for(self, bit: Size) -> u32 { u32(@summary() + 2 + bit / bits_per_page) }
 fn Space.pool_size(self) -> Int { @log.layout().block_count - pool_start(@log.layout()) }

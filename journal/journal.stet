@@ -4,7 +4,7 @@
 // the page is rebuilt from its chain whenever it isn't in the cache. That's the same before a crash
 // and after one, so a mount has nothing to replay.
 
-part proofs/journal
+part examine, proofs/journal
 
 import ../device { Device, block_size }
 import ../problem { Problem }
@@ -802,16 +802,30 @@ fn Journal.replay(edit self, block: u32) -> Replayed {
   frame = @pages.spare_frame()
   edit bytes = @pages.page(frame).reset()
   chain = @entries.chains.get(block)
-  gap = rebuild(edit bytes, block, chain, @open, edit @reader)
-    else return Replayed { frame, damage: if page.is_sealed(bytes, block) { none } else { block } }
+  Replayed { frame, damage: restore(edit bytes, block, chain, @open, edit @reader, @saved.layout) }
+}
+
+// Rebuilds a page and checks it. If it isn't right, returns the block that's to blame.
+fn restore(
+  edit bytes: [u8],
+  block: u32,
+  chain: Chain?,
+  open: OpenBlock?,
+  edit reader: Reader,
+  shape: Layout,
+) -> Int? {
+  require bytes.size == block_size
+
+  gap = rebuild(edit bytes, block, chain, open, edit reader)
+    else return if page.is_sealed(bytes, block) { none } else { block }
 
   // Later records may set all that the damaged block did, or the home block may have that already.
   // The last of them has the checksum that tells.
   is_rebuilt = chain?.after(gap) is some(rest)
     and (page.is_sealed(bytes, block)
-      or (rebuild(edit bytes, block, rest, @open, edit @reader) is none
+      or (rebuild(edit bytes, block, rest, open, edit reader) is none
         and page.is_sealed(bytes, block)))
-  Replayed { frame, damage: if is_rebuilt { none } else { @layout().block_at(gap) } }
+  if is_rebuilt { none } else { shape.block_at(gap) }
 }
 
 // Applies a chain, and goes past any journal block that's damaged. Returns the last of those.

@@ -547,3 +547,40 @@ test "a page that's in memory isn't given up, even if it's being changed when it
   expect journal.saved.tail > 0 and journal.progress().damaged == 0
   expect mount(1000).try_read(800) == expected
 }
+
+// ## Looking for damage
+
+// Returns a page's first byte, and whether the page is damaged on the disk.
+fn Journal.examined(self, block: u32) -> (u8?, Bool) {
+  var examiner = Examiner.new(self)
+  first = examiner.read(self, block).map(found => found.bytes[0])
+  expect examiner.lost.has(block) == (first is none)
+  (first, examiner.damaged.has(block))
+}
+
+test "a page is damaged but not lost if only memory has a journal block that it needs"
+    with Device = SimulatedDisk.new(2000) {
+  var journal = formatted(1)
+  journal.paint(first_block, 0, 7)
+  journal.save()
+  place = small.block_at(journal.head - 1)
+  journal = mount(1)
+  unread = mount(1)
+  _ = journal.read(first_block)
+  journal.pages.remove(first_block)
+  expect journal.examined(first_block) == (7, false)
+
+  Device.flip_bit(place, 300)
+  expect journal.examined(first_block) == (7, true)
+  expect unread.examined(first_block) == (none, true)
+}
+
+test "a page that has just gone home is damaged if it needs the chain that it's about to lose"
+    with Device = SimulatedDisk.new(2000) {
+  var journal = formatted(1)
+  for _ in 0..long_chain { journal.paint(first_block, 0, 7) }
+  expect journal.homeward == [first_block]
+  journal.pages.remove(first_block)
+  Device.flip_bit(first_block, 0)
+  expect journal.examined(first_block) == (7, true)
+}

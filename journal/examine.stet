@@ -1,0 +1,66 @@
+// Looks for damage in pages, including any that a whole copy in memory is hiding.
+
+part of journal
+
+// It leaves the cache alone, since making room there could drop a page's only whole copy.
+pub type Examiner {
+  // The journal's own reader may remember a block that has since been damaged.
+  reader: Reader,
+
+  // The pages that were found to be damaged on the disk, and those that memory lacks as well.
+  pub readonly damaged: Set<u32> = Set(),
+  pub readonly lost: Set<u32> = Set(),
+}
+
+pub fn Examiner.new(log: Journal) -> Examiner { Examiner { reader: Reader.new(log.layout()) } }
+
+// Returns a page with every change so far, or none if it's lost.
+pub fn Examiner.read(edit self, log: Journal, block: u32) -> Page? {
+  // A page that's in the cache is never lost.
+  claim if succeeds and log.pages.frame_of(block) is not none { result is not none }
+
+  var found = Page.new()
+  is_sound = log.is_new(block) or log.is_sound(block, edit @reader, edit found)
+  if not is_sound { @damaged.add(block) }
+  if log.pages.peek(block) is some(frame) { return log.pages.page(frame) }
+  if is_sound or log.remembers(block, edit found) { return found }
+  @lost.add(block)
+  none
+}
+
+fn Journal.is_new(self, block: u32) -> Bool {
+  @pages.peek(block) != @pages.peek_unpinned(block)
+    and @drafts.any(draft => draft.block == block and draft.is_new)
+}
+
+// Whether the disk has a page. One that has gone home is about to lose its chain, so it has to be
+// whole without that too.
+fn Journal.is_sound(self, block: u32, edit reader: Reader, edit found: Page) -> Bool {
+  @restores(block, @entries.chains.get(block), edit reader, edit found)
+    and (not @homeward.has(block) or @restores(block, none, edit reader, edit found))
+}
+
+// Whether a call could still rebuild a page that isn't sound.
+fn Journal.remembers(self, block: u32, edit found: Page) -> Bool {
+  chain = @entries.chains.get(block) else return false
+  var reader = copy @reader
+  @restores(block, chain, edit reader, edit found)
+    or (@homeward.has(block) and @restores(block, none, edit reader, edit found))
+}
+
+fn Journal.restores(
+  self,
+  block: u32,
+  chain: Chain?,
+  edit reader: Reader,
+  edit found: Page,
+) -> Bool {
+  claim if succeeds and result { page.is_sealed(found.bytes, block) }
+
+  // One bad read is never enough to call a page damaged.
+  claim if succeeds and not result { restore.calls.size == 2 and not restore returned none }
+
+  edit bytes = found.reset()
+  restore(edit bytes, block, chain, @open, edit reader, @layout()) is none
+    or restore(edit bytes, block, chain, @open, edit reader, @layout()) is none
+}
