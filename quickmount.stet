@@ -43,8 +43,8 @@ claim never uses Journal.commit except [Space.commit]
 // Short of a record, only a flush can end a page's chain.
 claim never uses Index.forget except [Journal.flush]
 
-// A page in the cache is new, or has had its checksum checked.
-claim never uses Cache.admit except [Journal.create, Journal.load]
+// A page in the cache is new, or has been replaced whole, or has had its checksum checked.
+claim never uses Cache.admit except [Journal.create, Journal.overwrite, Journal.load]
 
 // A page is 4 KiB.
 const default_cache_pages = 16_384
@@ -59,6 +59,9 @@ pub unique type Volume {
   tree: Tree,
   known: Locations,
   handles: Handles,
+
+  // The highest id that a handle has. A repair needs it if the summary is lost.
+  last_given: u64 = 0,
 
   // Stays true if a change stops partway, so that half of it is never seen or committed.
   is_changing: Bool = false,
@@ -207,13 +210,13 @@ pub fn Volume.create(edit self, path: Str) -> File fails Problem uses Device {
   })
 
   @known.note(created, none)
-  @handles.give(created)
+  @handle_for(created)
 }
 
 pub fn Volume.open(edit self, path: Str) -> File fails Problem uses Device {
   item = @find(path)
   if item.kind != :file { fail Problem.not_a_file }
-  @handles.give(item.id)
+  @handle_for(item.id)
 }
 
 pub fn Volume.size(edit self, file: File) -> Size fails Problem uses Device {
@@ -286,7 +289,31 @@ pub fn Volume.check(self) -> Report fails Problem uses Device {
   claim never uses Device.flush
 
   @check_usable()
-  repair.check(@tree)
+  repair.plan(@tree, @last_given).report
+}
+
+// Makes the volume whole in one atomic change, syncs it, and says what the damage has cost.
+pub fn Volume.repair(edit self) -> ignorable Report fails Problem uses Device {
+  claim if succeeds { Space.commit returned _ }
+
+  @check_usable()
+  plan = repair.plan(@tree, @last_given)
+  if plan.report.damaged.is_empty() {
+    @sync()
+    return plan.report
+  }
+
+  // This doesn't go through `change`, which may need the damaged pages.
+  plan.check_possible(@tree)
+  @is_changing = true
+  plan.carry_out(edit @tree)
+  @is_changing = false
+  plan.report
+}
+
+fn Volume.handle_for(edit self, id: u64) -> File {
+  @last_given = max(@last_given, id)
+  @handles.give(id)
 }
 
 fn Volume.check_usable(self) {
@@ -329,8 +356,8 @@ fn Volume.vacant_slot(edit self, path: Str) -> Slot {
 // Returns the most blocks that the tree could take to add this many keys, if it grows a level too.
 fn Volume.tree_blocks(edit self, keys: u8) -> u32 { u32(keys) * u32(@tree.height() + 2) }
 
-// Every change goes through here. It's refused before it starts unless the blocks that it could
-// need are free, so there's never anything to undo.
+// Every other change goes through here. It's refused before it starts unless the blocks that it
+// could need are free, so there's never anything to undo.
 fn Volume.change<R: Owned>(edit self, needed: Size, work: fn(edit Tree) -> R fails Problem) -> R {
   if needed > 0 and needed > @tree.pool.free_after_commit() { fail Problem.no_space }
   is_commit_due = @tree.pool.is_batch_full() or (needed > 0 and needed > @tree.pool.free_now())

@@ -7,13 +7,26 @@
 import ../device { block_size }
 import ../journal/disk
 import ../journal/journal { Journal }
-import ./node { Key, Value }
+import ./node { Cell, Key, Value }
 import ./space { Run }
 import ./tree { Tree }
 
 // A range of a file that's in consecutive blocks. It starts at a block's start, but needn't end at
 // a block's end. Whatever no extent covers is zeros, so shrinking a file never rewrites a block.
-data Extent { start: Size, end: Size, first: u32 }
+pub data Extent { start: Size, end: Size, first: u32 }
+
+// Returns none if it's some other kind of cell, or malformed.
+pub fn extent_in(cell: Cell) -> Extent? {
+  claim never panics
+
+  if cell.key.offset == 0 { return none }
+  start = try Size.of(cell.key.offset - 1)
+  Extent { start, end: try Size.of(start + try Size.of(cell.value.number)), first: cell.value.tag }
+}
+
+pub fn Extent.run(self) -> Run {
+  Run { first: @first, count: u32((@end - @start).ceil_div(block_size)) }
+}
 
 // Where a file is, if all of it is in one extent.
 pub data Location { first: u32, size: u32 }

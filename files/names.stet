@@ -1,7 +1,7 @@
 // Paths and folders. A folder's entries are the tree's keys that have its id and a name.
 
 import ../problem { Problem }
-import ./node { Key, Value }
+import ./node { Cell, Key, Value }
 import ./tree { Tree }
 
 pub table Kind {
@@ -94,12 +94,21 @@ pub fn entries(edit tree: Tree, folder: u64, max_count: Int = Int.max_value()) -
   var found = List<Entry>()
   tree.each_after(key_of(folder, ""), cell => {
     if cell.key.owner != folder { return false }
-    name = cell.key.name.utf8() else panic("a name is saved from text, and its page has a checksum")
-    found.push(Entry { name, kind: item_of(cell.value).kind })
+    found.push(Entry { name: name_in(cell), kind: item_of(cell.value).kind })
     found.size < max_count
   })
 
   found
+}
+
+// Returns none if it's some other kind of cell.
+pub fn slot_in(cell: Cell) -> Slot? {
+  if cell.key.name.is_empty() { return none }
+  Slot { folder: cell.key.owner, name: name_in(cell), item: item_of(cell.value) }
+}
+
+fn name_in(cell: Cell) -> Str {
+  cell.key.name.utf8() else panic("a name is saved from text, and its page has a checksum")
 }
 
 fn key_of(folder: u64, name: Str) -> Key { Key { owner: folder, offset: 0, name } }

@@ -2,12 +2,15 @@
 //
 //   | the summary | the tree's root | a bitmap of the pool | the pool |
 
-import ../journal/journal { CachePages, Journal }
+part ledger
+
+import ../journal/journal { CachePages, Examiner, Journal }
 import ../journal/layout { Layout }
 import ../journal/page { Page }
 import ../problem { Problem }
+import ./block_set { BlockSet }
 
-const bits_per_page = 8 * page.body_size
+pub const bits_per_page = 8 * page.body_size
 
 // One call can change all of the bitmap, and up to this many other pages that were already there:
 // the summary, and a few at each level of the tree. New and freed pages take no room in the
@@ -26,6 +29,8 @@ const cursor_at = 4  // The bit where the next search starts.
 const last_id_at = 8
 
 pub data Run { first: u32, count: u32 }
+
+pub fn Run.end(self) -> Size { Int(@first) + @count }
 
 pub type Space {
   pub log: Journal,
@@ -48,7 +53,7 @@ pub type Space {
     if old @has_cut_block { @has_cut_block or Journal.commit returned _ }
   }
 
-  claim every pub method except [commit] { (old @released).is_prefix_of(@released) }
+  claim every pub method except [commit, commit_anew] { (old @released).is_prefix_of(@released) }
 
 pub fn bitmap_pages(block_count: u32) -> Size { Int(block_count).ceil_div(bits_per_page) }
 
@@ -73,7 +78,7 @@ pub fn format(shape: Layout, cache_pages: CachePages) -> Space {
 
 pub fn mount(cache_pages: CachePages) -> Space { Space { log: journal.mount(cache_pages) } }
 
-pub fn Space.summary(self) -> u32 { u32(@log.layout().data_start()) }
+fn Space.summary(self) -> u32 { u32(@log.layout().data_start()) }
 pub fn Space.root(self) -> u32 { @summary() + 1 }
 fn Space.bitmap_for(self, bit: Size) -> u32 { u32(@summary() + 2 + bit / bits_per_page) }
 fn Space.pool_size(self) -> Int { @log.layout().block_count - pool_start(@log.layout()) }

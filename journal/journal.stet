@@ -221,6 +221,19 @@ pub fn Journal.create(edit self, block: u32) {
   @drafts.push(Draft { block, frame, is_new: true })
 }
 
+// Replaces all of a page without reading it, so it may be a damaged one.
+pub fn Journal.overwrite(edit self, block: u32, body: [u8]) {
+  require body.size == page.body_size
+
+  frame = @pages.peek(block) else @pages.admit(block)
+  if @pages.pin(frame) { @drafts.push(Draft { block, frame, is_new: false }) }
+  edit replaced = @pages.page(frame)
+  replaced.reset().fill(0)
+
+  // With every word changed, it's journaled as an image.
+  replaced.span(0, page.body_size).copy_from(body)
+}
+
 // Gives up a page. Its block can't be reused until the next commit, as a crash could bring it back.
 pub fn Journal.free(edit self, block: u32) {
   claim @pages.frame_of(block) is none and @freed.has_all(old @freed)

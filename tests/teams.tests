@@ -1,13 +1,14 @@
 // The disk of a contest with 50 teams and 2,000 submissions, and ways to find its pages.
 
-import ../device { Device }
+import ../device { Device, block_size }
 import ../files/node
 import ../files/space
 import ../journal/checkpoint
 import ../journal/journal
 import ../journal/layout { Layout }
-import ../quickmount { Volume }
+import ../quickmount { Report, Volume }
 import ../simulated { SimulatedDisk }
+import ./model
 
 pub const shape = Layout { block_count: 16_384, journal_blocks: 512 }
 pub const file_count = 2000
@@ -94,4 +95,42 @@ pub fn expect_every_file(edit volume: Volume) {
   for file in 0..file_count {
     expect volume.read_all(volume.open(path_of(file))) == contents_of(file)
   }
+}
+
+// Writes a block at a time until that's refused.
+pub fn fill_up(edit volume: Volume) {
+  file = volume.create("filler")
+  for count in [64, 1] {
+    piece = List.filled(count * block_size, u8(1))
+    loop {
+      volume.write(file, volume.size(file), piece) catch :no_space { break }
+    }
+  }
+
+  volume.sync()
+}
+
+// Expects a check to find nothing, every folder and file to work, and no space to be lost. It goes
+// by a copy of the device, after a power cut.
+pub fn expect_whole(disk: SimulatedDisk) {
+  var after = copy disk
+  after.cut_power(0)
+  with Device = edit after {
+    var volume = quickmount.mount()
+    expect_whole_and_clear(edit volume)
+  }
+}
+
+// The same for a mounted volume, which is left empty.
+pub fn expect_whole_and_clear(edit volume: Volume) {
+  expect volume.check() == Report {}
+  all = model.dump(edit volume)
+  for folder in all.keys().filter(path => all[path] is :folder) + [""] {
+    _ = volume.create("{folder}/another") catch :no_space { continue }
+    volume.remove("{folder}/another")
+  }
+
+  for path in reverse all.keys().sorted() { volume.remove(path) }
+  layout = checkpoint.load().0.layout
+  expect volume.free_bytes() == (layout.block_count - space.pool_start(layout)) * block_size
 }

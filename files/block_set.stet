@@ -1,0 +1,33 @@
+// A set of the pool's blocks. It's in parts that are laid out as the bitmap's pages are.
+
+import ../journal/page { body_size }
+import ./space { Run, bits_per_page }
+
+pub type Part = [u8; body_size]
+
+// A part that has never had a block is left out, so that a huge device needs no huge set.
+pub type BlockSet { pool_start: Size, pub readonly parts: Map<Int, Part> = Map() }
+
+pub fn BlockSet.new(pool_start: Size) -> BlockSet { BlockSet { pool_start } }
+
+pub fn BlockSet.put_part(edit self, i: Int, bits: [u8]) {
+  require bits.size == body_size
+
+  if bits.any(byte => byte != 0) { @part(i).copy_from(bits) }
+}
+
+fn BlockSet.part(edit self, i: Int) -> edit Part {
+  @parts.get_or_insert_by(i, () => [0; body_size])
+}
+
+pub fn BlockSet.add(edit self, run: Run) {
+  for bit in run.first - @pool_start..run.end() - @pool_start {
+    @part(bit / bits_per_page)[bit % bits_per_page / 8] |= u8(1 << (bit % 8))
+  }
+}
+
+pub fn BlockSet.size(self) -> Int {
+  var count = 0
+  for _, part in @parts { count += part.sum(byte => byte.count_ones()) }
+  count
+}

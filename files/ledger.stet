@@ -1,0 +1,50 @@
+// Reads and replaces the summary and the bitmap as a whole, for a repair.
+
+part of space
+
+// What the summary and the bitmap say, as far as they can be read.
+pub data Ledger {
+  summary: Page?,
+
+  // This has the blocks that were released since the last commit too.
+  marked: BlockSet,
+}
+
+pub fn Space.ledger(self, edit examiner: Examiner) -> Ledger {
+  var marked = @no_blocks()
+  for i in 0..bitmap_pages(@log.layout().block_count) {
+    bits = examiner.read(@log, @bitmap_for(i * bits_per_page)) else continue
+    marked.put_part(i, bits.bytes[..page.body_size])
+  }
+
+  Ledger { summary: examiner.read(@log, @summary()), marked }
+}
+
+pub fn Space.no_blocks(self) -> BlockSet { BlockSet.new(pool_start(@log.layout())) }
+
+pub fn Ledger.last_id(self) -> u64? { @summary.map(found => found.bytes.load_le64(last_id_at)) }
+
+// Commits with just these blocks in use. It reads neither the summary nor the bitmap.
+pub fn Space.commit_anew(
+  edit self,
+  before: Ledger,
+  damaged: Set<u32>,
+  used: BlockSet,
+  last_id: u64,
+) {
+  claim if succeeds { Space.commit returned _ }
+
+  for i in 0..bitmap_pages(@log.layout().block_count) {
+    block = @bitmap_for(i * bits_per_page)
+    if used.parts.has(i) or before.marked.parts.has(i) or damaged.has(block) {
+      @log.overwrite(block, used.parts.get(i) else [0; page.body_size])
+    }
+  }
+
+  @log.overwrite(@summary(), page.zeros[..page.body_size])
+  @set_free_count(@pool_size() - used.size())
+  @log.change(@summary()).store_le64(last_id_at, last_id)
+  @released.clear()
+  @released_count = 0
+  @commit()
+}

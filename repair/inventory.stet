@@ -1,0 +1,44 @@
+// What a volume's leaves record: its names, and each file's size and extents.
+
+import ../files/block_set { BlockSet }
+import ../files/contents { Extent }
+import ../files/names { Item }
+import ../files/node
+import ../journal/page { Page }
+
+pub data Link { folder: u64, name: Text, item: Item }
+pub data FileRecord { size: Size? = none, extents: List<Extent> = [] }
+
+pub data Inventory { links: List<Link> = [], files: Map<u64, FileRecord> = Map() }
+
+// The leaves have to be in the order of their keys.
+pub fn of(leaves: [Page]) -> Inventory {
+  var found = Inventory {}
+  for leaf in leaves {
+    for cell in node.cells(leaf) {
+      if names.slot_in(cell) is some(slot) and slot.item is some(item) {
+        found.links.push(Link { folder: slot.folder, name: slot.name, item })
+        continue
+      }
+
+      edit file = found.files.get_or_insert(cell.key.owner, FileRecord {})
+      match contents.extent_in(cell) {
+        some(extent) => file.extents.push(extent)
+        none => file.size = Size(cell.value.number)
+      }
+    }
+  }
+
+  found
+}
+
+pub fn Inventory.last_id(self) -> u64 {
+  ids = @files.keys() + @links.map(link => max(link.folder, link.item.id))
+  ids.max() else 0
+}
+
+pub fn Inventory.add_contents_to(self, edit blocks: BlockSet) {
+  for _, file in @files {
+    for extent in file.extents { blocks.add(extent.run()) }
+  }
+}
