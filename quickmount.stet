@@ -292,7 +292,8 @@ pub fn Volume.check(self) -> Report fails Problem uses Device {
   repair.plan(@tree, @last_given).report
 }
 
-// Makes the volume whole in one atomic change, syncs it, and says what the damage has cost.
+// Makes the volume whole in one atomic change, syncs it, and says what the damage has cost. Unless
+// just the summary or the bitmap is damaged, it needs about as much free as the pages take.
 pub fn Volume.repair(edit self) -> ignorable Report fails Problem uses Device {
   claim if succeeds { Space.commit returned _ }
 
@@ -304,9 +305,9 @@ pub fn Volume.repair(edit self) -> ignorable Report fails Problem uses Device {
   }
 
   // This doesn't go through `change`, which may need the damaged pages.
-  plan.check_possible(@tree)
+  room = plan.find_room(@tree.pool)
   @is_changing = true
-  plan.carry_out(edit @tree)
+  plan.carry_out(edit @tree, room)
   @is_changing = false
   plan.report
 }

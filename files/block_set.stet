@@ -20,9 +20,22 @@ fn BlockSet.part(edit self, i: Int) -> edit Part {
   @parts.get_or_insert_by(i, () => [0; body_size])
 }
 
+pub fn BlockSet.has(self, block: Int) -> Bool {
+  bit = Size.of(block - @pool_start) else return false
+  part = @parts.get(bit / bits_per_page) else return false
+  (part[bit % bits_per_page / 8] >> (bit % 8)) & 1 == 1
+}
+
 pub fn BlockSet.add(edit self, run: Run) {
   for bit in run.first - @pool_start..run.end() - @pool_start {
     @part(bit / bits_per_page)[bit % bits_per_page / 8] |= u8(1 << (bit % 8))
+  }
+}
+
+pub fn BlockSet.remove(edit self, run: Run) {
+  for bit in run.first - @pool_start..run.end() - @pool_start {
+    edit part = @parts.get(bit / bits_per_page) else continue
+    part[bit % bits_per_page / 8] &= ~u8(1 << (bit % 8))
   }
 }
 

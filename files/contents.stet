@@ -67,7 +67,12 @@ pub fn size(edit tree: Tree, file: u64) -> Size? {
 }
 
 pub fn set_size(edit tree: Tree, file: u64, new_size: Size) {
-  tree.put(size_key(file), Value { number: u64(new_size), tag: 0 })
+  Cell { key, value } = size_cell(file, new_size)
+  tree.put(key, value)
+}
+
+pub fn size_cell(file: u64, file_size: Size) -> Cell {
+  Cell { key: size_key(file), value: Value { number: u64(file_size), tag: 0 } }
 }
 
 // Drops everything from `new_size` on. This needs no free block.
@@ -296,8 +301,13 @@ fn extents_back(edit tree: Tree, file: u64, start: Int, end: Size) -> List<Exten
 }
 
 fn put_extent(edit tree: Tree, file: u64, extent: Extent) {
+  Cell { key, value } = extent_cell(file, extent)
+  tree.put(key, value)
+}
+
+pub fn extent_cell(file: u64, extent: Extent) -> Cell {
   value = Value { number: u64(extent.end - extent.start), tag: extent.first }
-  tree.put(extent_key(file, extent.start), value)
+  Cell { key: extent_key(file, extent.start), value }
 }
 
 fn size_key(file: u64) -> Key { Key { owner: file, offset: 0, name: [] } }

@@ -22,7 +22,39 @@ pub fn Space.ledger(self, edit examiner: Examiner) -> Ledger {
 
 pub fn Space.no_blocks(self) -> BlockSet { BlockSet.new(pool_start(@log.layout())) }
 
+// Returns the first `count` blocks of the pool that aren't taken, if it has that many.
+pub fn Space.first_outside(self, taken: BlockSet, count: Int) -> List<u32>? {
+  claim if result is some(blocks) {
+    blocks.size == count and every block in blocks { not taken.has(block) }
+  }
+
+  var found = List<u32>()
+  for block in pool_start(@log.layout())..@log.layout().block_count {
+    if found.size == count { break }
+    if not taken.has(block) { found.push(u32(block)) }
+  }
+
+  if found.size == count { found } else { none }
+}
+
 pub fn Ledger.last_id(self) -> u64? { @summary.map(found => found.bytes.load_le64(last_id_at)) }
+
+// Commits as `commit` does, but reads neither the summary nor the bitmap. A page of theirs that's
+// lost stays so.
+pub fn Space.commit_around(edit self, before: Ledger) {
+  claim if succeeds { Space.commit returned _ }
+
+  var used = before.marked
+  for run in @released.take() { used.remove(run) }
+  for i, part in used.parts { @log.overwrite(@bitmap_for(i * bits_per_page), part) }
+  if before.summary is some(summary) {
+    @log.overwrite(@summary(), summary.bytes[..page.body_size])
+    @set_free_count(@free_after_commit())
+  }
+
+  @released_count = 0
+  @commit()
+}
 
 // Commits with just these blocks in use. It reads neither the summary nor the bitmap.
 pub fn Space.commit_anew(

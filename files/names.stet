@@ -83,8 +83,12 @@ pub fn find_slot(edit tree: Tree, path: CheckedPath, guess: Guess) -> Slot {
 }
 
 pub fn link(edit tree: Tree, slot: Slot, item: Item) {
-  value = Value { number: item.id, tag: u32(Int(item.kind)) }
-  tree.put(key_of(slot.folder, slot.name), value)
+  Cell { key, value } = cell_of(slot.folder, slot.name, item)
+  tree.put(key, value)
+}
+
+pub fn cell_of(folder: u64, name: Str, item: Item) -> Cell {
+  Cell { key: key_of(folder, name), value: Value { number: item.id, tag: u32(Int(item.kind)) } }
 }
 
 pub fn unlink(edit tree: Tree, slot: Slot) { tree.remove(key_of(slot.folder, slot.name)) }

@@ -243,9 +243,14 @@ pub fn remove(edit node: Page, i: Int) {
 
 pub fn fits(all: [Cell]) -> Bool { slots_at + all.sum(each => space_for(each.key)) <= body_size }
 
+// Returns how many of the first cells fit in a node.
+pub fn count_that_fit(all: [Cell]) -> Size { count_within(all, body_size - slots_at) }
+
 // Returns how many of the cells make up half of their bytes.
-pub fn half_of(all: [Cell]) -> Size {
-  var left = all.sum(each => space_for(each.key)) / 2
+pub fn half_of(all: [Cell]) -> Size { count_within(all, all.sum(each => space_for(each.key)) / 2) }
+
+fn count_within(all: [Cell], room: Int) -> Size {
+  var left = room
   for i, each in all {
     left -= space_for(each.key)
     if left < 0 { return i }

@@ -37,7 +37,7 @@ pub type Space {
 
   // Blocks that were given up since the last commit. They stay marked as used until the next, so
   // that nothing overwrites what a crash would bring back.
-  released: List<Run> = [],
+  pub readonly released: List<Run> = [],
   released_count: Size = 0,
 
   // Whether a file has been cut short inside a block since the last commit. If so, the rest of
@@ -53,7 +53,9 @@ pub type Space {
     if old @has_cut_block { @has_cut_block or Journal.commit returned _ }
   }
 
-  claim every pub method except [commit, commit_anew] { (old @released).is_prefix_of(@released) }
+  claim every pub method except [commit, commit_around, commit_anew] {
+    (old @released).is_prefix_of(@released)
+  }
 
 pub fn bitmap_pages(block_count: u32) -> Size { Int(block_count).ceil_div(bits_per_page) }
 

@@ -3,7 +3,9 @@
 // Its root never moves. A node is freed when it's empty, and isn't merged before that, so removing
 // a key or changing its value never needs a free block.
 
-import ../journal/page { PageBytes, body_size }
+import ../journal/journal { Journal }
+import ../journal/page { Page, PageBytes, body_size }
+import ../problem { Problem }
 import ./node { Cell, Key, Value }
 import ./shortcuts { Shortcut, Shortcuts }
 import ./space { Space }
@@ -33,7 +35,7 @@ pub type Tree {
 }
   // No finger outlives a split, or the freeing of a node.
   claim every pub method {
-    if Space.new_page called or Space.release_page called {
+    if Space.new_page called or Space.release_page called or Journal.free called {
       @fingers.all(finger => finger == no_finger)
     }
   }
@@ -360,4 +362,32 @@ fn Tree.remove_under(edit self, block: u32, key: Key) -> Bool {
 
   node.remove(edit @pool.log.change(block), place.end - 1)
   place.count == 1
+}
+
+// Packs cells that are in order into the nodes of a new tree, and returns its root. `store` is
+// given each other node, and returns its block.
+pub fn build(cells: [Cell], store: fn(edit Page) -> u32 fails Problem) -> Page {
+  var row = copy cells, level = u8(0), built = Page.new()
+  while not node.fits(row) {
+    var above = List<Cell>(), rest = row[..]
+    while not rest.is_empty() {
+      count = node.count_that_fit(rest)
+      node.rebuild(edit built, level, rest[..count])
+      above.push(Cell { key: rest[0].key, value: Value { number: 0, tag: store(edit built) } })
+      rest = rest[count..]
+    }
+
+    row = above
+    level += 1
+  }
+
+  node.rebuild(edit built, level, row)
+  built
+}
+
+// Switches to a tree that was built in unused blocks. The caller has to replace the bitmap too.
+pub fn Tree.replace_with(edit self, root: Page, old_nodes: [u32]) {
+  @forget_fingers()
+  for block in old_nodes { @pool.log.free(block) }
+  @pool.log.overwrite(@pool.root(), root.bytes[..body_size])
 }

@@ -107,3 +107,27 @@ test "every answer is right while a small cache keeps giving its frames to other
     expect tree.get(key_for(n, name_for(n)))?.tag == model.get(n)
   }
 }
+
+test "a tree that's built at once agrees with a map, and takes more keys"
+    with Device = SimulatedDisk.new(3000) {
+  var tree = Tree.new(space.format(shape, 16)), model = Map<Int, u32>()
+  for n in 0..each(0, 1, 18, 19, 600) { model[2 * n] = u32(n) }
+  names = model.map((n, _) => name_for(n))
+  cells = List.filled_by(names.size, i => Cell {
+    key: key_for(2 * i, names[i]),
+    value: Value { number: u64(2 * i), tag: u32(i) },
+  })
+
+  root = build(cells, (edit built) => {
+    block = tree.pool.new_page()
+    tree.pool.log.overwrite(block, built.bytes[..body_size])
+    block
+  })
+
+  tree.replace_with(root, [])
+  for n in 1..1200 by 74 {
+    expect_same(edit tree, model, n - 1)
+    put_number(edit tree, n, 0)
+    model[n] = 0
+  }
+}

@@ -3,7 +3,7 @@
 import ../files/block_set { BlockSet }
 import ../files/contents { Extent }
 import ../files/names { Item }
-import ../files/node
+import ../files/node { Cell }
 import ../journal/page { Page }
 
 pub data Link { folder: u64, name: Text, item: Item }
@@ -30,6 +30,18 @@ pub fn of(leaves: [Page]) -> Inventory {
   }
 
   found
+}
+
+// Returns the cells that record all of this, in order.
+pub fn Inventory.cells(self) -> List<Cell> {
+  var all = @links.map(link => names.cell_of(link.folder, link.name, link.item))
+  for id, file in @files {
+    if file.size is some(size) { all.push(contents.size_cell(id, size)) }
+    for extent in file.extents { all.push(contents.extent_cell(id, extent)) }
+  }
+
+  all.sort_by(cell => (cell.key.owner, cell.key.offset, cell.key.name))
+  all
 }
 
 pub fn Inventory.last_id(self) -> u64 {

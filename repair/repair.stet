@@ -1,6 +1,7 @@
 // Works out what damage has cost a volume, and makes the volume whole.
 
-import ../files/space { Run }
+import ../files/block_set { BlockSet }
+import ../files/space { Run, Space }
 import ../files/tree { Tree }
 import ../problem { Problem }
 import ./inventory { Inventory }
@@ -23,8 +24,8 @@ pub type Plan {
 }
 
 // No id up to `last_given` is used again, since a handle may have it.
-pub fn plan(tree: Tree, last_given: u64) -> Plan {
-  found = survey.of(tree)
+pub fn plan(records: Tree, last_given: u64) -> Plan {
+  found = survey.of(records)
   report = Report { damaged: found.examiner.damaged.map(block => Int(block)).sorted() }
   if report.damaged.is_empty() { return Plan { report, survey: found } }
 
@@ -33,16 +34,62 @@ pub fn plan(tree: Tree, last_given: u64) -> Plan {
   Plan { report, survey: found, kept, last_id }
 }
 
-// Fails if the repair can't be made.
-pub fn Plan.check_possible(self, tree: Tree) {
-  for block in @survey.nodes + [tree.pool.root()] {
-    if @survey.examiner.damaged.has(block) { fail Problem.damaged(block) }
+// The blocks that the tree's new nodes will take. It's none if the old tree is sound.
+pub type Room { blocks: List<u32>?, needs_commit: Bool = false }
+
+// The old tree has to stay whole until the new one is committed, so this may fail with `no_space`.
+pub fn Plan.find_room(self, pool: Space) -> Room {
+  old_nodes = @survey.nodes + [pool.root()]
+  for block in old_nodes {
+    if @survey.examiner.lost.has(block) { fail Problem.damaged(block) }
   }
+
+  if not old_nodes.any(block => @survey.examiner.damaged.has(block)) {
+    return Room { blocks: none }
+  }
+
+  var count = 0
+  _ = tree.build(@kept.cells(), (edit _) => {
+    count += 1
+    0
+  })
+
+  // The bitmap has all of these, unless it's damaged.
+  var taken = @survey.ledger.marked
+  @add_used(edit taken, @survey.nodes)
+  for run in pool.released { taken.add(run) }
+  if pool.first_outside(taken, count) is some(blocks) { return Room { blocks } }
+
+  for run in pool.released { taken.remove(run) }
+  Room { blocks: pool.first_outside(taken, count) else fail Problem.no_space, needs_commit: true }
 }
 
-pub fn Plan.carry_out(self, edit tree: Tree) {
-  var used = tree.pool.no_blocks()
+fn Plan.add_used(self, edit used: BlockSet, nodes: [u32]) {
   @kept.add_contents_to(edit used)
-  for block in @survey.nodes { used.add(Run { first: block, count: 1 }) }
-  tree.pool.commit_anew(@survey.ledger, @survey.examiner.damaged, used, @last_id)
+  for block in nodes { used.add(Run { first: block, count: 1 }) }
+}
+
+pub fn Plan.carry_out(self, edit records: Tree, room: Room) {
+  if room.needs_commit { records.pool.commit_around(@survey.ledger) }
+  if room.blocks is some(blocks) { @rebuild(edit records, blocks) }
+
+  var used = records.pool.no_blocks()
+  @add_used(edit used, room.blocks else @survey.nodes)
+  records.pool.commit_anew(@survey.ledger, @survey.examiner.damaged, used, @last_id)
+}
+
+// The new nodes go straight to the disk, as contents do, so that they needn't fit in the cache.
+fn Plan.rebuild(self, edit records: Tree, blocks: [u32]) {
+  var count = 0
+  root = tree.build(@kept.cells(), (edit built) => {
+    block = blocks[count]
+    count += 1
+    built.seal(block)
+
+    // allow(slow-guard): a lookup costs little beside writing a block, and protects the pages.
+    records.pool.log.write_contents(block, built.bytes)
+    block
+  })
+
+  records.replace_with(root, @survey.nodes)
 }

@@ -89,3 +89,41 @@ test "each page of a larger bitmap is repaired, whether or not its blocks are in
   teams.fill_up(edit volume)
   expect volume.size(volume.open("filler")) > 65_000 * block_size
 }
+
+test "a damaged page that's whole in memory loses nothing" with Device = teams.crashed_disk() {
+  var volume = teams.recovered_volume()
+  teams.expect_every_file(edit volume)
+  block = each(teams.leaf_with("t0"), teams.root)
+  file = volume.open(teams.path_of(7))
+  Device.flip_bit(block, 300)
+  expect repaired(edit volume) == Report { damaged: [block] }
+  expect volume.read_all(file) == teams.contents_of(7)
+
+  Device.cut_power(each(0..4))
+  volume = quickmount.mount()
+  teams.expect_every_file(edit volume)
+  teams.expect_whole_and_clear(edit volume)
+}
+
+test "a repair that has no room changes nothing, and can have blocks that were freed since a sync"
+    with Device = teams.crashed_disk() {
+  var volume = quickmount.mount()
+  teams.fill_up(edit volume)
+  volume = teams.recovered_volume()
+  filler = volume.open("filler")
+  _ = volume.size(filler)
+  damaged = [teams.leaf_with("t0"), teams.bitmap].first_items(each(1, 2)).sorted()
+  for block in damaged { Device.flip_bit(block, 300) }
+  Device.restart()
+  report = volume.check()
+  expect report == Report { damaged }
+  expect volume.repair() fails :no_space
+  expect Device.counts.blocks_written == 0 and volume.check() == report
+
+  volume.resize(filler, volume.size(filler) - 61 * block_size)
+  expect volume.repair() == report
+  Device.cut_power(0)
+  volume = quickmount.mount()
+  teams.expect_every_file(edit volume)
+  teams.expect_whole_and_clear(edit volume)
+}
