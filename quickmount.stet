@@ -35,6 +35,7 @@ claim never uses disk.write except [
   space.format,
   Space.commit,
   Journal.recover,
+  Journal.start_afresh,
   Journal.write_contents,
 ]
 
@@ -98,6 +99,7 @@ spec fn has_changed_nothing() -> Bool {
     and Tree.remove never called
     and Space.commit never called
     and Journal.recover never called
+    and Journal.start_afresh never called
     and Journal.write_contents never called
 }
 
@@ -299,15 +301,11 @@ pub fn Volume.repair(edit self) -> ignorable Report fails Problem uses Device {
 
   @check_usable()
   plan = repair.plan(@tree, @last_given)
-  if plan.report.damaged.is_empty() {
-    @sync()
-    return plan.report
-  }
+  steps = plan.steps(@tree.pool)
 
   // This doesn't go through `change`, which may need the damaged pages.
-  room = plan.find_room(@tree.pool)
   @is_changing = true
-  plan.carry_out(edit @tree, room)
+  plan.carry_out(edit @tree, steps)
   @is_changing = false
   plan.report
 }

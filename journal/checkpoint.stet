@@ -64,8 +64,8 @@ pub fn Checkpoint.spare_block(self, spare: Spare) -> Size {
 // Returns false if damage to one header could undo this checkpoint. Saving another one mends that.
 pub fn Checkpoint.has_both_headers(self) -> Bool { @first_condition == :current }
 
-// Makes every earlier write durable, and then the index.
-pub fn Checkpoint.save(edit self, edit entries: Index, head: Position) {
+// Makes every earlier write durable, and then the index. With `needs_base`, it's written in full.
+pub fn Checkpoint.save(edit self, edit entries: Index, head: Position, needs_base: Bool = false) {
   // The journal is reused up to `tail`, so that moves only when the disk has the index to match.
   claim if succeeds { @tail == old entries.tail } else { @tail == old @tail }
   claim if succeeds {
@@ -110,7 +110,7 @@ pub fn Checkpoint.save(edit self, edit entries: Index, head: Position) {
   claim before Checkpoint.write_base(_, bytes) { last Index.encode_all returned bytes }
 
   var recent = entries.encode_recent(), base = @base
-  if recent.size > block_size - recent_at or entries.chains.is_empty() {
+  if needs_base or recent.size > block_size - recent_at or entries.chains.is_empty() {
     base = @write_base(entries.encode_all())
     recent.clear()
   }

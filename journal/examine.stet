@@ -1,4 +1,4 @@
-// Looks for damage in pages, including any that a whole copy in memory is hiding.
+// Looks for damage, including any that a whole copy in memory is hiding.
 
 part of journal
 
@@ -63,4 +63,35 @@ fn Journal.restores(
   edit bytes = found.reset()
   restore(edit bytes, block, chain, @open, edit reader, @layout()) is none
     or restore(edit bytes, block, chain, @open, edit reader, @layout()) is none
+}
+
+// Whether the next mount would meet damage that this one doesn't, or has only one copy to go by.
+pub fn Journal.has_hidden_damage(self) -> Bool {
+  var found = read_journal(1) catch :damaged(_) | :not_formatted { return true }
+  if @is_sturdy() and not found.is_sturdy() { return true }
+
+  // The saved index still has the chains of the pages that have gone home since.
+  for block in found.entries.chains.keys() {
+    if not @entries.chains.has(block) and found.replay(block).damage is not none { return true }
+  }
+
+  false
+}
+
+// Saves a checkpoint that needs nothing of the last. Then a page has a chain on the disk only if it
+// has one here, so one that's damaged or can't be found needs no record to free it.
+pub fn Journal.start_afresh(edit self) {
+  claim if succeeds { Checkpoint.save returned _ and @homeward.is_empty() }
+
+  // These keep their chains, in case they've been damaged at home.
+  @homeward.clear()
+
+  // The checkpoint disowns the last block's copy.
+  if edit @open is some(open) {
+    open.distrust()
+  } else if @head > @saved.head {
+    @reader.write_back(@head - 1)
+  }
+
+  @save(needs_base: true)
 }

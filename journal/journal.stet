@@ -154,6 +154,10 @@ pub fn mount(cache_pages: CachePages) -> Journal {
 
   // A program that was killed may have left writes that a power cut could still take back.
   disk.flush()
+  read_journal(cache_pages)
+}
+
+fn read_journal(cache_pages: CachePages) -> Journal {
   (saved, loaded) = checkpoint.load()
   var entries = loaded, reader = Reader.new(saved.layout)
   End { head, open, is_fragile } = reader.scan(saved, (position, record) => {
@@ -649,9 +653,9 @@ fn Journal.make_sturdy(edit self) {
   if not @is_sturdy() { @save() }
 }
 
-fn Journal.save(edit self) {
+fn Journal.save(edit self, needs_base: Bool = false) {
   @close_open_block()
-  @saved.save(edit @entries, @head)
+  @saved.save(edit @entries, @head, needs_base)
   @has_direct_writes = false
   @may_have_remains = false
   @is_fragile = false

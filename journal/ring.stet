@@ -324,6 +324,9 @@ pub fn OpenBlock.close(take self, saved: Checkpoint) -> Bool {
   true
 }
 
+// Has `close` write the block even if it's in its own place, where it may have been damaged.
+pub fn OpenBlock.distrust(edit self) { @is_in_place = false }
+
 // Applies the records that `block` has here to `bytes`.
 pub fn OpenBlock.replay(self, block: u32, edit bytes: [u8]) {
   require bytes.size == block_size
@@ -457,6 +460,16 @@ pub fn Reader.replay(edit self, position: Position, block: u32, edit bytes: [u8]
   }
 
   if not apply_block(slot.bytes, block, edit bytes) { fail damage }
+}
+
+// Writes a block again as it was read, if it's still kept. It can't be one that has been released.
+pub fn Reader.write_back(self, position: Position) {
+  claim before disk.write(first, bytes) {
+    first == @layout.block_at(position) and bytes.size == block_size and is_intact(bytes, position)
+  }
+
+  slot = @slots[position % cached_blocks]
+  if slot.position == position { disk.write(@layout.block_at(position), slot.bytes) }
 }
 
 // Where a mount finds that the journal ends.

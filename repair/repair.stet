@@ -34,20 +34,29 @@ pub fn plan(records: Tree, last_given: u64) -> Plan {
   Plan { report, survey: found, kept, last_id }
 }
 
-// The blocks that the tree's new nodes will take. It's none if the old tree is sound.
-pub type Room { blocks: List<u32>?, needs_commit: Bool = false }
+// What a repair has to write. Each kind but the first starts with a checkpoint.
+pub type Steps = sync | checkpoint | new_ledger | new_tree(Room)
 
-// The old tree has to stay whole until the new one is committed, so this may fail with `no_space`.
-pub fn Plan.find_room(self, pool: Space) -> Room {
+// The blocks that a new tree will take. If some were only just released, a commit has to come
+// first.
+pub data Room { blocks: List<u32>, needs_commit: Bool }
+
+pub fn Plan.steps(self, pool: Space) -> Steps {
+  if @report.damaged.is_empty() {
+    return if pool.log.has_hidden_damage() { :checkpoint } else { :sync }
+  }
+
   old_nodes = @survey.nodes + [pool.root()]
   for block in old_nodes {
     if @survey.examiner.lost.has(block) { fail Problem.damaged(block) }
   }
 
-  if not old_nodes.any(block => @survey.examiner.damaged.has(block)) {
-    return Room { blocks: none }
-  }
+  if not old_nodes.any(block => @survey.examiner.damaged.has(block)) { return :new_ledger }
+  :new_tree(@find_room(pool))
+}
 
+// The old tree has to stay as it is until the new one is committed.
+fn Plan.find_room(self, pool: Space) -> Room {
   var count = 0
   _ = tree.build(@kept.cells(), (edit _) => {
     count += 1
@@ -58,7 +67,9 @@ pub fn Plan.find_room(self, pool: Space) -> Room {
   var taken = @survey.ledger.marked
   @add_used(edit taken, @survey.nodes)
   for run in pool.released { taken.add(run) }
-  if pool.first_outside(taken, count) is some(blocks) { return Room { blocks } }
+  if pool.first_outside(taken, count) is some(blocks) {
+    return Room { blocks, needs_commit: false }
+  }
 
   for run in pool.released { taken.remove(run) }
   Room { blocks: pool.first_outside(taken, count) else fail Problem.no_space, needs_commit: true }
@@ -69,13 +80,23 @@ fn Plan.add_used(self, edit used: BlockSet, nodes: [u32]) {
   for block in nodes { used.add(Run { first: block, count: 1 }) }
 }
 
-pub fn Plan.carry_out(self, edit records: Tree, room: Room) {
-  if room.needs_commit { records.pool.commit_around(@survey.ledger) }
-  if room.blocks is some(blocks) { @rebuild(edit records, blocks) }
+pub fn Plan.carry_out(self, edit records: Tree, steps: Steps) {
+  if steps is not :sync { records.pool.log.start_afresh() }
+  match steps {
+    :sync | :checkpoint => records.pool.commit()
+    :new_ledger => @commit(edit records.pool, @survey.nodes)
+    :new_tree(room) => {
+      if room.needs_commit { records.pool.commit_around(@survey.ledger) }
+      @rebuild(edit records, room.blocks)
+      @commit(edit records.pool, room.blocks)
+    }
+  }
+}
 
-  var used = records.pool.no_blocks()
-  @add_used(edit used, room.blocks else @survey.nodes)
-  records.pool.commit_anew(@survey.ledger, @survey.examiner.damaged, used, @last_id)
+fn Plan.commit(self, edit pool: Space, nodes: [u32]) {
+  var used = pool.no_blocks()
+  @add_used(edit used, nodes)
+  pool.commit_anew(@survey.ledger, @survey.examiner.damaged, used, @last_id)
 }
 
 // The new nodes go straight to the disk, as contents do, so that they needn't fit in the cache.
