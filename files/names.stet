@@ -12,7 +12,7 @@ pub table Kind {
 pub data Entry { name: Text, kind: Kind }
 pub data Item { id: u64, kind: Kind }
 
-const root = Item { id: 0, kind: :folder }
+pub const root = Item { id: 0, kind: :folder }
 
 // A name in a folder, and what has that name now.
 pub data Slot { folder: u64, name: Str, item: Item? }

@@ -13,7 +13,7 @@ import ./space { Space }
 const finger_count = 4
 
 // A key without its name.
-type Prefix = (u64, u64)
+pub type Prefix = (u64, u64)
 
 // A leaf that was used lately. Every key with a prefix from `low` up to `high` belongs in it.
 data Finger { leaf: u32, low: Prefix, high: Prefix }

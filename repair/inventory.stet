@@ -9,14 +9,22 @@ import ../journal/page { Page }
 pub data Link { folder: u64, name: Text, item: Item }
 pub data FileRecord { size: Size? = none, extents: List<Extent> = [] }
 
-pub data Inventory { links: List<Link> = [], files: Map<u64, FileRecord> = Map() }
+pub data Inventory {
+  links: List<Link> = [],
+  files: Map<u64, FileRecord> = Map(),
+
+  // No new file or folder may have this id, or a lower one.
+  last_id: u64,
+}
 
 // The leaves have to be in the order of their keys.
-pub fn of(leaves: [Page]) -> Inventory {
-  var found = Inventory {}
+pub fn of(leaves: [Page], last_id: u64) -> Inventory {
+  var found = Inventory { last_id }
   for leaf in leaves {
     for cell in node.cells(leaf) {
+      found.last_id = max(found.last_id, cell.key.owner)
       if names.slot_in(cell) is some(slot) and slot.item is some(item) {
+        found.last_id = max(found.last_id, item.id)
         found.links.push(Link { folder: slot.folder, name: slot.name, item })
         continue
       }
@@ -44,9 +52,11 @@ pub fn Inventory.cells(self) -> List<Cell> {
   all
 }
 
-pub fn Inventory.last_id(self) -> u64 {
-  ids = @files.keys() + @links.map(link => max(link.folder, link.item.id))
-  ids.max() else 0
+// A folder has no record but its name and its entries.
+pub fn Inventory.has(self, item: Item) -> Bool { item.kind == :folder or @files.has(item.id) }
+
+pub fn Inventory.entries_of(self, folder: u64) -> Map<Text, Item> {
+  Map.of(@links.filter(link => link.folder == folder), link => (link.name, link.item))
 }
 
 pub fn Inventory.add_contents_to(self, edit blocks: BlockSet) {

@@ -5,6 +5,7 @@ import ../files/space { Run, Space }
 import ../files/tree { Tree }
 import ../problem { Problem }
 import ./inventory { Inventory }
+import ./salvage
 import ./survey { Survey }
 
 // Each list is sorted. Paths begin with "/", and say where things are after the repair.
@@ -16,22 +17,19 @@ pub data Report {
 }
 
 // All that a repair needs is read first, so it can't meet damage partway.
-pub type Plan {
-  pub readonly report: Report,
-  survey: Survey,
-  kept: Inventory = Inventory {},
-  last_id: u64 = 0,
-}
+pub type Plan { pub readonly report: Report, survey: Survey, kept: Inventory }
 
 // No id up to `last_given` is used again, since a handle may have it.
 pub fn plan(records: Tree, last_given: u64) -> Plan {
   found = survey.of(records)
-  report = Report { damaged: found.examiner.damaged.map(block => Int(block)).sorted() }
-  if report.damaged.is_empty() { return Plan { report, survey: found } }
+  damaged = found.examiner.damaged.map(block => Int(block)).sorted()
+  if damaged.is_empty() {
+    return Plan { report: Report {}, survey: found, kept: Inventory { last_id: 0 } }
+  }
 
-  kept = inventory.of(found.leaves)
-  last_id = found.ledger.last_id() else max(kept.last_id(), last_given)
-  Plan { report, survey: found, kept, last_id }
+  var kept = inventory.of(found.leaves, found.ledger.last_id() else last_given)
+  report = Report { ..salvage.salvage(edit kept, found.gaps), damaged }
+  Plan { report, survey: found, kept }
 }
 
 // What a repair has to write. Each kind but the first starts with a checkpoint.
@@ -46,11 +44,8 @@ pub fn Plan.steps(self, pool: Space) -> Steps {
     return if pool.log.has_hidden_damage() { :checkpoint } else { :sync }
   }
 
+  if @survey.lost_branches.first() is some(place) { fail Problem.damaged(place.block) }
   old_nodes = @survey.nodes + [pool.root()]
-  for block in old_nodes {
-    if @survey.examiner.lost.has(block) { fail Problem.damaged(block) }
-  }
-
   if not old_nodes.any(block => @survey.examiner.damaged.has(block)) { return :new_ledger }
   :new_tree(@find_room(pool))
 }
@@ -96,7 +91,7 @@ pub fn Plan.carry_out(self, edit records: Tree, steps: Steps) {
 fn Plan.commit(self, edit pool: Space, nodes: [u32]) {
   var used = pool.no_blocks()
   @add_used(edit used, nodes)
-  pool.commit_anew(@survey.ledger, @survey.examiner.damaged, used, @last_id)
+  pool.commit_anew(@survey.ledger, @survey.examiner.damaged, used, @kept.last_id)
 }
 
 // The new nodes go straight to the disk, as contents do, so that they needn't fit in the cache.

@@ -3,6 +3,7 @@
 import ../device { Device, block_size }
 import ../quickmount { Report, Volume }
 import ../simulated { SimulatedDisk }
+import ./model
 import ./teams
 
 // Expects a check to give the report that the repair then does.
@@ -125,5 +126,84 @@ test "a repair that has no room changes nothing, and can have blocks that were f
   Device.cut_power(0)
   volume = quickmount.mount()
   teams.expect_every_file(edit volume)
+  teams.expect_whole_and_clear(edit volume)
+}
+
+// Returns the contents of each file in the report's `found`, or under a folder that is.
+fn found_contents(edit volume: Volume, report: Report) -> Set<List<u8>> {
+  Set.of(model.dump(edit volume).filter_map((path, found) => {
+    :file(bytes) = found else return none
+    if report.found.any(top => "{path}/".starts_with("{top}/")) { bytes } else { none }
+  }))
+}
+
+test "when the teams' folders lose their names, every file is in lost+found"
+    with Device = teams.recovered(teams.crashed_disk()) {
+  names = teams.leaf_with("t0")
+  Device.flip_bit(names, 300)
+  var volume = quickmount.mount()
+  report = repaired(edit volume)
+  expect report.damaged == [names] and report.lost.is_empty() and report.incomplete.has("/")
+  expect volume.list("").map(entry => entry.name) == ["lost+found"]
+  expect report.found == volume.list("lost+found").map(entry => "/lost+found/{entry.name}")
+  expect found_contents(edit volume, report) == Set.of(List.filled_by(2000, teams.contents_of))
+  teams.expect_whole_and_clear(edit volume)
+}
+
+test "a file that has the name of lost+found is left alone" with Device = teams.crashed_disk() {
+  var volume = quickmount.mount()
+  taken = ["/lost+found", "/lost+found.1"].first_items(each(1, 2))
+  for path in taken { volume.write(volume.create(path), 0, "ten bytes.") }
+  volume.sync()
+  _ = teams.recovered_volume()
+  Device.flip_bit(teams.leaf_with("s25"), 300)
+  volume = quickmount.mount()
+  found = repaired(edit volume).found
+  expect not found.is_empty() and found.all(path => path.starts_with("/lost+found.{taken.size}/"))
+  for path in taken {
+    expect volume.read_all(volume.open(path)) == "ten bytes.".bytes
+  }
+}
+
+test "a second repair adds to lost+found, under numbers that are free, and a file keeps its handle"
+    with Device = teams.recovered(teams.crashed_disk()) {
+  Device.flip_bit(teams.leaf_with("s10"), 300)
+  var volume = quickmount.mount()
+  first = volume.repair().found
+  volume.remove("/lost+found/2")
+  volume.sync()
+  _ = teams.recovered_volume()
+  names = teams.leaf_with("s30")
+
+  volume = quickmount.mount(1)
+  file = volume.open(teams.path_of(30))
+  expect volume.list("").size == 51
+  Device.flip_bit(names, 300)
+  second = repaired(edit volume).found
+  expect second.filter(path => first.has(path)) == ["/lost+found/2"]
+  expect volume.list("lost+found").size == first.size + second.size - 1
+  expect volume.open(teams.path_of(30)) fails :missing
+  expect volume.read_all(file) == teams.contents_of(30)
+}
+
+test "a file that lost where some of its bytes are is removed, and its handle fails"
+    with Device = SimulatedDisk.new(16_384) {
+  quickmount.format()
+  var volume = quickmount.mount()
+  volume.write(volume.create("small"), 0, List.filled(100, u8(7)))
+  made = volume.create("big")
+  for i in 0..1000 { volume.write(made, i * 8192, "x") }
+  volume.sync()
+  _ = teams.recovered_volume()
+  leaves = teams.leaves()
+  block = leaves[each(1..leaves.size)].block
+  Device.flip_bit(block, 300)
+
+  volume = quickmount.mount()
+  (small, big) = (volume.open("small"), volume.open("big"))
+  expect repaired(edit volume) == Report { damaged: [block], lost: ["/big"] }
+  for i in 0..100 { _ = volume.create("{i}") }
+  expect volume.read_all(small) == List.filled(100, u8(7))
+  expect volume.size(big) fails :missing
   teams.expect_whole_and_clear(edit volume)
 }

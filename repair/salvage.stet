@@ -1,0 +1,102 @@
+// Decides what to keep of a tree that has lost some leaves, and where to put what lost its name.
+
+import ../device { block_size }
+import ../files/names { Item }
+import ./inventory { FileRecord, Inventory, Link }
+import ./repair { Report }
+import ./spans { Span }
+
+const home_name = "lost+found"
+
+// Leaves just what's kept, and reports all but the damaged blocks. Any key in `gaps` may be lost.
+pub fn salvage(edit all: Inventory, gaps: [Span]) -> Report {
+  all.files.retain((id, file) => is_whole(id, file, gaps))
+  orphans = orphans_in(all)
+  folders = all.links.map(link => link.item).filter(item => item.kind == :folder)
+    + orphans.filter(item => item.kind == :folder)
+    + [names.root]
+  if not orphans.is_empty() { adopt(edit all, orphans) }
+
+  links = Map.of(all.links, link => (link.item.id, link))
+  report = Report {
+    lost: paths_of(all.links.map(link => link.item).filter(item => not all.has(item)), links),
+    incomplete: paths_of(folders.filter(item => spans.entries_of(item.id).meets(gaps)), links),
+    found: paths_of(orphans, links),
+  }
+
+  all.links = all.links.filter(link => all.has(link.item))
+  report
+}
+
+// A file is whole if it has its size, and no lost key could be that of an extent in one of its
+// gaps.
+fn is_whole(id: u64, file: FileRecord, gaps: [Span]) -> Bool {
+  size = file.size else return false
+  var start: Size = 0
+  for extent in file.extents {
+    if spans.extents_of(id, start, extent.start).meets(gaps) { return false }
+    start = extent.end.round_up(block_size)
+  }
+
+  not spans.extents_of(id, start, size).meets(gaps)
+}
+
+// Returns the files that have no name, and the folders that have entries but no name.
+fn orphans_in(all: Inventory) -> List<Item> {
+  named = Set.of(all.links.map(link => link.item) + [names.root])
+  folders =
+    Set.of(all.links.filter_map(link => if all.has(link.item) { link.folder } else { none }))
+  items = all.files.map((id, _) => Item { id, kind: :file })
+    + folders.map(id => Item { id, kind: :folder })
+  items.filter(item => not named.has(item)).sorted_by(item => item.id)
+}
+
+fn adopt(edit all: Inventory, orphans: [Item]) {
+  folder = home_in(edit all)
+  taken = all.entries_of(folder)
+  var number = 0
+  for item in orphans {
+    number += 1
+    while taken.has("{number}") { number += 1 }
+    all.links.push(Link { folder, name: "{number}", item })
+  }
+}
+
+// Returns the folder for whatever lost its name, after making it if need be.
+fn home_in(edit all: Inventory) -> u64 {
+  taken = all.entries_of(names.root.id)
+  var name: Text = home_name, number = 0
+  while taken.get(name) is some(item) {
+    if item.kind == :folder { return item.id }
+    number += 1
+    name = "{home_name}.{number}"
+  }
+
+  all.last_id += 1
+  all.links.push(Link {
+    folder: names.root.id,
+    name,
+    item: Item { id: all.last_id, kind: :folder },
+  })
+
+  all.last_id
+}
+
+// `links` has each item's link, by its id. This leaves out an item that has no path.
+fn paths_of(items: [Item], links: Map<u64, Link>) -> List<Text> {
+  items.filter_map(item => path_of(item.id, links)).sorted()
+}
+
+fn path_of(item: u64, links: Map<u64, Link>) -> Text? {
+  var parts = List<Str>(), id = item
+
+  // No path has more names than the volume does.
+  for _ in 0..=links.size {
+    if id == names.root.id { return "/{parts.reversed().join("/")}" }
+    link = try links.get(id)
+    parts.push(link.name)
+    id = link.folder
+  }
+
+  none
+}
