@@ -39,6 +39,19 @@ pub fn BlockSet.remove(edit self, run: Run) {
   }
 }
 
+// Returns its blocks in order.
+pub fn BlockSet.list(self) -> List<u32> {
+  var blocks = List<u32>()
+  for i in @parts.keys().sorted() {
+    first = @pool_start + i * bits_per_page
+    for block in first..first + bits_per_page {
+      if @has(block) { blocks.push(u32(block)) }
+    }
+  }
+
+  blocks
+}
+
 pub fn BlockSet.size(self) -> Int {
   var count = 0
   for _, part in @parts { count += part.sum(byte => byte.count_ones()) }

@@ -19,7 +19,7 @@ pub data Extent { start: Size, end: Size, first: u32 }
 pub fn extent_in(cell: Cell) -> Extent? {
   claim never panics
 
-  if cell.key.offset == 0 { return none }
+  if cell.key.offset == 0 or cell.value.number > u64(u32.max_value()) * block_size { return none }
   start = try Size.of(cell.key.offset - 1)
   Extent { start, end: try Size.of(start + try Size.of(cell.value.number)), first: cell.value.tag }
 }

@@ -8,16 +8,19 @@ pub data Ledger {
 
   // This has the blocks that were released since the last commit too.
   marked: BlockSet,
+  is_bitmap_whole: Bool,
 }
 
 pub fn Space.ledger(self, edit examiner: Examiner) -> Ledger {
-  var marked = @no_blocks()
+  var marked = @no_blocks(), is_bitmap_whole = true
   for i in 0..bitmap_pages(@log.layout().block_count) {
-    bits = examiner.read(@log, @bitmap_for(i * bits_per_page)) else continue
-    marked.put_part(i, bits.bytes[..page.body_size])
+    match examiner.read(@log, @bitmap_for(i * bits_per_page)) {
+      some(bits) => marked.put_part(i, bits.bytes[..page.body_size])
+      none => is_bitmap_whole = false
+    }
   }
 
-  Ledger { summary: examiner.read(@log, @summary()), marked }
+  Ledger { summary: examiner.read(@log, @summary()), marked, is_bitmap_whole }
 }
 
 pub fn Space.no_blocks(self) -> BlockSet { BlockSet.new(pool_start(@log.layout())) }

@@ -75,6 +75,23 @@ pub fn cells(node: Page) -> List<Cell> {
   List.filled_by(count(node.bytes), i => cell(node.bytes, i))
 }
 
+// Returns the cells that lie inside a page, which may be anything at all.
+pub fn readable_cells(node: Page) -> List<Cell> {
+  var found = List<Cell>()
+  for i in 0..min(count(node.bytes), max_count) {
+    start = cell_start(node.bytes, i)
+    if start + name_at <= body_size
+        and start + name_at + node.bytes[start + name_size_at] <= body_size {
+      found.push(cell_at(node.bytes, start))
+    }
+  }
+
+  found
+}
+
+// Only the root is ever empty.
+pub fn is_well_formed(node: Page) -> Bool { 0 < count(node.bytes) == readable_cells(node).size }
+
 // Whether each of a node's cells lies inside it.
 pub spec fn is_readable(node: PageBytes) -> Bool {
   slots_at + count(node) * slot_size <= node.size and every i in 0..count(node) {

@@ -88,6 +88,8 @@ pub inline fn Cache.peek(self, block: u32) -> u32? {
   @frames.get(block)
 }
 
+pub fn Cache.blocks(self) -> List<u32> { @tenants.filter_map(tenant => tenant?.block) }
+
 pub fn Cache.peek_unpinned(self, block: u32) -> u32? {
   claim result == if @is_pinned(block) { none } else { @frame_of(block) }
 

@@ -28,6 +28,11 @@ pub fn Examiner.read(edit self, log: Journal, block: u32) -> Page? {
   none
 }
 
+// Returns the blocks that are sure to be pages, since they're in the cache or have a chain.
+pub fn Journal.known_pages(self) -> List<u32> {
+  @pages.blocks() + @entries.chains.keys().filter(block => not @freed.has(block))
+}
+
 fn Journal.is_new(self, block: u32) -> Bool {
   @pages.peek(block) != @pages.peek_unpinned(block)
     and @drafts.any(draft => draft.block == block and draft.is_new)

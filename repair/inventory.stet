@@ -17,7 +17,6 @@ pub data Inventory {
   last_id: u64,
 }
 
-// The leaves have to be in the order of their keys.
 pub fn of(leaves: [Page], last_id: u64) -> Inventory {
   var found = Inventory { last_id }
   for leaf in leaves {
@@ -37,6 +36,7 @@ pub fn of(leaves: [Page], last_id: u64) -> Inventory {
     }
   }
 
+  for _, edit file in found.files { file.extents.sort_by_int(extent => extent.start) }
   found
 }
 

@@ -44,7 +44,6 @@ pub fn Plan.steps(self, pool: Space) -> Steps {
     return if pool.log.has_hidden_damage() { :checkpoint } else { :sync }
   }
 
-  if @survey.lost_branches.first() is some(place) { fail Problem.damaged(place.block) }
   old_nodes = @survey.nodes + [pool.root()]
   if not old_nodes.any(block => @survey.examiner.damaged.has(block)) { return :new_ledger }
   :new_tree(@find_room(pool))

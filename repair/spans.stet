@@ -2,6 +2,7 @@
 
 import ../files/node { Key }
 import ../files/tree { Prefix }
+import ../journal/page { Page }
 
 // The keys with a prefix from `low` up to `high`.
 pub data Span { low: Prefix, high: Prefix }
@@ -18,6 +19,12 @@ pub fn end_before(key: Key) -> Prefix {
   (key.owner, if key.name.is_empty() { key.offset } else { 1 })
 }
 
+// Returns the keys that no other leaf could have.
+pub fn inside(leaf: Page) -> Span {
+  cells = node.cells(leaf)
+  Span { low: end_before(cells[0].key), high: start_at(cells[cells.size - 1].key) }
+}
+
 pub fn entries_of(folder: u64) -> Span { Span { low: (folder, 0), high: (folder, 1) } }
 
 // Returns the keys of any extents of a file that start from `start` up to `end`.
@@ -27,4 +34,17 @@ pub fn extents_of(file: u64, start: Size, end: Size) -> Span {
 
 pub fn Span.meets(self, others: [Span]) -> Bool {
   @low < @high and others.any(other => other.low < @high and @low < other.high)
+}
+
+// Returns the parts of this span that are in none of the others, which are sorted by `low`.
+pub fn Span.without(self, others: [Span]) -> List<Span> {
+  var parts = List<Span>(), low = @low
+  for other in others {
+    if not other.meets([Span { low, high: @high }]) { continue }
+    if low < other.low { parts.push(Span { low, high: other.low }) }
+    low = other.high
+  }
+
+  if low < @high { parts.push(Span { low, high: @high }) }
+  parts
 }

@@ -1,11 +1,13 @@
 // Reads every page of a volume that can be found.
 
+import ../files/block_set { BlockSet }
 import ../files/node
-import ../files/space { Ledger }
+import ../files/space { Ledger, Run, Space }
 import ../files/tree { Tree }
 import ../journal/journal { Examiner }
 import ../journal/page { Page }
 import ./spans { Span }
+import ./strays
 
 pub data Survey {
   examiner: Examiner,
@@ -13,27 +15,27 @@ pub data Survey {
 
   // The blocks of the tree's nodes, apart from the root.
   nodes: List<u32> = [],
-
-  // These are in the order of their keys.
   leaves: List<Page> = [],
 
   // Where lost leaves may have had keys.
   gaps: List<Span> = [],
-  lost_branches: List<Place> = [],
 }
 
 pub fn of(tree: Tree) -> Survey {
   var examiner = Examiner.new(tree.pool.log)
   ledger = tree.pool.ledger(edit examiner)
   var survey = Survey { examiner, ledger }
-  survey.walk(tree)
+  under_lost_branches = survey.walk(tree)
+  if not under_lost_branches.is_empty() { survey.search(tree, under_lost_branches) }
   survey
 }
 
 // A node, and the keys that belong under it.
-pub data Place { block: u32, span: Span, is_leaf: Bool }
+data Place { block: u32, span: Span, is_leaf: Bool }
 
-fn Survey.walk(edit self, tree: Tree) {
+// Reads the nodes that the root leads to, and returns the keys that were under lost branches.
+fn Survey.walk(edit self, tree: Tree) -> List<Span> {
+  var cut_off = List<Span>()
   var pending: List<Place> = [
     Place { block: tree.pool.root(), span: spans.everything, is_leaf: false },
   ]
@@ -43,9 +45,11 @@ fn Survey.walk(edit self, tree: Tree) {
       some(leaf) if node.level(leaf.bytes) == 0 => @leaves.push(leaf)
       some(branch) => pending.extend(children_of(branch, place.span).reversed())
       none if place.is_leaf => @gaps.push(place.span)
-      none => @lost_branches.push(place)
+      none => cut_off.push(place.span)
     }
   }
+
+  cut_off
 }
 
 fn children_of(branch: Page, whole: Span) -> List<Place> {
@@ -59,4 +63,49 @@ fn children_of(branch: Page, whole: Span) -> List<Place> {
       is_leaf: node.level(branch.bytes) == 1,
     }
   })
+}
+
+// Adds the nodes that no branch leads to any more.
+fn Survey.search(edit self, tree: Tree, cut_off: [Span]) {
+  var has_lost_leaf = not @gaps.is_empty()
+  reached = Set.of(@nodes)
+  for block in Set.of(tree.pool.log.known_pages()) {
+    if block < space.pool_start(tree.pool.log.layout()) or reached.has(block) { continue }
+    match @examiner.read(tree.pool.log, block) {
+      some(found) => @add(block, found)
+      none => {
+        @nodes.push(block)
+        has_lost_leaf = true
+      }
+    }
+  }
+
+  blocks = @unexplained(tree.pool).list()
+  choice = strays.choose(blocks.filter_map(strays.read), blocks, @ledger.is_bitmap_whole)
+
+  // If the root was a branch, it had two children. If not, it's the lost leaf of every upload.
+  is_trusted = choice.fit != :broken
+    and @ledger.is_bitmap_whole
+    and not has_lost_leaf
+    and @nodes.size + choice.chosen.size >= 2
+  if is_trusted {
+    for stray in choice.chosen { @add(stray.block, stray.found) }
+  }
+
+  if is_trusted and choice.fit == :exact { return }
+  whole = @leaves.map(spans.inside).sorted_by(span => span.low)
+  for span in cut_off { @gaps.extend(span.without(whole)) }
+}
+
+fn Survey.add(edit self, block: u32, take found: Page) {
+  @nodes.push(block)
+  if node.level(found.bytes) == 0 { @leaves.push(found) }
+}
+
+// Returns the blocks that are in use, but aren't known to be nodes or contents.
+pub fn Survey.unexplained(self, pool: Space) -> BlockSet {
+  var blocks = @ledger.marked
+  for run in pool.released + @leaves.flat_map(strays.contents_of) { blocks.remove(run) }
+  for block in @nodes { blocks.remove(Run { first: block, count: 1 }) }
+  blocks
 }

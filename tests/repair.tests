@@ -207,3 +207,66 @@ test "a file that lost where some of its bytes are is removed, and its handle fa
   expect volume.size(big) fails :missing
   teams.expect_whole_and_clear(edit volume)
 }
+
+// Returns which files read right at their own paths. The others have to fail.
+pub fn readable_files(edit volume: Volume) -> Set<Int> {
+  var files = Set<Int>()
+  for file in 0..teams.file_count {
+    bytes = volume.read_all(volume.open(teams.path_of(file))) catch :damaged(_) | :missing {
+      continue
+    }
+
+    expect bytes == teams.contents_of(file)
+    files.add(file)
+  }
+
+  files
+}
+
+test "whichever page is damaged, a repair keeps what could be read and accounts for the rest" {
+  set_time_limit(120s)
+  clean = teams.recovered(teams.crashed_disk())
+  for block in with Device = copy clean { teams.pages() } {
+    var disk = teams.with_damage(clean, block)
+    var volume = with Device = edit disk { quickmount.mount() }
+    with Device = edit disk {
+      before = readable_files(edit volume)
+      report = repaired(edit volume)
+      after = readable_files(edit volume)
+      expect report.damaged == [block] and after.has_all(before)
+      if block <= teams.bitmap {
+        expect report == Report { damaged: [block] } and after.size == 2000
+      }
+
+      moved = found_contents(edit volume, report)
+      for file in 0..teams.file_count {
+        expect after.has(file)
+          or moved.has(teams.contents_of(file))
+          or report.lost.has(teams.path_of(file))
+          or report.incomplete.has("/t{file % 50}")
+      }
+    }
+
+    teams.expect_whole(disk)
+    with Device = edit disk { teams.expect_whole_and_clear(edit volume) }
+  }
+}
+
+test "whichever journal block is damaged before a mount, a repair keeps what could be read" {
+  set_time_limit(120s)
+  crashed = teams.crashed_disk()
+  var most_damaged = 0
+  for block in teams.shape.journal_start()..teams.shape.data_start() {
+    with Device = teams.with_damage(crashed, block) {
+      var volume = quickmount.mount() catch :damaged(_) { continue }
+      (before, waiting) = (readable_files(edit volume), volume.progress().waiting)
+      most_damaged = max(most_damaged, repaired(edit volume).damaged.size)
+      expect readable_files(edit volume).has_all(before)
+      now = volume.recover(1000)
+      expect now.waiting == 0 and now.replayed + now.skipped + now.damaged == waiting
+      teams.expect_whole_and_clear(edit volume)
+    }
+  }
+
+  expect most_damaged > 1
+}

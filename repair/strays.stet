@@ -1,0 +1,105 @@
+// Finds the nodes that were under a lost branch, among the used blocks that nothing accounts for.
+//
+// An upload can look just like a node, and can even say that the real nodes are contents. But each
+// of those blocks is either a real node or in an extent of one. So if just one candidate could
+// account for a block, it's real, and any other that claims one of its blocks isn't.
+
+import ../files/contents
+import ../files/node
+import ../files/space { Run }
+import ../journal/disk
+import ../journal/page { Page }
+
+pub data Stray { block: u32, found: Page }
+
+// Returns the block as a node, if it could be one.
+pub fn read(block: u32) -> Stray? {
+  claim if succeeds and result is some(stray) {
+    stray.block == block and page.is_sealed(stray.found.bytes, block)
+  }
+
+  // One bad read is never enough to take a node for contents.
+  claim if succeeds and result is none { disk.read.calls.size == 2 }
+
+  var found = Page.new()
+  for _ in 0..2 {
+    disk.read(block, edit found.reset())
+    if page.is_sealed(found.bytes, block) and node.is_well_formed(found) {
+      return Stray { block, found }
+    }
+  }
+
+  none
+}
+
+// Returns the blocks that a node says are contents. It may be forged, or damaged.
+pub fn contents_of(found: Page) -> List<Run> {
+  if node.level(found.bytes) > 0 { return [] }
+  node.readable_cells(found).filter_map(contents.extent_in).map(extent => extent.run())
+}
+
+// How far the candidates account for the blocks.
+pub type Fit =
+  | exact
+  | ambiguous  // They could in more than one way, as when an upload mirrors the leaf that has it.
+  | broken     // They can't, so there's more damage, and an upload's own leaf may be gone.
+
+// Unless the fit is broken, each of the chosen candidates is real.
+pub data Choice { chosen: List<Stray>, fit: Fit }
+
+// The places, in the list of blocks, of a candidate and of its contents.
+data Cover { candidate: Size, ranges: List<(Size, Size)> }
+
+// `blocks` is sorted. If the bitmap is whole, then it has every block that a real node could claim.
+pub fn choose(candidates: [Stray], blocks: [u32], is_bitmap_whole: Bool) -> Choice {
+  var covers = List<Cover>()
+  for candidate, stray in candidates {
+    runs = contents_of(stray.found) + [Run { first: stray.block, count: 1 }]
+    ranges = runs.map(run => (place_of(run.first, blocks), place_of(run.end(), blocks)))
+    is_inside = ranges.sum(((start, end)) => end - start) == runs.sum(run => Int(run.count))
+    if is_inside or not is_bitmap_whole { covers.push(Cover { candidate, ranges }) }
+  }
+
+  loop {
+    decreases covers.size
+
+    possible = tally(covers, blocks.size)
+    needed = covers.filter(cover => cover.has(possible, count => count == 1))
+    certain = tally(needed, blocks.size)
+    left = covers.filter(cover => {
+      cover.has(possible, count => count == 1) or not cover.has(certain, count => count > 0)
+    })
+
+    if left.size == covers.size {
+      return Choice {
+        chosen: needed.map(cover => candidates[cover.candidate]),
+        fit: fit_of(possible, certain),
+      }
+    }
+
+    covers = left
+  }
+}
+
+fn place_of(block: Int, blocks: [u32]) -> Size { blocks.partition_point(each => each < block) }
+
+// Returns how many of the covers have each block.
+fn tally(covers: [Cover], block_count: Size) -> List<Int> {
+  var counts = List.filled(block_count, 0)
+  for cover in covers {
+    for (start, end) in cover.ranges {
+      for edit count in counts[start..end] { count += 1 }
+    }
+  }
+
+  counts
+}
+
+fn Cover.has(self, counts: [Int], is_wanted: fn(Int) -> Bool) -> Bool {
+  @ranges.any(((start, end)) => counts[start..end].any(is_wanted))
+}
+
+fn fit_of(possible: [Int], certain: [Int]) -> Fit {
+  if possible.has(0) or certain.any(count => count > 1) { return :broken }
+  if certain.has(0) { :ambiguous } else { :exact }
+}
