@@ -28,6 +28,14 @@ pub fn Examiner.read(edit self, log: Journal, block: u32) -> Page? {
   none
 }
 
+// Returns what's left of a lost page, unless that may be an older version of it.
+pub fn Examiner.remains(edit self, log: Journal, block: u32) -> Page? {
+  var found = Page.new()
+  chain = log.entries.chains.get(block)
+  blamed = restore(edit found.reset(), block, chain, log.open, edit @reader, log.layout())
+  if blamed == Int(block) and not found.is_spoiled(block) { found } else { none }
+}
+
 // Returns the blocks that are sure to be pages, since they're in the cache or have a chain.
 pub fn Journal.known_pages(self) -> List<u32> {
   @pages.blocks() + @entries.chains.keys().filter(block => not @freed.has(block))

@@ -101,6 +101,10 @@ pub fn Page.spoil(edit self, block: u32) {
   @store_le32(body_size, ~crc.crc32c(block, @bytes[..body_size]))
 }
 
+pub fn Page.is_spoiled(self, block: u32) -> Bool {
+  @bytes.load_le32(body_size) == ~crc.crc32c(block, @bytes[..body_size])
+}
+
 pub fn is_sealed(page: [u8], block: u32) -> Bool {
   require page.size == block_size
 

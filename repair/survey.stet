@@ -81,7 +81,8 @@ fn Survey.search(edit self, tree: Tree, cut_off: [Span]) {
   }
 
   blocks = @unexplained(tree.pool).list()
-  choice = strays.choose(blocks.filter_map(strays.read), blocks, @ledger.is_bitmap_whole)
+  candidates = @worth_reading(tree, blocks).filter_map(strays.read)
+  choice = strays.choose(candidates, blocks, @ledger.is_bitmap_whole)
 
   // If the root was a branch, it had two children. If not, it's the lost leaf of every upload.
   is_trusted = choice.fit != :broken
@@ -95,6 +96,14 @@ fn Survey.search(edit self, tree: Tree, cut_off: [Span]) {
   if is_trusted and choice.fit == :exact { return }
   whole = @leaves.map(spans.inside).sorted_by(span => span.low)
   for span in cut_off { @gaps.extend(span.without(whole)) }
+}
+
+// If a lost root was the only leaf, then what's left of it may still say that these are contents.
+fn Survey.worth_reading(edit self, tree: Tree, blocks: [u32]) -> List<u32> {
+  root = tree.pool.root()
+  remains = if @examiner.lost.has(root) { @examiner.remains(tree.pool.log, root) } else { none }
+  runs = remains.map(strays.contents_of) else []
+  blocks.filter(block => not runs.any(run => run.first <= block < run.end()))
 }
 
 fn Survey.add(edit self, block: u32, take found: Page) {

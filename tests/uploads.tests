@@ -1,0 +1,157 @@
+// Whatever a team uploads, a repair never takes it for the volume's own records.
+
+import ../device { Device, block_size }
+import ../files/contents { Extent }
+import ../files/names { Item }
+import ../files/node { Cell }
+import ../journal/page { Page }
+import ../quickmount { Report }
+import ../simulated { SimulatedDisk }
+import ./model { Model }
+import ./repair
+import ./teams
+
+with Device = half_empty()
+
+// Makes a file, finishes recovery, and returns the first of the file's blocks.
+fn upload(block_count: Int) -> u32 {
+  var volume = quickmount.mount()
+  bytes = List.filled(block_count * block_size, u8(0xab))
+  volume.write(volume.create("upload"), 0, bytes)
+  volume.sync()
+  _ = teams.recovered_volume()
+  for block in teams.bitmap..Device.block_count() {
+    if read(u32(block)).bytes == bytes[..block_size] { return u32(block) }
+  }
+
+  panic("the upload isn't on the disk")
+}
+
+fn read(block: u32) -> Page {
+  var found = Page.new()
+  expect Device.read(block, edit found.reset()) is :done
+  found
+}
+
+// Has the effect of an upload that foresaw where it would land.
+fn forge(block: u32, cells: [Cell], level: u8 = 0) {
+  var forged = Page.new()
+  node.rebuild(edit forged, level, cells)
+  forged.seal(block)
+  expect Device.write(block, forged.bytes) is :done and Device.flush() is :done
+}
+
+const evil = Item { id: 2050, kind: :file }
+
+fn claim_of(first: Int, end: Int, start: Size = 0) -> Cell {
+  contents.extent_cell(evil.id, Extent {
+    start,
+    end: start + (end - first) * block_size,
+    first: u32(first),
+  })
+}
+
+// Returns a leaf's cells, with the leaf's block in place of the upload's.
+fn mirror_of(leaf: Page, leaf_block: u32, uploaded: u32) -> List<Cell> {
+  from leaf
+
+  node.cells(leaf).map(cell => {
+    is_upload = cell.key.offset > 0 and cell.value.tag == uploaded
+    if is_upload {
+      Cell { ..cell, value: node.Value { ..cell.value, tag: leaf_block } }
+    } else {
+      cell
+    }
+  })
+}
+
+type Forgery = name | claims_a_leaf | claims_all | branch | malformed | mirror
+
+fn forge_as(forgery: Forgery, block: u32) {
+  last = u32(teams.leaves().last()?.block else panic("there's a leaf"))
+  name = names.cell_of(0, "evil", evil)
+  size = contents.size_cell(evil.id, 0)
+  match forgery {
+    :name => forge(block, [name, size])
+    :claims_a_leaf => forge(block, [name, size, claim_of(last, last + 1)])
+    :claims_all => forge(block, [
+      name,
+      size,
+      claim_of(teams.bitmap + 1, block),
+      claim_of(block + 1, 2900, 1 << 40),
+    ])
+    :branch => forge(block, [Cell { ..name, value: node.Value { number: 0, tag: last } }], 1)
+    :malformed => {
+      odd = node.Value { number: u64.max_value(), tag: u32.max_value() }
+      forge(block, [Cell { ..claim_of(0, 1), value: odd }, Cell { ..name, value: odd }])
+    }
+    :mirror => forge(block, mirror_of(read(last), last, block))
+  }
+}
+
+// The contest disk without its first 1,000 files, whose freed pages still have their checksums.
+fn half_empty() -> SimulatedDisk {
+  var disk = teams.recovered(teams.crashed_disk())
+  with Device = edit disk {
+    var volume = quickmount.mount()
+    for file in 0..1000 { volume.remove(teams.path_of(file)) }
+    volume.sync()
+  }
+
+  disk
+}
+
+fn everything() -> Model {
+  var volume = quickmount.mount()
+  model.dump(edit volume)
+}
+
+fn repaired_after(damaged: [Int]) -> Report {
+  for block in damaged {
+    var bytes = read(u32(block)).bytes
+    bytes[37] ^= 0x10
+    expect Device.write(block, bytes) is :done
+  }
+
+  var volume = quickmount.mount()
+  repair.repaired(edit volume)
+}
+
+test "when the root is lost, a forged page adds nothing and hides nothing" {
+  forge_as(each(:name, :claims_a_leaf, :claims_all, :branch, :malformed), upload(1))
+  before = everything()
+  expect before.size == 50 + 1000 + 1
+  expect repaired_after([teams.root]) == Report { damaged: [teams.root] }
+  expect everything() == before
+}
+
+test "a forged page that mirrors the leaf that has it isn't believed" {
+  forge_as(:mirror, upload(1))
+  before = everything()
+  expect repaired_after([teams.root]).lost.has("/upload")
+  expect everything().all((path, kept) => before.get(path) == kept)
+}
+
+test "a forged page isn't believed when the leaf that has it is lost too, or the bitmap" {
+  forge_as(each(:name, :claims_a_leaf, :claims_all, :branch, :malformed), upload(1))
+  before = everything()
+  last = teams.leaves().last()?.block else panic("there's a leaf")
+  _ = repaired_after([teams.root, each(last, teams.bitmap)])
+  expect everything().all((path, kept) => before.get(path) == kept)
+}
+
+test "forged pages don't pass for the leaves of a root that was the only one"
+    with Device = SimulatedDisk.new(teams.shape.block_count) {
+  quickmount.format()
+  count = each(1, 2)
+  first = upload(count)
+  forge(first, [names.cell_of(0, "evil", Item { id: 1, kind: :folder })])
+  if count > 1 {
+    forge(first + 1, [names.cell_of(1, "more", Item { id: 2, kind: :folder })])
+  }
+
+  expect repaired_after([teams.root]) == Report { damaged: [teams.root], incomplete: ["/"] }
+  var volume = quickmount.mount()
+  expect volume.list("").is_empty()
+  teams.expect_whole_and_clear(edit volume)
+}
