@@ -155,7 +155,7 @@ pub fn Volume.sync(edit self) fails Problem uses Device {
 pub fn Volume.make_folder(edit self, path: Str) fails Problem uses Device {
   slot = @vacant_slot(path)
   @change(@tree_blocks(1), (edit tree) => {
-    names.link(edit tree, slot, Item { id: tree.pool.new_id(), kind: :folder })
+    names.link(edit tree, slot, Item { id: tree.new_id(), kind: :folder })
   })
 }
 
@@ -205,7 +205,7 @@ pub fn Volume.rename(edit self, path: Str, new_path: Str) fails Problem uses Dev
 pub fn Volume.create(edit self, path: Str) -> File fails Problem uses Device {
   slot = @vacant_slot(path)
   created = @change(@tree_blocks(2), (edit tree) => {
-    id = tree.pool.new_id()
+    id = tree.new_id()
     names.link(edit tree, slot, Item { id, kind: :file })
     contents.set_size(edit tree, id, 0)
     id

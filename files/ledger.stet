@@ -9,7 +9,12 @@ pub data Ledger {
   // This has the blocks that were released since the last commit too.
   marked: BlockSet,
   is_bitmap_whole: Bool,
+
+  // This is none unless every node is known to have a stamp.
+  stamping: Stamping?,
 }
+
+pub data Stamping { secret: Secret, node_count: Int }
 
 pub fn Space.ledger(self, edit examiner: Examiner) -> Ledger {
   var marked = @no_blocks(), is_bitmap_whole = true
@@ -20,7 +25,15 @@ pub fn Space.ledger(self, edit examiner: Examiner) -> Ledger {
     }
   }
 
-  Ledger { summary: examiner.read(@log, @summary()), marked, is_bitmap_whole }
+  summary = examiner.read(@log, @summary())
+  stamping = if summary is some(found) and secret_in(found) != 0 {
+    node_count = Int(found.bytes.load_le32(node_count_at)) + @added_nodes
+    some(Stamping { secret: secret_in(found), node_count })
+  } else {
+    none
+  }
+
+  Ledger { summary, marked, is_bitmap_whole, stamping }
 }
 
 pub fn Space.no_blocks(self) -> BlockSet { BlockSet.new(pool_start(@log.layout())) }
@@ -53,9 +66,11 @@ pub fn Space.commit_around(edit self, before: Ledger) {
   if before.summary is some(summary) {
     @log.overwrite(@summary(), summary.bytes[..page.body_size])
     @set_free_count(@free_after_commit())
+    @set_secret(before.stamping?.secret else 0, before.stamping?.node_count else 0)
   }
 
   @released_count = 0
+  @added_nodes = 0
   @commit()
 }
 
@@ -66,6 +81,7 @@ pub fn Space.commit_anew(
   damaged: Set<u32>,
   used: BlockSet,
   last_id: u64,
+  stamping: Stamping,
 ) {
   claim if succeeds { Space.commit returned _ }
 
@@ -79,6 +95,7 @@ pub fn Space.commit_anew(
   @log.overwrite(@summary(), page.zeros[..page.body_size])
   @set_free_count(@pool_size() - used.size())
   @log.change(@summary()).store_le64(last_id_at, last_id)
+  @set_secret(stamping.secret, stamping.node_count)
   @released.clear()
   @released_count = 0
   @commit()

@@ -9,6 +9,7 @@ import ../journal/layout { Layout }
 import ../journal/page { Page }
 import ../problem { Problem }
 import ./block_set { BlockSet }
+import ./stamps { Secret }
 
 pub const bits_per_page = 8 * page.body_size
 
@@ -27,6 +28,8 @@ const max_holes = 64
 const free_count_at = 0
 const cursor_at = 4  // The bit where the next search starts.
 const last_id_at = 8
+const secret_at = 16
+const node_count_at = 20  // Counts the pool's pages, if there's a secret.
 
 pub data Run { first: u32, count: u32 }
 
@@ -47,6 +50,12 @@ pub type Space {
   // Some runs that were freed lately, and are reused first to keep the blocks in use few and warm.
   // They only say where to look, since the bitmap decides what's free.
   holes: List<Run> = [],
+
+  // How many more pages the pool has than it had at the last commit.
+  added_nodes: Int = 0,
+
+  // The secret that the volume gets, if it needs a new one.
+  pub readonly next_secret: Secret = 0,
 }
   // Only a commit makes it safe to write over what was cut off, or to reuse what was released.
   claim every pub method {
@@ -78,7 +87,9 @@ pub fn format(shape: Layout, cache_pages: CachePages) -> Space {
   space
 }
 
-pub fn mount(cache_pages: CachePages) -> Space { Space { log: journal.mount(cache_pages) } }
+pub fn mount(cache_pages: CachePages) -> Space {
+  Space { log: journal.mount(cache_pages), next_secret: stamps.new_secret() }
+}
 
 fn Space.summary(self) -> u32 { u32(@log.layout().data_start()) }
 pub fn Space.root(self) -> u32 { @summary() + 1 }
@@ -93,7 +104,31 @@ pub fn Space.free_now(edit self) -> u32 {
 pub fn Space.free_after_commit(edit self) -> Size { Int(@free_now()) + @released_count }
 
 fn Space.set_free_count(edit self, count: Int) {
-  @log.change(@summary()).store_le32(free_count_at, u32(count))
+  edit summary = @log.change(@summary())
+  if not is_ours(summary) { summary.store_le32(secret_at, 0) }
+  summary.store_le32(free_count_at, u32(count))
+  summary.set_stamp(u32(count))
+}
+
+// An earlier version of the package makes nodes without stamps. It gives itself away by changing
+// the count of free blocks, and not the copy that's in the summary's own stamp.
+fn is_ours(summary: Page) -> Bool { summary.stamp() == summary.bytes.load_le32(free_count_at) }
+
+fn secret_in(summary: Page) -> Secret {
+  if is_ours(summary) { summary.bytes.load_le32(secret_at) } else { 0 }
+}
+
+// Gives the volume a secret, if it has none. The pool mustn't have any pages.
+pub fn Space.start_stamping(edit self) {
+  if secret_in(@log.change(@summary())) == 0 { @set_secret(@next_secret, 0) }
+}
+
+fn Space.set_secret(edit self, secret: Secret, node_count: Int) {
+  @set_free_count(@free_now())
+  edit summary = @log.change(@summary())
+  summary.store_le32(secret_at, secret)
+  summary.store_le32(node_count_at, u32(node_count))
+  @added_nodes = 0
 }
 
 // Returns a number above 0 that no file or folder has had.
@@ -175,11 +210,15 @@ pub fn Space.new_page(edit self) -> u32 {
 
   // allow(slow-guard): the check is one lookup in each of three tables.
   @log.create(block)
+  secret = secret_in(@log.change(@summary()))
+  stamps.stamp(edit @log.change(block), block, secret)
+  @added_nodes += 1
   block
 }
 
 pub fn Space.release_page(edit self, block: u32) {
   @log.free(block)
+  @added_nodes -= 1
   @release(Run { first: block, count: 1 })
 }
 
@@ -195,6 +234,7 @@ pub fn Space.commit(edit self) {
 
   if @released_count > 0 { @set_free_count(@free_after_commit()) }
   @released_count = 0
+  if @added_nodes != 0 { @count_nodes() }
   @holes.extend(@released.last_items(max_holes))
   @holes.remove_range(0, max(@holes.size - max_holes, 0))
   for run in @released.take() {
@@ -209,6 +249,12 @@ pub fn Space.commit(edit self) {
 
   @log.commit()
   @has_cut_block = false
+}
+
+fn Space.count_nodes(edit self) {
+  edit summary = @log.change(@summary())
+  count = Int(summary.bytes.load_le32(node_count_at)) + replace(edit @added_nodes, 0)
+  if secret_in(summary) != 0 { summary.store_le32(node_count_at, u32(count)) }
 }
 
 spec fn is_set(bits: [u8], bit: Int) -> Bool {

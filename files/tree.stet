@@ -48,6 +48,12 @@ pub type Height = Int where 1 <= it <= 256
 
 pub fn Tree.height(edit self) -> Height { Int(@pool.log.view(@pool.root(), node.level)) + 1 }
 
+// Returns a number above 0 that no file or folder has had.
+pub fn Tree.new_id(edit self) -> u64 {
+  if @height() == 1 { @pool.start_stamping() }
+  @pool.new_id()
+}
+
 pub fn Tree.get(edit self, key: Key) -> Value? {
   is_name = not key.name.is_empty()
   if is_name and @by_shortcut(key) is some(value) { return value }

@@ -8,8 +8,8 @@ part proofs/page
 import crc
 import ../device { block_size }
 
-// A page has this many bytes for its user, and then its checksum. The rest of its block stays zero,
-// so that a patch of a whole page fits in one journal block.
+// A page has this many bytes for its user, and then its checksum and its stamp. The rest of its
+// block stays zero, so that a patch of a whole page fits in one journal block.
 pub const body_size = 4024
 
 const word_size = 8
@@ -92,6 +92,13 @@ pub fn Page.forget_changes(edit self) { @changed = [0; mask_size] }
 // The block's number is part of the checksum, so that a page in the wrong place doesn't pass.
 pub fn Page.seal(edit self, block: u32) {
   @store_le32(body_size, crc.crc32c(block, @bytes[..body_size]))
+}
+
+// The stamp shares a word with the checksum, so it adds nothing to a patch.
+pub fn Page.stamp(self) -> u32 { @bytes.load_le32(body_size + 4) }
+
+pub fn Page.set_stamp(edit self, stamp: u32) {
+  @span(body_size + 4, used_size).store_le32(0, stamp)
 }
 
 // Gives it a checksum that's sure to be wrong.

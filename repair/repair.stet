@@ -1,7 +1,8 @@
 // Works out what damage has cost a volume, and makes the volume whole.
 
 import ../files/block_set { BlockSet }
-import ../files/space { Run, Space }
+import ../files/space { Run, Space, Stamping }
+import ../files/stamps { Secret }
 import ../files/tree { Tree }
 import ../problem { Problem }
 import ./inventory { Inventory }
@@ -78,19 +79,28 @@ pub fn Plan.carry_out(self, edit records: Tree, steps: Steps) {
   if steps is not :sync { records.pool.log.start_afresh() }
   match steps {
     :sync | :checkpoint => records.pool.commit()
-    :new_ledger => @commit(edit records.pool, @survey.nodes)
+    :new_ledger => {
+      secret = match @survey.secrets.keys() {
+        [] => records.pool.next_secret
+        [shared] => shared
+        else => 0
+      }
+
+      @commit(edit records.pool, @survey.nodes, secret)
+    }
     :new_tree(room) => {
       if room.needs_commit { records.pool.commit_around(@survey.ledger) }
       @rebuild(edit records, room.blocks)
-      @commit(edit records.pool, room.blocks)
+      @commit(edit records.pool, room.blocks, records.pool.next_secret)
     }
   }
 }
 
-fn Plan.commit(self, edit pool: Space, nodes: [u32]) {
+fn Plan.commit(self, edit pool: Space, nodes: [u32], secret: Secret) {
   var used = pool.no_blocks()
   @add_used(edit used, nodes)
-  pool.commit_anew(@survey.ledger, @survey.examiner.damaged, used, @kept.last_id)
+  stamping = Stamping { secret, node_count: nodes.size }
+  pool.commit_anew(@survey.ledger, @survey.examiner.damaged, used, @kept.last_id, stamping)
 }
 
 // The new nodes go straight to the disk, as contents do, so that they needn't fit in the cache.
@@ -99,6 +109,7 @@ fn Plan.rebuild(self, edit records: Tree, blocks: [u32]) {
   root = tree.build(@kept.cells(), (edit built) => {
     block = blocks[count]
     count += 1
+    stamps.stamp(edit built, block, records.pool.next_secret)
     built.seal(block)
 
     // allow(slow-guard): a lookup costs little beside writing a block, and protects the pages.

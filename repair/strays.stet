@@ -1,19 +1,21 @@
 // Finds the nodes that were under a lost branch, among the used blocks that nothing accounts for.
 //
-// An upload can look just like a node, and can even say that the real nodes are contents. But each
-// of those blocks is either a real node or in an extent of one. So if just one candidate could
-// account for a block, it's real, and any other that claims one of its blocks isn't.
+// Without stamps, an upload can look just like a node, and even say that the real ones are
+// contents. But each of those blocks is either a real node or in an extent of one. So if just one
+// candidate could account for a block, it's real, and any other that claims one of its blocks
+// isn't.
 
 import ../files/contents
 import ../files/node
 import ../files/space { Run }
+import ../files/stamps { Secret }
 import ../journal/disk
 import ../journal/page { Page }
 
 pub data Stray { block: u32, found: Page }
 
 // Returns the block as a node, if it could be one.
-pub fn read(block: u32) -> Stray? {
+pub fn read(block: u32, secret: Secret?) -> Stray? {
   claim if succeeds and result is some(stray) {
     stray.block == block and page.is_sealed(stray.found.bytes, block)
   }
@@ -24,6 +26,7 @@ pub fn read(block: u32) -> Stray? {
   var found = Page.new()
   for _ in 0..2 {
     disk.read(block, edit found.reset())
+    if secret is some(own) and not stamps.has_stamp(found, block, own) { continue }
     if page.is_sealed(found.bytes, block) and node.is_well_formed(found) {
       return Stray { block, found }
     }

@@ -2,12 +2,13 @@
 
 import ../files/block_set { BlockSet }
 import ../files/node
-import ../files/space { Ledger, Run, Space }
+import ../files/space { Ledger, Run, Space, Stamping }
+import ../files/stamps { Secret }
 import ../files/tree { Tree }
 import ../journal/journal { Examiner }
 import ../journal/page { Page }
 import ./spans { Span }
-import ./strays
+import ./strays { Choice, Stray }
 
 pub data Survey {
   examiner: Examiner,
@@ -16,6 +17,9 @@ pub data Survey {
   // The blocks of the tree's nodes, apart from the root.
   nodes: List<u32> = [],
   leaves: List<Page> = [],
+
+  // What the nodes that the root leads to were stamped with.
+  secrets: Set<Secret> = Set(),
 
   // Where lost leaves may have had keys.
   gaps: List<Span> = [],
@@ -40,8 +44,13 @@ fn Survey.walk(edit self, tree: Tree) -> List<Span> {
     Place { block: tree.pool.root(), span: spans.everything, is_leaf: false },
   ]
   while pending.pop() is some(place) {
-    if place.block != tree.pool.root() { @nodes.push(place.block) }
-    match @examiner.read(tree.pool.log, place.block) {
+    found = @examiner.read(tree.pool.log, place.block)
+    if place.block != tree.pool.root() {
+      @nodes.push(place.block)
+      if found is some(whole) { @secrets.add(stamps.secret_of(whole, place.block)) }
+    }
+
+    match found {
       some(leaf) if node.level(leaf.bytes) == 0 => @leaves.push(leaf)
       some(branch) => pending.extend(children_of(branch, place.span).reversed())
       none if place.is_leaf => @gaps.push(place.span)
@@ -65,37 +74,57 @@ fn children_of(branch: Page, whole: Span) -> List<Place> {
   })
 }
 
-// Adds the nodes that no branch leads to any more.
+// Adds the nodes that no branch leads to any more, and the gaps between them if any may be missing.
 fn Survey.search(edit self, tree: Tree, cut_off: [Span]) {
-  var has_lost_leaf = not @gaps.is_empty()
-  reached = Set.of(@nodes)
-  for block in Set.of(tree.pool.log.known_pages()) {
-    if block < space.pool_start(tree.pool.log.layout()) or reached.has(block) { continue }
+  has_lost_leaf = not @gaps.is_empty()
+  are_known_whole = @add_known(tree)
+  has_all = match @ledger.stamping {
+    some(stamping) => @add_stamped(tree, stamping)
+    none => are_known_whole and not has_lost_leaf and @add_unstamped(tree)
+  }
+
+  if has_all and are_known_whole { return }
+  whole = @leaves.map(spans.inside).sorted_by(span => span.low)
+  for span in cut_off { @gaps.extend(span.without(whole)) }
+}
+
+// Adds the nodes that the mount knows of. Returns false if any is lost.
+fn Survey.add_known(edit self, tree: Tree) -> Bool {
+  var reached = Set.of(@nodes), are_whole = true
+  for block in tree.pool.log.known_pages() {
+    if block < space.pool_start(tree.pool.log.layout()) or not reached.add(block) { continue }
+    @nodes.push(block)
     match @examiner.read(tree.pool.log, block) {
-      some(found) => @add(block, found)
-      none => {
-        @nodes.push(block)
-        has_lost_leaf = true
-      }
+      some(found) => if node.level(found.bytes) == 0 { @leaves.push(found) }
+      none => are_whole = false
     }
   }
 
-  blocks = @unexplained(tree.pool).list()
-  candidates = @worth_reading(tree, blocks).filter_map(strays.read)
-  choice = strays.choose(candidates, blocks, @ledger.is_bitmap_whole)
+  are_whole
+}
 
-  // If the root was a branch, it had two children. If not, it's the lost leaf of every upload.
-  is_trusted = choice.fit != :broken
-    and @ledger.is_bitmap_whole
-    and not has_lost_leaf
-    and @nodes.size + choice.chosen.size >= 2
-  if is_trusted {
-    for stray in choice.chosen { @add(stray.block, stray.found) }
+// This and `add_unstamped` return whether every node has been found.
+fn Survey.add_stamped(edit self, tree: Tree, stamping: Stamping) -> Bool {
+  if @nodes.size < stamping.node_count {
+    blocks = @unexplained(tree.pool).list()
+    candidates = blocks.filter_map(block => strays.read(block, stamping.secret))
+    @add(strays.choose(candidates, blocks, @ledger.is_bitmap_whole).chosen)
   }
 
-  if is_trusted and choice.fit == :exact { return }
-  whole = @leaves.map(spans.inside).sorted_by(span => span.low)
-  for span in cut_off { @gaps.extend(span.without(whole)) }
+  // With no nodes under it, the root was a leaf.
+  0 < @nodes.size == stamping.node_count
+}
+
+fn Survey.add_unstamped(edit self, tree: Tree) -> Bool {
+  if not @ledger.is_bitmap_whole { return false }
+  blocks = @unexplained(tree.pool).list()
+  candidates = @worth_reading(tree, blocks).filter_map(block => strays.read(block, none))
+  Choice { chosen, fit } = strays.choose(candidates, blocks, true)
+
+  // If the root was a branch, it had two children. If not, it's the lost leaf of every upload.
+  if fit == :broken or @nodes.size + chosen.size < 2 { return false }
+  @add(chosen)
+  fit == :exact
 }
 
 // If a lost root was the only leaf, then what's left of it may still say that these are contents.
@@ -106,9 +135,11 @@ fn Survey.worth_reading(edit self, tree: Tree, blocks: [u32]) -> List<u32> {
   blocks.filter(block => not runs.any(run => run.first <= block < run.end()))
 }
 
-fn Survey.add(edit self, block: u32, take found: Page) {
-  @nodes.push(block)
-  if node.level(found.bytes) == 0 { @leaves.push(found) }
+fn Survey.add(edit self, chosen: [Stray]) {
+  for stray in chosen {
+    @nodes.push(stray.block)
+    if node.level(stray.found.bytes) == 0 { @leaves.push(stray.found) }
+  }
 }
 
 // Returns the blocks that are in use, but aren't known to be nodes or contents.

@@ -4,6 +4,7 @@ import ../device { Device, block_size }
 import ../files/contents { Extent }
 import ../files/names { Item }
 import ../files/node { Cell }
+import ../journal/journal
 import ../journal/page { Page }
 import ../quickmount { Report }
 import ../simulated { SimulatedDisk }
@@ -117,39 +118,81 @@ fn repaired_after(damaged: [Int]) -> Report {
   repair.repaired(edit volume)
 }
 
+// Changes the count of free blocks and not its copy, as an earlier version would. From then on,
+// stamps count for nothing.
+fn use_earlier_version() {
+  var log = journal.mount(1)
+  log.change(u32(teams.summary)).set_stamp(0)
+  log.commit()
+  _ = teams.recovered_volume()
+}
+
 test "when the root is lost, a forged page adds nothing and hides nothing" {
-  forge_as(each(:name, :claims_a_leaf, :claims_all, :branch, :malformed), upload(1))
+  (forgery, has_stamps) = (each(Forgery.all), each(true, false))
+  if not has_stamps { use_earlier_version() }
+  forge_as(forgery, upload(1))
   before = everything()
   expect before.size == 50 + 1000 + 1
-  expect repaired_after([teams.root]) == Report { damaged: [teams.root] }
-  expect everything() == before
+  report = repaired_after([teams.root])
+  if has_stamps or forgery != :mirror {
+    expect report == Report { damaged: [teams.root] } and everything() == before
+  } else {
+    // Either of the two could be the upload, so both go.
+    expect report.lost.has("/upload") and everything().size > 950
+    expect everything().all((path, kept) => before.get(path) == kept)
+  }
 }
 
-test "a forged page that mirrors the leaf that has it isn't believed" {
-  forge_as(:mirror, upload(1))
-  before = everything()
-  expect repaired_after([teams.root]).lost.has("/upload")
-  expect everything().all((path, kept) => before.get(path) == kept)
-}
-
-test "a forged page isn't believed when the leaf that has it is lost too, or the bitmap" {
-  forge_as(each(:name, :claims_a_leaf, :claims_all, :branch, :malformed), upload(1))
+test "a forged page isn't believed when the bitmap or the leaf that has it is lost too" {
+  (forgery, has_stamps) = (each(Forgery.all), each(true, false))
+  if not has_stamps { use_earlier_version() }
+  forge_as(forgery, upload(1))
   before = everything()
   last = teams.leaves().last()?.block else panic("there's a leaf")
-  _ = repaired_after([teams.root, each(last, teams.bitmap)])
+
+  // Without stamps, a mirror of a lost leaf can't be told from a leaf. NOTES.md has that limit.
+  other = if has_stamps or forgery != :mirror { each(last, teams.bitmap) } else { teams.bitmap }
+  _ = repaired_after([teams.root, other])
   expect everything().all((path, kept) => before.get(path) == kept)
+  if has_stamps and other == last { expect everything().size > 950 }
+}
+
+test "the nodes still have stamps after any repair" {
+  first = each(teams.summary, teams.bitmap, teams.root)
+  _ = teams.recovered_volume()
+  expect repaired_after([first]).damaged == [first]
+  forge_as(:mirror, upload(1))
+  expect repaired_after([teams.root]) == Report { damaged: [teams.root] }
+}
+
+test "nodes that an earlier version added are found, as is one whose stamp has a bit flipped" {
+  _ = teams.recovered_volume()
+  leaf = teams.leaves()[3].block
+  if each(true, false) {
+    for bit in 0..32 { Device.flip_bit(leaf, 8 * (page.body_size + 4) + bit) }
+    use_earlier_version()
+    _ = upload(1)
+  } else {
+    Device.flip_bit(leaf, 8 * (page.body_size + 4))
+  }
+
+  expect repaired_after([teams.root]) == Report { damaged: [teams.root] }
 }
 
 test "forged pages don't pass for the leaves of a root that was the only one"
     with Device = SimulatedDisk.new(teams.shape.block_count) {
   quickmount.format()
-  count = each(1, 2)
+  (count, has_stamps, is_wiped) =
+    each((2, true, true), (2, true, false), (2, false, false), (1, false, true))
+
   first = upload(count)
+  if not has_stamps { use_earlier_version() }
   forge(first, [names.cell_of(0, "evil", Item { id: 1, kind: :folder })])
   if count > 1 {
     forge(first + 1, [names.cell_of(1, "more", Item { id: 2, kind: :folder })])
   }
 
+  if is_wiped { expect Device.write(teams.root, page.zeros) is :done }
   expect repaired_after([teams.root]) == Report { damaged: [teams.root], incomplete: ["/"] }
   var volume = quickmount.mount()
   expect volume.list("").is_empty()

@@ -1,0 +1,26 @@
+// A checksum is no secret, so an upload can pass for a node. So that a repair can tell them apart,
+// each node has a stamp, from its block and a random number that only the volume's pages have.
+
+import clock
+import ../journal/page { Page }
+
+// This is 0 on a volume whose nodes may not all have stamps.
+pub type Secret = u32
+
+pub fn new_secret() -> Secret { u32(1 + clock.random_id(u32.max_value())) }
+
+pub fn stamp(edit node: Page, block: u32, secret: Secret) { node.set_stamp(secret ^ mix(block)) }
+
+// Returns the secret that a node would have been stamped with.
+pub fn secret_of(node: Page, block: u32) -> Secret { node.stamp() ^ mix(block) }
+
+// No checksum covers a stamp, so a bad read may have left one of its bits flipped.
+pub fn has_stamp(node: Page, block: u32, secret: Secret) -> Bool {
+  (secret_of(node, block) ^ secret).count_ones() <= 1
+}
+
+// No two blocks give the same number, so a copy of a node doesn't pass in another block.
+fn mix(block: u32) -> u32 {
+  product = block *% 0x9e37_79b9
+  (product ^ (product >> 16)) *% 0x85eb_ca6b
+}
