@@ -291,7 +291,7 @@ pub fn Volume.check(self) -> Report fails Problem uses Device {
   claim never uses Device.flush
 
   @check_usable()
-  repair.plan(@tree, @last_given).report
+  repair.plan(@tree, @known, @last_given).report
 }
 
 // Makes the volume whole in one atomic change, syncs it, and says what the damage has cost. Unless
@@ -300,7 +300,7 @@ pub fn Volume.repair(edit self) -> ignorable Report fails Problem uses Device {
   claim if succeeds { Space.commit returned _ }
 
   @check_usable()
-  plan = repair.plan(@tree, @last_given)
+  plan = repair.plan(@tree, @known, @last_given)
   steps = plan.steps(@tree.pool)
 
   // This doesn't go through `change`, which may need the damaged pages.

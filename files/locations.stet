@@ -33,6 +33,14 @@ pub fn Locations.find(edit self, edit tree: Tree, file: u64) -> Location? {
   if location.first == 0 { none } else { location }
 }
 
+pub fn Locations.each(self, visit: fn(u64, Location)) {
+  for number, group in @groups {
+    for i, location in group {
+      if location.first != 0 { visit(number * group_size + u64(i), location) }
+    }
+  }
+}
+
 inline fn Locations.entry(self, file: u64) -> Location {
   group = @groups.get(file / group_size) else return unknown
   group[Int(file % group_size)]

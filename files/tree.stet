@@ -16,7 +16,7 @@ const finger_count = 4
 pub type Prefix = (u64, u64)
 
 // A leaf that was used lately. Every key with a prefix from `low` up to `high` belongs in it.
-data Finger { leaf: u32, low: Prefix, high: Prefix }
+pub data Finger { leaf: u32, low: Prefix, high: Prefix }
 
 spec fn Finger.covers(self, key: Key) -> Bool {
   @low <= (key.owner, key.offset) and (key.owner, key.offset) < @high
@@ -43,6 +43,8 @@ pub type Tree {
 pub fn Tree.new(take pool: Space) -> Tree {
   Tree { names: Shortcuts.new(pool.log.cache_pages()), pool }
 }
+
+pub fn Tree.recent_leaves(self) -> List<Finger> { @fingers.filter(finger => finger != no_finger) }
 
 pub type Height = Int where 1 <= it <= 256
 

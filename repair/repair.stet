@@ -1,6 +1,7 @@
 // Works out what damage has cost a volume, and makes the volume whole.
 
 import ../files/block_set { BlockSet }
+import ../files/locations { Locations }
 import ../files/space { Run, Space, Stamping }
 import ../files/stamps { Secret }
 import ../files/tree { Tree }
@@ -21,7 +22,7 @@ pub data Report {
 pub type Plan { pub readonly report: Report, survey: Survey, kept: Inventory }
 
 // No id up to `last_given` is used again, since a handle may have it.
-pub fn plan(records: Tree, last_given: u64) -> Plan {
+pub fn plan(records: Tree, known: Locations, last_given: u64) -> Plan {
   found = survey.of(records)
   damaged = found.examiner.damaged.map(block => Int(block)).sorted()
   if damaged.is_empty() {
@@ -29,7 +30,8 @@ pub fn plan(records: Tree, last_given: u64) -> Plan {
   }
 
   var kept = inventory.of(found.leaves, found.ledger.last_id() else last_given)
-  report = Report { ..salvage.salvage(edit kept, found.gaps), damaged }
+  salvage.drop_broken(edit kept, found.extent_gaps(records.pool), known)
+  report = Report { ..salvage.mend_names(edit kept, found.gaps), damaged }
   Plan { report, survey: found, kept }
 }
 

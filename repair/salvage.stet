@@ -1,6 +1,8 @@
 // Decides what to keep of a tree that has lost some leaves, and where to put what lost its name.
 
 import ../device { block_size }
+import ../files/contents { Extent }
+import ../files/locations { Locations }
 import ../files/names { Item }
 import ./inventory { FileRecord, Inventory, Link }
 import ./repair { Report }
@@ -8,9 +10,19 @@ import ./spans { Span }
 
 const home_name = "lost+found"
 
-// Leaves just what's kept, and reports all but the damaged blocks. Any key in `gaps` may be lost.
-pub fn salvage(edit all: Inventory, gaps: [Span]) -> Report {
+// Drops each file that lost its size, or may have lost an extent in one of the gaps.
+pub fn drop_broken(edit all: Inventory, gaps: [Span], known: Locations) {
   all.files.retain((id, file) => is_whole(id, file, gaps))
+
+  // A file whose location is remembered can still be read, whatever became of its leaf.
+  known.each((id, location) => if not all.files.has(id) {
+    extent = Extent { start: 0, end: location.size, first: location.first }
+    all.files[id] = FileRecord { size: extent.end, extents: [extent].filter(_ => extent.end > 0) }
+  })
+}
+
+// Leaves each item with one name, and reports all but the damaged blocks.
+pub fn mend_names(edit all: Inventory, gaps: [Span]) -> Report {
   orphans = orphans_in(all)
   folders = all.links.map(link => link.item).filter(item => item.kind == :folder)
     + orphans.filter(item => item.kind == :folder)

@@ -1,5 +1,3 @@
-import ../files/contents { Extent }
-
 fn link(folder: u64, name: Str, id: u64, kind: names.Kind) -> Link {
   Link { folder, name, item: Item { id, kind } }
 }
@@ -19,7 +17,7 @@ test "a report's paths follow a folder to lost+found, unless none of its entries
   }
 
   gaps = [Span { low: (0, 0), high: (1, 1) }, Span { low: (3, 0), high: (6, 0) }]
-  expect salvage(edit all, gaps) == Report {
+  expect mend_names(edit all, gaps) == Report {
     lost: ["/lost+found/1/gone"],
     incomplete: ["/", "/lost+found/1", "/lost+found/1/inner"],
     found: ["/lost+found/1", "/lost+found/2"],

@@ -84,14 +84,17 @@ fn Survey.search(edit self, tree: Tree, cut_off: [Span]) {
   }
 
   if has_all and are_known_whole { return }
-  whole = @leaves.map(spans.inside).sorted_by(span => span.low)
+  fingered = tree.recent_leaves().filter(finger => not @examiner.lost.has(finger.leaf))
+  var whole =
+    @leaves.map(spans.inside) + fingered.map(finger => Span { low: finger.low, high: finger.high })
+  whole.sort_by(span => span.low)
   for span in cut_off { @gaps.extend(span.without(whole)) }
 }
 
 // Adds the nodes that the mount knows of. Returns false if any is lost.
 fn Survey.add_known(edit self, tree: Tree) -> Bool {
   var reached = Set.of(@nodes), are_whole = true
-  for block in tree.pool.log.known_pages() {
+  for block in tree.pool.log.known_pages() + tree.recent_leaves().map(finger => finger.leaf) {
     if block < space.pool_start(tree.pool.log.layout()) or not reached.add(block) { continue }
     @nodes.push(block)
     match @examiner.read(tree.pool.log, block) {
@@ -142,8 +145,13 @@ fn Survey.add(edit self, chosen: [Stray]) {
   }
 }
 
+// Returns the gaps that may have had extents. None did if every used block is accounted for.
+pub fn Survey.extent_gaps(self, pool: Space) -> List<Span> {
+  if @ledger.is_bitmap_whole and @unexplained(pool).size() == 0 { [] } else { @gaps }
+}
+
 // Returns the blocks that are in use, but aren't known to be nodes or contents.
-pub fn Survey.unexplained(self, pool: Space) -> BlockSet {
+fn Survey.unexplained(self, pool: Space) -> BlockSet {
   var blocks = @ledger.marked
   for run in pool.released + @leaves.flat_map(strays.contents_of) { blocks.remove(run) }
   for block in @nodes { blocks.remove(Run { first: block, count: 1 }) }

@@ -1,7 +1,7 @@
 // What a repair keeps, gives up and reports.
 
 import ../device { Device, block_size }
-import ../quickmount { Report, Volume }
+import ../quickmount { File, Report, Volume }
 import ../simulated { SimulatedDisk }
 import ./model
 import ./teams
@@ -269,4 +269,70 @@ test "whichever journal block is damaged before a mount, a repair keeps what cou
   }
 
   expect most_damaged > 1
+}
+
+test "a file is kept if its leaf is lost, but the volume remembers where it is"
+    with Device = teams.recovered(teams.crashed_disk()) {
+  // Ids start at 1, and the folders came first.
+  leaf =
+    teams.leaves().first_where(each => each.owners.has(1551))?.block else panic("it has a size")
+  var volume = quickmount.mount(2)
+  file = volume.open(teams.path_of(1500))
+  expect volume.size(file) == 3000
+  for team in 0..50 { _ = volume.list("t{team}") }
+  Device.flip_bit(leaf, 300)
+
+  // These two are only partly in the leaf, so it didn't learn where they are.
+  lost = [1495, 1559].map(teams.path_of)
+  expect repaired(edit volume) == Report { damaged: [leaf], lost }
+  expect volume.read_all(file) == teams.contents_of(1500)
+
+  Device.cut_power(0)
+  volume = quickmount.mount()
+  expect readable_files(edit volume).size == teams.file_count - lost.size
+  teams.expect_whole_and_clear(edit volume)
+}
+
+// Makes "sparse" with a byte in every other block, up to this many.
+fn sparse_file(edit volume: Volume, count: Int) -> File {
+  file = volume.create("sparse")
+  for i in 0..count { volume.write(file, 2 * i * block_size, "x") }
+  file
+}
+
+test "a file with a gap is kept if the lost leaf after it can't have had any extents"
+    with Device = SimulatedDisk.new(2000) {
+  quickmount.format()
+  var volume = quickmount.mount()
+  file = sparse_file(edit volume, 200)
+  _ = volume.create("empty")
+
+  // The last leaf's range still starts inside the first file.
+  volume.resize(file, 1)
+  volume.resize(file, 400 * block_size)
+  volume.sync()
+  _ = teams.recovered_volume()
+  leaf = teams.leaves()[1].block
+  Device.flip_bit(leaf, 300)
+  volume = quickmount.mount()
+  expect repaired(edit volume).lost == ["/empty"]
+  expect volume.size(volume.open("sparse")) == 400 * block_size
+}
+
+test "a file is kept if its leaf can still be reached, though the root and the bitmap are lost"
+    with Device = teams.crashed_disk() {
+  var volume = quickmount.mount()
+  volume.resize(sparse_file(edit volume, 2), 9 * block_size)
+  volume.sync()
+  _ = teams.recovered_volume()
+
+  // With room for one page, the volume only has a finger on the file's leaf.
+  volume = quickmount.mount(1)
+  file = volume.open("sparse")
+  bytes = volume.read_all(file)
+  _ = volume.free_bytes()
+  for block in [teams.root, teams.bitmap] { Device.flip_bit(block, 300) }
+  expect repaired(edit volume).damaged == [teams.root, teams.bitmap]
+  expect volume.read_all(file) == bytes
+  teams.expect_whole_and_clear(edit volume)
 }
