@@ -374,8 +374,8 @@ fn Tree.remove_under(edit self, block: u32, key: Key) -> Bool {
 
 // Packs cells that are in order into the nodes of a new tree, and returns its root. `store` is
 // given each other node, and returns its block.
-pub fn build(cells: [Cell], store: fn(edit Page) -> u32 fails Problem) -> Page {
-  var row = copy cells, level = u8(0), built = Page.new()
+pub fn build(take cells: List<Cell>, store: fn(edit Page) -> u32 fails Problem) -> Page {
+  var row = cells, level = u8(0), built = Page.new()
   while not node.fits(row) {
     var above = List<Cell>(), rest = row[..]
     while not rest.is_empty() {

@@ -14,17 +14,17 @@ import ./model { Model }
 import ./old_volume
 
 // What a bad read returns in place of a block.
-type Garbling = flipped_bit(Size) | zeros | other_block(Size)
+pub type Garbling = flipped_bit(Size) | zeros | other_block(Size)
 
 // A disk that gets one read of one block wrong: the one at this place in `reads`.
-type Misreader {
+pub data Misreader {
   disk: SimulatedDisk,
   bad_read: Int? = none,
   garbling: Garbling = :flipped_bit(8 * 3000),
   reads: List<Int> = [],
 }
 
-Misreader is Device {
+pub Misreader is Device {
   fn block_count(self) -> Size {
     with Device = copy @disk { Device.block_count() }
   }
@@ -106,7 +106,7 @@ test "whichever block is misread in a recovery, or as the journal comes round, n
   }
 }
 
-fn some_garbling(edit rng: Rng, block: Size) -> Garbling {
+pub fn some_garbling(edit rng: Rng, block: Size) -> Garbling {
   match rng.below(4) {
     0 => :zeros
     1 => :other_block(block + 1)

@@ -1,11 +1,16 @@
 // A repair takes nothing away, whatever else goes wrong.
 
+import random
 import ../device { Device }
 import ../journal/checkpoint
+import ../journal/page
 import ../quickmount { Report, Volume }
 import ../simulated { SimulatedDisk }
 import ./contest
 import ./full_replay
+import ./misreads { Garbling, Misreader }
+import ./model
+import ./teams
 
 // The journal of this volume has chains that have been dropped since its last checkpoint, and
 // others that are about to be.
@@ -78,4 +83,83 @@ test "a crash in a repair doesn't lose the copy of a last journal block that's d
   }
 
   panic("the repair never finished")
+}
+
+test "after a crash at any write or flush of a repair, it's all done or not begun" {
+  set_time_limit(120s)
+  clean = teams.recovered(teams.crashed_disk())
+  block = each(with Device = copy clean { teams.leaf_with("t0") }, teams.root, teams.bitmap)
+  damaged = teams.with_damage(clean, block)
+  (report, expected) = with Device = copy damaged {
+    var volume = quickmount.mount()
+    (volume.repair(), model.dump(edit volume))
+  }
+
+  for steps in 0..1000 {
+    var stopped = copy damaged
+    var volume = with Device = edit stopped { quickmount.mount() }
+    stopped.stop_after(steps)
+    with Device = edit stopped {
+      _ = volume.repair() catch :device_failed { report }
+    }
+
+    for seed in 0..6 {
+      var disk = copy stopped
+      disk.cut_power(6 * steps + seed)
+      with Device = edit disk {
+        volume = quickmount.mount()
+        if volume.check() != Report {} { expect stopped.has_stopped and volume.repair() == report }
+        expect volume.check() == Report {} and model.dump(edit volume) == expected
+      }
+    }
+
+    if not stopped.has_stopped { return }
+  }
+
+  panic("the repair never finished")
+}
+
+test "whichever read of a repair is bad, it reports the same and loses no file" {
+  set_time_limit(120s)
+  var rng = random.new(1), disk = teams.crashed_disk(), report = Report {}
+
+  // Of the search past a lost root, this only tries the reads of pages.
+  if each(false, true) {
+    disk = teams.with_damage(teams.recovered(disk), teams.root)
+    report.damaged = [teams.root]
+  }
+
+  var trial = Misreader { disk }
+  var volume = with Device = edit trial { quickmount.mount() }
+  mount_reads = trial.reads.size
+  with Device = edit trial { volume.repair() }
+
+  for bad_read in mount_reads..trial.reads.size {
+    block = trial.reads[bad_read]
+    if block > teams.bitmap and not page.is_sealed(disk.block(block), u32(block)) { continue }
+    for garbling in [Garbling.flipped_bit(301), misreads.some_garbling(edit rng, block)] {
+      var device = Misreader { disk, bad_read, garbling }
+      with Device = edit device {
+        volume = quickmount.mount()
+        expect volume.repair() == report
+      }
+
+      device.bad_read = none
+      device.disk.cut_power(bad_read)
+      with Device = edit device.disk {
+        volume = quickmount.mount()
+        teams.expect_every_file(edit volume)
+      }
+    }
+  }
+}
+
+test "a block that can't be read at all fails a repair, and nothing is given up" {
+  with Device = teams.with_damage(teams.recovered(teams.crashed_disk()), teams.root) {
+    var volume = quickmount.mount()
+    Device.read.answer_next(:failed)
+    expect volume.repair() fails :device_failed
+    expect Device.counts.blocks_written == 0
+    expect volume.repair() == Report { damaged: [teams.root] }
+  }
 }
