@@ -9,31 +9,31 @@ pub data Ledger {
   // This has the blocks that were released since the last commit too.
   marked: BlockSet,
   is_bitmap_whole: Bool,
-
-  // This is none unless every node is known to have a stamp.
-  stamping: Stamping?,
+  secret: Secret,
+  node_count: Int?,
 }
 
-pub data Stamping { secret: Secret, node_count: Int }
-
 pub fn Space.ledger(self, edit examiner: Examiner) -> Ledger {
-  var marked = @no_blocks(), is_bitmap_whole = true
+  var marked = @no_blocks(), is_bitmap_whole = true, spare_secret: Secret = 0
   for i in 0..bitmap_pages(@log.layout().block_count) {
-    match examiner.read(@log, @bitmap_for(i * bits_per_page)) {
-      some(bits) => marked.put_part(i, bits.bytes[..page.body_size])
-      none => is_bitmap_whole = false
+    bits = examiner.read(@log, @bitmap_for(i * bits_per_page)) else {
+      is_bitmap_whole = false
+      continue
     }
+
+    marked.put_part(i, bits.bytes[..page.body_size])
+    if marked.parts.has(i) and spare_secret == 0 { spare_secret = bits.stamp() }
   }
 
   summary = examiner.read(@log, @summary())
-  stamping = if summary is some(found) and secret_in(found) != 0 {
-    node_count = Int(found.bytes.load_le32(node_count_at)) + @added_nodes
-    some(Stamping { secret: secret_in(found), node_count })
-  } else {
+  secret = summary.map(secret_in) else spare_secret
+  node_count = if secret == 0 {
     none
+  } else {
+    summary.map(found => saved_node_count(found) + @added_nodes)
   }
 
-  Ledger { summary, marked, is_bitmap_whole, stamping }
+  Ledger { summary, marked, is_bitmap_whole, secret, node_count }
 }
 
 pub fn Space.no_blocks(self) -> BlockSet { BlockSet.new(pool_start(@log.layout())) }
@@ -62,11 +62,11 @@ pub fn Space.commit_around(edit self, before: Ledger) {
 
   var used = before.marked
   for run in @released.take() { used.remove(run) }
-  for i, part in used.parts { @log.overwrite(@bitmap_for(i * bits_per_page), part) }
+  for i, part in used.parts { @overwrite_bitmap(i, part, before.secret) }
   if before.summary is some(summary) {
     @log.overwrite(@summary(), summary.bytes[..page.body_size])
     @set_free_count(@free_after_commit())
-    @set_secret(before.stamping?.secret else 0, before.stamping?.node_count else 0)
+    @set_secret(before.secret, before.node_count else 0)
   }
 
   @released_count = 0
@@ -74,29 +74,36 @@ pub fn Space.commit_around(edit self, before: Ledger) {
   @commit()
 }
 
+pub data Totals { last_id: u64, secret: Secret, node_count: Size }
+
 // Commits with just these blocks in use. It reads neither the summary nor the bitmap.
 pub fn Space.commit_anew(
   edit self,
   before: Ledger,
   damaged: Set<u32>,
   used: BlockSet,
-  last_id: u64,
-  stamping: Stamping,
+  totals: Totals,
 ) {
   claim if succeeds { Space.commit returned _ }
 
   for i in 0..bitmap_pages(@log.layout().block_count) {
     block = @bitmap_for(i * bits_per_page)
     if used.parts.has(i) or before.marked.parts.has(i) or damaged.has(block) {
-      @log.overwrite(block, used.parts.get(i) else [0; page.body_size])
+      @overwrite_bitmap(i, used.parts.get(i) else [0; page.body_size], totals.secret)
     }
   }
 
   @log.overwrite(@summary(), page.zeros[..page.body_size])
   @set_free_count(@pool_size() - used.size())
-  @log.change(@summary()).store_le64(last_id_at, last_id)
-  @set_secret(stamping.secret, stamping.node_count)
+  @log.change(@summary()).store_le64(last_id_at, totals.last_id)
+  @set_secret(totals.secret, totals.node_count)
   @released.clear()
   @released_count = 0
   @commit()
+}
+
+fn Space.overwrite_bitmap(edit self, i: Int, part: Part, secret: Secret) {
+  block = @bitmap_for(i * bits_per_page)
+  @log.overwrite(block, part)
+  @log.change(block).set_stamp(secret)
 }

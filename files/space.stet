@@ -8,7 +8,7 @@ import ../journal/journal { CachePages, Examiner, Journal }
 import ../journal/layout { Layout }
 import ../journal/page { Page }
 import ../problem { Problem }
-import ./block_set { BlockSet }
+import ./block_set { BlockSet, Part }
 import ./stamps { Secret }
 
 pub const bits_per_page = 8 * page.body_size
@@ -118,9 +118,12 @@ fn secret_in(summary: Page) -> Secret {
   if is_ours(summary) { summary.bytes.load_le32(secret_at) } else { 0 }
 }
 
+// This is only for a call that changes the summary anyway.
+fn Space.secret(edit self) -> Secret { secret_in(@log.change(@summary())) }
+
 // Gives the volume a secret, if it has none. The pool mustn't have any pages.
 pub fn Space.start_stamping(edit self) {
-  if secret_in(@log.change(@summary())) == 0 { @set_secret(@next_secret, 0) }
+  if @secret() == 0 { @set_secret(@next_secret, 0) }
 }
 
 fn Space.set_secret(edit self, secret: Secret, node_count: Int) {
@@ -193,7 +196,10 @@ fn Space.take_run(edit self, bit: Size, max_count: Size) -> Run? {
   })
 
   if start == end { return none }
-  flip_bits(edit @log.change(@bitmap_for(base)), start, end)
+  secret = @secret()
+  edit changed = @log.change(@bitmap_for(base))
+  flip_bits(edit changed, start, end)
+  changed.set_stamp(secret)  // This copy is for when the summary is lost.
   @set_free_count(Int(@free_now()) - (end - start))
   Run { first: u32(pool_start(@log.layout()) + base + start), count: u32(end - start) }
 }
@@ -210,7 +216,7 @@ pub fn Space.new_page(edit self) -> u32 {
 
   // allow(slow-guard): the check is one lookup in each of three tables.
   @log.create(block)
-  secret = secret_in(@log.change(@summary()))
+  secret = @secret()
   stamps.stamp(edit @log.change(block), block, secret)
   @added_nodes += 1
   block
@@ -234,7 +240,7 @@ pub fn Space.commit(edit self) {
 
   if @released_count > 0 { @set_free_count(@free_after_commit()) }
   @released_count = 0
-  if @added_nodes != 0 { @count_nodes() }
+  if @added_nodes != 0 { @save_node_count() }
   @holes.extend(@released.last_items(max_holes))
   @holes.remove_range(0, max(@holes.size - max_holes, 0))
   for run in @released.take() {
@@ -251,10 +257,13 @@ pub fn Space.commit(edit self) {
   @has_cut_block = false
 }
 
-fn Space.count_nodes(edit self) {
+fn saved_node_count(summary: Page) -> Int { summary.bytes.load_le32(node_count_at) }
+
+fn Space.save_node_count(edit self) {
   edit summary = @log.change(@summary())
-  count = Int(summary.bytes.load_le32(node_count_at)) + replace(edit @added_nodes, 0)
+  count = saved_node_count(summary) + @added_nodes
   if secret_in(summary) != 0 { summary.store_le32(node_count_at, u32(count)) }
+  @added_nodes = 0
 }
 
 spec fn is_set(bits: [u8], bit: Int) -> Bool {

@@ -2,7 +2,7 @@
 
 import ../files/block_set { BlockSet }
 import ../files/locations { Locations }
-import ../files/space { Run, Space, Stamping }
+import ../files/space { Run, Space, Totals }
 import ../files/stamps { Secret }
 import ../files/tree { Tree }
 import ../problem { Problem }
@@ -101,8 +101,8 @@ pub fn Plan.carry_out(self, edit records: Tree, steps: Steps) {
 fn Plan.commit(self, edit pool: Space, nodes: [u32], secret: Secret) {
   var used = pool.no_blocks()
   @add_used(edit used, nodes)
-  stamping = Stamping { secret, node_count: nodes.size }
-  pool.commit_anew(@survey.ledger, @survey.examiner.damaged, used, @kept.last_id, stamping)
+  totals = Totals { last_id: @kept.last_id, secret, node_count: nodes.size }
+  pool.commit_anew(@survey.ledger, @survey.examiner.damaged, used, totals)
 }
 
 // The new nodes go straight to the disk, as contents do, so that they needn't fit in the cache.

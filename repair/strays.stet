@@ -15,7 +15,7 @@ import ../journal/page { Page }
 pub data Stray { block: u32, found: Page }
 
 // Returns the block as a node, if it could be one.
-pub fn read(block: u32, secret: Secret?) -> Stray? {
+pub fn read(block: u32, secret: Secret) -> Stray? {
   claim if succeeds and result is some(stray) {
     stray.block == block and page.is_sealed(stray.found.bytes, block)
   }
@@ -26,7 +26,7 @@ pub fn read(block: u32, secret: Secret?) -> Stray? {
   var found = Page.new()
   for _ in 0..2 {
     disk.read(block, edit found.reset())
-    if secret is some(own) and not stamps.has_stamp(found, block, own) { continue }
+    if secret != 0 and not stamps.has_stamp(found, block, secret) { continue }
     if page.is_sealed(found.bytes, block) and node.is_well_formed(found) {
       return Stray { block, found }
     }

@@ -2,7 +2,7 @@
 
 import ../files/block_set { BlockSet }
 import ../files/node
-import ../files/space { Ledger, Run, Space, Stamping }
+import ../files/space { Ledger, Run, Space }
 import ../files/stamps { Secret }
 import ../files/tree { Tree }
 import ../journal/journal { Examiner }
@@ -78,9 +78,10 @@ fn children_of(branch: Page, whole: Span) -> List<Place> {
 fn Survey.search(edit self, tree: Tree, cut_off: [Span]) {
   has_lost_leaf = not @gaps.is_empty()
   are_known_whole = @add_known(tree)
-  has_all = match @ledger.stamping {
-    some(stamping) => @add_stamped(tree, stamping)
-    none => are_known_whole and not has_lost_leaf and @add_unstamped(tree)
+  has_all = if @ledger.secret != 0 {
+    @add_stamped(tree)
+  } else {
+    are_known_whole and not has_lost_leaf and @add_unstamped(tree)
   }
 
   if has_all and are_known_whole { return }
@@ -107,21 +108,22 @@ fn Survey.add_known(edit self, tree: Tree) -> Bool {
 }
 
 // This and `add_unstamped` return whether every node has been found.
-fn Survey.add_stamped(edit self, tree: Tree, stamping: Stamping) -> Bool {
-  if @nodes.size < stamping.node_count {
-    blocks = @unexplained(tree.pool).list()
-    candidates = blocks.filter_map(block => strays.read(block, stamping.secret))
-    @add(strays.choose(candidates, blocks, @ledger.is_bitmap_whole).chosen)
-  }
-
+fn Survey.add_stamped(edit self, tree: Tree) -> Bool {
   // With no nodes under it, the root was a leaf.
-  0 < @nodes.size == stamping.node_count
+  if @ledger.node_count == @nodes.size { return @nodes.size > 0 }
+
+  blocks = @unexplained(tree.pool).list()
+  candidates = blocks.filter_map(block => strays.read(block, @ledger.secret))
+  Choice { chosen, fit } = strays.choose(candidates, blocks, @ledger.is_bitmap_whole)
+  @add(chosen)
+  if @ledger.node_count is some(count) { return @nodes.size == count }
+  @nodes.size > 0 and @ledger.is_bitmap_whole and fit == :exact
 }
 
 fn Survey.add_unstamped(edit self, tree: Tree) -> Bool {
   if not @ledger.is_bitmap_whole { return false }
   blocks = @unexplained(tree.pool).list()
-  candidates = @worth_reading(tree, blocks).filter_map(block => strays.read(block, none))
+  candidates = @worth_reading(tree, blocks).filter_map(block => strays.read(block, 0))
   Choice { chosen, fit } = strays.choose(candidates, blocks, true)
 
   // If the root was a branch, it had two children. If not, it's the lost leaf of every upload.

@@ -100,11 +100,11 @@ fn Scene.new(seed: Int, is_damaged: Bool = true) -> Scene {
       make_calls(edit scene.volume, edit scene.state, edit rng, 1 + rng.below(5))
     }
 
-    share = [0.0, 0.1, 1.0][rng.below(3)]
+    (share, read_share) = ([0.0, 0.1, 1.0][rng.below(3)], [0.0, 0.5][rng.below(2)])
     for path, found in scene.state {
       if found is :folder or not rng.chance(share) { continue }
       scene.handles[path] = scene.volume.open(path)
-      if rng.chance(0.5) { _ = scene.volume.size(scene.handles[path]) }
+      if rng.chance(read_share) { _ = scene.volume.size(scene.handles[path]) }
     }
 
     if is_damaged {
@@ -242,5 +242,27 @@ test "a repair that meets a crash or a bad read takes away no file that the disk
     _ = volume.repair() catch :no_space { return }
     expect Set.of(readable(edit volume, scene.state)).has_all(Set.of(could_read))
     teams.expect_whole_and_clear(edit volume)
+  }
+}
+
+test "whatever state a sound volume is in, a repair writes and flushes as a sync does" (seed: u32) {
+  set_time_limit(120s)
+  var synced = Scene.new(seed, is_damaged: false), mended = Scene.new(seed, is_damaged: false)
+  for round in 0..5 {
+    with Device = edit synced.disk { synced.volume.sync() }
+    with Device = edit mended.disk { expect mended.volume.repair() == Report {} }
+    expect mended.disk.counts.blocks_written == synced.disk.counts.blocks_written
+    expect mended.disk.counts.flushes == synced.disk.counts.flushes
+    expect mended.volume.progress() == synced.volume.progress()
+    synced.carry_on(round)
+    mended.carry_on(round)
+  }
+}
+
+fn Scene.carry_on(edit self, seed: Int) {
+  var rng = random.new(seed)
+  with Device = edit @disk {
+    @volume.recover(1)
+    make_calls(edit @volume, edit @state, edit rng, 20)
   }
 }

@@ -157,6 +157,19 @@ test "a forged page isn't believed when the bitmap or the leaf that has it is lo
   if has_stamps and other == last { expect everything().size > 950 }
 }
 
+test "the stamps still tell a forged page when the summary is lost with the root" {
+  if each(false, true) {
+    _ = teams.recovered_volume()
+    _ = repaired_after([teams.bitmap])
+  }
+
+  forge_as(:mirror, upload(1))
+  before = everything()
+  expect repaired_after([teams.summary, teams.root])
+    == Report { damaged: [teams.summary, teams.root] }
+  expect everything() == before
+}
+
 test "the nodes still have stamps after any repair" {
   first = each(teams.summary, teams.bitmap, teams.root)
   _ = teams.recovered_volume()
