@@ -82,8 +82,9 @@ fn Scene.new(seed: Int, is_damaged: Bool = true) -> Scene {
   var rng = random.new(seed), state = Model(), disk = some_disk(edit rng, edit state)
   (pages, nodes) = with Device = edit disk { (teams.pages(), teams.nodes()) }
   branches = nodes.filter(each => each.level > 0).map(each => each.block)
+  last_leaves = nodes.last_items(2).map(each => each.block)  // These have the most extents.
   damaged = List.filled_by([1, 1, 2, 3][rng.below(4)], _ => {
-    rng.choice([pages, pages, pages[..3], branches + pages[..1]][rng.below(4)])
+    rng.choice([pages, last_leaves, pages[..3], branches + pages[..1]][rng.below(4)])
       else panic("there are pages")
   })
 
