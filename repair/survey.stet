@@ -135,9 +135,12 @@ fn Survey.add_unstamped(edit self, tree: Tree) -> Bool {
 // If a lost root was the only leaf, then what's left of it may still say that these are contents.
 fn Survey.worth_reading(edit self, tree: Tree, blocks: [u32]) -> List<u32> {
   root = tree.pool.root()
-  remains = if @examiner.lost.has(root) { @examiner.remains(tree.pool.log, root) } else { none }
-  runs = remains.map(strays.contents_of) else []
-  blocks.filter(block => not runs.any(run => run.first <= block < run.end()))
+  if not @examiner.lost.has(root) { return blocks }
+
+  // It has no checksum to go by, so it has to say that twice, in case of a bad read.
+  readings =
+    List.filled_by(2, _ => @examiner.remains(tree.pool.log, root).map(strays.contents_of) else [])
+  blocks.filter(block => not readings.all(runs => runs.any(run => run.first <= block < run.end())))
 }
 
 fn Survey.add(edit self, chosen: [Stray]) {

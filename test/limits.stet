@@ -1,6 +1,8 @@
 // Tries the largest device, and the largest call that the smallest journal has to take.
 import ../device { Device, block_size }
-import ../quickmount
+import ../files/space
+import ../journal/layout { Layout }
+import ../quickmount { Report }
 import ../simulated { SimulatedDisk }
 
 // Removing this file frees over a thousand pages at once, and changes several pages of the bitmap.
@@ -66,13 +68,28 @@ fn reuse_scattered_pages() {
 }
 
 fn use_largest_device() {
-  with Device = SimulatedDisk.new((1 << 32) - 1) {
-    quickmount.format(133_546)
+  shape = Layout { block_count: u32.max_value(), journal_blocks: 133_546 }
+  var disk = SimulatedDisk.new(shape.block_count)
+  with Device = edit disk {
+    quickmount.format(shape.journal_blocks)
     var volume = quickmount.mount()
     volume.write(volume.create("a"), 0, "kept")
     volume.sync()
     volume = quickmount.mount()
     if volume.read_all(volume.open("a")) != "kept".bytes { panic("the file was lost") }
+    while volume.recover().waiting > 0 {}
+  }
+
+  // These are the summary and the bitmap's last page.
+  damaged: List<Int> = [shape.data_start(), space.pool_start(shape) - 1]
+  for block in damaged { disk.flip_bit(block, 300) }
+  with Device = edit disk {
+    var volume = quickmount.mount()
+    if volume.repair() != Report { damaged } or volume.check() != Report {} {
+      panic("the repair went wrong")
+    }
+
+    if volume.read_all(volume.open("a")) != "kept".bytes { panic("the repair lost the file") }
   }
 }
 

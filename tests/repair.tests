@@ -4,6 +4,7 @@ import ../device { Device, block_size }
 import ../quickmount { File, Report, Volume }
 import ../simulated { SimulatedDisk }
 import ./model
+import ./old_volume
 import ./teams
 
 // Expects a check to give the report that the repair then does.
@@ -335,4 +336,26 @@ test "a file is kept if its leaf can still be reached, though the root and the b
   expect repaired(edit volume).damaged == [teams.root, teams.bitmap]
   expect volume.read_all(file) == bytes
   teams.expect_whole_and_clear(edit volume)
+}
+
+test "whichever page of an earlier version's volume is damaged, it's repaired" {
+  old_disk = each(old_volume.old_disk(), old_volume.old_contest_disk())
+  (pages, before) = with Device = copy old_disk {
+    var volume = quickmount.mount()
+    (teams.pages(), model.dump(edit volume))
+  }
+
+  for i, block in pages {
+    var disk = copy old_disk
+    with Device = edit disk {
+      expect Device.write(block, [u8(0xff); block_size]) is :done
+      var volume = quickmount.mount()
+      expect repaired(edit volume).damaged.all(each => each == block)
+
+      // The first three are the summary, the root and the bitmap.
+      if i < 3 { expect model.dump(edit volume) == before }
+    }
+
+    teams.expect_whole(disk)
+  }
 }
