@@ -299,6 +299,9 @@ pub fn Volume.check(self) -> Report fails Problem uses Device {
 pub fn Volume.repair(edit self) -> ignorable Report fails Problem uses Device {
   claim if succeeds { Space.commit returned _ }
 
+  // With no damaged page, it changes no page and no name.
+  claim if succeeds and result.damaged.is_empty() { repair.has_changed_no_page() }
+
   @check_usable()
   plan = repair.plan(@tree, @known, @last_given)
   steps = plan.steps(@tree.pool)

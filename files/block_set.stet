@@ -21,19 +21,38 @@ fn BlockSet.part(edit self, i: Int) -> edit Part {
 }
 
 pub fn BlockSet.has(self, block: Int) -> Bool {
-  bit = Size.of(block - @pool_start) else return false
+  if block < @pool_start { return false }
+  bit = block - @pool_start
   part = @parts.get(bit / bits_per_page) else return false
   (part[bit % bits_per_page / 8] >> (bit % 8)) & 1 == 1
 }
 
 pub fn BlockSet.add(edit self, run: Run) {
+  require run.first >= @pool_start
+  claim every block: Int {
+    @has(block) == ((old self).has(block) or run.first <= block < run.end())
+  }
+
   for bit in run.first - @pool_start..run.end() - @pool_start {
+    invariant every block: Int {
+      @has(block) == ((old self).has(block) or run.first <= block < @pool_start + bit)
+    }
+
     @part(bit / bits_per_page)[bit % bits_per_page / 8] |= u8(1 << (bit % 8))
   }
 }
 
 pub fn BlockSet.remove(edit self, run: Run) {
+  require run.first >= @pool_start
+  claim every block: Int {
+    @has(block) == ((old self).has(block) and not run.first <= block < run.end())
+  }
+
   for bit in run.first - @pool_start..run.end() - @pool_start {
+    invariant every block: Int {
+      @has(block) == ((old self).has(block) and not run.first <= block < @pool_start + bit)
+    }
+
     edit part = @parts.get(bit / bits_per_page) else continue
     part[bit % bits_per_page / 8] &= ~u8(1 << (bit % 8))
   }

@@ -58,7 +58,7 @@ pub fn Ledger.last_id(self) -> u64? { @summary.map(found => found.bytes.load_le6
 // Commits as `commit` does, but reads neither the summary nor the bitmap. A page of theirs that's
 // lost stays so.
 pub fn Space.commit_around(edit self, before: Ledger) {
-  claim if succeeds { Space.commit returned _ }
+  claim if succeeds { Space.commit returned _ and Space.commit.calls.size == 1 }
 
   var used = before.marked
   for run in @released.take() { used.remove(run) }
@@ -84,7 +84,7 @@ pub fn Space.commit_anew(
   used: BlockSet,
   totals: Totals,
 ) {
-  claim if succeeds { Space.commit returned _ }
+  claim if succeeds { Space.commit returned _ and Space.commit.calls.size == 1 }
 
   for i in 0..bitmap_pages(@log.layout().block_count) {
     block = @bitmap_for(i * bits_per_page)

@@ -1,10 +1,12 @@
 // Works out what damage has cost a volume, and makes the volume whole.
 
+import ../device { block_size }
 import ../files/block_set { BlockSet }
 import ../files/locations { Locations }
 import ../files/space { Run, Space, Totals }
 import ../files/stamps { Secret }
 import ../files/tree { Tree }
+import ../journal/journal { Journal }
 import ../problem { Problem }
 import ./inventory { Inventory }
 import ./salvage
@@ -43,6 +45,15 @@ pub type Steps = sync | checkpoint | new_ledger | new_tree(Room)
 pub data Room { blocks: List<u32>, needs_commit: Bool }
 
 pub fn Plan.steps(self, pool: Space) -> Steps {
+  claim if succeeds {
+    (result is :sync | :checkpoint) == @report.damaged.is_empty()
+  }
+
+  // It only needs free blocks if a node of the tree is damaged.
+  claim before Plan.find_room(_, _) {
+    any block in @survey.nodes + [pool.root()] { @survey.examiner.damaged.has(block) }
+  }
+
   if @report.damaged.is_empty() {
     return if pool.log.has_hidden_damage() { :checkpoint } else { :sync }
   }
@@ -54,6 +65,13 @@ pub fn Plan.steps(self, pool: Space) -> Steps {
 
 // The old tree has to stay as it is until the new one is committed.
 fn Plan.find_room(self, pool: Space) -> Room {
+  // No block that the bitmap has as used is taken, unless it was released and that's committed.
+  claim if succeeds {
+    every block in result.blocks {
+      not @survey.ledger.marked.has(block) or (result.needs_commit and is_in(pool.released, block))
+    }
+  }
+
   var count = 0
   _ = tree.build(@kept.cells(), (edit _) => {
     count += 1
@@ -68,16 +86,52 @@ fn Plan.find_room(self, pool: Space) -> Room {
     return Room { blocks, needs_commit: false }
   }
 
-  for run in pool.released { taken.remove(run) }
+  for run in pool.released {
+    invariant every block: Int {
+      taken.has(block) or not @survey.ledger.marked.has(block) or is_in(pool.released, block)
+    }
+
+    taken.remove(run)
+  }
+
   Room { blocks: pool.first_outside(taken, count) else fail Problem.no_space, needs_commit: true }
 }
 
+spec fn is_in(runs: [Run], block: Int) -> Bool {
+  any run in runs { run.first <= block < run.end() }
+}
+
 fn Plan.add_used(self, edit used: BlockSet, nodes: [u32]) {
+  claim every block: Int { used.has(block) or not (old used).has(block) }
+
   @kept.add_contents_to(edit used)
   for block in nodes { used.add(Run { first: block, count: 1 }) }
 }
 
+pub spec fn has_changed_no_page() -> Bool {
+  Journal.overwrite never called
+    and Journal.free never called
+    and Journal.write_contents never called
+}
+
 pub fn Plan.carry_out(self, edit records: Tree, steps: Steps) {
+  // A new tree goes only in the blocks that were found for it.
+  claim before Journal.write_contents(_, block, bytes) {
+    steps is :new_tree(room) and room.blocks.has(block) and bytes.size == block_size
+  }
+
+  // One commit has all of the repair. The only other comes before any of it.
+  claim if succeeds {
+    Space.commit.calls.size == if steps is :new_tree(room) and room.needs_commit { 2 } else { 1 }
+  }
+
+  claim before Space.commit_around(_, _) { Tree.replace_with never called }
+  claim before Space.commit_anew(_, _, _, _, _) {
+    Journal.start_afresh returned _ and (steps is :new_ledger or Tree.replace_with returned _)
+  }
+
+  claim if steps is :sync | :checkpoint { has_changed_no_page() }
+
   if steps is not :sync { records.pool.log.start_afresh() }
   match steps {
     :sync | :checkpoint => records.pool.commit()

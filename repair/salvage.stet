@@ -43,14 +43,40 @@ pub fn mend_names(edit all: Inventory, gaps: [Span]) -> Report {
 // A file is whole if it has its size, and no lost key could be that of an extent in one of its
 // gaps.
 fn is_whole(id: u64, file: FileRecord, gaps: [Span]) -> Bool {
+  // It's never padded with zeros: no block that it would lack could have started a lost extent.
+  claim if result {
+    file.size is some(size) and every at in 0..size {
+      at % block_size != 0 or has_block_at(file.extents, at) or is_safe(id, at, gaps)
+    }
+  }
+
+  // It's kept if no gap has any of its keys, as is so for a file that a search could read.
+  claim if file.size is some(size)
+      and (every extent in file.extents { extent.start <= size })
+      and every gap in gaps { gap.high <= (id, 1) or gap.low >= (id, u64(size + 1)) } {
+    result
+  }
+
   size = file.size else return false
   var start: Size = 0
   for extent in file.extents {
+    invariant every at in 0..start {
+      at % block_size != 0 or has_block_at(file.extents, at) or is_safe(id, at, gaps)
+    }
+
     if spans.extents_of(id, start, extent.start).meets(gaps) { return false }
     start = extent.end.round_up(block_size)
   }
 
   not spans.extents_of(id, start, size).meets(gaps)
+}
+
+spec fn has_block_at(extents: [Extent], at: Int) -> Bool {
+  any extent in extents { extent.start <= at < extent.end }
+}
+
+spec fn is_safe(id: u64, at: Size, gaps: [Span]) -> Bool {
+  every gap in gaps { not gap.has((id, u64(at + 1))) }
 }
 
 // Returns the files that have no name, and the folders that have entries but no name.

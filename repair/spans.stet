@@ -36,10 +36,23 @@ pub fn Span.meets(self, others: [Span]) -> Bool {
   @low < @high and others.any(other => other.low < @high and @low < other.high)
 }
 
+spec fn is_in(all: [Span], prefix: Prefix) -> Bool {
+  any span in all { span.has(prefix) }
+}
+
 // Returns the parts of this span that are in none of the others, which are sorted by `low`.
 pub fn Span.without(self, others: [Span]) -> List<Span> {
+  // No key is left out unless one of the others has it.
+  claim every prefix: Prefix {
+    not @has(prefix) or is_in(result, prefix) or is_in(others, prefix)
+  }
+
   var parts = List<Span>(), low = @low
   for other in others {
+    invariant every prefix: Prefix {
+      not @has(prefix) or prefix >= low or is_in(parts, prefix) or is_in(others, prefix)
+    }
+
     if not other.meets([Span { low, high: @high }]) { continue }
     if low < other.low { parts.push(Span { low, high: other.low }) }
     low = other.high
