@@ -1,7 +1,8 @@
 # Notes
 
 ## Open questions about the spec
-- **On a volume that an earlier version wrote, which wins when an upload can't be told from a lost page?** Such a volume has nothing that a team couldn't imitate, so `repair` goes by which pages account for exactly the blocks in use. If an upload does that as well as a real page does, both are given up. It could only be believed if it accounts for exactly the blocks that a damaged leaf recorded, and that leaf is the root or is under a damaged branch. Refusing that too would mean never repairing such a volume's root.
+- **On a volume without stamps, which wins when an upload can't be told from a lost page?** There, a team could imitate anything, so `repair` goes by which pages account for exactly the blocks in use. If an upload does that as well as its own leaf does, both are given up, though just one branch was damaged. An upload is believed only if its own leaf is lost and it accounts for exactly the blocks that leaf had. That leaf has to be under a lost branch, or be a root whose remains don't name the upload. That breaks rule 11, but the disk is then just like one with only a damaged branch, so refusing would mean never repairing such a volume's branches.
+- **Should `repair` refuse when it would give up a great deal?** It doesn't. With the root and the bitmap both lost, it can leave an empty volume. `check` shows that beforehand.
 
 ## Rules that must always hold
 1. Every call returns what it would have after a full replay, even following a second crash during recovery.
@@ -50,4 +51,6 @@
 - After a repair no call fails with `damaged` until there's new damage, and all space that nothing uses is free.
 - A repair is one atomic change, and is synced when it returns. With no damage it does only what `sync` does.
 - `repair` may fail with `no_space` and change nothing, but only if less is free than the volume's pages take, plus a few dozen blocks. Damage to just the summary or the bitmap is repaired even on a full disk.
-- Neither call reads contents, unless a branch of the tree is damaged.
+- Neither call reads contents, unless a branch of the tree is damaged. A lost root may be taken for a branch, if the summary is lost too or the volume has no stamps.
+- `repair` also mends damage that only the next mount would meet: in a header, the saved index or the journal's last few blocks. That takes a checkpoint, and isn't in the report.
+- A volume gets stamps when a file or a folder is made while its tree is one page, as on a new volume, or when a repair rebuilds its tree. The version before this one can still use it, but it loses its stamps once that version takes or frees a block.
