@@ -18,6 +18,9 @@ pub fn Examiner.new(log: Journal) -> Examiner { Examiner { reader: Reader.new(lo
 pub fn Examiner.read(edit self, log: Journal, block: u32) -> Page? {
   // A page that's in the cache is never lost.
   claim if succeeds and log.pages.frame_of(block) is not none { result is not none }
+  claim if succeeds {
+    @lost.has(block) == (result is none or (old @lost).has(block))
+  }
 
   var found = Page.new()
   is_sound = log.is_new(block) or log.is_sound(block, edit @reader, edit found)

@@ -61,12 +61,19 @@ spec fn is_listed(versions: [Version], version: Version?) -> Bool {
   versions.has(wanted)
 }
 
+// Whether the list has each version that's in its own place, before `end`.
+spec fn Window.are_own_listed(self, versions: [Version], end: Int) -> Bool {
+  every position: Position {
+    if @saved.head <= position < min(end, @end()) { is_listed(versions, @own_version(position)) }
+  }
+}
+
 // Returns each version that's in its own place or in a spare.
 fn Window.versions(self, spares: [u8]) -> List<Version> {
   require spares.size == spare_count * block_size
   spec end = @saved.head + @saved.window_blocks()
   claim every version in result { @saved.head <= version.position < end }
-  claim every position in @saved.head..@end() { is_listed(result, @own_version(position)) }
+  claim @are_own_listed(result, @end())
   claim every spare: Spare { is_listed(result, spare_version(spares, spare, @saved)) }
 
   // It lists nothing else.
@@ -77,34 +84,45 @@ fn Window.versions(self, spares: [u8]) -> List<Version> {
     }
   }
 
+  @own_versions() + spare_versions(spares, @saved)
+}
+
+fn Window.own_versions(self) -> List<Version> {
+  claim @are_own_listed(result, @end())
+  claim every version in result {
+    @saved.head <= version.position < min(@end(), @saved.head + @saved.window_blocks())
+      and version.spare is none
+      and @own_version(version.position) == version
+  }
+
   var found = List<Version>()
   for position in @saved.head..@end() {
     invariant every version in found {
-      @saved.head <= version.position < min(end, position)
-        and @own_version(version.position) == version
+      @saved.head <= version.position < min(@saved.head + @saved.window_blocks(), position)
         and version.spare is none
+        and @own_version(version.position) == version
     }
 
-    invariant every done in @saved.head..position { is_listed(found, @own_version(done)) }
+    invariant @are_own_listed(found, position)
 
     if @own_version(position) is some(own) { found.push(own) }
   }
 
-  for spare in 0..spare_count {
-    invariant every version in found { @saved.head <= version.position < end }
-    invariant every done in @saved.head..@end() { is_listed(found, @own_version(done)) }
-    invariant every done in 0..spare { is_listed(found, spare_version(spares, done, @saved)) }
-    invariant every version in found {
-      match version.spare {
-        some(own) => spare_version(spares, own, @saved) == version
-        none => version.position < @end() and @own_version(version.position) == version
-      }
-    }
+  found
+}
 
-    if spare_version(spares, spare, @saved) is some(other) { found.push(other) }
+fn spare_versions(spares: [u8], saved: Checkpoint) -> List<Version> {
+  require spares.size == spare_count * block_size
+  claim every spare: Spare { is_listed(result, spare_version(spares, spare, saved)) }
+  claim every version in result {
+    saved.head <= version.position < saved.head + saved.window_blocks()
+      and version.spare is some(spare)
+      and spare_version(spares, spare, saved) == version
   }
 
-  found
+  List
+    .filled_by(spare_count, spare => spare_version(spares, spare, saved))
+    .filter_map(found => found)
 }
 
 // Whether this is one of the versions, and none is of a later block, or has more of the same one.
