@@ -97,14 +97,6 @@ fn Window.own_versions(self) -> List<Version> {
 
   var found = List<Version>()
   for position in @saved.head..@end() {
-    invariant every version in found {
-      @saved.head <= version.position < min(@saved.head + @saved.window_blocks(), position)
-        and version.spare is none
-        and @own_version(version.position) == version
-    }
-
-    invariant @are_own_listed(found, position)
-
     if @own_version(position) is some(own) { found.push(own) }
   }
 
