@@ -832,6 +832,12 @@ fn restore(
   shape: Layout,
 ) -> Int? {
   require bytes.size == block_size
+  claim if succeeds and result is none { page.is_sealed(bytes, block) }
+  claim if succeeds { rebuild(block: block, chain: chain) returned _ }
+  claim rebuild.calls.size <= 2
+  claim if succeeds and result is none and chain is some(whole) {
+    last rebuild(chain: used) returned gap and used?.last() == whole.last() and gap != whole.last()
+  }
 
   gap = rebuild(edit bytes, block, chain, open, edit reader)
     else return if page.is_sealed(bytes, block) { none } else { block }
