@@ -49,6 +49,8 @@ pub fn Plan.steps(self, pool: Space) -> Steps {
     (result is :sync | :checkpoint) == @report.damaged.is_empty()
   }
 
+  claim if succeeds and result is :new_tree(room) { Plan.find_room returned room }
+
   // It only needs free blocks if a node of the tree is damaged.
   claim before Plan.find_room(_, _) {
     any block in @survey.nodes + [pool.root()] { @survey.examiner.damaged.has(block) }
@@ -117,7 +119,10 @@ pub spec fn has_changed_no_page() -> Bool {
 pub fn Plan.carry_out(self, edit records: Tree, steps: Steps) {
   // A new tree goes only in the blocks that were found for it.
   claim before Journal.write_contents(_, block, bytes) {
-    steps is :new_tree(room) and room.blocks.has(block) and bytes.size == block_size
+    steps is :new_tree(room)
+      and room.blocks.has(block)
+      and bytes.size == block_size
+      and (not room.needs_commit or Space.commit_around returned _)
   }
 
   // One commit has all of the repair. The only other comes before any of it.
