@@ -1,8 +1,7 @@
 # Notes
 
 ## Open questions about the spec
-- **On a volume without stamps, which wins when an upload can't be told from a lost page?** There, a team could imitate anything, so `repair` goes by which pages account for exactly the blocks in use. If an upload does that as well as its own leaf does, both are given up, though just one branch was damaged. An upload is believed only if its own leaf is lost and it accounts for exactly the blocks that leaf had. That leaf has to be under a lost branch, or be a root whose remains don't name the upload. That breaks rule 11, but the disk is then just like one with only a damaged branch, so refusing would mean never repairing such a volume's branches.
-- **Should `repair` refuse when it would give up a great deal?** It doesn't. With the root and the bitmap both lost, it can leave an empty volume. `check` shows that beforehand.
+- **May `free_bytes` write?** It does in one case. A crash can cut short the clearing of a large folder that `remove_all` has already removed, and `free_bytes` then clears the rest first, so that its answer is exact. On a device that can only be read, it may fail there with `device_failed`.
 
 ## Rules that must always hold
 1. Every call returns what it would have after a full replay, even following a second crash during recovery.
@@ -15,7 +14,9 @@
 8. A handle never reaches any file but its own.
 9. Recovery finishes in spite of damage, and a page that it gives up never comes back as an older version.
 10. A repair never takes away a file that I could still read, even if it meets a crash or one bad read.
-11. A repair never brings back what I removed, and never takes a file's contents for the volume's own records, whatever a team has uploaded.
+11. A repair never brings back what I removed, and never takes a file's contents for the volume's own records, whatever a team has uploaded. That holds in full on a volume with stamps. One without them has the limit on uploads that's given below.
+12. `remove_all` touches nothing outside its path. Every other file keeps its path, its bytes and its handles.
+13. I get back all of the space that the files and folders removed by `remove_all` took.
 
 ## Other rules
 - A change is safe from a crash once `sync` has returned, so many calls can share one commit.
@@ -25,10 +26,12 @@
 - Contents have no checksum, so a damaged byte is returned as it is.
 - Paths start at the root, and extra slashes are ignored. A name has up to 255 bytes, is compared byte by byte, and can't be `.` or `..`. There are no links, owners or times.
 - `create` fails if the name is taken. `rename` replaces a file with a file, or an empty folder with a folder. `remove` refuses a folder that isn't empty.
+- `remove_all` removes a file, or a folder with all that's in it, and returns how many files that was. It refuses a path as `remove` does, but never with `not_empty`, and the name can be used again at once. It's atomic, however large the folder is.
+- After a crash in `remove_all`, the folder may be gone while some of its records are left over. They're cleared by `free_bytes`, by the next `remove_all` of a folder that has entries, or by a call that needs their space, which clears only as much as it needs. Until a `repair`, damage to them fails those calls with `damaged`.
 - A file's handle follows it through a rename, and fails with `missing` once it's removed. On any other mount, of any volume, a call that's given it fails with `stale` and changes nothing. That's so even if its file survived, and even if the volume needs mounting. Mounts are told apart by a random number of 63 bits.
 - A file has up to 2^56 bytes. A gap reads as zeros and takes no space.
 - A device has fewer than 2^32 blocks of 4 KiB. Its journal has from 128 blocks, plus one for each 125 MiB of the device, to 2^21. The index's areas take 1/64 of the device.
-- A call is refused with `no_space`, and changes nothing, unless the most that it could need is free. That's a few dozen blocks at most, plus 103% of a write's size, even when it overwrites. `remove` and `resize` work on a full disk.
+- A call is refused with `no_space`, and changes nothing, unless the most that it could need is free. That's a few dozen blocks at most, plus 103% of a write's size, even when it overwrites. `remove`, `remove_all` and `resize` work on a full disk.
 - Changes may be committed before `sync`, as they are by a step of `recover` that has work to do. There's no unmount, and dropping a volume is like a crash.
 - If a change or a step of `recover` stops partway, because the device fails, its task is canceled or a change meets damage, every later call fails with `needs_mount`. A call that only reads does no lasting harm if it fails.
 - A damaged page, index or journal block fails with `damaged`, until a `repair`. A page does without a damaged journal block if it's in memory, or if its later records and its home block give the checksum that its latest record has. Any other page that needs the block fails, and recovery, or a write that needs the space, gives it up for good and goes on.
@@ -50,6 +53,8 @@
 - A file that lost the record of its size, or of where any of its bytes are, is removed, and its handles fail with `missing`. So is one with a gap that a lost page may have filled.
 - After a repair no call fails with `damaged` until there's new damage, and all space that nothing uses is free.
 - A repair is one atomic change, and is synced when it returns. With no damage it does only what `sync` does.
+- `repair` doesn't refuse, however much it would give up. Calling `check` first is the way to find that out.
+- On a volume without stamps, `repair` goes by which pages account for exactly the blocks in use. If an upload does that as well as its own leaf does, both are given up, though just one branch was damaged. An upload is believed only if its own leaf is lost and it accounts for exactly the blocks that leaf had. That leaf has to be under a lost branch, or be a root whose remains don't name the upload.
 - `repair` may fail with `no_space` and change nothing, but only if less is free than the volume's pages take, plus a few dozen blocks. Damage to just the summary or the bitmap is repaired even on a full disk.
 - Neither call reads contents, unless a branch of the tree is damaged. A lost root may be taken for a branch, if the summary is lost too or the volume has no stamps.
 - `repair` also mends damage that only the next mount would meet: in a header, the saved index or the journal's last few blocks. That takes a checkpoint, and isn't in the report.
