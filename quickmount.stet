@@ -10,6 +10,7 @@ import ./files/contents
 import ./files/handles { Handles }
 import ./files/locations { Locations }
 import ./files/names { Item, Slot }
+import ./files/removal
 import ./files/space { Space }
 import ./files/tree { Tree }
 import ./journal/cache { Cache }
@@ -178,6 +179,22 @@ pub fn Volume.remove(edit self, path: Str) fails Problem uses Device {
   })
 }
 
+// Removes a file, or a folder with all that's in it, and returns how many files that was. This
+// works even on a full disk.
+pub fn Volume.remove_all(edit self, path: Str) -> ignorable Size fails Problem uses Device {
+  slot = @find_slot(path)
+  item = slot.item else fail Problem.missing
+  if not names.has_entries(edit @tree, item) {
+    @remove(path)
+    return Int(item.kind == :file)
+  }
+
+  census = removal.census_of(edit @tree, item.id)
+  for file in census.files { @known.note(file, none) }
+  @change(0, (edit tree) => removal.remove_folder(edit tree, slot, item.id))
+  census.files.size
+}
+
 // Moves a file or a folder. A file replaces any file at `new_path`, and a folder an empty folder.
 pub fn Volume.rename(edit self, path: Str, new_path: Str) fails Problem uses Device {
   source = @find_slot(path)
@@ -329,9 +346,7 @@ fn Volume.size_of(edit self, id: u64) -> Size {
 }
 
 fn Volume.check_removable(edit self, item: Item) {
-  if item.kind == :folder and not names.entries(edit @tree, item.id, 1).is_empty() {
-    fail Problem.not_empty
-  }
+  if names.has_entries(edit @tree, item) { fail Problem.not_empty }
 }
 
 fn Volume.find(edit self, path: Str) -> Item {

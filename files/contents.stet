@@ -88,6 +88,12 @@ pub fn delete(edit tree: Tree, file: u64) {
   tree.remove(size_key(file))
 }
 
+// Reads the records that `delete` would change, and so fails if any is damaged.
+pub fn read_records(edit tree: Tree, file: u64) {
+  _ = extents_back(edit tree, file, 0, 1 << 56)
+  _ = size(edit tree, file)
+}
+
 pub fn read(edit tree: Tree, file: u64, at: Size, edit into: [u8]) {
   var done = 0
   for extent in reverse extents_back(edit tree, file, at, at + into.size) {

@@ -17,6 +17,11 @@ pub const root = Item { id: 0, kind: :folder }
 // A name in a folder, and what has that name now.
 pub data Slot { folder: u64, name: Str, item: Item? }
 
+// An item, and the name that it has.
+pub data Link { folder: u64, name: Text, item: Item }
+
+pub fn Link.slot(self) -> Slot { Slot { folder: @folder, name: @name, item: @item } }
+
 // A path whose names have been checked.
 pub type CheckedPath { text: Str }
 
@@ -93,12 +98,29 @@ pub fn cell_of(folder: u64, name: Str, item: Item) -> Cell {
 
 pub fn unlink(edit tree: Tree, slot: Slot) { tree.remove(key_of(slot.folder, slot.name)) }
 
+pub fn entries(edit tree: Tree, folder: u64) -> List<Entry> {
+  first_entries(edit tree, folder, Int.max_value(), (name, item) => Entry { name, kind: item.kind })
+}
+
+pub fn links(edit tree: Tree, folder: u64, max_count: Int = Int.max_value()) -> List<Link> {
+  first_entries(edit tree, folder, max_count, (name, item) => Link { folder, name, item })
+}
+
+pub fn has_entries(edit tree: Tree, item: Item) -> Bool {
+  item.kind == :folder and not links(edit tree, item.id, 1).is_empty()
+}
+
 // Returns a folder's first entries, in the order of their names' bytes.
-pub fn entries(edit tree: Tree, folder: u64, max_count: Int = Int.max_value()) -> List<Entry> {
-  var found = List<Entry>()
+fn first_entries<T: Owned>(
+  edit tree: Tree,
+  folder: u64,
+  max_count: Int,
+  make: fn(Str, Item) -> T,
+) -> List<T> {
+  var found = List<T>()
   tree.each_after(key_of(folder, ""), cell => {
     if cell.key.owner != folder { return false }
-    found.push(Entry { name: name_in(cell), kind: item_of(cell.value).kind })
+    found.push(make(name_in(cell), item_of(cell.value)))
     found.size < max_count
   })
 

@@ -2,11 +2,10 @@
 
 import ../files/block_set { BlockSet }
 import ../files/contents { Extent }
-import ../files/names { Item }
+import ../files/names { Item, Link }
 import ../files/node { Cell }
 import ../journal/page { Page }
 
-pub data Link { folder: u64, name: Text, item: Item }
 pub data FileRecord { size: Size? = none, extents: List<Extent> = [] }
 
 pub data Inventory {

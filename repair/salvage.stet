@@ -3,8 +3,8 @@
 import ../device { block_size }
 import ../files/contents { Extent }
 import ../files/locations { Locations }
-import ../files/names { Item }
-import ./inventory { FileRecord, Inventory, Link }
+import ../files/names { Item, Link }
+import ./inventory { FileRecord, Inventory }
 import ./repair { Report }
 import ./spans { Span }
 

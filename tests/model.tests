@@ -12,13 +12,14 @@ pub type Call =
   | make_folder(Text)
   | create(Text)
   | remove(Text)
+  | remove_all(Text)
   | rename(Text, Text)
   | write(Text, Size, List<u8>)
   | resize(Text, Size)
   | read(Text, Size, Size)
   | list(Text)
 
-pub type Answer = done | bytes(List<u8>) | names(List<Text>) | refused(Problem)
+pub type Answer = done | count(Int) | bytes(List<u8>) | names(List<Text>) | refused(Problem)
 
 fn parent_of(path: Str) -> Str { path.cut_last('/').0 }
 
@@ -51,6 +52,13 @@ fn add(edit model: Model, path: Str, take node: Node) {
   model[path] = Frozen.of(node)
 }
 
+fn remove_all(edit model: Model, path: Str) -> Int {
+  _ = is_folder(model, path)
+  count = model.count((each, node) => "{each}/".starts_with("{path}/") and node is :file(_))
+  model.retain((each, _) => not "{each}/".starts_with("{path}/"))
+  count
+}
+
 fn rename(edit model: Model, path: Str, to: Str) {
   moves_folder = is_folder(model, path)
   check_folder(model, parent_of(to))
@@ -75,6 +83,7 @@ fn ask_model(edit model: Model, call: Call) -> Answer {
       if is_folder(model, path) and not children(model, path).is_empty() { fail Problem.not_empty }
       model.swap_remove(path)
     }
+    :remove_all(path) => return :count(remove_all(edit model, path))
     :rename(path, to) => rename(edit model, path, to)
     :write(path, at, bytes) => {
       var all = contents_of(model, path)
@@ -107,6 +116,7 @@ fn ask_volume(edit volume: Volume, call: Call) -> Answer {
     :make_folder(path) => volume.make_folder(path)
     :create(path) => _ = volume.create(path)
     :remove(path) => volume.remove(path)
+    :remove_all(path) => return :count(volume.remove_all(path))
     :rename(path, to) => volume.rename(path, to)
     :write(path, at, bytes) => volume.write(volume.open(path), at, bytes)
     :resize(path, size) => volume.resize(volume.open(path), size)
