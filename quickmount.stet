@@ -10,7 +10,7 @@ import ./files/contents
 import ./files/handles { Handles }
 import ./files/locations { Locations }
 import ./files/names { Item, Slot }
-import ./files/removal
+import ./files/removal { Sweep }
 import ./files/space { Space }
 import ./files/tree { Tree }
 import ./journal/cache { Cache }
@@ -180,7 +180,7 @@ pub fn Volume.remove(edit self, path: Str) fails Problem uses Device {
 }
 
 // Removes a file, or a folder with all that's in it, and returns how many files that was. This
-// works even on a full disk.
+// works even on a full disk, and is atomic however large the folder is.
 pub fn Volume.remove_all(edit self, path: Str) -> ignorable Size fails Problem uses Device {
   slot = @find_slot(path)
   item = slot.item else fail Problem.missing
@@ -190,6 +190,7 @@ pub fn Volume.remove_all(edit self, path: Str) -> ignorable Size fails Problem u
   }
 
   census = removal.census_of(edit @tree, item.id)
+  @clear_leftovers()
   for file in census.files { @known.note(file, none) }
   @change(0, (edit tree) => removal.remove_folder(edit tree, slot, item.id))
   census.files.size
@@ -297,8 +298,10 @@ pub fn Volume.resize(edit self, file: File, new_size: Size) fails Problem uses D
 }
 
 // Returns how many bytes are free. A call needs a little to spare, and a write about 3% more.
+// After a crash in `remove_all`, this first clears whatever is left over of the folder.
 pub fn Volume.free_bytes(edit self) -> Size fails Problem uses Device {
   @check_usable()
+  @clear_leftovers()
   @tree.pool.free_after_commit() * block_size
 }
 
@@ -373,10 +376,24 @@ fn Volume.vacant_slot(edit self, path: Str) -> Slot {
 // Returns the most blocks that the tree could take to add this many keys, if it grows a level too.
 fn Volume.tree_blocks(edit self, keys: u8) -> u32 { u32(keys) * u32(@tree.height() + 2) }
 
+// Goes on with a removal that a crash cut short, until it's finished or this many blocks are free.
+fn Volume.clear_leftovers(edit self, wanted: Int = Int.max_value()) {
+  var sweep = Sweep.resume(edit @tree) else return
+  while wanted > @tree.pool.free_after_commit() and sweep.next(edit @tree) is some(step) {
+    @is_changing = true
+    step.carry_out(edit @tree)
+    @is_changing = false
+  }
+}
+
 // Every other change goes through here. It's refused before it starts unless the blocks that it
 // could need are free, so there's never anything to undo.
 fn Volume.change<R: Owned>(edit self, needed: Size, work: fn(edit Tree) -> R fails Problem) -> R {
-  if needed > 0 and needed > @tree.pool.free_after_commit() { fail Problem.no_space }
+  if needed > 0 and needed > @tree.pool.free_after_commit() {
+    @clear_leftovers(needed)
+    if needed > @tree.pool.free_after_commit() { fail Problem.no_space }
+  }
+
   is_commit_due = @tree.pool.is_batch_full() or (needed > 0 and needed > @tree.pool.free_now())
   @is_changing = true
   if is_commit_due { @tree.pool.commit() }

@@ -1,8 +1,18 @@
 // Removes a folder with all that's in it.
+//
+// That can change more pages than the journal holds, and has to work with no free block. So one
+// small change takes the folder's name away, and notes its id in the summary. Nothing in it can be
+// reached from then on, and a sweep clears its records in as many batches as that takes. If a crash
+// cuts the sweep short, the rest are left over until their space is asked for.
 
 import ./contents
 import ./names { Link, Slot }
+import ./space { Removal }
 import ./tree { Tree }
+
+// A step removes one name and one run of keys. So it changes the summary and up to three pages at
+// each level, and no tree has 20 levels.
+const pages_per_step = 1 + 3 * 20
 
 // What a folder has, at any depth.
 pub data Census { files: List<u64> = [], folders: List<Link> = [] }
@@ -26,31 +36,54 @@ pub fn census_of(edit tree: Tree, top: u64) -> Census {
   found
 }
 
+// The summary has room for one removal, so any earlier one has to have been finished.
 pub fn remove_folder(edit tree: Tree, slot: Slot, folder: u64) {
   names.unlink(edit tree, slot)
+  tree.pool.set_unfinished_removal(Removal { folder })
   var sweep = Sweep { folders: [folder] }
-  while sweep.next(edit tree) is some(link) { erase(edit tree, link) }
+  while sweep.next(edit tree) is some(step) { step.carry_out(edit tree) }
 }
 
-// Goes through a folder that's being emptied. It holds the folders that it's in, from the top down.
-type Sweep { folders: List<u64> }
+// Goes through a folder that's been removed. It holds the folders that it's in, from the top down.
+pub type Sweep { folders: List<u64> }
 
-// Returns a file or an empty folder, which has to be erased before the next call.
-fn Sweep.next(edit self, edit tree: Tree) -> Link? {
+// Takes up the unfinished removal, if there is one.
+pub fn Sweep.resume(edit tree: Tree) -> Sweep? {
+  tree.pool.unfinished_removal().map(removal => Sweep { folders: [removal.folder] })
+}
+
+// Only a file or an empty folder is erased, so whatever is left can still be found from the top.
+pub type Step = erase(Link) | finish
+
+// This only reads. The step has to be carried out before the next call.
+pub fn Sweep.next(edit self, edit tree: Tree) -> Step? {
   while @folders.last() is some(folder) {
     [link] = names.links(edit tree, folder, 1) else {
       @folders.pop()
+      if @folders.is_empty() { return :finish }
       continue
     }
 
-    if not names.has_entries(edit tree, link.item) { return link }
+    if link.item.kind == :file { contents.read_records(edit tree, link.item.id) }
+    if not names.has_entries(edit tree, link.item) { return :erase(link) }
     @folders.push(link.item.id)
   }
 
   none
 }
 
-fn erase(edit tree: Tree, link: Link) {
-  names.unlink(edit tree, link.slot())
-  if link.item.kind == :file { contents.delete(edit tree, link.item.id) }
+pub fn Step.carry_out(self, edit tree: Tree) {
+  pause(edit tree)
+  match self {
+    :erase(link) => {
+      names.unlink(edit tree, link.slot())
+      if link.item.kind == :file { contents.delete(edit tree, link.item.id) }
+    }
+    :finish => tree.pool.set_unfinished_removal(none)
+  }
+}
+
+// This comes between steps, where a crash would leave half of nothing.
+fn pause(edit tree: Tree) {
+  if not tree.pool.has_room_for(pages_per_step) { tree.pool.commit() }
 }

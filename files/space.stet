@@ -6,7 +6,7 @@ part ledger
 
 import ../journal/journal { CachePages, Examiner, Journal }
 import ../journal/layout { Layout }
-import ../journal/page { Page }
+import ../journal/page { Page, PageBytes }
 import ../problem { Problem }
 import ./block_set { BlockSet, Part }
 import ./stamps { Secret }
@@ -29,11 +29,15 @@ const free_count_at = 0
 const cursor_at = 4  // The bit where the next search starts.
 const last_id_at = 8
 const secret_at = 16
-const node_count_at = 20  // Counts the pool's pages, if there's a secret.
+const node_count_at = 20      // Counts the pool's pages, if there's a secret.
+const removed_folder_at = 24  // This is 0 unless a removal is unfinished.
 
 pub data Run { first: u32, count: u32 }
 
 pub fn Run.end(self) -> Size { Int(@first) + @count }
+
+// A folder that has lost its name, and whose records have yet to be cleared.
+pub data Removal { folder: u64 }
 
 pub type Space {
   pub log: Journal,
@@ -142,6 +146,17 @@ pub fn Space.new_id(edit self) -> u64 {
   id
 }
 
+pub fn Space.unfinished_removal(edit self) -> Removal? { @log.view(@summary(), removal_in) }
+
+fn removal_in(summary: PageBytes) -> Removal? {
+  folder = summary.load_le64(removed_folder_at)
+  if folder == 0 { none } else { Removal { folder } }
+}
+
+pub fn Space.set_unfinished_removal(edit self, removal: Removal?) {
+  @log.change(@summary()).store_le64(removed_folder_at, removal?.folder else 0)
+}
+
 // Returns some free blocks in a row, and at least one. Callers check first that there's room.
 pub fn Space.allocate(edit self, max_count: Size) -> Run {
   require max_count > 0
@@ -229,10 +244,16 @@ pub fn Space.release_page(edit self, block: u32) {
 }
 
 // Returns whether to commit before the next call. If not, any call still fits in the journal.
-pub fn Space.is_batch_full(self) -> Bool {
+pub fn Space.is_batch_full(self) -> Bool { not @has_room_for(pages_per_call) }
+
+// Returns whether the batch can go on to change this many pages, and all of the bitmap.
+pub fn Space.has_room_for(self, pages: Size) -> Bool {
+  require pages <= pages_per_call
+
   shape = @log.layout()
   room = shape.journal_blocks - largest_call(shape.block_count)
-  @log.draft_count() > min(room / 2, max_drafts) or @released.size > max_released_runs
+  @log.draft_count() + pages <= min(room / 2, max_drafts) + pages_per_call
+    and @released.size <= max_released_runs
 }
 
 pub fn Space.commit(edit self) {
