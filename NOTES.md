@@ -53,6 +53,7 @@
 - A file that lost the record of its size, or of where any of its bytes are, is removed, and its handles fail with `missing`. So is one with a gap that a lost page may have filled.
 - After a repair no call fails with `damaged` until there's new damage, and all space that nothing uses is free.
 - A repair is one atomic change, and is synced when it returns. With no damage it does only what `sync` does.
+- A repair never puts leftovers of `remove_all` in "/lost+found". If a crash undid a `remove_all`, and later the summary is lost along with the path of all that the call had marked, a repair takes those for leftovers.
 - `repair` doesn't refuse, however much it would give up. Calling `check` first is the way to find that out.
 - On a volume without stamps, `repair` goes by which pages account for exactly the blocks in use. If an upload does that as well as its own leaf does, both are given up, though just one branch was damaged. An upload is believed only if its own leaf is lost and it accounts for exactly the blocks that leaf had. That leaf has to be under a lost branch, or be a root whose remains don't name the upload.
 - `repair` may fail with `no_space` and change nothing, but only if less is free than the volume's pages take, plus a few dozen blocks. Damage to just the summary or the bitmap is repaired even on a full disk.

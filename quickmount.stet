@@ -192,7 +192,7 @@ pub fn Volume.remove_all(edit self, path: Str) -> ignorable Size fails Problem u
   census = removal.census_of(edit @tree, item.id)
   @clear_leftovers()
   for file in census.files { @known.note(file, none) }
-  @change(0, (edit tree) => removal.remove_folder(edit tree, slot, item.id))
+  @change(0, (edit tree) => removal.remove_folder(edit tree, slot, item.id, census))
   census.files.size
 }
 

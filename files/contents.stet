@@ -8,7 +8,7 @@ import ../device { block_size }
 import ../journal/disk
 import ../journal/journal { Journal }
 import ./node { Cell, Key, Value }
-import ./space { Run }
+import ./space { Mark, Run }
 import ./tree { Tree }
 
 // A range of a file that's in consecutive blocks. It starts at a block's start, but needn't end at
@@ -36,7 +36,8 @@ pub fn each_file_near(edit tree: Tree, file: u64, visit: fn(u64, Location?)) {
   var sized: u64? = none, file_size = u64(0)
   tree.each_near(size_key(file), cell => {
     if cell.key.offset == 0 and cell.key.name.is_empty() {
-      sized = cell.key.owner
+      // A marked file may be gone, and a repair would bring it back if it were remembered.
+      sized = if mark_in(cell) == 0 { cell.key.owner } else { none }
       file_size = cell.value.number
       visit(cell.key.owner, none)
     } else if cell.key.offset == 1 and sized == cell.key.owner and cell.value.number >= file_size {
@@ -74,6 +75,14 @@ pub fn set_size(edit tree: Tree, file: u64, new_size: Size) {
 pub fn size_cell(file: u64, file_size: Size) -> Cell {
   Cell { key: size_key(file), value: Value { number: u64(file_size), tag: 0 } }
 }
+
+// A file's mark is in the tag of its size.
+pub fn set_mark(edit tree: Tree, file: u64, mark: Mark) {
+  value = tree.get(size_key(file)) else panic("a file that has a name has a size")
+  tree.put(size_key(file), Value { ..value, tag: mark })
+}
+
+pub fn mark_in(cell: Cell) -> u32 { cell.value.tag }
 
 // Drops everything from `new_size` on. This needs no free block.
 pub fn cut_off(edit tree: Tree, file: u64, new_size: Size) {

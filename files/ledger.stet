@@ -55,6 +55,8 @@ pub fn Space.first_outside(self, taken: BlockSet, count: Int) -> List<u32>? {
 
 pub fn Ledger.last_id(self) -> u64? { @summary.map(found => found.bytes.load_le64(last_id_at)) }
 
+pub fn Ledger.unfinished_removal(self) -> Removal? { removal_in((try @summary).bytes) }
+
 // Commits as `commit` does, but reads neither the summary nor the bitmap. A page of theirs that's
 // lost stays so.
 pub fn Space.commit_around(edit self, before: Ledger) {
@@ -74,7 +76,7 @@ pub fn Space.commit_around(edit self, before: Ledger) {
   @commit()
 }
 
-pub data Totals { last_id: u64, secret: Secret, node_count: Size }
+pub data Totals { last_id: u64, secret: Secret, node_count: Size, removal: Removal? }
 
 // Commits with just these blocks in use. It reads neither the summary nor the bitmap.
 pub fn Space.commit_anew(
@@ -97,6 +99,7 @@ pub fn Space.commit_anew(
   @set_free_count(@pool_size() - used.size())
   @log.change(@summary()).store_le64(last_id_at, totals.last_id)
   @set_secret(totals.secret, totals.node_count)
+  @set_unfinished_removal(totals.removal)
   @released.clear()
   @released_count = 0
   @commit()

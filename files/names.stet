@@ -2,6 +2,7 @@
 
 import ../problem { Problem }
 import ./node { Cell, Key, Value }
+import ./space { Mark }
 import ./tree { Tree }
 
 pub table Kind {
@@ -96,6 +97,14 @@ pub fn cell_of(folder: u64, name: Str, item: Item) -> Cell {
   Cell { key: key_of(folder, name), value: Value { number: item.id, tag: u32(Int(item.kind)) } }
 }
 
+// A name's tag has its item's kind in the lowest bit, and any mark above that.
+pub fn set_mark(edit tree: Tree, entry: Link, mark: Mark) {
+  Cell { key, value } = cell_of(entry.folder, entry.name, entry.item)
+  tree.put(key, Value { ..value, tag: value.tag + 2 * mark })
+}
+
+pub fn mark_in(cell: Cell) -> Mark { cell.value.tag / 2 }
+
 pub fn unlink(edit tree: Tree, slot: Slot) { tree.remove(key_of(slot.folder, slot.name)) }
 
 pub fn entries(edit tree: Tree, folder: u64) -> List<Entry> {
@@ -138,4 +147,4 @@ fn name_in(cell: Cell) -> Str {
 }
 
 fn key_of(folder: u64, name: Str) -> Key { Key { owner: folder, offset: 0, name } }
-fn item_of(value: Value) -> Item { Item { id: value.number, kind: Kind.all[value.tag] } }
+fn item_of(value: Value) -> Item { Item { id: value.number, kind: Kind.all[value.tag % 2] } }

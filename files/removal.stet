@@ -4,10 +4,14 @@
 // small change takes the folder's name away, and notes its id in the summary. Nothing in it can be
 // reached from then on, and a sweep clears its records in as many batches as that takes. If a crash
 // cuts the sweep short, the rest are left over until their space is asked for.
+//
+// Damage could make a leftover look like a file that lost its name. So that a repair can tell them
+// apart, everything in the folder is marked first. The marks mean nothing until the summary has the
+// same one, so a crash among them leaves the folder as it was.
 
 import ./contents
 import ./names { Link, Slot }
-import ./space { Removal }
+import ./space { Mark, Removal }
 import ./tree { Tree }
 
 // A step removes one name and one run of keys. So it changes the summary and up to three pages at
@@ -37,11 +41,25 @@ pub fn census_of(edit tree: Tree, top: u64) -> Census {
 }
 
 // The summary has room for one removal, so any earlier one has to have been finished.
-pub fn remove_folder(edit tree: Tree, slot: Slot, folder: u64) {
+pub fn remove_folder(edit tree: Tree, slot: Slot, folder: u64, census: Census) {
+  mark = tree.pool.new_mark()
+  mark_all(edit tree, census, mark)
   names.unlink(edit tree, slot)
-  tree.pool.set_unfinished_removal(Removal { folder })
+  tree.pool.set_unfinished_removal(Removal { folder, mark })
   var sweep = Sweep { folders: [folder] }
   while sweep.next(edit tree) is some(step) { step.carry_out(edit tree) }
+}
+
+fn mark_all(edit tree: Tree, census: Census, mark: Mark) {
+  for file in census.files {
+    contents.set_mark(edit tree, file, mark)
+    pause(edit tree)
+  }
+
+  for link in census.folders {
+    names.set_mark(edit tree, link, mark)
+    pause(edit tree)
+  }
 }
 
 // Goes through a folder that's been removed. It holds the folders that it's in, from the top down.

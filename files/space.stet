@@ -31,13 +31,17 @@ const last_id_at = 8
 const secret_at = 16
 const node_count_at = 20      // Counts the pool's pages, if there's a secret.
 const removed_folder_at = 24  // This is 0 unless a removal is unfinished.
+const removal_mark_at = 32
 
 pub data Run { first: u32, count: u32 }
 
 pub fn Run.end(self) -> Size { Int(@first) + @count }
 
+// Says which removal a file or a folder was last meant to go in. It's 0 if there was none.
+pub type Mark = u32 where it < 1 << 31
+
 // A folder that has lost its name, and whose records have yet to be cleared.
-pub data Removal { folder: u64 }
+pub data Removal { folder: u64, mark: Mark }
 
 pub type Space {
   pub log: Journal,
@@ -150,12 +154,17 @@ pub fn Space.unfinished_removal(edit self) -> Removal? { @log.view(@summary(), r
 
 fn removal_in(summary: PageBytes) -> Removal? {
   folder = summary.load_le64(removed_folder_at)
-  if folder == 0 { none } else { Removal { folder } }
+  if folder == 0 { none } else { Removal { folder, mark: summary.load_le32(removal_mark_at) } }
 }
 
 pub fn Space.set_unfinished_removal(edit self, removal: Removal?) {
-  @log.change(@summary()).store_le64(removed_folder_at, removal?.folder else 0)
+  edit summary = @log.change(@summary())
+  summary.store_le64(removed_folder_at, removal?.folder else 0)
+  summary.store_le32(removal_mark_at, removal?.mark else 0)
 }
+
+// Returns a mark that isn't 0. It uses up an id, so it won't be given again for 2^31 - 1 ids.
+pub fn Space.new_mark(edit self) -> Mark { u32(1 + (@new_id() - 1) % ((1 << 31) - 1)) }
 
 // Returns some free blocks in a row, and at least one. Callers check first that there's room.
 pub fn Space.allocate(edit self, max_count: Size) -> Run {

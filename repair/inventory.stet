@@ -12,7 +12,10 @@ pub data Inventory {
   links: List<Link> = [],
   files: Map<u64, FileRecord> = Map(),
 
-  // No new file or folder may have this id, or a lower one.
+  // The mark of each item that has one, by its id.
+  marks: Map<u64, u32> = Map(),
+
+  // No new file, folder or mark may have this id, or a lower one.
   last_id: u64,
 }
 
@@ -24,9 +27,11 @@ pub fn of(leaves: [Page], last_id: u64) -> Inventory {
       if names.slot_in(cell) is some(slot) and slot.item is some(item) {
         found.last_id = max(found.last_id, item.id)
         found.links.push(Link { folder: slot.folder, name: slot.name, item })
+        found.note_mark(item.id, names.mark_in(cell))
         continue
       }
 
+      if cell.key.offset == 0 { found.note_mark(cell.key.owner, contents.mark_in(cell)) }
       edit file = found.files.get_or_insert(cell.key.owner, FileRecord {})
       match contents.extent_in(cell) {
         some(extent) => file.extents.push(extent)
@@ -39,7 +44,13 @@ pub fn of(leaves: [Page], last_id: u64) -> Inventory {
   found
 }
 
-// Returns the cells that record all of this, in order.
+fn Inventory.note_mark(edit self, id: u64, mark: u32) {
+  if mark == 0 { return }
+  @marks[id] = mark
+  @last_id = max(@last_id, u64(mark))
+}
+
+// Returns the cells that record all of this but the marks, in order.
 pub fn Inventory.cells(self) -> List<Cell> {
   var all = @links.map(link => names.cell_of(link.folder, link.name, link.item))
   for id, file in @files {

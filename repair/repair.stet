@@ -9,6 +9,7 @@ import ../files/tree { Tree }
 import ../journal/journal { Journal }
 import ../problem { Problem }
 import ./inventory { Inventory }
+import ./leftovers { Leftovers }
 import ./salvage
 import ./survey { Survey }
 
@@ -21,7 +22,12 @@ pub data Report {
 }
 
 // All that a repair needs is read first, so it can't meet damage partway.
-pub type Plan { pub readonly report: Report, survey: Survey, kept: Inventory }
+pub type Plan {
+  pub readonly report: Report,
+  survey: Survey,
+  kept: Inventory,
+  removed: Leftovers = Leftovers {},
+}
 
 // No id up to `last_given` is used again, since a handle may have it.
 pub fn plan(records: Tree, known: Locations, last_given: u64) -> Plan {
@@ -32,9 +38,10 @@ pub fn plan(records: Tree, known: Locations, last_given: u64) -> Plan {
   }
 
   var kept = inventory.of(found.leaves, found.ledger.last_id() else last_given)
+  removed = leftovers.take_from(edit kept, found.ledger)
   salvage.drop_broken(edit kept, found.extent_gaps(records.pool), known)
   report = Report { ..salvage.mend_names(edit kept, found.gaps), damaged }
-  Plan { report, survey: found, kept }
+  Plan { report, survey: found, kept, removed }
 }
 
 // What a repair has to write. Each kind but the first starts with a checkpoint.
@@ -147,20 +154,22 @@ pub fn Plan.carry_out(self, edit records: Tree, steps: Steps) {
         else => 0
       }
 
-      @commit(edit records.pool, @survey.nodes, secret)
+      // The tree stays as it is, and so do any leftovers in it.
+      @commit(edit records.pool, @survey.nodes, secret, @removed)
     }
     :new_tree(room) => {
       if room.needs_commit { records.pool.commit_around(@survey.ledger) }
       @rebuild(edit records, room.blocks)
-      @commit(edit records.pool, room.blocks, records.pool.next_secret)
+      @commit(edit records.pool, room.blocks, records.pool.next_secret, Leftovers {})
     }
   }
 }
 
-fn Plan.commit(self, edit pool: Space, nodes: [u32], secret: Secret) {
+fn Plan.commit(self, edit pool: Space, nodes: [u32], secret: Secret, left: Leftovers) {
   var used = pool.no_blocks()
   @add_used(edit used, nodes)
-  totals = Totals { last_id: @kept.last_id, secret, node_count: nodes.size }
+  for run in left.runs { used.add(run) }
+  totals = Totals { last_id: @kept.last_id, secret, node_count: nodes.size, removal: left.removal }
   pool.commit_anew(@survey.ledger, @survey.examiner.damaged, used, totals)
 }
 

@@ -3,6 +3,7 @@
 import random
 import ../device { Device, block_size }
 import ../files/space
+import ../journal/layout { Layout }
 import ../quickmount { Report, Volume }
 import ../simulated { SimulatedDisk }
 import ./crashes { History }
@@ -11,7 +12,8 @@ import ./model { Model }
 import ./remove_all
 import ./teams
 
-const round_count = 500
+pub const shape = Layout { block_count: 800, journal_blocks: 128 }
+pub const round_count = 500
 
 // A full disk with the smallest journal, on which /old and /kept share about 150 leaves.
 pub data Scene {
@@ -23,13 +25,13 @@ pub data Scene {
 }
 
 pub fn Scene.new() -> Scene {
-  var disk = SimulatedDisk.new(800), before = Model(), after = Model()
+  var disk = SimulatedDisk.new(shape.block_count), before = Model(), after = Model()
   free_before = with Device = edit disk {
-    quickmount.format(128)
+    quickmount.format(shape.journal_blocks)
     var volume = quickmount.mount()
     for top in ["old", "kept"] { volume.make_folder(top) }
     for round in 0..round_count {
-      for top in ["old", "kept"] { add_round(edit volume, "{top}/{round}", round % 5 == 0) }
+      for top in ["old", "kept"] { add_round(edit volume, top, round) }
     }
 
     teams.fill_up(edit volume)
@@ -51,20 +53,22 @@ pub fn Scene.new() -> Scene {
   Scene { disk: teams.recovered(disk), before, after, free_before, free_after }
 }
 
-fn add_round(edit volume: Volume, folder: Str, has_bytes: Bool) {
+// Each name says which of the two folders it's in.
+fn add_round(edit volume: Volume, top: Str, round: Int) {
+  folder = "{top}/{top}{round}"
   volume.make_folder(folder)
-  volume.make_folder("{folder}/{"d".repeat(250)}")
-  file = volume.create("{folder}/{"f".repeat(250)}")
-  if has_bytes { volume.write(file, 0, folder) }
+  volume.make_folder("{folder}/{top.pad_end(250, 'd')}")
+  file = volume.create("{folder}/{top.pad_end(250, 'f')}")
+  if round % 5 == 0 { volume.write(file, 0, folder) }
 }
 
 // Returns the disk as it is once the removal and a sync have taken this many writes and flushes.
-pub fn Scene.stopped_after(self, steps: Size) -> SimulatedDisk {
+pub fn Scene.stopped_after(self, steps: Size, top: Str = "old") -> SimulatedDisk {
   var disk = copy @disk, volume = with Device = edit disk { quickmount.mount(8) }
   disk.stop_after(steps)
   with Device = edit disk {
     {
-      count = volume.remove_all("old")
+      count = volume.remove_all(top)
       expect count == round_count
       volume.sync()
     } catch :device_failed {
@@ -83,9 +87,9 @@ pub fn has_leftovers(disk: SimulatedDisk) -> Bool {
 }
 
 // Returns a disk that lost power once the folder was gone, with most of its records left over.
-pub fn Scene.cut_short(self) -> SimulatedDisk {
-  for steps in 0..5000 by 10 {
-    var disk = @stopped_after(steps)
+pub fn Scene.cut_short(self, top: Str = "old") -> SimulatedDisk {
+  for steps in 0..5000 {
+    var disk = @stopped_after(steps, top)
     disk.cut_power(0)
     if has_leftovers(disk) { return disk }
   }

@@ -1,0 +1,172 @@
+// A repair after a crash in `remove_all` brings back nothing that was removed, and loses nothing
+// that wasn't.
+
+import ../device { Device, block_size }
+import ../quickmount { Report, Volume }
+import ../simulated { SimulatedDisk }
+import ./large_removals { Scene, has_leftovers, round_count, shape }
+import ./model { Model }
+import ./teams
+
+const summary = shape.data_start()
+const bitmap = summary + 2
+
+// A new tree needs some free blocks.
+fn with_room(take disk: SimulatedDisk) -> SimulatedDisk {
+  with Device = edit disk {
+    var volume = quickmount.mount()
+    volume.resize(volume.open("filler"), 0)
+    volume.sync()
+  }
+
+  teams.recovered(disk)
+}
+
+// Returns a disk that lost power when many marks had been committed, but not the removal.
+fn undone(scene: Scene) -> SimulatedDisk {
+  var last = copy scene.disk
+  for steps in 0..5000 {
+    var disk = scene.stopped_after(steps)
+    disk.cut_power(0)
+    if has_leftovers(disk) { return last }
+    last = disk
+  }
+
+  panic("the removal took one batch")
+}
+
+fn file_count(state: Model) -> Int { state.count((_, found) => found is :file(_)) }
+
+// Counts the files that have a record in a leaf, of the filler and those in these folders. A round
+// takes six ids, of which the third is for its file in /old, and the last for its file in /kept.
+fn files_in(leaf: teams.Node, tops: [Text]) -> Int {
+  Set.of(leaf.owners).count(id => {
+    if id > 2 + 6 * round_count { return true }
+    id > 2 and id % 3 == 2 and tops.has(if id % 2 == 1 { "old" } else { "kept" })
+  })
+}
+
+fn expect_no_leak(edit volume: Volume) {
+  expect volume.check() == Report {}
+  for entry in volume.list("") { volume.remove_all(entry.name) }
+  expect volume.free_bytes() == (shape.block_count - bitmap - 1) * block_size
+}
+
+// Each file and folder in a round has a name that says whose it is.
+fn has_any_of(state: Model, top: Str) -> Bool {
+  state.any((path, found) => path.contains(top) or (found is :file(bytes) and bytes.contains(top)))
+}
+
+fn repaired(edit volume: Volume) -> (Report, Model) {
+  report = volume.check()
+  expect volume.repair() == report
+  (report, model.dump(edit volume))
+}
+
+test "whichever page is damaged, leftovers don't come back, and their space does" {
+  set_time_limit(120s)
+  scene = Scene.new()
+  clean = with_room(scene.cut_short())
+  expect has_leftovers(clean)
+  leaves = with Device = copy clean { teams.leaves() }
+  is_summary_lost = each(false, true)
+  for block in with Device = copy clean { teams.pages() } {
+    var disk = teams.with_damage(clean, block)
+    if is_summary_lost { disk.flip_bit(summary, 200) }
+    with Device = edit disk {
+      var volume = quickmount.mount()
+      (report, found) = repaired(edit volume)
+      expect report.damaged.has(block) and not has_any_of(found, "old")
+      expect not (report.lost + report.incomplete).any(path => path.contains("old"))
+
+      // Only a file whose records were in the damaged page is lost.
+      match leaves.first_where(leaf => leaf.block == block) {
+        some(leaf) => expect file_count(found) == file_count(scene.after) - files_in(leaf, ["kept"])
+        none => expect found.keys().sorted() == scene.after.keys().sorted()
+      }
+
+      expect_no_leak(edit volume)
+    }
+  }
+}
+
+test "the summary or the bitmap is repaired on a full disk, and the leftovers are still cleared" {
+  scene = Scene.new()
+  block = each(summary, bitmap)
+  with Device = teams.with_damage(teams.recovered(scene.cut_short()), block) {
+    var volume = quickmount.mount()
+    expect repaired(edit volume) == (Report { damaged: [block] }, scene.after)
+    Device.cut_power(0)
+    volume = quickmount.mount()
+    expect volume.free_bytes() == scene.free_after
+  }
+}
+
+test "leftovers don't come back from memory, or after an earlier repair" {
+  set_time_limit(120s)
+  scene = Scene.new()
+  var clean = with_room(scene.cut_short())
+  if each(false, true) {
+    clean.flip_bit(summary, 300)
+    with Device = edit clean { _ = teams.recovered_volume().repair() }
+    clean = teams.recovered(clean)
+  }
+
+  for leaf in with Device = copy clean { teams.leaves() } {
+    with Device = copy clean {
+      // Its cache is large enough to remember where files are, and too small for every leaf.
+      var volume = quickmount.mount(40)
+      _ = model.dump(edit volume)
+      Device.flip_bit(leaf.block, 300)
+      expect not has_any_of(repaired(edit volume).1, "old")
+    }
+  }
+}
+
+test "a removal that a crash undid costs a repair nothing, even while a later one has leftovers" {
+  set_time_limit(120s)
+  scene = Scene.new()
+  var clean = with_room(undone(scene))
+  (has_later, is_summary_lost) = each((false, false), (true, false), (true, true))
+  tops: List<Text> = if has_later { ["old"] } else { ["old", "kept"] }
+  if has_later {
+    clean = teams.recovered(Scene { ..scene, disk: clean }.cut_short("kept"))
+  }
+
+  before = with Device = copy clean {
+    var volume = quickmount.mount()
+    model.dump(edit volume)
+  }
+
+  for leaf in with Device = copy clean { teams.leaves() } {
+    // With the summary and the folder's own name both lost, nothing says that it wasn't removed.
+    if is_summary_lost and leaf.names.has("old") { continue }
+    with Device = teams.with_damage(clean, leaf.block) {
+      if is_summary_lost { Device.flip_bit(summary, 300) }
+      var volume = quickmount.mount()
+      found = repaired(edit volume).1
+
+      expect file_count(found) == file_count(before) - files_in(leaf, tops)
+    }
+  }
+
+  with Device = teams.with_damage(clean, summary) {
+    var volume = quickmount.mount()
+    expect repaired(edit volume) == (Report { damaged: [summary] }, before)
+  }
+}
+
+test "damage to leftovers fails only the calls that need their space, until a repair" {
+  scene = Scene.new()
+  clean = with_room(scene.cut_short())
+  block = with Device = copy clean { teams.leaves()[100].block }
+  with Device = teams.with_damage(clean, block) {
+    var volume = teams.recovered_volume()
+    file = volume.create("new")
+    expect volume.free_bytes() fails :damaged(_)
+    expect volume.write(file, 0, List.filled(800 * block_size, u8(1))) fails :damaged(_)
+    volume.write(file, 0, "accepted")
+    expect not has_any_of(repaired(edit volume).1, "old")
+    expect_no_leak(edit volume)
+  }
+}
