@@ -56,7 +56,7 @@
 - A repair never puts leftovers of `remove_all` in "/lost+found". If a crash undid a `remove_all`, and later the summary is lost along with the path of all that the call had marked, a repair takes those for leftovers.
 - `repair` doesn't refuse, however much it would give up. Calling `check` first is the way to find that out.
 - On a volume without stamps, `repair` goes by which pages account for exactly the blocks in use. If an upload does that as well as its own leaf does, both are given up, though just one branch was damaged. An upload is believed only if its own leaf is lost and it accounts for exactly the blocks that leaf had. That leaf has to be under a lost branch, or be a root whose remains don't name the upload.
-- `repair` may fail with `no_space` and change nothing, but only if less is free than the volume's pages take, plus a few dozen blocks. Damage to just the summary or the bitmap is repaired even on a full disk.
+- `repair` may fail with `no_space` and change nothing, but only if less is free than the volume's pages take, plus a few dozen blocks. The contents of leftovers count as free there, but their pages don't. Damage to just the summary or the bitmap is repaired even on a full disk.
 - Neither call reads contents, unless a branch of the tree is damaged. A lost root may be taken for a branch, if the summary is lost too or the volume has no stamps.
 - `repair` also mends damage that only the next mount would meet: in a header, the saved index or the journal's last few blocks. That takes a checkpoint, and isn't in the report.
 - A volume gets stamps when a file or a folder is made while its tree is one page, as on a new volume, or when a repair rebuilds its tree. The version before this one can still use it, but it loses its stamps once that version takes or frees a block.

@@ -74,10 +74,13 @@ pub fn Plan.steps(self, pool: Space) -> Steps {
 
 // The old tree has to stay as it is until the new one is committed.
 fn Plan.find_room(self, pool: Space) -> Room {
-  // No block that the bitmap has as used is taken, unless it was released and that's committed.
+  // No block that the bitmap has as used is taken, unless it was released and that's committed, or
+  // has the contents of a removed file.
   claim if succeeds {
     every block in result.blocks {
-      not @survey.ledger.marked.has(block) or (result.needs_commit and is_in(pool.released, block))
+      not @survey.ledger.marked.has(block)
+        or (result.needs_commit and is_in(pool.released, block))
+        or is_in(@removed.runs, block)
     }
   }
 
@@ -95,9 +98,25 @@ fn Plan.find_room(self, pool: Space) -> Room {
     return Room { blocks, needs_commit: false }
   }
 
+  // A crash can't bring back a leftover, so nothing will read its contents.
+  for run in @removed.runs {
+    invariant every block: Int {
+      taken.has(block) or not @survey.ledger.marked.has(block) or is_in(@removed.runs, block)
+    }
+
+    taken.remove(run)
+  }
+
+  if pool.first_outside(taken, count) is some(blocks) {
+    return Room { blocks, needs_commit: false }
+  }
+
   for run in pool.released {
     invariant every block: Int {
-      taken.has(block) or not @survey.ledger.marked.has(block) or is_in(pool.released, block)
+      taken.has(block)
+        or not @survey.ledger.marked.has(block)
+        or is_in(pool.released, block)
+        or is_in(@removed.runs, block)
     }
 
     taken.remove(run)

@@ -170,3 +170,28 @@ test "damage to leftovers fails only the calls that need their space, until a re
     expect_no_leak(edit volume)
   }
 }
+
+test "on a full disk a new tree takes the space of leftovers, and a crash in that loses nothing" {
+  set_time_limit(120s)
+  scene = Scene.new()
+  damaged = teams.with_damage(teams.recovered(scene.cut_short()), summary + 1)
+  for steps in 0..1000 {
+    var disk = copy damaged, volume = with Device = edit disk { quickmount.mount() }
+    disk.stop_after(steps)
+    with Device = edit disk {
+      _ = volume.repair() catch :device_failed { Report {} }
+    }
+
+    is_finished = not disk.has_stopped
+    disk.cut_power(steps)
+    with Device = edit disk {
+      volume = quickmount.mount()
+      expect repaired(edit volume).1 == scene.after
+      expect_no_leak(edit volume)
+    }
+
+    if is_finished { return }
+  }
+
+  panic("the repair never finished")
+}
