@@ -10,7 +10,7 @@ import ./files/contents
 import ./files/handles { Handles }
 import ./files/locations { Locations }
 import ./files/names { Item, Slot }
-import ./files/removal { Sweep }
+import ./files/removal { Step, Sweep }
 import ./files/space { Space }
 import ./files/tree { Tree }
 import ./journal/cache { Cache }
@@ -41,6 +41,7 @@ claim never uses disk.write except [
 ]
 
 claim never uses Journal.commit except [Space.commit]
+claim never uses Sweep.resume except [Volume.clear_leftovers]
 
 // Short of a record, only a flush can end a page's chain.
 claim never uses Index.forget except [Journal.flush]
@@ -71,7 +72,7 @@ pub unique type Volume {
   // Once a call has failed partway through a change, the volume never starts another. The claims
   // about a commit rest on this, since they take it that the one before succeeded.
   claim every pub method except [progress] {
-    if fails and not @is_changing { has_changed_nothing() }
+    if fails and not @is_changing { has_changed_nothing() or Volume.clear_leftovers failed }
   }
 
   claim every pub method except [progress] {
@@ -79,8 +80,15 @@ pub unique type Volume {
   }
 
   // No commit has half of a call, since none comes after a call has begun to change the tree.
-  claim every pub method except [progress] {
-    before Space.commit(_) { Tree.put never called and Tree.remove never called }
+  // Clearing leftovers is no part of the call, and comes first. `remove_all` has its own claims.
+  claim every pub method except [progress, remove_all] {
+    before Space.commit(_) {
+      (Tree.put never called and Tree.remove never called) or is_clearing_leftovers()
+    }
+  }
+
+  claim every pub method except [progress, remove_all] {
+    before Volume.clear_leftovers(_, _) { has_changed_nothing() }
   }
 
   // No call that changes a file leaves its old location to be found.
@@ -89,7 +97,8 @@ pub unique type Volume {
       (every contents.write(_, id, _, _, _) returned location {
         @known.remembered(id) is none or @known.remembered(id) == location
       })
-        and (every contents.cut_off(_, id, _) returned _ { @known.remembered(id) is none })
+        and (contents.write called
+          or every contents.cut_off(_, id, _) returned _ { @known.remembered(id) is none })
         and (contents.write called
           or every contents.set_size(_, id, _) returned _ { @known.remembered(id) is none })
     }
@@ -102,6 +111,11 @@ spec fn has_changed_nothing() -> Bool {
     and Journal.recover never called
     and Journal.start_afresh never called
     and Journal.write_contents never called
+}
+
+// A rule only sees the calls that have ended.
+spec fn is_clearing_leftovers() -> Bool {
+  Sweep.resume called and Volume.clear_leftovers never called
 }
 
 // Erases the device, and makes an empty volume that fills it. Unless it's given a size, the journal
@@ -182,6 +196,15 @@ pub fn Volume.remove(edit self, path: Str) fails Problem uses Device {
 // Removes a file, or a folder with all that's in it, and returns how many files that was. This
 // works even on a full disk, and is atomic however large the folder is.
 pub fn Volume.remove_all(edit self, path: Str) -> ignorable Size fails Problem uses Device {
+  // These have their own claims about where a commit can come.
+  claim never uses Tree.put except [Volume.remove, removal.detach, Volume.clear_leftovers]
+  claim never uses Tree.remove except [Volume.remove, removal.detach, Volume.clear_leftovers]
+
+  // An earlier removal is finished first, and this one can't fail partway and leave handles
+  // working.
+  claim before removal.detach(_, _, _, _) { Volume.clear_leftovers returned _ }
+  claim if fails and removal.detach called { @is_changing }
+
   slot = @find_slot(path)
   item = slot.item else fail Problem.missing
   if not names.has_entries(edit @tree, item) {
@@ -191,8 +214,13 @@ pub fn Volume.remove_all(edit self, path: Str) -> ignorable Size fails Problem u
 
   census = removal.census_of(edit @tree, item.id)
   @clear_leftovers()
-  for file in census.files { @known.note(file, none) }
-  @change(0, (edit tree) => removal.remove_folder(edit tree, slot, item.id, census))
+  @change(0, (edit tree) => removal.detach(edit tree, slot, item.id, census))
+  @clear_leftovers() catch problem {
+    // The handles of the files that are left over would still work on this mount.
+    @is_changing = true
+    fail problem
+  }
+
   census.files.size
 }
 
@@ -301,8 +329,7 @@ pub fn Volume.resize(edit self, file: File, new_size: Size) fails Problem uses D
 // After a crash in `remove_all`, this first clears whatever is left over of the folder.
 pub fn Volume.free_bytes(edit self) -> Size fails Problem uses Device {
   @check_usable()
-  @clear_leftovers()
-  @tree.pool.free_after_commit() * block_size
+  @clear_leftovers() * block_size
 }
 
 // Reads every page, and returns the report that `repair` would. It changes nothing.
@@ -376,28 +403,72 @@ fn Volume.vacant_slot(edit self, path: Str) -> Slot {
 // Returns the most blocks that the tree could take to add this many keys, if it grows a level too.
 fn Volume.tree_blocks(edit self, keys: u8) -> u32 { u32(keys) * u32(@tree.height() + 2) }
 
-// Goes on with a removal that a crash cut short, until it's finished or this many blocks are free.
-fn Volume.clear_leftovers(edit self, wanted: Int = Int.max_value()) {
-  var sweep = Sweep.resume(edit @tree) else return
-  while wanted > @tree.pool.free_after_commit() and sweep.next(edit @tree) is some(step) {
+// Clears what's left of a removed folder, and returns how many blocks are free. If a call needs
+// some, it clears just enough and commits that, or else refuses the call.
+fn Volume.clear_leftovers(edit self, needed: Size? = none) -> ignorable Size {
+  proved require not @is_changing
+  claim before Space.commit(_) { Sweep.resume called }
+  claim if succeeds { not @is_changing }
+  claim if Step.carry_out failed or Space.commit failed { @is_changing }
+  claim every contents.cut_off(_, id, _) returned _ { @known.remembered(id) is none }
+  claim every id: u64 {
+    @known.remembered(id) is none or (old @known).remembered(id) is not none
+  }
+
+  var sweep = Sweep.resume(edit @tree, needed)
+  while sweep.next(edit @tree) is some(step) {
+    if step is :erase(link) { @known.note(link.item.id, none) }
     @is_changing = true
     step.carry_out(edit @tree)
     @is_changing = false
   }
+
+  free = @tree.pool.free_after_commit()
+  if needed is some(count) {
+    if count > free { fail Problem.no_space }
+    @is_changing = true
+    @tree.pool.commit()
+    @is_changing = false
+  }
+
+  free
 }
 
 // Every other change goes through here. It's refused before it starts unless the blocks that it
 // could need are free, so there's never anything to undo.
 fn Volume.change<R: Owned>(edit self, needed: Size, work: fn(edit Tree) -> R fails Problem) -> R {
-  if needed > 0 and needed > @tree.pool.free_after_commit() {
-    @clear_leftovers(needed)
-    if needed > @tree.pool.free_after_commit() { fail Problem.no_space }
-  }
-
-  is_commit_due = @tree.pool.is_batch_full() or (needed > 0 and needed > @tree.pool.free_now())
-  @is_changing = true
-  if is_commit_due { @tree.pool.commit() }
+  @begin_change(needed)
   result = work(edit @tree)
   @is_changing = false
   result
+}
+
+fn Volume.begin_change(edit self, needed: Size) {
+  proved require not @is_changing
+  claim if succeeds { @is_changing }
+  claim if not @is_changing { has_changed_nothing() or Volume.clear_leftovers failed }
+  claim if needed == 0 {
+    Volume.clear_leftovers never called
+      and Tree.put never called
+      and Tree.remove never called
+      and contents.cut_off never called
+      and identical(@known, old @known)
+      and @is_changing
+  }
+
+  claim before Volume.clear_leftovers(_, _) { has_changed_nothing() }
+  claim before Space.commit(_) {
+    (Tree.put never called and Tree.remove never called) or is_clearing_leftovers()
+  }
+
+  claim every contents.cut_off(_, id, _) returned _ { @known.remembered(id) is none }
+
+  if needed > 0 and needed > @tree.pool.free_after_commit() {
+    @clear_leftovers(needed)
+  } else if @tree.pool.is_batch_full() or (needed > 0 and needed > @tree.pool.free_now()) {
+    @is_changing = true
+    @tree.pool.commit()
+  }
+
+  @is_changing = true
 }

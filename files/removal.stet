@@ -11,7 +11,7 @@
 
 import ./contents
 import ./names { Link, Slot }
-import ./space { Mark, Removal }
+import ./space { Mark, Removal, Space }
 import ./tree { Tree }
 
 // A step removes one name and one run of keys. So it changes the summary and up to three pages at
@@ -40,17 +40,34 @@ pub fn census_of(edit tree: Tree, top: u64) -> Census {
   found
 }
 
-// The summary has room for one removal, so any earlier one has to have been finished.
-pub fn remove_folder(edit tree: Tree, slot: Slot, folder: u64, census: Census) {
+// Takes a folder's name away, and leaves its records for a sweep. The summary has room for one
+// removal, so any earlier one has to have been finished.
+pub fn detach(edit tree: Tree, slot: Slot, folder: u64, census: Census) {
+  // All of the census has the removal's mark before the folder loses its name.
+  claim before Space.set_unfinished_removal(_, noted) {
+    noted is some(removal)
+      and removal.folder == folder
+      and mark_all(census: census, mark: removal.mark) returned _
+  }
+
+  // No commit comes between the loss of the name and the summary saying so.
+  claim before Space.commit(_) { Tree.remove never called }
+  claim if succeeds {
+    names.unlink returned _ and Space.set_unfinished_removal returned _
+  }
+
   mark = tree.pool.new_mark()
   mark_all(edit tree, census, mark)
   names.unlink(edit tree, slot)
   tree.pool.set_unfinished_removal(Removal { folder, mark })
-  var sweep = Sweep { folders: [folder] }
-  while sweep.next(edit tree) is some(step) { step.carry_out(edit tree) }
 }
 
 fn mark_all(edit tree: Tree, census: Census, mark: Mark) {
+  claim if succeeds {
+    (every file in census.files { contents.set_mark(file: file, mark: mark) returned _ })
+      and every link in census.folders { names.set_mark(entry: link, mark: mark) returned _ }
+  }
+
   for file in census.files {
     contents.set_mark(edit tree, file, mark)
     pause(edit tree)
@@ -63,11 +80,15 @@ fn mark_all(edit tree: Tree, census: Census, mark: Mark) {
 }
 
 // Goes through a folder that's been removed. It holds the folders that it's in, from the top down.
-pub type Sweep { folders: List<u64> }
+// It stops early if `wanted` blocks are free.
+pub type Sweep { folders: List<u64>, wanted: Size? }
 
-// Takes up the unfinished removal, if there is one.
-pub fn Sweep.resume(edit tree: Tree) -> Sweep? {
-  tree.pool.unfinished_removal().map(removal => Sweep { folders: [removal.folder] })
+// Takes up the unfinished removal. If there's none, the sweep has no steps.
+pub fn Sweep.resume(edit tree: Tree, wanted: Size?) -> Sweep {
+  match tree.pool.unfinished_removal() {
+    some(removal) => Sweep { folders: [removal.folder], wanted }
+    none => Sweep { folders: [], wanted }
+  }
 }
 
 // Only a file or an empty folder is erased, so whatever is left can still be found from the top.
@@ -75,6 +96,7 @@ pub type Step = erase(Link) | finish
 
 // This only reads. The step has to be carried out before the next call.
 pub fn Sweep.next(edit self, edit tree: Tree) -> Step? {
+  if @wanted is some(enough) and tree.pool.free_after_commit() >= enough { return none }
   while @folders.last() is some(folder) {
     [link] = names.links(edit tree, folder, 1) else {
       @folders.pop()
@@ -91,6 +113,10 @@ pub fn Sweep.next(edit self, edit tree: Tree) -> Step? {
 }
 
 pub fn Step.carry_out(self, edit tree: Tree) {
+  claim before Space.commit(_) { Tree.remove never called }
+  claim if Space.commit failed { fails }
+  claim every contents.cut_off(_, id, _) returned _ { self is :erase(link) and link.item.id == id }
+
   pause(edit tree)
   match self {
     :erase(link) => {

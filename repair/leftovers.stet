@@ -26,6 +26,16 @@ pub fn take_from(edit all: Inventory, ledger: Ledger) -> Leftovers {
 // A mark may be from a removal that a crash undid. The summary says which one wasn't. If that's
 // lost, a removal is known to have been undone only if something with its mark still has a path.
 fn removed_ids(marks: Map<u64, u32>, with_paths: Set<u64>, ledger: Ledger) -> Set<u64> {
+  // Nothing is taken for a leftover if it has a path, or has no mark.
+  claim every id in result { marks.has(id) and not with_paths.has(id) }
+
+  // If the summary is whole, then they're just the items with the unfinished removal's mark.
+  claim every id, mark in marks {
+    if ledger.summary is not none and not with_paths.has(id) {
+      result.has(id) == (ledger.unfinished_removal()?.mark == mark)
+    }
+  }
+
   undone = Set.of(marks.filter_map((id, mark) => if with_paths.has(id) { mark } else { none }))
   unfinished = ledger.unfinished_removal()
   var gone = Set<u64>()
