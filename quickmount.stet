@@ -437,6 +437,9 @@ fn Volume.clear_leftovers(edit self, needed: Size? = none) -> ignorable Size {
 // Every other change goes through here. It's refused before it starts unless the blocks that it
 // could need are free, so there's never anything to undo.
 fn Volume.change<R: Owned>(edit self, needed: Size, work: fn(edit Tree) -> R fails Problem) -> R {
+  proved require not @is_changing
+  claim if needed == 0 { identical(@known, old @known) }
+
   @begin_change(needed)
   result = work(edit @tree)
   @is_changing = false
