@@ -27,7 +27,9 @@
 - Paths start at the root, and extra slashes are ignored. A name has up to 255 bytes, is compared byte by byte, and can't be `.` or `..`. There are no links, owners or times.
 - `create` fails if the name is taken. `rename` replaces a file with a file, or an empty folder with a folder. `remove` refuses a folder that isn't empty.
 - `remove_all` removes a file, or a folder with all that's in it, and returns how many files that was. It refuses a path as `remove` does, but never with `not_empty`, and the name can be used again at once. It's atomic, however large the folder is.
-- After a crash in `remove_all`, the folder may be gone while some of its records are left over. They're cleared by `free_bytes`, by the next `remove_all` of a folder that has entries, or by a call that needs their space, which clears only as much as it needs. Until a `repair`, damage to them fails those calls with `damaged`.
+- After a crash in `remove_all`, the folder may be gone while some of its records are left over. They're cleared by `free_bytes`, by the next `remove_all` of a folder that has entries, or by a call that needs their space, which clears only as much as it needs. `recover` leaves them alone. Until a `repair`, damage to them fails those calls with `damaged`.
+- `remove_all` reads the folder's records first, so damage to one fails it with `damaged` and changes nothing. If it fails later than that, the next mount has all of the folder or none of it.
+- Once a crash has cut a `remove_all` short, versions from before that call can't be used on the volume until the folder has been removed and cleared.
 - A file's handle follows it through a rename, and fails with `missing` once it's removed. On any other mount, of any volume, a call that's given it fails with `stale` and changes nothing. That's so even if its file survived, and even if the volume needs mounting. Mounts are told apart by a random number of 63 bits.
 - A file has up to 2^56 bytes. A gap reads as zeros and takes no space.
 - A device has fewer than 2^32 blocks of 4 KiB. Its journal has from 128 blocks, plus one for each 125 MiB of the device, to 2^21. The index's areas take 1/64 of the device.
@@ -59,4 +61,4 @@
 - `repair` may fail with `no_space` and change nothing, but only if less is free than the volume's pages take, plus a few dozen blocks. The contents of leftovers count as free there, but their pages don't. Damage to just the summary or the bitmap is repaired even on a full disk.
 - Neither call reads contents, unless a branch of the tree is damaged. A lost root may be taken for a branch, if the summary is lost too or the volume has no stamps.
 - `repair` also mends damage that only the next mount would meet: in a header, the saved index or the journal's last few blocks. That takes a checkpoint, and isn't in the report.
-- A volume gets stamps when a file or a folder is made while its tree is one page, as on a new volume, or when a repair rebuilds its tree. The version before this one can still use it, but it loses its stamps once that version takes or frees a block.
+- A volume gets stamps when a file or a folder is made while its tree is one page, as on a new volume, or when a repair rebuilds its tree. A version from before stamps can still use it, but it loses them once that version takes or frees a block.
