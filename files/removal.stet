@@ -47,7 +47,7 @@ pub fn detach(edit tree: Tree, slot: Slot, folder: u64, census: Census) {
   claim before Space.set_unfinished_removal(_, noted) {
     noted is some(removal)
       and removal.folder == folder
-      and mark_all(census: census, mark: removal.mark) returned _
+      and any mark_all(_, marked, mark) returned _ { marked == census and mark == removal.mark }
   }
 
   // No commit comes between the loss of the name and the summary saying so.

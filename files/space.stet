@@ -41,7 +41,7 @@ pub fn Run.end(self) -> Size { Int(@first) + @count }
 pub type Mark = u32 where it < 1 << 31
 
 // A folder that has lost its name, and whose records have yet to be cleared.
-pub data Removal { folder: u64, mark: Mark }
+pub data Removal { folder: u64, mark: u32 }
 
 pub type Space {
   pub log: Journal,

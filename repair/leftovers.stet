@@ -1,7 +1,7 @@
 // Finds what a crash left over of a removed folder, so that a repair doesn't bring it back.
 
 import ../files/names
-import ../files/space { Ledger, Mark, Removal, Run }
+import ../files/space { Ledger, Removal, Run }
 import ./inventory { Inventory }
 
 // `removal` can only be relied on if no node is lost. `runs` has the contents of the files.

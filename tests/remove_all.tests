@@ -5,6 +5,7 @@ import ../device { Device, block_size }
 import ../quickmount { File, Report, Volume }
 import ../simulated { SimulatedDisk }
 import ./model { Call, Model }
+import ./old_volume
 import ./teams
 
 with Device = SimulatedDisk.new(1024)
@@ -148,6 +149,17 @@ test "a folder with a damaged record is left as it is, and the volume goes on se
     expect volume.remove_all("t7") fails :damaged(_)
     expect volume.list("t7").size == 40 and Device.counts.blocks_written == 0
   }
+}
+
+test "an earlier version's volume is emptied, and all of its space comes back"
+    with Device = each(old_volume.old_disk(), old_volume.old_contest_disk()) {
+  var volume = quickmount.mount(), state = model.dump(edit volume)
+  for name in names_in(edit volume, "") {
+    model.compare(edit volume, edit state, :remove_all("/{name}"))
+  }
+
+  expect volume.list("").is_empty()
+  teams.expect_whole_and_clear(edit volume)
 }
 
 // Most of what these calls make is in a folder, and now and then one of those goes.
