@@ -21,7 +21,7 @@ pub type Call =
 
 pub type Answer = done | count(Int) | bytes(List<u8>) | names(List<Text>) | refused(Problem)
 
-fn parent_of(path: Str) -> Str { path.cut_last('/').0 }
+fn parent_of(path: Str) -> Str { path[..path.find_last('/') else 0] }
 
 fn check_folder(model: Model, path: Str) {
   if path == "" { return }
