@@ -43,3 +43,49 @@ I saw each of these. None is a bug by NOTES.md as it stands.
 - Devices that are too small or too large, offsets at 2^56, odd names and paths, a file of 125,000 extents, and a repair of a volume that has part of its own image as a file.
 - README.md's example in a new project, with eight runs at once, and its image behind a link, cut short, emptied and grown. A `Device` of the user's own that wraps another works too.
 - Repairs and removals of up to a million files. The slowest was 21 s, to repair the root and one leaf with a million folders of one file each. That takes 1.1 s with 200,000.
+
+## 2027-01-09, a second review, of commit 12f8552
+The code is as the review above found it, so its two bugs are still open. This one found four more, and two more documented gaps. "The contest disk" and "damage" mean what they do above.
+
+### Bug 3: after a large sync, damage to the journal's last block loses files
+**Input.** On the contest disk, write each of the 2,000 files again with its own 3,000 bytes, `sync` once, and cut the power. Damage the journal's last block (486), and mount.
+
+**Right answer.** All 2,000 files read right. NOTES.md says "Damage to the journal's last block loses nothing, since it has a copy", and makes no exception for a large commit. It holds if just 300 files are written again.
+
+**What it did.** 57 synced files can't be read, and `repair` removes them as `lost`. If 1,000 new submissions are added with one `sync` instead, damage to the last block (474) takes the names of 58 files, which end up in /lost+found.
+
+### Bug 4: one bad read of a leaf, in a harmless repair, makes a later repair delete every file
+**Input.** On the contest disk, damage the bitmap (block 772) or the summary (770). Mount it and call `repair`. Have its read of `teams.leaves()[5]` (block 800) come back with bit 0 of byte 4,028 flipped, which is `bad_read: 28, garbling: :flipped_bit(8 * 4028)` with tests/misreads.tests. Mount again and finish recovery. Later, damage the root (771) and `teams.leaves()[30]`, and repair with no bad read.
+
+**Right answer.** The second repair keeps 1,935 files and lists 65 as `lost`, as it does when the first had no bad read. NOTES.md says "One bad read, of any block but a file's contents, does no lasting harm."
+
+**What it did.** The first repair reported just the damaged block, and `check` then gave four empty lists. The second left 0 files, and listed none as `lost`. That's the harm of bug 1, but no read of the summary is bad here, so test the two apart.
+
+### Bug 5: a repair leaves the last commit damaged, and the next mount silently drops it
+**Input.** Mount the contest disk, write "hello" to a new file n0, and `sync`. While it's still mounted, damage both copies of that commit (blocks 453 and 455). Call `repair`, cut the power and mount.
+
+**Right answer.** n0 is there, since the mount had all of it in memory. NOTES.md says that `repair` "also mends damage that only the next mount would meet: in a header, the saved index or the journal's last few blocks", and that it "is synced when it returns". With either block damaged by itself, n0 is kept.
+
+**What it did.** `repair` succeeded with four empty lists. After the mount n0 was gone, no call failed, and `check` found nothing. A `sync` after the repair doesn't help. With two, three or four files synced in turn, the last one goes in the same way (blocks 452 and 454 for an even number).
+
+### Bug 6: after a version from before stamps has used a volume, `sync` can panic and a damaged root can cost files
+**Input.** Format an image of 16 MiB, and write "old" to each of a0 to a299. With the package as it was at d572152, create the empty files b0 to b59, remove a0 and sync. That takes one block and frees one. Then, with today's package, do either of these:
+- Remove every file, and `sync`.
+- Mount and finish recovery, damage the root (block 195), and `repair`.
+
+**Right answer.** The first leaves an empty volume, and the second keeps all 359 files under their names. Both do so if today's package makes the same calls throughout. NOTES.md says that such a version "can still use" the volume, which loses its stamps "once that version takes or frees a block". README.md says that one damaged branch costs nothing.
+
+**What it did.** The `sync` panicked, with "The value doesn't fit the type it's converted to" at files/space.stet:295. The next mount has one file, and removing that and syncing panics again, even after a `repair`. With the damaged root, `repair` removed 8 files and moved 45 to /lost+found, and `incomplete` was empty.
+
+### More documented gaps that could hurt, for the owner to decide
+7. **One flipped bit can cost every file, and running recovery first makes it worse.** Gap 6 needs two damaged pages, but one journal block can have changes to both. Mount the contest disk before its recovery, add submissions 2,000 to 2,781 with 30,000 bytes and a `sync` each, cut the power, and damage block 526. A `repair` straight after the mount keeps 2,169 of the 2,782 files. If recovery finishes first, as in README.md's example, it keeps none, and lists none as `lost`. Of 799 such places to cut the power, 13 left a block like that. README.md's "unless the mount has them in memory or in its journal" allows it, but nothing tells a user to repair before recovering, and `recover`'s comment says "No call's result depends on it".
+8. **One unreadable block that isn't needed stops the mount.** On the contest disk, if either header or any of the journal blocks 452 to 462 can't be read, as with a bad sector, `mount` fails with `device_failed`, so there's no repair either. If the same block is damaged but can be read, all 2,000 files are fine.
+
+Also noticed, though no rule covers it: names that come in falling pairs can take a block for each pair. Make the folders a000 to a112, and then r999.in, r999.out, r998.in and so on down to r000.out. They take 4.2 MB, where the pairs alone take 0.15 MB. Of 260 numbers of leading folders, only 113 and 226 did that.
+
+### What else I tried, and found nothing in
+- 2,400 random histories of 25 mounts each, against the tests' model, on a device that fails single reads, writes and flushes and then carries on. Failed writes landed in part, and half of the mounts had no power cut before them. Disks had up to 70,000 blocks, with files near the edge of a bitmap page. Every answer was right, and `progress` always added up.
+- 3,200 repairs of disks with three bitmap pages and trees up to four levels high, with one to three damaged pages, often middle branches. No readable file was taken, and one damaged branch, summary or bitmap page never cost anything.
+- A file of over 4 GiB in a real image, written in one call and read in one, and then cut to 3 GiB.
+- An image's lock, with readers beside writers, and after the program has copied the image.
+- 200,000 files with caches of 1 to 16,384 pages and journals of 200 to 200,000 blocks. No run took much over 2 s, and the first write after a crash was synced within 40 reads.
