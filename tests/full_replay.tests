@@ -72,6 +72,20 @@ fn last_commit(saved: Checkpoint) -> List<u8>? {
   commits.max_by(bytes => (bytes.load_le64(4), end_of(bytes)))
 }
 
+// Returns the blocks of the disk that have that commit.
+pub fn copies_of_last_commit() -> List<Int> {
+  saved = checkpoint.load().0
+  last = last_commit(saved) else return []
+
+  // Copies differ in their checksums, and in where they say that they are.
+  List
+    .filled_by(saved.layout.journal_blocks, i => saved.layout.journal_start() + i)
+    .filter(block => {
+      bytes = block_at(block)
+      bytes[4..20] == last[4..20] and bytes[32..] == last[32..]
+    })
+}
+
 fn find_head(saved: Checkpoint) -> Size {
   if saved.format != :third { return find_old_head(saved) }
   last_commit(saved).map(bytes => Size(bytes.load_le64(4) + 1)) else saved.head

@@ -42,6 +42,32 @@ test "a repair mends damage that only the next mount would meet, in any block be
   }
 }
 
+// Damages each block that has the latest version of the journal's last block.
+fn damage_last_commit(edit disk: SimulatedDisk) -> ignorable List<Int> {
+  blocks = with Device = copy disk { full_replay.copies_of_last_commit() }
+  for block in blocks { disk.flip_bit(block, 300) }
+  blocks
+}
+
+test "a repair keeps the last synced file when both copies of its commit are damaged" {
+  var disk = teams.crashed_disk(), volume = with Device = edit disk { quickmount.mount() }
+  paths = List.filled_by(each(1, 2, 3), i => "n{i}")
+  with Device = edit disk {
+    for path in paths {
+      volume.write(volume.create(path), 0, "hello")
+      volume.sync()
+    }
+  }
+
+  expect damage_last_commit(edit disk).size == 2
+  with Device = edit disk {
+    expect volume.repair() == Report {}
+    Device.cut_power(0)
+    volume = quickmount.mount()
+    for path in paths { expect volume.read_all(volume.open(path)) == "hello".bytes }
+  }
+}
+
 // It takes over 1,300 chains for the index to outgrow a header.
 test "a repair writes the index again if it has been damaged"
     with Device = SimulatedDisk.new(20_000) {
