@@ -7,6 +7,7 @@ import ../journal/page
 import ../quickmount { File, Report, Volume }
 import ../simulated { SimulatedDisk }
 import ./crashes { History }
+import ./full_replay
 import ./misreads { Misreader }
 import ./model { Model }
 import ./old_volume
@@ -242,6 +243,46 @@ test "a repair that meets a crash or a bad read takes away no file that the disk
     expect now == Report {} or now == report or not scene.is_synced
     _ = volume.repair() catch :no_space { return }
     expect Set.of(readable(edit volume, scene.state)).has_all(Set.of(could_read))
+    teams.expect_whole_and_clear(edit volume)
+  }
+}
+
+// Syncs a few more calls, and then damages blocks that only a mount or a replay reads.
+fn Scene.with_journal_damage(seed: Int) -> Scene {
+  var scene = Scene.new(seed, is_damaged: false), rng = random.new(seed)
+  with Device = edit scene.disk {
+    for _ in 0..rng.below(4) + Int(not scene.is_synced) {
+      make_calls(edit scene.volume, edit scene.state, edit rng, [1, 3, 40][rng.below(3)])
+      scene.volume.sync()
+    }
+
+    if rng.chance(0.3) { scene.volume.recover(2) }
+    share = [0.0, 0.0, 0.05, 1.0][rng.below(4)]
+    others = List.filled_by(checkpoint.load().0.layout.data_start(), block => block)
+    damaged = full_replay.copies_of_last_commit().filter(_ => rng.chance(0.9))
+      + others.filter(_ => rng.chance(share))
+    for block in damaged { spoil(block, edit rng) }
+  }
+
+  scene
+}
+
+test "however much of the journal is damaged, the mount after a repair has what could be read" (
+  seed: u32,
+) {
+  set_time_limit(120s)
+  var twin = Scene.with_journal_damage(seed), scene = Scene.with_journal_damage(seed)
+  could_read = with Device = edit twin.disk { readable(edit twin.volume, twin.state) }
+  report = with Device = edit scene.disk {
+    scene.volume.repair() catch :no_space { return }
+  }
+
+  scene.disk.cut_power(seed)
+  with Device = edit scene.disk {
+    var volume = quickmount.mount()
+    found = model.dump(edit volume)
+    expect could_read.all(path => found.has(path))
+    expect_explained(scene.state, found, report)
     teams.expect_whole_and_clear(edit volume)
   }
 }
