@@ -13,7 +13,7 @@
 7. One bad read, or one damaged journal block, never silently loses what I synced or shows me another file's bytes.
 8. A handle never reaches any file but its own.
 9. Recovery finishes in spite of damage, and a page that it gives up never comes back as an older version.
-10. A repair never takes away a file that I could still read, even if it meets a crash or one bad read.
+10. A repair never takes away a file that I could still read, even if it meets a crash or one bad read. After it and the next mount, every such file is there, and nothing that I removed.
 11. A repair never brings back what I removed, and never takes a file's contents for the volume's own records, whatever a team has uploaded. That holds in full on a volume with stamps. One without them has the limit on uploads that's given below.
 12. `remove_all` touches nothing outside its path. Every other file keeps its path, its bytes and its handles.
 13. I get back all of the space that the files and folders removed by `remove_all` took.
@@ -60,5 +60,5 @@
 - On a volume without stamps, `repair` goes by which pages account for exactly the blocks in use. If an upload does that as well as its own leaf does, both are given up, though just one branch was damaged. An upload is believed only if its own leaf is lost and it accounts for exactly the blocks that leaf had. That leaf has to be under a lost branch, or be a root whose remains don't name the upload.
 - `repair` may fail with `no_space` and change nothing, but only if less is free than the volume's pages take, plus a few dozen blocks. The contents of leftovers count as free there, but their pages don't. Damage to just the summary or the bitmap is repaired even on a full disk.
 - Neither call reads contents, unless a branch of the tree is damaged. A lost root may be taken for a branch, if the summary is lost too or the volume has no stamps.
-- `repair` also mends damage that only the next mount would meet: in a header, the saved index or the journal's last few blocks. That takes a checkpoint, and isn't in the report.
+- `repair` also mends damage that only the next mount would meet: in a header, the saved index or the journal's last few blocks, even if that's both copies of the last commit. That takes a checkpoint, and isn't in the report.
 - A volume gets stamps when a file or a folder is made while its tree is one page, as on a new volume, or when a repair rebuilds its tree. A version from before stamps can still use it, but it loses them once that version takes or frees a block.

@@ -86,12 +86,20 @@ pub fn Journal.has_hidden_damage(self) -> Bool {
   var found = read_journal(1) catch :damaged(_) | :not_formatted { return true }
   if @is_sturdy() and not found.is_sturdy() { return true }
 
+  // With both of its copies damaged, a commit looks like one that was never made.
+  if found.last_commit() != @last_commit() { return true }
+
   // The saved index still has the chains of the pages that have gone home since.
   for block in found.entries.chains.keys() {
     if not @entries.chains.has(block) and found.replay(block).damage is not none { return true }
   }
 
   false
+}
+
+// Returns the last commit since the checkpoint. A mount saves one before it commits anything.
+fn Journal.last_commit(self) -> Rank? {
+  if @may_have_remains { @found_last } else { @open?.rank() }
 }
 
 // Saves a checkpoint that needs nothing of the last. Then a page has a chain on the disk only if it

@@ -14,7 +14,7 @@ import ./disk
 import ./index { Chain, Index, Kind, Position }
 import ./layout { Layout, header_count, spare_count, window_blocks }
 import ./page { Page, PageBytes }
-import ./ring { Batch, End, OpenBlock, Reader, Record, Records, records_of }
+import ./ring { Batch, End, OpenBlock, Rank, Reader, Record, Records, records_of }
 
 // A full journal is given up to this many blocks more than it needs, to save on checkpoints.
 const extra_blocks = 64
@@ -55,6 +55,9 @@ pub type Journal {
 
   // Whether a mount found just one copy of the last batch, and no checkpoint has followed.
   is_fragile: Bool = false,
+
+  // The last commit that the mount found after the checkpoint.
+  found_last: Rank? = none,
 
   // Pages are changed where they are, so a draft is pinned in the cache until it's committed.
   pages: Cache,
@@ -160,7 +163,7 @@ pub fn mount(cache_pages: CachePages) -> Journal {
 fn read_journal(cache_pages: CachePages) -> Journal {
   (saved, loaded) = checkpoint.load()
   var entries = loaded, reader = Reader.new(saved.layout)
-  End { head, open, is_fragile } = reader.scan(saved, (position, record) => {
+  End { head, open, is_fragile, last } = reader.scan(saved, (position, record) => {
     if not entries.add(record.block, record.kind, position) {
       fail Problem.damaged(saved.layout.block_at(position))
     }
@@ -173,6 +176,7 @@ fn read_journal(cache_pages: CachePages) -> Journal {
     reader,
     open,
     is_fragile,
+    found_last: last,
     may_have_remains: true,
     pages: Cache.new(cache_pages),
   }

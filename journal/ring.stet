@@ -264,6 +264,7 @@ pub fn OpenBlock.start(saved: Checkpoint, head: Position, batch: Batch, taken: S
 }
 
 pub fn OpenBlock.room(self) -> Int { block_size - end_of(@bytes) }
+pub fn OpenBlock.rank(self) -> Rank { (@position, end_of(@bytes)) }
 
 // Commits another batch, without flushing it. The block's last version has to have been flushed.
 pub fn OpenBlock.extend(edit self, saved: Checkpoint, records: [u8]) {
@@ -481,6 +482,9 @@ pub data End {
 
   // Whether damage to one block could silently undo the last batch. A checkpoint mends that.
   is_fragile: Bool = false,
+
+  // The version that committed the last batch, if there's one since the checkpoint.
+  last: Rank? = none,
 }
 
 // Visits the records of each batch that has been committed since the checkpoint.

@@ -5,8 +5,10 @@ part of ring
 // A version of a block, which committed a batch. If it isn't in a spare, it's in its own place.
 data Version { position: Position, end: Size, spare: Spare? }
 
-// A later version has a higher rank.
-fn Version.rank(self) -> (Position, Size) { (@position, @end) }
+// Tells a version from any other since the checkpoint. A later one has a higher rank.
+pub type Rank = (Position, Size)
+
+fn Version.rank(self) -> Rank { (@position, @end) }
 
 // Returns none unless the block at `place` is whole, and committed a batch after this checkpoint.
 fn position_in(block: [u8], place: Size, saved: Checkpoint) -> Position? {
@@ -182,7 +184,7 @@ fn Reader.scan_versions(
 
   spare = last.spare else {
     @visit_and_keep(window, last.position, visit)
-    return End { head: last.position + 1, is_fragile }
+    return End { head: last.position + 1, is_fragile, last: last.rank() }
   }
 
   // Its own place may have most of a later version, which a torn write there could complete. So it
@@ -196,5 +198,5 @@ fn Reader.scan_versions(
   }
 
   open = OpenBlock { position, bytes, is_in_place: false, spare: 0 }
-  End { head: position + 1, open, is_fragile }
+  End { head: position + 1, open, is_fragile, last: last.rank() }
 }
