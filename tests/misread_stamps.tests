@@ -1,0 +1,95 @@
+// No checksum covers the end of a page, where its stamp is. A bad read there mustn't change what a
+// repair keeps, then or later.
+
+import ../device { Device }
+import ../journal/page
+import ../quickmount { Report }
+import ../simulated { SimulatedDisk }
+import ./misreads { Misreader }
+import ./model { Model }
+import ./teams
+
+const stamp_bit = 8 * (page.body_size + 4)
+
+type Job = add_file | repair
+
+// Does a job on a new mount, and returns its report, if it's a repair.
+fn Job.run(self) -> Report {
+  var volume = quickmount.mount()
+  match self {
+    :add_file => {
+      _ = volume.free_bytes()
+      volume.write(volume.create("new"), 0, "bytes")
+    }
+    :repair => return volume.repair()
+  }
+
+  volume.sync()
+  Report {}
+}
+
+// Runs it on a device that may misread. If that fails it, it's run again. Then recovery finishes.
+fn Job.outcome(self, take device: Misreader) -> (Report, SimulatedDisk) {
+  report = with Device = edit device {
+    @run() catch :damaged(_) { @run() }
+  }
+
+  (report, teams.recovered(device.disk))
+}
+
+fn Job.reads_of(self, disk: SimulatedDisk) -> List<Int> {
+  var trial = Misreader { disk }
+  _ = with Device = edit trial { @run() }
+  trial.reads
+}
+
+// The same, with a bit of a block's stamp flipped in its first read.
+fn Job.misreading(self, disk: SimulatedDisk, block: Int) -> (Report, SimulatedDisk) {
+  bad_read = @reads_of(disk).find(block) else panic("the job doesn't read that block")
+  @outcome(Misreader { disk, bad_read, garbling: :flipped_bit(stamp_bit) })
+}
+
+fn leaf_of(disk: SimulatedDisk, i: Int) -> Int {
+  with Device = copy disk { teams.leaves()[i].block }
+}
+
+fn without_root_and_leaf(disk: SimulatedDisk) -> SimulatedDisk {
+  teams.with_damage(teams.with_damage(disk, teams.root), leaf_of(disk, 30))
+}
+
+fn files_on(disk: SimulatedDisk) -> Model {
+  with Device = copy disk {
+    var volume = quickmount.mount()
+    model.dump(edit volume).filter((_, found) => found is :file(_))
+  }
+}
+
+// Returns how many files a repair keeps, and how many it lists as lost.
+fn cost_of_root_and_leaf(disk: SimulatedDisk) -> (Int, Int) {
+  (report, after) = Job.repair.outcome(Misreader { disk: without_root_and_leaf(disk) })
+  (files_on(after).size, report.lost.size)
+}
+
+test "a bad read of the summary in a repair costs no file" {
+  disk = without_root_and_leaf(teams.recovered(teams.crashed_disk()))
+  (report, after) = Job.repair.misreading(disk, teams.summary)
+  expect files_on(after).size == 1935 and report.lost.size == 65
+}
+
+test "a bit of the summary that's flipped in ordinary use costs a later repair no file" {
+  var disk = teams.recovered(teams.crashed_disk())
+  if each(false, true) {
+    disk.flip_bit(teams.summary, stamp_bit)
+    disk = Job.add_file.outcome(Misreader { disk }).1
+  } else {
+    disk = Job.add_file.misreading(disk, teams.summary).1
+  }
+
+  expect cost_of_root_and_leaf(disk) == (1936, 65)
+}
+
+test "a bad read of a leaf in a harmless repair costs a later repair no file" {
+  clean = teams.recovered(teams.crashed_disk())
+  disk = teams.with_damage(clean, each(teams.bitmap, teams.summary))
+  expect cost_of_root_and_leaf(Job.repair.misreading(disk, leaf_of(clean, 5)).1) == (1935, 65)
+}
