@@ -1,17 +1,20 @@
 // No checksum covers the end of a page, where its stamp is. A bad read there mustn't change what a
 // repair keeps, then or later.
 
-import ../device { Device }
+import random { Rng }
+import ../device { Device, block_size }
 import ../journal/page
 import ../quickmount { Report }
 import ../simulated { SimulatedDisk }
+import ./contest
 import ./misreads { Misreader }
 import ./model { Model }
+import ./old_volume
 import ./teams
 
 const stamp_bit = 8 * (page.body_size + 4)
 
-type Job = add_file | repair
+type Job = add_file | touch_files | repair
 
 // Does a job on a new mount, and returns its report, if it's a repair.
 fn Job.run(self) -> Report {
@@ -19,7 +22,10 @@ fn Job.run(self) -> Report {
   match self {
     :add_file => {
       _ = volume.free_bytes()
-      volume.write(volume.create("new"), 0, "bytes")
+      volume.write(volume.open("new") catch :missing { volume.create("new") }, 0, "bytes")
+    }
+    :touch_files => for path, found in model.dump(edit volume) {
+      if found is :file(bytes) { volume.resize(volume.open(path), bytes.size) }
     }
     :repair => return volume.repair()
   }
@@ -92,4 +98,56 @@ test "a bad read of a leaf in a harmless repair costs a later repair no file" {
   clean = teams.recovered(teams.crashed_disk())
   disk = teams.with_damage(clean, each(teams.bitmap, teams.summary))
   expect cost_of_root_and_leaf(Job.repair.misreading(disk, leaf_of(clean, 5)).1) == (1935, 65)
+}
+
+// Most of these are in the stamp, and the rest are anywhere.
+fn some_bit(edit rng: Rng) -> Size {
+  if rng.chance(0.8) { stamp_bit + rng.below(32) } else { rng.below(8 * block_size) }
+}
+
+// Picks a job. A repair gets damage to one or two pages: the summary, the root, the bitmap or a
+// leaf.
+fn some_job(edit rng: Rng, pages: [Int], is_last: Bool) -> (Job, List<Int>) {
+  leaf = rng.choice(pages[3..]) else panic("there are leaves")
+  harmless: List<List<Int>> = [[pages[0]], [pages[2]], [pages[0], pages[2]]]
+  grave: List<List<Int>> = [[pages[1], leaf], [pages[1], pages[0]], [pages[1]], [pages[0], leaf]]
+  if is_last { return (:repair, grave[rng.below(grave.size)]) }
+  if rng.chance(0.3) { return (:repair, harmless[rng.below(harmless.size)]) }
+  (if rng.chance(0.5) { :add_file } else { :touch_files }, [])
+}
+
+test "however often one read of a page is bad, each repair does what it would have anyway" (
+  seed: u32,
+) {
+  set_time_limit(120s)
+  var rng = random.new(seed)
+  var clean = teams.recovered(match rng.below(4) {
+    0 => old_volume.old_contest_disk()
+    1 => old_volume.mixed_disk()
+    else => contest.crashed_disk()
+  })
+
+  // The same page is misread each time, so that any harm adds up.
+  var misread = copy clean
+  (target, job_count) = (rng.below(6), 1 + rng.below(4))
+  for i in 1..=job_count {
+    pages = with Device = copy clean { teams.pages() }
+    (job, damaged) = some_job(edit rng, pages, i == job_count)
+    for block in damaged {
+      clean.flip_bit(block, 300)
+      misread.flip_bit(block, 300)
+    }
+
+    reads = job.reads_of(misread)
+    places = List.filled_by(reads.size, at => at).filter(at => reads[at] == pages[target])
+    (expected, after) = job.outcome(Misreader { disk: clean })
+    (report, misread_after) = job.outcome(Misreader {
+      disk: misread,
+      bad_read: rng.choice(places),
+      garbling: :flipped_bit(some_bit(edit rng)),
+    })
+
+    expect report == expected and files_on(misread_after) == files_on(after)
+    (clean, misread) = (after, misread_after)
+  }
 }

@@ -10,12 +10,17 @@ import ./model { Model }
 
 const first_runs = embed "version1.runs"
 const second_runs = embed "version2.runs"
+const mixed_runs = embed "before_stamps.runs"
 
 // This disk of 260 blocks lost power with 13 journal blocks after its last checkpoint.
 pub fn old_disk() -> SimulatedDisk { disk_of(first_runs) }
 
 // The contest disk, in the format's second version.
 pub fn old_contest_disk() -> SimulatedDisk { disk_of(second_runs) }
+
+// A version with stamps wrote "old" to a0 to a299. Then one from before stamps made b0 to b59 and
+// removed a0, which took one block and freed one.
+pub fn mixed_disk() -> SimulatedDisk { disk_of(mixed_runs) }
 
 // A disk is stored as runs of equal bytes, each a count and a byte.
 fn disk_of(runs: [u8]) -> SimulatedDisk {
