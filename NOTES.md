@@ -29,7 +29,6 @@
 - `remove_all` removes a file, or a folder with all that's in it, and returns how many files that was. It refuses a path as `remove` does, but never with `not_empty`, and the name can be used again at once. It's atomic, however large the folder is.
 - After a crash in `remove_all`, the folder may be gone while some of its records are left over. They're cleared by `free_bytes`, by the next `remove_all` of a folder that has entries, or by a call that needs their space, which clears only as much as it needs. `recover` leaves them alone. Until a `repair`, damage to them fails those calls with `damaged`.
 - `remove_all` reads the folder's records first, so damage to one fails it with `damaged` and changes nothing. If it fails later than that, the next mount has all of the folder or none of it.
-- Once a crash has cut a `remove_all` short, versions from before that call can't be used on the volume until the folder has been removed and cleared.
 - A file's handle follows it through a rename, and fails with `missing` once it's removed. On any other mount, of any volume, a call that's given it fails with `stale` and changes nothing. That's so even if its file survived, and even if the volume needs mounting. Mounts are told apart by a random number of 63 bits.
 - A file has up to 2^56 bytes. A gap reads as zeros and takes no space.
 - A device has fewer than 2^32 blocks of 4 KiB. Its journal has from 128 blocks, plus one for each 125 MiB of the device, to 2^21. The index's areas take 1/64 of the device.
@@ -38,14 +37,14 @@
 - If a change or a step of `recover` stops partway, because the device fails, its task is canceled or a change meets damage, every later call fails with `needs_mount`. Clearing leftovers is a change, even in `free_bytes`. A call that only reads does no lasting harm if it fails.
 - A damaged page, index or journal block fails with `damaged`, until a `repair`. A page does without a damaged journal block if it's in memory, or if its later records and its home block give the checksum that its latest record has. Any other page that needs the block fails, and recovery, or a write that needs the space, gives it up for good and goes on.
 - `Progress.damaged` counts the pages that were waiting at the mount and were given up, for damage in the journal or at home. They don't count as `replayed`, and the four counts add up to what was waiting at the mount. The count needn't outlast its mount, and each mount counts from 0.
-- One bad read, of any block but a file's contents, does no lasting harm. The call that meets it may fail, and after the next mount everything synced is there. A read that returns an older whole version of a block needn't be noticed.
+- One bad read, of any block but a file's contents, does no lasting harm. The call that meets it may fail, and after the next mount everything synced is there. It never changes what a repair keeps, then or later. A read that returns an older whole version of a block needn't be noticed.
 - A block that can't be read at all gives `device_failed`, in `check` and `repair` too, and nothing is given up.
 - Damage to one of the two headers is survived, and the next write or `sync` replaces it. It needn't be survived while a crash has left the other torn, or the other is damaged too.
 - After damage to any one journal block, a mount and every later call either keep all that was synced or fail with `damaged`, even if a crash also tore the next write. A crash alone never gives `damaged`. That needn't hold for a batch that an earlier version wrote.
 - Damage to the journal's last block loses nothing, since it has a copy. If a crash or damage has left just one, the next write or `sync` saves a checkpoint first. Damage to one of the 7 or fewer blocks between the last checkpoint and that one fails the mount, which can't tell what pages it changed.
 - A small commit is one that fits in one journal block. It takes one flush, and one more if contents, new pages or the block before have to be flushed first. A larger one always takes both. A checkpoint adds to that.
 - An append rewrites its file's last block with the earlier bytes unchanged. So a device has to keep the promise in device.stet, that a torn write leaves each byte old or new.
-- A volume in an earlier version's format mounts as it is. Its first commit or checkpoint converts it, as a `sync` may, and then earlier versions can't be used on it.
+- A volume that any earlier version wrote mounts as it is. Its first commit or checkpoint converts it, as a `sync` may, and then earlier versions can't be used on it.
 - An `ImageFile` locks its file, and a second one on that file fails with `busy`, unless both can only read. On a file system that has no locks, nothing keeps a second one out.
 - A volume can use up to half as much memory again as its cache, to remember where names and files are.
 - `check` writes nothing, and returns the report that `repair` would. Neither needs recovery to have finished, and both fail with `needs_mount` when any other call would. A volume that doesn't mount can't be repaired.
@@ -61,4 +60,4 @@
 - `repair` may fail with `no_space` and change nothing, but only if less is free than the volume's pages take, plus a few dozen blocks. The contents of leftovers count as free there, but their pages don't. Damage to just the summary or the bitmap is repaired even on a full disk.
 - Neither call reads contents, unless a branch of the tree is damaged. A lost root may be taken for a branch, if the summary is lost too or the volume has no stamps.
 - `repair` also mends damage that only the next mount would meet: in a header, the saved index or the journal's last few blocks, even if that's both copies of the last commit. That takes a checkpoint, and isn't in the report.
-- A volume gets stamps when a file or a folder is made while its tree is one page, as on a new volume, or when a repair rebuilds its tree. A version from before stamps can still use it, but it loses them once that version takes or frees a block.
+- A volume gets stamps when a file or a folder is made while its tree is one page, as on a new volume, or when a repair rebuilds its tree. It loses them if a version from before stamps has since taken or freed a block.

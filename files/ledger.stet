@@ -22,11 +22,13 @@ pub fn Space.ledger(self, edit examiner: Examiner) -> Ledger {
     }
 
     marked.put_part(i, bits.bytes[..page.body_size])
-    if marked.parts.has(i) and spare_secret == 0 { spare_secret = bits.stamp() }
+    if marked.parts.has(i) and spare_secret == 0 and not stamps.are_alike(bits.stamp(), 0) {
+      spare_secret = bits.stamp()
+    }
   }
 
   summary = examiner.read(@log, @summary())
-  secret = summary.map(secret_in) else spare_secret
+  secret = summary.map(found => @secret_in(found)) else spare_secret
   node_count = if secret == 0 {
     none
   } else {
@@ -67,8 +69,8 @@ pub fn Space.commit_around(edit self, before: Ledger) {
   for i, part in used.parts { @overwrite_bitmap(i, part, before.secret) }
   if before.summary is some(summary) {
     @log.overwrite(@summary(), summary.bytes[..page.body_size])
-    @set_free_count(@free_after_commit())
     @set_secret(before.secret, before.node_count else 0)
+    @set_free_count(@free_after_commit())
   }
 
   @released_count = 0
@@ -96,9 +98,9 @@ pub fn Space.commit_anew(
   }
 
   @log.overwrite(@summary(), page.zeros[..page.body_size])
+  @set_secret(totals.secret, totals.node_count)
   @set_free_count(@pool_size() - used.size())
   @log.change(@summary()).store_le64(last_id_at, totals.last_id)
-  @set_secret(totals.secret, totals.node_count)
   @set_unfinished_removal(totals.removal)
   @released.clear()
   @released_count = 0

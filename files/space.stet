@@ -32,6 +32,7 @@ const secret_at = 16
 const node_count_at = 20      // Counts the pool's pages, if there's a secret.
 const removed_folder_at = 24  // This is 0 unless a removal is unfinished.
 const removal_mark_at = 32
+const is_ours_at = 36  // This is 0 in a summary that an earlier version wrote.
 
 pub data Run { first: u32, count: u32 }
 
@@ -112,31 +113,43 @@ pub fn Space.free_now(edit self) -> u32 {
 pub fn Space.free_after_commit(edit self) -> Size { Int(@free_now()) + @released_count }
 
 fn Space.set_free_count(edit self, count: Int) {
+  @change_summary().store_le32(free_count_at, u32(count))
+}
+
+fn Space.change_summary(edit self) -> edit Page fails Problem {
+  if not @log.view(@summary(), is_ours) { @take_over() }
+  @log.change(@summary())
+}
+
+fn is_ours(summary: PageBytes) -> Bool { summary.load_le32(is_ours_at) != 0 }
+
+// Settles for good whether an earlier version's secret holds.
+fn Space.take_over(edit self) {
+  secret = @secret_in(copy @log.change(@summary()))
   edit summary = @log.change(@summary())
-  if not is_ours(summary) { summary.store_le32(secret_at, 0) }
-  summary.store_le32(free_count_at, u32(count))
-  summary.set_stamp(u32(count))
+  summary.store_le32(secret_at, secret)
+  summary.store_le32(is_ours_at, 1)
 }
 
-// An earlier version of the package makes nodes without stamps. It gives itself away by changing
-// the count of free blocks, and not the copy that's in the summary's own stamp.
-fn is_ours(summary: Page) -> Bool { summary.stamp() == summary.bytes.load_le32(free_count_at) }
-
-fn secret_in(summary: Page) -> Secret {
-  if is_ours(summary) { summary.bytes.load_le32(secret_at) } else { 0 }
+// Earlier versions with stamps kept a copy of the count of free blocks in the summary's stamp. One
+// from before stamps gives itself away by changing just the count.
+fn Space.secret_in(self, summary: Page) -> Secret {
+  secret = summary.bytes.load_le32(secret_at)
+  if secret == 0 or is_ours(summary.bytes) { return secret }
+  free_count = summary.bytes.load_le32(free_count_at)
+  if @log.confirm_stamp(@summary(), summary.stamp()) == free_count { secret } else { 0 }
 }
 
-// This is only for a call that changes the summary anyway.
-fn Space.secret(edit self) -> Secret { secret_in(@log.change(@summary())) }
+fn Space.secret(edit self) -> Secret { @log.view(@summary(), bytes => bytes.load_le32(secret_at)) }
 
 // Gives the volume a secret, if it has none. The pool mustn't have any pages.
 pub fn Space.start_stamping(edit self) {
-  if @secret() == 0 { @set_secret(@next_secret, 0) }
+  if @change_summary().bytes.load_le32(secret_at) == 0 { @set_secret(@next_secret, 0) }
 }
 
 fn Space.set_secret(edit self, secret: Secret, node_count: Int) {
-  @set_free_count(@free_now())
   edit summary = @log.change(@summary())
+  summary.store_le32(is_ours_at, 1)
   summary.store_le32(secret_at, secret)
   summary.store_le32(node_count_at, u32(node_count))
   @added_nodes = 0
@@ -144,7 +157,7 @@ fn Space.set_secret(edit self, secret: Secret, node_count: Int) {
 
 // Returns a number above 0 that no file or folder has had.
 pub fn Space.new_id(edit self) -> u64 {
-  edit summary = @log.change(@summary())
+  edit summary = @change_summary()
   id = summary.bytes.load_le64(last_id_at) + 1
   summary.store_le64(last_id_at, id)
   id
@@ -158,7 +171,7 @@ fn removal_in(summary: PageBytes) -> Removal? {
 }
 
 pub fn Space.set_unfinished_removal(edit self, removal: Removal?) {
-  edit summary = @log.change(@summary())
+  edit summary = @change_summary()
   summary.store_le64(removed_folder_at, removal?.folder else 0)
   summary.store_le32(removal_mark_at, removal?.mark else 0)
 }
@@ -183,7 +196,7 @@ pub fn Space.allocate(edit self, max_count: Size) -> Run {
   for _ in 0..=size.ceil_div(bits_per_page) {
     if bit >= size { bit = 0 }
     if @take_run(bit, max_count) is some(run) {
-      @log.change(@summary()).store_le32(cursor_at, u32(run.first + run.count - start))
+      @change_summary().store_le32(cursor_at, u32(run.first + run.count - start))
       return run
     }
 
@@ -220,10 +233,7 @@ fn Space.take_run(edit self, bit: Size, max_count: Size) -> Run? {
   })
 
   if start == end { return none }
-  secret = @secret()
-  edit changed = @log.change(@bitmap_for(base))
-  flip_bits(edit changed, start, end)
-  changed.set_stamp(secret)  // This copy is for when the summary is lost.
+  flip_bits(edit @log.change(@bitmap_for(base)), start, end)
   @set_free_count(Int(@free_now()) - (end - start))
   Run { first: u32(pool_start(@log.layout()) + base + start), count: u32(end - start) }
 }
@@ -283,16 +293,33 @@ pub fn Space.commit(edit self) {
     }
   }
 
+  @stamp_batch()
   @log.commit()
   @has_cut_block = false
+}
+
+// Stamps each changed page, so that a stamp that was misread never reaches the disk. A bitmap page
+// has the secret itself, for when the summary is lost.
+fn Space.stamp_batch(edit self) {
+  if @log.draft_count() == 0 { return }
+
+  // Only some changes need the summary, and the rest go on without it.
+  secret = @secret() catch :damaged(_) | :device_failed { return }
+  for block in @log.drafted_blocks() {
+    if block >= pool_start(@log.layout()) {
+      stamps.stamp(edit @log.change(block), block, secret)
+    } else if block > @root() {
+      @log.change(block).set_stamp(secret)
+    }
+  }
 }
 
 fn saved_node_count(summary: Page) -> Int { summary.bytes.load_le32(node_count_at) }
 
 fn Space.save_node_count(edit self) {
-  edit summary = @log.change(@summary())
+  edit summary = @change_summary()
   count = saved_node_count(summary) + @added_nodes
-  if secret_in(summary) != 0 { summary.store_le32(node_count_at, u32(count)) }
+  if summary.bytes.load_le32(secret_at) != 0 { summary.store_le32(node_count_at, u32(count)) }
   @added_nodes = 0
 }
 

@@ -1,5 +1,8 @@
 // A checksum is no secret, so an upload can pass for a node. So that a repair can tell them apart,
 // each node has a stamp, from its block and a random number that only the volume's pages have.
+//
+// No checksum covers a stamp. So one that's read is only believed to within a bit, and is never
+// written back: a commit stamps its pages anew from the summary.
 
 import clock
 import ../journal/page { Page }
@@ -14,10 +17,12 @@ pub fn stamp(edit node: Page, block: u32, secret: Secret) { node.set_stamp(secre
 // Returns the secret that a node would have been stamped with.
 pub fn secret_of(node: Page, block: u32) -> Secret { node.stamp() ^ mix(block) }
 
-// No checksum covers a stamp, so a bad read may have left one of its bits flipped.
 pub fn has_stamp(node: Page, block: u32, secret: Secret) -> Bool {
-  (secret_of(node, block) ^ secret).count_ones() <= 1
+  are_alike(secret_of(node, block), secret)
 }
+
+// Whether one of these could be a bad read of the other.
+pub fn are_alike(a: u32, b: u32) -> Bool { (a ^ b).count_ones() <= 1 }
 
 // No two blocks give the same number, so a copy of a node doesn't pass in another block.
 fn mix(block: u32) -> u32 {

@@ -16,9 +16,12 @@ pub type Format = first | second | third
 
 // The magic says which format it is. No checksum covers it, so one flipped bit mustn't turn one of
 // these into another.
-const magic = "QKMOUNT3"
+const magic = "QKMOUNT4"
 const first_magic = "qkmount1"
 const second_magic = "qkmount2"
+
+// This has the same journal as `magic`, which keeps out versions that would leave stamps stale.
+const third_magic = "QKMOUNT3"
 
 // A header has the magic, a checksum of all that follows, its fields, and the recent entries.
 const checked_from = 12
@@ -196,7 +199,7 @@ fn Checkpoint.encode(self, recent: [u8]) -> List<u8> {
 data Header { checkpoint: Checkpoint, recent: List<u8> }
 
 fn format_of(header: [u8]) -> Format? {
-  if header.starts_with(magic) { return :third }
+  if header.starts_with(magic) or header.starts_with(third_magic) { return :third }
   if header.starts_with(second_magic) { return :second }
   if header.starts_with(first_magic) { :first } else { none }
 }

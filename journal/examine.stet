@@ -31,12 +31,29 @@ pub fn Examiner.read(edit self, log: Journal, block: u32) -> Page? {
   none
 }
 
-// Returns what's left of a lost page, unless that may be an older version of it.
+// Returns what's left of a lost page, unless that may be an older version of it. There's no
+// checksum to go by, so if two reads differ, a third is believed.
 pub fn Examiner.remains(edit self, log: Journal, block: u32) -> Page? {
+  first = @read_remains(log, block)
+  if first?.bytes == @read_remains(log, block)?.bytes { first } else { @read_remains(log, block) }
+}
+
+fn Examiner.read_remains(edit self, log: Journal, block: u32) -> Page? {
   var found = Page.new()
   chain = log.entries.chains.get(block)
   blamed = restore(edit found.reset(), block, chain, log.open, edit @reader, log.layout())
   if blamed == Int(block) and not found.is_spoiled(block) { found } else { none }
+}
+
+// Returns a page's stamp, which has been read as `seen`. It takes two reads to overrule that.
+pub fn Journal.confirm_stamp(self, block: u32, seen: u32) -> u32 {
+  var reader = Reader.new(@layout()), found = Page.new()
+  for _ in 0..2 {
+    is_whole = @restores(block, @entries.chains.get(block), edit reader, edit found)
+    if not is_whole or found.stamp() == seen { return seen }
+  }
+
+  found.stamp()
 }
 
 // Returns the blocks that are sure to be pages, since they're in the cache or have a chain.

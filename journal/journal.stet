@@ -188,6 +188,8 @@ pub fn Journal.layout(self) -> Layout { @saved.layout }
 // Returns how many pages have changed since the last commit.
 pub fn Journal.draft_count(self) -> Size { @drafts.size }
 
+pub fn Journal.drafted_blocks(self) -> List<u32> { @drafts.map(draft => draft.block) }
+
 // Shows `look` a page with every change so far, after replaying its chain if need be.
 pub inline fn Journal.view<R: Owned>(edit self, block: u32, look: fn(PageBytes) -> R) -> R {
   frame = @fetch(block)

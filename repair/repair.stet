@@ -167,10 +167,10 @@ pub fn Plan.carry_out(self, edit records: Tree, steps: Steps) {
   match steps {
     :sync | :checkpoint => records.pool.commit()
     :new_ledger => {
-      secret = match @survey.secrets.keys() {
-        [] => records.pool.next_secret
-        [shared] => shared
-        else => 0
+      secret = if @survey.nodes.is_empty() {
+        records.pool.next_secret
+      } else {
+        @survey.shared_secret()
       }
 
       // The tree stays as it is, and so do any leftovers in it.

@@ -18,8 +18,8 @@ pub data Survey {
   nodes: List<u32> = [],
   leaves: List<Page> = [],
 
-  // What the nodes that the root leads to were stamped with.
-  secrets: Set<Secret> = Set(),
+  // How many of the nodes that the root leads to seem to have been stamped with each secret.
+  secrets: Map<Secret, Int> = Map(),
 
   // Where lost leaves may have had keys.
   gaps: List<Span> = [],
@@ -47,7 +47,7 @@ fn Survey.walk(edit self, tree: Tree) -> List<Span> {
     found = @examiner.read(tree.pool.log, place.block)
     if place.block != tree.pool.root() {
       @nodes.push(place.block)
-      if found is some(whole) { @secrets.add(stamps.secret_of(whole, place.block)) }
+      if found is some(whole) { @secrets.increment(stamps.secret_of(whole, place.block)) }
     }
 
     match found {
@@ -136,11 +136,8 @@ fn Survey.add_unstamped(edit self, tree: Tree) -> Bool {
 fn Survey.worth_reading(edit self, tree: Tree, blocks: [u32]) -> List<u32> {
   root = tree.pool.root()
   if not @examiner.lost.has(root) { return blocks }
-
-  // It has no checksum to go by, so it has to say that twice, in case of a bad read.
-  readings =
-    List.filled_by(2, _ => @examiner.remains(tree.pool.log, root).map(strays.contents_of) else [])
-  blocks.filter(block => not readings.all(runs => runs.any(run => run.first <= block < run.end())))
+  runs = @examiner.remains(tree.pool.log, root).map(strays.contents_of) else []
+  blocks.filter(block => not runs.any(run => run.first <= block < run.end()))
 }
 
 fn Survey.add(edit self, chosen: [Stray]) {
@@ -148,6 +145,17 @@ fn Survey.add(edit self, chosen: [Stray]) {
     @nodes.push(stray.block)
     if node.level(stray.found.bytes) == 0 { @leaves.push(stray.found) }
   }
+}
+
+// Returns the secret that every node has, or 0 if they don't share one. Any one stamp may have been
+// misread, so unless the summary has the secret, it takes two that agree.
+pub fn Survey.shared_secret(self) -> Secret {
+  agreed = @secrets.keys()
+    .filter(secret => @secrets[secret] + Int(secret == @ledger.secret) > 1)
+    .max_by(secret => @secrets[secret])
+  is_saved = @ledger.summary is not none and @ledger.secret != 0
+  likeliest = if is_saved { @ledger.secret } else { agreed else 0 }
+  if @secrets.all((secret, _) => stamps.are_alike(secret, likeliest)) { likeliest } else { 0 }
 }
 
 // Returns the gaps that may have had extents. None did if every used block is accounted for.

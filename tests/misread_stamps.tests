@@ -14,7 +14,7 @@ import ./teams
 
 const stamp_bit = 8 * (page.body_size + 4)
 
-type Job = add_file | touch_files | repair
+type Job = add_file | add_folder | touch_files | repair
 
 // Does a job on a new mount, and returns its report, if it's a repair.
 fn Job.run(self) -> Report {
@@ -24,6 +24,7 @@ fn Job.run(self) -> Report {
       _ = volume.free_bytes()
       volume.write(volume.open("new") catch :missing { volume.create("new") }, 0, "bytes")
     }
+    :add_folder => volume.make_folder("folder") catch :exists {}
     :touch_files => for path, found in model.dump(edit volume) {
       if found is :file(bytes) { volume.resize(volume.open(path), bytes.size) }
     }
@@ -113,7 +114,7 @@ fn some_job(edit rng: Rng, pages: [Int], is_last: Bool) -> (Job, List<Int>) {
   grave: List<List<Int>> = [[pages[1], leaf], [pages[1], pages[0]], [pages[1]], [pages[0], leaf]]
   if is_last { return (:repair, grave[rng.below(grave.size)]) }
   if rng.chance(0.3) { return (:repair, harmless[rng.below(harmless.size)]) }
-  (if rng.chance(0.5) { :add_file } else { :touch_files }, [])
+  ([Job.add_file, :add_folder, :touch_files][rng.below(3)], [])
 }
 
 test "however often one read of a page is bad, each repair does what it would have anyway" (

@@ -93,3 +93,14 @@ test "the second version's contest disk opens, and takes a new file"
   volume = quickmount.mount()
   expect contest.damaged_files(edit volume, 301).is_empty()
 }
+
+test "an old volume is closed to earlier versions before anything is committed to it" {
+  var disk = each(old_disk(), old_contest_disk(), mixed_disk())
+  with Device = edit disk {
+    var volume = quickmount.mount()
+    volume.make_folder("new")
+    volume.sync()
+  }
+
+  expect [0, 1].all(header => disk.block(header).starts_with("QKMOUNT4"))
+}

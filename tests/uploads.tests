@@ -118,11 +118,11 @@ fn repaired_after(damaged: [Int]) -> Report {
   repair.repaired(edit volume)
 }
 
-// Changes the count of free blocks and not its copy, as an earlier version would. From then on,
-// stamps count for nothing.
+// Leaves the summary with no secret, as a version from before stamps made it. From then on, stamps
+// count for nothing.
 fn use_earlier_version() {
   var log = journal.mount(1)
-  log.change(u32(teams.summary)).set_stamp(0)
+  log.change(u32(teams.summary)).span(16, 40).fill(0)
   log.commit()
   _ = teams.recovered_volume()
 }
