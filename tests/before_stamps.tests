@@ -1,9 +1,11 @@
 // A volume with stamps goes on working after a version from before stamps has used it.
 
-import ../device { Device }
-import ../quickmount { Report }
+import random { Rng }
+import ../device { Device, block_size }
+import ../journal/page
+import ../quickmount { Report, Volume }
 import ../simulated { SimulatedDisk }
-import ./model
+import ./model { Model }
 import ./old_volume
 import ./teams
 
@@ -29,4 +31,107 @@ test "when that version has taken one block and freed one, a damaged root costs 
   volume = quickmount.mount()
   expect volume.repair() == Report { damaged: [195] }
   expect before.size == 359 and model.dump(edit volume) == before
+}
+
+// Changes a page in its own block, which has to be up to date.
+fn rewrite(block: Int, change: fn(edit page.Page)) {
+  var found = page.Page.new()
+  expect Device.read(block, edit found.reset()) is :done
+  change(edit found)
+  found.seal(u32(block))
+  expect Device.write(block, found.bytes) is :done and Device.flush() is :done
+}
+
+fn make_calls(edit volume: Volume, edit state: Model, edit rng: Rng, count: Int) {
+  is_shrinking = rng.chance(0.5)
+  for _ in 0..count {
+    call = model.some_call(edit rng, state.filter((path, _) => path != "/pad"), is_shrinking)
+    model.compare(edit volume, edit state, call)
+  }
+}
+
+// Grows or shrinks "/pad" until this much is free.
+fn even_out(edit volume: Volume, edit state: Model, free: Size) {
+  while volume.free_bytes() != free {
+    size = volume.size(volume.open("/pad"))
+    model.compare(
+      edit volume,
+      edit state,
+      if volume.free_bytes() > free {
+        :write("/pad", size, List.filled(block_size, u8(1)))
+      } else {
+        :resize("/pad", size - block_size)
+      },
+    )
+  }
+}
+
+// Makes random calls as a version from before stamps would: its new nodes have no stamps, and the
+// summary's secret, count of nodes and stamp stay as the version before this one left them. Returns
+// whether it left no sign in the summary, and either freed a node or had none to start with.
+fn use_before_stamps(edit state: Model, edit rng: Rng) -> Bool {
+  var volume = teams.recovered_volume(), summary = page.Page.new()
+  (free, before) = (volume.free_bytes(), teams.pages())
+  expect Device.read(before[0], edit summary.reset()) is :done
+  make_calls(edit volume, edit state, edit rng, rng.below([10, 150][rng.below(2)]))
+  if rng.chance(0.8) { even_out(edit volume, edit state, free) }
+  volume.sync()
+
+  is_even = teams.recovered_volume().free_bytes() == free
+  after = teams.pages()
+  for block in after.filter(each => not before.has(each)) {
+    rewrite(block, (edit found) => found.set_stamp(0))
+  }
+
+  rewrite(before[0], (edit found) => {
+    found.span(16, 24).copy_from(summary.bytes[16..24])
+    found.span(36, 40).fill(0)
+    found.set_stamp(summary.bytes.load_le32(0))
+  })
+
+  is_even and (before.size == 3 or not before.all(block => after.has(block)))
+}
+
+test "whatever that version has done, a damaged branch costs nothing and all space comes back" (
+  seed: u32,
+) {
+  set_time_limit(120s)
+  var rng = random.new(seed), state = Model(), disk = SimulatedDisk.new(1500)
+  is_hidden = with Device = edit disk {
+    quickmount.format()
+    var volume = quickmount.mount()
+    model.compare(edit volume, edit state, :create("/pad"))
+    model.compare(edit volume, edit state, :write("/pad", 0, List.filled(400 * block_size, u8(1))))
+    for i in 0..rng.below(250) {
+      model.compare(edit volume, edit state, :create("/{i}{"y".repeat(250)}"))
+    }
+
+    volume.sync()
+    use_before_stamps(edit state, edit rng)
+  }
+
+  if rng.chance(0.5) {
+    with Device = edit disk {
+      var volume = quickmount.mount()
+      make_calls(edit volume, edit state, edit rng, 20)
+      volume.sync()
+    }
+  }
+
+  disk = teams.recovered(disk)
+  teams.expect_whole(disk)
+  for branch in with Device = copy disk { teams.nodes().filter(each => each.level > 0) } {
+    with Device = copy disk {
+      // NOTES.md has the one case in which something has to be left of the branch.
+      if is_hidden or rng.chance(0.5) {
+        Device.flip_bit(branch.block, 8 * page.body_size)
+      } else {
+        expect Device.write(branch.block, page.zeros) is :done
+      }
+
+      var volume = quickmount.mount()
+      expect volume.repair() == Report { damaged: [branch.block] }
+      expect model.dump(edit volume) == state
+    }
+  }
 }
