@@ -1,7 +1,7 @@
 # Notes
 
 ## Open questions about the spec
-- **May `free_bytes` write?** It does in one case. A crash can cut short the clearing of a large folder that `remove_all` has already removed, and `free_bytes` then clears the rest first, so that its answer is exact. On a device that can only be read, it may fail there with `device_failed`.
+- **Should a repair guess, when nothing is left of a branch?** Say that a version from before stamps took just as many blocks as it freed, and freed a node or split a tree of one page. If a branch is then wiped out, and not just damaged, the leaves that version made under it look exactly like uploads that imitate a lost leaf. I gave rule 11 priority, so they're given up, and their folders are `incomplete`.
 
 ## Rules that must always hold
 1. Every call returns what it would have after a full replay, even following a second crash during recovery.
@@ -14,7 +14,7 @@
 8. A handle never reaches any file but its own.
 9. Recovery finishes in spite of damage, and a page that it gives up never comes back as an older version.
 10. A repair never takes away a file that I could still read, even if it meets a crash or one bad read. After it and the next mount, every such file is there, and nothing that I removed.
-11. A repair never brings back what I removed, and never takes a file's contents for the volume's own records, whatever a team has uploaded. That holds in full on a volume with stamps. One without them has the limit on uploads that's given below.
+11. A repair never brings back what I removed, and never takes a file's contents for the volume's own records, whatever a team has uploaded. That holds in full on a volume whose nodes all have stamps. Any other has the limit on uploads that's given below.
 12. `remove_all` touches nothing outside its path. Every other file keeps its path, its bytes and its handles.
 13. I get back all of the space that the files and folders removed by `remove_all` took.
 
@@ -27,7 +27,7 @@
 - Paths start at the root, and extra slashes are ignored. A name has up to 255 bytes, is compared byte by byte, and can't be `.` or `..`. There are no links, owners or times.
 - `create` fails if the name is taken. `rename` replaces a file with a file, or an empty folder with a folder. `remove` refuses a folder that isn't empty.
 - `remove_all` removes a file, or a folder with all that's in it, and returns how many files that was. It refuses a path as `remove` does, but never with `not_empty`, and the name can be used again at once. It's atomic, however large the folder is.
-- After a crash in `remove_all`, the folder may be gone while some of its records are left over. They're cleared by `free_bytes`, by the next `remove_all` of a folder that has entries, or by a call that needs their space, which clears only as much as it needs. `recover` leaves them alone. Until a `repair`, damage to them fails those calls with `damaged`.
+- After a crash in `remove_all`, the folder may be gone while some of its records are left over. They're cleared by `free_bytes`, which writes for nothing else, by the next `remove_all` of a folder that has entries, or by a call that needs their space, which clears only as much as it needs. `recover` leaves them alone. Until a `repair`, damage to them fails those calls with `damaged`.
 - `remove_all` reads the folder's records first, so damage to one fails it with `damaged` and changes nothing. If it fails later than that, the next mount has all of the folder or none of it.
 - A file's handle follows it through a rename, and fails with `missing` once it's removed. On any other mount, of any volume, a call that's given it fails with `stale` and changes nothing. That's so even if its file survived, and even if the volume needs mounting. Mounts are told apart by a random number of 63 bits.
 - A file has up to 2^56 bytes. A gap reads as zeros and takes no space.
@@ -56,8 +56,9 @@
 - A repair is one atomic change, and is synced when it returns. With no damage it does only what `sync` does.
 - A repair never puts leftovers of `remove_all` in "/lost+found". If a crash undid a `remove_all`, and later the summary is lost along with the path of all that the call had marked, a repair takes those for leftovers.
 - `repair` doesn't refuse, however much it would give up. Calling `check` first is the way to find that out.
-- On a volume without stamps, `repair` goes by which pages account for exactly the blocks in use. If an upload does that as well as its own leaf does, both are given up, though just one branch was damaged. An upload is believed only if its own leaf is lost and it accounts for exactly the blocks that leaf had. That leaf has to be under a lost branch, or be a root whose remains don't name the upload.
+- For nodes without stamps, `repair` goes by which pages account for exactly the blocks in use. If an upload does that as well as its own leaf does, both are given up, though just one branch was damaged. An upload is believed only if its own leaf is lost and it accounts for exactly the blocks that leaf had. That leaf has to be under a lost branch, or be a root whose remains don't name the upload.
+- On a volume with stamps, `repair` looks for nodes without them only on a sign that no upload could give: the summary shows that a version from before stamps has been there, or no counted node is missing, or a branch or what's left of one names such a node.
 - `repair` may fail with `no_space` and change nothing, but only if less is free than the volume's pages take, plus a few dozen blocks. The contents of leftovers count as free there, but their pages don't. Damage to just the summary or the bitmap is repaired even on a full disk.
-- Neither call reads contents, unless a branch of the tree is damaged. A lost root may be taken for a branch, if the summary is lost too or the volume has no stamps.
+- Neither call reads contents, unless a branch of the tree is damaged. A lost root may be taken for a branch, if the summary is lost too or a version from before stamps has used the volume.
 - `repair` also mends damage that only the next mount would meet: in a header, the saved index or the journal's last few blocks, even if that's both copies of the last commit. That takes a checkpoint, and isn't in the report.
-- A volume gets stamps when a file or a folder is made while its tree is one page, as on a new volume, or when a repair rebuilds its tree. It loses them if a version from before stamps has since taken or freed a block.
+- A volume gets stamps when a file or a folder is made while its tree is one page, as on a new volume, or when a repair rebuilds its tree. Nodes that a version from before stamps made later have none, until they're changed. The others keep theirs.

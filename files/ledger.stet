@@ -10,7 +10,12 @@ pub data Ledger {
   marked: BlockSet,
   is_bitmap_whole: Bool,
   secret: Secret,
-  node_count: Int?,
+  node_count: Size?,
+}
+
+// Whether some nodes are known to have been made without stamps.
+pub fn Ledger.lacks_stamps(self) -> Bool {
+  @secret == 0 or (@summary is not none and @node_count is none)
 }
 
 pub fn Space.ledger(self, edit examiner: Examiner) -> Ledger {
@@ -28,13 +33,8 @@ pub fn Space.ledger(self, edit examiner: Examiner) -> Ledger {
   }
 
   summary = examiner.read(@log, @summary())
-  secret = summary.map(found => @secret_in(found)) else spare_secret
-  node_count = if secret == 0 {
-    none
-  } else {
-    summary.map(found => saved_node_count(found) + @added_nodes)
-  }
-
+  secret = summary.map(found => secret_in(found.bytes)) else spare_secret
+  node_count = if summary is some(found) { @node_count_in(found) } else { none }
   Ledger { summary, marked, is_bitmap_whole, secret, node_count }
 }
 
@@ -69,7 +69,7 @@ pub fn Space.commit_around(edit self, before: Ledger) {
   for i, part in used.parts { @overwrite_bitmap(i, part, before.secret) }
   if before.summary is some(summary) {
     @log.overwrite(@summary(), summary.bytes[..page.body_size])
-    @set_secret(before.secret, before.node_count else 0)
+    @set_secret(before.secret, before.node_count)
     @set_free_count(@free_after_commit())
   }
 
@@ -78,7 +78,7 @@ pub fn Space.commit_around(edit self, before: Ledger) {
   @commit()
 }
 
-pub data Totals { last_id: u64, secret: Secret, node_count: Size, removal: Removal? }
+pub data Totals { last_id: u64, stamping: Stamping, removal: Removal? }
 
 // Commits with just these blocks in use. It reads neither the summary nor the bitmap.
 pub fn Space.commit_anew(
@@ -93,12 +93,12 @@ pub fn Space.commit_anew(
   for i in 0..bitmap_pages(@log.layout().block_count) {
     block = @bitmap_for(i * bits_per_page)
     if used.parts.has(i) or before.marked.parts.has(i) or damaged.has(block) {
-      @overwrite_bitmap(i, used.parts.get(i) else [0; page.body_size], totals.secret)
+      @overwrite_bitmap(i, used.parts.get(i) else [0; page.body_size], totals.stamping.secret)
     }
   }
 
   @log.overwrite(@summary(), page.zeros[..page.body_size])
-  @set_secret(totals.secret, totals.node_count)
+  @set_secret(totals.stamping.secret, totals.stamping.node_count)
   @set_free_count(@pool_size() - used.size())
   @log.change(@summary()).store_le64(last_id_at, totals.last_id)
   @set_unfinished_removal(totals.removal)

@@ -9,7 +9,7 @@ import ../journal/layout { Layout }
 import ../journal/page { Page, PageBytes }
 import ../problem { Problem }
 import ./block_set { BlockSet, Part }
-import ./stamps { Secret }
+import ./stamps { Secret, Stamping }
 
 pub const bits_per_page = 8 * page.body_size
 
@@ -29,10 +29,13 @@ const free_count_at = 0
 const cursor_at = 4  // The bit where the next search starts.
 const last_id_at = 8
 const secret_at = 16
-const node_count_at = 20      // Counts the pool's pages, if there's a secret.
+const node_count_at = 20      // Counts the pool's pages.
 const removed_folder_at = 24  // This is 0 unless a removal is unfinished.
 const removal_mark_at = 32
 const is_ours_at = 36  // This is 0 in a summary that an earlier version wrote.
+
+// This stands for the count of nodes once some of them are known to lack stamps.
+const uncounted = u32.max_value()
 
 pub data Run { first: u32, count: u32 }
 
@@ -117,41 +120,47 @@ fn Space.set_free_count(edit self, count: Int) {
 }
 
 fn Space.change_summary(edit self) -> edit Page fails Problem {
-  if not @log.view(@summary(), is_ours) { @take_over() }
+  if not @log.view(@summary(), is_ours) { @save_node_count() }
   @log.change(@summary())
 }
 
 fn is_ours(summary: PageBytes) -> Bool { summary.load_le32(is_ours_at) != 0 }
 
-// Settles for good whether an earlier version's secret holds.
-fn Space.take_over(edit self) {
-  secret = @secret_in(copy @log.change(@summary()))
-  edit summary = @log.change(@summary())
-  summary.store_le32(secret_at, secret)
-  summary.store_le32(is_ours_at, 1)
+// In an earlier version's summary, this also settles for good whether the count holds.
+fn Space.save_node_count(edit self) {
+  summary = copy @log.change(@summary())
+  @set_secret(secret_in(summary.bytes), @node_count_in(summary))
 }
 
-// Earlier versions with stamps kept a copy of the count of free blocks in the summary's stamp. One
-// from before stamps gives itself away by changing just the count.
-fn Space.secret_in(self, summary: Page) -> Secret {
-  secret = summary.bytes.load_le32(secret_at)
-  if secret == 0 or is_ours(summary.bytes) { return secret }
-  free_count = summary.bytes.load_le32(free_count_at)
-  if @log.confirm_stamp(@summary(), summary.stamp()) == free_count { secret } else { 0 }
+// Returns how many pages the pool has, unless some are known to lack stamps. A version from before
+// stamps that took as many blocks as it freed goes unnoticed, so the count may still be wrong.
+fn Space.node_count_in(self, summary: Page) -> Size? {
+  if secret_in(summary.bytes) == 0 { return none }
+
+  // Earlier versions with stamps kept a copy of the count of free blocks in the summary's stamp.
+  is_kept_up = is_ours(summary.bytes)
+    or @log.confirm_stamp(@summary(), summary.stamp()) == summary.bytes.load_le32(free_count_at)
+  saved = summary.bytes.load_le32(node_count_at)
+  if is_kept_up and saved != uncounted { Size.of(Int(saved) + @added_nodes) } else { none }
 }
 
-fn Space.secret(edit self) -> Secret { @log.view(@summary(), bytes => bytes.load_le32(secret_at)) }
+fn secret_in(summary: PageBytes) -> Secret { summary.load_le32(secret_at) }
+fn Space.secret(edit self) -> Secret { @log.view(@summary(), secret_in) }
 
-// Gives the volume a secret, if it has none. The pool mustn't have any pages.
+// Has every node stamped and counted from now on. The pool mustn't have any pages.
 pub fn Space.start_stamping(edit self) {
-  if @change_summary().bytes.load_le32(secret_at) == 0 { @set_secret(@next_secret, 0) }
+  summary = copy @change_summary()
+  secret = secret_in(summary.bytes)
+  if @node_count_in(summary) != 0 {
+    @set_secret(if secret == 0 { @next_secret } else { secret }, 0)
+  }
 }
 
-fn Space.set_secret(edit self, secret: Secret, node_count: Int) {
+fn Space.set_secret(edit self, secret: Secret, node_count: Size?) {
   edit summary = @log.change(@summary())
-  summary.store_le32(is_ours_at, 1)
+  if not is_ours(summary.bytes) { summary.store_le32(is_ours_at, 1) }
   summary.store_le32(secret_at, secret)
-  summary.store_le32(node_count_at, u32(node_count))
+  summary.store_le32(node_count_at, node_count.map(count => u32(count)) else uncounted)
   @added_nodes = 0
 }
 
@@ -312,15 +321,6 @@ fn Space.stamp_batch(edit self) {
       @log.change(block).set_stamp(secret)
     }
   }
-}
-
-fn saved_node_count(summary: Page) -> Int { summary.bytes.load_le32(node_count_at) }
-
-fn Space.save_node_count(edit self) {
-  edit summary = @change_summary()
-  count = saved_node_count(summary) + @added_nodes
-  if summary.bytes.load_le32(secret_at) != 0 { summary.store_le32(node_count_at, u32(count)) }
-  @added_nodes = 0
 }
 
 spec fn is_set(bits: [u8], bit: Int) -> Bool {

@@ -7,8 +7,11 @@
 import clock
 import ../journal/page { Page }
 
-// This is 0 on a volume whose nodes may not all have stamps.
+// This is 0 on a volume that has no stamps.
 pub type Secret = u32
+
+// There's no count of the pool's nodes if some are known to lack stamps.
+pub data Stamping { secret: Secret, node_count: Size? }
 
 pub fn new_secret() -> Secret { u32(1 + clock.random_id(u32.max_value())) }
 

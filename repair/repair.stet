@@ -4,7 +4,7 @@ import ../device { block_size }
 import ../files/block_set { BlockSet }
 import ../files/locations { Locations }
 import ../files/space { Run, Space, Totals }
-import ../files/stamps { Secret }
+import ../files/stamps { Stamping }
 import ../files/tree { Tree }
 import ../journal/journal { Journal }
 import ../problem { Problem }
@@ -167,28 +167,29 @@ pub fn Plan.carry_out(self, edit records: Tree, steps: Steps) {
   match steps {
     :sync | :checkpoint => records.pool.commit()
     :new_ledger => {
-      secret = if @survey.nodes.is_empty() {
-        records.pool.next_secret
+      stamping = if @survey.nodes.is_empty() {
+        Stamping { secret: records.pool.next_secret, node_count: 0 }
       } else {
-        @survey.shared_secret()
+        @survey.stamping()
       }
 
       // The tree stays as it is, and so do any leftovers in it.
-      @commit(edit records.pool, @survey.nodes, secret, @removed)
+      @commit(edit records.pool, @survey.nodes, stamping, @removed)
     }
     :new_tree(room) => {
       if room.needs_commit { records.pool.commit_around(@survey.ledger) }
       @rebuild(edit records, room.blocks)
-      @commit(edit records.pool, room.blocks, records.pool.next_secret, Leftovers {})
+      stamping = Stamping { secret: records.pool.next_secret, node_count: room.blocks.size }
+      @commit(edit records.pool, room.blocks, stamping, Leftovers {})
     }
   }
 }
 
-fn Plan.commit(self, edit pool: Space, nodes: [u32], secret: Secret, left: Leftovers) {
+fn Plan.commit(self, edit pool: Space, nodes: [u32], stamping: Stamping, left: Leftovers) {
   var used = pool.no_blocks()
   @add_used(edit used, nodes)
   for run in left.runs { used.add(run) }
-  totals = Totals { last_id: @kept.last_id, secret, node_count: nodes.size, removal: left.removal }
+  totals = Totals { last_id: @kept.last_id, stamping, removal: left.removal }
   pool.commit_anew(@survey.ledger, @survey.examiner.damaged, used, totals)
 }
 

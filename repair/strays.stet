@@ -41,6 +41,12 @@ pub fn contents_of(found: Page) -> List<Run> {
   node.readable_cells(found).filter_map(contents.extent_in).map(extent => extent.run())
 }
 
+// Returns the blocks that a damaged branch names. Its cells have the number 0, as no extent does.
+pub fn children_of(found: Page) -> List<u32> {
+  if node.level(found.bytes) == 0 { return [] }
+  node.readable_cells(found).filter(cell => cell.value.number == 0).map(cell => cell.value.tag)
+}
+
 // How far the candidates account for the blocks.
 pub type Fit =
   | exact

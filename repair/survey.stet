@@ -3,7 +3,7 @@
 import ../files/block_set { BlockSet }
 import ../files/node
 import ../files/space { Ledger, Run, Space }
-import ../files/stamps { Secret }
+import ../files/stamps { Secret, Stamping }
 import ../files/tree { Tree }
 import ../journal/journal { Examiner }
 import ../journal/page { Page }
@@ -18,6 +18,9 @@ pub data Survey {
   nodes: List<u32> = [],
   leaves: List<Page> = [],
 
+  // The branches that were under a lost one.
+  stray_branches: List<Page> = [],
+
   // How many of the nodes that the root leads to seem to have been stamped with each secret.
   secrets: Map<Secret, Int> = Map(),
 
@@ -29,17 +32,17 @@ pub fn of(tree: Tree) -> Survey {
   var examiner = Examiner.new(tree.pool.log)
   ledger = tree.pool.ledger(edit examiner)
   var survey = Survey { examiner, ledger }
-  under_lost_branches = survey.walk(tree)
-  if not under_lost_branches.is_empty() { survey.search(tree, under_lost_branches) }
+  lost_branches = survey.walk(tree)
+  if not lost_branches.is_empty() { survey.search(tree, lost_branches) }
   survey
 }
 
 // A node, and the keys that belong under it.
 data Place { block: u32, span: Span, is_leaf: Bool }
 
-// Reads the nodes that the root leads to, and returns the keys that were under lost branches.
-fn Survey.walk(edit self, tree: Tree) -> List<Span> {
-  var cut_off = List<Span>()
+// Reads the nodes that the root leads to, and returns the lost branches.
+fn Survey.walk(edit self, tree: Tree) -> List<Place> {
+  var cut_off = List<Place>()
   var pending: List<Place> = [
     Place { block: tree.pool.root(), span: spans.everything, is_leaf: false },
   ]
@@ -54,7 +57,7 @@ fn Survey.walk(edit self, tree: Tree) -> List<Span> {
       some(leaf) if node.level(leaf.bytes) == 0 => @leaves.push(leaf)
       some(branch) => pending.extend(children_of(branch, place.span).reversed())
       none if place.is_leaf => @gaps.push(place.span)
-      none => cut_off.push(place.span)
+      none => cut_off.push(place)
     }
   }
 
@@ -75,21 +78,22 @@ fn children_of(branch: Page, whole: Span) -> List<Place> {
 }
 
 // Adds the nodes that no branch leads to any more, and the gaps between them if any may be missing.
-fn Survey.search(edit self, tree: Tree, cut_off: [Span]) {
+fn Survey.search(edit self, tree: Tree, cut_off: [Place]) {
   has_lost_leaf = not @gaps.is_empty()
   are_known_whole = @add_known(tree)
-  has_all = if @ledger.secret != 0 {
-    @add_stamped(tree)
+  if @ledger.secret != 0 { @add_stamped(tree) }
+  has_all = if are_known_whole and not has_lost_leaf and @ledger.is_bitmap_whole {
+    @add_unstamped(tree, cut_off)
   } else {
-    are_known_whole and not has_lost_leaf and @add_unstamped(tree)
+    are_known_whole and @has_every_node(tree)
   }
 
-  if has_all and are_known_whole { return }
+  if has_all { return }
   fingered = tree.recent_leaves().filter(finger => not @examiner.lost.has(finger.leaf))
   var whole =
     @leaves.map(spans.inside) + fingered.map(finger => Span { low: finger.low, high: finger.high })
   whole.sort_by(span => span.low)
-  for span in cut_off { @gaps.extend(span.without(whole)) }
+  for branch in cut_off { @gaps.extend(branch.span.without(whole)) }
 }
 
 // Adds the nodes that the mount knows of. Returns false if any is lost.
@@ -99,7 +103,7 @@ fn Survey.add_known(edit self, tree: Tree) -> Bool {
     if block < space.pool_start(tree.pool.log.layout()) or not reached.add(block) { continue }
     @nodes.push(block)
     match @examiner.read(tree.pool.log, block) {
-      some(found) => if node.level(found.bytes) == 0 { @leaves.push(found) }
+      some(found) => @keep(found)
       none => are_whole = false
     }
   }
@@ -107,29 +111,51 @@ fn Survey.add_known(edit self, tree: Tree) -> Bool {
   are_whole
 }
 
-// This and `add_unstamped` return whether every node has been found.
-fn Survey.add_stamped(edit self, tree: Tree) -> Bool {
+fn Survey.add_stamped(edit self, tree: Tree) {
   // With no nodes under it, the root was a leaf.
-  if @ledger.node_count == @nodes.size { return @nodes.size > 0 }
+  if @ledger.node_count == 0 { return }
 
   blocks = @unexplained(tree.pool).list()
   candidates = blocks.filter_map(block => strays.read(block, @ledger.secret))
-  Choice { chosen, fit } = strays.choose(candidates, blocks, @ledger.is_bitmap_whole)
-  @add(chosen)
-  if @ledger.node_count is some(count) { return @nodes.size == count }
-  @nodes.size > 0 and @ledger.is_bitmap_whole and fit == :exact
+  @add(strays.choose(candidates, blocks, @ledger.is_bitmap_whole).chosen)
 }
 
-fn Survey.add_unstamped(edit self, tree: Tree) -> Bool {
-  if not @ledger.is_bitmap_whole { return false }
+// This is for when the lost branches are all the damage that's known, so that the nodes have to
+// account for every used block. Returns whether they do.
+fn Survey.add_unstamped(edit self, tree: Tree, lost_branches: [Place]) -> Bool {
   blocks = @unexplained(tree.pool).list()
-  candidates = @worth_reading(tree, blocks).filter_map(block => strays.read(block, 0))
+  is_needed = not blocks.is_empty() and @lacks_stamps(tree, lost_branches, blocks)
+  readable = if is_needed { @worth_reading(tree, blocks) } else { [] }
+  candidates = readable.filter_map(block => strays.read(block, 0))
   Choice { chosen, fit } = strays.choose(candidates, blocks, true)
 
   // If the root was a branch, it had two children. If not, it's the lost leaf of every upload.
   if fit == :broken or @nodes.size + chosen.size < 2 { return false }
   @add(chosen)
   fit == :exact
+}
+
+// Whether there's a sign of nodes without stamps among these blocks that no upload could give.
+// Without one, they may be a lost leaf and its files, and one of those may look like a leaf.
+fn Survey.lacks_stamps(edit self, tree: Tree, lost_branches: [Place], blocks: [u32]) -> Bool {
+  if @ledger.lacks_stamps() { return true }
+
+  // No node that was counted is missing, so nothing else could have left blocks unexplained.
+  if @ledger.node_count is some(count) and not @nodes.is_empty() and count <= @nodes.size {
+    return true
+  }
+
+  remains = lost_branches.filter_map(branch => @examiner.remains(tree.pool.log, branch.block))
+  children = Set.of((remains + @stray_branches).flat_map(strays.children_of))
+  blocks.any(block => children.has(block) and strays.read(block, 0) is not none)
+}
+
+// This is for when there's other damage, which can leave blocks unexplained.
+fn Survey.has_every_node(self, tree: Tree) -> Bool {
+  if @nodes.is_empty() { return false }
+  blocks = @unexplained(tree.pool).list()
+  count = @ledger.node_count else return @ledger.is_bitmap_whole and blocks.is_empty()
+  @nodes.size == count and blocks.all(block => strays.read(block, 0) is none)
 }
 
 // If a lost root was the only leaf, then what's left of it may still say that these are contents.
@@ -143,19 +169,24 @@ fn Survey.worth_reading(edit self, tree: Tree, blocks: [u32]) -> List<u32> {
 fn Survey.add(edit self, chosen: [Stray]) {
   for stray in chosen {
     @nodes.push(stray.block)
-    if node.level(stray.found.bytes) == 0 { @leaves.push(stray.found) }
+    @keep(stray.found)
   }
 }
 
-// Returns the secret that every node has, or 0 if they don't share one. Any one stamp may have been
-// misread, so unless the summary has the secret, it takes two that agree.
-pub fn Survey.shared_secret(self) -> Secret {
+fn Survey.keep(edit self, found: Page) {
+  if node.level(found.bytes) == 0 { @leaves.push(found) } else { @stray_branches.push(found) }
+}
+
+// Returns how the nodes are stamped, if none is lost. Any one stamp may have been misread, so
+// unless the summary has the secret, it takes two that agree.
+pub fn Survey.stamping(self) -> Stamping {
   agreed = @secrets.keys()
-    .filter(secret => @secrets[secret] + Int(secret == @ledger.secret) > 1)
-    .max_by(secret => @secrets[secret])
+    .filter(found => @secrets[found] + Int(found == @ledger.secret) > 1)
+    .max_by(found => @secrets[found])
   is_saved = @ledger.summary is not none and @ledger.secret != 0
-  likeliest = if is_saved { @ledger.secret } else { agreed else 0 }
-  if @secrets.all((secret, _) => stamps.are_alike(secret, likeliest)) { likeliest } else { 0 }
+  secret = if is_saved { @ledger.secret } else { agreed else 0 }
+  are_stamped = @secrets.all((found, _) => stamps.are_alike(found, secret))
+  Stamping { secret, node_count: if are_stamped { @nodes.size } else { none } }
 }
 
 // Returns the gaps that may have had extents. None did if every used block is accounted for.

@@ -95,6 +95,18 @@ test "a bit of the summary that's flipped in ordinary use costs a later repair n
   expect cost_of_root_and_leaf(disk) == (1936, 65)
 }
 
+test "a bit that's flipped in the stamp of an earlier version's summary costs no file" {
+  clean = teams.recovered(old_volume.mixed_disk())
+  pages = with Device = copy clean { teams.pages() }
+  [plain, flipped] = [false, true].map(is_flipped => {
+    var disk = teams.with_damage(teams.with_damage(clean, pages[1]), pages[4])
+    if is_flipped { disk.flip_bit(pages[0], stamp_bit) }
+    files_on(Job.repair.outcome(Misreader { disk }).1)
+  }) else panic("there are two")
+
+  expect flipped == plain and plain.size > 200
+}
+
 test "a bad read of a leaf in a harmless repair costs a later repair no file" {
   clean = teams.recovered(teams.crashed_disk())
   disk = teams.with_damage(clean, each(teams.bitmap, teams.summary))

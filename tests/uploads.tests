@@ -157,6 +157,18 @@ test "a forged page isn't believed when the bitmap or the leaf that has it is lo
   if has_stamps and other == last { expect everything().size > 950 }
 }
 
+test "nor is it believed when nothing is left of the root, or of the leaf that has it" {
+  forge_as(:mirror, upload(1))
+  before = everything()
+  last = teams.leaves().last()?.block else panic("there's a leaf")
+  for block in [last, teams.root].first_items(each(1, 2)) {
+    expect Device.write(block, page.zeros) is :done
+  }
+
+  expect repaired_after([teams.root] + [teams.summary].first_items(each(0, 1))).lost.has("/upload")
+  expect everything().all((path, kept) => before.get(path) == kept) and everything().size > 950
+}
+
 test "the stamps still tell a forged page when the summary is lost with the root" {
   if each(false, true) {
     _ = teams.recovered_volume()
