@@ -1,7 +1,9 @@
 // A repair after a crash in `remove_all` brings back nothing that was removed, and loses nothing
 // that wasn't.
 
+import random
 import ../device { Device, block_size }
+import ../journal/page
 import ../quickmount { Report, Volume }
 import ../simulated { SimulatedDisk }
 import ./large_removals { Scene, has_leftovers, round_count, shape }
@@ -139,8 +141,6 @@ test "a removal that a crash undid costs a repair nothing, even while a later on
   }
 
   for leaf in with Device = copy clean { teams.leaves() } {
-    // With the summary and the folder's own name both lost, nothing says that it wasn't removed.
-    if is_summary_lost and leaf.names.has("old") { continue }
     with Device = teams.with_damage(clean, leaf.block) {
       if is_summary_lost { Device.flip_bit(summary, 300) }
       var volume = quickmount.mount()
@@ -153,6 +153,69 @@ test "a removal that a crash undid costs a repair nothing, even while a later on
   with Device = teams.with_damage(clean, summary) {
     var volume = quickmount.mount()
     expect repaired(edit volume) == (Report { damaged: [summary] }, before)
+  }
+}
+
+// Mounts and reads some files, so that their pages or their locations are in memory. Then it
+// damages some pages and repairs.
+fn cost_of(damaged: [Int], take disk: SimulatedDisk, paths: [Text]) -> (Report, Model) {
+  var volume = with Device = edit disk { quickmount.mount(40) }
+  with Device = edit disk {
+    for path in paths { _ = volume.read_all(volume.open(path)) }
+  }
+
+  for block in damaged { disk.flip_bit(block, 300) }
+  with Device = edit disk { repaired(edit volume) }
+}
+
+test "any two damaged pages cost just what they would have without a removal that was undone" {
+  set_time_limit(120s)
+  scene = Scene.new()
+  (plain, marked) = (with_room(scene.disk), with_room(undone(scene)))
+  pages = with Device = copy plain { teams.pages() }
+  likely = pages[..3] + [with Device = copy plain { teams.leaf_with("old") }]
+  files = scene.before.keys().filter(path => scene.before[path] is :file(_))
+  var rng = random.new(each(0..3))
+  for _ in 0..100 {
+    damaged = Set.of(List.filled_by(2, _ => {
+      rng.choice(if rng.chance(0.6) { likely } else { pages }) else panic("there are pages")
+    })).keys()
+
+    share = [0.0, 0.01, 0.5][rng.below(3)]
+    paths = files.filter(_ => rng.chance(share))
+    expect cost_of(damaged, marked, paths) == cost_of(damaged, plain, paths)
+  }
+}
+
+// Makes the root say nothing about removals, as under an earlier version, or else damages it.
+fn without_roots_word(take disk: SimulatedDisk, is_damaged: Bool) -> SimulatedDisk {
+  if is_damaged { return teams.with_damage(disk, summary + 1) }
+  var bytes = copy disk.block(summary + 1)
+  bytes.store_le32(page.body_size + 4, 0)
+  with Device = edit disk {
+    expect Device.write(summary + 1, bytes) is :done and Device.flush() is :done
+  }
+
+  disk
+}
+
+test "where nothing on the disk tells, a file with a handle is kept, and leftovers still go" {
+  set_time_limit(120s)
+  scene = Scene.new()
+  (is_undone, is_root_damaged) = (each(true, false), each(true, false))
+  var disk = with_room(if is_undone { undone(scene) } else { scene.cut_short() })
+  top = if is_undone { "old" } else { "kept" }
+  var volume = with Device = edit disk { quickmount.mount(2) }
+  (names, file) = with Device = edit disk {
+    (teams.leaf_with("kept"), volume.open("{top}/{top}5/{top.pad_end(250, 'f')}"))
+  }
+
+  disk = without_roots_word(disk, is_root_damaged)
+  for block in [summary, names] { disk.flip_bit(block, 300) }
+  with Device = edit disk {
+    found = repaired(edit volume).1
+    expect volume.read_all(file) == "{top}/{top}5".bytes
+    expect file_count(found) == file_count(if is_undone { scene.before } else { scene.after })
   }
 }
 
