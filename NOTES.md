@@ -46,7 +46,7 @@
 - An append rewrites its file's last block with the earlier bytes unchanged. So a device has to keep the promise in device.stet, that a torn write leaves each byte old or new.
 - A volume that any earlier version wrote mounts as it is. Its first commit or checkpoint converts it, as a `sync` may, and then earlier versions can't be used on it.
 - An `ImageFile` locks its file, and a second one on that file fails with `busy`, unless both can only read. On a file system that has no locks, nothing keeps a second one out.
-- A volume can use up to half as much memory again as its cache, to remember where names and files are.
+- A volume can use up to half as much memory again as its cache, to remember where names and files are. It also keeps a bit for each file from an earlier mount that has been opened, or some 30 bytes for one whose id is far from the others'.
 - `check` writes nothing, and returns the report that `repair` would. Neither needs recovery to have finished, and both fail with `needs_mount` when any other call would. A volume that doesn't mount can't be repaired.
 - `damaged` includes a page that's damaged on the disk but whole in memory, which loses nothing. `lost` has only the files that still had a path, and every path in a report follows any move to "/lost+found".
 - A repair keeps the path, bytes and handles of each file that could be opened and read whole, even if only from memory. One damaged page costs only what that page recorded. With several, more may be given up where keeping it would be a guess.
@@ -54,7 +54,7 @@
 - A file that lost the record of its size, or of where any of its bytes are, is removed, and its handles fail with `missing`. So is one with a gap that a lost page may have filled.
 - After a repair no call fails with `damaged` until there's new damage, and all space that nothing uses is free.
 - A repair is one atomic change, and is synced when it returns. With no damage it does only what `sync` does.
-- A repair never puts leftovers of `remove_all` in "/lost+found". If a crash undid a `remove_all`, and later the summary is lost along with the path of all that the call had marked, a repair takes those for leftovers.
+- A repair never puts leftovers of `remove_all` in "/lost+found". One that a crash undid doesn't change what any two damaged pages cost. README.md has the limit beyond that.
 - `repair` doesn't refuse, however much it would give up. Calling `check` first is the way to find that out.
 - For nodes without stamps, `repair` goes by which pages account for exactly the blocks in use. If an upload does that as well as its own leaf does, both are given up, though just one branch was damaged. An upload is believed only if its own leaf is lost and it accounts for exactly the blocks that leaf had. That leaf has to be under a lost branch, or be a root whose remains don't name the upload.
 - On a volume with stamps, `repair` looks for nodes without them only on a sign that no upload could give: the summary shows that a version from before stamps has been there, or no counted node is missing, or a branch or what's left of one names such a node.

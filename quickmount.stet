@@ -7,7 +7,7 @@ pub module
 
 import ./device { Device, block_size }
 import ./files/contents
-import ./files/handles { Handles }
+import ./files/handles { Given, Handles }
 import ./files/locations { Locations }
 import ./files/names { Item, Slot }
 import ./files/removal { Step, Sweep }
@@ -62,9 +62,7 @@ pub unique type Volume {
   tree: Tree,
   known: Locations,
   handles: Handles,
-
-  // The highest id that a handle has. A repair needs it if the summary is lost.
-  last_given: u64 = 0,
+  given: Given = Given.new(),
 
   // Stays true if a change stops partway, so that half of it is never seen or committed.
   is_changing: Bool = false,
@@ -258,13 +256,15 @@ pub fn Volume.create(edit self, path: Str) -> File fails Problem uses Device {
   })
 
   @known.note(created, none)
-  @handle_for(created)
+  @given.note_created(created)
+  @handles.give(created)
 }
 
 pub fn Volume.open(edit self, path: Str) -> File fails Problem uses Device {
   item = @find(path)
   if item.kind != :file { fail Problem.not_a_file }
-  @handle_for(item.id)
+  @given.note_opened(item.id)
+  @handles.give(item.id)
 }
 
 pub fn Volume.size(edit self, file: File) -> Size fails Problem uses Device {
@@ -338,7 +338,7 @@ pub fn Volume.check(self) -> Report fails Problem uses Device {
   claim never uses Device.flush
 
   @check_usable()
-  repair.plan(@tree, @known, @last_given).report
+  repair.plan(@tree, @known, @given).report
 }
 
 // Makes the volume whole in one atomic change, syncs it, and says what the damage has cost. Unless
@@ -350,7 +350,7 @@ pub fn Volume.repair(edit self) -> ignorable Report fails Problem uses Device {
   claim if succeeds and result.damaged.is_empty() { repair.has_changed_no_page() }
 
   @check_usable()
-  plan = repair.plan(@tree, @known, @last_given)
+  plan = repair.plan(@tree, @known, @given)
   steps = plan.steps(@tree.pool)
 
   // This doesn't go through `change`, which may need the damaged pages.
@@ -358,11 +358,6 @@ pub fn Volume.repair(edit self) -> ignorable Report fails Problem uses Device {
   plan.carry_out(edit @tree, steps)
   @is_changing = false
   plan.report
-}
-
-fn Volume.handle_for(edit self, id: u64) -> File {
-  @last_given = max(@last_given, id)
-  @handles.give(id)
 }
 
 fn Volume.check_usable(self) {

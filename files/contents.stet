@@ -34,10 +34,11 @@ pub data Location { first: u32, size: u32 }
 // Visits the files whose keys are near this one's, and again with each location that's found.
 pub fn each_file_near(edit tree: Tree, file: u64, visit: fn(u64, Location?)) {
   var sized: u64? = none, file_size = u64(0)
+  are_marks_void = tree.is_clear_of_leftovers()
   tree.each_near(size_key(file), cell => {
     if cell.key.offset == 0 and cell.key.name.is_empty() {
       // A marked file may be gone, and a repair would bring it back if it were remembered.
-      sized = if mark_in(cell) == 0 { cell.key.owner } else { none }
+      sized = if mark_in(cell) == 0 or are_marks_void { cell.key.owner } else { none }
       file_size = cell.value.number
       visit(cell.key.owner, none)
     } else if cell.key.offset == 1 and sized == cell.key.owner and cell.value.number >= file_size {

@@ -23,3 +23,30 @@ pub fn Handles.id_of(self, file: File) -> u64 {
   if file.mount != @mount { fail Problem.stale }
   file.id
 }
+
+// Which files have been given handles on this mount, as far as a repair needs to know.
+pub type Given {
+  // No id up to this one may be used again, even if the summary is lost.
+  pub readonly last: u64 = 0,
+
+  // Has a bit for each file that has been opened, and is from an earlier mount. Only those can have
+  // the mark of a removal that a crash undid.
+  opened: Map<u64, u64> = Map(),
+  first_created: u64 = u64.max_value(),
+}
+
+pub fn Given.new() -> Given { Given {} }
+
+pub fn Given.note_created(edit self, id: u64) {
+  @last = max(@last, id)
+  @first_created = min(@first_created, id)
+}
+
+pub fn Given.note_opened(edit self, id: u64) {
+  @last = max(@last, id)
+  if id < @first_created { @opened.get_or_insert(id / 64, 0) |= u64(1) << (id % 64) }
+}
+
+pub fn Given.has_opened(self, id: u64) -> Bool {
+  @opened.get(id / 64) is some(bits) and (bits >> (id % 64)) & 1 == 1
+}

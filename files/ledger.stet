@@ -101,7 +101,7 @@ pub fn Space.commit_anew(
   @set_secret(totals.stamping.secret, totals.stamping.node_count)
   @set_free_count(@pool_size() - used.size())
   @log.change(@summary()).store_le64(last_id_at, totals.last_id)
-  @set_unfinished_removal(totals.removal)
+  @save_removal(totals.removal)
   @released.clear()
   @released_count = 0
   @commit()

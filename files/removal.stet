@@ -7,7 +7,7 @@
 //
 // Damage could make a leftover look like a file that lost its name. So that a repair can tell them
 // apart, everything in the folder is marked first. The marks mean nothing until the summary has the
-// same one, so a crash among them leaves the folder as it was.
+// same one, so a crash among them leaves the folder as it was. The root's stamp has a copy.
 
 import ./contents
 import ./names { Link, Slot }

@@ -180,13 +180,27 @@ fn removal_in(summary: PageBytes) -> Removal? {
 }
 
 pub fn Space.set_unfinished_removal(edit self, removal: Removal?) {
+  @save_removal(removal)
+  @stamp_root()
+}
+
+fn Space.stamp_root(edit self) {
+  mark = @unfinished_removal()?.mark else 0
+  @log.change(@root()).set_stamp(stamps.for_root(mark))
+}
+
+fn Space.save_removal(edit self, removal: Removal?) {
   edit summary = @change_summary()
   summary.store_le64(removed_folder_at, removal?.folder else 0)
   summary.store_le32(removal_mark_at, removal?.mark else 0)
 }
 
 // Returns a mark that isn't 0. It uses up an id, so it won't be given again for 2^31 - 1 ids.
-pub fn Space.new_mark(edit self) -> Mark { u32(1 + (@new_id() - 1) % ((1 << 31) - 1)) }
+pub fn Space.new_mark(edit self) -> Mark {
+  // If the root's stamp is blank, it couldn't show that a crash had undone this removal.
+  @stamp_root()
+  u32(1 + (@new_id() - 1) % ((1 << 31) - 1))
+}
 
 // Returns some free blocks in a row, and at least one. Callers check first that there's room.
 pub fn Space.allocate(edit self, max_count: Size) -> Run {
@@ -319,6 +333,8 @@ fn Space.stamp_batch(edit self) {
       stamps.stamp(edit @log.change(block), block, secret)
     } else if block > @root() {
       @log.change(block).set_stamp(secret)
+    } else if block == @root() {
+      @stamp_root()
     }
   }
 }

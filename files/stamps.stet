@@ -24,6 +24,15 @@ pub fn has_stamp(node: Page, block: u32, secret: Secret) -> Bool {
   are_alike(secret_of(node, block), secret)
 }
 
+// The root's stamp repeats the mark of the unfinished removal, or 0 if there's none, for when the
+// summary is lost. An earlier version left it blank.
+pub fn for_root(mark: u32) -> u32 { mix(mark +% 1) }
+
+// Whether a root's stamp shows that nothing with this mark is left over from a removal.
+pub fn rules_out(root_stamp: u32, mark: u32) -> Bool {
+  not are_alike(root_stamp, 0) and not are_alike(root_stamp, for_root(mark))
+}
+
 // Whether one of these could be a bad read of the other.
 pub fn are_alike(a: u32, b: u32) -> Bool { (a ^ b).count_ones() <= 1 }
 

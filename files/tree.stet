@@ -9,6 +9,7 @@ import ../problem { Problem }
 import ./node { Cell, Key, Value }
 import ./shortcuts { Shortcut, Shortcuts }
 import ./space { Space }
+import ./stamps
 
 const finger_count = 4
 
@@ -32,6 +33,9 @@ pub type Tree {
   fingers: [Finger; finger_count] = [no_finger; finger_count],
   next_finger: Int where 0 <= it < finger_count = 0,
   names: Shortcuts,
+
+  // The root's stamp, as the last search from there saw it.
+  root_stamp: u32 = 0,
 }
   // No finger outlives a split, or the freeing of a node.
   claim every pub method {
@@ -45,6 +49,11 @@ pub fn Tree.new(take pool: Space) -> Tree {
 }
 
 pub fn Tree.recent_leaves(self) -> List<Finger> { @fingers.filter(finger => finger != no_finger) }
+
+// Whether the root is known to say that no removal has leftovers.
+pub fn Tree.is_clear_of_leftovers(self) -> Bool {
+  stamps.are_alike(@root_stamp, stamps.for_root(0))
+}
 
 pub type Height = Int where 1 <= it <= 256
 
@@ -128,7 +137,9 @@ inline fn Tree.leaf_for(edit self, key: Key) -> u32 {
 
 fn Tree.descend(edit self, key: Key) -> u32 {
   var finger = Finger { leaf: @pool.root(), low: (0, 0), high: (u64.max_value(), 0) }
-  var level = @height() - 1
+  (top, stamp) = @pool.log.view(finger.leaf, bytes => (node.level(bytes), page.stamp_in(bytes)))
+  @root_stamp = stamp
+  var level = Int(top)
   while level > 0 {
     finger = @pool.log.view(finger.leaf, bytes => narrowed(finger, bytes, key))
     level -= 1

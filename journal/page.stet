@@ -95,7 +95,9 @@ pub fn Page.seal(edit self, block: u32) {
 }
 
 // The stamp shares a word with the checksum, so it adds nothing to a patch.
-pub fn Page.stamp(self) -> u32 { @bytes.load_le32(body_size + 4) }
+pub fn Page.stamp(self) -> u32 { stamp_in(@bytes) }
+
+pub fn stamp_in(page: PageBytes) -> u32 { page.load_le32(body_size + 4) }
 
 pub fn Page.set_stamp(edit self, stamp: u32) {
   @span(body_size + 4, used_size).store_le32(0, stamp)

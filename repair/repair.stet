@@ -2,6 +2,7 @@
 
 import ../device { block_size }
 import ../files/block_set { BlockSet }
+import ../files/handles { Given }
 import ../files/locations { Locations }
 import ../files/space { Run, Space, Totals }
 import ../files/stamps { Stamping }
@@ -29,16 +30,15 @@ pub type Plan {
   removed: Leftovers = Leftovers {},
 }
 
-// No id up to `last_given` is used again, since a handle may have it.
-pub fn plan(records: Tree, known: Locations, last_given: u64) -> Plan {
+pub fn plan(records: Tree, known: Locations, given: Given) -> Plan {
   found = survey.of(records)
   damaged = found.examiner.damaged.map(block => Int(block)).sorted()
   if damaged.is_empty() {
     return Plan { report: Report {}, survey: found, kept: Inventory { last_id: 0 } }
   }
 
-  var kept = inventory.of(found.leaves, found.ledger.last_id() else last_given)
-  removed = leftovers.take_from(edit kept, found.ledger)
+  var kept = inventory.of(found.leaves, found.ledger.last_id() else given.last)
+  removed = leftovers.take_from(edit kept, found, given)
   salvage.drop_broken(edit kept, found.extent_gaps(records.pool), known)
   report = Report { ..salvage.mend_names(edit kept, found.gaps), damaged }
   Plan { report, survey: found, kept, removed }

@@ -24,6 +24,9 @@ pub data Survey {
   // How many of the nodes that the root leads to seem to have been stamped with each secret.
   secrets: Map<Secret, Int> = Map(),
 
+  // This is blank if the root is lost.
+  root_stamp: u32 = 0,
+
   // Where lost leaves may have had keys.
   gaps: List<Span> = [],
 }
@@ -48,7 +51,9 @@ fn Survey.walk(edit self, tree: Tree) -> List<Place> {
   ]
   while pending.pop() is some(place) {
     found = @examiner.read(tree.pool.log, place.block)
-    if place.block != tree.pool.root() {
+    if place.block == tree.pool.root() {
+      @root_stamp = found?.stamp() else 0
+    } else {
       @nodes.push(place.block)
       if found is some(whole) { @secrets.increment(stamps.secret_of(whole, place.block)) }
     }
