@@ -1,8 +1,11 @@
 // The space of what's removed comes back, though files that stay shared its pages.
 
-import ../device { Device }
+import random { Rng }
+import ../device { Device, block_size }
 import ../quickmount { Volume }
 import ../simulated { SimulatedDisk }
+import ./model
+import ./teams
 
 fn fresh() -> Volume {
   quickmount.format()
@@ -43,4 +46,80 @@ test "when all but one team is removed, little more than that one's space stays 
 
   // By itself, that team takes 16,945,152 bytes, of which 16,384,000 are contents.
   expect free - volume.free_bytes() <= 18_644_992
+}
+
+// A file has a byte in every other block, so that each byte takes an extent and a block.
+data Made { path: Text, extent_count: Int, stays: Bool }
+
+fn make(edit volume: Volume, made: Made) {
+  file = volume.create(made.path)
+  for i in 0..made.extent_count { volume.write(file, 2 * i * block_size, "x") }
+}
+
+// Those that stay are scattered, evenly spaced or in runs. They're in /kept, or in /both among some
+// that go. The rest are in /gone.
+fn some_round(edit rng: Rng, round: Int) -> List<Made> {
+  (period, run) = ([2, 5, 30, 130, 700][rng.below(5)], [1, 1, 3, 60][rng.below(4)])
+  (is_scattered, mixed_share) = (rng.chance(0.5), [0.0, 0.5, 1.0][rng.below(3)])
+  lengths = List.filled_by(2, _ => [0, 20, 255][rng.below(3)])
+  List.filled_by(rng.below(2000), i => {
+    stays = if is_scattered { rng.below(period) == 0 } else { i % (period + run) < run }
+    folder = if rng.chance(mixed_share) { "both" } else if stays { "kept" } else { "gone" }
+    Made {
+      path: "{folder}/{"{round}.{i}".pad_end(lengths[Int(stays)], 'x')}",
+      extent_count: if rng.chance(0.02) { rng.below(4) } else { 0 },
+      stays,
+    }
+  })
+}
+
+fn with_folders() -> Volume {
+  var volume = fresh()
+  for folder in ["kept", "both"] { volume.make_folder(folder) }
+  volume
+}
+
+test "the records of the files that stay take at most four times their own space, and four blocks" (
+  seed: u32,
+) {
+  set_time_limit(120s)
+  var rng = random.new(seed), disk = SimulatedDisk.new(3000), alone = SimulatedDisk.new(3000)
+  var volume = with Device = edit disk { with_folders() }
+  var twin = with Device = edit alone { with_folders() }
+  var free = with Device = edit disk { volume.free_bytes() }
+  for round in 0..1 + rng.below(3) {
+    all = some_round(edit rng, round)
+    var going = all.filter(made => not made.stays).map(made => made.path)
+    if rng.chance(0.5) { going.retain(path => path.starts_with("both")) }
+    match rng.below(3) {
+      0 => rng.shuffle(edit going)
+      1 => going.reverse()
+      else => {}
+    }
+
+    left = with Device = edit disk {
+      volume.make_folder("gone")
+      for made in all { make(edit volume, made) }
+      for path in going { volume.remove(path) }
+      volume.remove_all("gone")
+      volume.free_bytes()
+    }
+
+    with Device = edit alone {
+      for made in all.filter(each => each.stays) {
+        make(edit twin, made)
+        free -= made.extent_count * block_size
+      }
+
+      expect free - left <= 4 * (free - twin.free_bytes()) + 4 * block_size
+    }
+  }
+
+  expected = with Device = edit alone { model.dump(edit twin) }
+  with Device = edit disk {
+    expect model.dump(edit volume) == expected
+    volume.sync()
+  }
+
+  teams.expect_whole(disk)
 }
