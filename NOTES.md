@@ -16,7 +16,7 @@
 10. A repair never takes away a file that I could still read, even if it meets a crash or one bad read. After it and the next mount, every such file is there, and nothing that I removed.
 11. A repair never brings back what I removed, and never takes a file's contents for the volume's own records, whatever a team has uploaded. That holds in full on a volume whose nodes all have stamps. Any other has the limit on uploads that's given below.
 12. `remove_all` touches nothing outside its path. Every other file keeps its path, its bytes and its handles.
-13. I get back all of the space that the files and folders removed by `remove_all` took.
+13. The space of what I remove comes back, with `remove` or `remove_all`. The records of the files that stay take at most four times what they would if made by themselves, plus four blocks. Space that an earlier version held back needn't return.
 
 ## Other rules
 - A change is safe from a crash once `sync` has returned, so many calls can share one commit.
@@ -28,6 +28,7 @@
 - `create` fails if the name is taken. `rename` replaces a file with a file, or an empty folder with a folder. `remove` refuses a folder that isn't empty.
 - `remove_all` removes a file, or a folder with all that's in it, and returns how many files that was. It refuses a path as `remove` does, but never with `not_empty`, and the name can be used again at once. It's atomic, however large the folder is.
 - After a crash in `remove_all`, the folder may be gone while some of its records are left over. They're cleared by `free_bytes`, which writes for nothing else, by the next `remove_all` of a folder that has entries, or by a call that needs their space, which clears only as much as it needs. `recover` leaves them alone. Until a `repair`, damage to them fails those calls with `damaged`.
+- A removal doesn't fail for a neighboring page that's damaged or can't be read. It leaves that page unmerged, so a block may stay in use until a repair or a later removal there.
 - `remove_all` reads the folder's records first, so damage to one fails it with `damaged` and changes nothing. If it fails later than that, the next mount has all of the folder or none of it.
 - A file's handle follows it through a rename, and fails with `missing` once it's removed. On any other mount, of any volume, a call that's given it fails with `stale` and changes nothing. That's so even if its file survived, and even if the volume needs mounting. Mounts are told apart by a random number of 63 bits.
 - A file has up to 2^56 bytes. A gap reads as zeros and takes no space.

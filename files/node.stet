@@ -4,7 +4,8 @@
 
 import ../journal/page { Page, PageBytes, body_size }
 
-const level_at = 0  // This is 0 in a leaf.
+const level_at = 0   // This is 0 in a leaf.
+const credit_at = 1  // How many more words a leaf can lose before its neighbors are looked at.
 const count_at = 2
 const heap_size_at = 4  // Includes the cells that have been removed.
 const slots_at = 6
@@ -19,6 +20,12 @@ const name_at = 29
 
 pub const max_name_size = 255
 pub const max_count = (body_size - slots_at) / (slot_size + name_at)
+
+// A merged node has room for two of the largest cells, so that a key that comes and goes can't
+// split it and merge it by turns.
+pub const max_merged_size = body_size - slots_at - 2 * (slot_size + name_at + max_name_size)
+
+const max_credit = 32
 
 // Keys are ordered by these fields, in turn.
 pub data Key { owner: u64, offset: u64, name: [u8] }
@@ -256,6 +263,22 @@ pub fn remove(edit node: Page, i: Int) {
   edit slots = node.span(slots_at + i * slot_size, slots_at + (left + 1) * slot_size)
   slots.copy_items(slot_size, 0, slots.size - slot_size)
   node.store_le16(count_at, u16(left))
+}
+
+// Takes note that a leaf has lost a key. Returns whether it's time to try merging it, as it is
+// after its first loss, and then after each 256 bytes or quarter of its cells.
+pub fn note_loss(edit leaf: Page, key: Key) -> Bool {
+  credit = Int(leaf.bytes[credit_at]) - space_for(key).ceil_div(8)
+  next = if credit < 0 { min(count(leaf.bytes), max_credit) } else { credit }
+  leaf.span(credit_at, credit_at + 1).fill(u8(next))
+  credit < 0
+}
+
+// Returns how many bytes a node's cells and their slots take.
+pub fn size(node: PageBytes) -> Int {
+  var total = count(node) * (slot_size + name_at)
+  for i in 0..count(node) { total += node[cell_start(node, i) + name_size_at] }
+  total
 }
 
 pub fn fits(all: [Cell]) -> Bool { slots_at + all.sum(each => space_for(each.key)) <= body_size }

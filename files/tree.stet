@@ -1,7 +1,9 @@
 // The B+ tree that has all of a volume's names, sizes and extents.
 //
-// Its root never moves. A node is freed when it's empty, and isn't merged before that, so removing
-// a key or changing its value never needs a free block.
+// Its root never moves. A node is freed when it's empty, or is merged with its neighbor. Cells are
+// never shared out between two, so removing a key or changing its value never needs a free block.
+
+part merging
 
 import ../journal/journal { Journal }
 import ../journal/page { Page, PageBytes, body_size }
@@ -353,13 +355,21 @@ pub fn Tree.remove(edit self, key: Key) {
   place = @locate(leaf, key)
   if not place.is_exact { return }
   if place.count > 1 {
-    node.remove(edit @pool.log.change(leaf), place.end - 1)
+    edit changed = @pool.log.change(leaf)
+    node.remove(edit changed, place.end - 1)
+    if node.note_loss(edit changed, key) and @merge_around(key, :leaf) { @lower_root() }
     return
   }
 
   @forget_fingers()
+  _ = @remove_under(@pool.root(), key)
+  _ = @merge_around(key, :any_node)
+  @lower_root()
+}
+
+// Has the root take the place of an only child.
+fn Tree.lower_root(edit self) {
   root = @pool.root()
-  _ = @remove_under(root, key)
   while @pool.log.view(root, bytes => node.level(bytes) > 0 and node.count(bytes) == 1) {
     only = @child(root, 0)
     bytes = @pool.log.view(only, each => copy each)

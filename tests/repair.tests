@@ -305,8 +305,12 @@ test "a file with a gap is kept if the lost leaf after it can't have had any ext
     with Device = SimulatedDisk.new(2000) {
   quickmount.format()
   var volume = quickmount.mount()
-  file = sparse_file(edit volume, 200)
+  file = sparse_file(edit volume, 128)
   _ = volume.create("empty")
+
+  // These keep the last leaf too full to be merged.
+  volume.make_folder("full")
+  for i in 0..13 { volume.make_folder("full/{i}{"x".repeat(250)}") }
 
   // The last leaf's range still starts inside the first file.
   volume.resize(file, 1)

@@ -123,3 +123,57 @@ test "the records of the files that stay take at most four times their own space
 
   teams.expect_whole(disk)
 }
+
+// The long names become the branches' keys, and stay there when they're removed.
+test "the limit holds when every other leaf is all but emptied, and then the rest lose a share" {
+  set_time_limit(120s)
+  (percent, long_every) = (each(20, 45, 55, 70, 85), each(1, 8, 10_000))
+  paths =
+    List.filled_by(6000, i => i.zero_pad(4).pad_end(if i % long_every == 0 { 255 } else { 0 }, 'x'))
+  var kept = List<Text>(), rng = random.new(percent)
+  used = with Device = SimulatedDisk.new(1024) {
+    var volume = fresh()
+    free = volume.free_bytes()
+    for path in paths { volume.make_folder(path) }
+    volume.sync()
+    leaves = teams.leaves()
+    for parity in 0..2 {
+      for at in parity..leaves.size by 2 {
+        for i, name in reverse leaves[at].names {
+          stays = if parity == 0 { i == 1 } else { i > 0 and rng.below(100) < percent }
+          if stays { kept.push(name) } else { volume.remove(name) }
+        }
+      }
+    }
+
+    free - volume.free_bytes()
+  }
+
+  with Device = SimulatedDisk.new(1024) {
+    var volume = fresh()
+    free = volume.free_bytes()
+    for path in kept.sorted() { volume.make_folder(path) }
+    expect used <= 4 * (free - volume.free_bytes()) + 4 * block_size
+  }
+}
+
+test "a removal doesn't fail for a neighboring page that's damaged, or a root that it doesn't need"
+    with Device = SimulatedDisk.new(1024) {
+  var volume = fresh()
+  file = volume.create("sparse")
+  for i in 0..380 { volume.write(file, 2 * i * block_size, "x") }
+  volume.sync()
+  _ = teams.recovered_volume()
+  leaves = teams.leaves()
+  (block, kept) = (each(leaves[1].block, teams.pages()[1]), 2 * 270 * block_size)
+
+  // With room for one page, the volume only has fingers on the first and last leaves.
+  volume = quickmount.mount(1)
+  opened = volume.open("sparse")
+  var byte = [u8(0)]
+  _ = volume.read(opened, kept, edit byte)
+  Device.flip_bit(block, 300)
+  volume.resize(opened, kept)
+  volume.sync()
+  expect leaves.size == 3 and volume.size(opened) == kept
+}
