@@ -12,12 +12,16 @@ type Shrunk = leaf | any_node
 // Merges the nodes that lead to a key with their neighbors, from the leaf up. Returns whether the
 // root may have lost a child.
 fn Tree.merge_around(edit self, key: Key, shrunk: Shrunk) -> Bool {
+  claim if has_reshaped() or are_forgotten(old @fingers) { are_forgotten(@fingers) }
+
   path = @if_readable((edit tree) => tree.branches_above(key)) else return false
 
   // The rest of a call can change up to four pages at each level, and the summary. A merge needs
   // three.
   reserve = 4 * (path.size + 1) + 4
   for (branch, place) in reverse path {
+    invariant if has_reshaped() or are_forgotten(old @fingers) { are_forgotten(@fingers) }
+
     has_next = place.end < place.count and @merge(branch, place.end, reserve)
     has_previous = place.end > 1 and @merge(branch, place.end - 1, reserve)
     if shrunk == :leaf and not (has_next or has_previous) { return false }
@@ -41,6 +45,8 @@ fn Tree.branches_above(edit self, key: Key) -> List<(u32, Place)> {
 // Moves a branch's child `i` into the one before it, if they're small enough, and the batch has
 // room for `reserve` more pages.
 fn Tree.merge(edit self, branch: u32, i: Int, reserve: Size) -> Bool {
+  claim if has_reshaped() or are_forgotten(old @fingers) { are_forgotten(@fingers) }
+
   if not @pool.has_room_for(reserve) { return false }
   if @if_readable((edit tree) => tree.prepare_merge(branch, i)) != true { return false }
 
@@ -56,6 +62,8 @@ fn Tree.merge(edit self, branch: u32, i: Int, reserve: Size) -> Bool {
   node.rebuild(edit @pool.log.change(left), level, cells)
   node.remove(edit @pool.log.change(branch), i)
   @pool.release_page(right)
+
+  prove are_forgotten(@fingers)
 
   // allow(may-not-terminate): each call is a level lower in the tree.
   if level > 0 { _ = @merge(left, seam, reserve) }

@@ -41,10 +41,14 @@ pub type Tree {
 }
   // No finger outlives a split, or the freeing of a node.
   claim every pub method {
-    if Space.new_page called or Space.release_page called or Journal.free called {
-      @fingers.all(finger => finger == no_finger)
-    }
+    if has_reshaped() { are_forgotten(@fingers) }
   }
+
+spec fn has_reshaped() -> Bool {
+  Space.new_page called or Space.release_page called or Journal.free called
+}
+
+spec fn are_forgotten(fingers: [Finger]) -> Bool { fingers.all(finger => finger == no_finger) }
 
 pub fn Tree.new(take pool: Space) -> Tree {
   Tree { names: Shortcuts.new(pool.log.cache_pages()), pool }
@@ -351,6 +355,9 @@ fn Tree.new_node(edit self, level: u8, cells: [Cell]) -> Sibling {
 
 // Removes a key, if it's there.
 pub fn Tree.remove(edit self, key: Key) {
+  // It works on a full disk.
+  claim never uses Space.allocate
+
   leaf = @leaf_for(key)
   place = @locate(leaf, key)
   if not place.is_exact { return }
@@ -369,11 +376,14 @@ pub fn Tree.remove(edit self, key: Key) {
 
 // Has the root take the place of an only child.
 fn Tree.lower_root(edit self) {
+  claim if has_reshaped() or are_forgotten(old @fingers) { are_forgotten(@fingers) }
+
   root = @pool.root()
   while @pool.log.view(root, bytes => node.level(bytes) > 0 and node.count(bytes) == 1) {
     only = @child(root, 0)
     bytes = @pool.log.view(only, each => copy each)
     @pool.log.change(root).span(0, body_size).copy_from(bytes[..body_size])
+    @forget_fingers()
     @pool.release_page(only)
   }
 }

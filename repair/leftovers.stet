@@ -11,6 +11,11 @@ import ./survey { Survey }
 pub data Leftovers { removal: Removal? = none, runs: List<Run> = [] }
 
 pub fn take_from(edit all: Inventory, surveyed: Survey, given: Given) -> Leftovers {
+  // Whatever is lost, a file that has been opened is never taken for a leftover.
+  claim every id: u64 {
+    if given.has_opened(id) and (old all.files).has(id) { all.files.has(id) }
+  }
+
   if all.marks.is_empty() { return Leftovers {} }
   var reachable = ids_with_paths(all)
   reachable.extend(all.marks.keys().filter(id => given.has_opened(id)))
