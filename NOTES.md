@@ -10,7 +10,7 @@
 4. Journal space is released only when nothing depends on it.
 5. Mounting reads little more than the index, and my first file opens after a few more reads.
 6. I can write while recovery is going on, without waiting for it to finish.
-7. One bad read, or one damaged journal block, never silently loses what I synced or shows me another file's bytes.
+7. One bad read of any block but a file's contents, or one damaged journal block, never silently loses what I synced or shows me another file's bytes.
 8. A handle never reaches any file but its own.
 9. Recovery finishes in spite of damage, and a page that it gives up never comes back as an older version.
 10. A repair never takes away a file that I could still read, even if it meets a crash or one bad read. After it and the next mount, every such file is there, and nothing that I removed.
@@ -20,10 +20,10 @@
 
 ## Other rules
 - A change is safe from a crash once `sync` has returned, so many calls can share one commit.
-- The package starts no task. The caller runs recovery by calling `recover` between its requests, or never does, and the answers are the same.
+- The package starts no task. The caller runs recovery by calling `recover` between its requests, or never does, and the answers are the same. The exception is what `check` and `repair` can keep of a damaged volume, which may be less after recovery.
 - "Few reads" means a number that doesn't grow with the journal's length, apart from the index itself.
 - A volume needn't survive being mounted again after a failed flush of its image, unless the machine has restarted first.
-- Contents have no checksum, so a damaged byte is returned as it is.
+- Contents have no checksum, so a damaged byte is returned as it is, and a write to part of a block keeps whatever it read of the rest.
 - Paths start at the root, and extra slashes are ignored. A name has up to 255 bytes, is compared byte by byte, and can't be `.` or `..`. There are no links, owners or times.
 - `create` fails if the name is taken. `rename` replaces a file with a file, or an empty folder with a folder. `remove` refuses a folder that isn't empty.
 - `remove_all` removes a file, or a folder with all that's in it, and returns how many files that was. It refuses a path as `remove` does, but never with `not_empty`, and the name can be used again at once. It's atomic, however large the folder is.
@@ -39,10 +39,10 @@
 - A damaged page, index or journal block fails with `damaged`, until a `repair`. A page does without a damaged journal block if it's in memory, or if its later records and its home block give the checksum that its latest record has. Any other page that needs the block fails, and recovery, or a write that needs the space, gives it up for good and goes on.
 - `Progress.damaged` counts the pages that were waiting at the mount and were given up, for damage in the journal or at home. They don't count as `replayed`, and the four counts add up to what was waiting at the mount. The count needn't outlast its mount, and each mount counts from 0.
 - One bad read, of any block but a file's contents, does no lasting harm. The call that meets it may fail, and after the next mount everything synced is there. It never changes what a repair keeps, then or later. A read that returns an older whole version of a block needn't be noticed.
-- A block that can't be read at all gives `device_failed`, in `check` and `repair` too, and nothing is given up.
+- A block that can't be read at all gives `device_failed`, in `mount`, `check` and `repair` too, and nothing is given up. It doesn't count as damage in these rules.
 - Damage to one of the two headers is survived, and the next write or `sync` replaces it. It needn't be survived while a crash has left the other torn, or the other is damaged too.
 - After damage to any one journal block, a mount and every later call either keep all that was synced or fail with `damaged`, even if a crash also tore the next write. A crash alone never gives `damaged`. That needn't hold for a batch that an earlier version wrote.
-- Damage to the journal's last block loses nothing, since it has a copy. If a crash or damage has left just one, the next write or `sync` saves a checkpoint first. Damage to one of the 7 or fewer blocks between the last checkpoint and that one fails the mount, which can't tell what pages it changed.
+- Damage to the journal's last block loses nothing, since it has a copy, unless it ends one of the large commits in README.md's limits. If a crash or damage has left just one, the next write or `sync` saves a checkpoint first. Damage to one of the 7 or fewer blocks between the last checkpoint and that one fails the mount, which can't tell what pages it changed.
 - A small commit is one that fits in one journal block. It takes one flush, and one more if contents, new pages or the block before have to be flushed first. A larger one always takes both. A checkpoint adds to that.
 - An append rewrites its file's last block with the earlier bytes unchanged. So a device has to keep the promise in device.stet, that a torn write leaves each byte old or new.
 - A volume that any earlier version wrote mounts as it is. Its first commit or checkpoint converts it, as a `sync` may, and then earlier versions can't be used on it.

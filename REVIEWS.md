@@ -1,4 +1,5 @@
 # Reviews
+Each is as it was written. Bugs 1, 2, 4, 5 and 6 and gap 5 have since been mended, and README.md gives the rest as limits.
 
 ## 2027-01-09, of commit 3f56c29
 Two bugs, and six documented gaps for the owner to decide. "The contest disk" is the one in TICKET.md's case 7, with 2,000 files, after recovery has finished (`teams.recovered(teams.crashed_disk())`). To damage a block, I flipped its bit 300.

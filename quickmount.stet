@@ -138,9 +138,10 @@ pub fn mount(cache_pages: CachePages = default_cache_pages) -> Volume fails Prob
 }
 
 // Does a step of the background work: brings up to `max_pages` blocks up to date on the disk. Call
-// it when there's time to spare, until nothing is waiting. No call's result depends on it, unless
-// it fails, and then the volume has to be mounted again. A page that can't be rebuilt is given up,
-// and counted as `damaged`.
+// it when there's time to spare, until nothing is waiting. On a sound disk no call's result depends
+// on it, unless it fails, and then the volume has to be mounted again. A page that can't be rebuilt
+// is given up, and counted as `damaged`. If you suspect damage, `repair` first, which can keep
+// more.
 pub fn Volume.recover(edit self, max_pages: Size = 32) -> ignorable Progress fails Problem
     uses Device {
   @check_usable()

@@ -9,9 +9,11 @@ import ../simulated { SimulatedDisk }
 import ./contest
 import ./crashes { History }
 import ./damage
+import ./full_replay
 import ./misreads
 import ./model { Answer, Call, Model }
 import ./old_volume
+import ./teams
 
 fn damaged_copy(disk: SimulatedDisk, block: Int) -> SimulatedDisk {
   var damaged = copy disk
@@ -171,6 +173,33 @@ test "a batch of many calls isn't silently undone by damage, however its writes 
     crashes.cut_power_finely(edit disk, edit rng)
     state = crashes.state_of(disk, outcomes)
     expect_no_silent_loss(disk, history)
+  }
+}
+
+test "damage to the last block of a commit that's too large for a mount's window isn't silent" {
+  var disk = teams.recovered(teams.crashed_disk())
+  last = with Device = edit disk {
+    var volume = quickmount.mount()
+    for file in 0..teams.file_count {
+      volume.write(volume.open(teams.path_of(file)), 0, teams.contents_of(file + 1))
+    }
+
+    volume.sync()
+    teams.shape.block_at(full_replay.blocks_committed() - 1)
+  }
+
+  with Device = damaged_copy(disk, last) {
+    var volume = quickmount.mount(), failed = List<Text>()
+    for file in 0..teams.file_count {
+      bytes = volume.read_all(volume.open(teams.path_of(file))) catch :damaged(_) {
+        failed.push(teams.path_of(file))
+        continue
+      }
+
+      expect bytes == teams.contents_of(file + 1)
+    }
+
+    expect not failed.is_empty() and volume.repair().lost == failed.sorted()
   }
 }
 
