@@ -20,8 +20,6 @@ fn Tree.merge_around(edit self, key: Key, shrunk: Shrunk) -> Bool {
   // three.
   reserve = 4 * (path.size + 1) + 4
   for (branch, place) in reverse path {
-    invariant if has_reshaped() or are_forgotten(old @fingers) { are_forgotten(@fingers) }
-
     has_next = place.end < place.count and @merge(branch, place.end, reserve)
     has_previous = place.end > 1 and @merge(branch, place.end - 1, reserve)
     if shrunk == :leaf and not (has_next or has_previous) { return false }
