@@ -219,6 +219,14 @@ test "a repair keeps what could be read, makes nothing up, and leaves a volume t
 
 test "a repair that meets a crash or a bad read takes away no file that the disk had" (seed: u32) {
   set_time_limit(120s)
+  expect_survives_faults(seed)
+}
+
+test "a leaf has gone home and been damaged there, and only the saved index still has its chain" {
+  expect_survives_faults(1_207_276_705)
+}
+
+fn expect_survives_faults(seed: Int) {
   var scene = Scene.new(seed), rng = random.new(seed)
   (could_read, report) = with Device = copy scene.disk {
     var volume = quickmount.mount()
