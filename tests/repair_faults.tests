@@ -111,6 +111,34 @@ test "a crash in a repair doesn't lose the copy of a last journal block that's d
   panic("the repair never finished")
 }
 
+test "whichever page is damaged partway through recovery, a repair keeps what a mount would find" {
+  set_time_limit(120s)
+  crashed = contest.crashed_disk()
+  for block in with Device = copy crashed { teams.pages() } {
+    for steps in 0..100 {
+      var disk = copy crashed, volume = with Device = edit disk { quickmount.mount(1) }
+      with Device = edit disk { volume.recover(volume.progress().waiting - 1) }
+      disk.flip_bit(block, 300)
+      is_whole = with Device = copy disk { quickmount.mount().check() == Report {} }
+      if not is_whole { break }
+
+      disk.stop_after(steps)
+      with Device = edit disk {
+        _ = volume.repair() catch :device_failed { Report {} }
+      }
+
+      is_finished = not disk.has_stopped
+      disk.cut_power(steps)
+      with Device = edit disk {
+        volume = quickmount.mount()
+        expect contest.damaged_files(edit volume).is_empty()
+      }
+
+      if is_finished { break }
+    }
+  }
+}
+
 test "after a crash at any write or flush of a repair, it's all done or not begun" {
   set_time_limit(120s)
   clean = teams.recovered(teams.crashed_disk())
