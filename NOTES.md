@@ -50,7 +50,7 @@
 - A volume can use up to half as much memory again as its cache, to remember where names and files are. It also keeps a bit for each file from an earlier mount that has been opened, or some 30 bytes for one whose id is far from the others'.
 - `check` writes nothing, and returns the report that `repair` would. Neither needs recovery to have finished, and both fail with `needs_mount` when any other call would. A volume that doesn't mount can't be repaired.
 - `damaged` includes a page that's damaged on the disk but whole in memory, which loses nothing. `lost` has only the files that still had a path, and every path in a report follows any move to "/lost+found".
-- A repair keeps the path, bytes and handles of each file that could be opened and read whole, even if only from memory. One damaged page costs only what that page recorded. With several, more may be given up where keeping it would be a guess.
+- A repair keeps the path, bytes and handles of each file that could be opened and read whole, even if only from memory, or only after a new mount. One damaged page costs only what that page recorded. With several, more may be given up where keeping it would be a guess.
 - A whole file that lost its name goes in "/lost+found", and so does a folder that lost its name and still has entries, not counting files that are removed. Each gets the lowest number from 1 that's free there. That folder is made only when needed, and is "/lost+found.1", ".2" and so on if a file has its name.
 - A file that lost the record of its size, or of where any of its bytes are, is removed, and its handles fail with `missing`. So is one with a gap that a lost page may have filled.
 - After a repair no call fails with `damaged` until there's new damage, and all space that nothing uses is free.

@@ -10,6 +10,9 @@ pub type Examiner {
   // The pages that were found to be damaged on the disk, and those that memory lacks as well.
   pub readonly damaged: Set<u32> = Set(),
   pub readonly lost: Set<u32> = Set(),
+
+  // These are only looked for once a page would otherwise be lost.
+  stranded: Map<u32, Page>? = none,
 }
 
 pub fn Examiner.new(log: Journal) -> Examiner { Examiner { reader: Reader.new(log.layout()) } }
@@ -27,6 +30,8 @@ pub fn Examiner.read(edit self, log: Journal, block: u32) -> Page? {
   if not is_sound { @damaged.add(block) }
   if log.pages.peek(block) is some(frame) { return log.pages.page(frame) }
   if is_sound or log.remembers(block, edit found) { return found }
+  if @stranded is none { @stranded = log.stranded_pages() }
+  if @stranded?.get(block) is some(rebuilt) { return rebuilt }
   @lost.add(block)
   none
 }
@@ -98,6 +103,26 @@ fn Journal.restores(
     or restore(edit bytes, block, chain, @open, edit reader, @layout()) is none
 }
 
+// Returns the pages that are damaged at home and have no chain here, but that the next mount could
+// rebuild, since they went home after the last checkpoint.
+fn Journal.stranded_pages(self) -> Map<u32, Page> {
+  var stranded = Map<u32, Page>(), reader = Reader.new(@layout()), found = Page.new()
+  next = read_journal_if_whole() else read_journal_if_whole() else return stranded
+
+  // A mount that missed a commit could have an older version, or a page that has been freed.
+  if next.last_commit() != @last_commit() { return stranded }
+  for block, chain in next.entries.chains {
+    if @entries.chains.has(block) or @restores(block, none, edit reader, edit found) { continue }
+    if next.restores(block, chain, edit reader, edit found) { stranded[block] = found }
+  }
+
+  stranded
+}
+
+fn read_journal_if_whole() -> Journal? {
+  read_journal(1) catch :damaged(_) | :not_formatted | :device_failed { return none }
+}
+
 // Whether the next mount would meet damage that this one doesn't, or has only one copy to go by.
 pub fn Journal.has_hidden_damage(self) -> Bool {
   var found = read_journal(1) catch :damaged(_) | :not_formatted { return true }
@@ -126,6 +151,9 @@ pub fn Journal.start_afresh(edit self) {
 
   // These keep their chains, in case they've been damaged at home.
   @homeward.clear()
+
+  // These have their chains only in the checkpoint that's being replaced.
+  for block, rebuilt in @stranded_pages() { disk.write(block, rebuilt.bytes) }
 
   // The checkpoint disowns the last block's copy.
   if edit @open is some(open) {
