@@ -30,6 +30,7 @@ fn disk_of(runs: [u8]) -> SimulatedDisk {
     at += 1
   }
 
+  expect bytes.size % 4096 == 0
   var disk = SimulatedDisk.new(bytes.size / 4096)
   with Device = edit disk {
     expect Device.write(0, bytes) is :done and Device.flush() is :done
