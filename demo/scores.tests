@@ -25,7 +25,7 @@ test "a first run that stops before the volume is made doesn't stop the next" wi
   })
 }
 
-// A failed sync is left out, since the next run can't tell that there was one (see NOTES.md).
+// A failed sync is left out, since the next run can't tell that there was one (see README.md).
 test "whatever stops a run, the next one starts, and has every line that was shown" with scenarios {
   set_time_limit(120s)
   scenarios.run(main, autostart: false, () => {

@@ -122,7 +122,7 @@ test "whatever that version has done, a damaged branch costs nothing and all spa
   teams.expect_whole(disk)
   for branch in with Device = copy disk { teams.nodes().filter(each => each.level > 0) } {
     with Device = copy disk {
-      // NOTES.md has the one case in which something has to be left of the branch.
+      // README.md has the one case in which something has to be left of the branch.
       if is_hidden or rng.chance(0.5) {
         Device.flip_bit(branch.block, 8 * page.body_size)
       } else {

@@ -150,7 +150,7 @@ test "a forged page isn't believed when the bitmap or the leaf that has it is lo
   before = everything()
   last = teams.leaves().last()?.block else panic("there's a leaf")
 
-  // Without stamps, a mirror of a lost leaf can't be told from a leaf. NOTES.md has that limit.
+  // Without stamps, a mirror of a lost leaf can't be told from a leaf. README.md has that limit.
   other = if has_stamps or forgery != :mirror { each(last, teams.bitmap) } else { teams.bitmap }
   _ = repaired_after([teams.root, other])
   expect everything().all((path, kept) => before.get(path) == kept)
