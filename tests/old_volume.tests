@@ -3,7 +3,7 @@
 import leb128
 import random
 import ../device { Device }
-import ../quickmount
+import ../quickmount { Report }
 import ../simulated { SimulatedDisk }
 import ./contest
 import ./model { Model }
@@ -104,4 +104,18 @@ test "an old volume is closed to earlier versions before anything is committed t
   }
 
   expect [0, 1].all(header => disk.block(header).starts_with("QKMOUNT4"))
+}
+
+test "an earlier version's volume is converted by its first commit, and not by being read"
+    with Device = mixed_disk() {
+  Device.restart()
+  var volume = quickmount.mount()
+  expect model.dump(edit volume).size == 359
+  expect volume.check() == Report {} and volume.free_bytes() == 14_696_448
+  expect Device.counts.blocks_written == 0
+  expect [0, 1].all(header => Device.block(header).starts_with("QKMOUNT3"))
+
+  volume.make_folder("new")
+  volume.sync()
+  expect [0, 1].all(header => Device.block(header).starts_with("QKMOUNT4"))
 }

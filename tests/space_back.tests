@@ -48,6 +48,34 @@ test "when all but one team is removed, little more than that one's space stays 
   expect free - volume.free_bytes() <= 18_644_992
 }
 
+test "the space of the files that renames replace comes back"
+    with Device = SimulatedDisk.new(4096) {
+  var volume = fresh()
+  free = volume.free_bytes()
+  for i in 0..3000 { _ = volume.create("s{i}") }
+  expect free - volume.free_bytes() == 299_008
+  for i in 0..3000 {
+    if i % 100 != 0 { volume.rename("s{i}", "last") }
+  }
+
+  expect volume.list("").size == 31 and volume.free_bytes() == free
+}
+
+test "the space of the extents that resizes cut off comes back"
+    with Device = SimulatedDisk.new(16_384) {
+  var volume = fresh()
+  free = volume.free_bytes()
+  for i in 0..100 {
+    make(edit volume, Made { path: "f{i}", extent_count: 100, stays: true })
+  }
+
+  expect free - volume.free_bytes() == 41_291_776
+  for i in 0..100 { volume.resize(volume.open("f{i}"), 0) }
+
+  // The 100 empty files take as much by themselves.
+  expect free - volume.free_bytes() == 12_288
+}
+
 // A file has a byte in every other block, so that each byte takes an extent and a block.
 data Made { path: Text, extent_count: Int, stays: Bool }
 

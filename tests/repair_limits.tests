@@ -1,0 +1,74 @@
+// Damage that a repair can't undo, as README.md's limits describe it.
+
+import ../device { Device }
+import ../quickmount { Report, Volume }
+import ../simulated { SimulatedDisk }
+import ./model
+import ./teams
+
+with Device = teams.crashed_disk()
+
+fn file_count(edit volume: Volume) -> Int {
+  model.dump(edit volume).count((_, found) => found is :file(_))
+}
+
+test "losing the root and the bitmap costs every file, and the report doesn't list them" {
+  _ = teams.recovered_volume()
+  for block in [teams.root, teams.bitmap] { Device.flip_bit(block, 300) }
+  var volume = quickmount.mount()
+  report = Report { damaged: [teams.root, teams.bitmap], incomplete: ["/"] }
+  expect volume.check() == report and volume.repair() == report
+
+  // That's as much as on a fresh volume.
+  expect volume.list("").is_empty() and volume.free_bytes() == 63_942_656
+}
+
+test "a full disk with a damaged root can't be repaired, and is left as it was" {
+  var volume = teams.recovered_volume()
+  teams.fill_up(edit volume)
+  _ = teams.recovered_volume()
+  Device.flip_bit(teams.root, 300)
+  Device.restart()
+
+  volume = quickmount.mount()
+  expect volume.check() == Report { damaged: [teams.root] }
+  expect volume.repair() fails :no_space
+  expect volume.remove("filler") fails :damaged(_)
+  expect Device.counts.blocks_written == 0
+
+  Device.flip_bit(teams.root, 300)
+  volume = quickmount.mount()
+  expect volume.check() == Report {} and file_count(edit volume) == 2001
+}
+
+// Returns the teams' disk with more files, and damage to a journal block that the summary, the root
+// and the bitmap all need.
+fn with_shared_block_damaged() -> SimulatedDisk {
+  var disk = teams.crashed_disk()
+  with Device = edit disk {
+    var volume = quickmount.mount()
+    for file in teams.file_count..2782 {
+      volume.write(volume.create(teams.path_of(file)), 0, List.filled(30_000, u8(1)))
+      volume.sync()
+    }
+  }
+
+  disk.cut_power(0)
+  teams.with_damage(disk, 526)
+}
+
+test "a repair before recovery keeps most files when one journal block costs the root and bitmap"
+    with Device = with_shared_block_damaged() {
+  var volume = quickmount.mount()
+  Report { damaged, lost, incomplete, found } = volume.repair()
+  expect (damaged.size, lost.size, incomplete.size, found.size) == (12, 450, 39, 564)
+  expect file_count(edit volume) == 2169
+}
+
+test "a repair after recovery keeps no file when one journal block costs the root and bitmap"
+    with Device = teams.recovered(with_shared_block_damaged()) {
+  var volume = quickmount.mount()
+  report = volume.repair()
+  expect report.damaged == [teams.summary, teams.root, teams.bitmap] and report.incomplete == ["/"]
+  expect file_count(edit volume) == 0
+}
