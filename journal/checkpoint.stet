@@ -9,19 +9,9 @@ import ../problem { Problem }
 import ./disk
 import ./index { Index, Position }
 import ./layout {
-  JournalBlocks, Layout, Spare, first_window_blocks, header_count, spare_count, window_blocks,
+  JournalBlocks, Layout, Spare, long_window_blocks, header_count, spare_count, window_blocks,
 }
-
-pub type Format = first | second | third
-
-// The magic says which format it is. No checksum covers it, so one flipped bit mustn't turn one of
-// these into another.
-const magic = "QKMOUNT4"
-const first_magic = "qkmount1"
-const second_magic = "qkmount2"
-
-// This has the same journal as `magic`, which keeps out versions that would leave stamps stale.
-const third_magic = "QKMOUNT3"
+import ./versions { Format, format_of, magic_size }
 
 // A header has the magic, a checksum of all that follows, its fields, and the recent entries.
 const checked_from = 12
@@ -42,7 +32,7 @@ pub type Checkpoint {
   pub readonly tail: Position = 0,
   pub readonly head: Position = 0,
   base: Base = Base {},
-  pub readonly format: Format = :third,
+  pub readonly format: Format = :current,
 
   // The other header is known to be current, so this is the one that's safe to overwrite first.
   first_header: Int where 0 <= it < header_count = 0,
@@ -54,7 +44,7 @@ pub fn Checkpoint.new(layout: Layout) -> Checkpoint { Checkpoint { layout } }
 
 // Returns how many journal blocks from `head` on may have batches for a mount to find.
 pub fn Checkpoint.window_blocks(self) -> Size {
-  if @format == :first { first_window_blocks } else { window_blocks }
+  if @format == :before_sharing { long_window_blocks } else { window_blocks }
 }
 
 // The spares are the last blocks that the head would reach, so they stay put until the tail moves.
@@ -124,7 +114,7 @@ pub fn Checkpoint.save(edit self, edit entries: Index, head: Position, needs_bas
     tail: entries.tail,
     head,
     base,
-    format: :third,
+    format: :current,
     first_condition: :current,
   }
 
@@ -152,7 +142,7 @@ fn write_header(slot: Size, header: [u8]) {
 fn spoil(slot: Size) {
   var header = List.filled(block_size, u8(0))
   disk.read(slot, edit header)
-  header.store_le32(magic.size, 0)
+  header.store_le32(magic_size, 0)
   disk.write(slot, header)
 }
 
@@ -179,7 +169,7 @@ fn Checkpoint.encode(self, recent: [u8]) -> List<u8> {
   require recent.size <= block_size - recent_at
   claim result.size == block_size
 
-  var out = copy magic.bytes
+  var out = copy Format.current.magic.bytes
   out.put_le32(0)
   out.put_le32(@layout.block_count)
   out.put_le32(u32(@layout.journal_blocks))
@@ -192,24 +182,18 @@ fn Checkpoint.encode(self, recent: [u8]) -> List<u8> {
   out.put_le32(u32(recent.size))
   out.extend(recent)
   out.grow_to(block_size, 0)
-  out.store_le32(magic.size, crc.crc32c(0, out[checked_from..]))
+  out.store_le32(magic_size, crc.crc32c(0, out[checked_from..]))
   out
 }
 
 data Header { checkpoint: Checkpoint, recent: List<u8> }
-
-fn format_of(header: [u8]) -> Format? {
-  if header.starts_with(magic) or header.starts_with(third_magic) { return :third }
-  if header.starts_with(second_magic) { return :second }
-  if header.starts_with(first_magic) { :first } else { none }
-}
 
 fn decode(bytes: [u8], slot: Size) -> Header? {
   require bytes.size == block_size, slot < header_count
   claim never panics
 
   format = try format_of(bytes)
-  if bytes.load_le32(magic.size) != crc.crc32c(0, bytes[checked_from..]) { return none }
+  if bytes.load_le32(magic_size) != crc.crc32c(0, bytes[checked_from..]) { return none }
   checkpoint = Checkpoint {
     layout: Layout {
       block_count: bytes.load_le32(12),
@@ -243,7 +227,7 @@ pub proof fn header_reads_back(saved: Checkpoint, recent: [u8], slot: Size) {
   claim decode(saved.encode(recent), slot) is some(header)
     and header.recent == recent
     and header.checkpoint
-      == Checkpoint { ..saved, format: :third, first_header: 1 - slot, first_condition: :current }
+      == Checkpoint { ..saved, format: :current, first_header: 1 - slot, first_condition: :current }
 }
 
 // A bad read could hide the newer header, even behind a whole one, so both are read twice. If the

@@ -99,10 +99,10 @@ test "no flipped bit makes a header pass for one of another format" {
   var checkpoint = Checkpoint.new(small), entries = Index.new()
   with Device = edit drive { checkpoint.save(edit entries, 0) }
   var header = copy drive.block(0)
-  header[..magic.size].copy_from(each(first_magic, second_magic, magic))
+  header[..magic_size].copy_from(each(Format.all).magic)
   expect decode(header, 0) is not none
 
-  bit = each(0..8 * magic.size)
+  bit = each(0..8 * magic_size)
   header[bit / 8] ^= u8(1 << (bit % 8))
   expect decode(header, 0) is none
 }

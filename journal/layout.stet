@@ -11,14 +11,14 @@ pub const max_journal_blocks = 1 << 21
 // A mount looks at this many journal blocks after the last checkpoint, and no more.
 pub const window_blocks = 8
 
-// The format's first version had a block for each batch, and so a longer window.
-pub const first_window_blocks = 16
+// The version from before sharing had a block for each batch, and so a longer window.
+pub const long_window_blocks = 16
 
 // The ring's last few free blocks take copies of its last block.
 pub const spare_count = 3
 
 pub type Spare = Int where 0 <= it < spare_count
-pub type JournalBlocks = Int where first_window_blocks <= it <= max_journal_blocks
+pub type JournalBlocks = Int where long_window_blocks <= it <= max_journal_blocks
 
 pub data Layout { block_count: u32, journal_blocks: JournalBlocks }
 

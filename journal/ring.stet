@@ -8,7 +8,7 @@
 // A torn write mustn't harm the version before, so three spare blocks take the copies. The versions
 // go in turn to the block's own place and one spare, and to the other two spares.
 
-part old_scan, scan, proofs/ring
+part scan, scan_before_copies, proofs/ring
 
 import crc
 import ../device { block_size }
@@ -16,7 +16,7 @@ import ../problem { Problem }
 import ./checkpoint { Checkpoint }
 import ./disk
 import ./index { Kind, Position }
-import ./layout { Layout, Spare, first_window_blocks, spare_count }
+import ./layout { Layout, Spare, long_window_blocks, spare_count }
 import ./page { Page }
 
 // These are offsets in a block, which starts with a checksum of the rest of it.
@@ -498,11 +498,14 @@ pub fn Reader.scan(edit self, saved: Checkpoint, visit: fn(Position, Record) fai
   }
 
   // The answer is from the search for this format, which is given every version that was read.
-  claim if succeeds and saved.format == :third {
+  claim if succeeds and saved.format.has_copies {
     last Reader.scan_versions returned end and end.head == result.head
   }
 
-  claim if succeeds and saved.format != :third { last Reader.scan_old returned result.head }
+  claim if succeeds and not saved.format.has_copies {
+    last Reader.scan_before_copies returned result.head
+  }
+
   claim before Reader.scan_versions(_, scanned, copies, versions, _) {
     last Window.versions(searched, read) returned found
       and found == versions
@@ -512,10 +515,10 @@ pub fn Reader.scan(edit self, saved: Checkpoint, visit: fn(Position, Record) fai
   }
 
   var window = read_window(saved)
-  if saved.format != :third {
+  if not saved.format.has_copies {
     // The last batch may be in a block's own place or in the next, and the first may be torn.
     window.read_again(2)
-    head = @scan_old(window, visit)
+    head = @scan_before_copies(window, visit)
     return End { head, is_fragile: head > saved.head }
   }
 
@@ -560,7 +563,7 @@ fn visit_block(position: Position, bytes: [u8], visit: fn(Position, Record) fail
 
 // The journal blocks that follow a checkpoint.
 type Window { saved: Checkpoint, bytes: List<u8> }
-  where bytes.size <= first_window_blocks * block_size
+  where bytes.size <= long_window_blocks * block_size
 
 fn read_window(saved: Checkpoint) -> Window {
   claim if succeeds {

@@ -124,9 +124,9 @@ test "a last batch is fragile once either copy is gone, even where the window re
   expect reader.scan(saved, (_, _) => {}).is_fragile and blocks_found(saved) == [1]
 }
 
-// ## The format's second version
+// ## Batches from before copies
 
-fn old_checkpoint_at(head: Position) -> Checkpoint {
+fn checkpoint_before_copies(head: Position) -> Checkpoint {
   _ = checkpoint_at(head)
   var header = copy page.zeros[..]
   disk.read(0, edit header)
@@ -135,14 +135,14 @@ fn old_checkpoint_at(head: Position) -> Checkpoint {
   checkpoint.load().0
 }
 
-type OldBlock { position: Position, bytes: List<u8>, is_in_copy: Bool = false }
+type BlockBeforeCopies { position: Position, bytes: List<u8>, is_in_copy: Bool = false }
 
-fn write_old(
+fn write_before_copies(
   saved: Checkpoint,
   head: Position,
   batch: Batch,
   is_findable: Bool,
-) -> ignorable OldBlock {
+) -> ignorable BlockBeforeCopies {
   var block = List<u8>()
   for part in 0..batch.block_count() {
     block = copy batch.bytes.chunk(part, block_size)
@@ -154,10 +154,10 @@ fn write_old(
     disk.write(small.block_at(head + part), block)
   }
 
-  OldBlock { position: head + batch.block_count() - 1, bytes: block }
+  BlockBeforeCopies { position: head + batch.block_count() - 1, bytes: block }
 }
 
-fn OldBlock.extend(edit self, records: [u8]) {
+fn BlockBeforeCopies.extend(edit self, records: [u8]) {
   end = end_of(@bytes)
   @bytes[end..end + records.size].copy_from(records)
   @is_in_copy = not @is_in_copy
@@ -169,17 +169,17 @@ fn OldBlock.extend(edit self, records: [u8]) {
   disk.write(small.block_at(place), @bytes)
 }
 
-fn OldBlock.close(edit self) {
+fn BlockBeforeCopies.close(edit self) {
   if @is_in_copy { @extend([]) }
 }
 
-test "old batches are found and replayed, wherever the ring wraps"
+test "batches from before copies are found and replayed, wherever the ring wraps"
     with Device = SimulatedDisk.new(100) {
   start = each(0, 17, 19, 20)
-  saved = old_checkpoint_at(start)
-  write_old(saved, start, batch_of([1, 2]), true)
-  write_old(saved, start + 2, batch_of([3, 4]), true)
-  write_old(saved, start + 4, batch_of([5]), false)
+  saved = checkpoint_before_copies(start)
+  write_before_copies(saved, start, batch_of([1, 2]), true)
+  write_before_copies(saved, start + 2, batch_of([3, 4]), true)
+  write_before_copies(saved, start + 4, batch_of([5]), false)
   expect scanned(saved) == [1, 2, 3, 4]
 
   var reader = Reader.new(small), bytes = copy page.zeros[..]
@@ -189,20 +189,21 @@ test "old batches are found and replayed, wherever the ring wraps"
   expect reader.replay(start + 23, 4, edit bytes) fails Problem.damaged(_)
 }
 
-test "two half-written old batches don't make a whole one" with Device = SimulatedDisk.new(100) {
-  saved = old_checkpoint_at(0)
-  write_old(saved, 0, batch_of([1, 2]), true)
+test "two half-written batches from before copies don't make a whole one"
+    with Device = SimulatedDisk.new(100) {
+  saved = checkpoint_before_copies(0)
+  write_before_copies(saved, 0, batch_of([1, 2]), true)
   leftover = copy Device.block(small.block_at(1))
-  write_old(saved, 0, batch_of([3, 4]), true)
+  write_before_copies(saved, 0, batch_of([3, 4]), true)
   disk.write(small.block_at(1), leftover)
   expect scanned(saved).is_empty()
 }
 
-test "a bad last old batch is dropped, but a bad earlier one is reported"
+test "a damaged batch from before copies is dropped if it's the last, and reported if not"
     with Device = SimulatedDisk.new(100) {
-  saved = old_checkpoint_at(0)
+  saved = checkpoint_before_copies(0)
   for position in 0..3 {
-    write_old(saved, position, batch_of([u8(position + 1)]), true)
+    write_before_copies(saved, position, batch_of([u8(position + 1)]), true)
   }
 
   Device.flip_bit(small.block_at(2), 900)
@@ -211,11 +212,11 @@ test "a bad last old batch is dropped, but a bad earlier one is reported"
   expect scanned(saved) fails Problem.damaged(4)
 }
 
-test "old batches that are added to a block are found, and so are those after it"
+test "batches from before copies that share a block are found, and so are those after it"
     with Device = SimulatedDisk.new(100) {
   start = each(0, 18, 19)
-  saved = old_checkpoint_at(start)
-  var open = write_old(saved, start, two_blocks(), true), expected: List<u32> = [1, 2]
+  saved = checkpoint_before_copies(start)
+  var open = write_before_copies(saved, start, two_blocks(), true), expected: List<u32> = [1, 2]
   for block in 3..each(4, 5, 6) {
     open.extend(freeing(u32(block)))
     expected.push(u32(block))
@@ -223,14 +224,14 @@ test "old batches that are added to a block are found, and so are those after it
   }
 
   open.close()
-  write_old(saved, start + 2, batch_of([9]), true)
+  write_before_copies(saved, start + 2, batch_of([9]), true)
   expect blocks_found(saved) == expected + [9]
 }
 
-test "damage to an old batch is reported if a later one was added to its last block"
+test "damage to a batch from before copies is reported if a later one shares its last block"
     with Device = SimulatedDisk.new(100) {
-  saved = old_checkpoint_at(0)
-  var open = write_old(saved, 0, two_blocks(), true)
+  saved = checkpoint_before_copies(0)
+  var open = write_before_copies(saved, 0, two_blocks(), true)
   for block in 3..each(4, 5) { open.extend(freeing(u32(block))) }
   Device.flip_bit(small.block_at(0), 900)
   expect blocks_found(saved) fails Problem.damaged(4)

@@ -6,16 +6,16 @@ import ../journal/page
 import ../quickmount { Report, Volume }
 import ../simulated { SimulatedDisk }
 import ./model { Model }
-import ./old_volume
+import ./earlier_versions
 import ./teams
 
-test "when that version has taken one block and freed one, the volume can be emptied" {
+test "a volume can be emptied after a version from before stamps took one block and freed one" {
   fresh = with Device = SimulatedDisk.new(4096) {
     quickmount.format()
     teams.recovered_volume().free_bytes()
   }
 
-  with Device = old_volume.mixed_disk() {
+  with Device = earlier_versions.before_stamps_disk() {
     var volume = quickmount.mount()
     for entry in volume.list("") { volume.remove(entry.name) }
     volume.sync()
@@ -23,8 +23,8 @@ test "when that version has taken one block and freed one, the volume can be emp
   }
 }
 
-test "when that version has taken one block and freed one, a damaged root costs nothing"
-    with Device = teams.recovered(old_volume.mixed_disk()) {
+test "a damaged root costs nothing after a version from before stamps took one block and freed one"
+    with Device = teams.recovered(earlier_versions.before_stamps_disk()) {
   var volume = quickmount.mount()
   before = model.dump(edit volume)
   Device.flip_bit(195, 300)
@@ -67,9 +67,10 @@ fn even_out(edit volume: Volume, edit state: Model, free: Size) {
 }
 
 // Makes random calls as a version from before stamps would: its new nodes have no stamps, and the
-// summary's secret, count of nodes and stamp stay as the version before this one left them. Returns
-// whether it left no sign in the summary, and either freed a node or had none to start with.
-fn use_before_stamps(edit state: Model, edit rng: Rng) -> Bool {
+// summary's secret, count of nodes and stamp stay as the version from before restamping left them.
+// Returns whether it left no sign in the summary, and either freed a node or had none to start
+// with.
+fn make_calls_before_stamps(edit state: Model, edit rng: Rng) -> Bool {
   var volume = teams.recovered_volume(), summary = page.Page.new()
   (free, before) = (volume.free_bytes(), teams.pages())
   expect Device.read(before[0], edit summary.reset()) is :done
@@ -92,7 +93,7 @@ fn use_before_stamps(edit state: Model, edit rng: Rng) -> Bool {
   is_even and (before.size == 3 or not before.all(block => after.has(block)))
 }
 
-test "whatever that version has done, a damaged branch costs nothing and all space comes back" (
+test "after any use by a version from before stamps, a damaged branch costs nothing and no space leaks" (
   seed: u32,
 ) {
   set_time_limit(120s)
@@ -107,7 +108,7 @@ test "whatever that version has done, a damaged branch costs nothing and all spa
     }
 
     volume.sync()
-    use_before_stamps(edit state, edit rng)
+    make_calls_before_stamps(edit state, edit rng)
   }
 
   if rng.chance(0.5) {

@@ -42,8 +42,8 @@ fn latest(saved: Checkpoint, position: Size) -> (Size, List<u8>)? {
   best
 }
 
-// Returns the position after the last batch that an earlier version of the format committed.
-fn find_old_head(saved: Checkpoint) -> Size {
+// Returns the position after the last batch that a version from before copies committed.
+fn find_head_before_copies(saved: Checkpoint) -> Size {
   var head = saved.head
   while latest(saved, head) is some((_, first)) {
     var end = head
@@ -61,7 +61,7 @@ fn find_old_head(saved: Checkpoint) -> Size {
 
 // Returns the latest block that committed a batch since the checkpoint, wherever in the ring it is.
 fn last_commit(saved: Checkpoint) -> List<u8>? {
-  if saved.format != :third { return none }
+  if saved.format is :before_sharing | :before_copies { return none }
   commits = List
     .filled_by(saved.layout.journal_blocks, i => block_at(saved.layout.journal_start() + i))
     .filter(bytes => {
@@ -87,7 +87,7 @@ pub fn copies_of_last_commit() -> List<Int> {
 }
 
 fn find_head(saved: Checkpoint) -> Size {
-  if saved.format != :third { return find_old_head(saved) }
+  if saved.format is :before_sharing | :before_copies { return find_head_before_copies(saved) }
   last_commit(saved).map(bytes => Size(bytes.load_le64(4) + 1)) else saved.head
 }
 

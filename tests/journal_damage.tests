@@ -12,7 +12,7 @@ import ./damage
 import ./full_replay
 import ./misreads
 import ./model { Answer, Call, Model }
-import ./old_volume
+import ./earlier_versions
 import ./teams
 
 fn damaged_copy(disk: SimulatedDisk, block: Int) -> SimulatedDisk {
@@ -87,8 +87,8 @@ test "a crash that tears a commit, and damage to any journal block, silently los
   panic("the commit never finished")
 }
 
-test "once an old volume has been synced, damage to its last batch isn't silent either" {
-  var disk = old_volume.old_contest_disk()
+test "once a volume from before copies has been synced, damage to its last batch isn't silent" {
+  var disk = earlier_versions.before_copies_disk()
   with Device = edit disk {
     var volume = quickmount.mount()
     volume.sync()

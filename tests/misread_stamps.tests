@@ -9,7 +9,7 @@ import ../simulated { SimulatedDisk }
 import ./contest
 import ./misreads { Misreader }
 import ./model { Model }
-import ./old_volume
+import ./earlier_versions
 import ./teams
 
 const stamp_bit = 8 * (page.body_size + 4)
@@ -95,8 +95,8 @@ test "a bit of the summary that's flipped in ordinary use costs a later repair n
   expect cost_of_root_and_leaf(disk) == (1936, 65)
 }
 
-test "a bit that's flipped in the stamp of an earlier version's summary costs no file" {
-  clean = teams.recovered(old_volume.mixed_disk())
+test "a bit that's flipped in the stamp of a summary from before restamping costs no file" {
+  clean = teams.recovered(earlier_versions.before_stamps_disk())
   pages = with Device = copy clean { teams.pages() }
   [plain, flipped] = [false, true].map(is_flipped => {
     var disk = teams.with_damage(teams.with_damage(clean, pages[1]), pages[4])
@@ -135,8 +135,8 @@ test "however often one read of a page is bad, each repair does what it would ha
   set_time_limit(120s)
   var rng = random.new(seed)
   var clean = teams.recovered(match rng.below(4) {
-    0 => old_volume.old_contest_disk()
-    1 => old_volume.mixed_disk()
+    0 => earlier_versions.before_copies_disk()
+    1 => earlier_versions.before_stamps_disk()
     else => contest.crashed_disk()
   })
 

@@ -11,7 +11,7 @@ import ./contest
 import ./crashes { History }
 import ./full_replay
 import ./model { Model }
-import ./old_volume
+import ./earlier_versions
 
 // What a bad read returns in place of a block.
 pub type Garbling = flipped_bit(Size) | zeros | other_block(Size)
@@ -146,13 +146,16 @@ fn expect_mounts_alike(crashed: SimulatedDisk, edit rng: Rng) {
   }
 }
 
-test "a mount of an earlier version's volume finds the same, whichever of its reads is bad" {
+test "a mount of a volume from before copies finds the same, whichever of its reads is bad" {
   var rng = random.new(each(0..4))
-  expect_mounts_alike(each(old_volume.old_disk(), old_volume.old_contest_disk()), edit rng)
+  expect_mounts_alike(
+    each(earlier_versions.before_sharing_disk(), earlier_versions.before_copies_disk()),
+    edit rng,
+  )
 }
 
-test "a bad read doesn't hide the second version's copy of a last block that's torn" {
-  var rng = random.new(1), disk = old_volume.old_contest_disk()
+test "a bad read doesn't hide the version that stands for a torn last block from before copies" {
+  var rng = random.new(1), disk = earlier_versions.before_copies_disk()
   head = with Device = copy disk { full_replay.blocks_committed() }
   own = contest.shape.block_at(head - 1)
 
@@ -180,7 +183,9 @@ fn serve_on(edit device: Misreader, edit history: History, seed: Int) {
 
 test "between any two crashes, a bad read of anything but contents loses nothing" (seed: u32) {
   set_time_limit(120s)
-  var rng = random.new(seed), disk = old_volume.old_disk(), state = old_volume.old_contents()
+  var rng = random.new(seed)
+  var disk = earlier_versions.before_sharing_disk()
+  var state = earlier_versions.before_sharing_contents()
   if rng.chance(0.7) { (disk, state) = (crashes.formatted(), Model()) }
   data_start = with Device = copy disk { checkpoint.load().0.layout.data_start() }
   for _ in 0..6 {

@@ -10,7 +10,7 @@ import ./crashes { History }
 import ./full_replay
 import ./misreads { Misreader }
 import ./model { Model }
-import ./old_volume
+import ./earlier_versions
 import ./teams
 
 // A damaged volume. The same seed always gives the same one.
@@ -36,7 +36,8 @@ fn make_calls(edit volume: Volume, edit state: Model, edit rng: Rng, count: Int)
 fn some_disk(edit rng: Rng, edit state: Model) -> SimulatedDisk {
   var disk = SimulatedDisk.new(1500)
   match rng.below(4) {
-    0 => (disk, state) = (old_volume.old_disk(), old_volume.old_contents())
+    0 => (disk, state) =
+      (earlier_versions.before_sharing_disk(), earlier_versions.before_sharing_contents())
     1 => disk = crashes.crowded(edit state)
     else => with Device = edit disk { quickmount.format() }
   }

@@ -187,7 +187,7 @@ test "any two damaged pages cost just what they would have without a removal tha
   }
 }
 
-// Makes the root say nothing about removals, as under an earlier version, or else damages it.
+// Makes the root say nothing about removals, as it did before restamping, or else damages it.
 fn without_roots_word(take disk: SimulatedDisk, is_damaged: Bool) -> SimulatedDisk {
   if is_damaged { return teams.with_damage(disk, summary + 1) }
   var bytes = copy disk.block(summary + 1)

@@ -5,7 +5,7 @@ import ../device { Device, block_size }
 import ../quickmount { File, Report, Volume }
 import ../simulated { SimulatedDisk }
 import ./model { Call, Model }
-import ./old_volume
+import ./earlier_versions
 import ./teams
 
 with Device = SimulatedDisk.new(1024)
@@ -151,8 +151,9 @@ test "a folder with a damaged record is left as it is, and the volume goes on se
   }
 }
 
-test "an earlier version's volume is emptied, and all of its space comes back"
-    with Device = each(old_volume.old_disk(), old_volume.old_contest_disk()) {
+test "a volume from before copies is emptied, and all of its space comes back"
+    with Device =
+      each(earlier_versions.before_sharing_disk(), earlier_versions.before_copies_disk()) {
   var volume = quickmount.mount(), state = model.dump(edit volume)
   for name in names_in(edit volume, "") {
     model.compare(edit volume, edit state, :remove_all("/{name}"))

@@ -4,7 +4,7 @@ import ../device { Device, block_size }
 import ../quickmount { File, Report, Volume }
 import ../simulated { SimulatedDisk }
 import ./model
-import ./old_volume
+import ./earlier_versions
 import ./teams
 
 // Expects a check to give the report that the repair then does.
@@ -342,15 +342,15 @@ test "a file is kept if its leaf can still be reached, though the root and the b
   teams.expect_whole_and_clear(edit volume)
 }
 
-test "whichever page of an earlier version's volume is damaged, it's repaired" {
-  old_disk = each(old_volume.old_disk(), old_volume.old_contest_disk())
-  (pages, before) = with Device = copy old_disk {
+test "whichever page of a volume from before copies is damaged, it's repaired" {
+  crashed = each(earlier_versions.before_sharing_disk(), earlier_versions.before_copies_disk())
+  (pages, before) = with Device = copy crashed {
     var volume = quickmount.mount()
     (teams.pages(), model.dump(edit volume))
   }
 
   for i, block in pages {
-    var disk = copy old_disk
+    var disk = copy crashed
     with Device = edit disk {
       expect Device.write(block, [u8(0xff); block_size]) is :done
       var volume = quickmount.mount()

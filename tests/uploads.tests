@@ -120,7 +120,7 @@ fn repaired_after(damaged: [Int]) -> Report {
 
 // Leaves the summary with no secret, as a version from before stamps made it. From then on, stamps
 // count for nothing.
-fn use_earlier_version() {
+fn make_summary_before_stamps() {
   var log = journal.mount(1)
   log.change(u32(teams.summary)).span(16, 40).fill(0)
   log.commit()
@@ -129,7 +129,7 @@ fn use_earlier_version() {
 
 test "when the root is lost, a forged page adds nothing and hides nothing" {
   (forgery, has_stamps) = (each(Forgery.all), each(true, false))
-  if not has_stamps { use_earlier_version() }
+  if not has_stamps { make_summary_before_stamps() }
   forge_as(forgery, upload(1))
   before = everything()
   expect before.size == 50 + 1000 + 1
@@ -145,7 +145,7 @@ test "when the root is lost, a forged page adds nothing and hides nothing" {
 
 test "a forged page isn't believed when the bitmap or the leaf that has it is lost too" {
   (forgery, has_stamps) = (each(Forgery.all), each(true, false))
-  if not has_stamps { use_earlier_version() }
+  if not has_stamps { make_summary_before_stamps() }
   forge_as(forgery, upload(1))
   before = everything()
   last = teams.leaves().last()?.block else panic("there's a leaf")
@@ -190,12 +190,12 @@ test "the nodes still have stamps after any repair" {
   expect repaired_after([teams.root]) == Report { damaged: [teams.root] }
 }
 
-test "nodes that an earlier version added are found, as is one whose stamp has a bit flipped" {
+test "nodes from before stamps are found under a lost root, as is one whose stamp has a bit flipped" {
   _ = teams.recovered_volume()
   leaf = teams.leaves()[3].block
   if each(true, false) {
     for bit in 0..32 { Device.flip_bit(leaf, 8 * (page.body_size + 4) + bit) }
-    use_earlier_version()
+    make_summary_before_stamps()
     _ = upload(1)
   } else {
     Device.flip_bit(leaf, 8 * (page.body_size + 4))
@@ -211,7 +211,7 @@ test "forged pages don't pass for the leaves of a root that was the only one"
     each((2, true, true), (2, true, false), (2, false, false), (1, false, true))
 
   first = upload(count)
-  if not has_stamps { use_earlier_version() }
+  if not has_stamps { make_summary_before_stamps() }
   forge(first, [names.cell_of(0, "evil", Item { id: 1, kind: :folder })])
   if count > 1 {
     forge(first + 1, [names.cell_of(1, "more", Item { id: 2, kind: :folder })])

@@ -1,4 +1,5 @@
 // A volume that an earlier version of the package wrote has to open, and to go on working.
+// journal/versions.stet says what each version lacks.
 
 import leb128
 import random
@@ -8,19 +9,19 @@ import ../simulated { SimulatedDisk }
 import ./contest
 import ./model { Model }
 
-const first_runs = embed "version1.runs"
-const second_runs = embed "version2.runs"
-const mixed_runs = embed "before_stamps.runs"
+const before_sharing_runs = embed "before_sharing.runs"
+const before_copies_runs = embed "before_copies.runs"
+const before_stamps_runs = embed "before_stamps.runs"
 
 // This disk of 260 blocks lost power with 13 journal blocks after its last checkpoint.
-pub fn old_disk() -> SimulatedDisk { disk_of(first_runs) }
+pub fn before_sharing_disk() -> SimulatedDisk { disk_of(before_sharing_runs) }
 
-// The contest disk, in the format's second version.
-pub fn old_contest_disk() -> SimulatedDisk { disk_of(second_runs) }
+// This has what `contest.crashed_disk` has.
+pub fn before_copies_disk() -> SimulatedDisk { disk_of(before_copies_runs) }
 
-// A version with stamps wrote "old" to a0 to a299. Then one from before stamps made b0 to b59 and
-// removed a0, which took one block and freed one.
-pub fn mixed_disk() -> SimulatedDisk { disk_of(mixed_runs) }
+// The version from before restamping wrote "old" to a0 to a299. Then the one from before stamps
+// made b0 to b59 and removed a0, which took one block and freed one.
+pub fn before_stamps_disk() -> SimulatedDisk { disk_of(before_stamps_runs) }
 
 // A disk is stored as runs of equal bytes, each a count and a byte.
 fn disk_of(runs: [u8]) -> SimulatedDisk {
@@ -39,7 +40,7 @@ fn disk_of(runs: [u8]) -> SimulatedDisk {
   disk
 }
 
-pub fn old_contents() -> Model {
+pub fn before_sharing_contents() -> Model {
   var state = Model()
   for team in 0..2 { state["/team{team}"] = Frozen.of(:folder) }
   for file in 0..48 {
@@ -53,9 +54,10 @@ pub fn old_contents() -> Model {
   state
 }
 
-test "an old volume opens, and takes new changes on top of its old chains" (seed: u32)
-    with Device = old_disk() {
-  var rng = random.new(seed), volume = quickmount.mount(), state = old_contents()
+test "a volume from before sharing opens, and takes new changes on top of its old chains" (
+  seed: u32,
+) with Device = before_sharing_disk() {
+  var rng = random.new(seed), volume = quickmount.mount(), state = before_sharing_contents()
   expect volume.progress().waiting > 3 and model.dump(edit volume) == state
 
   model.compare(edit volume, edit state, :write("/log", 3, copy " two".bytes))
@@ -73,8 +75,8 @@ test "an old volume opens, and takes new changes on top of its old chains" (seed
   }
 }
 
-test "an append that's lost leaves no trace in an old file, whose extent covers its whole block"
-    with Device = old_disk() {
+test "a lost append leaves no trace in a file from before sharing, whose extent covers its block"
+    with Device = before_sharing_disk() {
   var volume = quickmount.mount()
   volume.write(volume.open("log"), 3, " two")
   Device.restart()
@@ -85,8 +87,7 @@ test "an append that's lost leaves no trace in an old file, whose extent covers 
   expect volume.read_all(log) == ['o', 'n', 'e', 0, 0]
 }
 
-test "the second version's contest disk opens, and takes a new file"
-    with Device = old_contest_disk() {
+test "a volume from before copies opens, and takes a new file" with Device = before_copies_disk() {
   var volume = quickmount.mount()
   expect contest.damaged_files(edit volume).is_empty()
   contest.add_file(edit volume, 300)
@@ -95,8 +96,8 @@ test "the second version's contest disk opens, and takes a new file"
   expect contest.damaged_files(edit volume, 301).is_empty()
 }
 
-test "an old volume is closed to earlier versions before anything is committed to it" {
-  var disk = each(old_disk(), old_contest_disk(), mixed_disk())
+test "an earlier version's volume is closed to earlier versions by its first commit" {
+  var disk = each(before_sharing_disk(), before_copies_disk(), before_stamps_disk())
   with Device = edit disk {
     var volume = quickmount.mount()
     volume.make_folder("new")
@@ -107,7 +108,7 @@ test "an old volume is closed to earlier versions before anything is committed t
 }
 
 test "an earlier version's volume is converted by its first commit, and not by being read"
-    with Device = mixed_disk() {
+    with Device = before_stamps_disk() {
   Device.restart()
   var volume = quickmount.mount()
   expect model.dump(edit volume).size == 359

@@ -1,7 +1,7 @@
-// How a mount finds the batches that the format's first two versions wrote.
+// How a mount finds the batches that the versions from before copies wrote (see versions.stet).
 //
-// Those wrote all of a batch's blocks at once, and each just once. In the second, the versions of
-// the last block went in turn to its own place and, as a copy, to the place after it.
+// Those wrote all of a batch's blocks at once, and each just once. With sharing, the versions of
+// the last block went in turn to its own place and, flagged as a copy, to the place after it.
 
 part of ring
 
@@ -19,7 +19,7 @@ fn has_flag(block: [u8], flag: u16) -> Bool {
 }
 
 // Visits the records of each whole batch in the window, and returns the journal's head.
-fn Reader.scan_old(
+fn Reader.scan_before_copies(
   edit self,
   window: Window,
   visit: fn(Position, Record) fails Problem,
@@ -36,7 +36,7 @@ fn Reader.scan_old(
   claim if succeeds { Window.has_batch_after(_, result) returned false }
 
   var head = window.saved.head
-  for step in 0..=first_window_blocks {
+  for step in 0..=long_window_blocks {
     invariant window.saved.head + step <= head <= window.end()
 
     positions = window.batch_at(head) else break
