@@ -7,8 +7,9 @@
 import ../device { block_size }
 import ../journal/disk
 import ../journal/journal { Journal }
+import ./marks { Mark, no_mark }
 import ./node { Cell, Key, Value }
-import ./space { Mark, Run }
+import ./space { Run }
 import ./tree { Tree }
 
 // A range of a file that's in consecutive blocks. It starts at a block's start, but needn't end at
@@ -38,7 +39,7 @@ pub fn each_file_near(edit tree: Tree, file: u64, visit: fn(u64, Location?)) {
   tree.each_near(size_key(file), cell => {
     if cell.key.offset == 0 and cell.key.name.is_empty() {
       // A marked file may be gone, and a repair would bring it back if it were remembered.
-      sized = if mark_in(cell) == 0 or are_marks_void { cell.key.owner } else { none }
+      sized = if mark_in(cell) == no_mark or are_marks_void { cell.key.owner } else { none }
       file_size = cell.value.number
       visit(cell.key.owner, none)
     } else if cell.key.offset == 1 and sized == cell.key.owner and cell.value.number >= file_size {
@@ -83,7 +84,7 @@ pub fn set_mark(edit tree: Tree, file: u64, mark: Mark) {
   tree.put(size_key(file), Value { ..value, tag: mark })
 }
 
-pub fn mark_in(cell: Cell) -> u32 { cell.value.tag }
+pub fn mark_in(cell: Cell) -> Mark { cell.value.tag }
 
 // Drops everything from `new_size` on. This needs no free block.
 pub fn cut_off(edit tree: Tree, file: u64, new_size: Size) {

@@ -1,8 +1,8 @@
 // Paths and folders. A folder's entries are the tree's keys that have its id and a name.
 
 import ../problem { Problem }
+import ./marks { Mark, NewMark }
 import ./node { Cell, Key, Value }
-import ./space { Mark }
 import ./tree { Tree }
 
 pub table Kind {
@@ -98,7 +98,7 @@ pub fn cell_of(folder: u64, name: Str, item: Item) -> Cell {
 }
 
 // A name's tag has its item's kind in the lowest bit, and any mark above that.
-pub fn set_mark(edit tree: Tree, entry: Link, mark: Mark) {
+pub fn set_mark(edit tree: Tree, entry: Link, mark: NewMark) {
   Cell { key, value } = cell_of(entry.folder, entry.name, entry.item)
   tree.put(key, Value { ..value, tag: value.tag + 2 * mark })
 }

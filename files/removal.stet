@@ -4,14 +4,12 @@
 // small change takes the folder's name away, and notes its id in the summary. Nothing in it can be
 // reached from then on, and a sweep clears its records in as many batches as that takes. If a crash
 // cuts the sweep short, the rest are left over until their space is asked for.
-//
-// Damage could make a leftover look like a file that lost its name. So that a repair can tell them
-// apart, everything in the folder is marked first. The marks mean nothing until the summary has the
-// same one, so a crash among them leaves the folder as it was. The root's stamp has a copy.
+// They're marked beforehand, so that a repair can tell what they are (see marks.stet).
 
 import ./contents
+import ./marks { NewMark, Removal }
 import ./names { Link, Slot }
-import ./space { Mark, Removal, Space }
+import ./space { Space }
 import ./tree { Tree }
 
 // A step removes one name and one run of keys. So it changes the summary and up to three pages at
@@ -62,7 +60,7 @@ pub fn detach(edit tree: Tree, slot: Slot, folder: u64, census: Census) {
   tree.pool.set_unfinished_removal(Removal { folder, mark })
 }
 
-fn mark_all(edit tree: Tree, census: Census, mark: Mark) {
+fn mark_all(edit tree: Tree, census: Census, mark: NewMark) {
   claim if succeeds {
     (every file in census.files { contents.set_mark(file: file, mark: mark) returned _ })
       and every link in census.folders { names.set_mark(entry: link, mark: mark) returned _ }

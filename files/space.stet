@@ -9,6 +9,7 @@ import ../journal/layout { Layout }
 import ../journal/page { Page, PageBytes }
 import ../problem { Problem }
 import ./block_set { BlockSet, Part }
+import ./marks { NewMark, Removal, no_mark }
 import ./stamps { Secret, Stamping }
 
 pub const bits_per_page = 8 * page.body_size
@@ -40,12 +41,6 @@ const uncounted = u32.max_value()
 pub data Run { first: u32, count: u32 }
 
 pub fn Run.end(self) -> Size { Int(@first) + @count }
-
-// Says which removal a file or a folder was last meant to go in. It's 0 if there was none.
-pub type Mark = u32 where it < 1 << 31
-
-// A folder that has lost its name, and whose records have yet to be cleared.
-pub data Removal { folder: u64, mark: u32 }
 
 pub type Space {
   pub log: Journal,
@@ -166,6 +161,8 @@ fn Space.set_secret(edit self, secret: Secret, node_count: Size?) {
 
 // Returns a number above 0 that no file or folder has had.
 pub fn Space.new_id(edit self) -> u64 {
+  claim if succeeds { result > 0 }
+
   edit summary = @change_summary()
   id = summary.bytes.load_le64(last_id_at) + 1
   summary.store_le64(last_id_at, id)
@@ -185,21 +182,21 @@ pub fn Space.set_unfinished_removal(edit self, removal: Removal?) {
 }
 
 fn Space.stamp_root(edit self) {
-  mark = @unfinished_removal()?.mark else 0
+  mark = @unfinished_removal()?.mark else no_mark
   @log.change(@root()).set_stamp(stamps.for_root(mark))
 }
 
 fn Space.save_removal(edit self, removal: Removal?) {
   edit summary = @change_summary()
   summary.store_le64(removed_folder_at, removal?.folder else 0)
-  summary.store_le32(removal_mark_at, removal?.mark else 0)
+  summary.store_le32(removal_mark_at, removal?.mark else no_mark)
 }
 
-// Returns a mark that isn't 0. It uses up an id, so it won't be given again for 2^31 - 1 ids.
-pub fn Space.new_mark(edit self) -> Mark {
+// Returns the mark for a removal, which uses up an id.
+pub fn Space.new_mark(edit self) -> NewMark {
   // If the root's stamp is blank, it couldn't show that a crash had undone this removal.
   @stamp_root()
-  u32(1 + (@new_id() - 1) % ((1 << 31) - 1))
+  marks.for_id(@new_id())
 }
 
 // Returns some free blocks in a row, and at least one. Callers check first that there's room.

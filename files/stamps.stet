@@ -6,6 +6,7 @@
 
 import clock
 import ../journal/page { Page }
+import ./marks { Mark }
 
 // This is 0 on a volume that has no stamps.
 pub type Secret = u32
@@ -26,10 +27,10 @@ pub fn has_stamp(node: Page, block: u32, secret: Secret) -> Bool {
 
 // The root's stamp repeats the mark of the unfinished removal, or 0 if there's none, for when the
 // summary is lost. An earlier version left it blank.
-pub fn for_root(mark: u32) -> u32 { mix(mark +% 1) }
+pub fn for_root(mark: Mark) -> u32 { mix(mark +% 1) }
 
 // Whether a root's stamp shows that nothing with this mark is left over from a removal.
-pub fn rules_out(root_stamp: u32, mark: u32) -> Bool {
+pub fn rules_out(root_stamp: u32, mark: Mark) -> Bool {
   not are_alike(root_stamp, 0) and not are_alike(root_stamp, for_root(mark))
 }
 

@@ -8,6 +8,7 @@ part merging
 import ../journal/journal { Journal }
 import ../journal/page { Page, PageBytes, body_size }
 import ../problem { Problem }
+import ./marks { no_mark }
 import ./node { Cell, Key, Value }
 import ./shortcuts { Shortcut, Shortcuts }
 import ./space { Space }
@@ -58,7 +59,7 @@ pub fn Tree.recent_leaves(self) -> List<Finger> { @fingers.filter(finger => fing
 
 // Whether the root is known to say that no removal has leftovers.
 pub fn Tree.is_clear_of_leftovers(self) -> Bool {
-  stamps.are_alike(@root_stamp, stamps.for_root(0))
+  stamps.are_alike(@root_stamp, stamps.for_root(no_mark))
 }
 
 pub type Height = Int where 1 <= it <= 256

@@ -2,6 +2,7 @@
 
 import ../files/block_set { BlockSet }
 import ../files/contents { Extent }
+import ../files/marks { Mark, no_mark }
 import ../files/names { Item, Link }
 import ../files/node { Cell }
 import ../journal/page { Page }
@@ -13,7 +14,7 @@ pub data Inventory {
   files: Map<u64, FileRecord> = Map(),
 
   // The mark of each item that has one, by its id.
-  marks: Map<u64, u32> = Map(),
+  marks: Map<u64, Mark> = Map(),
 
   // No new file, folder or mark may have this id, or a lower one.
   last_id: u64,
@@ -44,8 +45,8 @@ pub fn of(leaves: [Page], last_id: u64) -> Inventory {
   found
 }
 
-fn Inventory.note_mark(edit self, id: u64, mark: u32) {
-  if mark == 0 { return }
+fn Inventory.note_mark(edit self, id: u64, mark: Mark) {
+  if mark == no_mark { return }
   @marks[id] = mark
   @last_id = max(@last_id, u64(mark))
 }

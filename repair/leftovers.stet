@@ -1,8 +1,9 @@
 // Finds what a crash left over of a removed folder, so that a repair doesn't bring it back.
 
 import ../files/handles { Given }
+import ../files/marks { Mark, Removal }
 import ../files/names
-import ../files/space { Ledger, Removal, Run }
+import ../files/space { Ledger, Run }
 import ../files/stamps
 import ./inventory { Inventory }
 import ./survey { Survey }
@@ -40,7 +41,7 @@ pub fn take_from(edit all: Inventory, surveyed: Survey, given: Given) -> Leftove
 // lost, a removal is known to have been undone if the root's stamp says so, or if something with
 // its mark can still be reached, by a path or a handle.
 fn removed_ids(
-  marks: Map<u64, u32>,
+  marks: Map<u64, Mark>,
   reachable: Set<u64>,
   ledger: Ledger,
   root_stamp: u32,
