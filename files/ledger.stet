@@ -9,17 +9,16 @@ pub data Ledger {
   // This has the blocks that were released since the last commit too.
   marked: BlockSet,
   is_bitmap_whole: Bool,
-  secret: Secret,
-  node_count: Size?,
+  stamping: Stamping,
 }
 
 // Whether some nodes are known to have been made without stamps.
 pub fn Ledger.lacks_stamps(self) -> Bool {
-  @secret == 0 or (@summary is not none and @node_count is none)
+  @stamping.secret == no_secret or (@summary is not none and @stamping.node_count is none)
 }
 
 pub fn Space.ledger(self, edit examiner: Examiner) -> Ledger {
-  var marked = @no_blocks(), is_bitmap_whole = true, spare_secret: Secret = 0
+  var marked = @no_blocks(), is_bitmap_whole = true, spare_secret = no_secret
   for i in 0..bitmap_pages(@log.layout().block_count) {
     bits = examiner.read(@log, @bitmap_for(i * bits_per_page)) else {
       is_bitmap_whole = false
@@ -27,15 +26,18 @@ pub fn Space.ledger(self, edit examiner: Examiner) -> Ledger {
     }
 
     marked.put_part(i, bits.bytes[..page.body_size])
-    if marked.parts.has(i) and spare_secret == 0 and not stamps.are_alike(bits.stamp(), 0) {
-      spare_secret = bits.stamp()
+    if marked.parts.has(i) and spare_secret == no_secret {
+      spare_secret = stamps.secret_of_bitmap(bits)
     }
   }
 
   summary = examiner.read(@log, @summary())
-  secret = summary.map(found => secret_in(found.bytes)) else spare_secret
-  node_count = if summary is some(found) { @node_count_in(found) } else { none }
-  Ledger { summary, marked, is_bitmap_whole, secret, node_count }
+  stamping = match summary {
+    some(found) => @stamping_in(found)
+    none => Stamping { secret: spare_secret, node_count: none }
+  }
+
+  Ledger { summary, marked, is_bitmap_whole, stamping }
 }
 
 pub fn Space.no_blocks(self) -> BlockSet { BlockSet.new(pool_start(@log.layout())) }
@@ -55,7 +57,7 @@ pub fn Space.first_outside(self, taken: BlockSet, count: Int) -> List<u32>? {
   if found.size == count { found } else { none }
 }
 
-pub fn Ledger.last_id(self) -> u64? { @summary.map(found => found.bytes.load_le64(last_id_at)) }
+pub fn Ledger.last_id(self) -> u64? { @summary.map(found => last_id_in(found.bytes)) }
 
 pub fn Ledger.unfinished_removal(self) -> Removal? { removal_in((try @summary).bytes) }
 
@@ -66,10 +68,15 @@ pub fn Space.commit_around(edit self, before: Ledger) {
 
   var used = before.marked
   for run in @released.take() { used.remove(run) }
-  for i, part in used.parts { @overwrite_bitmap(i, part, before.secret) }
+  for i, part in used.parts {
+    block = @bitmap_for(i * bits_per_page)
+    @log.overwrite(block, part)
+    if before.summary is none { @stamp_bitmap(block, before.stamping.secret) }
+  }
+
   if before.summary is some(summary) {
     @log.overwrite(@summary(), summary.bytes[..page.body_size])
-    @set_secret(before.secret, before.node_count)
+    @convert_summary(before.stamping)
     @set_free_count(@free_after_commit())
   }
 
@@ -93,22 +100,16 @@ pub fn Space.commit_anew(
   for i in 0..bitmap_pages(@log.layout().block_count) {
     block = @bitmap_for(i * bits_per_page)
     if used.parts.has(i) or before.marked.parts.has(i) or damaged.has(block) {
-      @overwrite_bitmap(i, used.parts.get(i) else [0; page.body_size], totals.stamping.secret)
+      @log.overwrite(block, used.parts.get(i) else [0; page.body_size])
     }
   }
 
   @log.overwrite(@summary(), page.zeros[..page.body_size])
-  @set_secret(totals.stamping.secret, totals.stamping.node_count)
+  @convert_summary(totals.stamping)
   @set_free_count(@pool_size() - used.size())
-  @log.change(@summary()).store_le64(last_id_at, totals.last_id)
+  @set_last_id(totals.last_id)
   @save_removal(totals.removal)
   @released.clear()
   @released_count = 0
   @commit()
-}
-
-fn Space.overwrite_bitmap(edit self, i: Int, part: Part, secret: Secret) {
-  block = @bitmap_for(i * bits_per_page)
-  @log.overwrite(block, part)
-  @log.change(block).set_stamp(secret)
 }

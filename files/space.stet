@@ -2,15 +2,15 @@
 //
 //   | the summary | the tree's root | a bitmap of the pool | the pool |
 
-part ledger
+part ledger, stamping, summary
 
 import ../journal/journal { CachePages, Examiner, Journal }
 import ../journal/layout { Layout }
 import ../journal/page { Page, PageBytes }
 import ../problem { Problem }
-import ./block_set { BlockSet, Part }
+import ./block_set { BlockSet }
 import ./marks { NewMark, Removal, no_mark }
-import ./stamps { Secret, Stamping }
+import ./stamps { Secret, Stamping, no_secret }
 
 pub const bits_per_page = 8 * page.body_size
 
@@ -24,19 +24,6 @@ const max_drafts = 1024
 const max_released_runs = 65_536
 
 const max_holes = 64
-
-// These are offsets in the summary.
-const free_count_at = 0
-const cursor_at = 4  // The bit where the next search starts.
-const last_id_at = 8
-const secret_at = 16
-const node_count_at = 20      // Counts the pool's pages.
-const removed_folder_at = 24  // This is 0 unless a removal is unfinished.
-const removal_mark_at = 32
-const is_ours_at = 36  // This is 0 in a summary that an earlier version wrote.
-
-// This stands for the count of nodes once some of them are known to lack stamps.
-const uncounted = u32.max_value()
 
 pub data Run { first: u32, count: u32 }
 
@@ -62,7 +49,7 @@ pub type Space {
   added_nodes: Int = 0,
 
   // The secret that the volume gets, if it needs a new one.
-  pub readonly next_secret: Secret = 0,
+  next_secret: Secret = no_secret,
 }
   // Only a commit makes it safe to write over what was cut off, or to reuse what was released.
   claim every pub method {
@@ -103,101 +90,7 @@ pub fn Space.root(self) -> u32 { @summary() + 1 }
 fn Space.bitmap_for(self, bit: Size) -> u32 { u32(@summary() + 2 + bit / bits_per_page) }
 fn Space.pool_size(self) -> Int { @log.layout().block_count - pool_start(@log.layout()) }
 
-// Returns how many blocks can be allocated before the next commit.
-pub fn Space.free_now(edit self) -> u32 {
-  @log.view(@summary(), bytes => bytes.load_le32(free_count_at))
-}
-
 pub fn Space.free_after_commit(edit self) -> Size { Int(@free_now()) + @released_count }
-
-fn Space.set_free_count(edit self, count: Int) {
-  @change_summary().store_le32(free_count_at, u32(count))
-}
-
-fn Space.change_summary(edit self) -> edit Page fails Problem {
-  if not @log.view(@summary(), is_ours) { @save_node_count() }
-  @log.change(@summary())
-}
-
-fn is_ours(summary: PageBytes) -> Bool { summary.load_le32(is_ours_at) != 0 }
-
-// In an earlier version's summary, this also settles for good whether the count holds.
-fn Space.save_node_count(edit self) {
-  summary = copy @log.change(@summary())
-  @set_secret(secret_in(summary.bytes), @node_count_in(summary))
-}
-
-// Returns how many pages the pool has, unless some are known to lack stamps. A version from before
-// stamps that took as many blocks as it freed goes unnoticed, so the count may still be wrong.
-fn Space.node_count_in(self, summary: Page) -> Size? {
-  if secret_in(summary.bytes) == 0 { return none }
-
-  // Earlier versions with stamps kept a copy of the count of free blocks in the summary's stamp.
-  is_kept_up = is_ours(summary.bytes)
-    or @log.confirm_stamp(@summary(), summary.stamp()) == summary.bytes.load_le32(free_count_at)
-  saved = summary.bytes.load_le32(node_count_at)
-  if is_kept_up and saved != uncounted { Size.of(Int(saved) + @added_nodes) } else { none }
-}
-
-fn secret_in(summary: PageBytes) -> Secret { summary.load_le32(secret_at) }
-fn Space.secret(edit self) -> Secret { @log.view(@summary(), secret_in) }
-
-// Has every node stamped and counted from now on. The pool mustn't have any pages.
-pub fn Space.start_stamping(edit self) {
-  summary = copy @change_summary()
-  secret = secret_in(summary.bytes)
-  if @node_count_in(summary) != 0 {
-    @set_secret(if secret == 0 { @next_secret } else { secret }, 0)
-  }
-}
-
-fn Space.set_secret(edit self, secret: Secret, node_count: Size?) {
-  edit summary = @log.change(@summary())
-  if not is_ours(summary.bytes) { summary.store_le32(is_ours_at, 1) }
-  summary.store_le32(secret_at, secret)
-  summary.store_le32(node_count_at, node_count.map(count => u32(count)) else uncounted)
-  @added_nodes = 0
-}
-
-// Returns a number above 0 that no file or folder has had.
-pub fn Space.new_id(edit self) -> u64 {
-  claim if succeeds { result > 0 }
-
-  edit summary = @change_summary()
-  id = summary.bytes.load_le64(last_id_at) + 1
-  summary.store_le64(last_id_at, id)
-  id
-}
-
-pub fn Space.unfinished_removal(edit self) -> Removal? { @log.view(@summary(), removal_in) }
-
-fn removal_in(summary: PageBytes) -> Removal? {
-  folder = summary.load_le64(removed_folder_at)
-  if folder == 0 { none } else { Removal { folder, mark: summary.load_le32(removal_mark_at) } }
-}
-
-pub fn Space.set_unfinished_removal(edit self, removal: Removal?) {
-  @save_removal(removal)
-  @stamp_root()
-}
-
-fn Space.stamp_root(edit self) {
-  mark = @unfinished_removal()?.mark else no_mark
-  @log.change(@root()).set_stamp(stamps.for_root(mark))
-}
-
-fn Space.save_removal(edit self, removal: Removal?) {
-  edit summary = @change_summary()
-  summary.store_le64(removed_folder_at, removal?.folder else 0)
-  summary.store_le32(removal_mark_at, removal?.mark else no_mark)
-}
-
-// Returns the mark for a removal, which uses up an id.
-pub fn Space.new_mark(edit self) -> NewMark {
-  // If the root's stamp is blank, it couldn't show that a crash had undone this removal.
-  @stamp_root()
-  marks.for_id(@new_id())
-}
 
 // Returns some free blocks in a row, and at least one. Callers check first that there's room.
 pub fn Space.allocate(edit self, max_count: Size) -> Run {
@@ -210,13 +103,13 @@ pub fn Space.allocate(edit self, max_count: Size) -> Run {
   }
 
   size = @pool_size()
-  var bit = Int(@log.view(@summary(), bytes => bytes.load_le32(cursor_at)))
+  var bit = Int(@cursor())
 
   // The first page is looked at twice, since the search starts partway through it.
   for _ in 0..=size.ceil_div(bits_per_page) {
     if bit >= size { bit = 0 }
     if @take_run(bit, max_count) is some(run) {
-      @change_summary().store_le32(cursor_at, u32(run.first + run.count - start))
+      @set_cursor(u32(run.first + run.count - start))
       return run
     }
 
@@ -271,7 +164,7 @@ pub fn Space.new_page(edit self) -> u32 {
   // allow(slow-guard): the check is one lookup in each of three tables.
   @log.create(block)
   secret = @secret()
-  stamps.stamp(edit @log.change(block), block, secret)
+  @stamp_node(block, secret)
   @added_nodes += 1
   block
 }
@@ -300,7 +193,7 @@ pub fn Space.commit(edit self) {
 
   if @released_count > 0 { @set_free_count(@free_after_commit()) }
   @released_count = 0
-  if @added_nodes != 0 { @save_node_count() }
+  if @added_nodes != 0 { @save_stamping(@stamping_to_change()) }
   @holes.extend(@released.last_items(max_holes))
   @holes.remove_range(0, max(@holes.size - max_holes, 0))
   for run in @released.take() {
@@ -316,24 +209,6 @@ pub fn Space.commit(edit self) {
   @stamp_batch()
   @log.commit()
   @has_cut_block = false
-}
-
-// Stamps each changed page, so that a stamp that was misread never reaches the disk. A bitmap page
-// has the secret itself, for when the summary is lost.
-fn Space.stamp_batch(edit self) {
-  if @log.draft_count() == 0 { return }
-
-  // Only some changes need the summary, and the rest go on without it.
-  secret = @secret() catch :damaged(_) | :device_failed { return }
-  for block in @log.drafted_blocks() {
-    if block >= pool_start(@log.layout()) {
-      stamps.stamp(edit @log.change(block), block, secret)
-    } else if block > @root() {
-      @log.change(block).set_stamp(secret)
-    } else if block == @root() {
-      @stamp_root()
-    }
-  }
 }
 
 spec fn is_set(bits: [u8], bit: Int) -> Bool {

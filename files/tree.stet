@@ -12,7 +12,7 @@ import ./marks { no_mark }
 import ./node { Cell, Key, Value }
 import ./shortcuts { Shortcut, Shortcuts }
 import ./space { Space }
-import ./stamps
+import ./stamps { Stamp }
 
 const finger_count = 4
 
@@ -38,7 +38,7 @@ pub type Tree {
   names: Shortcuts,
 
   // The root's stamp, as the last search from there saw it.
-  root_stamp: u32 = 0,
+  root_stamp: Stamp = stamps.blank,
 }
   // No finger outlives a split, or the freeing of a node.
   claim every pub method {

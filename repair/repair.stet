@@ -168,7 +168,7 @@ pub fn Plan.carry_out(self, edit records: Tree, steps: Steps) {
     :sync | :checkpoint => records.pool.commit()
     :new_ledger => {
       stamping = if @survey.nodes.is_empty() {
-        Stamping { secret: records.pool.next_secret, node_count: 0 }
+        records.pool.new_stamping(0)
       } else {
         @survey.stamping()
       }
@@ -179,7 +179,7 @@ pub fn Plan.carry_out(self, edit records: Tree, steps: Steps) {
     :new_tree(room) => {
       if room.needs_commit { records.pool.commit_around(@survey.ledger) }
       @rebuild(edit records, room.blocks)
-      stamping = Stamping { secret: records.pool.next_secret, node_count: room.blocks.size }
+      stamping = records.pool.new_stamping(room.blocks.size)
       @commit(edit records.pool, room.blocks, stamping, Leftovers {})
     }
   }
@@ -199,7 +199,7 @@ fn Plan.rebuild(self, edit records: Tree, blocks: [u32]) {
   root = tree.build(@kept.cells(), (edit built) => {
     block = blocks[count]
     count += 1
-    stamps.stamp(edit built, block, records.pool.next_secret)
+    records.pool.stamp_rebuilt(edit built, block)
     built.seal(block)
 
     // allow(slow-guard): a lookup costs little beside writing a block, and protects the pages.

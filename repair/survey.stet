@@ -3,7 +3,7 @@
 import ../files/block_set { BlockSet }
 import ../files/node
 import ../files/space { Ledger, Run, Space }
-import ../files/stamps { Secret, Stamping }
+import ../files/stamps { Secret, Stamping, no_secret }
 import ../files/tree { Tree }
 import ../journal/journal { Examiner }
 import ../journal/page { Page }
@@ -86,7 +86,7 @@ fn children_of(branch: Page, whole: Span) -> List<Place> {
 fn Survey.search(edit self, tree: Tree, cut_off: [Place]) {
   has_lost_leaf = not @gaps.is_empty()
   are_known_whole = @add_known(tree)
-  if @ledger.secret != 0 { @add_stamped(tree) }
+  if @ledger.stamping.secret != no_secret { @add_stamped(tree) }
   has_all = if are_known_whole and not has_lost_leaf and @ledger.is_bitmap_whole {
     @add_unstamped(tree, cut_off)
   } else {
@@ -118,10 +118,10 @@ fn Survey.add_known(edit self, tree: Tree) -> Bool {
 
 fn Survey.add_stamped(edit self, tree: Tree) {
   // With no nodes under it, the root was a leaf.
-  if @ledger.node_count == 0 { return }
+  if @ledger.stamping.node_count == 0 { return }
 
   blocks = @unexplained(tree.pool).list()
-  candidates = blocks.filter_map(block => strays.read(block, @ledger.secret))
+  candidates = blocks.filter_map(block => strays.read(block, @ledger.stamping.secret))
   @add(strays.choose(candidates, blocks, @ledger.is_bitmap_whole).chosen)
 }
 
@@ -146,7 +146,7 @@ fn Survey.lacks_stamps(edit self, tree: Tree, lost_branches: [Place], blocks: [u
   if @ledger.lacks_stamps() { return true }
 
   // No node that was counted is missing, so nothing else could have left blocks unexplained.
-  if @ledger.node_count is some(count) and not @nodes.is_empty() and count <= @nodes.size {
+  if @ledger.stamping.node_count is some(count) and not @nodes.is_empty() and count <= @nodes.size {
     return true
   }
 
@@ -159,7 +159,7 @@ fn Survey.lacks_stamps(edit self, tree: Tree, lost_branches: [Place], blocks: [u
 fn Survey.has_every_node(self, tree: Tree) -> Bool {
   if @nodes.is_empty() { return false }
   blocks = @unexplained(tree.pool).list()
-  count = @ledger.node_count else return @ledger.is_bitmap_whole and blocks.is_empty()
+  count = @ledger.stamping.node_count else return @ledger.is_bitmap_whole and blocks.is_empty()
   @nodes.size == count and blocks.all(block => strays.read(block, 0) is none)
 }
 
@@ -186,10 +186,10 @@ fn Survey.keep(edit self, found: Page) {
 // unless the summary has the secret, it takes two that agree.
 pub fn Survey.stamping(self) -> Stamping {
   agreed = @secrets.keys()
-    .filter(found => @secrets[found] + Int(found == @ledger.secret) > 1)
+    .filter(found => @secrets[found] + Int(found == @ledger.stamping.secret) > 1)
     .max_by(found => @secrets[found])
-  is_saved = @ledger.summary is not none and @ledger.secret != 0
-  secret = if is_saved { @ledger.secret } else { agreed else 0 }
+  is_saved = @ledger.summary is not none and @ledger.stamping.secret != no_secret
+  secret = if is_saved { @ledger.stamping.secret } else { agreed else no_secret }
   are_stamped = @secrets.all((found, _) => stamps.are_alike(found, secret))
   Stamping { secret, node_count: if are_stamped { @nodes.size } else { none } }
 }
