@@ -13,7 +13,7 @@ pub data Ledger {
 }
 
 // Whether some nodes are known to have been made without stamps.
-pub fn Ledger.lacks_stamps(self) -> Bool {
+pub fn Ledger.shows_unstamped_nodes(self) -> Bool {
   @stamping.secret == no_secret or (@summary is not none and @stamping.node_count is none)
 }
 

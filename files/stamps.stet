@@ -54,9 +54,9 @@ fn mix(block: u32) -> u32 {
 // This is given `no_mark` if no removal is unfinished. Before restamping, the root's was blank.
 pub fn for_root(mark: Mark) -> Stamp { mix(mark +% 1) }
 
-// Whether a root's stamp shows that nothing with this mark is left over from a removal.
-pub fn rules_out(root_stamp: Stamp, mark: Mark) -> Bool {
-  not are_alike(root_stamp, blank) and not are_alike(root_stamp, for_root(mark))
+// Whether a root's stamp, if there's one to go by, shows that nothing with this mark is left over.
+pub fn rules_out(root_stamp: Stamp?, mark: Mark) -> Bool {
+  root_stamp is some(stamp) and not are_alike(stamp, blank) and not are_alike(stamp, for_root(mark))
 }
 
 // ## A page of the bitmap

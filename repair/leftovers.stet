@@ -4,7 +4,7 @@ import ../files/handles { Given }
 import ../files/marks { Mark, Removal }
 import ../files/names
 import ../files/space { Ledger, Run }
-import ../files/stamps
+import ../files/stamps { Stamp }
 import ./inventory { Inventory }
 import ./survey { Survey }
 
@@ -22,7 +22,7 @@ pub fn take_from(edit all: Inventory, surveyed: Survey, given: Given) -> Leftove
   reachable.extend(all.marks.keys().filter(id => given.has_opened(id)))
 
   // With no leaf lost, paths tell for certain, and a stamp has no checksum.
-  root_stamp = if surveyed.gaps.is_empty() { 0 } else { surveyed.root_stamp }
+  root_stamp = if surveyed.gaps.is_empty() { none } else { surveyed.root_stamp }
   gone = removed_ids(all.marks, reachable, surveyed.ledger, root_stamp)
   top = all.links.first_where(link => gone.has(link.item.id) and not gone.has(link.folder))
   found = Leftovers {
@@ -44,7 +44,7 @@ fn removed_ids(
   marks: Map<u64, Mark>,
   reachable: Set<u64>,
   ledger: Ledger,
-  root_stamp: u32,
+  root_stamp: Stamp?,
 ) -> Set<u64> {
   // Nothing is taken for a leftover if it can be reached, or has no mark.
   claim every id in result { marks.has(id) and not reachable.has(id) }

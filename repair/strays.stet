@@ -14,8 +14,16 @@ import ../journal/page { Page }
 
 pub data Stray { block: u32, found: Page }
 
+// Returns the blocks that it would account for: its contents, and its own.
+pub fn Stray.runs(self) -> List<Run> { contents_of(@found) + [Run { first: @block, count: 1 }] }
+
+// What a block's stamp has to be, for it to pass as a node.
+pub type Wanted = stamped(Secret) | any_stamp
+
+pub fn could_be_node(block: u32) -> Bool { read(block, :any_stamp) is not none }
+
 // Returns the block as a node, if it could be one.
-pub fn read(block: u32, secret: Secret) -> Stray? {
+pub fn read(block: u32, wanted: Wanted) -> Stray? {
   claim if succeeds and result is some(stray) {
     stray.block == block and page.is_sealed(stray.found.bytes, block)
   }
@@ -26,7 +34,7 @@ pub fn read(block: u32, secret: Secret) -> Stray? {
   var found = Page.new()
   for _ in 0..2 {
     disk.read(block, edit found.reset())
-    if secret != 0 and not stamps.has_stamp(found, block, secret) { continue }
+    if wanted is :stamped(secret) and not stamps.has_stamp(found, block, secret) { continue }
     if page.is_sealed(found.bytes, block) and node.is_well_formed(found) {
       return Stray { block, found }
     }
@@ -47,14 +55,10 @@ pub fn children_of(found: Page) -> List<u32> {
   node.readable_cells(found).filter(cell => cell.value.number == 0).map(cell => cell.value.tag)
 }
 
-// How far the candidates account for the blocks.
-pub type Fit =
-  | exact
-  | ambiguous  // They could in more than one way, as when an upload mirrors the leaf that has it.
-  | broken     // They can't, so there's more damage, and an upload's own leaf may be gone.
-
-// Unless the fit is broken, each of the chosen candidates is real.
-pub data Choice { chosen: List<Stray>, fit: Fit }
+// If it's consistent, each of the chosen candidates is real. They may still leave blocks over, as
+// when an upload mirrors the leaf that has it. If it isn't, then no choice could account for the
+// blocks, so there's more damage, and an upload's own leaf may be gone.
+pub data Choice { chosen: List<Stray>, is_consistent: Bool }
 
 // The places, in the list of blocks, of a candidate and of its contents.
 data Cover { candidate: Size, ranges: List<(Size, Size)> }
@@ -63,7 +67,7 @@ data Cover { candidate: Size, ranges: List<(Size, Size)> }
 pub fn choose(candidates: [Stray], blocks: [u32], is_bitmap_whole: Bool) -> Choice {
   var covers = List<Cover>()
   for candidate, stray in candidates {
-    runs = contents_of(stray.found) + [Run { first: stray.block, count: 1 }]
+    runs = stray.runs()
     ranges = runs.map(run => (place_of(run.first, blocks), place_of(run.end(), blocks)))
     is_inside = ranges.sum(((start, end)) => end - start) == runs.sum(run => Int(run.count))
     if is_inside or not is_bitmap_whole { covers.push(Cover { candidate, ranges }) }
@@ -82,7 +86,7 @@ pub fn choose(candidates: [Stray], blocks: [u32], is_bitmap_whole: Bool) -> Choi
     if left.size == covers.size {
       return Choice {
         chosen: needed.map(cover => candidates[cover.candidate]),
-        fit: fit_of(possible, certain),
+        is_consistent: not possible.has(0) and certain.all(count => count <= 1),
       }
     }
 
@@ -106,9 +110,4 @@ fn tally(covers: [Cover], block_count: Size) -> List<Int> {
 
 fn Cover.has(self, counts: [Int], is_wanted: fn(Int) -> Bool) -> Bool {
   @ranges.any(((start, end)) => counts[start..end].any(is_wanted))
-}
-
-fn fit_of(possible: [Int], certain: [Int]) -> Fit {
-  if possible.has(0) or certain.any(count => count > 1) { return :broken }
-  if certain.has(0) { :ambiguous } else { :exact }
 }

@@ -17,7 +17,7 @@ fn leaf_at(block: Int, runs: [(Int, Int)]) -> Stray {
   Stray { block: u32(block), found }
 }
 
-test "whatever the uploads claim, only real nodes are chosen, and an exact fit has them all" (
+test "whatever the uploads claim, only real nodes are chosen, and all of them just if no block is left" (
   seed: u32,
 ) {
   var rng = random.new(seed)
@@ -35,8 +35,10 @@ test "whatever the uploads claim, only real nodes are chosen, and an exact fit h
       leaf_at(block, runs)
     })
 
-    Choice { chosen, fit } = choose(candidates, blocks, true)
-    expect fit != :broken and chosen.all(stray => real.has(stray.block))
-    expect (fit == :exact) == (chosen.size == real.size)
+    Choice { chosen, is_consistent } = choose(candidates, blocks, true)
+    expect is_consistent and chosen.all(stray => real.has(stray.block))
+    runs = chosen.flat_map(stray => stray.runs())
+    is_exact = blocks.all(block => runs.any(run => run.first <= block < run.end()))
+    expect is_exact == (chosen.size == real.size)
   }
 }

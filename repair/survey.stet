@@ -1,9 +1,11 @@
 // Reads every page of a volume that can be found.
 
+part search
+
 import ../files/block_set { BlockSet }
 import ../files/node
 import ../files/space { Ledger, Run, Space }
-import ../files/stamps { Secret, Stamping, no_secret }
+import ../files/stamps { Secret, Stamp, Stamping, no_secret }
 import ../files/tree { Tree }
 import ../journal/journal { Examiner }
 import ../journal/page { Page }
@@ -24,8 +26,8 @@ pub data Survey {
   // How many of the nodes that the root leads to seem to have been stamped with each secret.
   secrets: Map<Secret, Int> = Map(),
 
-  // This is blank if the root is lost.
-  root_stamp: u32 = 0,
+  // There's none if the root is lost.
+  root_stamp: Stamp? = none,
 
   // Where lost leaves may have had keys.
   gaps: List<Span> = [],
@@ -52,7 +54,7 @@ fn Survey.walk(edit self, tree: Tree) -> List<Place> {
   while pending.pop() is some(place) {
     found = @examiner.read(tree.pool.log, place.block)
     if place.block == tree.pool.root() {
-      @root_stamp = found?.stamp() else 0
+      @root_stamp = found?.stamp()
     } else {
       @nodes.push(place.block)
       if found is some(whole) { @secrets.increment(stamps.secret_of(whole, place.block)) }
@@ -60,7 +62,7 @@ fn Survey.walk(edit self, tree: Tree) -> List<Place> {
 
     match found {
       some(leaf) if node.level(leaf.bytes) == 0 => @leaves.push(leaf)
-      some(branch) => pending.extend(children_of(branch, place.span).reversed())
+      some(branch) => pending.extend(places_under(branch, place.span).reversed())
       none if place.is_leaf => @gaps.push(place.span)
       none => cut_off.push(place)
     }
@@ -69,7 +71,7 @@ fn Survey.walk(edit self, tree: Tree) -> List<Place> {
   cut_off
 }
 
-fn children_of(branch: Page, whole: Span) -> List<Place> {
+fn places_under(branch: Page, whole: Span) -> List<Place> {
   cells = node.cells(branch)
   List.filled_by(cells.size, i => {
     low = if i == 0 { whole.low } else { spans.start_at(cells[i].key) }
@@ -80,106 +82,6 @@ fn children_of(branch: Page, whole: Span) -> List<Place> {
       is_leaf: node.level(branch.bytes) == 1,
     }
   })
-}
-
-// Adds the nodes that no branch leads to any more, and the gaps between them if any may be missing.
-fn Survey.search(edit self, tree: Tree, cut_off: [Place]) {
-  has_lost_leaf = not @gaps.is_empty()
-  are_known_whole = @add_known(tree)
-  if @ledger.stamping.secret != no_secret { @add_stamped(tree) }
-  has_all = if are_known_whole and not has_lost_leaf and @ledger.is_bitmap_whole {
-    @add_unstamped(tree, cut_off)
-  } else {
-    are_known_whole and @has_every_node(tree)
-  }
-
-  if has_all { return }
-  fingered = tree.recent_leaves().filter(finger => not @examiner.lost.has(finger.leaf))
-  var whole =
-    @leaves.map(spans.inside) + fingered.map(finger => Span { low: finger.low, high: finger.high })
-  whole.sort_by(span => span.low)
-  for branch in cut_off { @gaps.extend(branch.span.without(whole)) }
-}
-
-// Adds the nodes that the mount knows of. Returns false if any is lost.
-fn Survey.add_known(edit self, tree: Tree) -> Bool {
-  var reached = Set.of(@nodes), are_whole = true
-  for block in tree.pool.log.known_pages() + tree.recent_leaves().map(finger => finger.leaf) {
-    if block < space.pool_start(tree.pool.log.layout()) or not reached.add(block) { continue }
-    @nodes.push(block)
-    match @examiner.read(tree.pool.log, block) {
-      some(found) => @keep(found)
-      none => are_whole = false
-    }
-  }
-
-  are_whole
-}
-
-fn Survey.add_stamped(edit self, tree: Tree) {
-  // With no nodes under it, the root was a leaf.
-  if @ledger.stamping.node_count == 0 { return }
-
-  blocks = @unexplained(tree.pool).list()
-  candidates = blocks.filter_map(block => strays.read(block, @ledger.stamping.secret))
-  @add(strays.choose(candidates, blocks, @ledger.is_bitmap_whole).chosen)
-}
-
-// This is for when the lost branches are all the damage that's known, so that the nodes have to
-// account for every used block. Returns whether they do.
-fn Survey.add_unstamped(edit self, tree: Tree, lost_branches: [Place]) -> Bool {
-  blocks = @unexplained(tree.pool).list()
-  is_needed = not blocks.is_empty() and @lacks_stamps(tree, lost_branches, blocks)
-  readable = if is_needed { @worth_reading(tree, blocks) } else { [] }
-  candidates = readable.filter_map(block => strays.read(block, 0))
-  Choice { chosen, fit } = strays.choose(candidates, blocks, true)
-
-  // If the root was a branch, it had two children. If not, it's the lost leaf of every upload.
-  if fit == :broken or @nodes.size + chosen.size < 2 { return false }
-  @add(chosen)
-  fit == :exact
-}
-
-// Whether there's a sign of nodes without stamps among these blocks that no upload could give.
-// Without one, they may be a lost leaf and its files, and one of those may look like a leaf.
-fn Survey.lacks_stamps(edit self, tree: Tree, lost_branches: [Place], blocks: [u32]) -> Bool {
-  if @ledger.lacks_stamps() { return true }
-
-  // No node that was counted is missing, so nothing else could have left blocks unexplained.
-  if @ledger.stamping.node_count is some(count) and not @nodes.is_empty() and count <= @nodes.size {
-    return true
-  }
-
-  remains = lost_branches.filter_map(branch => @examiner.remains(tree.pool.log, branch.block))
-  children = Set.of((remains + @stray_branches).flat_map(strays.children_of))
-  blocks.any(block => children.has(block) and strays.read(block, 0) is not none)
-}
-
-// This is for when there's other damage, which can leave blocks unexplained.
-fn Survey.has_every_node(self, tree: Tree) -> Bool {
-  if @nodes.is_empty() { return false }
-  blocks = @unexplained(tree.pool).list()
-  count = @ledger.stamping.node_count else return @ledger.is_bitmap_whole and blocks.is_empty()
-  @nodes.size == count and blocks.all(block => strays.read(block, 0) is none)
-}
-
-// If a lost root was the only leaf, then what's left of it may still say that these are contents.
-fn Survey.worth_reading(edit self, tree: Tree, blocks: [u32]) -> List<u32> {
-  root = tree.pool.root()
-  if not @examiner.lost.has(root) { return blocks }
-  runs = @examiner.remains(tree.pool.log, root).map(strays.contents_of) else []
-  blocks.filter(block => not runs.any(run => run.first <= block < run.end()))
-}
-
-fn Survey.add(edit self, chosen: [Stray]) {
-  for stray in chosen {
-    @nodes.push(stray.block)
-    @keep(stray.found)
-  }
-}
-
-fn Survey.keep(edit self, found: Page) {
-  if node.level(found.bytes) == 0 { @leaves.push(found) } else { @stray_branches.push(found) }
 }
 
 // Returns how the nodes are stamped, if none is lost. Any one stamp may have been misread, so
