@@ -58,6 +58,18 @@ pub fn BlockSet.remove(edit self, run: Run) {
   }
 }
 
+pub spec fn is_in(runs: [Run], block: Int) -> Bool {
+  any run in runs { run.first <= block < run.end() }
+}
+
+pub fn BlockSet.remove_all(edit self, runs: [Run]) {
+  claim every block: Int {
+    @has(block) == ((old self).has(block) and not is_in(runs, block))
+  }
+
+  for run in runs { @remove(run) }
+}
+
 // Returns its blocks in order.
 pub fn BlockSet.list(self) -> List<u32> {
   var blocks = List<u32>()

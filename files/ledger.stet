@@ -67,7 +67,7 @@ pub fn Space.commit_around(edit self, before: Ledger) {
   claim if succeeds { Space.commit returned _ and Space.commit.calls.size == 1 }
 
   var used = before.marked
-  for run in @released.take() { used.remove(run) }
+  used.remove_all(@released.take())
   for i, part in used.parts {
     block = @bitmap_for(i * bits_per_page)
     @log.overwrite(block, part)

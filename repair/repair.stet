@@ -1,7 +1,7 @@
 // Works out what damage has cost a volume, and makes the volume whole.
 
 import ../device { block_size }
-import ../files/block_set { BlockSet }
+import ../files/block_set { BlockSet, is_in }
 import ../files/handles { Given }
 import ../files/locations { Locations }
 import ../files/space { Run, Space, Totals }
@@ -72,6 +72,12 @@ pub fn Plan.steps(self, pool: Space) -> Steps {
   :new_tree(@find_room(pool))
 }
 
+// Where a new tree's blocks can come from. Each is only used if those before it aren't enough.
+type Source =
+  | free_blocks
+  | leftovers  // A crash can't bring back a leftover, so nothing will read its contents.
+  | released   // A crash could bring these back, so they cost a commit.
+
 // The old tree has to stay as it is until the new one is committed.
 fn Plan.find_room(self, pool: Space) -> Room {
   // No block that the bitmap has as used is taken, unless it was released and that's committed, or
@@ -94,39 +100,29 @@ fn Plan.find_room(self, pool: Space) -> Room {
   var taken = @survey.ledger.marked
   @add_used(edit taken, @survey.nodes)
   for run in pool.released { taken.add(run) }
-  if pool.first_outside(taken, count) is some(blocks) {
-    return Room { blocks, needs_commit: false }
-  }
 
-  // A crash can't bring back a leftover, so nothing will read its contents.
-  for run in @removed.runs {
-    invariant every block: Int {
-      taken.has(block) or not @survey.ledger.marked.has(block) or is_in(@removed.runs, block)
-    }
-
-    taken.remove(run)
-  }
-
-  if pool.first_outside(taken, count) is some(blocks) {
-    return Room { blocks, needs_commit: false }
-  }
-
-  for run in pool.released {
+  var needs_commit = false
+  for source in Source.all {
     invariant every block: Int {
       taken.has(block)
         or not @survey.ledger.marked.has(block)
-        or is_in(pool.released, block)
+        or (needs_commit and is_in(pool.released, block))
         or is_in(@removed.runs, block)
     }
 
-    taken.remove(run)
+    match source {
+      :free_blocks => {}
+      :leftovers => taken.remove_all(@removed.runs)
+      :released => {
+        taken.remove_all(pool.released)
+        needs_commit = true
+      }
+    }
+
+    if pool.first_outside(taken, count) is some(blocks) { return Room { blocks, needs_commit } }
   }
 
-  Room { blocks: pool.first_outside(taken, count) else fail Problem.no_space, needs_commit: true }
-}
-
-spec fn is_in(runs: [Run], block: Int) -> Bool {
-  any run in runs { run.first <= block < run.end() }
+  fail Problem.no_space
 }
 
 fn Plan.add_used(self, edit used: BlockSet, nodes: [u32]) {

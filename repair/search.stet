@@ -131,7 +131,7 @@ fn Survey.add_node(edit self, block: u32, take found: Page?) {
 fn Survey.add_strays(edit self, chosen: [Stray], edit unexplained: BlockSet) {
   for stray in chosen {
     @add_node(stray.block, stray.found)
-    for run in stray.runs() { unexplained.remove(run) }
+    unexplained.remove_all(stray.runs())
   }
 }
 

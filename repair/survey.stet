@@ -104,7 +104,7 @@ pub fn Survey.extent_gaps(self, pool: Space) -> List<Span> {
 // Returns the blocks that are in use, but aren't known to be nodes or contents.
 fn Survey.unexplained(self, pool: Space) -> BlockSet {
   var blocks = @ledger.marked
-  for run in pool.released + @leaves.flat_map(strays.contents_of) { blocks.remove(run) }
+  blocks.remove_all(pool.released + @leaves.flat_map(strays.contents_of))
   for block in @nodes { blocks.remove(Run { first: block, count: 1 }) }
   blocks
 }
