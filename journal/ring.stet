@@ -472,146 +472,3 @@ pub fn Reader.write_back(self, position: Position) {
   slot = @slots[position % cached_blocks]
   if slot.position == position { disk.write(@layout.block_at(position), slot.bytes) }
 }
-
-// Where a mount finds that the journal ends.
-pub data End {
-  head: Position,
-
-  // The last block, if it has yet to be written to its place.
-  open: OpenBlock? = none,
-
-  // Whether damage to one block could silently undo the last batch. A checkpoint mends that.
-  is_fragile: Bool = false,
-
-  // The version that committed the last batch, if there's one since the checkpoint.
-  last: Rank? = none,
-}
-
-// Visits the records of each batch that has been committed since the checkpoint.
-pub fn Reader.scan(edit self, saved: Checkpoint, visit: fn(Position, Record) fails Problem) -> End {
-  claim never uses disk.read except [read_window, Window.read_again, read_spares]
-  claim read_window.calls.size <= 1 and read_spares.calls.size <= 1
-  claim Window.read_again.calls.size <= 1
-  claim before Window.read_again(_, max_count) { max_count <= 2 }
-  claim if succeeds {
-    saved.head <= result.head <= saved.head + saved.window_blocks() + 1
-  }
-
-  // The answer is from the search for this format, which is given every version that was read.
-  claim if succeeds and saved.format.has_copies {
-    last Reader.scan_versions returned end and end.head == result.head
-  }
-
-  claim if succeeds and not saved.format.has_copies {
-    last Reader.scan_before_copies returned result.head
-  }
-
-  claim before Reader.scan_versions(_, scanned, copies, versions, _) {
-    last Window.versions(searched, read) returned found
-      and found == versions
-      and searched == scanned
-      and read == copies
-      and last read_spares returned copies
-  }
-
-  var window = read_window(saved)
-  if not saved.format.has_copies {
-    // The last batch may be in a block's own place or in the next, and the first may be torn.
-    window.read_again(2)
-    head = @scan_before_copies(window, visit)
-    return End { head, is_fragile: head > saved.head }
-  }
-
-  window.read_again(1)
-  spares = read_spares(saved)
-  @scan_versions(window, spares, window.versions(spares), visit)
-}
-
-// Visits the records of a block in the window, and keeps it for their replay.
-fn Reader.visit_and_keep(
-  edit self,
-  window: Window,
-  position: Position,
-  visit: fn(Position, Record) fails Problem,
-) {
-  require window.saved.head <= position < window.end()
-  claim before visit_block(visited, bytes, _) {
-    visited == position and bytes.size == block_size and is_intact(bytes, position)
-  }
-
-  bytes = window.block(position)
-  if not (is_intact(bytes, position) and visit_block(position, bytes, visit)) {
-    fail Problem.damaged(@layout.block_at(position))
-  }
-
-  @slots[position % cached_blocks] = Slot { position, bytes: copy bytes }
-}
-
-// Returns false if the block is malformed.
-fn visit_block(position: Position, bytes: [u8], visit: fn(Position, Record) fails Problem) -> Bool {
-  require bytes.size == block_size
-
-  var rest = Records { bytes: records_in(bytes) else return false }
-  while rest.next() is some(record) {
-    decreases rest.bytes.size
-
-    visit(position, record)
-  }
-
-  rest.bytes.is_empty()
-}
-
-// The journal blocks that follow a checkpoint.
-type Window { saved: Checkpoint, bytes: List<u8> }
-  where bytes.size <= long_window_blocks * block_size
-
-fn read_window(saved: Checkpoint) -> Window {
-  claim if succeeds {
-    result.saved == saved and result.bytes.size == saved.window_blocks() * block_size
-  }
-
-  // It takes one read, or two where the ring wraps, and no more bytes than the window has.
-  spec total = saved.window_blocks() * block_size
-  claim disk.read.calls.size <= 2
-  claim before disk.read(_, into) {
-    into.size <= total
-      and every disk.read(_, earlier) returned _ { earlier.size + into.size == total }
-  }
-
-  size = saved.window_blocks()
-  layout = saved.layout
-  var bytes = List.filled(size * block_size, u8(0))
-  straight = min(size, layout.data_start() - layout.block_at(saved.head)) * block_size
-  disk.read(layout.block_at(saved.head), edit bytes[..straight])
-  if straight < bytes.size { disk.read(layout.journal_start(), edit bytes[straight..]) }
-  Window { saved, bytes }
-}
-
-// Reads the first few blocks that are missing once more, since a bad read looks like a crash.
-fn Window.read_again(edit self, max_count: Size) {
-  claim @saved == old @saved and @bytes.size == old @bytes.size
-  claim disk.read.calls.size <= max_count
-  claim before disk.read(_, into) { into.size == block_size }
-
-  var count = 0
-  for position in @saved.head..@end() {
-    invariant disk.read.calls.size == count <= max_count
-
-    if count == max_count { return }
-    if is_intact(@block(position), position) { continue }
-    disk.read(
-      @saved.layout.block_at(position),
-      edit @bytes.chunk(position - @saved.head, block_size),
-    )
-    count += 1
-  }
-}
-
-fn Window.end(self) -> Int { @saved.head + @bytes.size / block_size }
-
-fn Window.block(self, position: Int) -> [u8] {
-  require @saved.head <= position < @end()
-  claim result.size == block_size
-
-  @bytes.chunk(position - @saved.head, block_size)
-}
