@@ -103,14 +103,36 @@ fn Journal.restores(
     or restore(edit bytes, block, chain, @open, edit reader, @layout()) is none
 }
 
+// What the next mount would find, if it came now.
+type Trial =
+  | up_to_date(Journal)
+  | behind      // With both of its copies damaged, a commit looks like one that was never made.
+  | damaged     // The mount would fail for that.
+  | unreadable  // The device failed a read.
+
+fn Journal.trial_mount(self) -> Trial {
+  next = read_journal(1) catch problem {
+    match problem {
+      :damaged(_) | :not_formatted => return :damaged
+      :device_failed => return :unreadable
+      else => fail problem
+    }
+  }
+
+  if next.last_commit() == @last_commit() { :up_to_date(next) } else { :behind }
+}
+
 // Returns the pages that are damaged at home and have no chain here, but that the next mount could
 // rebuild, since they went home after the last checkpoint.
 fn Journal.stranded_pages(self) -> Map<u32, Page> {
   var stranded = Map<u32, Page>(), reader = Reader.new(@layout()), found = Page.new()
-  next = read_journal_if_whole() else read_journal_if_whole() else return stranded
+
+  // Pages are given up on this answer, so a trial that one bad read could have failed is repeated.
+  var trial = @trial_mount()
+  if trial is :damaged | :unreadable { trial = @trial_mount() }
 
   // A mount that missed a commit could have an older version, or a page that has been freed.
-  if next.last_commit() != @last_commit() { return stranded }
+  :up_to_date(next) = trial else return stranded
   for block, chain in next.entries.chains {
     if @entries.chains.has(block) or @restores(block, none, edit reader, edit found) { continue }
     if next.restores(block, chain, edit reader, edit found) { stranded[block] = found }
@@ -119,17 +141,16 @@ fn Journal.stranded_pages(self) -> Map<u32, Page> {
   stranded
 }
 
-fn read_journal_if_whole() -> Journal? {
-  read_journal(1) catch :damaged(_) | :not_formatted | :device_failed { return none }
-}
-
 // Whether the next mount would meet damage that this one doesn't, or has only one copy to go by.
+// One trial is enough, since a bad read can only cost a checkpoint that wasn't needed.
 pub fn Journal.has_hidden_damage(self) -> Bool {
-  var found = read_journal(1) catch :damaged(_) | :not_formatted { return true }
-  if @is_sturdy() and not found.is_sturdy() { return true }
+  var found = match @trial_mount() {
+    :up_to_date(next) => next
+    :behind | :damaged => return true
+    :unreadable => fail Problem.device_failed
+  }
 
-  // With both of its copies damaged, a commit looks like one that was never made.
-  if found.last_commit() != @last_commit() { return true }
+  if @is_sturdy() and not found.is_sturdy() { return true }
 
   // The saved index still has the chains of the pages that have gone home since.
   for block in found.entries.chains.keys() {
