@@ -5,14 +5,15 @@ import ../device { Device, block_size }
 import ../journal/page
 import ../quickmount { Report, Volume }
 import ../simulated { SimulatedDisk }
-import ./model { Model }
+import ./disks
 import ./earlier_versions
-import ./teams
+import ./model { Model }
+import ./volumes
 
 test "a volume can be emptied after a version from before stamps took one block and freed one" {
   fresh = with Device = SimulatedDisk.new(4096) {
     quickmount.format()
-    teams.recovered_volume().free_bytes()
+    volumes.recovered().free_bytes()
   }
 
   with Device = earlier_versions.before_stamps_disk() {
@@ -24,7 +25,7 @@ test "a volume can be emptied after a version from before stamps took one block 
 }
 
 test "a damaged root costs nothing after a version from before stamps took one block and freed one"
-    with Device = teams.recovered(earlier_versions.before_stamps_disk()) {
+    with Device = disks.recovered(earlier_versions.before_stamps_disk()) {
   var volume = quickmount.mount()
   before = model.dump(edit volume)
   Device.flip_bit(195, 300)
@@ -71,15 +72,15 @@ fn even_out(edit volume: Volume, edit state: Model, free: Size) {
 // Returns whether it left no sign in the summary, and either freed a node or had none to start
 // with.
 fn make_calls_before_stamps(edit state: Model, edit rng: Rng) -> Bool {
-  var volume = teams.recovered_volume(), summary = page.Page.new()
-  (free, before) = (volume.free_bytes(), teams.pages())
+  var volume = volumes.recovered(), summary = page.Page.new()
+  (free, before) = (volume.free_bytes(), disks.pages())
   expect Device.read(before[0], edit summary.reset()) is :done
   make_calls(edit volume, edit state, edit rng, rng.below([10, 150][rng.below(2)]))
   if rng.chance(0.8) { even_out(edit volume, edit state, free) }
   volume.sync()
 
-  is_even = teams.recovered_volume().free_bytes() == free
-  after = teams.pages()
+  is_even = volumes.recovered().free_bytes() == free
+  after = disks.pages()
   for block in after.filter(each => not before.has(each)) {
     rewrite(block, (edit found) => found.set_stamp(0))
   }
@@ -119,9 +120,9 @@ test "after any use by a version from before stamps, a damaged branch costs noth
     }
   }
 
-  disk = teams.recovered(disk)
-  teams.expect_whole(disk)
-  for branch in with Device = copy disk { teams.nodes().filter(each => each.level > 0) } {
+  disk = disks.recovered(disk)
+  disks.expect_whole(disk)
+  for branch in with Device = copy disk { disks.nodes().filter(each => each.level > 0) } {
     with Device = copy disk {
       // README.md has the one case in which something has to be left of the branch.
       if is_hidden or rng.chance(0.5) {

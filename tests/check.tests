@@ -3,7 +3,9 @@
 import ../device { Device }
 import ../quickmount { Report }
 import ../simulated { SimulatedDisk }
+import ./disks
 import ./teams
+import ./volumes
 
 with Device = teams.crashed_disk()
 
@@ -16,8 +18,8 @@ test "a check of a crashed disk finds nothing, writes nothing and leaves recover
 }
 
 test "a check finds whichever page is damaged" {
-  _ = teams.recovered_volume()
-  pages = teams.pages()
+  _ = volumes.recovered()
+  pages = disks.pages()
   expect pages.size == 61
   for block in pages {
     Device.flip_bit(block, 300)
@@ -27,15 +29,15 @@ test "a check finds whichever page is damaged" {
 }
 
 test "a check reads each page once, and no contents" {
-  volume = teams.recovered_volume()
+  volume = volumes.recovered()
   Device.restart()
   _ = volume.check()
   expect Device.counts.blocks_read == 61
 }
 
 test "a check finds a damaged page that's whole in memory, and leaves it there" {
-  _ = teams.recovered_volume()
-  names = teams.leaf_with("t0")
+  _ = volumes.recovered()
+  names = disks.leaf_with("t0")
   var volume = quickmount.mount(each(3, 1000))
   expect volume.list("").size == 50
   Device.flip_bit(names, 300)

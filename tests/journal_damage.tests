@@ -9,10 +9,11 @@ import ../simulated { SimulatedDisk }
 import ./contest
 import ./crashes { History }
 import ./damage
+import ./disks
+import ./earlier_versions
 import ./full_replay
 import ./misreads
 import ./model { Answer, Call, Model }
-import ./earlier_versions
 import ./teams
 
 fn damaged_copy(disk: SimulatedDisk, block: Int) -> SimulatedDisk {
@@ -177,7 +178,7 @@ test "a batch of many calls isn't silently undone by damage, however its writes 
 }
 
 test "damage to the last block of a commit that's too large for a mount's window isn't silent" {
-  var disk = teams.recovered(teams.crashed_disk())
+  var disk = disks.recovered(teams.crashed_disk())
   last = with Device = edit disk {
     var volume = quickmount.mount()
     for file in 0..teams.file_count {

@@ -7,10 +7,11 @@ import ../journal/layout { Layout }
 import ../quickmount { Report, Volume }
 import ../simulated { SimulatedDisk }
 import ./crashes { History }
+import ./disks
 import ./misreads { Misreader }
 import ./model { Model }
 import ./remove_all
-import ./teams
+import ./volumes
 
 pub const shape = Layout { block_count: 800, journal_blocks: 128 }
 pub const round_count = 500
@@ -34,7 +35,7 @@ pub fn Scene.new() -> Scene {
       for top in ["old", "kept"] { add_round(edit volume, top, round) }
     }
 
-    teams.fill_up(edit volume)
+    volumes.fill_up(edit volume)
     before = model.dump(edit volume)
     volume.free_bytes()
   }
@@ -50,7 +51,7 @@ pub fn Scene.new() -> Scene {
     volume.free_bytes()
   }
 
-  Scene { disk: teams.recovered(disk), before, after, free_before, free_after }
+  Scene { disk: disks.recovered(disk), before, after, free_before, free_after }
 }
 
 // Each name says which of the two folders it's in.
@@ -166,7 +167,7 @@ test "the name can be used and removed again while there are leftovers, and no s
     _ = volume.create("old/0")
     expect volume.remove_all("old") == 1
     expect model.dump(edit volume) == scene.after
-    teams.expect_whole_and_clear(edit volume)
+    volumes.expect_whole_and_clear(edit volume)
   }
 }
 
@@ -253,6 +254,6 @@ test "crash after crash, with other calls between removals, nothing is half done
       state = crashes.state_of(disk, history)
     }
 
-    teams.expect_whole(disk)
+    disks.expect_whole(disk)
   }
 }

@@ -7,9 +7,10 @@ import ../journal/page
 import ../quickmount { Report }
 import ../simulated { SimulatedDisk }
 import ./contest
+import ./disks
+import ./earlier_versions
 import ./misreads { Misreader }
 import ./model { Model }
-import ./earlier_versions
 import ./teams
 
 const stamp_bit = 8 * (page.body_size + 4)
@@ -41,7 +42,7 @@ fn Job.outcome(self, take device: Misreader) -> (Report, SimulatedDisk) {
     @run() catch :damaged(_) { @run() }
   }
 
-  (report, teams.recovered(device.disk))
+  (report, disks.recovered(device.disk))
 }
 
 fn Job.reads_of(self, disk: SimulatedDisk) -> List<Int> {
@@ -57,11 +58,11 @@ fn Job.misreading(self, disk: SimulatedDisk, block: Int) -> (Report, SimulatedDi
 }
 
 fn leaf_of(disk: SimulatedDisk, i: Int) -> Int {
-  with Device = copy disk { teams.leaves()[i].block }
+  with Device = copy disk { disks.leaves()[i].block }
 }
 
 fn without_root_and_leaf(disk: SimulatedDisk) -> SimulatedDisk {
-  teams.with_damage(teams.with_damage(disk, teams.root), leaf_of(disk, 30))
+  disks.with_damage(disks.with_damage(disk, teams.root), leaf_of(disk, 30))
 }
 
 fn files_on(disk: SimulatedDisk) -> Model {
@@ -78,13 +79,13 @@ fn cost_of_root_and_leaf(disk: SimulatedDisk) -> (Int, Int) {
 }
 
 test "a bad read of the summary in a repair costs no file" {
-  disk = without_root_and_leaf(teams.recovered(teams.crashed_disk()))
+  disk = without_root_and_leaf(disks.recovered(teams.crashed_disk()))
   (report, after) = Job.repair.misreading(disk, teams.summary)
   expect files_on(after).size == 1935 and report.lost.size == 65
 }
 
 test "a bit of the summary that's flipped in ordinary use costs a later repair no file" {
-  var disk = teams.recovered(teams.crashed_disk())
+  var disk = disks.recovered(teams.crashed_disk())
   if each(false, true) {
     disk.flip_bit(teams.summary, stamp_bit)
     disk = Job.add_file.outcome(Misreader { disk }).1
@@ -96,10 +97,10 @@ test "a bit of the summary that's flipped in ordinary use costs a later repair n
 }
 
 test "a bit that's flipped in the stamp of a summary from before restamping costs no file" {
-  clean = teams.recovered(earlier_versions.before_stamps_disk())
-  pages = with Device = copy clean { teams.pages() }
+  clean = disks.recovered(earlier_versions.before_stamps_disk())
+  pages = with Device = copy clean { disks.pages() }
   [plain, flipped] = [false, true].map(is_flipped => {
-    var disk = teams.with_damage(teams.with_damage(clean, pages[1]), pages[4])
+    var disk = disks.with_damage(disks.with_damage(clean, pages[1]), pages[4])
     if is_flipped { disk.flip_bit(pages[0], stamp_bit) }
     files_on(Job.repair.outcome(Misreader { disk }).1)
   }) else panic("there are two")
@@ -108,8 +109,8 @@ test "a bit that's flipped in the stamp of a summary from before restamping cost
 }
 
 test "a bad read of a leaf in a harmless repair costs a later repair no file" {
-  clean = teams.recovered(teams.crashed_disk())
-  disk = teams.with_damage(clean, each(teams.bitmap, teams.summary))
+  clean = disks.recovered(teams.crashed_disk())
+  disk = disks.with_damage(clean, each(teams.bitmap, teams.summary))
   expect cost_of_root_and_leaf(Job.repair.misreading(disk, leaf_of(clean, 5)).1) == (1935, 65)
 }
 
@@ -134,7 +135,7 @@ test "however often one read of a page is bad, each repair does what it would ha
 ) {
   set_time_limit(120s)
   var rng = random.new(seed)
-  var clean = teams.recovered(match rng.below(4) {
+  var clean = disks.recovered(match rng.below(4) {
     0 => earlier_versions.before_copies_disk()
     1 => earlier_versions.before_stamps_disk()
     else => contest.crashed_disk()
@@ -144,7 +145,7 @@ test "however often one read of a page is bad, each repair does what it would ha
   var misread = copy clean
   (target, job_count) = (rng.below(6), 1 + rng.below(4))
   for i in 1..=job_count {
-    pages = with Device = copy clean { teams.pages() }
+    pages = with Device = copy clean { disks.pages() }
     (job, damaged) = some_job(edit rng, pages, i == job_count)
     for block in damaged {
       clean.flip_bit(block, 300)

@@ -9,9 +9,9 @@ import ../quickmount
 import ../simulated { SimulatedDisk }
 import ./contest
 import ./crashes { History }
+import ./earlier_versions
 import ./full_replay
 import ./model { Model }
-import ./earlier_versions
 
 // What a bad read returns in place of a block.
 pub type Garbling = flipped_bit(Size) | zeros | other_block(Size)

@@ -7,11 +7,12 @@ import ../journal/page
 import ../quickmount { File, Report, Volume }
 import ../simulated { SimulatedDisk }
 import ./crashes { History }
+import ./disks
+import ./earlier_versions
 import ./full_replay
 import ./misreads { Misreader }
 import ./model { Model }
-import ./earlier_versions
-import ./teams
+import ./volumes
 
 // A damaged volume. The same seed always gives the same one.
 type Scene {
@@ -63,7 +64,7 @@ fn some_disk(edit rng: Rng, edit state: Model) -> SimulatedDisk {
   }
 
   disk.cut_power(0)
-  if rng.chance(0.5) { teams.recovered(disk) } else { disk }
+  if rng.chance(0.5) { disks.recovered(disk) } else { disk }
 }
 
 fn spoil(block: Int, edit rng: Rng) {
@@ -82,7 +83,7 @@ fn spoil(block: Int, edit rng: Rng) {
 
 fn Scene.new(seed: Int, is_damaged: Bool = true) -> Scene {
   var rng = random.new(seed), state = Model(), disk = some_disk(edit rng, edit state)
-  (pages, nodes) = with Device = edit disk { (teams.pages(), teams.nodes()) }
+  (pages, nodes) = with Device = edit disk { (disks.pages(), disks.nodes()) }
   branches = nodes.filter(each => each.level > 0).map(each => each.block)
   last_leaves = nodes.last_items(2).map(each => each.block)  // These have the most extents.
   damaged = List.filled_by([1, 1, 2, 3][rng.below(4)], _ => {
@@ -139,7 +140,7 @@ fn expect_short_of_space(seed: Int) {
   var sound = Scene.new(seed, is_damaged: false)
   with Device = edit sound.disk {
     sound.volume.sync()
-    expect sound.volume.free_bytes() < teams.pages().size * block_size
+    expect sound.volume.free_bytes() < disks.pages().size * block_size
   }
 }
 
@@ -203,7 +204,7 @@ test "a repair keeps what could be read, makes nothing up, and leaves a volume t
     found
   }
 
-  teams.expect_whole(scene.disk)
+  disks.expect_whole(scene.disk)
   var rng = random.new(seed), state = after
   with Device = edit scene.disk {
     make_calls(edit scene.volume, edit state, edit rng, 60)
@@ -214,7 +215,7 @@ test "a repair keeps what could be read, makes nothing up, and leaves a volume t
   with Device = edit scene.disk {
     var volume = quickmount.mount()
     expect model.dump(edit volume) == state
-    teams.expect_whole_and_clear(edit volume)
+    volumes.expect_whole_and_clear(edit volume)
   }
 }
 
@@ -252,7 +253,7 @@ fn expect_survives_faults(seed: Int) {
     expect now == Report {} or now == report or not scene.is_synced
     _ = volume.repair() catch :no_space { return }
     expect Set.of(readable(edit volume, scene.state)).has_all(Set.of(could_read))
-    teams.expect_whole_and_clear(edit volume)
+    volumes.expect_whole_and_clear(edit volume)
   }
 }
 
@@ -292,7 +293,7 @@ test "however much of the journal is damaged, the mount after a repair has what 
     found = model.dump(edit volume)
     expect could_read.all(path => found.has(path))
     expect_explained(scene.state, found, report)
-    teams.expect_whole_and_clear(edit volume)
+    volumes.expect_whole_and_clear(edit volume)
   }
 }
 

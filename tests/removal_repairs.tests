@@ -6,9 +6,10 @@ import ../device { Device, block_size }
 import ../journal/page
 import ../quickmount { Report, Volume }
 import ../simulated { SimulatedDisk }
+import ./disks
 import ./large_removals { Scene, has_leftovers, round_count, shape }
 import ./model { Model }
-import ./teams
+import ./volumes
 
 const summary = shape.data_start()
 const bitmap = summary + 2
@@ -21,7 +22,7 @@ fn with_room(take disk: SimulatedDisk) -> SimulatedDisk {
     volume.sync()
   }
 
-  teams.recovered(disk)
+  disks.recovered(disk)
 }
 
 // Returns a disk that lost power when many marks had been committed, but not the removal.
@@ -41,7 +42,7 @@ fn file_count(state: Model) -> Int { state.count((_, found) => found is :file(_)
 
 // Counts the files that have a record in a leaf, of the filler and those in these folders. A round
 // takes six ids, of which the third is for its file in /old, and the last for its file in /kept.
-fn files_in(leaf: teams.Node, tops: [Text]) -> Int {
+fn files_in(leaf: disks.Node, tops: [Text]) -> Int {
   Set.of(leaf.owners).count(id => {
     if id > 2 + 6 * round_count { return true }
     id > 2 and id % 3 == 2 and tops.has(if id % 2 == 1 { "old" } else { "kept" })
@@ -70,10 +71,10 @@ test "whichever page is damaged, leftovers don't come back, and their space does
   scene = Scene.new()
   clean = with_room(scene.cut_short())
   expect has_leftovers(clean)
-  leaves = with Device = copy clean { teams.leaves() }
+  leaves = with Device = copy clean { disks.leaves() }
   is_summary_lost = each(false, true)
-  for block in with Device = copy clean { teams.pages() } {
-    var disk = teams.with_damage(clean, block)
+  for block in with Device = copy clean { disks.pages() } {
+    var disk = disks.with_damage(clean, block)
     if is_summary_lost { disk.flip_bit(summary, 200) }
     with Device = edit disk {
       var volume = quickmount.mount()
@@ -95,7 +96,7 @@ test "whichever page is damaged, leftovers don't come back, and their space does
 test "the summary or the bitmap is repaired on a full disk, and the leftovers are still cleared" {
   scene = Scene.new()
   block = each(summary, bitmap)
-  with Device = teams.with_damage(teams.recovered(scene.cut_short()), block) {
+  with Device = disks.with_damage(disks.recovered(scene.cut_short()), block) {
     var volume = quickmount.mount()
     expect repaired(edit volume) == (Report { damaged: [block] }, scene.after)
     Device.cut_power(0)
@@ -110,11 +111,11 @@ test "leftovers don't come back from memory, or after an earlier repair" {
   var clean = with_room(scene.cut_short())
   if each(false, true) {
     clean.flip_bit(summary, 300)
-    with Device = edit clean { _ = teams.recovered_volume().repair() }
-    clean = teams.recovered(clean)
+    with Device = edit clean { _ = volumes.recovered().repair() }
+    clean = disks.recovered(clean)
   }
 
-  for leaf in with Device = copy clean { teams.leaves() } {
+  for leaf in with Device = copy clean { disks.leaves() } {
     with Device = copy clean {
       // Its cache is large enough to remember where files are, and too small for every leaf.
       var volume = quickmount.mount(40)
@@ -132,7 +133,7 @@ test "a removal that a crash undid costs a repair nothing, even while a later on
   (has_later, is_summary_lost) = each((false, false), (true, false), (true, true))
   tops: List<Text> = if has_later { ["old"] } else { ["old", "kept"] }
   if has_later {
-    clean = teams.recovered(Scene { ..scene, disk: clean }.cut_short("kept"))
+    clean = disks.recovered(Scene { ..scene, disk: clean }.cut_short("kept"))
   }
 
   before = with Device = copy clean {
@@ -140,8 +141,8 @@ test "a removal that a crash undid costs a repair nothing, even while a later on
     model.dump(edit volume)
   }
 
-  for leaf in with Device = copy clean { teams.leaves() } {
-    with Device = teams.with_damage(clean, leaf.block) {
+  for leaf in with Device = copy clean { disks.leaves() } {
+    with Device = disks.with_damage(clean, leaf.block) {
       if is_summary_lost { Device.flip_bit(summary, 300) }
       var volume = quickmount.mount()
       found = repaired(edit volume).1
@@ -150,7 +151,7 @@ test "a removal that a crash undid costs a repair nothing, even while a later on
     }
   }
 
-  with Device = teams.with_damage(clean, summary) {
+  with Device = disks.with_damage(clean, summary) {
     var volume = quickmount.mount()
     expect repaired(edit volume) == (Report { damaged: [summary] }, before)
   }
@@ -172,8 +173,8 @@ test "any two damaged pages cost just what they would have without a removal tha
   set_time_limit(120s)
   scene = Scene.new()
   (plain, marked) = (with_room(scene.disk), with_room(undone(scene)))
-  pages = with Device = copy plain { teams.pages() }
-  likely = pages[..3] + [with Device = copy plain { teams.leaf_with("old") }]
+  pages = with Device = copy plain { disks.pages() }
+  likely = pages[..3] + [with Device = copy plain { disks.leaf_with("old") }]
   files = scene.before.keys().filter(path => scene.before[path] is :file(_))
   var rng = random.new(each(0..3))
   for _ in 0..100 {
@@ -189,7 +190,7 @@ test "any two damaged pages cost just what they would have without a removal tha
 
 // Makes the root say nothing about removals, as it did before restamping, or else damages it.
 fn without_roots_word(take disk: SimulatedDisk, is_damaged: Bool) -> SimulatedDisk {
-  if is_damaged { return teams.with_damage(disk, summary + 1) }
+  if is_damaged { return disks.with_damage(disk, summary + 1) }
   var bytes = copy disk.block(summary + 1)
   bytes.store_le32(page.body_size + 4, 0)
   with Device = edit disk {
@@ -207,7 +208,7 @@ test "where nothing on the disk tells, a file with a handle is kept, and leftove
   top = if is_undone { "old" } else { "kept" }
   var volume = with Device = edit disk { quickmount.mount(2) }
   (names, file) = with Device = edit disk {
-    (teams.leaf_with("kept"), volume.open("{top}/{top}5/{top.pad_end(250, 'f')}"))
+    (disks.leaf_with("kept"), volume.open("{top}/{top}5/{top.pad_end(250, 'f')}"))
   }
 
   disk = without_roots_word(disk, is_root_damaged)
@@ -222,9 +223,9 @@ test "where nothing on the disk tells, a file with a handle is kept, and leftove
 test "damage to leftovers fails only the calls that need their space, until a repair" {
   scene = Scene.new()
   clean = with_room(scene.cut_short())
-  block = with Device = copy clean { teams.leaves()[100].block }
-  with Device = teams.with_damage(clean, block) {
-    var volume = teams.recovered_volume()
+  block = with Device = copy clean { disks.leaves()[100].block }
+  with Device = disks.with_damage(clean, block) {
+    var volume = volumes.recovered()
     file = volume.create("new")
     expect volume.free_bytes() fails :damaged(_)
     expect volume.write(file, 0, List.filled(800 * block_size, u8(1))) fails :damaged(_)
@@ -237,7 +238,7 @@ test "damage to leftovers fails only the calls that need their space, until a re
 test "on a full disk a new tree takes the space of leftovers, and a crash in that loses nothing" {
   set_time_limit(120s)
   scene = Scene.new()
-  damaged = teams.with_damage(teams.recovered(scene.cut_short()), summary + 1)
+  damaged = disks.with_damage(disks.recovered(scene.cut_short()), summary + 1)
   for steps in 0..1000 {
     var disk = copy damaged, volume = with Device = edit disk { quickmount.mount() }
     disk.stop_after(steps)

@@ -4,9 +4,11 @@ import random { Rng }
 import ../device { Device, block_size }
 import ../quickmount { File, Report, Volume }
 import ../simulated { SimulatedDisk }
-import ./model { Call, Model }
+import ./disks
 import ./earlier_versions
+import ./model { Call, Model }
 import ./teams
+import ./volumes
 
 with Device = SimulatedDisk.new(1024)
 
@@ -143,8 +145,8 @@ test "a team's folder is removed before recovery has begun" with Device = teams.
 }
 
 test "a folder with a damaged record is left as it is, and the volume goes on serving" {
-  clean = teams.recovered(teams.crashed_disk())
-  with Device = teams.with_damage(clean, with Device = copy clean { teams.leaves()[30].block }) {
+  clean = disks.recovered(teams.crashed_disk())
+  with Device = disks.with_damage(clean, with Device = copy clean { disks.leaves()[30].block }) {
     var volume = quickmount.mount()
     expect volume.remove_all("t7") fails :damaged(_)
     expect volume.list("t7").size == 40 and Device.counts.blocks_written == 0
@@ -160,7 +162,7 @@ test "a volume from before copies is emptied, and all of its space comes back"
   }
 
   expect volume.list("").is_empty()
-  teams.expect_whole_and_clear(edit volume)
+  volumes.expect_whole_and_clear(edit volume)
 }
 
 // Most of what these calls make is in a folder, and now and then one of those goes.

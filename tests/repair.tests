@@ -3,9 +3,11 @@
 import ../device { Device, block_size }
 import ../quickmount { File, Report, Volume }
 import ../simulated { SimulatedDisk }
-import ./model
+import ./disks
 import ./earlier_versions
+import ./model
 import ./teams
+import ./volumes
 
 // Expects a check to give the report that the repair then does.
 pub fn repaired(edit volume: Volume) -> Report {
@@ -39,23 +41,23 @@ test "damage to the summary or the bitmap loses nothing, even on a full disk" {
   if each(false, true) {
     with Device = edit disk {
       var volume = quickmount.mount()
-      teams.fill_up(edit volume)
+      volumes.fill_up(edit volume)
     }
   }
 
   block = each(teams.summary, teams.bitmap)
-  disk = teams.with_damage(teams.recovered(disk), block)
+  disk = disks.with_damage(disks.recovered(disk), block)
   with Device = edit disk {
     var volume = quickmount.mount()
     expect repaired(edit volume) == Report { damaged: [block] }
     teams.expect_every_file(edit volume)
   }
 
-  teams.expect_whole(disk)
+  disks.expect_whole(disk)
 }
 
 test "a repair syncs a removal that the damage would have stopped"
-    with Device = teams.recovered(teams.crashed_disk()) {
+    with Device = disks.recovered(teams.crashed_disk()) {
   Device.flip_bit(each(teams.summary, teams.bitmap), 300)
   var volume = quickmount.mount()
   last = volume.open(teams.path_of(1999))
@@ -69,7 +71,7 @@ test "a repair syncs a removal that the damage would have stopped"
   Device.cut_power(0)
   volume = quickmount.mount()
   expect volume.open(teams.path_of(1999)) fails :missing
-  teams.expect_whole_and_clear(edit volume)
+  volumes.expect_whole_and_clear(edit volume)
 }
 
 test "each page of a larger bitmap is repaired, whether or not its blocks are in use"
@@ -78,24 +80,24 @@ test "each page of a larger bitmap is repaired, whether or not its blocks are in
   var volume = quickmount.mount()
   volume.write(volume.create("large"), 0, List.filled(33_000 * block_size, u8(0)))
   volume.sync()
-  free = teams.recovered_volume().free_bytes()
-  for block in teams.pages()[2..] {
+  free = volumes.recovered().free_bytes()
+  for block in disks.pages()[2..] {
     Device.flip_bit(block, 300)
     volume = quickmount.mount()
     expect repaired(edit volume) == Report { damaged: [block] }
-    volume = teams.recovered_volume()
+    volume = volumes.recovered()
     expect volume.free_bytes() == free and volume.check() == Report {}
   }
 
   volume.remove("large")
-  teams.fill_up(edit volume)
+  volumes.fill_up(edit volume)
   expect volume.size(volume.open("filler")) > 65_000 * block_size
 }
 
 test "a damaged page that's whole in memory loses nothing" with Device = teams.crashed_disk() {
-  var volume = teams.recovered_volume()
+  var volume = volumes.recovered()
   teams.expect_every_file(edit volume)
-  block = each(teams.leaf_with("t0"), teams.root)
+  block = each(disks.leaf_with("t0"), teams.root)
   file = volume.open(teams.path_of(7))
   Device.flip_bit(block, 300)
   expect repaired(edit volume) == Report { damaged: [block] }
@@ -104,17 +106,17 @@ test "a damaged page that's whole in memory loses nothing" with Device = teams.c
   Device.cut_power(each(0..4))
   volume = quickmount.mount()
   teams.expect_every_file(edit volume)
-  teams.expect_whole_and_clear(edit volume)
+  volumes.expect_whole_and_clear(edit volume)
 }
 
 test "a repair that has no room changes nothing, and can have blocks that were freed since a sync"
     with Device = teams.crashed_disk() {
   var volume = quickmount.mount()
-  teams.fill_up(edit volume)
-  volume = teams.recovered_volume()
+  volumes.fill_up(edit volume)
+  volume = volumes.recovered()
   filler = volume.open("filler")
   _ = volume.size(filler)
-  damaged = [teams.leaf_with("t0"), teams.bitmap].first_items(each(1, 2)).sorted()
+  damaged = [disks.leaf_with("t0"), teams.bitmap].first_items(each(1, 2)).sorted()
   for block in damaged { Device.flip_bit(block, 300) }
   Device.restart()
   report = volume.check()
@@ -127,7 +129,7 @@ test "a repair that has no room changes nothing, and can have blocks that were f
   Device.cut_power(0)
   volume = quickmount.mount()
   teams.expect_every_file(edit volume)
-  teams.expect_whole_and_clear(edit volume)
+  volumes.expect_whole_and_clear(edit volume)
 }
 
 // Returns the contents of each file in the report's `found`, or under a folder that is.
@@ -139,8 +141,8 @@ fn found_contents(edit volume: Volume, report: Report) -> Set<List<u8>> {
 }
 
 test "when the teams' folders lose their names, every file is in lost+found"
-    with Device = teams.recovered(teams.crashed_disk()) {
-  names = teams.leaf_with("t0")
+    with Device = disks.recovered(teams.crashed_disk()) {
+  names = disks.leaf_with("t0")
   Device.flip_bit(names, 300)
   var volume = quickmount.mount()
   report = repaired(edit volume)
@@ -148,7 +150,7 @@ test "when the teams' folders lose their names, every file is in lost+found"
   expect volume.list("").map(entry => entry.name) == ["lost+found"]
   expect report.found == volume.list("lost+found").map(entry => "/lost+found/{entry.name}")
   expect found_contents(edit volume, report) == Set.of(List.filled_by(2000, teams.contents_of))
-  teams.expect_whole_and_clear(edit volume)
+  volumes.expect_whole_and_clear(edit volume)
 }
 
 test "a file that has the name of lost+found is left alone" with Device = teams.crashed_disk() {
@@ -156,8 +158,8 @@ test "a file that has the name of lost+found is left alone" with Device = teams.
   taken = ["/lost+found", "/lost+found.1"].first_items(each(1, 2))
   for path in taken { volume.write(volume.create(path), 0, "ten bytes.") }
   volume.sync()
-  _ = teams.recovered_volume()
-  Device.flip_bit(teams.leaf_with("s25"), 300)
+  _ = volumes.recovered()
+  Device.flip_bit(disks.leaf_with("s25"), 300)
   volume = quickmount.mount()
   found = repaired(edit volume).found
   expect not found.is_empty() and found.all(path => path.starts_with("/lost+found.{taken.size}/"))
@@ -167,14 +169,14 @@ test "a file that has the name of lost+found is left alone" with Device = teams.
 }
 
 test "a second repair adds to lost+found, under numbers that are free, and a file keeps its handle"
-    with Device = teams.recovered(teams.crashed_disk()) {
-  Device.flip_bit(teams.leaf_with("s10"), 300)
+    with Device = disks.recovered(teams.crashed_disk()) {
+  Device.flip_bit(disks.leaf_with("s10"), 300)
   var volume = quickmount.mount()
   first = volume.repair().found
   volume.remove("/lost+found/2")
   volume.sync()
-  _ = teams.recovered_volume()
-  names = teams.leaf_with("s30")
+  _ = volumes.recovered()
+  names = disks.leaf_with("s30")
 
   volume = quickmount.mount(1)
   file = volume.open(teams.path_of(30))
@@ -195,8 +197,8 @@ test "a file that lost where some of its bytes are is removed, and its handle fa
   made = volume.create("big")
   for i in 0..1000 { volume.write(made, i * 8192, "x") }
   volume.sync()
-  _ = teams.recovered_volume()
-  leaves = teams.leaves()
+  _ = volumes.recovered()
+  leaves = disks.leaves()
   block = leaves[each(1..leaves.size)].block
   Device.flip_bit(block, 300)
 
@@ -206,7 +208,7 @@ test "a file that lost where some of its bytes are is removed, and its handle fa
   for i in 0..100 { _ = volume.create("{i}") }
   expect volume.read_all(small) == List.filled(100, u8(7))
   expect volume.size(big) fails :missing
-  teams.expect_whole_and_clear(edit volume)
+  volumes.expect_whole_and_clear(edit volume)
 }
 
 // Returns which files read right at their own paths. The others have to fail.
@@ -226,9 +228,9 @@ pub fn readable_files(edit volume: Volume) -> Set<Int> {
 
 test "whichever page is damaged, a repair keeps what could be read and accounts for the rest" {
   set_time_limit(120s)
-  clean = teams.recovered(teams.crashed_disk())
-  for block in with Device = copy clean { teams.pages() } {
-    var disk = teams.with_damage(clean, block)
+  clean = disks.recovered(teams.crashed_disk())
+  for block in with Device = copy clean { disks.pages() } {
+    var disk = disks.with_damage(clean, block)
     var volume = with Device = edit disk { quickmount.mount() }
     with Device = edit disk {
       before = readable_files(edit volume)
@@ -248,8 +250,8 @@ test "whichever page is damaged, a repair keeps what could be read and accounts 
       }
     }
 
-    teams.expect_whole(disk)
-    with Device = edit disk { teams.expect_whole_and_clear(edit volume) }
+    disks.expect_whole(disk)
+    with Device = edit disk { volumes.expect_whole_and_clear(edit volume) }
   }
 }
 
@@ -258,14 +260,14 @@ test "whichever journal block is damaged before a mount, a repair keeps what cou
   crashed = teams.crashed_disk()
   var most_damaged = 0
   for block in teams.shape.journal_start()..teams.shape.data_start() {
-    with Device = teams.with_damage(crashed, block) {
+    with Device = disks.with_damage(crashed, block) {
       var volume = quickmount.mount() catch :damaged(_) { continue }
       (before, waiting) = (readable_files(edit volume), volume.progress().waiting)
       most_damaged = max(most_damaged, repaired(edit volume).damaged.size)
       expect readable_files(edit volume).has_all(before)
       now = volume.recover(1000)
       expect now.waiting == 0 and now.replayed + now.skipped + now.damaged == waiting
-      teams.expect_whole_and_clear(edit volume)
+      volumes.expect_whole_and_clear(edit volume)
     }
   }
 
@@ -273,10 +275,10 @@ test "whichever journal block is damaged before a mount, a repair keeps what cou
 }
 
 test "a file is kept if its leaf is lost, but the volume remembers where it is"
-    with Device = teams.recovered(teams.crashed_disk()) {
+    with Device = disks.recovered(teams.crashed_disk()) {
   // Ids start at 1, and the folders came first.
   leaf =
-    teams.leaves().first_where(each => each.owners.has(1551))?.block else panic("it has a size")
+    disks.leaves().first_where(each => each.owners.has(1551))?.block else panic("it has a size")
   var volume = quickmount.mount(2)
   file = volume.open(teams.path_of(1500))
   expect volume.size(file) == 3000
@@ -291,7 +293,7 @@ test "a file is kept if its leaf is lost, but the volume remembers where it is"
   Device.cut_power(0)
   volume = quickmount.mount()
   expect readable_files(edit volume).size == teams.file_count - lost.size
-  teams.expect_whole_and_clear(edit volume)
+  volumes.expect_whole_and_clear(edit volume)
 }
 
 // Makes "sparse" with a byte in every other block, up to this many.
@@ -316,8 +318,8 @@ test "a file with a gap is kept if the lost leaf after it can't have had any ext
   volume.resize(file, 1)
   volume.resize(file, 400 * block_size)
   volume.sync()
-  _ = teams.recovered_volume()
-  leaf = teams.leaves()[1].block
+  _ = volumes.recovered()
+  leaf = disks.leaves()[1].block
   Device.flip_bit(leaf, 300)
   volume = quickmount.mount()
   expect repaired(edit volume).lost == ["/empty"]
@@ -329,7 +331,7 @@ test "a file is kept if its leaf can still be reached, though the root and the b
   var volume = quickmount.mount()
   volume.resize(sparse_file(edit volume, 2), 9 * block_size)
   volume.sync()
-  _ = teams.recovered_volume()
+  _ = volumes.recovered()
 
   // With room for one page, the volume only has a finger on the file's leaf.
   volume = quickmount.mount(1)
@@ -339,14 +341,14 @@ test "a file is kept if its leaf can still be reached, though the root and the b
   for block in [teams.root, teams.bitmap] { Device.flip_bit(block, 300) }
   expect repaired(edit volume).damaged == [teams.root, teams.bitmap]
   expect volume.read_all(file) == bytes
-  teams.expect_whole_and_clear(edit volume)
+  volumes.expect_whole_and_clear(edit volume)
 }
 
 test "whichever page of a volume from before copies is damaged, it's repaired" {
   crashed = each(earlier_versions.before_sharing_disk(), earlier_versions.before_copies_disk())
   (pages, before) = with Device = copy crashed {
     var volume = quickmount.mount()
-    (teams.pages(), model.dump(edit volume))
+    (disks.pages(), model.dump(edit volume))
   }
 
   for i, block in pages {
@@ -360,6 +362,6 @@ test "whichever page of a volume from before copies is damaged, it's repaired" {
       if i < 3 { expect model.dump(edit volume) == before }
     }
 
-    teams.expect_whole(disk)
+    disks.expect_whole(disk)
   }
 }

@@ -7,6 +7,7 @@ import ../journal/page
 import ../quickmount { Report, Volume }
 import ../simulated { SimulatedDisk }
 import ./contest
+import ./disks
 import ./full_replay
 import ./misreads { Garbling, Misreader }
 import ./model
@@ -114,7 +115,7 @@ test "a crash in a repair doesn't lose the copy of a last journal block that's d
 test "whichever page is damaged partway through recovery, a repair keeps what a mount would find" {
   set_time_limit(120s)
   crashed = contest.crashed_disk()
-  for block in with Device = copy crashed { teams.pages() } {
+  for block in with Device = copy crashed { disks.pages() } {
     for steps in 0..100 {
       var disk = copy crashed, volume = with Device = edit disk { quickmount.mount(1) }
       with Device = edit disk { volume.recover(volume.progress().waiting - 1) }
@@ -141,9 +142,9 @@ test "whichever page is damaged partway through recovery, a repair keeps what a 
 
 test "after a crash at any write or flush of a repair, it's all done or not begun" {
   set_time_limit(120s)
-  clean = teams.recovered(teams.crashed_disk())
-  block = each(with Device = copy clean { teams.leaf_with("t0") }, teams.root, teams.bitmap)
-  damaged = teams.with_damage(clean, block)
+  clean = disks.recovered(teams.crashed_disk())
+  block = each(with Device = copy clean { disks.leaf_with("t0") }, teams.root, teams.bitmap)
+  damaged = disks.with_damage(clean, block)
   (report, expected) = with Device = copy damaged {
     var volume = quickmount.mount()
     (volume.repair(), model.dump(edit volume))
@@ -179,7 +180,7 @@ test "whichever read of a repair is bad, it reports the same and loses no file" 
 
   // Of the search past a lost root, this only tries the reads of pages.
   if each(false, true) {
-    disk = teams.with_damage(teams.recovered(disk), teams.root)
+    disk = disks.with_damage(disks.recovered(disk), teams.root)
     report.damaged = [teams.root]
   }
 
@@ -209,7 +210,7 @@ test "whichever read of a repair is bad, it reports the same and loses no file" 
 }
 
 test "a block that can't be read at all fails a repair, and nothing is given up" {
-  with Device = teams.with_damage(teams.recovered(teams.crashed_disk()), teams.root) {
+  with Device = disks.with_damage(disks.recovered(teams.crashed_disk()), teams.root) {
     var volume = quickmount.mount()
     Device.read.answer_next(:failed)
     expect volume.repair() fails :device_failed

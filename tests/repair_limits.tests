@@ -3,8 +3,10 @@
 import ../device { Device }
 import ../quickmount { Report, Volume }
 import ../simulated { SimulatedDisk }
+import ./disks
 import ./model
 import ./teams
+import ./volumes
 
 with Device = teams.crashed_disk()
 
@@ -13,7 +15,7 @@ fn file_count(edit volume: Volume) -> Int {
 }
 
 test "losing the root and the bitmap costs every file, and the report doesn't list them" {
-  _ = teams.recovered_volume()
+  _ = volumes.recovered()
   for block in [teams.root, teams.bitmap] { Device.flip_bit(block, 300) }
   var volume = quickmount.mount()
   report = Report { damaged: [teams.root, teams.bitmap], incomplete: ["/"] }
@@ -24,9 +26,9 @@ test "losing the root and the bitmap costs every file, and the report doesn't li
 }
 
 test "a full disk with a damaged root can't be repaired, and is left as it was" {
-  var volume = teams.recovered_volume()
-  teams.fill_up(edit volume)
-  _ = teams.recovered_volume()
+  var volume = volumes.recovered()
+  volumes.fill_up(edit volume)
+  _ = volumes.recovered()
   Device.flip_bit(teams.root, 300)
   Device.restart()
 
@@ -54,7 +56,7 @@ fn with_shared_block_damaged() -> SimulatedDisk {
   }
 
   disk.cut_power(0)
-  teams.with_damage(disk, 526)
+  disks.with_damage(disk, 526)
 }
 
 test "a repair before recovery keeps most files when one journal block costs the root and bitmap"
@@ -66,7 +68,7 @@ test "a repair before recovery keeps most files when one journal block costs the
 }
 
 test "a repair after recovery keeps no file when one journal block costs the root and bitmap"
-    with Device = teams.recovered(with_shared_block_damaged()) {
+    with Device = disks.recovered(with_shared_block_damaged()) {
   var volume = quickmount.mount()
   report = volume.repair()
   expect report.damaged == [teams.summary, teams.root, teams.bitmap] and report.incomplete == ["/"]

@@ -4,8 +4,9 @@ import random { Rng }
 import ../device { Device, block_size }
 import ../quickmount { Volume }
 import ../simulated { SimulatedDisk }
+import ./disks
 import ./model
-import ./teams
+import ./volumes
 
 fn fresh() -> Volume {
   quickmount.format()
@@ -149,7 +150,7 @@ test "the records of the files that stay take at most four times their own space
     volume.sync()
   }
 
-  teams.expect_whole(disk)
+  disks.expect_whole(disk)
 }
 
 // The long names become the branches' keys, and stay there when they're removed.
@@ -164,7 +165,7 @@ test "the limit holds when every other leaf is all but emptied, and then the res
     free = volume.free_bytes()
     for path in paths { volume.make_folder(path) }
     volume.sync()
-    leaves = teams.leaves()
+    leaves = disks.leaves()
     for parity in 0..2 {
       for at in parity..leaves.size by 2 {
         for i, name in reverse leaves[at].names {
@@ -191,9 +192,9 @@ test "a removal doesn't fail for a neighboring page that's damaged, or a root th
   file = volume.create("sparse")
   for i in 0..380 { volume.write(file, 2 * i * block_size, "x") }
   volume.sync()
-  _ = teams.recovered_volume()
-  leaves = teams.leaves()
-  (block, kept) = (each(leaves[1].block, teams.pages()[1]), 2 * 270 * block_size)
+  _ = volumes.recovered()
+  leaves = disks.leaves()
+  (block, kept) = (each(leaves[1].block, disks.pages()[1]), 2 * 270 * block_size)
 
   // With room for one page, the volume only has fingers on the first and last leaves.
   volume = quickmount.mount(1)

@@ -4,8 +4,8 @@ import ../device { Device }
 import ../journal/layout { Layout }
 import ../quickmount { Volume }
 import ../simulated { SimulatedDisk }
+import ./disks
 import ./model { Model }
-import ./teams
 
 const shape = Layout { block_count: 3000, journal_blocks: 130 }
 const summary = shape.data_start()
@@ -51,7 +51,7 @@ fn around_removal(before: SimulatedDisk) -> (SimulatedDisk, SimulatedDisk) {
       not volume.list("").any(entry => entry.name == "a")
     }
 
-    if is_gone { return (teams.recovered(whole), teams.recovered(disk)) }
+    if is_gone { return (disks.recovered(whole), disks.recovered(disk)) }
     whole = disk
   }
 
@@ -59,7 +59,7 @@ fn around_removal(before: SimulatedDisk) -> (SimulatedDisk, SimulatedDisk) {
 }
 
 fn damage_summary_and_name(edit disk: SimulatedDisk, name: Str) {
-  disk.flip_bit(with Device = copy disk { teams.leaf_with(name) }, 300)
+  disk.flip_bit(with Device = copy disk { disks.leaf_with(name) }, 300)
   disk.flip_bit(summary, 300)
 }
 
@@ -109,7 +109,7 @@ test "a file that was moved out of the folder is kept, once the rest have been r
     volume.sync()
   }
 
-  disk = teams.recovered(disk)
+  disk = disks.recovered(disk)
   damage_summary_and_name(edit disk, "kept")
   files = files_after_repair(disk)
   expect files.size == 6001 and files.any((path, found) => {

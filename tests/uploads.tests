@@ -8,9 +8,11 @@ import ../journal/journal
 import ../journal/page { Page }
 import ../quickmount { Report }
 import ../simulated { SimulatedDisk }
+import ./disks
 import ./model { Model }
 import ./repair
 import ./teams
+import ./volumes
 
 with Device = half_empty()
 
@@ -20,7 +22,7 @@ fn upload(block_count: Int) -> u32 {
   bytes = List.filled(block_count * block_size, u8(0xab))
   volume.write(volume.create("upload"), 0, bytes)
   volume.sync()
-  _ = teams.recovered_volume()
+  _ = volumes.recovered()
   for block in teams.bitmap..Device.block_count() {
     if read(u32(block)).bytes == bytes[..block_size] { return u32(block) }
   }
@@ -69,7 +71,7 @@ fn mirror_of(leaf: Page, leaf_block: u32, uploaded: u32) -> List<Cell> {
 type Forgery = name | claims_a_leaf | claims_all | branch | malformed | mirror
 
 fn forge_as(forgery: Forgery, block: u32) {
-  last = u32(teams.leaves().last()?.block else panic("there's a leaf"))
+  last = u32(disks.leaves().last()?.block else panic("there's a leaf"))
   name = names.cell_of(0, "evil", evil)
   size = contents.size_cell(evil.id, 0)
   match forgery {
@@ -90,9 +92,9 @@ fn forge_as(forgery: Forgery, block: u32) {
   }
 }
 
-// The contest disk without its first 1,000 files, whose freed pages still have their checksums.
+// The teams' disk without its first 1,000 files, whose freed pages still have their checksums.
 fn half_empty() -> SimulatedDisk {
-  var disk = teams.recovered(teams.crashed_disk())
+  var disk = disks.recovered(teams.crashed_disk())
   with Device = edit disk {
     var volume = quickmount.mount()
     for file in 0..1000 { volume.remove(teams.path_of(file)) }
@@ -124,7 +126,7 @@ fn make_summary_before_stamps() {
   var log = journal.mount(1)
   log.change(u32(teams.summary)).span(16, 40).fill(0)
   log.commit()
-  _ = teams.recovered_volume()
+  _ = volumes.recovered()
 }
 
 test "when the root is lost, a forged page adds nothing and hides nothing" {
@@ -148,7 +150,7 @@ test "a forged page isn't believed when the bitmap or the leaf that has it is lo
   if not has_stamps { make_summary_before_stamps() }
   forge_as(forgery, upload(1))
   before = everything()
-  last = teams.leaves().last()?.block else panic("there's a leaf")
+  last = disks.leaves().last()?.block else panic("there's a leaf")
 
   // Without stamps, a mirror of a lost leaf can't be told from a leaf. README.md has that limit.
   other = if has_stamps or forgery != :mirror { each(last, teams.bitmap) } else { teams.bitmap }
@@ -160,7 +162,7 @@ test "a forged page isn't believed when the bitmap or the leaf that has it is lo
 test "nor is it believed when nothing is left of the root, or of the leaf that has it" {
   forge_as(:mirror, upload(1))
   before = everything()
-  last = teams.leaves().last()?.block else panic("there's a leaf")
+  last = disks.leaves().last()?.block else panic("there's a leaf")
   for block in [last, teams.root].first_items(each(1, 2)) {
     expect Device.write(block, page.zeros) is :done
   }
@@ -171,7 +173,7 @@ test "nor is it believed when nothing is left of the root, or of the leaf that h
 
 test "the stamps still tell a forged page when the summary is lost with the root" {
   if each(false, true) {
-    _ = teams.recovered_volume()
+    _ = volumes.recovered()
     _ = repaired_after([teams.bitmap])
   }
 
@@ -184,15 +186,15 @@ test "the stamps still tell a forged page when the summary is lost with the root
 
 test "the nodes still have stamps after any repair" {
   first = each(teams.summary, teams.bitmap, teams.root)
-  _ = teams.recovered_volume()
+  _ = volumes.recovered()
   expect repaired_after([first]).damaged == [first]
   forge_as(:mirror, upload(1))
   expect repaired_after([teams.root]) == Report { damaged: [teams.root] }
 }
 
 test "nodes from before stamps are found under a lost root, as is one whose stamp has a bit flipped" {
-  _ = teams.recovered_volume()
-  leaf = teams.leaves()[3].block
+  _ = volumes.recovered()
+  leaf = disks.leaves()[3].block
   if each(true, false) {
     for bit in 0..32 { Device.flip_bit(leaf, 8 * (page.body_size + 4) + bit) }
     make_summary_before_stamps()
@@ -221,5 +223,5 @@ test "forged pages don't pass for the leaves of a root that was the only one"
   expect repaired_after([teams.root]) == Report { damaged: [teams.root], incomplete: ["/"] }
   var volume = quickmount.mount()
   expect volume.list("").is_empty()
-  teams.expect_whole_and_clear(edit volume)
+  volumes.expect_whole_and_clear(edit volume)
 }

@@ -1,0 +1,68 @@
+// Helpers for any test's disk: to recover it, find its pages, damage them and check what's left.
+
+import ../device { Device }
+import ../files/node
+import ../files/space
+import ../journal/checkpoint
+import ../journal/journal
+import ../quickmount
+import ../simulated { SimulatedDisk }
+import ./volumes
+
+pub fn recovered(take disk: SimulatedDisk) -> SimulatedDisk {
+  with Device = edit disk { _ = volumes.recovered() }
+  disk.restart()
+  disk
+}
+
+pub fn with_damage(take disk: SimulatedDisk, block: Int) -> SimulatedDisk {
+  disk.flip_bit(block, 300)
+  disk
+}
+
+// A node of the tree, with the names in it and the ids that its keys have.
+pub data Node { block: Int, level: u8, names: List<Text>, owners: List<u64> }
+
+// Returns the nodes that the device has, with the leaves in the order of their keys.
+pub fn nodes() -> List<Node> {
+  var log = journal.mount(1), found = List<Node>()
+  var pending: List<u32> = [u32(log.layout().data_start() + 1)]
+  while pending.pop() is some(block) {
+    bytes = log.view(block, each => each)
+    cells = List.filled_by(node.count(bytes), i => node.cell(bytes, i))
+    found.push(Node {
+      block,
+      level: node.level(bytes),
+      names: cells.map(cell => cell.key.name.utf8_lossy()).filter(name => name != ""),
+      owners: cells.map(cell => cell.key.owner),
+    })
+
+    if node.level(bytes) > 0 { pending.extend(cells.map(cell => cell.value.tag).reversed()) }
+  }
+
+  found
+}
+
+pub fn leaves() -> List<Node> { nodes().filter(each => each.level == 0) }
+
+pub fn leaf_with(name: Str) -> Int {
+  leaves().first_where(leaf => leaf.names.has(name))?.block else panic("no leaf has that name")
+}
+
+// Returns the block of every page that the device has.
+pub fn pages() -> List<Int> {
+  layout = checkpoint.load().0.layout
+  fixed =
+    List.filled_by(space.pool_start(layout) - layout.data_start(), i => layout.data_start() + i)
+  fixed + nodes()[1..].map(each => each.block)
+}
+
+// Does `volumes.expect_whole_and_clear` on a copy of the disk, after a power cut.
+pub fn expect_whole(disk: SimulatedDisk) {
+  var after = copy disk
+  after.cut_power(0)
+  with Device = edit after {
+    var volume = quickmount.mount()
+    volumes.expect_whole_and_clear(edit volume)
+  }
+}
