@@ -1,16 +1,12 @@
 import ./simulated { SimulatedDisk }
+import ./tests/volumes
 
 with Device = SimulatedDisk.new(2000)
-
-fn fresh() -> Volume {
-  format()
-  mount()
-}
 
 fn Volume.names_in(edit self, path: Str) -> List<Text> { @list(path).map(entry => entry.name) }
 
 test "folders are made, listed in order and removed" {
-  var volume = fresh()
+  var volume = volumes.fresh()
   for path in ["teams", "/teams/zebra", "teams//émus/", "teams/ant"] { volume.make_folder(path) }
   expect volume.list("/") == [Entry { name: "teams", kind: :folder }]
   volume.remove("teams/zebra")
@@ -23,13 +19,13 @@ test "folders are made, listed in order and removed" {
 }
 
 test "bad paths are refused" {
-  var volume = fresh()
+  var volume = volumes.fresh()
   volume.make_folder("n".repeat(255))
   expect volume.make_folder(each("", "/", ".", "a/..", "n".repeat(256))) fails :bad_path
 }
 
 test "a crash keeps what was synced" {
-  var volume = fresh()
+  var volume = volumes.fresh()
   volume.make_folder("kept")
   volume.sync()
   volume.make_folder("lost")
@@ -42,7 +38,7 @@ test "a crash keeps what was synced" {
 
 test "damage to one header loses nothing of a batch that a checkpoint committed"
     with Device = SimulatedDisk.new(16_384) {
-  var volume = fresh()
+  var volume = volumes.fresh()
   paths = List.filled_by(200, i => "{i.zero_pad(3)}{"x".repeat(200)}")
   for path in paths { volume.make_folder(path) }
   volume.sync()
@@ -56,7 +52,7 @@ test "damage to one header loses nothing of a batch that a checkpoint committed"
 }
 
 test "after a failed change, every call is refused until the next mount" {
-  var volume = fresh()
+  var volume = volumes.fresh()
   volume.make_folder("a")
   Device.stop_after(0)
   expect volume.sync() fails :device_failed
@@ -69,7 +65,7 @@ test "after a failed change, every call is refused until the next mount" {
 }
 
 test "a failed read does no lasting harm" {
-  var volume = fresh()
+  var volume = volumes.fresh()
   Device.read.answer_next(each(:failed, :canceled))
   expect volume.make_folder("a") fails :device_failed
   expect volume.make_folder("a") succeeds
@@ -83,7 +79,7 @@ test "sizes that can't work are refused" {
 }
 
 test "a file is written, read and resized" {
-  var volume = fresh(), part = [u8(9); 4]
+  var volume = volumes.fresh(), part = [u8(9); 4]
   file = volume.create("notes")
   volume.write(file, 0, "hello world")
   volume.write(file, 6, "there")
@@ -99,7 +95,7 @@ test "a file is written, read and resized" {
 }
 
 test "an append uses the rest of its block, and a crash before the sync leaves no trace of it" {
-  var volume = fresh()
+  var volume = volumes.fresh()
   log = volume.create("log")
   volume.write(log, 0, "one")
   volume.sync()
@@ -117,7 +113,7 @@ test "an append uses the rest of its block, and a crash before the sync leaves n
 }
 
 test "an append doesn't overwrite bytes that were cut off since the last sync" {
-  var volume = fresh()
+  var volume = volumes.fresh()
   log = volume.create("log")
   volume.write(log, 0, "one two")
   volume.sync()
@@ -130,7 +126,7 @@ test "an append doesn't overwrite bytes that were cut off since the last sync" {
 }
 
 test "a file that's been read is read right after each kind of change" {
-  var volume = fresh()
+  var volume = volumes.fresh()
   for i in 0..600 { volume.write(volume.create("{i}"), 0, "file {i}") }
   volume.sync()
   volume = mount(each(1, 1000))
@@ -154,7 +150,7 @@ test "a file that's been read is read right after each kind of change" {
 }
 
 test "files and folders aren't mistaken for each other" {
-  var volume = fresh()
+  var volume = volumes.fresh()
   _ = volume.create("file")
   expect volume.create("file") fails :exists
   expect volume.create("file/inside") fails :not_a_folder
@@ -163,7 +159,7 @@ test "files and folders aren't mistaken for each other" {
 }
 
 test "a removed file's handle doesn't reach the file that takes its name" {
-  var volume = fresh()
+  var volume = volumes.fresh()
   removed = volume.create("a")
   volume.remove("a")
   _ = volume.create("a")
@@ -171,7 +167,7 @@ test "a removed file's handle doesn't reach the file that takes its name" {
 }
 
 test "a file can be as long as a size can be, and its gap takes no space" {
-  var volume = fresh(), last = [u8(9); 3]
+  var volume = volumes.fresh(), last = [u8(9); 3]
   file = volume.create("sparse")
   free = volume.free_bytes()
   volume.write(file, (1 << 56) - 1, "z")
@@ -195,7 +191,7 @@ fn Volume.fill_with(edit self, files: [File]) {
 // On the larger disk, the last write's extents take dozens of new pages.
 test "a full disk refuses a write whole, and space comes back without a sync"
     with Device = SimulatedDisk.new(each(2000, 16_000)) {
-  var volume = fresh()
+  var volume = volumes.fresh()
   free = volume.free_bytes()
   (odd, even) = (volume.create("odd"), volume.create("even"))
   volume.fill_with([odd, even])
@@ -236,7 +232,7 @@ test "a write can have the blocks that were freed since the last sync" {
 // The sizes put the disk's last free blocks at each stage of the tree's growth.
 test "a new name is refused whole, however few blocks are left"
     with Device = SimulatedDisk.new(each(138..180)) {
-  var volume = fresh(), names = List<Text>()
+  var volume = volumes.fresh(), names = List<Text>()
   is_folder = each(false, true)
   loop {
     name: Text = "{names.size.zero_pad(3)}{"x".repeat(250)}"
@@ -257,7 +253,7 @@ test "a new name is refused whole, however few blocks are left"
 
 test "a rename to a longer name is refused whole on a full disk"
     with Device = SimulatedDisk.new(160) {
-  var volume = fresh(), names = List.filled_by(500, i => Text("{i.zero_pad(3)}"))
+  var volume = volumes.fresh(), names = List.filled_by(500, i => Text("{i.zero_pad(3)}"))
   for name in names { volume.make_folder(name) }
   for edit name in names {
     longer = name + "x".repeat(250)
@@ -299,7 +295,7 @@ test "recovery skips the pages that were freed since the last sync" {
 }
 
 test "a rename replaces a file, and a handle follows it" {
-  var volume = fresh()
+  var volume = volumes.fresh()
   volume.make_folder("in")
   (draft, replaced) = (volume.create("draft"), volume.create("in/final"))
   volume.write(replaced, 0, "old")
@@ -314,7 +310,7 @@ test "a rename replaces a file, and a handle follows it" {
 }
 
 test "a rename that would lose something is refused" {
-  var volume = fresh()
+  var volume = volumes.fresh()
   for path in ["a", "a/b", "c"] { volume.make_folder(path) }
   _ = volume.create("file")
   expect volume.rename("a", "a/b/a") fails :into_itself
@@ -339,7 +335,7 @@ fn Volume.expect_stale(edit self, file: File) {
 }
 
 test "a handle from before a crash is stale, whether or not its file survived" {
-  var volume = fresh()
+  var volume = volumes.fresh()
   kept = volume.create("kept")
   volume.sync()
   lost = volume.create("lost")
@@ -357,10 +353,10 @@ test "a handle from before a crash is stale, whether or not its file survived" {
 }
 
 test "a handle from another volume is stale, even if the two are alike" {
-  var first = fresh()
+  var first = volumes.fresh()
   file = first.create("a")
   with Device = SimulatedDisk.new(2000) {
-    var second = fresh()
+    var second = volumes.fresh()
     _ = second.create("a")
     second.expect_stale(file)
   }
@@ -370,7 +366,7 @@ test "a handle from another volume is stale, even if the two are alike" {
 }
 
 test "a handle from another mount is stale even when the volume needs mounting" {
-  var volume = fresh()
+  var volume = volumes.fresh()
   earlier = volume.create("a")
   volume = mount()
   own = volume.create("a")

@@ -11,16 +11,16 @@ import ./model { Model }
 import ./volumes
 
 test "a volume can be emptied after a version from before stamps took one block and freed one" {
-  fresh = with Device = SimulatedDisk.new(4096) {
-    quickmount.format()
-    volumes.recovered().free_bytes()
+  all_free = with Device = SimulatedDisk.new(4096) {
+    var volume = volumes.fresh()
+    volume.free_bytes()
   }
 
   with Device = earlier_versions.before_stamps_disk() {
     var volume = quickmount.mount()
     for entry in volume.list("") { volume.remove(entry.name) }
     volume.sync()
-    expect volume.list("").is_empty() and volume.free_bytes() == fresh
+    expect volume.list("").is_empty() and volume.free_bytes() == all_free
   }
 }
 
@@ -43,13 +43,8 @@ fn rewrite(block: Int, change: fn(edit page.Page)) {
   expect Device.write(block, found.bytes) is :done and Device.flush() is :done
 }
 
-fn make_calls(edit volume: Volume, edit state: Model, edit rng: Rng, count: Int) {
-  is_shrinking = rng.chance(0.5)
-  for _ in 0..count {
-    call = model.some_call(edit rng, state.filter((path, _) => path != "/pad"), is_shrinking)
-    model.compare(edit volume, edit state, call)
-  }
-}
+// Removals are what free nodes, so they get half of the runs.
+const shrinking_chance = 0.5
 
 // Grows or shrinks "/pad" until this much is free.
 fn even_out(edit volume: Volume, edit state: Model, free: Size) {
@@ -75,7 +70,8 @@ fn make_calls_before_stamps(edit state: Model, edit rng: Rng) -> Bool {
   var volume = volumes.recovered(), summary = page.Page.new()
   (free, before) = (volume.free_bytes(), disks.pages())
   expect Device.read(before[0], edit summary.reset()) is :done
-  make_calls(edit volume, edit state, edit rng, rng.below([10, 150][rng.below(2)]))
+  count = rng.below([10, 150][rng.below(2)])
+  model.make_calls(edit volume, edit state, edit rng, count, shrinking_chance, spared: "/pad")
   if rng.chance(0.8) { even_out(edit volume, edit state, free) }
   volume.sync()
 
@@ -100,8 +96,7 @@ test "after any use by a version from before stamps, a damaged branch costs noth
   set_time_limit(120s)
   var rng = random.new(seed), state = Model(), disk = SimulatedDisk.new(1500)
   is_hidden = with Device = edit disk {
-    quickmount.format()
-    var volume = quickmount.mount()
+    var volume = volumes.fresh()
     model.compare(edit volume, edit state, :create("/pad"))
     model.compare(edit volume, edit state, :write("/pad", 0, List.filled(400 * block_size, u8(1))))
     for i in 0..rng.below(250) {
@@ -115,7 +110,7 @@ test "after any use by a version from before stamps, a damaged branch costs noth
   if rng.chance(0.5) {
     with Device = edit disk {
       var volume = quickmount.mount()
-      make_calls(edit volume, edit state, edit rng, 20)
+      model.make_calls(edit volume, edit state, edit rng, 20, shrinking_chance, spared: "/pad")
       volume.sync()
     }
   }

@@ -5,6 +5,7 @@ import ../quickmount { Volume }
 import ../simulated { SimulatedDisk }
 import ./full_replay
 import ./model { Model }
+import ./volumes
 
 // What a crash may leave: the state at the last sync, or after any call since.
 pub type History = List<Model>
@@ -31,8 +32,7 @@ pub fn serve(edit history: History, seed: Int, call_count: Int) {
 pub fn state_of(crashed: SimulatedDisk, history: History) -> Model {
   replayed = with Device = copy crashed {
     full_replay.replay_everything()
-    var volume = quickmount.mount()
-    model.dump(edit volume)
+    volumes.everything()
   }
 
   expect history.has(replayed)
@@ -54,10 +54,7 @@ fn expect_survives_damage(crashed: SimulatedDisk, history: History, header: Int)
   if other.load_le32(8) != crc.crc32c(0, other[12..]) { return }
   var disk = copy crashed
   disk.flip_bit(header, 200)
-  with Device = edit disk {
-    var volume = quickmount.mount()
-    expect history.has(model.dump(edit volume))
-  }
+  with Device = edit disk { expect history.has(volumes.everything()) }
 }
 
 // The simulated disk tears writes between sectors, but a device may tear them anywhere. So this

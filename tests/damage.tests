@@ -11,11 +11,11 @@ import ../quickmount { Problem }
 import ../simulated { SimulatedDisk }
 import ./full_replay
 import ./model { Answer, Model }
+import ./volumes
 
 // Leaves one page waiting, the leaf that has the size of the file "100", and returns its block.
 fn resize_one_file() -> Int {
-  quickmount.format()
-  var volume = quickmount.mount()
+  var volume = volumes.fresh()
   for i in 0..300 { _ = volume.create("{i}") }
   volume.sync()
   volume = quickmount.mount()
@@ -63,8 +63,7 @@ test "a damaged page that's waiting stops neither recovery nor writes to other f
 }
 
 pub fn fill(edit rng: Rng) -> Model {
-  quickmount.format()
-  var volume = quickmount.mount(), state = Model()
+  var volume = volumes.fresh(), state = Model()
   for _ in 0..200 {
     model.compare(edit volume, edit state, model.some_call(edit rng, state, false))
     volume.sync()

@@ -7,6 +7,7 @@ import ../journal/checkpoint
 import ../journal/journal
 import ../quickmount
 import ../simulated { SimulatedDisk }
+import ./model { Model }
 import ./volumes
 
 pub fn recovered(take disk: SimulatedDisk) -> SimulatedDisk {
@@ -18,6 +19,10 @@ pub fn recovered(take disk: SimulatedDisk) -> SimulatedDisk {
 pub fn with_damage(take disk: SimulatedDisk, block: Int) -> SimulatedDisk {
   disk.flip_bit(block, 300)
   disk
+}
+
+pub fn files_on(disk: SimulatedDisk) -> Model {
+  with Device = copy disk { model.files_of(volumes.everything()) }
 }
 
 // A node of the tree, with the names in it and the ids that its keys have.

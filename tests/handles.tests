@@ -3,6 +3,7 @@
 import ../device { Device }
 import ../quickmount { File, Problem, Volume }
 import ../simulated { SimulatedDisk }
+import ./volumes
 
 type Name = u8 where it < 2
 type Use = size | read | read_all | write | resize
@@ -14,10 +15,7 @@ type Server { disk: SimulatedDisk, volume: Volume, mount: Int }
 
 fn Server.new(mount: Int) -> Server {
   var disk = SimulatedDisk.new(260)
-  volume = with Device = edit disk {
-    quickmount.format()
-    quickmount.mount()
-  }
+  volume = with Device = edit disk { volumes.fresh() }
 
   Server { disk, volume, mount }
 }

@@ -16,12 +16,6 @@ import ./misreads
 import ./model { Answer, Call, Model }
 import ./teams
 
-fn damaged_copy(disk: SimulatedDisk, block: Int) -> SimulatedDisk {
-  var damaged = copy disk
-  damaged.flip_bit(block, 300)
-  damaged
-}
-
 test "a removed file doesn't come back with the bytes of the file that took its blocks" {
   shape = Layout { block_count: 1000, journal_blocks: 128 }
   var disk = SimulatedDisk.new(shape.block_count)
@@ -38,7 +32,7 @@ test "a removed file doesn't come back with the bytes of the file that took its 
 
   disk.cut_power(1)
   for block in shape.journal_start()..shape.data_start() {
-    with Device = damaged_copy(disk, block) {
+    with Device = disks.with_damage(disk, block) {
       var volume = quickmount.mount() catch :damaged(_) { continue }
       expect volume.open("a") fails :missing | :damaged(_)
     }
@@ -76,7 +70,7 @@ test "a crash that tears a commit, and damage to any journal block, silently los
     }
 
     for block in shape.journal_start()..shape.data_start() {
-      with Device = damaged_copy(disk, block) {
+      with Device = disks.with_damage(disk, block) {
         var volume = quickmount.mount() catch :damaged(_) { continue }
         _ = contest.damaged_files(edit volume, 20)
       }
@@ -96,7 +90,7 @@ test "once a volume from before copies has been synced, damage to its last batch
   }
 
   for block in contest.shape.journal_start()..contest.shape.data_start() {
-    with Device = damaged_copy(disk, block) {
+    with Device = disks.with_damage(disk, block) {
       var volume = quickmount.mount()
       _ = contest.damaged_files(edit volume)
     }
@@ -144,7 +138,7 @@ fn expect_no_silent_loss(crashed: SimulatedDisk, history: History) {
   shape = with Device = copy crashed { checkpoint.load().0.layout }
   for block in Set.of(misreads.reads_of_mount(crashed)) {
     if block < shape.journal_start() { continue }
-    with Device = damaged_copy(crashed, block) {
+    with Device = disks.with_damage(crashed, block) {
       var volume = quickmount.mount() catch :damaged(_) { continue }
       seen = survey(edit volume)
       expect history.any(state => is_seen_in(seen, state))
@@ -189,7 +183,7 @@ test "damage to the last block of a commit that's too large for a mount's window
     teams.shape.block_at(full_replay.blocks_committed() - 1)
   }
 
-  with Device = damaged_copy(disk, last) {
+  with Device = disks.with_damage(disk, last) {
     var volume = quickmount.mount(), failed = List<Text>()
     for file in 0..teams.file_count {
       bytes = volume.read_all(volume.open(teams.path_of(file))) catch :damaged(_) {
@@ -218,7 +212,7 @@ test "whichever journal block is damaged, recovery finishes and writes go on" {
   crashed = contest.crashed_disk()
   var most_damaged = 0
   for block in contest.shape.journal_start()..contest.shape.data_start() {
-    disk = damaged_copy(crashed, block)
+    disk = disks.with_damage(crashed, block)
     damaged = with Device = copy disk {
       var volume = quickmount.mount() catch :damaged(_) { continue }
       contest.damaged_files(edit volume)

@@ -10,7 +10,7 @@ import ./contest
 import ./disks
 import ./earlier_versions
 import ./misreads { Misreader }
-import ./model { Model }
+import ./model
 import ./teams
 
 const stamp_bit = 8 * (page.body_size + 4)
@@ -65,23 +65,16 @@ fn without_root_and_leaf(disk: SimulatedDisk) -> SimulatedDisk {
   disks.with_damage(disks.with_damage(disk, teams.root), leaf_of(disk, 30))
 }
 
-fn files_on(disk: SimulatedDisk) -> Model {
-  with Device = copy disk {
-    var volume = quickmount.mount()
-    model.dump(edit volume).filter((_, found) => found is :file(_))
-  }
-}
-
 // Returns how many files a repair keeps, and how many it lists as lost.
 fn cost_of_root_and_leaf(disk: SimulatedDisk) -> (Int, Int) {
   (report, after) = Job.repair.outcome(Misreader { disk: without_root_and_leaf(disk) })
-  (files_on(after).size, report.lost.size)
+  (disks.files_on(after).size, report.lost.size)
 }
 
 test "a bad read of the summary in a repair costs no file" {
   disk = without_root_and_leaf(disks.recovered(teams.crashed_disk()))
   (report, after) = Job.repair.misreading(disk, teams.summary)
-  expect files_on(after).size == 1935 and report.lost.size == 65
+  expect disks.files_on(after).size == 1935 and report.lost.size == 65
 }
 
 test "a bit of the summary that's flipped in ordinary use costs a later repair no file" {
@@ -102,7 +95,7 @@ test "a bit that's flipped in the stamp of a summary from before restamping cost
   [plain, flipped] = [false, true].map(is_flipped => {
     var disk = disks.with_damage(disks.with_damage(clean, pages[1]), pages[4])
     if is_flipped { disk.flip_bit(pages[0], stamp_bit) }
-    files_on(Job.repair.outcome(Misreader { disk }).1)
+    disks.files_on(Job.repair.outcome(Misreader { disk }).1)
   }) else panic("there are two")
 
   expect flipped == plain and plain.size > 200
@@ -161,7 +154,7 @@ test "however often one read of a page is bad, each repair does what it would ha
       garbling: :flipped_bit(some_bit(edit rng)),
     })
 
-    expect report == expected and files_on(misread_after) == files_on(after)
+    expect report == expected and disks.files_on(misread_after) == disks.files_on(after)
     (clean, misread) = (after, misread_after)
   }
 }

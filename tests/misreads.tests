@@ -12,6 +12,7 @@ import ./crashes { History }
 import ./earlier_versions
 import ./full_replay
 import ./model { Model }
+import ./volumes
 
 // What a bad read returns in place of a block.
 pub type Garbling = flipped_bit(Size) | zeros | other_block(Size)
@@ -58,11 +59,6 @@ pub Misreader is Device {
   }
 }
 
-fn recover_all() {
-  var volume = quickmount.mount()
-  while volume.recover().waiting > 0 {}
-}
-
 // Takes the journal round several times, and mounts again if a call fails.
 fn make_empty_files() {
   var volume = quickmount.mount() catch :damaged(_) { quickmount.mount() }
@@ -79,7 +75,7 @@ fn make_empty_files() {
 fn work_on(edit device: Misreader, is_recovering: Bool) {
   with Device = edit device {
     if is_recovering {
-      recover_all() catch :damaged(_) {}
+      _ = volumes.recovered() catch :damaged(_) { return }
     } else {
       make_empty_files()
     }
@@ -116,12 +112,7 @@ pub fn some_garbling(edit rng: Rng, block: Size) -> Garbling {
 
 // Returns what a mount finds, or none if it meets damage.
 fn mounted() -> Model? {
-  {
-    var volume = quickmount.mount()
-    some(model.dump(edit volume))
-  } catch :damaged(_) {
-    none
-  }
+  some(volumes.everything()) catch :damaged(_) { none }
 }
 
 pub fn reads_of_mount(disk: SimulatedDisk) -> List<Int> {

@@ -177,6 +177,31 @@ pub fn dump(edit volume: Volume) -> Model {
   model
 }
 
+// Leaves out the folders.
+pub fn files_of(model: Model) -> Model { model.filter((_, found) => found is :file(_)) }
+
+pub fn file_count(model: Model) -> Int { model.count((_, found) => found is :file(_)) }
+
+// Compares random calls, which by some chance are mostly removals. None is given the `spared` path.
+pub fn make_calls(
+  edit volume: Volume,
+  edit model: Model,
+  edit rng: Rng,
+  count: Int,
+  shrinking_chance: F64 = 0.2,
+  spared: Text? = none,
+) {
+  is_shrinking = rng.chance(shrinking_chance)
+  for _ in 0..count {
+    call = match spared {
+      some(path) => some_call(edit rng, model.filter((each, _) => each != path), is_shrinking)
+      none => some_call(edit rng, model, is_shrinking)
+    }
+
+    compare(edit volume, edit model, call)
+  }
+}
+
 // Long names make the tree split, and shrinking makes it free its pages again.
 pub fn some_call(edit rng: Rng, model: Model, is_shrinking: Bool) -> Call {
   paths = model.keys()

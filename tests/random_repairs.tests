@@ -27,13 +27,6 @@ type Scene {
   is_synced: Bool,
 }
 
-fn make_calls(edit volume: Volume, edit state: Model, edit rng: Rng, count: Int) {
-  is_shrinking = rng.chance(0.2)
-  for _ in 0..count {
-    model.compare(edit volume, edit state, model.some_call(edit rng, state, is_shrinking))
-  }
-}
-
 fn some_disk(edit rng: Rng, edit state: Model) -> SimulatedDisk {
   var disk = SimulatedDisk.new(1500)
   match rng.below(4) {
@@ -46,7 +39,7 @@ fn some_disk(edit rng: Rng, edit state: Model) -> SimulatedDisk {
   with Device = edit disk {
     var volume = quickmount.mount()
     for _ in 0..rng.below(20) {
-      make_calls(edit volume, edit state, edit rng, rng.below(40))
+      model.make_calls(edit volume, edit state, edit rng, rng.below(40))
       volume.sync()
     }
 
@@ -58,7 +51,7 @@ fn some_disk(edit rng: Rng, edit state: Model) -> SimulatedDisk {
         model.compare(edit volume, edit state, :create("/{rng.below(999)}{"z".repeat(250)}"))
       }
 
-      make_calls(edit volume, edit state, edit rng, 100)
+      model.make_calls(edit volume, edit state, edit rng, 100)
       volume.sync()
     }
   }
@@ -101,7 +94,7 @@ fn Scene.new(seed: Int, is_damaged: Bool = true) -> Scene {
         edit scene.state,
         :resize("/filler", rng.below(9) * block_size),
       )
-      make_calls(edit scene.volume, edit scene.state, edit rng, 1 + rng.below(5))
+      model.make_calls(edit scene.volume, edit scene.state, edit rng, 1 + rng.below(5))
     }
 
     (share, read_share) = ([0.0, 0.1, 1.0][rng.below(3)], [0.0, 0.5][rng.below(2)])
@@ -207,7 +200,7 @@ test "a repair keeps what could be read, makes nothing up, and leaves a volume t
   disks.expect_whole(scene.disk)
   var rng = random.new(seed), state = after
   with Device = edit scene.disk {
-    make_calls(edit scene.volume, edit state, edit rng, 60)
+    model.make_calls(edit scene.volume, edit state, edit rng, 60)
     scene.volume.sync()
   }
 
@@ -262,7 +255,7 @@ fn Scene.with_journal_damage(seed: Int) -> Scene {
   var scene = Scene.new(seed, is_damaged: false), rng = random.new(seed)
   with Device = edit scene.disk {
     for _ in 0..rng.below(4) + Int(not scene.is_synced) {
-      make_calls(edit scene.volume, edit scene.state, edit rng, [1, 3, 40][rng.below(3)])
+      model.make_calls(edit scene.volume, edit scene.state, edit rng, [1, 3, 40][rng.below(3)])
       scene.volume.sync()
     }
 
@@ -315,6 +308,6 @@ fn Scene.carry_on(edit self, seed: Int) {
   var rng = random.new(seed)
   with Device = edit @disk {
     @volume.recover(1)
-    make_calls(edit @volume, edit @state, edit rng, 20)
+    model.make_calls(edit @volume, edit @state, edit rng, 20)
   }
 }

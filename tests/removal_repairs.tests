@@ -38,8 +38,6 @@ fn undone(scene: Scene) -> SimulatedDisk {
   panic("the removal took one batch")
 }
 
-fn file_count(state: Model) -> Int { state.count((_, found) => found is :file(_)) }
-
 // Counts the files that have a record in a leaf, of the filler and those in these folders. A round
 // takes six ids, of which the third is for its file in /old, and the last for its file in /kept.
 fn files_in(leaf: disks.Node, tops: [Text]) -> Int {
@@ -60,12 +58,6 @@ fn has_any_of(state: Model, top: Str) -> Bool {
   state.any((path, found) => path.contains(top) or (found is :file(bytes) and bytes.contains(top)))
 }
 
-fn repaired(edit volume: Volume) -> (Report, Model) {
-  report = volume.check()
-  expect volume.repair() == report
-  (report, model.dump(edit volume))
-}
-
 test "whichever page is damaged, leftovers don't come back, and their space does" {
   set_time_limit(120s)
   scene = Scene.new()
@@ -78,13 +70,14 @@ test "whichever page is damaged, leftovers don't come back, and their space does
     if is_summary_lost { disk.flip_bit(summary, 200) }
     with Device = edit disk {
       var volume = quickmount.mount()
-      (report, found) = repaired(edit volume)
+      (report, found) = (volumes.repaired(edit volume), model.dump(edit volume))
       expect report.damaged.has(block) and not has_any_of(found, "old")
       expect not (report.lost + report.incomplete).any(path => path.contains("old"))
 
       // Only a file whose records were in the damaged page is lost.
       match leaves.first_where(leaf => leaf.block == block) {
-        some(leaf) => expect file_count(found) == file_count(scene.after) - files_in(leaf, ["kept"])
+        some(leaf) =>
+          expect model.file_count(found) == model.file_count(scene.after) - files_in(leaf, ["kept"])
         none => expect found.keys().sorted() == scene.after.keys().sorted()
       }
 
@@ -98,7 +91,8 @@ test "the summary or the bitmap is repaired on a full disk, and the leftovers ar
   block = each(summary, bitmap)
   with Device = disks.with_damage(disks.recovered(scene.cut_short()), block) {
     var volume = quickmount.mount()
-    expect repaired(edit volume) == (Report { damaged: [block] }, scene.after)
+    expect volumes.repaired(edit volume) == Report { damaged: [block] }
+    expect model.dump(edit volume) == scene.after
     Device.cut_power(0)
     volume = quickmount.mount()
     expect volume.free_bytes() == scene.free_after
@@ -121,7 +115,8 @@ test "leftovers don't come back from memory, or after an earlier repair" {
       var volume = quickmount.mount(40)
       _ = model.dump(edit volume)
       Device.flip_bit(leaf.block, 300)
-      expect not has_any_of(repaired(edit volume).1, "old")
+      volumes.repaired(edit volume)
+      expect not has_any_of(model.dump(edit volume), "old")
     }
   }
 }
@@ -136,24 +131,22 @@ test "a removal that a crash undid costs a repair nothing, even while a later on
     clean = disks.recovered(Scene { ..scene, disk: clean }.cut_short("kept"))
   }
 
-  before = with Device = copy clean {
-    var volume = quickmount.mount()
-    model.dump(edit volume)
-  }
-
+  before = with Device = copy clean { volumes.everything() }
   for leaf in with Device = copy clean { disks.leaves() } {
     with Device = disks.with_damage(clean, leaf.block) {
       if is_summary_lost { Device.flip_bit(summary, 300) }
       var volume = quickmount.mount()
-      found = repaired(edit volume).1
+      volumes.repaired(edit volume)
+      found = model.dump(edit volume)
 
-      expect file_count(found) == file_count(before) - files_in(leaf, tops)
+      expect model.file_count(found) == model.file_count(before) - files_in(leaf, tops)
     }
   }
 
   with Device = disks.with_damage(clean, summary) {
     var volume = quickmount.mount()
-    expect repaired(edit volume) == (Report { damaged: [summary] }, before)
+    expect volumes.repaired(edit volume) == Report { damaged: [summary] }
+    expect model.dump(edit volume) == before
   }
 }
 
@@ -166,7 +159,7 @@ fn cost_of(damaged: [Int], take disk: SimulatedDisk, paths: [Text]) -> (Report, 
   }
 
   for block in damaged { disk.flip_bit(block, 300) }
-  with Device = edit disk { repaired(edit volume) }
+  with Device = edit disk { (volumes.repaired(edit volume), model.dump(edit volume)) }
 }
 
 test "any two damaged pages cost just what they would have without a removal that was undone" {
@@ -214,9 +207,11 @@ test "where nothing on the disk tells, a file with a handle is kept, and leftove
   disk = without_roots_word(disk, is_root_damaged)
   for block in [summary, names] { disk.flip_bit(block, 300) }
   with Device = edit disk {
-    found = repaired(edit volume).1
+    volumes.repaired(edit volume)
+    found = model.dump(edit volume)
     expect volume.read_all(file) == "{top}/{top}5".bytes
-    expect file_count(found) == file_count(if is_undone { scene.before } else { scene.after })
+    expect model.file_count(found)
+      == model.file_count(if is_undone { scene.before } else { scene.after })
   }
 }
 
@@ -230,7 +225,8 @@ test "damage to leftovers fails only the calls that need their space, until a re
     expect volume.free_bytes() fails :damaged(_)
     expect volume.write(file, 0, List.filled(800 * block_size, u8(1))) fails :damaged(_)
     volume.write(file, 0, "accepted")
-    expect not has_any_of(repaired(edit volume).1, "old")
+    volumes.repaired(edit volume)
+    expect not has_any_of(model.dump(edit volume), "old")
     expect_no_leak(edit volume)
   }
 }
@@ -250,7 +246,8 @@ test "on a full disk a new tree takes the space of leftovers, and a crash in tha
     disk.cut_power(steps)
     with Device = edit disk {
       volume = quickmount.mount()
-      expect repaired(edit volume).1 == scene.after
+      volumes.repaired(edit volume)
+      expect model.dump(edit volume) == scene.after
       expect_no_leak(edit volume)
     }
 

@@ -12,11 +12,6 @@ import ./volumes
 
 with Device = SimulatedDisk.new(1024)
 
-fn fresh() -> Volume {
-  quickmount.format()
-  quickmount.mount()
-}
-
 fn add_file(edit volume: Volume, path: Str, bytes: [u8]) -> ignorable File {
   file = volume.create(path)
   volume.write(file, 0, bytes)
@@ -28,7 +23,7 @@ fn names_in(edit volume: Volume, path: Str) -> List<Text> {
 }
 
 test "a folder goes with all that's in it, and its space comes back" {
-  var volume = fresh()
+  var volume = volumes.fresh()
   free = volume.free_bytes()
   for path in ["", "t1", "t1/old", "t2"] { volume.make_folder("practice/{path}") }
   for (path, size) in [("notes", 0), ("t1/a", 100), ("t1/old/b", 10_000)] {
@@ -46,7 +41,7 @@ test "a folder goes with all that's in it, and its space comes back" {
 }
 
 test "names that only start alike are left alone" {
-  var volume = fresh()
+  var volume = volumes.fresh()
   for path in ["t1", "t10"] { volume.make_folder(path) }
   add_file(edit volume, "t1/a", "first")
   (inner, outer) =
@@ -57,7 +52,7 @@ test "names that only start alike are left alone" {
 }
 
 test "the files that are in the folder now lose their handles, and no others do" {
-  var volume = fresh(), bytes = [u8(0); 4]
+  var volume = volumes.fresh(), bytes = [u8(0); 4]
   for path in ["t1", "other"] { volume.make_folder(path) }
   var files = List<File>()
   for path in ["t1/a", "t1/b", "other/c"] {
@@ -83,7 +78,7 @@ test "the files that are in the folder now lose their handles, and no others do"
 }
 
 test "a path is refused as `remove` refuses it, and only files are counted" {
-  var volume = fresh()
+  var volume = volumes.fresh()
   for path in ["t1", "empty"] { volume.make_folder(path) }
   for path in ["t1/a", "f"] { add_file(edit volume, path, path) }
   (before, free) = (model.dump(edit volume), volume.free_bytes())
@@ -100,7 +95,7 @@ test "a path is refused as `remove` refuses it, and only files are counted" {
 }
 
 test "a folder is removed from a full disk" {
-  var volume = fresh(), filled = List<u8>()
+  var volume = volumes.fresh(), filled = List<u8>()
   volume.make_folder("t1")
   for i in 0..10 { add_file(edit volume, "t1/{i}", "x".repeat(40_000)) }
   filler = volume.create("filler")
@@ -118,7 +113,7 @@ test "a folder is removed from a full disk" {
 }
 
 test "a folder can be 1,000 deep" {
-  var volume = fresh()
+  var volume = volumes.fresh()
   free = volume.free_bytes()
   for depth in 1..=1000 { volume.make_folder("d/".repeat(depth)) }
   add_file(edit volume, "{"d/".repeat(1000)}file", "bytes")

@@ -9,13 +9,6 @@ import ./model
 import ./teams
 import ./volumes
 
-// Expects a check to give the report that the repair then does.
-pub fn repaired(edit volume: Volume) -> Report {
-  report = volume.check()
-  expect volume.repair() == report
-  report
-}
-
 test "with no damage, a repair does just what a sync does" {
   has_changes = each(false, true)
   crashed = teams.crashed_disk()
@@ -24,7 +17,7 @@ test "with no damage, a repair does just what a sync does" {
     with Device = edit disk {
       var volume = quickmount.mount()
       if has_changes { volume.make_folder("new") }
-      if is_repair { expect repaired(edit volume) == Report {} } else { volume.sync() }
+      if is_repair { expect volumes.repaired(edit volume) == Report {} } else { volume.sync() }
       expect volume.list("lost+found") fails :missing
     }
 
@@ -49,7 +42,7 @@ test "damage to the summary or the bitmap loses nothing, even on a full disk" {
   disk = disks.with_damage(disks.recovered(disk), block)
   with Device = edit disk {
     var volume = quickmount.mount()
-    expect repaired(edit volume) == Report { damaged: [block] }
+    expect volumes.repaired(edit volume) == Report { damaged: [block] }
     teams.expect_every_file(edit volume)
   }
 
@@ -76,15 +69,14 @@ test "a repair syncs a removal that the damage would have stopped"
 
 test "each page of a larger bitmap is repaired, whether or not its blocks are in use"
     with Device = SimulatedDisk.new(70_000) {
-  quickmount.format()
-  var volume = quickmount.mount()
+  var volume = volumes.fresh()
   volume.write(volume.create("large"), 0, List.filled(33_000 * block_size, u8(0)))
   volume.sync()
   free = volumes.recovered().free_bytes()
   for block in disks.pages()[2..] {
     Device.flip_bit(block, 300)
     volume = quickmount.mount()
-    expect repaired(edit volume) == Report { damaged: [block] }
+    expect volumes.repaired(edit volume) == Report { damaged: [block] }
     volume = volumes.recovered()
     expect volume.free_bytes() == free and volume.check() == Report {}
   }
@@ -100,7 +92,7 @@ test "a damaged page that's whole in memory loses nothing" with Device = teams.c
   block = each(disks.leaf_with("t0"), teams.root)
   file = volume.open(teams.path_of(7))
   Device.flip_bit(block, 300)
-  expect repaired(edit volume) == Report { damaged: [block] }
+  expect volumes.repaired(edit volume) == Report { damaged: [block] }
   expect volume.read_all(file) == teams.contents_of(7)
 
   Device.cut_power(each(0..4))
@@ -145,7 +137,7 @@ test "when the teams' folders lose their names, every file is in lost+found"
   names = disks.leaf_with("t0")
   Device.flip_bit(names, 300)
   var volume = quickmount.mount()
-  report = repaired(edit volume)
+  report = volumes.repaired(edit volume)
   expect report.damaged == [names] and report.lost.is_empty() and report.incomplete.has("/")
   expect volume.list("").map(entry => entry.name) == ["lost+found"]
   expect report.found == volume.list("lost+found").map(entry => "/lost+found/{entry.name}")
@@ -161,7 +153,7 @@ test "a file that has the name of lost+found is left alone" with Device = teams.
   _ = volumes.recovered()
   Device.flip_bit(disks.leaf_with("s25"), 300)
   volume = quickmount.mount()
-  found = repaired(edit volume).found
+  found = volumes.repaired(edit volume).found
   expect not found.is_empty() and found.all(path => path.starts_with("/lost+found.{taken.size}/"))
   for path in taken {
     expect volume.read_all(volume.open(path)) == "ten bytes.".bytes
@@ -182,7 +174,7 @@ test "a second repair adds to lost+found, under numbers that are free, and a fil
   file = volume.open(teams.path_of(30))
   expect volume.list("").size == 51
   Device.flip_bit(names, 300)
-  second = repaired(edit volume).found
+  second = volumes.repaired(edit volume).found
   expect second.filter(path => first.has(path)) == ["/lost+found/2"]
   expect volume.list("lost+found").size == first.size + second.size - 1
   expect volume.open(teams.path_of(30)) fails :missing
@@ -191,8 +183,7 @@ test "a second repair adds to lost+found, under numbers that are free, and a fil
 
 test "a file that lost where some of its bytes are is removed, and its handle fails"
     with Device = SimulatedDisk.new(16_384) {
-  quickmount.format()
-  var volume = quickmount.mount()
+  var volume = volumes.fresh()
   volume.write(volume.create("small"), 0, List.filled(100, u8(7)))
   made = volume.create("big")
   for i in 0..1000 { volume.write(made, i * 8192, "x") }
@@ -204,7 +195,7 @@ test "a file that lost where some of its bytes are is removed, and its handle fa
 
   volume = quickmount.mount()
   (small, big) = (volume.open("small"), volume.open("big"))
-  expect repaired(edit volume) == Report { damaged: [block], lost: ["/big"] }
+  expect volumes.repaired(edit volume) == Report { damaged: [block], lost: ["/big"] }
   for i in 0..100 { _ = volume.create("{i}") }
   expect volume.read_all(small) == List.filled(100, u8(7))
   expect volume.size(big) fails :missing
@@ -212,7 +203,7 @@ test "a file that lost where some of its bytes are is removed, and its handle fa
 }
 
 // Returns which files read right at their own paths. The others have to fail.
-pub fn readable_files(edit volume: Volume) -> Set<Int> {
+fn readable_files(edit volume: Volume) -> Set<Int> {
   var files = Set<Int>()
   for file in 0..teams.file_count {
     bytes = volume.read_all(volume.open(teams.path_of(file))) catch :damaged(_) | :missing {
@@ -234,7 +225,7 @@ test "whichever page is damaged, a repair keeps what could be read and accounts 
     var volume = with Device = edit disk { quickmount.mount() }
     with Device = edit disk {
       before = readable_files(edit volume)
-      report = repaired(edit volume)
+      report = volumes.repaired(edit volume)
       after = readable_files(edit volume)
       expect report.damaged == [block] and after.has_all(before)
       if block <= teams.bitmap {
@@ -263,7 +254,7 @@ test "whichever journal block is damaged before a mount, a repair keeps what cou
     with Device = disks.with_damage(crashed, block) {
       var volume = quickmount.mount() catch :damaged(_) { continue }
       (before, waiting) = (readable_files(edit volume), volume.progress().waiting)
-      most_damaged = max(most_damaged, repaired(edit volume).damaged.size)
+      most_damaged = max(most_damaged, volumes.repaired(edit volume).damaged.size)
       expect readable_files(edit volume).has_all(before)
       now = volume.recover(1000)
       expect now.waiting == 0 and now.replayed + now.skipped + now.damaged == waiting
@@ -287,7 +278,7 @@ test "a file is kept if its leaf is lost, but the volume remembers where it is"
 
   // These two are only partly in the leaf, so it didn't learn where they are.
   lost = [1495, 1559].map(teams.path_of)
-  expect repaired(edit volume) == Report { damaged: [leaf], lost }
+  expect volumes.repaired(edit volume) == Report { damaged: [leaf], lost }
   expect volume.read_all(file) == teams.contents_of(1500)
 
   Device.cut_power(0)
@@ -305,8 +296,7 @@ fn sparse_file(edit volume: Volume, count: Int) -> File {
 
 test "a file with a gap is kept if the lost leaf after it can't have had any extents"
     with Device = SimulatedDisk.new(2000) {
-  quickmount.format()
-  var volume = quickmount.mount()
+  var volume = volumes.fresh()
   file = sparse_file(edit volume, 128)
   _ = volume.create("empty")
 
@@ -322,7 +312,7 @@ test "a file with a gap is kept if the lost leaf after it can't have had any ext
   leaf = disks.leaves()[1].block
   Device.flip_bit(leaf, 300)
   volume = quickmount.mount()
-  expect repaired(edit volume).lost == ["/empty"]
+  expect volumes.repaired(edit volume).lost == ["/empty"]
   expect volume.size(volume.open("sparse")) == 400 * block_size
 }
 
@@ -339,7 +329,7 @@ test "a file is kept if its leaf can still be reached, though the root and the b
   bytes = volume.read_all(file)
   _ = volume.free_bytes()
   for block in [teams.root, teams.bitmap] { Device.flip_bit(block, 300) }
-  expect repaired(edit volume).damaged == [teams.root, teams.bitmap]
+  expect volumes.repaired(edit volume).damaged == [teams.root, teams.bitmap]
   expect volume.read_all(file) == bytes
   volumes.expect_whole_and_clear(edit volume)
 }
@@ -356,7 +346,7 @@ test "whichever page of a volume from before copies is damaged, it's repaired" {
     with Device = edit disk {
       expect Device.write(block, [u8(0xff); block_size]) is :done
       var volume = quickmount.mount()
-      expect repaired(edit volume).damaged.all(each => each == block)
+      expect volumes.repaired(edit volume).damaged.all(each => each == block)
 
       // The first three are the summary, the root and the bitmap.
       if i < 3 { expect model.dump(edit volume) == before }

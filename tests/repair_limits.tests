@@ -1,7 +1,7 @@
 // Damage that a repair can't undo, as README.md's limits describe it.
 
 import ../device { Device }
-import ../quickmount { Report, Volume }
+import ../quickmount { Report }
 import ../simulated { SimulatedDisk }
 import ./disks
 import ./model
@@ -9,10 +9,6 @@ import ./teams
 import ./volumes
 
 with Device = teams.crashed_disk()
-
-fn file_count(edit volume: Volume) -> Int {
-  model.dump(edit volume).count((_, found) => found is :file(_))
-}
 
 test "losing the root and the bitmap costs every file, and the report doesn't list them" {
   _ = volumes.recovered()
@@ -40,7 +36,7 @@ test "a full disk with a damaged root can't be repaired, and is left as it was" 
 
   Device.flip_bit(teams.root, 300)
   volume = quickmount.mount()
-  expect volume.check() == Report {} and file_count(edit volume) == 2001
+  expect volume.check() == Report {} and model.file_count(model.dump(edit volume)) == 2001
 }
 
 // Returns the teams' disk with more files, and damage to a journal block that the summary, the root
@@ -64,7 +60,7 @@ test "a repair before recovery keeps most files when one journal block costs the
   var volume = quickmount.mount()
   Report { damaged, lost, incomplete, found } = volume.repair()
   expect (damaged.size, lost.size, incomplete.size, found.size) == (12, 450, 39, 564)
-  expect file_count(edit volume) == 2169
+  expect model.file_count(model.dump(edit volume)) == 2169
 }
 
 test "a repair after recovery keeps no file when one journal block costs the root and bitmap"
@@ -72,5 +68,5 @@ test "a repair after recovery keeps no file when one journal block costs the roo
   var volume = quickmount.mount()
   report = volume.repair()
   expect report.damaged == [teams.summary, teams.root, teams.bitmap] and report.incomplete == ["/"]
-  expect file_count(edit volume) == 0
+  expect model.file_count(model.dump(edit volume)) == 0
 }

@@ -8,14 +8,9 @@ import ./disks
 import ./model
 import ./volumes
 
-fn fresh() -> Volume {
-  quickmount.format()
-  quickmount.mount()
-}
-
 test "a thousand practice rounds don't fill the disk" with Device = SimulatedDisk.new(1024) {
   set_time_limit(120s)
-  var volume = fresh()
+  var volume = volumes.fresh()
   (free, is_at_once) = (volume.free_bytes(), each(true, false))
   for round in 0..1000 {
     volume.make_folder("practice")
@@ -36,7 +31,7 @@ test "a thousand practice rounds don't fill the disk" with Device = SimulatedDis
 test "when all but one team is removed, little more than that one's space stays in use"
     with Device = SimulatedDisk.new(262_144) {
   set_time_limit(120s)
-  var volume = fresh()
+  var volume = volumes.fresh()
   free = volume.free_bytes()
   for team in 0..50 { volume.make_folder("t{team}") }
   for i in 0..200_000 {
@@ -51,7 +46,7 @@ test "when all but one team is removed, little more than that one's space stays 
 
 test "the space of the files that renames replace comes back"
     with Device = SimulatedDisk.new(4096) {
-  var volume = fresh()
+  var volume = volumes.fresh()
   free = volume.free_bytes()
   for i in 0..3000 { _ = volume.create("s{i}") }
   expect free - volume.free_bytes() == 299_008
@@ -64,7 +59,7 @@ test "the space of the files that renames replace comes back"
 
 test "the space of the extents that resizes cut off comes back"
     with Device = SimulatedDisk.new(16_384) {
-  var volume = fresh()
+  var volume = volumes.fresh()
   free = volume.free_bytes()
   for i in 0..100 {
     make(edit volume, Made { path: "f{i}", extent_count: 100, stays: true })
@@ -103,7 +98,7 @@ fn some_round(edit rng: Rng, round: Int) -> List<Made> {
 }
 
 fn with_folders() -> Volume {
-  var volume = fresh()
+  var volume = volumes.fresh()
   for folder in ["kept", "both"] { volume.make_folder(folder) }
   volume
 }
@@ -161,7 +156,7 @@ test "the limit holds when every other leaf is all but emptied, and then the res
     List.filled_by(6000, i => i.zero_pad(4).pad_end(if i % long_every == 0 { 255 } else { 0 }, 'x'))
   var kept = List<Text>(), rng = random.new(percent)
   used = with Device = SimulatedDisk.new(1024) {
-    var volume = fresh()
+    var volume = volumes.fresh()
     free = volume.free_bytes()
     for path in paths { volume.make_folder(path) }
     volume.sync()
@@ -179,7 +174,7 @@ test "the limit holds when every other leaf is all but emptied, and then the res
   }
 
   with Device = SimulatedDisk.new(1024) {
-    var volume = fresh()
+    var volume = volumes.fresh()
     free = volume.free_bytes()
     for path in kept.sorted() { volume.make_folder(path) }
     expect used <= 4 * (free - volume.free_bytes()) + 4 * block_size
@@ -188,7 +183,7 @@ test "the limit holds when every other leaf is all but emptied, and then the res
 
 test "a removal doesn't fail for a neighboring page that's damaged, or a root that it doesn't need"
     with Device = SimulatedDisk.new(1024) {
-  var volume = fresh()
+  var volume = volumes.fresh()
   file = volume.create("sparse")
   for i in 0..380 { volume.write(file, 2 * i * block_size, "x") }
   volume.sync()

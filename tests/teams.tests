@@ -4,6 +4,7 @@ import ../device { Device }
 import ../journal/layout { Layout }
 import ../quickmount { Volume }
 import ../simulated { SimulatedDisk }
+import ./volumes
 
 pub const shape = Layout { block_count: 16_384, journal_blocks: 512 }
 pub const file_count = 2000
@@ -19,8 +20,7 @@ pub fn contents_of(file: Int) -> List<u8> { "file {file.zero_pad(4)}.".repeat(30
 pub fn crashed_disk() -> SimulatedDisk {
   var disk = SimulatedDisk.new(shape.block_count)
   with Device = edit disk {
-    quickmount.format()
-    var volume = quickmount.mount()
+    var volume = volumes.fresh()
     for team in 0..50 { volume.make_folder("t{team}") }
     for file in 0..file_count {
       volume.write(volume.create(path_of(file)), 0, contents_of(file))

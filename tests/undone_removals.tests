@@ -4,8 +4,10 @@ import ../device { Device }
 import ../journal/layout { Layout }
 import ../quickmount { Volume }
 import ../simulated { SimulatedDisk }
+import ./contest
 import ./disks
 import ./model { Model }
+import ./volumes
 
 const shape = Layout { block_count: 3000, journal_blocks: 130 }
 const summary = shape.data_start()
@@ -20,7 +22,7 @@ fn two_folders() -> SimulatedDisk {
     for i in 0..20 { volume.make_folder("a/d{i}") }
     for i in 0..12_000 {
       file = volume.create(if i % 2 == 0 { "b/s{i}" } else { "a/d{i % 40 / 2}/s{i}" })
-      if i % 10 == 1 { volume.write(file, 0, contents_of(i)) }
+      if i % 10 == 1 { volume.write(file, 0, contest.contents_of(i)) }
     }
 
     volume.sync()
@@ -28,8 +30,6 @@ fn two_folders() -> SimulatedDisk {
 
   disk
 }
-
-fn contents_of(file: Int) -> List<u8> { "file {file}".pad_end(100, '.').into_bytes() }
 
 // Cuts the power in the removal of "a": at the last write or flush that leaves it whole, and at the
 // first that leaves it gone. Then recovery finishes on both.
@@ -63,19 +63,19 @@ fn damage_summary_and_name(edit disk: SimulatedDisk, name: Str) {
   disk.flip_bit(summary, 300)
 }
 
-fn files_after_repair(take disk: SimulatedDisk) -> Model {
+fn files_kept_without_summary_and_name(take disk: SimulatedDisk, name: Str) -> Model {
+  damage_summary_and_name(edit disk, name)
   with Device = edit disk {
     var volume = quickmount.mount()
-    volume.repair()
-    model.dump(edit volume).filter((_, found) => found is :file(_))
+    volumes.repaired(edit volume)
+    model.files_of(model.dump(edit volume))
   }
 }
 
 test "losing the summary and the folder's name costs none of its files" {
   set_time_limit(120s)
-  var disk = around_removal(two_folders()).0
-  damage_summary_and_name(edit disk, "a")
-  files = files_after_repair(disk)
+  disk = around_removal(two_folders()).0
+  files = files_kept_without_summary_and_name(disk, "a")
   expect files.size == 12_000 and files.any((path, _) => path.starts_with("/lost+found/"))
 }
 
@@ -93,9 +93,9 @@ test "nor does it cost a file that has a handle" {
   var (volume, file) = with Device = edit disk { with_handle() }
   damage_summary_and_name(edit disk, "a")
   with Device = edit disk {
-    expect volume.read_all(file) == contents_of(6021)
+    expect volume.read_all(file) == contest.contents_of(6021)
     volume.repair()
-    expect volume.read_all(file) == contents_of(6021)
+    expect volume.read_all(file) == contest.contents_of(6021)
   }
 }
 
@@ -110,17 +110,17 @@ test "a file that was moved out of the folder is kept, once the rest have been r
   }
 
   disk = disks.recovered(disk)
-  damage_summary_and_name(edit disk, "kept")
-  files = files_after_repair(disk)
+  files = files_kept_without_summary_and_name(disk, "kept")
   expect files.size == 6001 and files.any((path, found) => {
-    path.starts_with("/lost+found/") and found is :file(bytes) and bytes == contents_of(6021)
+    path.starts_with("/lost+found/")
+      and found is :file(bytes)
+      and bytes == contest.contents_of(6021)
   })
 }
 
 test "if the crash came just after the folder went, none of its files comes back" {
   set_time_limit(120s)
-  var disk = around_removal(two_folders()).1
-  damage_summary_and_name(edit disk, "b")
-  files = files_after_repair(disk)
+  disk = around_removal(two_folders()).1
+  files = files_kept_without_summary_and_name(disk, "b")
   expect files.size == 6000 and files.all((_, found) => found is :file([]))
 }

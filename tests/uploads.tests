@@ -9,8 +9,6 @@ import ../journal/page { Page }
 import ../quickmount { Report }
 import ../simulated { SimulatedDisk }
 import ./disks
-import ./model { Model }
-import ./repair
 import ./teams
 import ./volumes
 
@@ -104,11 +102,6 @@ fn half_empty() -> SimulatedDisk {
   disk
 }
 
-fn everything() -> Model {
-  var volume = quickmount.mount()
-  model.dump(edit volume)
-}
-
 fn repaired_after(damaged: [Int]) -> Report {
   for block in damaged {
     var bytes = read(u32(block)).bytes
@@ -117,7 +110,7 @@ fn repaired_after(damaged: [Int]) -> Report {
   }
 
   var volume = quickmount.mount()
-  repair.repaired(edit volume)
+  volumes.repaired(edit volume)
 }
 
 // Leaves the summary with no secret, as a version from before stamps made it. From then on, stamps
@@ -133,15 +126,15 @@ test "when the root is lost, a forged page adds nothing and hides nothing" {
   (forgery, has_stamps) = (each(Forgery.all), each(true, false))
   if not has_stamps { make_summary_before_stamps() }
   forge_as(forgery, upload(1))
-  before = everything()
+  before = volumes.everything()
   expect before.size == 50 + 1000 + 1
   report = repaired_after([teams.root])
   if has_stamps or forgery != :mirror {
-    expect report == Report { damaged: [teams.root] } and everything() == before
+    expect report == Report { damaged: [teams.root] } and volumes.everything() == before
   } else {
     // Either of the two could be the upload, so both go.
-    expect report.lost.has("/upload") and everything().size > 950
-    expect everything().all((path, kept) => before.get(path) == kept)
+    expect report.lost.has("/upload") and volumes.everything().size > 950
+    expect volumes.everything().all((path, kept) => before.get(path) == kept)
   }
 }
 
@@ -149,26 +142,27 @@ test "a forged page isn't believed when the bitmap or the leaf that has it is lo
   (forgery, has_stamps) = (each(Forgery.all), each(true, false))
   if not has_stamps { make_summary_before_stamps() }
   forge_as(forgery, upload(1))
-  before = everything()
+  before = volumes.everything()
   last = disks.leaves().last()?.block else panic("there's a leaf")
 
   // Without stamps, a mirror of a lost leaf can't be told from a leaf. README.md has that limit.
   other = if has_stamps or forgery != :mirror { each(last, teams.bitmap) } else { teams.bitmap }
   _ = repaired_after([teams.root, other])
-  expect everything().all((path, kept) => before.get(path) == kept)
-  if has_stamps and other == last { expect everything().size > 950 }
+  expect volumes.everything().all((path, kept) => before.get(path) == kept)
+  if has_stamps and other == last { expect volumes.everything().size > 950 }
 }
 
 test "nor is it believed when nothing is left of the root, or of the leaf that has it" {
   forge_as(:mirror, upload(1))
-  before = everything()
+  before = volumes.everything()
   last = disks.leaves().last()?.block else panic("there's a leaf")
   for block in [last, teams.root].first_items(each(1, 2)) {
     expect Device.write(block, page.zeros) is :done
   }
 
   expect repaired_after([teams.root] + [teams.summary].first_items(each(0, 1))).lost.has("/upload")
-  expect everything().all((path, kept) => before.get(path) == kept) and everything().size > 950
+  expect volumes.everything().all((path, kept) => before.get(path) == kept)
+    and volumes.everything().size > 950
 }
 
 test "the stamps still tell a forged page when the summary is lost with the root" {
@@ -178,10 +172,10 @@ test "the stamps still tell a forged page when the summary is lost with the root
   }
 
   forge_as(:mirror, upload(1))
-  before = everything()
+  before = volumes.everything()
   expect repaired_after([teams.summary, teams.root])
     == Report { damaged: [teams.summary, teams.root] }
-  expect everything() == before
+  expect volumes.everything() == before
 }
 
 test "the nodes still have stamps after any repair" {

@@ -4,12 +4,30 @@ import ../device { block_size }
 import ../files/space
 import ../journal/checkpoint
 import ../quickmount { Report, Volume }
-import ./model
+import ./model { Model }
+
+pub fn fresh() -> Volume {
+  quickmount.format()
+  quickmount.mount()
+}
 
 pub fn recovered() -> Volume {
   var volume = quickmount.mount()
   while volume.recover().waiting > 0 {}
   volume
+}
+
+// Returns all that a new mount finds.
+pub fn everything() -> Model {
+  var volume = quickmount.mount()
+  model.dump(edit volume)
+}
+
+// Repairs, and expects a check to have given the same report.
+pub fn repaired(edit volume: Volume) -> ignorable Report {
+  report = volume.check()
+  expect volume.repair() == report
+  report
 }
 
 // Writes a block at a time until that's refused.
