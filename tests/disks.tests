@@ -25,6 +25,10 @@ pub fn files_on(disk: SimulatedDisk) -> Model {
   with Device = copy disk { model.files_of(volumes.everything()) }
 }
 
+// These are the blocks of the device's first two pages.
+pub fn summary() -> Int { checkpoint.load().0.layout.data_start() }
+pub fn root() -> Int { summary() + 1 }
+
 // A node of the tree, with the names in it and the ids that its keys have.
 pub data Node { block: Int, level: u8, names: List<Text>, owners: List<u64> }
 

@@ -2,7 +2,6 @@
 
 import random
 import ../device { Device, block_size }
-import ../files/space
 import ../journal/layout { Layout }
 import ../quickmount { Report, Volume }
 import ../simulated { SimulatedDisk }
@@ -10,6 +9,7 @@ import ./crashes { History }
 import ./disks
 import ./misreads { Misreader }
 import ./model { Model }
+import ./removals { Removal, has_leftovers }
 import ./remove_all
 import ./volumes
 
@@ -63,47 +63,24 @@ fn add_round(edit volume: Volume, top: Str, round: Int) {
   if round % 5 == 0 { volume.write(file, 0, folder) }
 }
 
-// Returns the disk as it is once the removal and a sync have taken this many writes and flushes.
-pub fn Scene.stopped_after(self, steps: Size, top: Str = "old") -> SimulatedDisk {
-  var disk = copy @disk, volume = with Device = edit disk { quickmount.mount(8) }
-  disk.stop_after(steps)
-  with Device = edit disk {
-    {
-      count = volume.remove_all(top)
-      expect count == round_count
-      volume.sync()
-    } catch :device_failed {
-      expect volume.list("") fails :needs_mount
-    }
-  }
-
-  disk
+// Its cache is much smaller than the folder's records.
+fn Scene.removal(self, top: Str = "old") -> Removal {
+  Removal { disk: @disk, top, file_count: round_count, cache_pages: 8 }
 }
 
-pub fn has_leftovers(disk: SimulatedDisk) -> Bool {
-  with Device = copy disk {
-    var pool = space.mount(1)
-    pool.unfinished_removal() is not none
-  }
-}
+pub fn Scene.undone(self) -> SimulatedDisk { @removal().crashes().undone }
 
-// Returns a disk that lost power once the folder was gone, with most of its records left over.
 pub fn Scene.cut_short(self, top: Str = "old") -> SimulatedDisk {
-  for steps in 0..5000 {
-    var disk = @stopped_after(steps, top)
-    disk.cut_power(0)
-    if has_leftovers(disk) { return disk }
-  }
-
-  panic("the removal took one batch")
+  @removal(top).crashes().cut_short
 }
 
 test "a crash at any write or flush leaves all of the folder, or none of it and all of its space" {
   set_time_limit(120s)
   scene = Scene.new()
+  removal = scene.removal()
   var with_leftovers = 0
   for steps in 0..5000 {
-    var disk = scene.stopped_after(steps)
+    var disk = removal.stopped_after(steps)
     is_synced = not disk.has_stopped
     disk.cut_power(steps)
     with_leftovers += Int(has_leftovers(disk))

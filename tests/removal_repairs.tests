@@ -1,15 +1,19 @@
 // A repair after a crash in `remove_all` brings back nothing that was removed, and loses nothing
-// that wasn't.
+// that wasn't. The crash may have cut the removal short, or undone it and left only its marks.
 
 import random
 import ../device { Device, block_size }
 import ../journal/page
 import ../quickmount { Report, Volume }
 import ../simulated { SimulatedDisk }
+import ./contest
 import ./disks
-import ./large_removals { Scene, has_leftovers, round_count, shape }
+import ./large_removals { Scene, round_count, shape }
 import ./model { Model }
+import ./removals { Crashes, Removal, has_leftovers }
 import ./volumes
+
+// ## A full disk, with any page damaged
 
 const summary = shape.data_start()
 const bitmap = summary + 2
@@ -23,19 +27,6 @@ fn with_room(take disk: SimulatedDisk) -> SimulatedDisk {
   }
 
   disks.recovered(disk)
-}
-
-// Returns a disk that lost power when many marks had been committed, but not the removal.
-fn undone(scene: Scene) -> SimulatedDisk {
-  var last = copy scene.disk
-  for steps in 0..5000 {
-    var disk = scene.stopped_after(steps)
-    disk.cut_power(0)
-    if has_leftovers(disk) { return last }
-    last = disk
-  }
-
-  panic("the removal took one batch")
 }
 
 // Counts the files that have a record in a leaf, of the filler and those in these folders. A round
@@ -124,7 +115,7 @@ test "leftovers don't come back from memory, or after an earlier repair" {
 test "a removal that a crash undid costs a repair nothing, even while a later one has leftovers" {
   set_time_limit(120s)
   scene = Scene.new()
-  var clean = with_room(undone(scene))
+  var clean = with_room(scene.undone())
   (has_later, is_summary_lost) = each((false, false), (true, false), (true, true))
   tops: List<Text> = if has_later { ["old"] } else { ["old", "kept"] }
   if has_later {
@@ -165,7 +156,7 @@ fn cost_of(damaged: [Int], take disk: SimulatedDisk, paths: [Text]) -> (Report, 
 test "any two damaged pages cost just what they would have without a removal that was undone" {
   set_time_limit(120s)
   scene = Scene.new()
-  (plain, marked) = (with_room(scene.disk), with_room(undone(scene)))
+  (plain, marked) = (with_room(scene.disk), with_room(scene.undone()))
   pages = with Device = copy plain { disks.pages() }
   likely = pages[..3] + [with Device = copy plain { disks.leaf_with("old") }]
   files = scene.before.keys().filter(path => scene.before[path] is :file(_))
@@ -197,7 +188,7 @@ test "where nothing on the disk tells, a file with a handle is kept, and leftove
   set_time_limit(120s)
   scene = Scene.new()
   (is_undone, is_root_damaged) = (each(true, false), each(true, false))
-  var disk = with_room(if is_undone { undone(scene) } else { scene.cut_short() })
+  var disk = with_room(if is_undone { scene.undone() } else { scene.cut_short() })
   top = if is_undone { "old" } else { "kept" }
   var volume = with Device = edit disk { quickmount.mount(2) }
   (names, file) = with Device = edit disk {
@@ -255,4 +246,94 @@ test "on a full disk a new tree takes the space of leftovers, and a crash in tha
   }
 
   panic("the repair never finished")
+}
+
+// ## Two large folders, with the summary and a name lost
+
+// The folders a and b have 6,000 files each, whose records share leaves. Returns the crashes in a
+// removal of a, once recovery has finished.
+fn two_folders() -> Crashes {
+  var disk = SimulatedDisk.new(3000)
+  with Device = edit disk {
+    quickmount.format(journal_blocks: 130)
+    var volume = quickmount.mount()
+    for path in ["a", "b"] { volume.make_folder(path) }
+    for i in 0..20 { volume.make_folder("a/d{i}") }
+    for i in 0..12_000 {
+      file = volume.create(if i % 2 == 0 { "b/s{i}" } else { "a/d{i % 40 / 2}/s{i}" })
+      if i % 10 == 1 { volume.write(file, 0, contest.contents_of(i)) }
+    }
+
+    volume.sync()
+  }
+
+  crashes = Removal { disk, top: "a", file_count: 6000, cache_pages: 16_384 }.crashes()
+  Crashes { undone: disks.recovered(crashes.undone), cut_short: disks.recovered(crashes.cut_short) }
+}
+
+fn damage_summary_and_name(edit disk: SimulatedDisk, name: Str) {
+  disk.flip_bit(with Device = copy disk { disks.leaf_with(name) }, 300)
+  disk.flip_bit(with Device = copy disk { disks.summary() }, 300)
+}
+
+fn files_kept_without_summary_and_name(take disk: SimulatedDisk, name: Str) -> Model {
+  damage_summary_and_name(edit disk, name)
+  with Device = edit disk {
+    var volume = quickmount.mount()
+    volumes.repaired(edit volume)
+    model.files_of(model.dump(edit volume))
+  }
+}
+
+test "after an undone removal, losing the summary and the folder's name costs none of its files" {
+  set_time_limit(120s)
+  disk = two_folders().undone
+  files = files_kept_without_summary_and_name(disk, "a")
+  expect files.size == 12_000 and files.any((path, _) => path.starts_with("/lost+found/"))
+}
+
+// Opens and reads a file of "a", and then pushes all that it took out of the cache.
+fn with_handle() -> (Volume, quickmount.File) {
+  var volume = quickmount.mount(2)
+  file = volume.open("a/d10/s6021")
+  for i in 0..12_000 by 100 { _ = volume.read_all(volume.open("b/s{i}")) }
+  (volume, file)
+}
+
+test "after an undone removal, losing the summary and the folder's name breaks no handle" {
+  set_time_limit(120s)
+  var disk = two_folders().undone
+  var (volume, file) = with Device = edit disk { with_handle() }
+  damage_summary_and_name(edit disk, "a")
+  with Device = edit disk {
+    expect volume.read_all(file) == contest.contents_of(6021)
+    volume.repair()
+    expect volume.read_all(file) == contest.contents_of(6021)
+  }
+}
+
+test "a repair keeps a file that was moved out of a folder between an undone removal and a real one" {
+  set_time_limit(120s)
+  var disk = two_folders().undone
+  with Device = edit disk {
+    var volume = quickmount.mount()
+    volume.rename("a/d10/s6021", "kept")
+    volume.remove_all("a")
+    volume.sync()
+  }
+
+  disk = disks.recovered(disk)
+  files = files_kept_without_summary_and_name(disk, "kept")
+  expect files.size == 6001 and files.any((path, found) => {
+    path.starts_with("/lost+found/")
+      and found is :file(bytes)
+      and bytes == contest.contents_of(6021)
+  })
+}
+
+test "losing the summary and the root's names brings back no file of a folder that had just gone" {
+  set_time_limit(120s)
+  disk = two_folders().cut_short
+  files = files_kept_without_summary_and_name(disk, "b")
+  expect files.size == 6000 and files.all((_, found) => found is :file([]))
 }
