@@ -17,7 +17,7 @@ fn leaf_at(block: Int, runs: [(Int, Int)]) -> Stray {
   Stray { block: u32(block), found }
 }
 
-test "whatever the uploads claim, only real nodes are chosen, and all of them just if no block is left" (
+test "only real nodes are chosen, whatever uploads claim, and all of them if no block is left" (
   seed: u32,
 ) {
   var rng = random.new(seed)

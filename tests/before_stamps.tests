@@ -28,19 +28,11 @@ test "a damaged root costs nothing after a version from before stamps took one b
     with Device = disks.recovered(earlier_versions.before_stamps_disk()) {
   var volume = quickmount.mount()
   before = model.dump(edit volume)
-  Device.flip_bit(195, 300)
+  root = disks.root()
+  Device.flip_bit(root, 300)
   volume = quickmount.mount()
-  expect volume.repair() == Report { damaged: [195] }
+  expect volume.repair() == Report { damaged: [root] }
   expect before.size == 359 and model.dump(edit volume) == before
-}
-
-// Changes a page in its own block, which has to be up to date.
-fn rewrite(block: Int, change: fn(edit page.Page)) {
-  var found = page.Page.new()
-  expect Device.read(block, edit found.reset()) is :done
-  change(edit found)
-  found.seal(u32(block))
-  expect Device.write(block, found.bytes) is :done and Device.flush() is :done
 }
 
 // Removals are what free nodes, so they get half of the runs.
@@ -67,9 +59,8 @@ fn even_out(edit volume: Volume, edit state: Model, free: Size) {
 // Returns whether it left no sign in the summary, and either freed a node or had none to start
 // with.
 fn make_calls_before_stamps(edit state: Model, edit rng: Rng) -> Bool {
-  var volume = volumes.recovered(), summary = page.Page.new()
-  (free, before) = (volume.free_bytes(), disks.pages())
-  expect Device.read(before[0], edit summary.reset()) is :done
+  var volume = volumes.recovered()
+  (free, before, summary) = (volume.free_bytes(), disks.pages(), disks.page_at(disks.summary()))
   count = rng.below([10, 150][rng.below(2)])
   model.make_calls(edit volume, edit state, edit rng, count, shrinking_chance, spared: "/pad")
   if rng.chance(0.8) { even_out(edit volume, edit state, free) }
@@ -78,19 +69,14 @@ fn make_calls_before_stamps(edit state: Model, edit rng: Rng) -> Bool {
   is_even = volumes.recovered().free_bytes() == free
   after = disks.pages()
   for block in after.filter(each => not before.has(each)) {
-    rewrite(block, (edit found) => found.set_stamp(0))
+    disks.rewrite(block, (edit found) => found.set_stamp(0))
   }
 
-  rewrite(before[0], (edit found) => {
-    found.span(16, 24).copy_from(summary.bytes[16..24])
-    found.span(36, 40).fill(0)
-    found.set_stamp(summary.bytes.load_le32(0))
-  })
-
+  earlier_versions.make_summary_before_restamping(summary)
   is_even and (before.size == 3 or not before.all(block => after.has(block)))
 }
 
-test "after any use by a version from before stamps, a damaged branch costs nothing and no space leaks" (
+test "after any calls from before stamps, a damaged branch costs nothing and no space is lost" (
   seed: u32,
 ) {
   set_time_limit(120s)

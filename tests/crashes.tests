@@ -111,7 +111,7 @@ test "crash after crash, every call answers as it would after a full replay" (se
   crash_repeatedly(seed)
 }
 
-test "a program is killed, and then the power fails before the next one's mount has flushed" {
+test "nothing synced is lost if a program is killed, and the power fails before the next mount" {
   set_time_limit(120s)
   crash_repeatedly(579)
 }

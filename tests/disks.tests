@@ -5,6 +5,7 @@ import ../files/node
 import ../files/space
 import ../journal/checkpoint
 import ../journal/journal
+import ../journal/page { Page }
 import ../quickmount
 import ../simulated { SimulatedDisk }
 import ./model { Model }
@@ -16,6 +17,7 @@ pub fn recovered(take disk: SimulatedDisk) -> SimulatedDisk {
   disk
 }
 
+// Flips a bit that the checksum of any header, journal block or page covers.
 pub fn with_damage(take disk: SimulatedDisk, block: Int) -> SimulatedDisk {
   disk.flip_bit(block, 300)
   disk
@@ -29,13 +31,28 @@ pub fn files_on(disk: SimulatedDisk) -> Model {
 pub fn summary() -> Int { checkpoint.load().0.layout.data_start() }
 pub fn root() -> Int { summary() + 1 }
 
+// Returns what a block holds, which may be no page at all.
+pub fn page_at(block: Int) -> Page {
+  var found = Page.new()
+  expect Device.read(block, edit found.reset()) is :done
+  found
+}
+
+// Changes a page in its own block, which has to be up to date.
+pub fn rewrite(block: Int, change: fn(edit Page)) {
+  var found = page_at(block)
+  change(edit found)
+  found.seal(u32(block))
+  expect Device.write(block, found.bytes) is :done and Device.flush() is :done
+}
+
 // A node of the tree, with the names in it and the ids that its keys have.
 pub data Node { block: Int, level: u8, names: List<Text>, owners: List<u64> }
 
 // Returns the nodes that the device has, with the leaves in the order of their keys.
 pub fn nodes() -> List<Node> {
   var log = journal.mount(1), found = List<Node>()
-  var pending: List<u32> = [u32(log.layout().data_start() + 1)]
+  var pending: List<u32> = [u32(root())]
   while pending.pop() is some(block) {
     bytes = log.view(block, each => each)
     cells = List.filled_by(node.count(bytes), i => node.cell(bytes, i))

@@ -4,10 +4,14 @@
 import leb128
 import random
 import ../device { Device }
+import ../journal/journal
+import ../journal/page { Page }
 import ../quickmount { Report }
 import ../simulated { SimulatedDisk }
 import ./contest
+import ./disks
 import ./model { Model }
+import ./volumes
 
 const before_sharing_runs = embed "before_sharing.runs"
 const before_copies_runs = embed "before_copies.runs"
@@ -16,7 +20,7 @@ const before_stamps_runs = embed "before_stamps.runs"
 // This disk of 260 blocks lost power with 13 journal blocks after its last checkpoint.
 pub fn before_sharing_disk() -> SimulatedDisk { disk_of(before_sharing_runs) }
 
-// This has what `contest.crashed_disk` has.
+// This is the contest disk, as the version from before copies wrote it.
 pub fn before_copies_disk() -> SimulatedDisk { disk_of(before_copies_runs) }
 
 // The version from before restamping wrote "old" to a0 to a299. Then the one from before stamps
@@ -52,6 +56,32 @@ pub fn before_sharing_contents() -> Model {
 
   state["/log"] = Frozen.of(:file(copy "one".bytes))
   state
+}
+
+// These are offsets in the summary. A version from before stamps had nothing from the secret on.
+const free_count_at = 0
+const secret_at = 16
+const node_count_end = 24  // The count of nodes follows the secret.
+const has_restamping_at = 36
+const summary_end = 40
+
+// Leaves the device's summary with no secret, as a version from before stamps made it. From then
+// on, stamps count for nothing.
+pub fn make_summary_before_stamps() {
+  var log = journal.mount(1)
+  log.change(u32(disks.summary())).span(secret_at, summary_end).fill(0)
+  log.commit()
+  _ = volumes.recovered()
+}
+
+// Leaves the device's summary as if the version from before restamping had written `earlier`, and
+// the one from before stamps had made the changes since. It has to be up to date in its own block.
+pub fn make_summary_before_restamping(earlier: Page) {
+  disks.rewrite(disks.summary(), (edit found) => {
+    found.span(secret_at, node_count_end).copy_from(earlier.bytes[secret_at..node_count_end])
+    found.span(has_restamping_at, summary_end).fill(0)
+    found.set_stamp(earlier.bytes.load_le32(free_count_at))
+  })
 }
 
 test "a volume from before sharing opens, and takes new changes on top of its old chains" (

@@ -74,7 +74,7 @@ pub fn Scene.cut_short(self, top: Str = "old") -> SimulatedDisk {
   @removal(top).crashes().cut_short
 }
 
-test "a crash at any write or flush leaves all of the folder, or none of it and all of its space" {
+test "a crash at any step of a removal leaves all of the folder, or none and all of its space" {
   set_time_limit(120s)
   scene = Scene.new()
   removal = scene.removal()
@@ -135,7 +135,7 @@ test "a write can have the space of the leftovers, and is refused whole if that'
   }
 }
 
-test "the name can be used and removed again while there are leftovers, and no space is lost" {
+test "a removed folder's name can be used again while it has leftovers, and no space is lost" {
   scene = Scene.new()
   with Device = scene.cut_short() {
     var volume = quickmount.mount()

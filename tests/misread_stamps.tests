@@ -91,10 +91,13 @@ test "a bit of the summary that's flipped in ordinary use costs a later repair n
 
 test "a bit that's flipped in the stamp of a summary from before restamping costs no file" {
   clean = disks.recovered(earlier_versions.before_stamps_disk())
-  pages = with Device = copy clean { disks.pages() }
+  (summary, root, leaf) = with Device = copy clean {
+    (disks.summary(), disks.root(), disks.pages()[4])
+  }
+
   [plain, flipped] = [false, true].map(is_flipped => {
-    var disk = disks.with_damage(disks.with_damage(clean, pages[1]), pages[4])
-    if is_flipped { disk.flip_bit(pages[0], stamp_bit) }
+    var disk = disks.with_damage(disks.with_damage(clean, root), leaf)
+    if is_flipped { disk.flip_bit(summary, stamp_bit) }
     disks.files_on(Job.repair.outcome(Misreader { disk }).1)
   }) else panic("there are two")
 

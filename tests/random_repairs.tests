@@ -217,7 +217,7 @@ test "a repair that meets a crash or a bad read takes away no file that the disk
   expect_survives_faults(seed)
 }
 
-test "a leaf has gone home and been damaged there, and only the saved index still has its chain" {
+test "a repair keeps a leaf that's damaged at home, when only the saved index still has its chain" {
   expect_survives_faults(1_207_276_705)
 }
 

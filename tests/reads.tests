@@ -66,8 +66,8 @@ test "writes are accepted on a full journal, with most of recovery still to do" 
   expect waiting > 500 and volume.progress().waiting > waiting * 8 / 10
 }
 
-// Before each batch had a copy, the same calls wrote 665 blocks and took 610 flushes.
-test "a small commit writes one block more than it did, and takes no more flushes" {
+// The version from before copies wrote 665 blocks for these 300 commits, and took 610 flushes.
+test "the copy of a small commit costs at most one block, and no flush" {
   quickmount.format(1000)
   var volume = quickmount.mount()
   Device.restart()

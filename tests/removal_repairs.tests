@@ -3,7 +3,6 @@
 
 import random
 import ../device { Device, block_size }
-import ../journal/page
 import ../quickmount { Report, Volume }
 import ../simulated { SimulatedDisk }
 import ./contest
@@ -16,6 +15,7 @@ import ./volumes
 // ## A full disk, with any page damaged
 
 const summary = shape.data_start()
+const root = summary + 1
 const bitmap = summary + 2
 
 // A new tree needs some free blocks.
@@ -173,18 +173,13 @@ test "any two damaged pages cost just what they would have without a removal tha
 }
 
 // Makes the root say nothing about removals, as it did before restamping, or else damages it.
-fn without_roots_word(take disk: SimulatedDisk, is_damaged: Bool) -> SimulatedDisk {
-  if is_damaged { return disks.with_damage(disk, summary + 1) }
-  var bytes = copy disk.block(summary + 1)
-  bytes.store_le32(page.body_size + 4, 0)
-  with Device = edit disk {
-    expect Device.write(summary + 1, bytes) is :done and Device.flush() is :done
-  }
-
+fn without_root_stamp(take disk: SimulatedDisk, is_damaged: Bool) -> SimulatedDisk {
+  if is_damaged { return disks.with_damage(disk, root) }
+  with Device = edit disk { disks.rewrite(root, (edit found) => found.set_stamp(0)) }
   disk
 }
 
-test "where nothing on the disk tells, a file with a handle is kept, and leftovers still go" {
+test "with no summary or root's stamp, a repair keeps a file with a handle, and no leftover" {
   set_time_limit(120s)
   scene = Scene.new()
   (is_undone, is_root_damaged) = (each(true, false), each(true, false))
@@ -195,7 +190,7 @@ test "where nothing on the disk tells, a file with a handle is kept, and leftove
     (disks.leaf_with("kept"), volume.open("{top}/{top}5/{top.pad_end(250, 'f')}"))
   }
 
-  disk = without_roots_word(disk, is_root_damaged)
+  disk = without_root_stamp(disk, is_root_damaged)
   for block in [summary, names] { disk.flip_bit(block, 300) }
   with Device = edit disk {
     volumes.repaired(edit volume)
@@ -225,7 +220,7 @@ test "damage to leftovers fails only the calls that need their space, until a re
 test "on a full disk a new tree takes the space of leftovers, and a crash in that loses nothing" {
   set_time_limit(120s)
   scene = Scene.new()
-  damaged = disks.with_damage(disks.recovered(scene.cut_short()), summary + 1)
+  damaged = disks.with_damage(disks.recovered(scene.cut_short()), root)
   for steps in 0..1000 {
     var disk = copy damaged, volume = with Device = edit disk { quickmount.mount() }
     disk.stop_after(steps)
@@ -312,7 +307,7 @@ test "after an undone removal, losing the summary and the folder's name breaks n
   }
 }
 
-test "a repair keeps a file that was moved out of a folder between an undone removal and a real one" {
+test "a repair keeps a file that left its folder between an undone removal and a real one" {
   set_time_limit(120s)
   var disk = two_folders().undone
   with Device = edit disk {

@@ -40,7 +40,7 @@ test "a folder goes with all that's in it, and its space comes back" {
   }
 }
 
-test "names that only start alike are left alone" {
+test "`remove_all` leaves alone the names that only start alike" {
   var volume = volumes.fresh()
   for path in ["t1", "t10"] { volume.make_folder(path) }
   add_file(edit volume, "t1/a", "first")
@@ -51,7 +51,7 @@ test "names that only start alike are left alone" {
   expect volume.read_all(inner) == "inner".bytes and volume.read_all(outer) == "outer".bytes
 }
 
-test "the files that are in the folder now lose their handles, and no others do" {
+test "`remove_all` ends the handles of the files that are in the folder now, and no others" {
   var volume = volumes.fresh(), bytes = [u8(0); 4]
   for path in ["t1", "other"] { volume.make_folder(path) }
   var files = List<File>()
@@ -77,7 +77,7 @@ test "the files that are in the folder now lose their handles, and no others do"
   expect volume.size(files[0]) fails :missing
 }
 
-test "a path is refused as `remove` refuses it, and only files are counted" {
+test "`remove_all` refuses a path as `remove` does, and counts only files" {
   var volume = volumes.fresh()
   for path in ["t1", "empty"] { volume.make_folder(path) }
   for path in ["t1/a", "f"] { add_file(edit volume, path, path) }
@@ -112,7 +112,7 @@ test "a folder is removed from a full disk" {
   expect volume.read_all(filler) == filled
 }
 
-test "a folder can be 1,000 deep" {
+test "a folder that's 1,000 deep is removed" {
   var volume = volumes.fresh()
   free = volume.free_bytes()
   for depth in 1..=1000 { volume.make_folder("d/".repeat(depth)) }
@@ -139,7 +139,7 @@ test "a team's folder is removed before recovery has begun" with Device = teams.
   }
 }
 
-test "a folder with a damaged record is left as it is, and the volume goes on serving" {
+test "`remove_all` leaves a folder with a damaged record as it is, and the volume goes on serving" {
   clean = disks.recovered(teams.crashed_disk())
   with Device = disks.with_damage(clean, with Device = copy clean { disks.leaves()[30].block }) {
     var volume = quickmount.mount()
@@ -174,8 +174,9 @@ pub fn some_call(edit rng: Rng, state: Model) -> Call {
   }
 }
 
-test "among random calls, it agrees with the model and leaves other handles working" (seed: u32)
-    with Device = SimulatedDisk.new(360) {
+test "among random calls, `remove_all` agrees with the model and leaves other handles working" (
+  seed: u32,
+) with Device = SimulatedDisk.new(360) {
   quickmount.format()
   var rng = random.new(seed), volume = quickmount.mount([3, 1000][rng.below(2)]), state = Model()
   free = volume.free_bytes()

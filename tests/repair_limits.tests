@@ -39,20 +39,23 @@ test "a full disk with a damaged root can't be repaired, and is left as it was" 
   expect volume.check() == Report {} and model.file_count(model.dump(edit volume)) == 2001
 }
 
-// Returns the teams' disk with more files, and damage to a journal block that the summary, the root
-// and the bitmap all need.
+// Once the teams' disk has this many files, the summary, the root and the bitmap all need this
+// block of its journal.
+const more_files = 2782
+const shared_block = 526
+
 fn with_shared_block_damaged() -> SimulatedDisk {
   var disk = teams.crashed_disk()
   with Device = edit disk {
     var volume = quickmount.mount()
-    for file in teams.file_count..2782 {
+    for file in teams.file_count..more_files {
       volume.write(volume.create(teams.path_of(file)), 0, List.filled(30_000, u8(1)))
       volume.sync()
     }
   }
 
   disk.cut_power(0)
-  disks.with_damage(disk, 526)
+  disks.with_damage(disk, shared_block)
 }
 
 test "a repair before recovery keeps most files when one journal block costs the root and bitmap"

@@ -149,7 +149,7 @@ test "the records of the files that stay take at most four times their own space
 }
 
 // The long names become the branches' keys, and stay there when they're removed.
-test "the limit holds when every other leaf is all but emptied, and then the rest lose a share" {
+test "records take at most four times their space when every other leaf is all but emptied" {
   set_time_limit(120s)
   (percent, long_every) = (each(20, 45, 55, 70, 85), each(1, 8, 10_000))
   paths =
@@ -189,7 +189,7 @@ test "a removal doesn't fail for a neighboring page that's damaged, or a root th
   volume.sync()
   _ = volumes.recovered()
   leaves = disks.leaves()
-  (block, kept) = (each(leaves[1].block, disks.pages()[1]), 2 * 270 * block_size)
+  (block, kept) = (each(leaves[1].block, disks.root()), 2 * 270 * block_size)
 
   // With room for one page, the volume only has fingers on the first and last leaves.
   volume = quickmount.mount(1)

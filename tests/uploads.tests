@@ -4,11 +4,11 @@ import ../device { Device, block_size }
 import ../files/contents { Extent }
 import ../files/names { Item }
 import ../files/node { Cell }
-import ../journal/journal
 import ../journal/page { Page }
 import ../quickmount { Report }
 import ../simulated { SimulatedDisk }
 import ./disks
+import ./earlier_versions
 import ./teams
 import ./volumes
 
@@ -22,16 +22,10 @@ fn upload(block_count: Int) -> u32 {
   volume.sync()
   _ = volumes.recovered()
   for block in teams.bitmap..Device.block_count() {
-    if read(u32(block)).bytes == bytes[..block_size] { return u32(block) }
+    if disks.page_at(block).bytes == bytes[..block_size] { return u32(block) }
   }
 
   panic("the upload isn't on the disk")
-}
-
-fn read(block: u32) -> Page {
-  var found = Page.new()
-  expect Device.read(block, edit found.reset()) is :done
-  found
 }
 
 // Has the effect of an upload that foresaw where it would land.
@@ -42,6 +36,7 @@ fn forge(block: u32, cells: [Cell], level: u8 = 0) {
   expect Device.write(block, forged.bytes) is :done and Device.flush() is :done
 }
 
+// The teams' 50 folders and 2,000 files have had the ids up to this one.
 const evil = Item { id: 2050, kind: :file }
 
 fn claim_of(first: Int, end: Int, start: Size = 0) -> Cell {
@@ -66,6 +61,9 @@ fn mirror_of(leaf: Page, leaf_block: u32, uploaded: u32) -> List<Cell> {
   })
 }
 
+// The teams' disk uses no block from here on.
+const past_used_blocks = 2900
+
 type Forgery = name | claims_a_leaf | claims_all | branch | malformed | mirror
 
 fn forge_as(forgery: Forgery, block: u32) {
@@ -79,14 +77,14 @@ fn forge_as(forgery: Forgery, block: u32) {
       name,
       size,
       claim_of(teams.bitmap + 1, block),
-      claim_of(block + 1, 2900, 1 << 40),
+      claim_of(block + 1, past_used_blocks, 1 << 40),
     ])
     :branch => forge(block, [Cell { ..name, value: node.Value { number: 0, tag: last } }], 1)
     :malformed => {
       odd = node.Value { number: u64.max_value(), tag: u32.max_value() }
       forge(block, [Cell { ..claim_of(0, 1), value: odd }, Cell { ..name, value: odd }])
     }
-    :mirror => forge(block, mirror_of(read(last), last, block))
+    :mirror => forge(block, mirror_of(disks.page_at(last), last, block))
   }
 }
 
@@ -104,7 +102,7 @@ fn half_empty() -> SimulatedDisk {
 
 fn repaired_after(damaged: [Int]) -> Report {
   for block in damaged {
-    var bytes = read(u32(block)).bytes
+    var bytes = disks.page_at(block).bytes
     bytes[37] ^= 0x10
     expect Device.write(block, bytes) is :done
   }
@@ -113,18 +111,9 @@ fn repaired_after(damaged: [Int]) -> Report {
   volumes.repaired(edit volume)
 }
 
-// Leaves the summary with no secret, as a version from before stamps made it. From then on, stamps
-// count for nothing.
-fn make_summary_before_stamps() {
-  var log = journal.mount(1)
-  log.change(u32(teams.summary)).span(16, 40).fill(0)
-  log.commit()
-  _ = volumes.recovered()
-}
-
 test "when the root is lost, a forged page adds nothing and hides nothing" {
   (forgery, has_stamps) = (each(Forgery.all), each(true, false))
-  if not has_stamps { make_summary_before_stamps() }
+  if not has_stamps { earlier_versions.make_summary_before_stamps() }
   forge_as(forgery, upload(1))
   before = volumes.everything()
   expect before.size == 50 + 1000 + 1
@@ -140,7 +129,7 @@ test "when the root is lost, a forged page adds nothing and hides nothing" {
 
 test "a forged page isn't believed when the bitmap or the leaf that has it is lost too" {
   (forgery, has_stamps) = (each(Forgery.all), each(true, false))
-  if not has_stamps { make_summary_before_stamps() }
+  if not has_stamps { earlier_versions.make_summary_before_stamps() }
   forge_as(forgery, upload(1))
   before = volumes.everything()
   last = disks.leaves().last()?.block else panic("there's a leaf")
@@ -152,7 +141,7 @@ test "a forged page isn't believed when the bitmap or the leaf that has it is lo
   if has_stamps and other == last { expect volumes.everything().size > 950 }
 }
 
-test "nor is it believed when nothing is left of the root, or of the leaf that has it" {
+test "a forged page isn't believed when nothing is left of the leaf that has it, or of the root" {
   forge_as(:mirror, upload(1))
   before = volumes.everything()
   last = disks.leaves().last()?.block else panic("there's a leaf")
@@ -165,7 +154,7 @@ test "nor is it believed when nothing is left of the root, or of the leaf that h
     and volumes.everything().size > 950
 }
 
-test "the stamps still tell a forged page when the summary is lost with the root" {
+test "stamps tell a forged page when the summary is lost with the root" {
   if each(false, true) {
     _ = volumes.recovered()
     _ = repaired_after([teams.bitmap])
@@ -178,7 +167,7 @@ test "the stamps still tell a forged page when the summary is lost with the root
   expect volumes.everything() == before
 }
 
-test "the nodes still have stamps after any repair" {
+test "stamps tell a forged page after a repair of the summary, the bitmap or the root" {
   first = each(teams.summary, teams.bitmap, teams.root)
   _ = volumes.recovered()
   expect repaired_after([first]).damaged == [first]
@@ -186,12 +175,12 @@ test "the nodes still have stamps after any repair" {
   expect repaired_after([teams.root]) == Report { damaged: [teams.root] }
 }
 
-test "nodes from before stamps are found under a lost root, as is one whose stamp has a bit flipped" {
+test "a repair finds nodes from before stamps, and one whose stamp has a bit flipped" {
   _ = volumes.recovered()
   leaf = disks.leaves()[3].block
   if each(true, false) {
     for bit in 0..32 { Device.flip_bit(leaf, 8 * (page.body_size + 4) + bit) }
-    make_summary_before_stamps()
+    earlier_versions.make_summary_before_stamps()
     _ = upload(1)
   } else {
     Device.flip_bit(leaf, 8 * (page.body_size + 4))
@@ -207,7 +196,7 @@ test "forged pages don't pass for the leaves of a root that was the only one"
     each((2, true, true), (2, true, false), (2, false, false), (1, false, true))
 
   first = upload(count)
-  if not has_stamps { make_summary_before_stamps() }
+  if not has_stamps { earlier_versions.make_summary_before_stamps() }
   forge(first, [names.cell_of(0, "evil", Item { id: 1, kind: :folder })])
   if count > 1 {
     forge(first + 1, [names.cell_of(1, "more", Item { id: 2, kind: :folder })])
