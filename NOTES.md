@@ -40,7 +40,7 @@ README.md explains the words that these rules use, and gives their limits.
 - A removal doesn't fail for a neighboring page that's damaged or can't be read. It leaves that page unmerged, so a block may stay in use until a repair or a later removal there.
 
 ### Damage
-- A page does without a damaged journal block if it's in memory, or if its later records and its own block give the checksum that its latest record has. Any other page that needs the block fails with `damaged`, and recovery, or a write that needs the space, gives it up for good and goes on.
+- A call that needs a damaged page fails with `damaged`, until a repair. A page does without a damaged journal block if it's in memory, or if its later records and its own block give the checksum that its latest record has. Any other page that needs the block counts as damaged, and recovery, or a write that needs the space, gives it up for good and goes on.
 - `Progress.damaged` counts the pages that were waiting at the mount and were given up, for damage in the journal or in their own blocks. They don't count as `replayed`, and the four counts add up to what was waiting at the mount. Each mount counts from 0.
 - A block that can't be read at all isn't damage. It fails the call with `device_failed`, and nothing is given up.
 - Damage to one of the two headers, or to one copy of the last commit, loses nothing. The next write or `sync` saves a checkpoint first, which mends it, and does the same if a crash left just one. Damage to a header needn't be survived while the other is torn or damaged too.
