@@ -7,7 +7,7 @@
 import ../device { block_size }
 import ../journal/disk
 import ../journal/journal { Journal }
-import ./marks { Mark, no_mark }
+import ./marks { Mark, NewMark, no_mark }
 import ./node { Cell, Key, Value }
 import ./space { Run }
 import ./tree { Tree }
@@ -79,7 +79,7 @@ pub fn size_cell(file: u64, file_size: Size) -> Cell {
 }
 
 // A file's mark is in the tag of its size.
-pub fn set_mark(edit tree: Tree, file: u64, mark: Mark) {
+pub fn set_mark(edit tree: Tree, file: u64, mark: NewMark) {
   value = tree.get(size_key(file)) else panic("a file that has a name has a size")
   tree.put(size_key(file), Value { ..value, tag: mark })
 }
