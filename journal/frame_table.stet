@@ -148,9 +148,15 @@ fn take_out(edit slots: [Slot], first: Size, entries: ProofOnly<SpecMap<u32, u32
   var at = after(slots, first)
   for step in 0..slots.size {
     invariant step + distance(at, empty, slots.size) < slots.size
+
+    // The empty slot that ends the run stays empty.
     invariant at < slots.size and 0 <= hole < slots.size and slots[empty].block == 0
     invariant empty != hole and not is_between(hole, empty, at) and at != hole
+
+    // No other entry is lost.
     invariant used_count(slots) == used_count(old slots) - 1 and stands_for(slots, kept)
+
+    // Only the entries that have yet to be placed again may lie past the hole.
     invariant is_mending(slots, hole, at)
 
     if slots[at].block == 0 { break }
